@@ -1,0 +1,45 @@
+# Notes
+
+## Open questions
+The brief leaves these open. Each has the answer that the app gives today.
+
+- **May the secretary excuse an absence and leave a piece short?** Yes. The shortfall stays on the desk until it's repaired.
+- **May the secretary say no?** Yes. A declined request leaves the singer expected, and they may ask again.
+- **Is a register taken?** No. A past rehearsal counts if the singer was expected there, so the secretary records a no-show as an absence afterward.
+- **May a secretary who sings answer their own request?** Yes, since most choirs have only one secretary.
+- **What if the conductor is made a secretary?** They're then no longer the conductor, and can read every reason, old ones too. The form warns whoever gives that role.
+
+## Rules that must always hold
+
+### Who may see and do what
+| Person | Sees | Does |
+|-|-|-|
+| A visitor, or someone waiting to be let in | Nothing about the choir | Joins, and signs in |
+| A singer | The pieces, the rehearsals, and their own absences, reasons and shortfalls | Asks to miss dates, and takes a request back |
+| The conductor | The pieces, the rehearsals, who is expected or excused, and who is short or sitting out | Changes nothing |
+| The secretary | Everything | Keeps the lists, answers requests, records absences for others, and gives out roles |
+
+### Counting
+1. A rehearsal counts toward a piece only if it covers that piece and the singer is expected there.
+2. Every shortfall counts the absences already granted. A request that's waiting or declined costs nothing.
+3. Changing a rehearsal's program updates every shortfall.
+4. No piece that an absence would leave short is missing from the warning.
+5. A suggested makeup is an optional rehearsal that the singer can still go to, and that repairs part of the gap.
+
+### Privacy
+6. A reason is seen only by its singer and the secretary, and never by the conductor. So is the secretary's reply.
+7. A reason is deleted with its request.
+
+### Changes
+8. Only the secretary changes the concerts, the pieces, the rehearsals and who sings which part.
+9. Only the secretary excuses an absence, books a makeup or has someone sit a piece out.
+10. A singer asks, or takes a request back, only for themselves, and only before the rehearsal begins.
+11. A makeup is booked only at an optional rehearsal for the singer's voice that's still to come and isn't canceled.
+12. No voice is called to two rehearsals at once.
+13. No absence, makeup or sit-out is left pointing at a rehearsal or a piece that's gone.
+14. Nothing is decided on figures that have changed since the secretary saw them.
+
+## Other rules
+- A singer is expected at each regular rehearsal for their voice from the day that they joined, and at each optional one where they have a makeup, unless they're excused or it's canceled.
+- A rehearsal that's after the day of a piece's concert doesn't count toward that piece.
+- Dates and times are the choir's own, in the time zone that the secretary chooses. That's UTC until they do.

@@ -12,12 +12,13 @@ fn shown(id: Str, saved: state.Concert) -> Concert {
   Concert { id, details: ConcertDetails { title: saved.title, date: saved.date } }
 }
 
-export query list(_user: User, db: State) -> List<Concert> {
+export query list(user: User, db: State) -> List<Concert> {
+  access.permit(user, :see_season)
   db.concerts.all().map(row => shown(row.key(), row.value())).sorted_by(it => it.details.date)
 }
 
 export mutation add(user: User, edit db: State, edit tx: Tx, details: ConcertDetails) -> Text {
-  access.check_manages(user)
+  access.permit(user, :manage)
   id = tx.new_id()
   db.concerts.insert(id, state.Concert { title: details.title, date: details.date })
   id

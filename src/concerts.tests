@@ -5,7 +5,7 @@ import ./main { play }
 
 test "concerts are listed by date" with scenarios, test_tabs {
   play(() => {
-    tab = signed_in("admin").open_tab("/")
+    tab = signed_in("secretary").open_tab("/repertoire")
     for (title, date) in [("Summer", "2027-06-12"), ("Spring", "2027-04-10")] {
       tab.type("Title", title)
       tab.type("Date", date)

@@ -3,7 +3,7 @@ import ../../src/concerts
 import ./layout { Field }
 import ./shell { Shell }
 
-view RepertoireScreen() at "/" in Shell {
+view RepertoireScreen() at "/repertoire" in Shell {
   live listed = await Server.concerts.list()
 
   <h1>"Repertoire"</h1>

@@ -1,11 +1,56 @@
 // The frame around the screens that need an account.
-import ../../src/account
+import avatar { Avatar }
+import icons { Icon }
+import router
+import widgets/dialog
+import widgets/menus
+import widgets/toasts
+import widgets/tooltips
+import ../../src/account { Me }
 import ./layout { Layout }
 
 pub view Shell(children: view()) in Layout {
-  live name = await Server.account.my_name()
+  live me = await Server.account.me()
 
-  <a href="/account">{@name}</a>
-  <button on.click={Server.sign_out("/")}>"Sign out"</button>
-  children()
+  // Every screen follows what other people change.
+  task live { await Server.follow_changes() }
+
+  <div class="shell side">
+    <header>
+      <a class="brand" href="/"><Icon name={icons.music}/>"Excused From Rehearsal"</a>
+      <Navigation me={@me}/>
+      <div class="row"><AccountMenu me={@me}/></div>
+    </header>
+    <main class="flow">children()</main>
+  </div>
+  <dialog.ConfirmDialog/>
+  <toasts.ToastList/>
+  <tooltips.Tooltips/>
+}
+
+view Navigation(me: Me) {
+  <nav>
+    if me.allowed.has(:see_season) {
+      <NavLink to="repertoire"><Icon name={icons.list_music}/>"Pieces"</NavLink>
+    }
+  </nav>
+}
+
+view NavLink(to: Str, children: view()) {
+  <a href="/{to}" aria-current={if router.segments().first() == to { "page" }}>
+    children()
+  </a>
+}
+
+view AccountMenu(me: Me) {
+  <menus.Menu class="ghost" aria-label="Account menu">
+    view label() {
+      <Avatar name={me.name}/><span class="wide-only">{me.name}</span>
+    }
+    if me.allowed.has(:manage) {
+      <menus.MenuLink href="/people">"People and roles"</menus.MenuLink>
+    }
+    <menus.MenuLink href="/account">"Your account"</menus.MenuLink>
+    <menus.MenuItem on.click={Server.sign_out("/")}>"Sign out"</menus.MenuItem>
+  </menus.Menu>
 }

@@ -11,12 +11,13 @@ pub type UserName = state.UserName
 pub fn name_of(db: State, user_id: Str) -> Text { db.names.get(user_id) else "" }
 
 // The page shows its links and buttons by `allowed`, so that it never tests a role itself.
-pub data Me { id: Text, name: Text, allowed: List<Action> }
+pub data Me { id: Text, name: Text, choir: Text, allowed: List<Action> }
 
 export query me(user: User, db: State) -> Me {
   Me {
     id: user.id,
     name: name_of(db, user.id),
+    choir: if access.may(user, :see_season) { db.choir.name } else { "Excused From Rehearsal" },
     allowed: Action.all.filter(action => access.may(user, action)),
   }
 }

@@ -1,6 +1,8 @@
 // What the server saves, and the rules that it follows. Rows are held in memory, and each change is
 // synced to a log on disk before the reply is sent.
 import time
+import tzdata
+import zone { LocalTime }
 import server/members
 import server/saved_state
 import server/store
@@ -11,9 +13,17 @@ import ./roles { Role }
 pub type UserName = Text
   where not it.is_blank() and it.char_count() <= 100, "Enter a name of up to 100 characters."
 
+pub data Choir { name: Title = "Our choir", zone: Text = "UTC" }
+
+// What the choir's own calendar and clock show at a moment.
+pub fn Choir.local_time(self, now: Moment) -> LocalTime {
+  (tzdata.load(@zone) else panic("only a known zone is saved")).to_local(now)
+}
+
 pub data Concert { title: Title, date: time.Date }
 
 pub type State {
+  pub choir: Choir = Choir {},
   // By user id. Show these to others, and not email addresses.
   pub names: store.Table<Text, UserName> = store.Table(),
   pub concerts: store.Table<Text, Concert> = store.Table(),  // by id
@@ -42,7 +52,7 @@ pub State is saved_state.Stored {
   // nothing is saved. To add a rule, copy one of these, and test it in state.tests.
   fn rules(before: State, after: State, edit tx: saved_state.Tx) {
     // A new table won't compile until it's listed here. Give it a rule, or write `name: _`.
-    State { names, concerts } = after
+    State { choir, names, concerts } = after
 
     only_own_name = names.all_changes(before.names, (member_id, _, _) => member_id == tx.user_id)
     tx.guard_rule(
@@ -50,7 +60,7 @@ pub State is saved_state.Stored {
       only_own_name or tx.role >= Role.secretary.rank(),
     )
 
-    lists_stay = concerts.all_changes(before.concerts, (_, _, _) => false)
+    lists_stay = choir == before.choir and concerts.all_changes(before.concerts, (_, _, _) => false)
     tx.guard_rule(
       "only the secretary changes the lists",
       lists_stay or tx.role >= Role.secretary.rank(),

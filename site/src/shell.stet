@@ -17,7 +17,7 @@ pub view Shell(children: view()) in Layout {
 
   <div class="shell side">
     <header>
-      <a class="brand" href="/"><Icon name={icons.music}/>"Excused From Rehearsal"</a>
+      <a class="brand" href="/"><Icon name={icons.music}/>{@me.choir}</a>
       <Navigation me={@me}/>
       <div class="row"><AccountMenu me={@me}/></div>
     </header>
@@ -49,6 +49,7 @@ view AccountMenu(me: Me) {
     }
     if me.allowed.has(:manage) {
       <menus.MenuLink href="/people">"People and roles"</menus.MenuLink>
+      <menus.MenuLink href="/choir">"Choir settings"</menus.MenuLink>
     }
     <menus.MenuLink href="/account">"Your account"</menus.MenuLink>
     <menus.MenuItem on.click={Server.sign_out("/")}>"Sign out"</menus.MenuItem>

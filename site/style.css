@@ -25,3 +25,7 @@ main > .sign-in { margin-block-start: 8vh }
 .sign-in-again > .row { order: -1 }
 .sign-in-again::backdrop { background: var(--background) }
 fieldset[name=code] { display: contents }
+
+/* Forms */
+.form-dialog { width: 34rem }
+.form-dialog > h2 { margin-block-end: 1rem }

@@ -3,7 +3,7 @@ import server/scenarios { anonymous }
 import server/two_worlds
 import ./account { joined, signed_in }
 import ./main { play }
-import ./people { invited }
+import ./people { invited, profile_for }
 
 // This fails if a singer can see or change what's another's, or anyone can use a route that isn't
 // for their role. It finds each export by itself.
@@ -25,8 +25,8 @@ test "only the secretary can tell what a member's email address is" with scenari
     _ = worlds.secretly_either(
       owner: secretary,
       outsiders: [bo, anonymous()],
-      () => secretary.post_call(Server.people.invite("Ann", "ann@example.com", :singer)),
-      () => secretary.post_call(Server.people.invite("Ann", "amy@example.com", :singer)),
+      () => secretary.post_call(Server.people.invite("ann@example.com", profile_for("Ann"))),
+      () => secretary.post_call(Server.people.invite("amy@example.com", profile_for("Ann"))),
     )
   })
 }

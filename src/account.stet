@@ -8,15 +8,13 @@ import ./state { database, State }
 
 pub type UserName = state.UserName
 
-pub fn name_of(db: State, user_id: Str) -> Text { db.names.get(user_id) else "" }
-
 // The page shows its links and buttons by `allowed`, so that it never tests a role itself.
 pub data Me { id: Text, name: Text, choir: Text, allowed: List<Action> }
 
 export query me(user: User, db: State) -> Me {
   Me {
     id: user.id,
-    name: name_of(db, user.id),
+    name: db.people.get(user.id)?.name else panic("each account has a person"),
     choir: if access.may(user, :see_season) { db.choir.name } else { "Excused From Rehearsal" },
     allowed: Action.all.filter(action => access.may(user, action)),
   }
@@ -38,7 +36,7 @@ export mutation join(
   if not anyone_may_join { fail calls.forbidden("You need an invitation to join.") }
   account_mail.check_can_send()
   backend.sign_up_with_code(edit session, email, password, code, database, (draft, user) => {
-    draft.state.names.insert(user.id, name)
+    draft.state.people.insert(user.id, state.Person { name })
   })
 }
 

@@ -3,15 +3,17 @@
 //
 // Nothing here sets a password or an address, since whoever can do that can sign in as anyone, and
 // read what's private to them. People choose their own passwords, by a link that's mailed to them.
+import calls { Edit }
+import time
 import server/backend { After, Staff, Tx }
 import server/members
 import server/password_reset
-import ./account
+import ../share/values { Voice }
 import ./account { UserName }
 import ./account_mail
 import ./roles
 import ./roles { Role }
-import ./state { database, State }
+import ./state { database, Seat, State }
 
 // If the role went to whoever joined first, a stranger could take over a new server. If no
 // secretary can sign in, a new ADMIN_EMAIL adds another, who can then disable the old ones.
@@ -21,68 +23,114 @@ pub fn add_first_secretary() {
     "ADMIN_PASSWORD",
     database,
     Role.secretary.rank(),
-    (draft, member) => { draft.state.names.insert(member.id, "Secretary") },
+    (draft, member) => {
+      draft.state.people.insert(member.id, state.Person { name: "Secretary" })
+    },
   )
 }
 
+// A blank `since` means today.
+pub data Profile { name: UserName, role: Role, voice: Voice?, since: time.Date? }
+
 pub data Person {
   key id: Text,
-  name: Text,
   email: Text,
-  role: Role,
+  profile: Profile,
   is_invited: Bool,
   is_disabled: Bool,
-  may_change: Bool,
+  is_me: Bool,
+}
+
+fn profile_of(saved: state.Person, rank: Int) -> Profile {
+  Profile {
+    name: saved.name,
+    role: roles.with_rank(rank),
+    voice: saved.seat?.voice,
+    since: saved.seat?.since,
+  }
+}
+
+fn Profile.seat(self, today: time.Date) -> Seat? {
+  match (@role, @voice) {
+    (:singer | :secretary, some(voice)) => Seat { voice, since: @since else today }
+    (:singer, none) => fail calls.invalid("Choose the part that they sing.", field: "voice")
+    else => none
+  }
+}
+
+fn saved_person(db: State, id: Str) -> state.Person {
+  db.people.get(id) else fail calls.not_found("That person is no longer listed.")
 }
 
 export query list(staff: Staff) -> List<Person> {
-  database.members().list().items.map(member => Person {
+  database.members().list().items.filter_map(member => Person {
     id: member.id,
-    name: account.name_of(database.state(), member.id),
     email: member.name,
-    role: roles.with_rank(member.role),
+    profile: profile_of(try database.state().people.get(member.id), member.role),
     is_invited: member.invited,
     is_disabled: member.disabled,
-    may_change: member.id != staff.id,
+    is_me: member.id == staff.id,
   })
 }
 
 // Adds a member, and mails them a link. Until they've used it, inviting them again sends a new one.
 // Checking the mail settings needs a port, which a transaction can't use. So this returns `After`,
 // and Invitation's `save` is the transaction.
-export mutation invite(_: Staff, name: UserName, email: Text, role: Role) -> After<Invitation, ()> {
+export mutation invite(_: Staff, email: Text, profile: Profile) -> After<Invitation, ()> {
   account_mail.check_can_send()
-  After(Invitation { name, email, role })
+  After(Invitation { email, profile })
 }
 
-data Invitation { name: UserName, email: Text, role: Role }
+data Invitation { email: Text, profile: Profile }
 
 Invitation is backend.Change {
   fn save(self, staff: Staff, edit db: State, edit tx: Tx) {
+    seat = @profile.seat(db.choir.local_time(tx.now).date)
     member = password_reset.invite(edit tx, @email, members.as_staff(staff), database)
-    members.set_role(edit tx, member.id, @role.rank(), members.as_staff(staff), database)
-    db.names.put(member.id, @name)
+    members.set_role(edit tx, member.id, @profile.role.rank(), members.as_staff(staff), database)
+    db.people.put(member.id, state.Person { name: @profile.name, seat })
   }
 }
 
 // Removes someone who hasn't accepted, which ends their link and frees their address.
 export mutation withdraw(staff: Staff, edit db: State, edit tx: Tx, id: Text) {
   members.withdraw_invitation(edit tx, id, members.as_staff(staff), database)
-  db.names.remove(id)
+  db.people.remove(id)
 }
 
-export mutation set_role(staff: Staff, edit _db: State, edit tx: Tx, id: Text, role: Role) {
-  members.set_role(edit tx, id, role.rank(), members.as_staff(staff), database)
+export mutation update(
+  staff: Staff,
+  edit db: State,
+  edit tx: Tx,
+  id: Text,
+  change: Edit<Profile>,
+) -> Profile {
+  saved = saved_person(db, id)
+  rank = tx.members.get(id)?.role else panic("each person has an account")
+  profile = change.over(profile_of(saved, rank))
+  if profile.role.rank() != rank {
+    if id == staff.id {
+      fail calls.forbidden("Only another secretary can change your role.")
+    }
+
+    members.set_role(edit tx, id, profile.role.rank(), members.as_staff(staff), database)
+  }
+
+  seat = profile.seat(db.choir.local_time(tx.now).date)
+  person = state.Person { ..saved, name: profile.name, seat }
+  db.people.put(id, person)
+  profile_of(person, profile.role.rank())
 }
 
 // For someone who has left. They're signed out and can't sign in, and their rows stay.
 export mutation set_disabled(
   staff: Staff,
-  edit _db: State,
+  edit db: State,
   edit tx: Tx,
   id: Text,
   is_disabled: Bool,
 ) {
+  db.people.put(id, state.Person { ..saved_person(db, id), has_left: is_disabled })
   if is_disabled {
     members.disable(edit tx, id, members.as_staff(staff), database)
   } else {

@@ -1,39 +1,55 @@
-import test_tabs { open_tab }
-import server/scenarios { TestClient, anonymous, checkpoint }
-import ./account { mailed_code, signed_in }
+import test_tabs { css, open_tab }
+import server/scenarios { TestClient, anonymous, becomes_true, checkpoint }
+import ./account { join_by_form, mailed_code, signed_in }
 import ./main { play }
 import ./people
 import ./reset
 import ./roles { Role }
 
+pub fn profile_for(name: Str, role: Role = :singer, voice: Voice = :alto) -> Profile {
+  Profile {
+    name,
+    role,
+    voice: if role is :singer { voice } else { none },
+    since: time.Date.of(2026, 9, 1),
+  }
+}
+
 // Returns someone whom the secretary has invited, and their account's id.
-pub fn invited(name: Str, role: Role = :singer) -> (TestClient, Text) {
+pub fn invited(name: Str, role: Role = :singer, voice: Voice = :alto) -> (TestClient, Text) {
   (secretary, since) = (signed_in("secretary"), checkpoint())
-  secretary.send(Server.people.invite(name, "{name}@example.com", role))
+  secretary.send(Server.people.invite("{name}@example.com", profile_for(name, role, voice)))
   anonymous().send(Server.reset.set_password(mailed_code(name, since), "a-password"))
   (signed_in(name), id_of(secretary, name))
 }
 
 fn id_of(staff: TestClient, name: Str) -> Text {
   everyone = staff.send(Server.people.list())
-  copy (everyone.first_where(it => it.email == "{name}@example.com") else panic("not listed")).id
+  copy (everyone.first_where(it => it.email.equals_no_case_ascii("{name}@example.com"))
+    else panic("not listed")).id
 }
 
 test "a secretary invites someone as a secretary, demotes them, and disables them"
     with scenarios, test_tabs {
   play(() => {
     (office, since) = (signed_in("secretary").open_tab("/people"), checkpoint())
-    office.type("Their name", "ann")
-    office.type("Their email", "ann@example.com")
-    office.type("Their role", "secretary")
+    office.click(css("header button", text: "Invite someone"))
+    office.type("Email", "ann@example.com")
+    office.type("Name", "ann")
+    office.type("Role", "Secretary")
+    expect office.has_text(css(".alert"), "A secretary reads every reason")
     office.click("Invite")
     anonymous().send(Server.reset.set_password(mailed_code("ann", since), "a-password"))
 
     ann = signed_in("ann")
     expect ann.send(Server.people.list()).size == 2
-    office.click("Make ann@example.com singer")
+    office.click("Options for ann@example.com")
+    office.click("Edit")
+    office.type("Role", "Conductor")
+    office.click("Save")
     expect ann.send(Server.people.list()) fails e and e.kind is :forbidden
-    office.click("Disable ann@example.com")
+    office.click("Options for ann@example.com")
+    office.click("Mark as having left")
     expect ann.send(Server.people.list()) fails e and e.kind is :signed_out
   })
 }
@@ -41,7 +57,7 @@ test "a secretary invites someone as a secretary, demotes them, and disables the
 test "the conductor can't invite or disable anyone" with scenarios {
   play(() => {
     ((ann, _), _) = (invited("ann", :conductor), invited("bo", :conductor))
-    inviting = Server.people.invite("cy", "cy@example.com", :conductor)
+    inviting = Server.people.invite("cy@example.com", profile_for("cy"))
     expect ann.send(inviting) fails e and e.kind is :forbidden
     expect ann.send(Server.people.list()) fails e and e.kind is :forbidden
     for person in signed_in("secretary").send(Server.people.list()) {
@@ -56,5 +72,37 @@ test "a secretary can disable another, even the first, but not themselves" with 
     ann.send(Server.people.set_disabled(id_of(ann, "secretary"), true))
     expect first.send(Server.people.list()) fails e and e.kind is :signed_out
     expect ann.send(Server.people.set_disabled(ann_id, true)) fails e and e.kind is :forbidden
+  })
+}
+
+test "a newcomer waits until the secretary gives them a part" with scenarios, test_tabs {
+  play(() => {
+    (newcomer, secretary) = (open_tab("/"), signed_in("secretary"))
+    join_by_form(newcomer, "zoe")
+    expect newcomer.is_visible("Welcome, zoe")
+
+    office = secretary.open_tab("/people")
+    office.click("Let zoe@example.com in")
+    office.click("Save")
+    expect office.is_visible("Choose the part that they sing.")
+    office.type("Voice", "Tenor")
+    office.click("Save")
+    expect office.texts(css("tbody tr:last-child td"))[..4]
+      == ["zoe", "zoe@example.com", "Singer", "Tenor"]
+    expect secretary.send(Server.people.list())[1].profile.since == time.Date.of(2027, 3, 1)
+    expect becomes_true(15s, () => newcomer.is_visible("Pieces"))
+  })
+}
+
+test "a secretary can take a part, but can't change their own role" with scenarios {
+  play(() => {
+    secretary = signed_in("secretary")
+    me = copy secretary.send(Server.people.list())[0]
+    stepping_down = Edit.of(me.profile, profile_for("Sue"))
+    expect secretary.send(Server.people.update(me.id, stepping_down)) fails e
+      and e.message == "Only another secretary can change your role."
+
+    singing = Edit.of(me.profile, Profile { ..profile_for("Sue"), role: :secretary })
+    expect secretary.send(Server.people.update(me.id, singing)).voice == :alto
   })
 }

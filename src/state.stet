@@ -6,7 +6,7 @@ import zone { LocalTime }
 import server/members
 import server/saved_state
 import server/store
-import ../share/values { Title }
+import ../share/values { Title, Voice }
 import ./roles { Role }
 
 // A form shows the message that follows each `where`.
@@ -20,12 +20,15 @@ pub fn Choir.local_time(self, now: Moment) -> LocalTime {
   (tzdata.load(@zone) else panic("only a known zone is saved")).to_local(now)
 }
 
+// A place in the choir. A secretary may have one too, but the conductor doesn't.
+pub data Seat { voice: Voice, since: time.Date }
+pub data Person { name: UserName, seat: Seat? = none, has_left: Bool = false }
+
 pub data Concert { title: Title, date: time.Date }
 
 pub type State {
   pub choir: Choir = Choir {},
-  // By user id. Show these to others, and not email addresses.
-  pub names: store.Table<Text, UserName> = store.Table(),
+  pub people: store.Table<Text, Person> = store.Table(),     // by account id
   pub concerts: store.Table<Text, Concert> = store.Table(),  // by id
 }
 
@@ -52,18 +55,16 @@ pub State is saved_state.Stored {
   // nothing is saved. To add a rule, copy one of these, and test it in state.tests.
   fn rules(before: State, after: State, edit tx: saved_state.Tx) {
     // A new table won't compile until it's listed here. Give it a rule, or write `name: _`.
-    State { choir, names, concerts } = after
+    State { choir, people, concerts } = after
 
-    only_own_name = names.all_changes(before.names, (member_id, _, _) => member_id == tx.user_id)
-    tx.guard_rule(
-      "only the secretary can set someone else's name",
-      only_own_name or tx.role >= Role.secretary.rank(),
-    )
+    is_secretary = tx.role == Role.secretary.rank()
+    only_joins = people.all_changes(before.people, (id, old_person, person) => {
+      id == tx.user_id and old_person is none and person is some(newcomer) and newcomer.seat is none
+    })
+
+    tx.guard_rule("only the secretary says who sings which part", is_secretary or only_joins)
 
     lists_stay = choir == before.choir and concerts.all_changes(before.concerts, (_, _, _) => false)
-    tx.guard_rule(
-      "only the secretary changes the lists",
-      lists_stay or tx.role >= Role.secretary.rank(),
-    )
+    tx.guard_rule("only the secretary changes the lists", is_secretary or lists_stay)
   }
 }

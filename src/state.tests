@@ -10,10 +10,12 @@ fn is_allowed(user_id: Str, role: Int = 0, make_edit: fn(edit State)) -> Bool {
   tx.broken_rule is none  // It's an Error, whose text() is the rule's message, or else its name.
 }
 
-test "only the secretary can set someone else's name" {
-  expect is_allowed("ann", current => current.names.put("ann", "Ann"))
-  expect not is_allowed("bo", current => current.names.put("ann", "Ann"))
-  expect is_allowed("bo", Role.secretary.rank(), current => current.names.put("ann", "Ann"))
+test "only the secretary says who sings which part" {
+  alto = Person { name: "Ann", seat: Seat { voice: :alto, since: time.date(Moment.epoch()) } }
+  expect is_allowed("ann", current => current.people.put("ann", Person { name: "Ann" }))
+  expect not is_allowed("bo", current => current.people.put("ann", Person { name: "Ann" }))
+  expect not is_allowed("ann", current => current.people.put("ann", alto))
+  expect is_allowed("bo", Role.secretary.rank(), current => current.people.put("ann", alto))
 }
 
 test "only the secretary changes the lists" {

@@ -3,9 +3,14 @@
 pub type Title = Text
   where not it.is_blank() and it.char_count() <= 80, "Enter a title of up to 80 characters."
 
+pub type Caption = Text where it.char_count() <= 80, "Keep it to 80 characters."
+pub type Times = Int where 1 <= it <= 40, "Choose a number from 1 to 40."
+
 pub table Voice | label: Str | section: Str | letter: Str {
   soprano       | "Soprano"  | "Sopranos"   | "S"
   alto          | "Alto"     | "Altos"      | "A"
   tenor         | "Tenor"    | "Tenors"     | "T"
   bass          | "Bass"     | "Basses"     | "B"
 }
+
+pub type Voices = List<Voice> where 1 <= it.size <= 4, "Choose at least one voice."

@@ -12,6 +12,7 @@
 h1 { font-size: 2rem }
 h2 { font-size: 1.3rem }
 h1, h2, h3 { overflow-wrap: anywhere }
+.piece-title { font-family: var(--font-heading); font-size: 1.08rem; font-weight: 600 }
 .brand { font-family: var(--font-heading); font-size: 1.1rem; line-height: 1.15; white-space: normal }
 
 /* Signing in */
@@ -29,3 +30,4 @@ fieldset[name=code] { display: contents }
 /* Forms */
 .form-dialog { width: 34rem }
 .form-dialog > h2 { margin-block-end: 1rem }
+.boxes { --gap: 0.5rem 1.25rem }

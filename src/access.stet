@@ -3,6 +3,7 @@ import calls
 import server/backend { User }
 import ./roles
 import ./roles { Role }
+import ./state { Concert, Piece, State }
 
 pub type Action = see_season | see_everyone | manage
 
@@ -30,4 +31,16 @@ pub fn permit(user: User, action: Action) {
     :see_everyone => "Only the secretary and the conductor can see that."
     :manage => "Only the secretary can do that."
   })
+}
+
+// ## The secretary's lists
+
+pub fn concert_to_change(db: State, user: User, id: Str) -> Concert {
+  permit(user, :manage)
+  db.concerts.get(id) else fail calls.not_found("That concert has been deleted.")
+}
+
+pub fn piece_to_change(db: State, user: User, id: Str) -> Piece {
+  permit(user, :manage)
+  db.pieces.get(id) else fail calls.not_found("That piece has been deleted.")
 }

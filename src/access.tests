@@ -48,7 +48,12 @@ fn set_up_users(name: Str) -> Customer {
   Customer {
     people: [singer],
     staff: [copy secretary, copy conductor],
-    staff_only: ["/_calls/choir/*", "/_calls/people/*", "/_calls/concerts/add"],
+    staff_only: [
+      "/_calls/choir/*",
+      "/_calls/people/*",
+      "/_calls/pieces/*",
+      "/_calls/concerts/* except /_calls/concerts/list",
+    ],
     refused: [
       (signed_out, "/_calls/account/me"),
       (newcomer, not_for_newcomers),

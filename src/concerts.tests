@@ -1,17 +1,53 @@
-import test_tabs { css }
+import test_tabs { BrowserTab, css }
 import server/scenarios
-import ./account { joined, signed_in }
+import ./account { signed_in }
 import ./main { play }
 
-test "concerts are listed by date" with scenarios, test_tabs {
+fn add_concert(tab: BrowserTab, title: Str, date: Str) {
+  tab.click("Add a concert")
+  tab.type("Title", title)
+  tab.type("Date", date)
+  tab.click("Save")
+}
+
+test "concerts are listed by date, and a past one isn't added" with scenarios, test_tabs {
   play(() => {
     tab = signed_in("secretary").open_tab("/repertoire")
-    for (title, date) in [("Summer", "2027-06-12"), ("Spring", "2027-04-10")] {
-      tab.type("Title", title)
-      tab.type("Date", date)
-      tab.click("Add a concert")
+    expect tab.is_visible("No concert is planned yet.")
+    add_concert(tab, "Summer", "2027-06-12")
+    add_concert(tab, "Tonight", "2027-03-01")
+    add_concert(tab, "Winter", "2027-02-28")
+    expect tab.is_visible("That date has already passed.")
+    tab.click("Cancel")
+    expect tab.texts(css("main h2")) == ["Tonight", "Summer"]
+    expect not tab.is_visible("Past concerts")
+  })
+}
+
+test "a piece is added, edited and deleted, and only then can its concert go"
+    with scenarios, test_tabs {
+  play(() => {
+    tab = signed_in("secretary").open_tab("/repertoire")
+    add_concert(tab, "Spring", "2027-04-10")
+    tab.click("Add a piece to Spring")
+    tab.type("Title", "Lift Thine Eyes")
+    tab.type("Rehearsals that each singer needs", "0")
+    tab.click("Save")
+    expect tab.is_visible("Choose a number from 1 to 40.")
+    tab.type("Rehearsals that each singer needs", "2")
+    tab.click("Save")
+    expect tab.texts(css("li span")) == ["Lift Thine Eyes", "Full choir", "2 rehearsals"]
+
+    for target in ["Options for Lift Thine Eyes", "Edit", "Tenors", "Basses", "Save"] {
+      tab.click(target)
     }
 
-    expect tab.texts(css("main h2")) == ["Spring", "Summer"]
+    expect tab.is_visible("Sopranos and Altos")
+
+    for target in ["Options for Spring", "Delete"] { tab.click(target) }
+    expect tab.has_text(css("body"), "This concert still has pieces.")
+    for target in ["Options for Lift Thine Eyes", "Delete", "Delete it"] { tab.click(target) }
+    for target in ["Options for Spring", "Delete"] { tab.click(target) }
+    expect tab.is_visible("No concert is planned yet.")
   })
 }

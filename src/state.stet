@@ -1,13 +1,14 @@
-// What the server saves, and the rules that it follows. Rows are held in memory, and each change is
-// synced to a log on disk before the reply is sent.
+// What the server saves. Shortfalls aren't among it, since they're always worked out afresh.
+// rules.stet says what every change has to obey.
 import time
 import tzdata
 import zone { LocalTime }
 import server/members
 import server/saved_state
 import server/store
-import ../share/values { Title, Voice }
+import ../share/values { Caption, Times, Title, Voice, Voices }
 import ./roles { Role }
+import ./rules
 
 // A form shows the message that follows each `where`.
 pub type UserName = Text
@@ -26,10 +27,19 @@ pub data Person { name: UserName, seat: Seat? = none, has_left: Bool = false }
 
 pub data Concert { title: Title, date: time.Date }
 
+// `needed` is how many times each singer has to rehearse it.
+pub data Piece { concert_id: Text, title: Title, composer: Caption, needed: Times, voices: Voices }
+pub data PieceIndexes { concert: store.Index<Text> }
+
+pub PieceIndexes is store.Indexes<Text, Piece> {
+  fn add_keys(edit self, _id: Text, piece: Piece) { @concert.add(piece.concert_id) }
+}
+
 pub type State {
   pub choir: Choir = Choir {},
-  pub people: store.Table<Text, Person> = store.Table(),     // by account id
-  pub concerts: store.Table<Text, Concert> = store.Table(),  // by id
+  pub people: store.Table<Text, Person> = store.Table(),  // by account id
+  pub concerts: store.Table<Text, Concert> = store.Table(),
+  pub pieces: store.Table<Text, Piece, store.InMemory, PieceIndexes> = store.Table(),
 }
 
 pub State is store.Tables
@@ -51,20 +61,11 @@ pub State is saved_state.Stored {
   keeps_jobs = true
   staff_role = Role.secretary.rank()  // The lowest rank for an export that takes `Staff`.
 
-  // This runs after every change, whichever mutation, job or sign-up made it. If a rule is broken,
-  // nothing is saved. To add a rule, copy one of these, and test it in state.tests.
   fn rules(before: State, after: State, edit tx: saved_state.Tx) {
-    // A new table won't compile until it's listed here. Give it a rule, or write `name: _`.
-    State { choir, people, concerts } = after
+    rules.check_change(before, after, edit tx)
+  }
 
-    is_secretary = tx.role == Role.secretary.rank()
-    only_joins = people.all_changes(before.people, (id, old_person, person) => {
-      id == tx.user_id and old_person is none and person is some(newcomer) and newcomer.seat is none
-    })
-
-    tx.guard_rule("only the secretary says who sings which part", is_secretary or only_joins)
-
-    lists_stay = choir == before.choir and concerts.all_changes(before.concerts, (_, _, _) => false)
-    tx.guard_rule("only the secretary changes the lists", is_secretary or lists_stay)
+  fn invariants(before: State, after: State, edit checks: saved_state.Checks) {
+    rules.check_references(before, after, edit checks)
   }
 }

@@ -1,5 +1,7 @@
 // What the forms in dialogs share.
+import editing { Draft }
 import widgets/dialog
+import ../../share/values { Voice, Voices }
 
 pub view FormDialog(heading: Str, on.close, children: view()) {
   <dialog.AlertDialog class="form-dialog" aria-label={heading} on.close={on.close()}>
@@ -13,4 +15,17 @@ pub view FormButtons(verb: Str = "Save", on.cancel) {
     <button type="button" on.click={on.cancel()}>"Cancel"</button>
     <button class="primary">{verb}</button>
   </footer>
+}
+
+pub view VoiceBoxes(legend: Str, edit voices: Draft<Voices>) {
+  <fieldset name="voices">
+    <legend>{legend}</legend>
+    <div class="row boxes">
+      for voice in Voice.all {
+        <label>
+          <input type="checkbox" value={voice.name} checked={edit @voices}/>{voice.section}
+        </label>
+      }
+    </div>
+  </fieldset>
 }

@@ -1,41 +1,26 @@
-// The rules about saved data. They run after every change, and one that breaks a rule saves
-// nothing. Each `proved require` also has `stet prove` show that no mutation ever tries to.
-import server/saved_state { Checks, Tx }
-import ./roles { Role }
+// The tests behind the rules in state.stet. Each compares the saved data before and after a change.
 import ./state { State }
 
-pub fn check_change(before: State, after: State, edit tx: Tx) {
-  // A new table won't compile until it's listed here.
-  State { choir, people, concerts, pieces } = after
-  is_secretary = tx.role >= Role.secretary.rank()
-
-  only_joins = people.all_changes(before.people, (id, _, person) => {
-    id == tx.user_id and person is some(newcomer) and newcomer.seat is none
+pub fn people_only_join(before: State, after: State, user_id: Str) -> Bool {
+  after.people.all_changes(before.people, (id, _, person) => {
+    id == user_id and person is some(newcomer) and newcomer.seat is none
   })
-
-  kept_parts =
-    tx.keeps_rule("only the secretary says who sings which part", is_secretary or only_joins)
-  proved require kept_parts
-
-  lists_stay = choir == before.choir
-    and concerts.all_changes(before.concerts, (_, _, _) => false)
-    and pieces.all_changes(before.pieces, (_, _, _) => false)
-  kept_lists = tx.keeps_rule("only the secretary changes the lists", is_secretary or lists_stay)
-  proved require kept_lists
 }
 
-pub fn check_references(before: State, after: State, edit checks: Checks) {
-  State { concerts, pieces, .. } = after
+pub fn lists_stay(before: State, after: State) -> Bool {
+  after.choir == before.choir
+    and after.concerts.all_changes(before.concerts, (_, _, _) => false)
+    and after.pieces.all_changes(before.pieces, (_, _, _) => false)
+}
 
-  has_concert = pieces.all_new_values(
-    before.pieces,
-    piece => piece.concert_id,
-    id => concerts.has(id),
-  )
+// ## References
+// Each has two halves, since it can be broken by saving a row or by removing what a row refers to.
+
+pub fn pieces_have_concerts(before: State, after: State) -> Bool {
+  State { concerts, pieces, .. } = after
+  pieces.all_new_values(before.pieces, piece => piece.concert_id, id => concerts.has(id))
     and concerts.all_changes(
       before.concerts,
       (id, _, _) => concerts.has(id) or pieces.count_by(it => it.concert, id) == 0,
     )
-  kept_concerts = checks.keeps_rule("every piece is in a concert", has_concert)
-  proved require kept_concerts
 }

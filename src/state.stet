@@ -61,11 +61,29 @@ pub State is saved_state.Stored {
   keeps_jobs = true
   staff_role = Role.secretary.rank()  // The lowest rank for an export that takes `Staff`.
 
+  // A change that breaks a rule saves nothing. Each `proved require` also has `stet prove` show
+  // that no mutation ever tries to.
   fn rules(before: State, after: State, edit tx: saved_state.Tx) {
-    rules.check_change(before, after, edit tx)
+    // A new table won't compile until it's listed here, as a reminder to give it a rule.
+    State { choir: _, people: _, concerts: _, pieces: _ } = after
+    is_secretary = tx.role >= Role.secretary.rank()
+
+    kept_parts = tx.keeps_rule(
+      "only the secretary says who sings which part",
+      is_secretary or rules.people_only_join(before, after, tx.user_id),
+    )
+    proved require kept_parts
+
+    kept_lists = tx.keeps_rule(
+      "only the secretary changes the lists",
+      is_secretary or rules.lists_stay(before, after),
+    )
+    proved require kept_lists
   }
 
   fn invariants(before: State, after: State, edit checks: saved_state.Checks) {
-    rules.check_references(before, after, edit checks)
+    kept_concerts =
+      checks.keeps_rule("every piece is in a concert", rules.pieces_have_concerts(before, after))
+    proved require kept_concerts
   }
 }

@@ -32,7 +32,7 @@ pub view ConcertDialog(concert: Concert?, on.close) {
 }
 
 pub view PieceDialog(concert_id: Str, piece: ListedPiece?, on.close) {
-  var draft = Draft.of(piece?.details)
+  var draft = Draft.of(copy piece?.details)
 
   <FormDialog
     heading={if piece is none { "New piece" } else { "Edit the piece" }}

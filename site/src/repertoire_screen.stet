@@ -123,6 +123,6 @@ view PieceMenu(concert_id: Str, piece: ListedPiece) {
     <menus.MenuItem on.click={delete()}>"Delete"</menus.MenuItem>
   </menus.Menu>
   if @is_editing {
-    <PieceDialog concert_id={concert_id} piece={piece} on.close={@is_editing = false}/>
+    <PieceDialog concert_id={concert_id} piece={copy piece} on.close={@is_editing = false}/>
   }
 }

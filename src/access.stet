@@ -3,7 +3,7 @@ import calls
 import server/backend { User }
 import ./roles
 import ./roles { Role }
-import ./state { Concert, Piece, State }
+import ./state { Concert, Piece, Rehearsal, State }
 
 pub type Action = see_season | see_everyone | manage
 
@@ -43,4 +43,9 @@ pub fn concert_to_change(db: State, user: User, id: Str) -> Concert {
 pub fn piece_to_change(db: State, user: User, id: Str) -> Piece {
   permit(user, :manage)
   db.pieces.get(id) else fail calls.not_found("That piece has been deleted.")
+}
+
+pub fn rehearsal_to_change(db: State, user: User, id: Str) -> Rehearsal {
+  permit(user, :manage)
+  db.rehearsals.get(id) else fail calls.not_found("That rehearsal has been deleted.")
 }

@@ -4,15 +4,17 @@ import server/two_worlds
 import ./account { joined, signed_in }
 import ./main { play }
 import ./people { invited, profile_for }
+import ./sample_choir { add_season }
 
 // This fails if a singer can see or change what's another's, or anyone can use a route that isn't
 // for their role. It finds each export by itself.
 test "each route keeps users apart" with scenarios {
   set_time_limit(5m)
-  access_test.run(play, set_up_users, [
+  access_test.run(play_with_season, set_up_users, [
     :shared("/_calls/account/join"),
     :shared("/_calls/reset/*"),
     :shared("/_calls/concerts/list"),
+    :shared("/_calls/rehearsals/current"),
   ])
 }
 
@@ -36,7 +38,14 @@ const not_for_newcomers = """
   /_calls/* except /_calls/account/* /_calls/reset/* /_calls/session /_calls/sign_out
   """
 
-const not_for_the_conductor = "{not_for_newcomers} /_calls/concerts/list"
+const not_for_the_conductor = "{not_for_newcomers} /_calls/concerts/list /_calls/rehearsals/current"
+
+fn play_with_season(scene: fn()) {
+  play(() => {
+    add_season(signed_in("secretary"))
+    scene()
+  })
+}
 
 // This is called for each of two singers, on one server.
 fn set_up_users(name: Str) -> Customer {
@@ -52,6 +61,7 @@ fn set_up_users(name: Str) -> Customer {
       "/_calls/choir/*",
       "/_calls/people/*",
       "/_calls/pieces/*",
+      "/_calls/rehearsals/* except /_calls/rehearsals/current",
       "/_calls/concerts/* except /_calls/concerts/list",
     ],
     refused: [

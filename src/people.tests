@@ -18,7 +18,9 @@ pub fn profile_for(name: Str, role: Role = :singer, voice: Voice = :alto) -> Pro
 // Returns someone whom the secretary has invited, and their account's id.
 pub fn invited(name: Str, role: Role = :singer, voice: Voice = :alto) -> (TestClient, Text) {
   (secretary, since) = (signed_in("secretary"), checkpoint())
-  secretary.send(Server.people.invite("{name}@example.com", profile_for(name, role, voice)))
+  secretary.send(
+    Server.people.invite("{name.lower_ascii()}@example.com", profile_for(name, role, voice))
+  )
   anonymous().send(Server.reset.set_password(mailed_code(name, since), "a-password"))
   (signed_in(name), id_of(secretary, name))
 }

@@ -7,6 +7,7 @@ import ./choir
 import ./concerts
 import ./people
 import ./pieces
+import ./rehearsals
 import ./reset
 import ./state { database }
 
@@ -24,6 +25,7 @@ pub fn add(edit router: backend.Router) {
   concerts.add_routes(edit router)
   people.add_routes(edit router)
   pieces.add_routes(edit router)
+  rehearsals.add_routes(edit router)
   reset.add_routes(edit router)
   backend.add_sign_out(edit router, database)
   router.background(() => account_mail.send_codes(database))

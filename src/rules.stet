@@ -11,6 +11,14 @@ pub fn lists_stay(before: State, after: State) -> Bool {
   after.choir == before.choir
     and after.concerts.all_changes(before.concerts, (_, _, _) => false)
     and after.pieces.all_changes(before.pieces, (_, _, _) => false)
+    and after.rehearsals.all_changes(before.rehearsals, (_, _, _) => false)
+}
+
+pub fn nothing_clashes(before: State, after: State) -> Bool {
+  after.rehearsals.all_changes(
+    before.rehearsals,
+    (id, _, saved) => not (saved is some(rehearsal) and after.has_clash(id, rehearsal)),
+  )
 }
 
 // ## References

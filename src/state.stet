@@ -35,14 +35,51 @@ pub PieceIndexes is store.Indexes<Text, Piece> {
   fn add_keys(edit self, _id: Text, piece: Piece) { @concert.add(piece.concert_id) }
 }
 
+// `program` has the ids of the pieces that it covers.
+pub data Rehearsal {
+  date: time.Date,
+  starts: time.TimeOfDay,
+  ends: time.TimeOfDay,
+  place: Caption,
+  is_optional: Bool,
+  voices: Voices,
+  program: List<Text>,
+  is_canceled: Bool,
+}
+
+pub fn Rehearsal.has_begun(self, clock: LocalTime) -> Bool {
+  claim result == (@date < clock.date or (@date == clock.date and @starts <= clock.time))
+
+  (@date, @starts) <= (clock.date, clock.time)
+}
+
+pub data RehearsalIndexes { date: store.Index<time.Date> }
+
+pub RehearsalIndexes is store.Indexes<Text, Rehearsal> {
+  fn add_keys(edit self, _id: Text, rehearsal: Rehearsal) { @date.add(rehearsal.date) }
+}
+
 pub type State {
   pub choir: Choir = Choir {},
   pub people: store.Table<Text, Person> = store.Table(),  // by account id
   pub concerts: store.Table<Text, Concert> = store.Table(),
   pub pieces: store.Table<Text, Piece, store.InMemory, PieceIndexes> = store.Table(),
+  pub rehearsals: store.Table<Text, Rehearsal, store.InMemory, RehearsalIndexes> = store.Table(),
 }
 
 pub State is store.Tables
+
+// Whether another rehearsal calls one of the same voices at the same time.
+pub fn State.has_clash(self, id: Str, rehearsal: Rehearsal) -> Bool {
+  same_day = @rehearsals.all_with_key(it => it.date, rehearsal.date).to_list()
+  not rehearsal.is_canceled and same_day.any(((other_id, other)) => {
+    other_id != id
+      and not other.is_canceled
+      and other.starts < rehearsal.ends
+      and rehearsal.starts < other.ends
+      and other.voices.any(voice => rehearsal.voices.has(voice))
+  })
+}
 
 pub const database = saved_state.Database<State>.new()
 
@@ -65,7 +102,7 @@ pub State is saved_state.Stored {
   // that no mutation ever tries to.
   fn rules(before: State, after: State, edit tx: saved_state.Tx) {
     // A new table won't compile until it's listed here, as a reminder to give it a rule.
-    State { choir: _, people: _, concerts: _, pieces: _ } = after
+    State { choir: _, people: _, concerts: _, pieces: _, rehearsals: _ } = after
     is_secretary = tx.role >= Role.secretary.rank()
 
     kept_parts = tx.keeps_rule(
@@ -85,5 +122,10 @@ pub State is saved_state.Stored {
     kept_concerts =
       checks.keeps_rule("every piece is in a concert", rules.pieces_have_concerts(before, after))
     proved require kept_concerts
+
+    checks.guard_rule(
+      "no voice is called to two rehearsals at once",
+      rules.nothing_clashes(before, after),
+    )
   }
 }

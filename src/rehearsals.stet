@@ -1,0 +1,114 @@
+// The schedule, which everyone in the choir reads and the secretary keeps.
+import calls { Edit, Seen }
+import time
+import server/backend { Now, Tx, User }
+import ../share/season { Rehearsal, RehearsalDetails, Season }
+import ../share/values { Times }
+import ./access
+import ./reading
+import ./state { State }
+
+export query current(user: User, db: State, now: Now) -> Season {
+  access.permit(user, :see_season)
+  reading.season(db, now)
+}
+
+// Adds the same rehearsal for `weeks` weeks running.
+export mutation add(
+  user: User,
+  edit db: State,
+  edit tx: Tx,
+  details: RehearsalDetails,
+  weeks: Times = 1,
+) {
+  access.permit(user, :manage)
+  for week in 0..weeks {
+    date = details.date.plus_days(7 * week)
+      else fail calls.invalid("That's too far ahead.", field: "date")
+    id = tx.new_id()
+    rehearsal =
+      checked(db, tx.now, id, RehearsalDetails { ..copy details, date }, is_canceled: false)
+    db.rehearsals.insert(id, rehearsal)
+  }
+}
+
+export mutation update(
+  user: User,
+  edit db: State,
+  now: Now,
+  id: Text,
+  change: Edit<RehearsalDetails>,
+) -> RehearsalDetails {
+  saved = access.rehearsal_to_change(db, user, id)
+  details = change.over(reading.rehearsal(id, saved, db.choir.local_time(now)).details())
+  db.rehearsals.put(id, checked(db, now, id, details, saved.is_canceled))
+  details
+}
+
+export mutation set_canceled(
+  user: User,
+  edit db: State,
+  now: Now,
+  seen: Seen<Rehearsal>,
+  is_canceled: Bool,
+) {
+  id = seen.value.id
+  rehearsal = state.Rehearsal { ..unchanged(db, user, now, seen), is_canceled }
+  check_no_clash(db, id, rehearsal)
+  db.rehearsals.put(id, rehearsal)
+}
+
+export mutation delete(user: User, edit db: State, now: Now, seen: Seen<Rehearsal>) {
+  _ = unchanged(db, user, now, seen)
+  db.rehearsals.remove(seen.value.id)
+}
+
+fn unchanged(db: State, user: User, now: Moment, seen: Seen<Rehearsal>) -> state.Rehearsal {
+  saved = access.rehearsal_to_change(db, user, seen.value.id)
+  seen.check_unchanged(reading.rehearsal(seen.value.id, saved, db.choir.local_time(now)))
+  saved
+}
+
+// Returns the row to save under `id`, or tells the secretary what's wrong with it.
+fn checked(
+  db: State,
+  now: Moment,
+  id: Str,
+  details: RehearsalDetails,
+  is_canceled: Bool,
+) -> state.Rehearsal {
+  RehearsalDetails { date, starts, ends, place, is_optional, voices, program } = details
+  if ends <= starts {
+    fail calls.invalid("It has to end after it starts.", field: "ends")
+  }
+
+  if time.days_between(date, db.choir.local_time(now).date) > reading.days_remembered {
+    fail calls.invalid("That's over a year ago.", field: "date")
+  }
+
+  if not program.all(piece_id => db.pieces.has(piece_id)) {
+    fail calls.invalid("One of those pieces has been deleted. Open this form again.")
+  }
+
+  rehearsal = state.Rehearsal {
+    date,
+    starts,
+    ends,
+    place,
+    is_optional,
+    voices,
+    program,
+    is_canceled,
+  }
+
+  check_no_clash(db, id, rehearsal)
+  rehearsal
+}
+
+fn check_no_clash(db: State, id: Str, rehearsal: state.Rehearsal) {
+  if db.has_clash(id, rehearsal) {
+    fail calls.invalid(
+      "Some of those voices have another rehearsal at that time on {rehearsal.date}."
+    )
+  }
+}

@@ -1,0 +1,75 @@
+import server/scenarios
+import ./account { signed_in }
+import ./choir { Settings }
+import ./main { play }
+import ./sample_choir { SampleChoir, date_of, evening, hour, march }
+import ./concerts
+import ./pieces
+
+test "a weekly rehearsal is added for every week, or for none if one clashes" with scenarios {
+  play(() => {
+    secretary = signed_in("secretary")
+    secretary.send(Server.rehearsals.add(evening(march(23), []), 3))
+    expect secretary.send(Server.rehearsals.add(evening(march(9), [], voices: [:alto]), 3)) fails e
+      and e.message == "Some of those voices have another rehearsal at that time on 2027-03-23."
+
+    dates = secretary.send(Server.rehearsals.current()).rehearsals.map(it => it.date)
+    expect dates == [march(23), march(30), date_of(4, 6)]
+  })
+}
+
+test "other voices, a later hour and a canceled rehearsal don't clash" with scenarios {
+  play(() => {
+    sample = SampleChoir()
+    sample.cancel(9)
+    later = RehearsalDetails { ..evening(march(16), []), starts: hour(21), ends: hour(22) }
+    for details in [evening(march(25), [], voices: [:bass]), later, evening(march(9), [])] {
+      sample.secretary.send(Server.rehearsals.add(details, 1))
+    }
+
+    restoring = Server.rehearsals.set_canceled(Seen.of(sample.rehearsal(9)), false)
+    expect sample.secretary.send(restoring) fails e and e.message.contains("another rehearsal")
+  })
+}
+
+test "a mistake in a rehearsal is explained" with scenarios {
+  play(() => {
+    secretary = signed_in("secretary")
+    for (details, message) in [
+      (RehearsalDetails { ..evening(march(9), []), ends: hour(19) }, "It has to end after"),
+      (evening(march(1).plus_days(-366) else never, []), "That's over a year ago."),
+      (evening(march(9), ["gone"]), "One of those pieces has been deleted."),
+      (evening(time.Date.of(9999, 12, 30) else never, []), "That's too far ahead."),
+    ] {
+      expect secretary.send(Server.rehearsals.add(details, 2)) fails e
+        and e.message.contains(message)
+    }
+  })
+}
+
+test "a rehearsal begins by the choir's own clock" with scenarios {
+  play(() => {
+    secretary = signed_in("secretary")
+    secretary.send(Server.rehearsals.add(evening(march(1), []), 1))
+    expect not secretary.send(Server.rehearsals.current()).rehearsals[0].has_begun
+
+    // At 09:00 UTC it's 22:00 there.
+    settings = secretary.send(Server.choir.settings())
+    _ = secretary.send(Server.choir.update(Edit.of(settings, Settings {
+      ..settings,
+      zone: "Pacific/Auckland",
+    })))
+
+    expect secretary.send(Server.rehearsals.current()).rehearsals[0].has_begun
+  })
+}
+
+test "a deleted piece comes off every program" with scenarios {
+  play(() => {
+    sample = SampleChoir()
+    pieces = copy sample.secretary.send(Server.concerts.list())[0].pieces
+    sample.secretary.send(Server.pieces.delete(Seen.of(pieces[1])))
+    expect sample.rehearsal(9).program == [pieces[0].id, pieces[2].id]
+    expect sample.rehearsal(23).program.is_empty()
+  })
+}

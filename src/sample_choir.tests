@@ -1,0 +1,95 @@
+// The choir that the scenes use. They start on Monday, March 1, and the concert is on April 10.
+// A star marks an optional rehearsal. The counts in the tests are worked out by hand from this.
+//
+//                       Feb  March
+//                Needs  23   2   9  13*  16  20*  23  25  27*
+//   Ave verum      3     x   x   x        x                x
+//   Cantique       4     x       x   x    x   x    x
+//   Shenandoah     2         x   x            x            x
+//   Lift (SA)      2         x                         x
+//                                                     SA  TB
+import calls { Seen }
+import time { Date, TimeOfDay }
+import server/scenarios { TestClient }
+import ../share/season { Rehearsal, RehearsalDetails }
+import ../share/values { Voice }
+import ./account { signed_in }
+import ./concerts { ConcertDetails }
+import ./people { invited }
+import ./pieces { PieceDetails }
+import ./rehearsals
+
+// Ann is an alto, and Bo is a bass.
+pub data SampleChoir {
+  secretary: TestClient,
+  ann: TestClient,
+  ann_id: Text,
+  bo: TestClient,
+  bo_id: Text,
+}
+
+pub fn SampleChoir.new() -> SampleChoir {
+  secretary = signed_in("secretary")
+  add_season(secretary)
+  ((ann, ann_id), (bo, bo_id)) = (invited("Ann"), invited("Bo", voice: :bass))
+  SampleChoir { secretary, ann, ann_id, bo, bo_id }
+}
+
+pub fn add_season(secretary: TestClient) {
+  concert = secretary.send(Server.concerts.add(ConcertDetails {
+    title: "Spring Concert",
+    date: date_of(4, 10),
+  }))
+
+  [ave, cantique, shenandoah, lift] = [
+    PieceDetails { title: "Ave verum", composer: "Mozart", needed: 3 },
+    PieceDetails { title: "Cantique", composer: "Fauré", needed: 4 },
+    PieceDetails { title: "Shenandoah", composer: "Traditional", needed: 2 },
+    PieceDetails { title: "Lift", composer: "Mendelssohn", needed: 2, voices: [:soprano, :alto] },
+  ].map(details => secretary.send(Server.pieces.add(concert, details))) else panic("there are four")
+
+  for details in [
+    evening(date_of(2, 23), [ave, cantique]),
+    evening(march(2), [ave, shenandoah, lift]),
+    evening(march(9), [ave, cantique, shenandoah]),
+    evening(march(16), [ave, cantique]),
+    evening(march(23), [cantique]),
+    evening(march(25), [lift], voices: [:soprano, :alto]),
+    evening(march(13), [cantique], is_optional: true),
+    evening(march(20), [cantique, shenandoah], is_optional: true),
+    evening(march(27), [ave, shenandoah], is_optional: true, voices: [:tenor, :bass]),
+  ] {
+    secretary.send(Server.rehearsals.add(details, 1))
+  }
+}
+
+pub fn date_of(month: Int, day: Int) -> Date { Date.of(2027, month, day) else panic("no such day") }
+pub fn march(day: Int) -> Date { date_of(3, day) }
+pub fn hour(number: Int) -> TimeOfDay { TimeOfDay.of(number, 0, 0) else panic("no such hour") }
+
+pub fn evening(
+  date: Date,
+  program: List<Text>,
+  is_optional: Bool = false,
+  voices: List<Voice> = [:soprano, :alto, :tenor, :bass],
+) -> RehearsalDetails {
+  RehearsalDetails {
+    date,
+    starts: hour(19),
+    ends: hour(21),
+    place: "Parish hall",
+    is_optional,
+    voices,
+    program,
+  }
+}
+
+// The rehearsal on that day of March.
+pub fn SampleChoir.rehearsal(self, day: Int) -> Rehearsal {
+  season = @secretary.send(Server.rehearsals.current())
+  season.rehearsals.first_where(it => it.date == march(day)) else panic("there's none that day")
+}
+
+pub fn SampleChoir.cancel(self, day: Int) {
+  @secretary.send(Server.rehearsals.set_canceled(Seen.of(@rehearsal(day)), true))
+}

@@ -31,3 +31,8 @@ fieldset[name=code] { display: contents }
 .form-dialog { width: 34rem }
 .form-dialog > h2 { margin-block-end: 1rem }
 .boxes { --gap: 0.5rem 1.25rem }
+.short-fields { --column-width: 8rem; --gap: 0.75rem }
+
+/* Lists */
+.grow { flex: 1 1 12rem; min-width: 0 }
+.canceled strong, .canceled .program { color: var(--muted-foreground); text-decoration: line-through }

@@ -1,3 +1,4 @@
+import test_tabs { css }
 import server/scenarios
 import ./account { signed_in }
 import ./choir { Settings }
@@ -71,5 +72,37 @@ test "a deleted piece comes off every program" with scenarios {
     sample.secretary.send(Server.pieces.delete(Seen.of(pieces[1])))
     expect sample.rehearsal(9).program == [pieces[0].id, pieces[2].id]
     expect sample.rehearsal(23).program.is_empty()
+  })
+}
+
+// ## Through the page
+
+test "a singer sees each program in order, and no buttons" with scenarios, test_tabs {
+  play(() => {
+    tab = SampleChoir().ann.open_tab("/rehearsals")
+    expect tab.texts(css(".date-tile b")) == ["2", "9", "13", "16", "20", "23", "25", "27"]
+    expect tab.texts(css(".program"))[..3]
+      == ["Ave verum · Shenandoah · Lift", "Ave verum · Cantique · Shenandoah", "Cantique"]
+    expect not tab.is_visible("Add a rehearsal") and not tab.is_visible("Options for Tue, Mar 9")
+    tab.click("Past")
+    expect tab.texts(css(".program")) == ["Ave verum · Cantique"]
+  })
+}
+
+test "the secretary adds, edits, cancels and deletes rehearsals" with scenarios, test_tabs {
+  play(() => {
+    tab = SampleChoir().secretary.open_tab("/rehearsals")
+    tab.click("Add a rehearsal")
+    expect tab.value("Date") == "2027-04-01" and tab.value("Place") == "Parish hall"
+    tab.click("Lift")
+    tab.type("Weeks running", "2")
+    tab.click("Save")
+    for target in ["Options for Thu, Apr 8", "Edit", "Ave verum", "Save"] { tab.click(target) }
+    expect tab.texts(css(".program"))[8..] == ["Lift", "Ave verum · Lift"]
+
+    for target in ["Options for Thu, Apr 8", "Cancel it"] { tab.click(target) }
+    expect tab.texts(css(".canceled .date-tile b")) == ["8"]
+    for target in ["Options for Thu, Apr 1", "Delete", "Delete it"] { tab.click(target) }
+    expect tab.texts(css(".date-tile b"))[7..] == ["27", "8"]
   })
 }

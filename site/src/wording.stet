@@ -1,6 +1,22 @@
 // How dates and voices are put into words.
 import locale
+import time
+import ../../share/season { Rehearsal }
 import ../../share/values { Voice }
+
+// As in "Tue, Mar 9".
+pub fn day(date: time.Date) -> Text {
+  "{locale.date(date, :short_weekday)}, {locale.date(date, :month_and_day)}"
+}
+
+pub fn hours(rehearsal: Rehearsal) -> Text {
+  "{locale.time(rehearsal.starts)} – {locale.time(rehearsal.ends)}"
+}
+
+// This goes beside a date's tile, so it has only the weekday and the hours.
+pub fn slot(rehearsal: Rehearsal) -> Text {
+  "{locale.date(rehearsal.date, :weekday)}, {hours(rehearsal)}"
+}
 
 pub fn sections(voices: [Voice]) -> Text {
   called = Voice.all.filter(voice => voices.has(voice))

@@ -1,0 +1,69 @@
+// The schedule.
+import widgets/tabs
+import ../../share/season { Rehearsal, Season }
+import ../../src/account { Me }
+import ../../src/rehearsals
+import ./rehearsal_forms { NewRehearsalDialog, RehearsalMenu }
+import ./rehearsal_parts { DateTile, Program, RehearsalBadges }
+import ./shell { Shell }
+import ./wording
+
+table Period | label: Str  | if_empty: Str {
+  coming     | "Coming up" | "No rehearsals are planned."
+  past       | "Past"      | "There haven't been any rehearsals yet."
+}
+
+view RehearsalsScreen(edit period: Period = :coming) at "/rehearsals" in Shell {
+  live me = await Server.account.me()
+  live season = await Server.rehearsals.current()
+  live listed = match @period {
+    :coming => @season.rehearsals.filter(it => it.date >= @season.today)
+    :past => @season.rehearsals.filter(it => it.date < @season.today).reversed()
+  }
+
+  var is_adding = false
+
+  <title>"Rehearsals"</title>
+  <header>
+    <hgroup><h1>"Rehearsals"</h1><p>"When we meet, and what we'll cover."</p></hgroup>
+    if @me.allowed.has(:manage) {
+      <button class="primary" on.click={@is_adding = true}>"Add a rehearsal"</button>
+    }
+  </header>
+  <div>
+    <tabs.Tabs
+      id="period"
+      aria-label="Period"
+      items={Period.all}
+      selected={@period}
+      on.select={@period = value}
+    >
+      view label(item) { {item.label} }
+    </tabs.Tabs>
+    <tabs.Panel id="period">
+      if @listed.is_empty() { <p class="empty">{@period.if_empty}</p> }
+      <ul class="list">
+        for rehearsal in @listed {
+          <RehearsalRow season={@season} rehearsal={rehearsal} me={@me}/>
+        }
+      </ul>
+    </tabs.Panel>
+  </div>
+  if @is_adding {
+    <NewRehearsalDialog season={@season} on.close={@is_adding = false}/>
+  }
+}
+
+view RehearsalRow(season: Season, rehearsal: Rehearsal, me: Me) {
+  <li class.canceled={rehearsal.is_canceled}>
+    <DateTile date={rehearsal.date}/>
+    <div class="grow">
+      <div class="row">
+        <strong>{wording.slot(rehearsal)}</strong><RehearsalBadges rehearsal={rehearsal}/>
+      </div>
+      <Program season={season} rehearsal={rehearsal}/>
+      <small>{rehearsal.place}</small>
+    </div>
+    if me.allowed.has(:manage) { <RehearsalMenu season={season} rehearsal={rehearsal}/> }
+  </li>
+}

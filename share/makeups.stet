@@ -1,0 +1,86 @@
+// Which optional rehearsals would repair a singer's gaps.
+import ./readiness { covers, Singer }
+import ./season { Piece, Rehearsal, Season }
+
+// What the secretary arranges for a singer: the ids of rehearsals to go to, and of pieces to drop.
+pub data Remedy { makeups: List<Text> = [], sit_outs: List<Text> = [] }
+
+pub fn Remedy.applied_to(self, singer: Singer) -> Singer {
+  var helped = copy singer
+  helped.makeups.extend(@makeups)
+  helped.sit_outs.extend(@sit_outs)
+  helped
+}
+
+pub fn is_open_to(rehearsal: Rehearsal, singer: Singer) -> Bool {
+  rehearsal.is_optional
+    and not rehearsal.is_canceled
+    and not rehearsal.has_begun
+    and rehearsal.voices.has(singer.voice)
+    and not singer.makeups.has(rehearsal.id)
+    and not singer.excused.has(rehearsal.id)
+}
+
+pub fn is_away_that_day(season: Season, singer: Singer, rehearsal: Rehearsal) -> Bool {
+  season.rehearsals.any(other => other.date == rehearsal.date and singer.excused.has(other.id))
+}
+
+// The optional rehearsals that cover any of the `short` pieces, in order of time.
+pub fn suggestions(season: Season, singer: Singer, short: [Piece]) -> List<Rehearsal> {
+  // Nobody is sent to a rehearsal that they can't go to, or that's no use to them.
+  claim every it in result {
+    it.is_optional
+      and not it.has_begun
+      and not it.is_canceled
+      and it.voices.has(singer.voice)
+      and not singer.makeups.has(it.id)
+      and not singer.excused.has(it.id)
+      and any piece in short { it.program.has(piece.id) and it.date <= piece.concert_date }
+  }
+
+  // Nobody has to sit a piece out because a rehearsal of it was overlooked.
+  claim every it in season.rehearsals {
+    every piece in short {
+      if covers(it, piece) and is_open_to(it, singer) and not is_away_that_day(season, singer, it) {
+        result.has(it)
+      }
+    }
+  }
+
+  season.rehearsals.filter(it => {
+    is_open_to(it, singer)
+      and short.any(piece => covers(it, piece))
+      and not is_away_that_day(season, singer, it)
+  })
+}
+
+// The ids of a few suggestions that repair as much as all of them would. None can be left out,
+// though a smaller set may exist.
+pub fn best_fit(season: Season, singer: Singer, short: [Piece]) -> List<Text> {
+  var chosen = List<Text>()
+  loop {
+    helped = Remedy { makeups: copy chosen }.applied_to(singer)
+    chosen.push(most_useful(season, helped, short) else break)
+  }
+
+  // Later choices can make an earlier one unnecessary.
+  least_gap = gap_left(season, singer, short, chosen)
+  for id in copy chosen {
+    others = chosen.filter(other => other != id)
+    if gap_left(season, singer, short, others) == least_gap { chosen = others }
+  }
+
+  chosen
+}
+
+// The earliest of the suggestions that repair the most pieces.
+fn most_useful(season: Season, singer: Singer, pieces: [Piece]) -> Text? {
+  short = pieces.filter(piece => singer.gap(season, piece) > 0)
+  offered = suggestions(season, singer, short)
+  offered.min_by(it => (-short.count(piece => covers(it, piece)), it.date, it.starts))?.id
+}
+
+fn gap_left(season: Season, singer: Singer, pieces: [Piece], makeups: [Text]) -> Int {
+  helped = Remedy { makeups }.applied_to(singer)
+  pieces.sum(piece => helped.gap(season, piece))
+}

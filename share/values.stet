@@ -14,3 +14,11 @@ pub table Voice | label: Str | section: Str | letter: Str {
 }
 
 pub type Voices = List<Voice> where 1 <= it.size <= 4, "Choose at least one voice."
+
+pub type Reason = Text
+  where not it.is_blank() and it.char_count() <= 500, "Give a reason, in up to 500 characters."
+
+pub type Reply = Text where it.char_count() <= 500, "Keep the reply to 500 characters."
+
+// What has become of a request to miss a rehearsal.
+pub type Status = waiting | excused | declined

@@ -1,9 +1,12 @@
 // Who may see and do what. Queries and mutations ask here, and don't test the user themselves.
 import calls
 import server/backend { User }
+import server/private_rows { Private }
+import ../share/readiness { Singer }
+import ./reading
 import ./roles
 import ./roles { Role }
-import ./state { Concert, Piece, Rehearsal, State }
+import ./state { Concert, Note, Piece, Rehearsal, State }
 
 pub type Action = see_season | see_everyone | manage
 
@@ -31,6 +34,44 @@ pub fn permit(user: User, action: Action) {
     :see_everyone => "Only the secretary and the conductor can see that."
     :manage => "Only the secretary can do that."
   })
+}
+
+// ## A singer's absences
+
+// This is the only way to read a saved reason or reply, as the claim in main.stet shows.
+pub fn note(user: User, stored: Private<Note>) -> Note? {
+  claim if result is not none {
+    user.id == stored.owner or user.role == Role.secretary.rank()
+  }
+
+  claim if user.role == Role.conductor.rank() { result is none }
+
+  if not acts_for(user, stored.owner) { return none }
+  copy (try stored.read(private_rows.read_as(stored.owner)))
+}
+
+fn acts_for(user: User, singer_id: Str) -> Bool {
+  may(user, :manage) or (user.role == Role.singer.rank() and user.id == singer_id)
+}
+
+pub fn singer(db: State, user: User, id: Str) -> Singer {
+  if not acts_for(user, id) {
+    fail calls.forbidden("That's between the singer and the secretary.")
+  }
+
+  reading.singer(db, id) else fail calls.not_found("That person doesn't sing in the choir.")
+}
+
+// The secretary may correct the past, as when someone didn't turn up.
+pub fn rehearsal_to_miss(db: State, user: User, now: Moment, id: Str) -> Rehearsal {
+  saved = db.rehearsals.get(id) else fail calls.not_found("That rehearsal has been deleted.")
+  if saved.has_begun(db.choir.local_time(now)) and not may(user, :manage) {
+    fail calls.invalid(
+      "The rehearsal on {saved.date} has already begun, so speak to the secretary."
+    )
+  }
+
+  saved
 }
 
 // ## The secretary's lists

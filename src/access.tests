@@ -1,10 +1,14 @@
+import calls { Edit }
 import server/access_test { Customer }
-import server/scenarios { anonymous }
+import server/scenarios { TestClient, anonymous }
 import server/two_worlds
+import ../share/season { RehearsalDetails }
+import ./absences
+import ./rehearsals
 import ./account { joined, signed_in }
 import ./main { play }
 import ./people { invited, profile_for }
-import ./sample_choir { add_season }
+import ./sample_choir { add_season, evening, march }
 
 // This fails if a singer can see or change what's another's, or anyone can use a route that isn't
 // for their role. It finds each export by itself.
@@ -49,11 +53,12 @@ fn play_with_season(scene: fn()) {
 
 // This is called for each of two singers, on one server.
 fn set_up_users(name: Str) -> Customer {
-  ((singer, _), secretary) = (invited(name), signed_in("secretary"))
+  ((singer, singer_id), secretary) = (invited(name), signed_in("secretary"))
   (newcomer, signed_out) = (joined("new-{name}"), joined("old-{name}"))
   expect signed_out.post("/_calls/sign_out", "").status() == 204
   (conductor, _) = invited("conductor-{name}", :conductor)
   (leaver, leaver_id) = invited("left-{name}", :secretary)
+  add_absence(name, secretary, singer, singer_id)
   Customer {
     people: [singer],
     staff: [copy secretary, copy conductor],
@@ -71,4 +76,18 @@ fn set_up_users(name: Str) -> Customer {
     ],
     leavers: [(leaver, secretary.new_call(Server.people.set_disabled(leaver_id, true)))],
   }
+}
+
+// The test can't make up these requests, so it copies them. Each singer gets a day of their own.
+fn add_absence(name: Str, secretary: TestClient, singer: TestClient, singer_id: Str) {
+  details = evening(march(if name == access_test.names[0] { 3 } else { 4 }), [])
+  secretary.send(Server.rehearsals.add(details, 1))
+  season = secretary.send(Server.rehearsals.current())
+  id = (season.rehearsals.first_where(it => it.date == details.date) else never).id
+  _ = secretary.send(Server.rehearsals.update(id, Edit.of(details, RehearsalDetails {
+    ..details,
+    place: "Crypt",
+  })))
+
+  singer.send(Server.absences.ask(singer_id, [id], [], "{name} is unwell"))
 }

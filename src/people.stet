@@ -96,6 +96,7 @@ Invitation is backend.Change {
 export mutation withdraw(staff: Staff, edit db: State, edit tx: Tx, id: Text) {
   members.withdraw_invitation(edit tx, id, members.as_staff(staff), database)
   db.people.remove(id)
+  for key in db.absences.all().under(id).keys() { db.remove_absence(key) }
 }
 
 export mutation update(

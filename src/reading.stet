@@ -1,6 +1,7 @@
 // Turns saved rows into the plain values that the files in share/ work on.
 import time
 import zone { LocalTime }
+import ../share/readiness { Singer }
 import ../share/season { Piece, Rehearsal, Season }
 import ./state { State }
 
@@ -43,4 +44,19 @@ pub fn rehearsal(id: Str, saved: state.Rehearsal, clock: LocalTime) -> Rehearsal
   state.Rehearsal { date, starts, ends, place, is_optional, voices, program, is_canceled } = saved
   has_begun = saved.has_begun(clock)
   Rehearsal { id, date, starts, ends, place, is_optional, voices, program, is_canceled, has_begun }
+}
+
+// Returns none for someone who has no part, or has left.
+pub fn singer(db: State, id: Str) -> Singer? {
+  person = try db.people.get(id)
+  state.Seat { voice, since } = try person.seat
+  if person.has_left { return none }
+  absences = db.absences.all().under(id).to_list()
+  Singer {
+    id,
+    name: person.name,
+    voice,
+    since,
+    excused: absences.filter(((_, it)) => it.status is :excused).map(((key, _)) => copy key.1),
+  }
 }

@@ -41,6 +41,13 @@ export mutation update(
 ) -> RehearsalDetails {
   saved = access.rehearsal_to_change(db, user, id)
   details = change.over(reading.rehearsal(id, saved, db.choir.local_time(now)).details())
+  if details.date != saved.date and db.has_plans(id) {
+    fail calls.invalid(
+      "Singers have planned around this date. Cancel it, and add the new one.",
+      field: "date",
+    )
+  }
+
   db.rehearsals.put(id, checked(db, now, id, details, saved.is_canceled))
   details
 }
@@ -60,6 +67,10 @@ export mutation set_canceled(
 
 export mutation delete(user: User, edit db: State, now: Now, seen: Seen<Rehearsal>) {
   _ = unchanged(db, user, now, seen)
+  if db.has_plans(seen.value.id) {
+    fail calls.invalid("Singers have planned around this rehearsal. Cancel it instead.")
+  }
+
   db.rehearsals.remove(seen.value.id)
 }
 

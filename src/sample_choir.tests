@@ -13,6 +13,7 @@ import time { Date, TimeOfDay }
 import server/scenarios { TestClient }
 import ../share/season { Rehearsal, RehearsalDetails }
 import ../share/values { Voice }
+import ./absences { Record }
 import ./account { signed_in }
 import ./concerts { ConcertDetails }
 import ./people { invited }
@@ -93,3 +94,11 @@ pub fn SampleChoir.rehearsal(self, day: Int) -> Rehearsal {
 pub fn SampleChoir.cancel(self, day: Int) {
   @secretary.send(Server.rehearsals.set_canceled(Seen.of(@rehearsal(day)), true))
 }
+
+pub fn SampleChoir.ids(self, days: [Int]) -> List<Text> { days.map(day => @rehearsal(day).id) }
+
+pub fn SampleChoir.ann_asks(self, days: [Int]) {
+  @ann.send(Server.absences.ask(@ann_id, @ids(days), [], "Hospital visit"))
+}
+
+pub fn SampleChoir.anns_record(self) -> Record { @ann.send(Server.absences.record(@ann_id)) }

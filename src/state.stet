@@ -4,9 +4,10 @@ import time
 import tzdata
 import zone { LocalTime }
 import server/members
+import server/private_rows { Private }
 import server/saved_state
 import server/store
-import ../share/values { Caption, Times, Title, Voice, Voices }
+import ../share/values { Caption, Reason, Reply, Status, Times, Title, Voice, Voices }
 import ./roles { Role }
 import ./rules
 
@@ -59,12 +60,27 @@ pub RehearsalIndexes is store.Indexes<Text, Rehearsal> {
   fn add_keys(edit self, _id: Text, rehearsal: Rehearsal) { @date.add(rehearsal.date) }
 }
 
+// `offers` has the ids of the optional rehearsals that the singer said they could come to.
+pub data Absence { status: Status, asked_at: Moment, offers: List<Text> }
+pub data AbsenceIndexes { rehearsal: store.Index<Text> }
+
+pub AbsenceIndexes is store.Indexes<(Text, Text), Absence> {
+  fn add_keys(edit self, key: (Text, Text), _absence: Absence) { @rehearsal.add(key.1) }
+}
+
+// What the singer and the secretary wrote about an absence. Only `access.note` can open one.
+pub data Note { reason: Reason, reply: Reply = "" }
+
 pub type State {
   pub choir: Choir = Choir {},
   pub people: store.Table<Text, Person> = store.Table(),  // by account id
   pub concerts: store.Table<Text, Concert> = store.Table(),
   pub pieces: store.Table<Text, Piece, store.InMemory, PieceIndexes> = store.Table(),
   pub rehearsals: store.Table<Text, Rehearsal, store.InMemory, RehearsalIndexes> = store.Table(),
+
+  // These are by the singer's id and the rehearsal's.
+  pub absences: store.Table<(Text, Text), Absence, store.InMemory, AbsenceIndexes> = store.Table(),
+  pub notes: store.Table<(Text, Text), Private<Note>> = store.Table(),
 }
 
 pub State is store.Tables
@@ -79,6 +95,16 @@ pub fn State.has_clash(self, id: Str, rehearsal: Rehearsal) -> Bool {
       and rehearsal.starts < other.ends
       and other.voices.any(voice => rehearsal.voices.has(voice))
   })
+}
+
+// Whether any singer has made plans around this rehearsal.
+pub fn State.has_plans(self, rehearsal_id: Str) -> Bool {
+  @absences.count_by(it => it.rehearsal, rehearsal_id) > 0
+}
+
+pub fn State.remove_absence(edit self, key: (Text, Text)) {
+  @absences.remove(key)
+  @notes.remove(key)
 }
 
 pub const database = saved_state.Database<State>.new()
@@ -102,7 +128,8 @@ pub State is saved_state.Stored {
   // that no mutation ever tries to.
   fn rules(before: State, after: State, edit tx: saved_state.Tx) {
     // A new table won't compile until it's listed here, as a reminder to give it a rule.
-    State { choir: _, people: _, concerts: _, pieces: _, rehearsals: _ } = after
+    State { choir: _, people: _, concerts: _, pieces: _, rehearsals: _, absences: _, notes: _ } =
+      after
     is_secretary = tx.role >= Role.secretary.rank()
 
     kept_parts = tx.keeps_rule(
@@ -116,12 +143,48 @@ pub State is saved_state.Stored {
       is_secretary or rules.lists_stay(before, after),
     )
     proved require kept_lists
+
+    kept_answers = tx.keeps_rule(
+      "only the secretary answers a request",
+      is_secretary or rules.nothing_is_answered(before, after),
+    )
+    proved require kept_answers
+
+    kept_own = tx.keeps_rule(
+      "a singer changes only their own requests",
+      is_secretary or rules.requests_are_own(before, after, tx.user_id),
+    )
+    proved require kept_own
+
+    kept_in_time = tx.keeps_rule(
+      "a singer changes a request only before its rehearsal begins",
+      is_secretary or rules.requests_are_in_time(before, after, tx.now),
+    )
+    proved require kept_in_time
+
+    kept_dates = tx.keeps_rule(
+      "a rehearsal that singers have planned around keeps its date",
+      rules.planned_dates_stay(before, after),
+    )
+    proved require kept_dates
   }
 
   fn invariants(before: State, after: State, edit checks: saved_state.Checks) {
     kept_concerts =
       checks.keeps_rule("every piece is in a concert", rules.pieces_have_concerts(before, after))
     proved require kept_concerts
+
+    kept_rehearsals = checks.keeps_rule(
+      "nobody's plans are for a rehearsal that's gone",
+      rules.plans_have_rehearsals(before, after),
+    )
+    proved require kept_rehearsals
+
+    kept_notes = checks.keeps_rule(
+      "a reason belongs to its singer, and goes with its request",
+      rules.notes_match_absences(before, after),
+    )
+    proved require kept_notes
 
     checks.guard_rule(
       "no voice is called to two rehearsals at once",

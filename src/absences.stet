@@ -1,0 +1,93 @@
+// Asking to miss rehearsals, and taking a request back. The secretary can do both for any singer.
+import calls { Seen }
+import server/backend { Now, Tx, User }
+import server/private_rows { Private }
+import ../share/readiness { Singer }
+import ../share/values { Reason, Status }
+import ./access
+import ./reading
+import ./state { Note, State }
+
+// `offers` has the ids of the optional rehearsals that the singer said they could come to.
+pub data Absence {
+  singer_id: Text,
+  rehearsal_id: Text,
+  status: Status,
+  asked_at: Moment,
+  offers: List<Text>,
+  reason: Text,
+  reply: Text,
+}
+
+pub data Record { singer: Singer, absences: List<Absence> }
+
+pub fn find(db: State, user: User, singer_id: Str, rehearsal_id: Str) -> Absence? {
+  note = try access.note(user, try db.notes.get((singer_id, rehearsal_id)))
+  state.Absence { status, asked_at, offers } = try db.absences.get((singer_id, rehearsal_id))
+  Absence {
+    singer_id,
+    rehearsal_id,
+    status,
+    asked_at,
+    offers,
+    reason: note.reason,
+    reply: note.reply,
+  }
+}
+
+pub fn get(db: State, user: User, singer_id: Str, rehearsal_id: Str) -> Absence {
+  find(db, user, singer_id, rehearsal_id)
+    else fail calls.not_found("That request has been taken back.")
+}
+
+export query record(user: User, db: State, now: Now, singer_id: Text) -> Record {
+  singer = access.singer(db, user, singer_id)
+  season = reading.season(db, now)
+  absences = season.rehearsals.filter_map(it => find(db, user, singer_id, it.id))
+  Record { singer, absences }
+}
+
+pub type Dates = List<Text> where not it.is_empty(), "Choose at least one date."
+
+// Each date becomes a request of its own, so that the secretary can answer them differently.
+export mutation ask(
+  user: User,
+  edit db: State,
+  edit tx: Tx,
+  singer_id: Text,
+  rehearsal_ids: Dates,
+  offers: List<Text>,
+  reason: Reason,
+) {
+  singer = access.singer(db, user, singer_id)
+  offered = db.rehearsals.all().keys().filter(id => offers.has(id))
+  for id in rehearsal_ids {
+    check_can_ask(db, user, tx.now, singer, id)
+    db.absences.put((singer_id, id), state.Absence {
+      status: :waiting,
+      asked_at: tx.now,
+      offers: copy offered,
+    })
+
+    db.notes.put((singer_id, id), Private(singer_id, Note { reason }))
+  }
+}
+
+fn check_can_ask(db: State, user: User, now: Moment, singer: Singer, id: Str) {
+  saved = access.rehearsal_to_miss(db, user, now, id)
+  if not singer.is_called(reading.rehearsal(id, saved, db.choir.local_time(now))) {
+    fail calls.invalid("{singer.name} isn't expected at the rehearsal on {saved.date}.")
+  }
+
+  if db.absences.get((singer.id, id))?.status is some(:waiting | :excused) {
+    fail calls.invalid("{singer.name} has already asked to miss {saved.date}.")
+  }
+}
+
+export mutation take_back(user: User, edit db: State, edit tx: Tx, seen: Seen<Absence>) {
+  Absence { singer_id, rehearsal_id, .. } = seen.value
+  _ = access.singer(db, user, singer_id)
+  _ = access.rehearsal_to_miss(db, user, tx.now, rehearsal_id)
+  seen.check_unchanged(get(db, user, singer_id, rehearsal_id))
+  db.remove_absence((singer_id, rehearsal_id))
+}

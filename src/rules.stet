@@ -1,73 +1,96 @@
-// The tests behind the rules in state.stet. Each compares the saved data before and after a change.
-import ./state { State }
+// The rules about saved data. A change that breaks one saves nothing, and each `proved require`
+// also has `stet prove` show that no mutation ever tries to.
+part of state
 
-pub fn people_only_join(before: State, after: State, user_id: Str) -> Bool {
-  after.people.all_changes(before.people, (id, _, person) => {
-    id == user_id and person is some(newcomer) and newcomer.seat is none
-  })
-}
+pub State is saved_state.Stored {
+  keeps_members = true
+  keeps_jobs = true
+  staff_role = Role.secretary.rank()  // The lowest rank for an export that takes `Staff`.
 
-pub fn lists_stay(before: State, after: State) -> Bool {
-  after.choir == before.choir
-    and after.concerts.all_changes(before.concerts, (_, _, _) => false)
-    and after.pieces.all_changes(before.pieces, (_, _, _) => false)
-    and after.rehearsals.all_changes(before.rehearsals, (_, _, _) => false)
-}
+  fn rules(before: State, after: State, edit tx: saved_state.Tx) {
+    // A new table won't compile until it's listed here, as a reminder to give it a rule.
+    State { choir, people, concerts, pieces, rehearsals, absences, notes } = after
+    is_secretary = tx.role >= Role.secretary.rank()
 
-pub fn nothing_clashes(before: State, after: State) -> Bool {
-  after.rehearsals.all_changes(
-    before.rehearsals,
-    (id, _, saved) => not (saved is some(rehearsal) and after.has_clash(id, rehearsal)),
-  )
-}
-
-pub fn nothing_is_answered(before: State, after: State) -> Bool {
-  after.absences.all_new_values(before.absences, it => it.status, status => status is :waiting)
-}
-
-pub fn requests_are_own(before: State, after: State, user_id: Str) -> Bool {
-  after.absences.all_changes(before.absences, (key, _, _) => key.0 == user_id)
-    and after.notes.all_changes(before.notes, (key, _, _) => key.0 == user_id)
-}
-
-pub fn requests_are_in_time(before: State, after: State, now: Moment) -> Bool {
-  after.absences.all_changes(before.absences, (key, _, _) => {
-    before.rehearsals.get(key.1) is some(rehearsal)
-      and not rehearsal.has_begun(before.choir.local_time(now))
-  })
-}
-
-pub fn planned_dates_stay(before: State, after: State) -> Bool {
-  after.rehearsals.all_changes(before.rehearsals, (id, old_row, new_row) => {
-    old_row is none or old_row?.date == new_row?.date or not before.has_plans(id)
-  })
-}
-
-// ## References
-// Each has two halves, since it can be broken by saving a row or by removing what a row refers to.
-
-pub fn pieces_have_concerts(before: State, after: State) -> Bool {
-  State { concerts, pieces, .. } = after
-  pieces.all_new_values(before.pieces, piece => piece.concert_id, id => concerts.has(id))
-    and concerts.all_changes(
-      before.concerts,
-      (id, _, _) => concerts.has(id) or pieces.count_by(it => it.concert, id) == 0,
-    )
-}
-
-pub fn plans_have_rehearsals(before: State, after: State) -> Bool {
-  State { rehearsals, absences, .. } = after
-  absences.all_changes(before.absences, (key, _, row) => row is none or rehearsals.has(key.1))
-    and rehearsals.all_changes(
-      before.rehearsals,
-      (id, _, _) => rehearsals.has(id) or not after.has_plans(id),
-    )
-}
-
-pub fn notes_match_absences(before: State, after: State) -> Bool {
-  State { absences, notes, .. } = after
-  absences.all_changes(before.absences, (key, _, _) => absences.has(key) == notes.has(key))
-    and notes.all_changes(before.notes, (key, _, note) => {
-      absences.has(key) == notes.has(key) and (note is none or note?.owner == key.0)
+    only_joins = people.all_changes(before.people, (id, _, person) => {
+      id == tx.user_id and person is some(newcomer) and newcomer.seat is none
     })
+
+    kept_parts = tx.keeps_rule("only the secretary gives out parts", is_secretary or only_joins)
+    proved require kept_parts
+
+    lists_stay = choir == before.choir
+      and concerts.all_changes(before.concerts, (_, _, _) => false)
+      and pieces.all_changes(before.pieces, (_, _, _) => false)
+      and rehearsals.all_changes(before.rehearsals, (_, _, _) => false)
+    kept_lists = tx.keeps_rule("only the secretary changes the lists", is_secretary or lists_stay)
+    proved require kept_lists
+
+    only_asks = absences.all_new_values(before.absences, it => it.status, it => it is :waiting)
+    kept_answers = tx.keeps_rule("only the secretary answers a request", is_secretary or only_asks)
+    proved require kept_answers
+
+    only_own = absences.all_changes(before.absences, (key, _, _) => key.0 == tx.user_id)
+      and notes.all_changes(before.notes, (key, _, _) => key.0 == tx.user_id)
+    kept_own = tx.keeps_rule("a singer changes only their own requests", is_secretary or only_own)
+    proved require kept_own
+
+    in_time = absences.all_changes(before.absences, (key, _, _) => {
+      rehearsals.get(key.1) is some(missed) and not missed.has_begun(choir.local_time(tx.now))
+    })
+
+    kept_in_time = tx.keeps_rule("a singer can't change the past", is_secretary or in_time)
+    proved require kept_in_time
+
+    dates_stay = rehearsals.all_changes(before.rehearsals, (id, old_row, new_row) => {
+      old_row is none or old_row?.date == new_row?.date or not before.has_plans(id)
+    })
+
+    kept_dates = tx.keeps_rule("a rehearsal that's in someone's plans keeps its date", dates_stay)
+    proved require kept_dates
+  }
+
+  // A reference has two halves, since it's broken by saving a row or by removing what that names.
+  fn invariants(before: State, after: State, edit checks: saved_state.Checks) {
+    State { concerts, pieces, rehearsals, absences, notes, .. } = after
+
+    have_concerts = pieces.all_new_values(
+      before.pieces,
+      it => it.concert_id,
+      id => concerts.has(id),
+    )
+      and concerts.all_changes(before.concerts, (id, _, _) => {
+        concerts.has(id) or pieces.count_by(it => it.concert, id) == 0
+      })
+
+    kept_concerts = checks.keeps_rule("every piece is in a concert", have_concerts)
+    proved require kept_concerts
+
+    have_rehearsals = absences.all_changes(before.absences, (key, _, row) => {
+      row is none or rehearsals.has(key.1)
+    })
+      and rehearsals.all_changes(before.rehearsals, (id, _, _) => {
+        rehearsals.has(id) or not after.has_plans(id)
+      })
+
+    kept_rehearsals = checks.keeps_rule("no plan is for a rehearsal that's gone", have_rehearsals)
+    proved require kept_rehearsals
+
+    notes_match = absences.all_changes(before.absences, (key, _, _) => {
+      absences.has(key) == notes.has(key)
+    })
+      and notes.all_changes(before.notes, (key, _, note) => {
+        absences.has(key) == notes.has(key) and (note is none or note?.owner == key.0)
+      })
+
+    kept_notes =
+      checks.keeps_rule("a reason is its singer's, and goes with its request", notes_match)
+    proved require kept_notes
+
+    no_clash = rehearsals.all_changes(before.rehearsals, (id, _, row) => {
+      not (row is some(rehearsal) and after.has_clash(id, rehearsal))
+    })
+
+    checks.guard_rule("no voice is called to two rehearsals at once", no_clash)
+  }
 }

@@ -1,5 +1,7 @@
 // What the server saves. Shortfalls aren't among it, since they're always worked out afresh.
 // rules.stet says what every change has to obey.
+part rules
+
 import time
 import tzdata
 import zone { LocalTime }
@@ -9,7 +11,6 @@ import server/saved_state
 import server/store
 import ../share/values { Caption, Reason, Reply, Status, Times, Title, Voice, Voices }
 import ./roles { Role }
-import ./rules
 
 // A form shows the message that follows each `where`.
 pub type UserName = Text
@@ -117,78 +118,4 @@ pub const store_options: saved_state.Options = saved_state.Options {
     // This lets a secretary who leaves be removed by another.
     top_role: Role.secretary.rank(),
   },
-}
-
-pub State is saved_state.Stored {
-  keeps_members = true
-  keeps_jobs = true
-  staff_role = Role.secretary.rank()  // The lowest rank for an export that takes `Staff`.
-
-  // A change that breaks a rule saves nothing. Each `proved require` also has `stet prove` show
-  // that no mutation ever tries to.
-  fn rules(before: State, after: State, edit tx: saved_state.Tx) {
-    // A new table won't compile until it's listed here, as a reminder to give it a rule.
-    State { choir: _, people: _, concerts: _, pieces: _, rehearsals: _, absences: _, notes: _ } =
-      after
-    is_secretary = tx.role >= Role.secretary.rank()
-
-    kept_parts = tx.keeps_rule(
-      "only the secretary says who sings which part",
-      is_secretary or rules.people_only_join(before, after, tx.user_id),
-    )
-    proved require kept_parts
-
-    kept_lists = tx.keeps_rule(
-      "only the secretary changes the lists",
-      is_secretary or rules.lists_stay(before, after),
-    )
-    proved require kept_lists
-
-    kept_answers = tx.keeps_rule(
-      "only the secretary answers a request",
-      is_secretary or rules.nothing_is_answered(before, after),
-    )
-    proved require kept_answers
-
-    kept_own = tx.keeps_rule(
-      "a singer changes only their own requests",
-      is_secretary or rules.requests_are_own(before, after, tx.user_id),
-    )
-    proved require kept_own
-
-    kept_in_time = tx.keeps_rule(
-      "a singer changes a request only before its rehearsal begins",
-      is_secretary or rules.requests_are_in_time(before, after, tx.now),
-    )
-    proved require kept_in_time
-
-    kept_dates = tx.keeps_rule(
-      "a rehearsal that singers have planned around keeps its date",
-      rules.planned_dates_stay(before, after),
-    )
-    proved require kept_dates
-  }
-
-  fn invariants(before: State, after: State, edit checks: saved_state.Checks) {
-    kept_concerts =
-      checks.keeps_rule("every piece is in a concert", rules.pieces_have_concerts(before, after))
-    proved require kept_concerts
-
-    kept_rehearsals = checks.keeps_rule(
-      "nobody's plans are for a rehearsal that's gone",
-      rules.plans_have_rehearsals(before, after),
-    )
-    proved require kept_rehearsals
-
-    kept_notes = checks.keeps_rule(
-      "a reason belongs to its singer, and goes with its request",
-      rules.notes_match_absences(before, after),
-    )
-    proved require kept_notes
-
-    checks.guard_rule(
-      "no voice is called to two rehearsals at once",
-      rules.nothing_clashes(before, after),
-    )
-  }
 }

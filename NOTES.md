@@ -43,3 +43,9 @@ The brief leaves these open. Each has the answer that the app gives today.
 - A singer is expected at each regular rehearsal for their voice from the day that they joined, and at each optional one where they have a makeup, unless they're excused or it's canceled.
 - A rehearsal that's after the day of a piece's concert doesn't count toward that piece.
 - Dates and times are the choir's own, in the time zone that the secretary chooses. That's UTC until they do.
+- Once someone has asked to miss a rehearsal, or has a makeup there, it can be canceled but not moved to another day or deleted.
+- A makeup isn't suggested on a day when the singer is excused from another rehearsal.
+- A makeup or a sit-out stays when its absence is taken back, since another absence may rest on it. The secretary is told when it's no longer needed, and releases it.
+- A singer who can't come to a makeup asks to miss it, like any other date. Releasing the makeup deletes that request.
+- A piece stops being counted the day after its concert. A rehearsal is listed for a year, or for as long as one of its pieces is counted.
+- Changing a singer's voice counts their whole season again, as if they'd always sung that part.

@@ -6,6 +6,8 @@ import ../share/readiness { Singer }
 import ../share/values { Reason, Status }
 import ./access
 import ./reading
+import ./remedies
+import ./remedies { Arrangement }
 import ./state { Note, State }
 
 // `offers` has the ids of the optional rehearsals that the singer said they could come to.
@@ -19,7 +21,7 @@ pub data Absence {
   reply: Text,
 }
 
-pub data Record { singer: Singer, absences: List<Absence> }
+pub data Record { singer: Singer, absences: List<Absence>, arrangements: List<Arrangement> }
 
 pub fn find(db: State, user: User, singer_id: Str, rehearsal_id: Str) -> Absence? {
   note = try access.note(user, try db.notes.get((singer_id, rehearsal_id)))
@@ -44,7 +46,7 @@ export query record(user: User, db: State, now: Now, singer_id: Text) -> Record 
   singer = access.singer(db, user, singer_id)
   season = reading.season(db, now)
   absences = season.rehearsals.filter_map(it => find(db, user, singer_id, it.id))
-  Record { singer, absences }
+  Record { singer, absences, arrangements: remedies.arrangements(db, season, singer) }
 }
 
 pub type Dates = List<Text> where not it.is_empty(), "Choose at least one date."

@@ -58,5 +58,7 @@ pub fn singer(db: State, id: Str) -> Singer? {
     voice,
     since,
     excused: absences.filter(((_, it)) => it.status is :excused).map(((key, _)) => copy key.1),
+    makeups: db.makeups.all().under(id).keys().map(key => copy key.1),
+    sit_outs: db.sit_outs.all().under(id).keys().map(key => copy key.1),
   }
 }

@@ -9,6 +9,7 @@ import ./concerts
 import ./people
 import ./pieces
 import ./rehearsals
+import ./remedies
 import ./reset
 import ./state { database }
 
@@ -28,6 +29,7 @@ pub fn add(edit router: backend.Router) {
   people.add_routes(edit router)
   pieces.add_routes(edit router)
   rehearsals.add_routes(edit router)
+  remedies.add_routes(edit router)
   reset.add_routes(edit router)
   backend.add_sign_out(edit router, database)
   router.background(() => account_mail.send_codes(database))

@@ -9,7 +9,8 @@ pub State is saved_state.Stored {
 
   fn rules(before: State, after: State, edit tx: saved_state.Tx) {
     // A new table won't compile until it's listed here, as a reminder to give it a rule.
-    State { choir, people, concerts, pieces, rehearsals, absences, notes } = after
+    State { choir, people, concerts, pieces, rehearsals, absences, notes, makeups, sit_outs } =
+      after
     is_secretary = tx.role >= Role.secretary.rank()
 
     only_joins = people.all_changes(before.people, (id, _, person) => {
@@ -42,6 +43,27 @@ pub State is saved_state.Stored {
     kept_in_time = tx.keeps_rule("a singer can't change the past", is_secretary or in_time)
     proved require kept_in_time
 
+    none_arranged = makeups.all_changes(before.makeups, (_, _, _) => false)
+      and sit_outs.all_changes(before.sit_outs, (_, _, _) => false)
+    kept_remedies = tx.keeps_rule(
+      "only the secretary arranges makeups and sit-outs",
+      is_secretary or none_arranged,
+    )
+    proved require kept_remedies
+
+    are_open = makeups.all_changes(before.makeups, (key, _, row) => {
+      row is none
+        or (rehearsals.get(key.1) is some(booked)
+          and booked.is_optional
+          and not booked.is_canceled
+          and not booked.has_begun(choir.local_time(tx.now))
+          and people.get(key.0)?.seat is some(seat)
+          and booked.voices.has(seat.voice))
+    })
+
+    kept_open = tx.keeps_rule("a makeup is booked only where the singer can still go", are_open)
+    proved require kept_open
+
     dates_stay = rehearsals.all_changes(before.rehearsals, (id, old_row, new_row) => {
       old_row is none or old_row?.date == new_row?.date or not before.has_plans(id)
     })
@@ -52,7 +74,7 @@ pub State is saved_state.Stored {
 
   // A reference has two halves, since it's broken by saving a row or by removing what that names.
   fn invariants(before: State, after: State, edit checks: saved_state.Checks) {
-    State { concerts, pieces, rehearsals, absences, notes, .. } = after
+    State { concerts, pieces, rehearsals, absences, notes, makeups, sit_outs, .. } = after
 
     have_concerts = pieces.all_new_values(
       before.pieces,
@@ -69,12 +91,23 @@ pub State is saved_state.Stored {
     have_rehearsals = absences.all_changes(before.absences, (key, _, row) => {
       row is none or rehearsals.has(key.1)
     })
+      and makeups.all_changes(before.makeups, (key, _, row) => row is none or rehearsals.has(key.1))
       and rehearsals.all_changes(before.rehearsals, (id, _, _) => {
         rehearsals.has(id) or not after.has_plans(id)
       })
 
     kept_rehearsals = checks.keeps_rule("no plan is for a rehearsal that's gone", have_rehearsals)
     proved require kept_rehearsals
+
+    have_pieces = sit_outs.all_changes(before.sit_outs, (key, _, row) => {
+      row is none or pieces.has(key.1)
+    })
+      and pieces.all_changes(before.pieces, (id, _, _) => {
+        pieces.has(id) or sit_outs.count_by(it => it.subject, id) == 0
+      })
+
+    kept_pieces = checks.keeps_rule("nobody sits out a piece that's gone", have_pieces)
+    proved require kept_pieces
 
     notes_match = absences.all_changes(before.absences, (key, _, _) => {
       absences.has(key) == notes.has(key)

@@ -8,10 +8,11 @@
 //   Shenandoah     2         x   x            x            x
 //   Lift (SA)      2         x                         x
 //                                                     SA  TB
-import calls { Seen }
+import calls { Edit, Seen }
 import time { Date, TimeOfDay }
 import server/scenarios { TestClient }
-import ../share/season { Rehearsal, RehearsalDetails }
+import ../share/makeups { Remedy }
+import ../share/season { Rehearsal, RehearsalDetails, Season }
 import ../share/values { Voice }
 import ./absences { Record }
 import ./account { signed_in }
@@ -19,6 +20,7 @@ import ./concerts { ConcertDetails }
 import ./people { invited }
 import ./pieces { PieceDetails }
 import ./rehearsals
+import ./remedies { Outlook }
 
 // Ann is an alto, and Bo is a bass.
 pub data SampleChoir {
@@ -85,10 +87,11 @@ pub fn evening(
   }
 }
 
+pub fn SampleChoir.season(self) -> Season { @secretary.send(Server.rehearsals.current()) }
+
 // The rehearsal on that day of March.
 pub fn SampleChoir.rehearsal(self, day: Int) -> Rehearsal {
-  season = @secretary.send(Server.rehearsals.current())
-  season.rehearsals.first_where(it => it.date == march(day)) else panic("there's none that day")
+  @season().rehearsals.first_where(it => it.date == march(day)) else panic("there's none that day")
 }
 
 pub fn SampleChoir.cancel(self, day: Int) {
@@ -102,3 +105,26 @@ pub fn SampleChoir.ann_asks(self, days: [Int]) {
 }
 
 pub fn SampleChoir.anns_record(self) -> Record { @ann.send(Server.absences.record(@ann_id)) }
+
+pub fn SampleChoir.piece_id(self, title: Str) -> Text {
+  @season().pieces.first_where(it => it.title == title)?.id else panic("there's no such piece")
+}
+
+pub fn SampleChoir.set_program(self, day: Int, titles: [Str]) {
+  rehearsal = @rehearsal(day)
+  changed = RehearsalDetails { ..rehearsal.details(), program: titles.map(it => @piece_id(it)) }
+  _ = @secretary.send(Server.rehearsals.update(rehearsal.id, Edit.of(rehearsal.details(), changed)))
+}
+
+pub fn SampleChoir.anns_outlook(self) -> Outlook {
+  @secretary.send(Server.remedies.outlook(@ann_id))
+}
+
+// Each piece that she's short of, with how many rehearsals she has.
+pub fn SampleChoir.anns_gaps(self) -> List<Text> {
+  @anns_outlook().shortfalls.map(it => "{it.piece.title} {it.count}")
+}
+
+pub fn SampleChoir.arrange_for_ann(self, remedy: Remedy) {
+  @secretary.send(Server.remedies.arrange(Seen.of(@anns_outlook()), remedy))
+}

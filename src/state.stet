@@ -72,6 +72,16 @@ pub AbsenceIndexes is store.Indexes<(Text, Text), Absence> {
 // What the singer and the secretary wrote about an absence. Only `access.note` can open one.
 pub data Note { reason: Reason, reply: Reply = "" }
 
+// A makeup or a sit-out. `for_absence` is the id of the missed rehearsal that it was attached to.
+pub data Arrangement { for_absence: Text? }
+pub data ArrangementIndexes { subject: store.Index<Text> }
+
+pub ArrangementIndexes is store.Indexes<(Text, Text), Arrangement> {
+  fn add_keys(edit self, key: (Text, Text), _arrangement: Arrangement) { @subject.add(key.1) }
+}
+
+pub type Arrangements = store.Table<(Text, Text), Arrangement, store.InMemory, ArrangementIndexes>
+
 pub type State {
   pub choir: Choir = Choir {},
   pub people: store.Table<Text, Person> = store.Table(),  // by account id
@@ -82,6 +92,10 @@ pub type State {
   // These are by the singer's id and the rehearsal's.
   pub absences: store.Table<(Text, Text), Absence, store.InMemory, AbsenceIndexes> = store.Table(),
   pub notes: store.Table<(Text, Text), Private<Note>> = store.Table(),
+  pub makeups: Arrangements = store.Table(),
+
+  // This is by the singer's id and the piece's.
+  pub sit_outs: Arrangements = store.Table(),
 }
 
 pub State is store.Tables
@@ -101,6 +115,7 @@ pub fn State.has_clash(self, id: Str, rehearsal: Rehearsal) -> Bool {
 // Whether any singer has made plans around this rehearsal.
 pub fn State.has_plans(self, rehearsal_id: Str) -> Bool {
   @absences.count_by(it => it.rehearsal, rehearsal_id) > 0
+    or @makeups.count_by(it => it.subject, rehearsal_id) > 0
 }
 
 pub fn State.remove_absence(edit self, key: (Text, Text)) {

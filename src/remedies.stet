@@ -1,0 +1,110 @@
+// Makeups and sit-outs. They usually come with an absence, but a changed program can leave a singer
+// short without one.
+import calls { Seen }
+import server/backend { Now, Tx, User }
+import ../share/makeups
+import ../share/makeups { Remedy }
+import ../share/readiness { Singer }
+import ../share/season { Piece, Rehearsal, Season }
+import ./access
+import ./reading
+import ./state { State }
+
+pub data Shortfall { piece: Piece, count: Int }
+
+// All that a choice of remedy depends on.
+pub data Outlook { singer: Singer, shortfalls: List<Shortfall>, suggestions: List<Rehearsal> }
+
+pub fn Outlook.new(season: Season, singer: Singer, short: [Piece]) -> Outlook {
+  Outlook {
+    singer,
+    shortfalls: short.map(piece => Shortfall { piece, count: singer.count(season, piece) }),
+    suggestions: makeups.suggestions(season, singer, short),
+  }
+}
+
+export query outlook(user: User, db: State, now: Now, singer_id: Text) -> Outlook {
+  (singer, season) = (access.singer(db, user, singer_id), reading.season(db, now))
+  Outlook(season, singer, singer.short_pieces(season))
+}
+
+export mutation arrange(
+  user: User,
+  edit db: State,
+  edit tx: Tx,
+  seen: Seen<Outlook>,
+  remedy: Remedy,
+) {
+  access.permit(user, :manage)
+  current = outlook(user, db, tx.now, seen.value.singer.id)
+  seen.check_unchanged(current)
+  if remedy == Remedy {} {
+    fail calls.invalid("Choose a makeup, or a piece to sit out.")
+  }
+
+  save(edit db, tx.now, current.singer, remedy, for_absence: none)
+}
+
+pub fn save(edit db: State, now: Moment, singer: Singer, remedy: Remedy, for_absence: Text?) {
+  for id in remedy.makeups {
+    saved = db.rehearsals.get(id) else fail calls.not_found("That rehearsal has been deleted.")
+    if not makeups.is_open_to(reading.rehearsal(id, saved, db.choir.local_time(now)), singer) {
+      fail calls.invalid("The rehearsal on {saved.date} isn't open to {singer.name} as a makeup.")
+    }
+
+    db.makeups.put((singer.id, id), state.Arrangement { for_absence })
+  }
+
+  for id in remedy.sit_outs {
+    piece = db.pieces.get(id) else fail calls.not_found("That piece has been deleted.")
+    if not piece.voices.has(singer.voice) {
+      fail calls.invalid("{singer.name} doesn't sing in {piece.title}.")
+    }
+
+    db.sit_outs.put((singer.id, id), state.Arrangement { for_absence })
+  }
+}
+
+// ## Releasing one
+
+// Each case has the id of a rehearsal or a piece.
+pub type Subject = makeup(Text) | sit_out(Text)
+
+// One that `is_spare` could be released without leaving the singer short of anything.
+pub data Arrangement { singer_id: Text, subject: Subject, for_absence: Text?, is_spare: Bool }
+
+pub fn arrangements(db: State, season: Season, singer: Singer) -> List<Arrangement> {
+  booked = season.rehearsals.filter_map(it => Arrangement {
+    singer_id: singer.id,
+    subject: :makeup(it.id),
+    for_absence: (try db.makeups.get((singer.id, it.id))).for_absence,
+    is_spare: not it.has_begun and singer.cost_of_missing(season, [it.id]).is_empty(),
+  })
+
+  dropped = season.pieces.filter_map(it => Arrangement {
+    singer_id: singer.id,
+    subject: :sit_out(it.id),
+    for_absence: (try db.sit_outs.get((singer.id, it.id))).for_absence,
+    is_spare: singer.count(season, it) >= it.needed,
+  })
+
+  booked + dropped
+}
+
+export mutation release(user: User, edit db: State, edit tx: Tx, seen: Seen<Arrangement>) {
+  access.permit(user, :manage)
+  singer = access.singer(db, user, seen.value.singer_id)
+  all = arrangements(db, reading.season(db, tx.now), singer)
+  current = all.first_where(it => it.subject == seen.value.subject)
+    else fail calls.not_found("That has already been released.")
+  seen.check_unchanged(current)
+  match current.subject {
+    :makeup(id) => {
+      db.makeups.remove((singer.id, id))
+
+      // A request to miss a makeup means nothing once they aren't booked there.
+      if db.rehearsals.get(id)?.is_optional == true { db.remove_absence((singer.id, id)) }
+    }
+    :sit_out(id) => db.sit_outs.remove((singer.id, id))
+  }
+}

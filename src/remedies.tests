@@ -1,0 +1,64 @@
+import server/scenarios
+import ./main { play }
+import ./pieces
+import ./concerts
+import ./rehearsals
+import ./sample_choir { SampleChoir, date_of, evening }
+
+test "taking a piece off a program leaves a singer short, until a makeup is booked" with scenarios {
+  play(() => {
+    sample = SampleChoir()
+    expect sample.anns_gaps().is_empty()
+    sample.set_program(23, [])
+    expect sample.anns_gaps() == ["Cantique 3"]
+    expect sample.anns_outlook().suggestions.map(it => it.date.day) == [13, 20]
+    sample.arrange_for_ann(Remedy { makeups: sample.ids([13]) })
+    expect sample.anns_gaps().is_empty()
+
+    // The makeup only counts for as long as it covers the piece, and goes ahead.
+    if each(true, false) { sample.set_program(13, ["Ave verum"]) } else { sample.cancel(13) }
+    expect sample.anns_gaps() == ["Cantique 3"]
+  })
+}
+
+test "a makeup has to be optional, still to come, not canceled, and for that voice" with scenarios {
+  play(() => {
+    sample = SampleChoir()
+    sample.cancel(13)
+    sample.secretary.send(Server.rehearsals.add(evening(date_of(2, 1), [], is_optional: true), 1))
+    past = copy sample.season().rehearsals[0].id
+    for id in sample.ids([9, 13, 27]) + [past] {
+      expect sample.arrange_for_ann(Remedy { makeups: [id] }) fails e
+        and e.message.ends_with("isn't open to Ann as a makeup.")
+    }
+  })
+}
+
+test "a sit-out that looked spare isn't released once it's needed again" with scenarios {
+  play(() => {
+    sample = SampleChoir()
+    sample.arrange_for_ann(Remedy { sit_outs: [sample.piece_id("Cantique")] })
+    spare = copy sample.anns_record().arrangements[0]
+    expect spare.is_spare
+
+    sample.set_program(23, [])
+    expect sample.anns_gaps().is_empty()
+    expect sample.secretary.send(Server.remedies.release(Seen.of(spare))) fails e
+      and e.code == "changed_elsewhere"
+
+    releasing = Server.remedies.release(Seen.of(sample.anns_record().arrangements[0]))
+    expect sample.ann.send(releasing) fails e and e.kind is :forbidden
+    sample.secretary.send(releasing)
+    expect sample.anns_gaps() == ["Cantique 3"]
+  })
+}
+
+test "a piece that someone is sitting out can be deleted" with scenarios {
+  play(() => {
+    sample = SampleChoir()
+    sample.arrange_for_ann(Remedy { sit_outs: [sample.piece_id("Ave verum")] })
+    piece = copy sample.secretary.send(Server.concerts.list())[0].pieces[0]
+    sample.secretary.send(Server.pieces.delete(Seen.of(piece)))
+    expect sample.anns_record().arrangements.is_empty()
+  })
+}

@@ -3,6 +3,7 @@ import calls { Seen }
 import server/backend { Now, Tx, User }
 import server/private_rows { Private }
 import ../share/readiness { Singer }
+import ../share/season { Season }
 import ../share/values { Reason, Status }
 import ./access
 import ./reading
@@ -17,13 +18,13 @@ pub data Absence {
   status: Status,
   asked_at: Moment,
   offers: List<Text>,
-  reason: Text,
+  reason: Reason,
   reply: Text,
 }
 
 pub data Record { singer: Singer, absences: List<Absence>, arrangements: List<Arrangement> }
 
-pub fn find(db: State, user: User, singer_id: Str, rehearsal_id: Str) -> Absence? {
+fn find(db: State, user: User, singer_id: Str, rehearsal_id: Str) -> Absence? {
   note = try access.note(user, try db.notes.get((singer_id, rehearsal_id)))
   state.Absence { status, asked_at, offers } = try db.absences.get((singer_id, rehearsal_id))
   Absence {
@@ -42,10 +43,14 @@ pub fn get(db: State, user: User, singer_id: Str, rehearsal_id: Str) -> Absence 
     else fail calls.not_found("That request has been taken back.")
 }
 
+pub fn in_season(db: State, user: User, season: Season, singer_id: Str) -> List<Absence> {
+  season.rehearsals.filter_map(it => find(db, user, singer_id, it.id))
+}
+
 export query record(user: User, db: State, now: Now, singer_id: Text) -> Record {
   singer = access.singer(db, user, singer_id)
   season = reading.season(db, now)
-  absences = season.rehearsals.filter_map(it => find(db, user, singer_id, it.id))
+  absences = in_season(db, user, season, singer_id)
   Record { singer, absences, arrangements: remedies.arrangements(db, season, singer) }
 }
 

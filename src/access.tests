@@ -66,6 +66,7 @@ fn set_up_users(name: Str) -> Customer {
       "/_calls/choir/*",
       "/_calls/people/*",
       "/_calls/pieces/*",
+      "/_calls/desk/*",
       "/_calls/remedies/* except /_calls/remedies/outlook",
       "/_calls/rehearsals/* except /_calls/rehearsals/current",
       "/_calls/concerts/* except /_calls/concerts/list",

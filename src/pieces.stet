@@ -58,6 +58,7 @@ export mutation delete(user: User, edit db: State, seen: Seen<ListedPiece>) {
   seen.check_unchanged(shown(id, access.piece_to_change(db, user, id)))
   db.pieces.remove(id)
   for key in db.sit_outs.all_with_key(it => it.subject, id).keys() { db.sit_outs.remove(key) }
+  if db.sit_outs.count_by(it => it.subject, id) > 0 { panic("they were all just removed") }
   for rehearsal_id in db.rehearsals.all().keys() {
     _ = db.rehearsals.update(rehearsal_id, it => it.program.retain(piece_id => piece_id != id))
   }

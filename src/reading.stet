@@ -1,5 +1,6 @@
 // Turns saved rows into the plain values that the files in share/ work on.
 import time
+import unicode
 import zone { LocalTime }
 import ../share/readiness { Singer }
 import ../share/season { Piece, Rehearsal, Season }
@@ -61,4 +62,10 @@ pub fn singer(db: State, id: Str) -> Singer? {
     makeups: db.makeups.all().under(id).keys().map(key => copy key.1),
     sit_outs: db.sit_outs.all().under(id).keys().map(key => copy key.1),
   }
+}
+
+// In order of voice, and then of name.
+pub fn singers(db: State) -> List<Singer> {
+  all = db.people.all().keys().filter_map(id => singer(db, id))
+  all.sorted_by(it => (Int(it.voice), unicode.name_key(it.name)))
 }

@@ -6,6 +6,7 @@ import ./account
 import ./account_mail
 import ./choir
 import ./concerts
+import ./desk
 import ./people
 import ./pieces
 import ./rehearsals
@@ -26,6 +27,7 @@ pub fn add(edit router: backend.Router) {
   account.add_routes(edit router)
   choir.add_routes(edit router)
   concerts.add_routes(edit router)
+  desk.add_routes(edit router)
   people.add_routes(edit router)
   pieces.add_routes(edit router)
   rehearsals.add_routes(edit router)

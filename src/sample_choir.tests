@@ -17,6 +17,7 @@ import ../share/values { Voice }
 import ./absences { Record }
 import ./account { signed_in }
 import ./concerts { ConcertDetails }
+import ./desk { Answer, Case }
 import ./people { invited }
 import ./pieces { PieceDetails }
 import ./rehearsals
@@ -127,4 +128,14 @@ pub fn SampleChoir.anns_gaps(self) -> List<Text> {
 
 pub fn SampleChoir.arrange_for_ann(self, remedy: Remedy) {
   @secretary.send(Server.remedies.arrange(Seen.of(@anns_outlook()), remedy))
+}
+
+// The first request that's waiting for that day.
+pub fn SampleChoir.case(self, day: Int) -> Case {
+  cases = @secretary.send(Server.desk.cases())
+  cases.first_where(it => it.rehearsal.date == march(day)) else panic("nobody has asked")
+}
+
+pub fn SampleChoir.answer(self, day: Int, given: Answer) {
+  @secretary.send(Server.desk.answer(Seen.of(@case(day)), given, ""))
 }

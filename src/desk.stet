@@ -1,0 +1,95 @@
+// The requests that are waiting, and the secretary's answers to them.
+import calls { Seen }
+import server/backend { Now, Tx, User }
+import server/private_rows { Private }
+import ../share/makeups { Remedy }
+import ../share/readiness { Singer }
+import ../share/season { Piece, Rehearsal, Season }
+import ../share/values { Reply, Status }
+import ./absences
+import ./absences { Absence }
+import ./access
+import ./reading
+import ./remedies
+import ./remedies { Arrangement, Outlook }
+import ./state { Note, State }
+
+// A request, and how the singer would stand if it were granted.
+pub data Case { absence: Absence, rehearsal: Rehearsal, outlook: Outlook }
+
+// Returns none if there's nothing to answer, as when the rehearsal has been canceled.
+fn open_case(season: Season, singer: Singer, absence: Absence) -> Case? {
+  rehearsal = try season.rehearsal(absence.rehearsal_id)
+  if absence.status is not :waiting or not singer.is_called(rehearsal) { return none }
+  short = singer.cost_of_missing(season, [rehearsal.id])
+  Case { absence, rehearsal, outlook: Outlook(season, singer.missing([rehearsal.id]), short) }
+}
+
+// The soonest rehearsals come first.
+export query cases(user: User, db: State, now: Now) -> List<Case> {
+  access.permit(user, :manage)
+  season = reading.season(db, now)
+  var found = List<Case>()
+  for singer in reading.singers(db) {
+    for absence in absences.in_season(db, user, season, singer.id) {
+      found.push(open_case(season, singer, absence) else continue)
+    }
+  }
+
+  found.sorted_by(it => (it.rehearsal.date, it.rehearsal.starts, it.absence.asked_at))
+}
+
+export query spare(user: User, db: State, now: Now) -> List<Arrangement> {
+  access.permit(user, :manage)
+  season = reading.season(db, now)
+  reading.singers(db)
+    .flat_map(singer => remedies.arrangements(db, season, singer))
+    .filter(it => it.is_spare)
+}
+
+pub type Answer = excuse(Remedy) | decline
+
+export mutation answer(
+  user: User,
+  edit db: State,
+  edit tx: Tx,
+  seen: Seen<Case>,
+  given: Answer,
+  reply: Reply,
+) {
+  access.permit(user, :manage)
+  case = current_case(db, user, tx.now, seen.value.absence)
+  seen.check_unchanged(case)
+  match given {
+    :excuse(remedy) => {
+      set_status(edit db, case.absence, :excused, reply)
+      remedies.save(edit db, tx.now, case.outlook.singer, remedy, for_absence: case.rehearsal.id)
+    }
+    :decline => set_status(edit db, case.absence, :declined, reply)
+  }
+}
+
+// Puts an answered request back on the desk.
+export mutation reopen(user: User, edit db: State, seen: Seen<Absence>) {
+  access.permit(user, :manage)
+  absence = absences.get(db, user, seen.value.singer_id, seen.value.rehearsal_id)
+  seen.check_unchanged(absence)
+  set_status(edit db, absence, :waiting, "")
+}
+
+fn current_case(db: State, user: User, now: Moment, seen: Absence) -> Case {
+  singer = access.singer(db, user, seen.singer_id)
+  absence = absences.get(db, user, seen.singer_id, seen.rehearsal_id)
+  if absence.status is not :waiting {
+    fail calls.invalid("That request has already been answered.")
+  }
+
+  open_case(reading.season(db, now), singer, absence)
+    else fail calls.invalid("{singer.name} is no longer expected at that rehearsal.")
+}
+
+fn set_status(edit db: State, absence: Absence, status: Status, reply: Reply) {
+  Absence { singer_id, rehearsal_id, asked_at, offers, reason, .. } = absence
+  db.absences.put((singer_id, rehearsal_id), state.Absence { status, asked_at, offers })
+  db.notes.put((singer_id, rehearsal_id), Private(singer_id, Note { reason, reply }))
+}

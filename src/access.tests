@@ -1,13 +1,15 @@
-import calls { Edit }
+import calls { Edit, Seen }
 import server/access_test { Customer }
 import server/scenarios { TestClient, anonymous }
 import server/two_worlds
+import ../share/makeups { Remedy }
 import ../share/season { RehearsalDetails }
 import ./absences
-import ./rehearsals
 import ./account { joined, signed_in }
 import ./main { play }
 import ./people { invited, profile_for }
+import ./rehearsals
+import ./remedies
 import ./sample_choir { add_season, evening, march }
 
 // This fails if a singer can see or change what's another's, or anyone can use a route that isn't
@@ -92,4 +94,8 @@ fn add_absence(name: Str, secretary: TestClient, singer: TestClient, singer_id: 
   })))
 
   singer.send(Server.absences.ask(singer_id, [id], [], "{name} is unwell"))
+  outlook = secretary.send(Server.remedies.outlook(singer_id))
+  secretary.send(Server.remedies.arrange(Seen.of(outlook), Remedy {
+    sit_outs: [season.pieces[0].id],
+  }))
 }

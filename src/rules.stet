@@ -88,10 +88,13 @@ pub State is saved_state.Stored {
     kept_concerts = checks.keeps_rule("every piece is in a concert", have_concerts)
     proved require kept_concerts
 
-    have_rehearsals = absences.all_changes(before.absences, (key, _, row) => {
-      row is none or rehearsals.has(key.1)
+    have_rehearsals = absences.all_changes(before.absences, (key, old_row, _) => {
+      old_row is not none or rehearsals.has(key.1)
     })
-      and makeups.all_changes(before.makeups, (key, _, row) => row is none or rehearsals.has(key.1))
+      and makeups.all_changes(
+        before.makeups,
+        (key, old_row, _) => old_row is not none or rehearsals.has(key.1),
+      )
       and rehearsals.all_changes(before.rehearsals, (id, _, _) => {
         rehearsals.has(id) or not after.has_plans(id)
       })
@@ -99,8 +102,8 @@ pub State is saved_state.Stored {
     kept_rehearsals = checks.keeps_rule("no plan is for a rehearsal that's gone", have_rehearsals)
     proved require kept_rehearsals
 
-    have_pieces = sit_outs.all_changes(before.sit_outs, (key, _, row) => {
-      row is none or pieces.has(key.1)
+    have_pieces = sit_outs.all_changes(before.sit_outs, (key, old_row, _) => {
+      old_row is not none or pieces.has(key.1)
     })
       and pieces.all_changes(before.pieces, (id, _, _) => {
         pieces.has(id) or sit_outs.count_by(it => it.subject, id) == 0

@@ -36,3 +36,20 @@ fieldset[name=code] { display: contents }
 /* Lists */
 .grow { flex: 1 1 12rem; min-width: 0 }
 .canceled strong, .canceled .program { color: var(--muted-foreground); text-decoration: line-through }
+
+/* Choosing dates, beside a preview that stays in view */
+.halves { display: grid; grid-template-columns: repeat(auto-fit, minmax(min(24rem, 100%), 1fr)); gap: 2rem; align-items: start }
+.in-view { position: sticky; top: 1rem }
+.choices { display: grid; gap: 0.5rem }
+.choice {
+  display: flex;
+  gap: 0.8rem;
+  align-items: center;
+  width: auto;
+  padding: 0.6rem 0.8rem;
+  border: 1px solid var(--border);
+  border-radius: var(--radius);
+  cursor: pointer;
+}
+.choice:hover { background: var(--muted) }
+.choice:has(:checked) { border-color: var(--ring); background: var(--selected) }

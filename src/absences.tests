@@ -1,5 +1,7 @@
 import calls { Edit }
+import test_tabs { css }
 import server/scenarios { kill, start, wait }
+import ../share/makeups { Remedy }
 import ../share/season { RehearsalDetails }
 import ./main { play }
 import ./rehearsals
@@ -74,5 +76,74 @@ test "a rehearsal that someone has asked to miss isn't moved or deleted" with sc
       and e.message.contains("Cancel it")
     expect sample.secretary.send(Server.rehearsals.delete(Seen.of(ninth))) fails e
       and e.message.contains("Cancel it")
+  })
+}
+
+// ## Through the page
+
+test "a singer's season has a count and a stave for each piece of theirs"
+    with scenarios, test_tabs {
+  play(() => {
+    sample = SampleChoir()
+    sample.ann_asks([2, 9])
+    sample.answer(2, :excuse(Remedy { sit_outs: [sample.piece_id("Lift")] }))
+    sample.answer(9, :excuse(Remedy { makeups: sample.ids([13]) }))
+
+    tab = sample.ann.open_tab("/")
+    expect tab.texts(css(".tally")) == ["2 of 3", "4 of 4", "0 of 2", "1 of 2"]
+    expect tab.texts(css(".verdict .badge")) == ["1 short", "On track", "2 short", "Sitting out"]
+    expect tab.texts(css("dt + dd")) == ["Sat, Mar 13", "1 of 3", "Sat, Apr 10"]
+    expect tab.is_visible("Short of Ave verum and Shenandoah")
+    expect tab.texts(css(".standings li:nth-child(2) .beat"))
+      == ["Feb 23", "Mar 9", "13", "16", "23"]
+    notes = [
+      css(".beat .sung"), css(".beat .coming"), css(".beat .makeup"), css(".beat .away"),
+      css(".beat .wanted"),
+    ]
+    expect notes.map(it => tab.count(it)) == [2, 4, 1, 6, 3]
+
+    expect sample.bo.open_tab("/").texts(css(".tally")) == ["4 of 3", "4 of 4", "2 of 2"]
+  })
+}
+
+test "a singer sees what the dates would cost before asking" with scenarios, test_tabs {
+  play(() => {
+    sample = SampleChoir()
+    tab = sample.ann.open_tab("/")
+    tab.click("Ask to miss a date")
+    expect tab.texts(css(".date-tile b")) == ["2", "9", "16", "23", "25"]
+    tab.type("Reason", "A wedding")
+    tab.click("Send the request")
+    expect tab.is_visible("Choose at least one date.")
+
+    tab.click("Miss Tue, Mar 9")
+    expect tab.texts(css(".alert")) == ["Cantique and Shenandoah would fall short."]
+    tab.click("Miss Tue, Mar 16")
+    expect tab.texts(css(".tally")) == ["2 of 3", "2 of 4", "1 of 2"]
+    expect tab.texts(css(".card .program"))
+      == ["Makes up Cantique", "Makes up Cantique and Shenandoah"]
+
+    tab.click("Can come on Sat, Mar 20")
+    tab.set_network(each(:ok, :lost_reply(1)))
+    tab.click("Send the request")
+    wait(20s)
+    expect tab.is_visible("Your season")
+    expect sample.anns_record().absences.map(it => copy it.rehearsal_id) == sample.ids([9, 16])
+    expect sample.case(9).absence.offers == sample.ids([20])
+  })
+}
+
+test "a singer is warned of what two waiting requests would cost together"
+    with scenarios, test_tabs {
+  play(() => {
+    sample = SampleChoir()
+    sample.ann_asks([2])
+    tab = sample.ann.open_tab("/singers/{sample.ann_id}/ask")
+    expect not tab.is_visible("Miss Tue, Mar 2")
+    tab.click("Miss Tue, Mar 16")
+    expect tab.texts(css(".alert")) == [
+      "Cantique would fall short.",
+      "If the other waiting requests are granted too, Ave verum would fall short.",
+    ]
   })
 }

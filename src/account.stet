@@ -9,13 +9,14 @@ import ./state { database, State }
 pub type UserName = state.UserName
 
 // The page shows its links and buttons by `allowed`, so that it never tests a role itself.
-pub data Me { id: Text, name: Text, choir: Text, allowed: List<Action> }
+pub data Me { id: Text, name: Text, choir: Text, sings: Bool, allowed: List<Action> }
 
 export query me(user: User, db: State) -> Me {
   Me {
     id: user.id,
     name: db.people.get(user.id)?.name else panic("each account has a person"),
     choir: if access.may(user, :see_season) { db.choir.name } else { "Excused From Rehearsal" },
+    sings: db.people.get(user.id)?.seat is not none,
     allowed: Action.all.filter(action => access.may(user, action)),
   }
 }

@@ -92,7 +92,7 @@ test "a newcomer waits until the secretary gives them a part" with scenarios, te
     expect office.texts(css("tbody tr:last-child td"))[..4]
       == ["zoe", "zoe@example.com", "Singer", "Tenor"]
     expect secretary.send(Server.people.list())[1].profile.since == time.Date.of(2027, 3, 1)
-    expect becomes_true(15s, () => newcomer.is_visible("Pieces"))
+    expect becomes_true(15s, () => newcomer.is_visible("Your season"))
   })
 }
 

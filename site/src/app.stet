@@ -4,12 +4,14 @@ import calls { CallError }
 import site
 import ./layout { Doorway }
 import ./account_screen
+import ./ask_screen
 import ./choir_screen
 import ./home_screen
 import ./people_screen
 import ./rehearsals_screen
 import ./repertoire_screen
 import ./reset_screens
+import ./singer_screen
 import ./sign_in { SignInForm }
 
 // The page's settings, which an ordinary app leaves as they are.

@@ -29,3 +29,8 @@ pub view VoiceBoxes(legend: Str, edit voices: Draft<Voices>) {
     </div>
   </fieldset>
 }
+
+pub fn set_chosen(edit ids: List<Text>, id: Str, is_chosen: Bool) {
+  ids.retain(other => other != id)
+  if is_chosen { ids.push(id) }
+}

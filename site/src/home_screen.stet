@@ -10,7 +10,7 @@ view HomeScreen() at "/" in Shell {
   task go_on {
     restart on @me
 
-    if @me.allowed.has(:see_season) { router.replace("/repertoire") }
+    if @me.sings { router.replace("/singers/{@me.id}") }
   }
 
   if @me.allowed.is_empty() {

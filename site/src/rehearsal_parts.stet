@@ -1,8 +1,10 @@
 // How a rehearsal is shown, wherever it's listed.
 import locale
 import time
-import ../../share/season { Rehearsal, Season }
+import ../../share/readiness { covers }
+import ../../share/season { Piece, Rehearsal, Season }
 import ../../share/values { Voice }
+import ./form_parts { set_chosen }
 import ./wording
 
 pub view DateTile(date: time.Date) {
@@ -25,5 +27,33 @@ pub view Program(season: Season, rehearsal: Rehearsal) {
   <span class="program">
     {season.program_of(rehearsal).map(piece => copy piece.title).join(" · ")}
     if rehearsal.program.is_empty() { <span class="muted">"No program yet"</span> }
+  </span>
+}
+
+// A checkbox that puts the rehearsal's id in `chosen`.
+pub view RehearsalChoice(
+  rehearsal: Rehearsal,
+  verb: Str,
+  edit chosen: List<Text>,
+  children: view(),
+  ...input,
+) {
+  <label class="choice">
+    <input
+      type="checkbox"
+      aria-label="{verb} {wording.day(rehearsal.date)}"
+      value={rehearsal.id}
+      checked={@chosen.has(rehearsal.id)}
+      on.change={set_chosen(edit @chosen, rehearsal.id, checked)}
+      ...
+    />
+    <DateTile date={rehearsal.date}/>
+    <span class="grow"><strong>{wording.slot(rehearsal)}</strong>children()</span>
+  </label>
+}
+
+pub view Repairs(rehearsal: Rehearsal, short: [Piece]) {
+  <span class="program">
+    "Makes up {wording.titles(short.filter(piece => covers(rehearsal, piece)))}"
   </span>
 }

@@ -30,14 +30,20 @@ pub view Shell(children: view()) in Layout {
 
 view Navigation(me: Me) {
   <nav>
+    if me.sings {
+      <NavLink to="/singers/{me.id}"><Icon name={icons.mic_vocal}/>"My season"</NavLink>
+    }
     if me.allowed.has(:see_season) {
-      <NavLink to="repertoire"><Icon name={icons.list_music}/>"Pieces"</NavLink>
+      <NavLink to="/rehearsals"><Icon name={icons.calendar_days}/>"Rehearsals"</NavLink>
+      <NavLink to="/repertoire"><Icon name={icons.list_music}/>"Pieces"</NavLink>
     }
   </nav>
 }
 
-view NavLink(to: Str, children: view()) {
-  <a href="/{to}" aria-current={if router.segments().first() == to { "page" }}>
+view NavLink(to: Href, children: view()) {
+  live path: Text = "/{router.segments().join("/")}"
+
+  <a href={to} aria-current={if @path.starts_with("{to}") { "page" }}>
     children()
   </a>
 }

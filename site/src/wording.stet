@@ -1,7 +1,7 @@
 // How dates and voices are put into words.
 import locale
 import time
-import ../../share/season { Rehearsal }
+import ../../share/season { Piece, Rehearsal }
 import ../../share/values { Voice }
 
 // As in "Tue, Mar 9".
@@ -26,3 +26,5 @@ pub fn sections(voices: [Voice]) -> Text {
     locale.list(called.map(voice => Text(voice.section)))
   }
 }
+
+pub fn titles(pieces: [Piece]) -> Text { locale.list(pieces.map(piece => copy piece.title)) }

@@ -1,0 +1,140 @@
+// Asking to miss dates, with a preview of what they'd cost.
+import router
+import widgets/toasts
+import ../../share/makeups
+import ../../share/readiness { Singer }
+import ../../share/season { Piece, Rehearsal, Season }
+import ../../src/absences
+import ../../src/account
+import ../../src/rehearsals
+import ./rehearsal_parts { Program, RehearsalChoice, Repairs }
+import ./shell { Shell }
+import ./stave { Legend, Standings }
+import ./wording
+
+view AskScreen(id: Text) at "/singers/{id}/ask" in Shell {
+  live me = await Server.account.me()
+  live season = await Server.rehearsals.current()
+  live record = await Server.absences.record(id)
+  live is_secretary = @me.allowed.has(:manage)
+  live waiting =
+    @record.absences.filter(it => it.status is :waiting).map(it => copy it.rehearsal_id)
+  live expected =
+    @season.rehearsals.filter(it => @record.singer.is_expected(it) and not @waiting.has(it.id))
+  live heading = if id == @me.id {
+    "Ask to miss a date"
+  } else {
+    "Record an absence for {@record.singer.name}"
+  }
+
+  var picked: List<Text> = []
+
+  <title>{@heading}</title>
+  <h1>{@heading}</h1>
+  <form
+    class="halves"
+    on.submit={
+      await Server.absences.ask(id, form)
+      toasts.show("The request is on the secretary's desk.", kind: :success)
+      if @is_secretary { router.push("/") } else { router.push("/singers/{id}") }
+    }
+  >
+    <fieldset name="rehearsal_ids" class="choices">
+      <legend>"Which dates?"</legend>
+      if @expected.all(it => it.has_begun) {
+        <p class="empty">"There are no rehearsals left to miss."</p>
+      }
+      <DateChoices
+        season={@season}
+        dates={@expected.filter(it => not it.has_begun)}
+        picked={edit @picked}
+      />
+      if @is_secretary and @expected.any(it => it.has_begun) {
+        <details>
+          <summary>"Past rehearsals"</summary>
+          <div class="choices">
+            <DateChoices
+              season={@season}
+              dates={@expected.filter(it => it.has_begun).reversed()}
+              picked={edit @picked}
+            />
+          </div>
+        </details>
+      }
+    </fieldset>
+    <div class="card stack in-view">
+      <Preview season={@season} singer={@record.singer} picked={@picked} waiting={@waiting}/>
+      <div>
+        <label>
+          "Reason"
+          <textarea name="reason" aria-label="Reason" required data-never-store=""></textarea>
+          <small>"Only the singer and the secretary see this. The conductor never does."</small>
+        </label>
+      </div>
+      <button class="primary">"Send the request"</button>
+    </div>
+  </form>
+}
+
+view DateChoices(season: Season, dates: [Rehearsal], edit picked: List<Text>) {
+  for rehearsal in dates {
+    <RehearsalChoice rehearsal={rehearsal} verb="Miss" name="rehearsal_ids" chosen={edit @picked}>
+      <Program season={season} rehearsal={rehearsal}/>
+    </RehearsalChoice>
+  }
+}
+
+view Preview(season: Season, singer: Singer, picked: [Text], waiting: [Text]) {
+  live short = singer.cost_of_missing(season, picked)
+  live absent = singer.missing(picked)
+
+  <h2>"What it would cost"</h2>
+  if picked.is_empty() {
+    <p class="muted">"Tick a date to see which pieces would fall short."</p>
+  } else if @short.is_empty() {
+    <p class="alert success">"No piece would fall short because of this."</p>
+  } else {
+    <p class="alert danger">"{wording.titles(@short)} would fall short."</p>
+    <Standings season={season} singer={@absent} pieces={@short}/>
+    <Legend/>
+    <Offers season={season} singer={@absent} short={@short}/>
+  }
+  <IfAllGranted season={season} singer={singer} missed={picked} others={waiting}/>
+}
+
+// Warns of what only falls short once the singer's other requests are granted too.
+pub view IfAllGranted(season: Season, singer: Singer, missed: [Text], others: [Text]) {
+  anyway = singer.cost_of_missing(season, missed)
+  more = singer.missing(others).cost_of_missing(season, missed).filter(it => not anyway.has(it))
+
+  if not more.is_empty() {
+    <p class="alert warning">
+      "If the other waiting requests are granted too, {wording.titles(more)} would fall short."
+    </p>
+  }
+}
+
+view Offers(season: Season, singer: Singer, short: [Piece]) {
+  live suggested = makeups.suggestions(season, singer, short)
+  var offered: List<Text> = []
+
+  <fieldset name="offers" class="choices">
+    <legend>
+      if @suggested.is_empty() {
+        "No optional rehearsal would make it up."
+      } else {
+        "These would help. Tick any that are possible."
+      }
+    </legend>
+    for rehearsal in @suggested {
+      <RehearsalChoice
+        rehearsal={rehearsal}
+        verb="Can come on"
+        name="offers"
+        chosen={edit @offered}
+      >
+        <Repairs rehearsal={rehearsal} short={short}/>
+      </RehearsalChoice>
+    }
+  </fieldset>
+}

@@ -38,8 +38,7 @@ fieldset[name=code] { display: contents }
 .canceled strong, .canceled .program { color: var(--muted-foreground); text-decoration: line-through }
 
 /* Choosing dates, beside a preview that stays in view */
-.halves { display: grid; grid-template-columns: repeat(auto-fit, minmax(min(24rem, 100%), 1fr)); gap: 2rem; align-items: start }
-.in-view { position: sticky; top: 1rem }
+.halves { display: grid; gap: 2rem; align-items: start }
 .choices { display: grid; gap: 0.5rem }
 .choice {
   display: flex;
@@ -53,3 +52,18 @@ fieldset[name=code] { display: contents }
 }
 .choice:hover { background: var(--muted) }
 .choice:has(:checked) { border-color: var(--ring); background: var(--selected) }
+
+/* Requests */
+.request { flex-wrap: wrap; color: inherit; text-decoration: none }
+.request, .request .row { min-width: 0 }
+.excerpt { display: block; overflow: hidden; text-overflow: ellipsis; white-space: nowrap }
+.case { display: grid; gap: 2rem; align-items: start }
+.reason { margin: 0 0 0.5rem; padding: 1rem 1.25rem; border-radius: var(--radius); background: var(--secondary) }
+.reason p { font: italic 1.15rem/1.45 var(--font-heading); white-space: pre-wrap; overflow-wrap: anywhere }
+.reason figcaption { display: flex; gap: 0.4rem; align-items: center; margin-top: 0.5rem; color: var(--muted-foreground); font-size: 0.8rem }
+
+@media (width >= 75rem) {
+  .halves { grid-template-columns: 1fr 1fr }
+  .case { grid-template-columns: 1fr 26rem }
+  .in-view { position: sticky; top: 1rem }
+}

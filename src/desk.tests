@@ -1,5 +1,6 @@
 import tasks
-import server/scenarios
+import test_tabs { css }
+import server/scenarios { becomes_true, wait }
 import ./main { play }
 import ./people { invited }
 import ./sample_choir { SampleChoir }
@@ -114,5 +115,71 @@ test "an absence and its makeup are saved together, even if the server crashes" 
 
     same_call.send(answering)
     expect sample.anns_record().singer.makeups == sample.ids([20])
+  })
+}
+
+// ## Through the page
+
+test "the secretary attaches a makeup and a sit-out, and the counts follow"
+    with scenarios, test_tabs {
+  play(() => {
+    sample = SampleChoir()
+    sample.bo.send(Server.absences.ask(sample.bo_id, sample.ids([23]), [], "Night shift"))
+    sample.ann.send(
+      Server.absences.ask(sample.ann_id, sample.ids([9]), sample.ids([13]), "A wedding")
+    )
+    tab = sample.secretary.open_tab("/")
+    expect tab.texts(css(".excerpt")) == ["A wedding", "Night shift"]
+    expect tab.texts(css(".request .badge"))
+      == ["Cantique: 3 of 4", "Shenandoah: 1 of 2", "Cantique: 3 of 4"]
+
+    tab.click(css(".request:first-child"))
+    expect tab.texts(css(".tally")) == ["3 of 3", "3 of 4", "1 of 2"]
+    expect tab.texts(css(".choice .badge")) == ["Says they can come", "Best fit"]
+    tab.click("Makeup on Sat, Mar 13")
+    expect tab.texts(css(".tally")) == ["3 of 3", "4 of 4", "1 of 2"]
+    expect tab.texts(css(".alert")) == ["Shenandoah would fall short."]
+    tab.click("Sit out Shenandoah")
+    expect tab.texts(css(".alert")) == ["No piece would fall short because of this."]
+
+    tab.set_network(each(:ok, :lost_reply(1)))
+    tab.click("Excuse")
+    wait(20s)
+    expect tab.texts(css(".excerpt")) == ["Night shift"]
+    ann = sample.anns_record().singer
+    expect ann.excused == sample.ids([9]) and ann.makeups == sample.ids([13])
+    expect ann.sit_outs == [sample.piece_id("Shenandoah")]
+  })
+}
+
+test "declining saves the reply, and none of the ticks" with scenarios, test_tabs {
+  play(() => {
+    sample = SampleChoir()
+    sample.ann_asks([9, 16])
+    tab = sample.secretary.open_tab("/desk/{sample.ann_id}/{sample.rehearsal(9).id}")
+    expect tab.has_text(css(".alert.warning"), "granted too, Ave verum would fall short.")
+    tab.click("Makeup on Sat, Mar 20")
+    tab.type("A word to the singer", "We need you")
+    tab.click("Decline")
+    record = sample.anns_record()
+    expect record.absences[0].status is :declined and record.absences[0].reply == "We need you"
+    expect record.singer.makeups.is_empty()
+  })
+}
+
+test "an open request follows a change, and the next press is stopped once"
+    with scenarios, test_tabs {
+  play(() => {
+    sample = SampleChoir()
+    sample.ann_asks([9])
+    tab = sample.secretary.open_tab("/desk/{sample.ann_id}/{sample.rehearsal(9).id}")
+    tab.click("Makeup on Sat, Mar 20")
+    sample.cancel(20)
+    expect becomes_true(15s, () => tab.is_visible("Cantique and Shenandoah would fall short."))
+    tab.click("Excuse")
+    expect tab.has_text(css("body"), "has changed since")
+    expect sample.anns_record().singer.excused.is_empty()
+    tab.click("Excuse")
+    expect sample.anns_gaps() == ["Cantique 3", "Shenandoah 1"]
   })
 }

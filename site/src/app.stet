@@ -5,7 +5,9 @@ import site
 import ./layout { Doorway }
 import ./account_screen
 import ./ask_screen
+import ./case_screen
 import ./choir_screen
+import ./desk_screen
 import ./home_screen
 import ./people_screen
 import ./rehearsals_screen

@@ -10,7 +10,7 @@ view HomeScreen() at "/" in Shell {
   task go_on {
     restart on @me
 
-    if @me.sings { router.replace("/singers/{@me.id}") }
+    if @me.allowed.has(:manage) { router.replace("/desk") } else if @me.sings { router.replace("/singers/{@me.id}") }
   }
 
   if @me.allowed.is_empty() {

@@ -30,6 +30,7 @@ pub view Shell(children: view()) in Layout {
 
 view Navigation(me: Me) {
   <nav>
+    if me.allowed.has(:manage) { <NavLink to="/desk"><Icon name={icons.inbox}/>"Desk"</NavLink> }
     if me.sings {
       <NavLink to="/singers/{me.id}"><Icon name={icons.mic_vocal}/>"My season"</NavLink>
     }

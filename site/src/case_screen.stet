@@ -1,0 +1,92 @@
+// One request, with what it would cost and the secretary's answer.
+import calls
+import icons { Icon }
+import locale
+import router
+import widgets/toasts
+import ../../share/makeups { Remedy }
+import ../../share/readiness { Singer }
+import ../../share/season { Season }
+import ../../share/values { Reply }
+import ../../src/desk { Answer, Case }
+import ../../src/rehearsals
+import ./ask_screen { IfAllGranted }
+import ./remedy_picker { RemedyPicker, short_in, still_offered }
+import ./shell { Shell }
+import ./stave { Legend, Standings }
+import ./wording
+
+view CaseScreen(singer_id: Text, rehearsal_id: Text) at "/desk/{singer_id}/{rehearsal_id}" in Shell {
+  live season = await Server.rehearsals.current()
+  live cases = await Server.desk.cases()
+  live theirs = @cases.filter(it => it.absence.singer_id == singer_id)
+  live others = @theirs.map(it => copy it.rehearsal.id).filter(id => id != rehearsal_id)
+
+  <title>"A request"</title>
+  if @theirs.first_where(it => it.rehearsal.id == rehearsal_id) is some(case) {
+    <header>
+      <hgroup>
+        <h1>"{case.outlook.singer.name} asks to miss {wording.day(case.rehearsal.date)}"</h1>
+        <p>"{case.outlook.singer.voice.label} · {wording.hours(case.rehearsal)} · "<a href="/singers/{singer_id}">"See their season"</a></p>
+      </hgroup>
+    </header>
+    <AnswerForm season={@season} case={case} others={@others}/>
+  } else {
+    <p class="empty">"This request is no longer waiting for an answer."<a href="/desk">"Back to the desk"</a></p>
+  }
+}
+
+view AnswerForm(season: Season, case: Case, others: [Text]) {
+  live decision = calls.deciding_on(case)
+  var ticked = Remedy {}
+  live remedy = still_offered(@ticked, season, case.outlook)
+  live singer = case.outlook.singer
+
+  action send(is_excused: Bool, reply: Reply) {
+    skip if running
+
+    given: Answer = if is_excused { :excuse(@remedy) } else { :decline }
+    news = "{@singer.name} is {if is_excused { "excused" } else { "still expected" }}."
+    await Server.desk.answer(@decision.seen, given, reply)
+    toasts.show(news, kind: :success)
+    router.push("/desk")
+  }
+
+  <form class="case" on.submit={send(form)}>
+    <div class="stack in-view">
+      <figure class="reason">
+        <p>{case.absence.reason}</p>
+        <figcaption><Icon name={icons.lock}/>"Asked on {locale.moment_date(case.absence.asked_at, :month_and_day)}. The conductor can't see this."</figcaption>
+      </figure>
+      <Outcome season={season} case={case} helped={@remedy.applied_to(@singer)} others={others}/>
+    </div>
+    <div class="card stack">
+      <h2>"Your answer"</h2>
+      <RemedyPicker season={season} outlook={case.outlook} offers={case.absence.offers} ticked={edit @ticked}/>
+      <div><label>"A word to the singer"<textarea name="reply" data-never-store=""></textarea></label></div>
+      <div class="row">
+        <button class="primary" name="is_excused" value="true">"Excuse"</button>
+        <button name="is_excused" value="false">"Decline"</button>
+      </div>
+    </div>
+  </form>
+}
+
+// `helped` is the singer as they'd be once excused, with what has been ticked so far.
+view Outcome(season: Season, case: Case, helped: Singer, others: [Text]) {
+  live missed = season.program_of(case.rehearsal).filter(piece => piece.voices.has(helped.voice))
+  live still_short = short_in(case.outlook).filter(piece => helped.gap(season, piece) > 0)
+  live present = Singer { ..helped, excused: helped.excused.filter(id => id != case.rehearsal.id) }
+
+  <h2>"If you excuse it"</h2>
+  if @still_short.is_empty() {
+    <p class="alert success" role="status">"No piece would fall short because of this."</p>
+  } else {
+    <p class="alert danger" role="status">"{wording.titles(@still_short)} would fall short."</p>
+  }
+  <IfAllGranted season={season} singer={@present} missed={[case.rehearsal.id]} others={others}/>
+  if not @missed.is_empty() {
+    <Standings season={season} singer={helped} pieces={@missed}/>
+    <Legend/>
+  }
+}

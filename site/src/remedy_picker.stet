@@ -1,0 +1,72 @@
+// Where the secretary ticks makeups, and pieces to sit out.
+import ../../share/makeups
+import ../../share/makeups { Remedy }
+import ../../share/season { Piece, Rehearsal, Season }
+import ../../src/remedies { Outlook }
+import ./form_parts { set_chosen }
+import ./rehearsal_parts { Program, RehearsalChoice, Repairs }
+
+pub fn short_in(outlook: Outlook) -> List<Piece> { outlook.shortfalls.map(it => copy it.piece) }
+
+// Leaves out a tick whose box has gone, as when someone else has canceled that rehearsal.
+pub fn still_offered(ticked: Remedy, season: Season, outlook: Outlook) -> Remedy {
+  Remedy {
+    makeups: ticked.makeups.filter(id => open_in(season, outlook).any(it => it.id == id)),
+    sit_outs: ticked.sit_outs.filter(id => outlook.shortfalls.any(it => it.piece.id == id)),
+  }
+}
+
+fn open_in(season: Season, outlook: Outlook) -> List<Rehearsal> {
+  season.rehearsals.filter(it => makeups.is_open_to(it, outlook.singer))
+}
+
+// `offers` has the ids of the rehearsals that the singer said they could come to.
+pub view RemedyPicker(season: Season, outlook: Outlook, offers: [Text], edit ticked: Remedy) {
+  live short = short_in(outlook)
+  live best = makeups.best_fit(season, outlook.singer, @short)
+  live others = open_in(season, outlook).filter(it => not outlook.suggestions.has(it))
+
+  <fieldset class="choices">
+    if not @short.is_empty() {
+      <legend>"Attach a makeup"</legend>
+      if outlook.suggestions.is_empty() { <p class="muted">"No optional rehearsal would make it up."</p> }
+    }
+    for rehearsal in outlook.suggestions {
+      <RehearsalChoice rehearsal={rehearsal} verb="Makeup on" chosen={edit @ticked.makeups}>
+        <Repairs rehearsal={rehearsal} short={@short}/>
+        <span class="row">
+          if @best.has(rehearsal.id) { <span class="badge success">"Best fit"</span> }
+          if offers.has(rehearsal.id) { <span class="badge">"Says they can come"</span> }
+        </span>
+      </RehearsalChoice>
+    }
+    if not @others.is_empty() {
+      <details>
+        <summary>if @short.is_empty() { "Attach a makeup anyway" } else { "Other optional rehearsals" }</summary>
+        <div class="choices">
+          for rehearsal in @others {
+            <RehearsalChoice rehearsal={rehearsal} verb="Makeup on" chosen={edit @ticked.makeups}>
+              <Program season={season} rehearsal={rehearsal}/>
+              if makeups.is_away_that_day(season, outlook.singer, rehearsal) { <span class="badge warning">"Away that day"</span> }
+            </RehearsalChoice>
+          }
+        </div>
+      </details>
+    }
+  </fieldset>
+  if not @short.is_empty() { <SitOutBoxes short={@short} chosen={edit @ticked.sit_outs}/> }
+}
+
+view SitOutBoxes(short: [Piece], edit chosen: List<Text>) {
+  <fieldset>
+    <legend>"Or have them sit out"</legend>
+    <div class="row">
+      for piece in short {
+        <label class="choice">
+          <input type="checkbox" aria-label="Sit out {piece.title}" checked={@chosen.has(piece.id)} on.change={set_chosen(edit @chosen, piece.id, checked)}/>
+          {piece.title}
+        </label>
+      }
+    </div>
+  </fieldset>
+}

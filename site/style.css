@@ -57,6 +57,8 @@ fieldset[name=code] { display: contents }
 .request { flex-wrap: wrap; color: inherit; text-decoration: none }
 .request, .request .row { min-width: 0 }
 .excerpt { display: block; overflow: hidden; text-overflow: ellipsis; white-space: nowrap }
+.written { white-space: pre-wrap; overflow-wrap: anywhere }
+.repair { max-width: 38rem }
 .case { display: grid; gap: 2rem; align-items: start }
 .reason { margin: 0 0 0.5rem; padding: 1rem 1.25rem; border-radius: var(--radius); background: var(--secondary) }
 .reason p { font: italic 1.15rem/1.45 var(--font-heading); white-space: pre-wrap; overflow-wrap: anywhere }

@@ -147,3 +147,41 @@ test "a singer is warned of what two waiting requests would cost together"
     ]
   })
 }
+
+test "a singer sees each answer, and takes an absence back" with scenarios, test_tabs {
+  play(() => {
+    sample = SampleChoir()
+    sample.ann_asks([2, 9, 16, 25])
+    sample.answer(9, :excuse(Remedy { makeups: sample.ids([20]) }))
+    sample.answer(16, :decline)
+    sample.cancel(25)
+    tab = sample.ann.open_tab("/")
+    expect tab.texts(css("#absences .badge"))
+      == ["Waiting", "Excused", "Declined", "No longer expected"]
+    expect tab.texts(css("#arrangements strong, #arrangements small"))
+      == ["Makeup on Sat, Mar 20", "For missing Tue, Mar 9"]
+    expect not tab.is_visible("Release")
+      and not tab.is_visible("Reopen")
+      and not tab.is_visible("Arrange it")
+
+    tab.click("Take back Tue, Mar 9")
+    tab.click("Take it back")
+    expect tab.texts(css(".tally")) == ["4 of 3", "5 of 4", "3 of 2", "1 of 2"]
+    expect tab.has_text(css("#arrangements"), "not needed to stay on track")
+  })
+}
+
+test "the secretary records a no-show, and excuses it" with scenarios, test_tabs {
+  play(() => {
+    sample = SampleChoir()
+    tab = sample.secretary.open_tab("/singers/{sample.ann_id}")
+    for target in ["Record an absence", "Past rehearsals", "Miss Tue, Feb 23"] { tab.click(target) }
+    tab.type("Reason", "Didn't come")
+    tab.click("Send the request")
+    expect tab.texts(css(".request .badge")) == ["Date has passed", "Cantique: 3 of 4"]
+    tab.click(css(".request"))
+    tab.click("Excuse")
+    expect sample.anns_gaps() == ["Cantique 3"]
+    expect not sample.ann.open_tab("/").is_visible("Take back")
+  })
+}

@@ -1,3 +1,4 @@
+import test_tabs { css }
 import server/scenarios
 import ./main { play }
 import ./pieces
@@ -60,5 +61,39 @@ test "a piece that someone is sitting out can be deleted" with scenarios {
     piece = copy sample.secretary.send(Server.concerts.list())[0].pieces[0]
     sample.secretary.send(Server.pieces.delete(Seen.of(piece)))
     expect sample.anns_record().arrangements.is_empty()
+  })
+}
+
+test "missing a makeup opens the gap again, and releasing it clears the request" with scenarios {
+  play(() => {
+    sample = SampleChoir()
+    sample.ann_asks([23])
+    sample.answer(23, :excuse(Remedy { makeups: sample.ids([13]) }))
+    sample.ann_asks([13])
+    expect sample.case(13).outlook.suggestions.map(it => it.date.day) == [20]
+    sample.answer(13, :excuse(Remedy {}))
+    expect sample.anns_gaps() == ["Cantique 3"]
+
+    sample.secretary.send(Server.remedies.release(Seen.of(sample.anns_record().arrangements[0])))
+    expect sample.anns_record().singer.excused == sample.ids([23])
+  })
+}
+
+test "the secretary repairs a gap from the singer's page, and undoes it" with scenarios, test_tabs {
+  play(() => {
+    sample = SampleChoir()
+    sample.cancel(9)
+    tab = sample.secretary.open_tab("/singers/{sample.ann_id}")
+    tab.click("Arrange it")
+    expect tab.is_visible("Choose a makeup, or a piece to sit out.")
+    expect tab.is_visible("Still short of Cantique and Shenandoah.")
+    tab.click("Makeup on Sat, Mar 20")
+    expect tab.is_visible("That repairs everything.")
+    tab.click("Arrange it")
+    expect tab.texts(css(".tally")) == ["3 of 3", "4 of 4", "2 of 2", "2 of 2"]
+
+    tab.click("Release Makeup on Sat, Mar 20")
+    tab.click("Release it")
+    expect tab.texts(css(".tally")) == ["3 of 3", "3 of 4", "1 of 2", "2 of 2"]
   })
 }

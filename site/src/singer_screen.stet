@@ -5,6 +5,9 @@ import ../../share/season { Season }
 import ../../src/absences
 import ../../src/account
 import ../../src/rehearsals
+import ../../src/remedies
+import ./absence_list { AbsenceList }
+import ./arrangements { ArrangementList, RepairForm }
 import ./shell { Shell }
 import ./stave { Legend, Standings }
 import ./wording
@@ -13,6 +16,8 @@ view SingerScreen(id: Text) at "/singers/{id}" in Shell {
   live me = await Server.account.me()
   live season = await Server.rehearsals.current()
   live record = await Server.absences.record(id)
+  live outlook = await Server.remedies.outlook(id)
+  live is_secretary = @me.allowed.has(:manage)
   live singer = @record.singer
 
   <title>{@singer.name}</title>
@@ -29,6 +34,11 @@ view SingerScreen(id: Text) at "/singers/{id}" in Shell {
   </header>
   <Summary season={@season} singer={@singer}/>
   <Pieces season={@season} singer={@singer}/>
+  if @is_secretary and not @outlook.shortfalls.is_empty() { <RepairForm season={@season} outlook={@outlook}/> }
+  <div class="columns">
+    <AbsenceList season={@season} record={@record} is_secretary={@is_secretary}/>
+    <ArrangementList season={@season} arrangements={@record.arrangements} may_release={@is_secretary}/>
+  </div>
 }
 
 view Summary(season: Season, singer: Singer) {

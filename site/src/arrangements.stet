@@ -1,0 +1,88 @@
+// A singer's makeups and sit-outs, and the form that adds more.
+import calls
+import icons { Icon }
+import widgets/dialog
+import widgets/toasts
+import ../../share/makeups { Remedy }
+import ../../share/season { Season }
+import ../../src/remedies { Arrangement, Outlook }
+import ./remedy_picker { RemedyPicker, short_in, still_offered }
+import ./wording
+
+// `children` is a line of detail.
+pub view ArrangementRow(season: Season, arrangement: Arrangement, may_release: Bool, children: view()) {
+  live decision = calls.deciding_on(arrangement)
+  live title = title_of(season, arrangement) else ""
+
+  action release() {
+    skip if running
+
+    detail = "The singer may be short without it."
+    if arrangement.is_spare or await dialog.confirm("Release “{@title}”?", detail: detail, accept: "Release it") {
+      await Server.remedies.release(@decision.seen)
+    }
+  }
+
+  <li>
+    <Icon name={if arrangement.subject is :makeup(_) { icons.calendar_plus } else { icons.mic_off }}/>
+    <div class="grow"><strong>{@title}</strong><small>children()</small></div>
+    if may_release {
+      <button class="ghost small" aria-label="Release {@title}" on.click={release()}>"Release"</button>
+    }
+  </li>
+}
+
+fn title_of(season: Season, arrangement: Arrangement) -> Text? {
+  match arrangement.subject {
+    :makeup(id) => {
+      rehearsal = try season.rehearsal(id)
+      "{if rehearsal.is_canceled { "Canceled makeup" } else { "Makeup" }} on {wording.day(rehearsal.date)}"
+    }
+    :sit_out(id) => "Sitting out {(try season.pieces.first_where(it => it.id == id)).title}"
+  }
+}
+
+pub view ArrangementList(season: Season, arrangements: [Arrangement], may_release: Bool) {
+  <section id="arrangements">
+    <h2>"Makeups and sit-outs"</h2>
+    if arrangements.is_empty() { <p class="muted">"None so far."</p> }
+    <ul class="list">
+      for it in arrangements key it.subject {
+        <ArrangementRow season={season} arrangement={it} may_release={may_release}>
+          if it.for_absence is some(id) and season.rehearsal(id) is some(missed) {
+            "For missing {wording.day(missed.date)}"
+          } else {
+            "To repair a shortfall"
+          }
+          if it.is_spare { " · not needed to stay on track" }
+        </ArrangementRow>
+      }
+    </ul>
+  </section>
+}
+
+pub view RepairForm(season: Season, outlook: Outlook) {
+  live decision = calls.deciding_on(outlook)
+  var ticked = Remedy {}
+  live remedy = still_offered(@ticked, season, outlook)
+  live helped = @remedy.applied_to(outlook.singer)
+  live still_short = short_in(outlook).filter(piece => @helped.gap(season, piece) > 0)
+
+  <form
+    class="card repair"
+    on.submit={
+      await Server.remedies.arrange(@decision.seen, @remedy)
+      @ticked = Remedy {}
+      toasts.show("Arranged", kind: :success)
+    }
+  >
+    <h2>"Repair the gap"</h2>
+    <RemedyPicker season={season} outlook={outlook} offers={[]} ticked={edit @ticked}/>
+    <div class="row">
+      <button>"Arrange it"</button>
+      <p class="muted" role="status">
+        if @still_short.is_empty() { "That repairs everything." } else { "Still short of {wording.titles(@still_short)}." }
+      </p>
+    </div>
+  </form>
+}

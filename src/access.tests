@@ -44,7 +44,8 @@ const not_for_newcomers = """
   /_calls/* except /_calls/account/* /_calls/reset/* /_calls/session /_calls/sign_out
   """
 
-const not_for_the_conductor = "{not_for_newcomers} /_calls/concerts/list /_calls/rehearsals/current"
+const not_for_the_conductor =
+  "{not_for_newcomers} /_calls/concerts/list /_calls/rehearsals/current /_calls/roster/singers"
 
 fn play_with_season(scene: fn()) {
   play(() => {
@@ -68,6 +69,7 @@ fn set_up_users(name: Str) -> Customer {
       "/_calls/choir/*",
       "/_calls/people/*",
       "/_calls/pieces/*",
+      "/_calls/roster/*",
       "/_calls/desk/*",
       "/_calls/remedies/* except /_calls/remedies/outlook",
       "/_calls/rehearsals/* except /_calls/rehearsals/current",

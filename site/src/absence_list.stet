@@ -9,7 +9,8 @@ import ./wording
 
 pub view AbsenceList(season: Season, record: Record, is_secretary: Bool) {
   // Those that are still to come go first.
-  live in_order = record.absences.sorted_by(it => season.rehearsal(it.rehearsal_id)?.has_begun == true)
+  live in_order =
+    record.absences.sorted_by(it => season.rehearsal(it.rehearsal_id)?.has_begun == true)
 
   <section id="absences" class="wide">
     <h2>"Absences"</h2>
@@ -17,7 +18,12 @@ pub view AbsenceList(season: Season, record: Record, is_secretary: Bool) {
     <ul class="list">
       for absence in @in_order key absence.rehearsal_id {
         rehearsal = season.rehearsal(absence.rehearsal_id) else continue
-        <AbsenceRow absence={absence} rehearsal={rehearsal} is_called={record.singer.is_called(rehearsal)} is_secretary={is_secretary}/>
+        <AbsenceRow
+          absence={absence}
+          rehearsal={rehearsal}
+          is_called={record.singer.is_called(rehearsal)}
+          is_secretary={is_secretary}
+        />
       }
     </ul>
   </section>
@@ -31,7 +37,11 @@ view AbsenceRow(absence: Absence, rehearsal: Rehearsal, is_called: Bool, is_secr
     skip if running
 
     detail = "The request and its reason are deleted."
-    if await dialog.confirm("Take back the request for {@day}?", detail: detail, accept: "Take it back") {
+    if await dialog.confirm(
+      "Take back the request for {@day}?",
+      detail: detail,
+      accept: "Take it back",
+    ) {
       await Server.absences.take_back(@decision.seen)
     }
   }
@@ -53,13 +63,27 @@ view AbsenceRow(absence: Absence, rehearsal: Rehearsal, is_called: Bool, is_secr
     </div>
     if is_secretary and is_called {
       if absence.status is :waiting {
-        <a class="button small" aria-label="Answer {@day}" href="/desk/{absence.singer_id}/{rehearsal.id}">"Answer"</a>
+        <a
+          class="button small"
+          aria-label="Answer {@day}"
+          href="/desk/{absence.singer_id}/{rehearsal.id}"
+        >
+          "Answer"
+        </a>
       } else {
-        <button class="ghost small" aria-label="Reopen {@day}" on.click={await Server.desk.reopen(@decision.seen)}>"Reopen"</button>
+        <button
+          class="ghost small"
+          aria-label="Reopen {@day}"
+          on.click={await Server.desk.reopen(@decision.seen)}
+        >
+          "Reopen"
+        </button>
       }
     }
     if is_secretary or not rehearsal.has_begun {
-      <button class="ghost small" aria-label="Take back {@day}" on.click={take_back()}>"Take back"</button>
+      <button class="ghost small" aria-label="Take back {@day}" on.click={take_back()}>
+        "Take back"
+      </button>
     }
   </li>
 }

@@ -5,11 +5,13 @@ import site
 import ./layout { Doorway }
 import ./account_screen
 import ./ask_screen
+import ./attendance_screen
 import ./case_screen
 import ./choir_screen
 import ./desk_screen
 import ./home_screen
 import ./people_screen
+import ./readiness_screen
 import ./rehearsals_screen
 import ./repertoire_screen
 import ./reset_screens

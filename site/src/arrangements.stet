@@ -10,7 +10,12 @@ import ./remedy_picker { RemedyPicker, short_in, still_offered }
 import ./wording
 
 // `children` is a line of detail.
-pub view ArrangementRow(season: Season, arrangement: Arrangement, may_release: Bool, children: view()) {
+pub view ArrangementRow(
+  season: Season,
+  arrangement: Arrangement,
+  may_release: Bool,
+  children: view(),
+) {
   live decision = calls.deciding_on(arrangement)
   live title = title_of(season, arrangement) else ""
 
@@ -18,16 +23,21 @@ pub view ArrangementRow(season: Season, arrangement: Arrangement, may_release: B
     skip if running
 
     detail = "The singer may be short without it."
-    if arrangement.is_spare or await dialog.confirm("Release “{@title}”?", detail: detail, accept: "Release it") {
+    if arrangement.is_spare
+        or await dialog.confirm("Release “{@title}”?", detail: detail, accept: "Release it") {
       await Server.remedies.release(@decision.seen)
     }
   }
 
   <li>
-    <Icon name={if arrangement.subject is :makeup(_) { icons.calendar_plus } else { icons.mic_off }}/>
+    <Icon
+      name={if arrangement.subject is :makeup(_) { icons.calendar_plus } else { icons.mic_off }}
+    />
     <div class="grow"><strong>{@title}</strong><small>children()</small></div>
     if may_release {
-      <button class="ghost small" aria-label="Release {@title}" on.click={release()}>"Release"</button>
+      <button class="ghost small" aria-label="Release {@title}" on.click={release()}>
+        "Release"
+      </button>
     }
   </li>
 }
@@ -81,7 +91,11 @@ pub view RepairForm(season: Season, outlook: Outlook) {
     <div class="row">
       <button>"Arrange it"</button>
       <p class="muted" role="status">
-        if @still_short.is_empty() { "That repairs everything." } else { "Still short of {wording.titles(@still_short)}." }
+        if @still_short.is_empty() {
+          "That repairs everything."
+        } else {
+          "Still short of {wording.titles(@still_short)}."
+        }
       </p>
     </div>
   </form>

@@ -16,7 +16,10 @@ import ./shell { Shell }
 import ./stave { Legend, Standings }
 import ./wording
 
-view CaseScreen(singer_id: Text, rehearsal_id: Text) at "/desk/{singer_id}/{rehearsal_id}" in Shell {
+view CaseScreen(
+  singer_id: Text,
+  rehearsal_id: Text,
+) at "/desk/{singer_id}/{rehearsal_id}" in Shell {
   live season = await Server.rehearsals.current()
   live cases = await Server.desk.cases()
   live theirs = @cases.filter(it => it.absence.singer_id == singer_id)
@@ -27,12 +30,17 @@ view CaseScreen(singer_id: Text, rehearsal_id: Text) at "/desk/{singer_id}/{rehe
     <header>
       <hgroup>
         <h1>"{case.outlook.singer.name} asks to miss {wording.day(case.rehearsal.date)}"</h1>
-        <p>"{case.outlook.singer.voice.label} · {wording.hours(case.rehearsal)} · "<a href="/singers/{singer_id}">"See their season"</a></p>
+        <p>
+          "{case.outlook.singer.voice.label} · {wording.hours(case.rehearsal)} · "
+          <a href="/singers/{singer_id}">"See their season"</a>
+        </p>
       </hgroup>
     </header>
     <AnswerForm season={@season} case={case} others={@others}/>
   } else {
-    <p class="empty">"This request is no longer waiting for an answer."<a href="/desk">"Back to the desk"</a></p>
+    <p class="empty">
+      "This request is no longer waiting for an answer."<a href="/desk">"Back to the desk"</a>
+    </p>
   }
 }
 
@@ -56,14 +64,24 @@ view AnswerForm(season: Season, case: Case, others: [Text]) {
     <div class="stack in-view">
       <figure class="reason">
         <p>{case.absence.reason}</p>
-        <figcaption><Icon name={icons.lock}/>"Asked on {locale.moment_date(case.absence.asked_at, :month_and_day)}. The conductor can't see this."</figcaption>
+        <figcaption>
+          <Icon name={icons.lock}/>
+          "Asked on {locale.moment_date(case.absence.asked_at, :month_and_day)}. The conductor can't see this."
+        </figcaption>
       </figure>
       <Outcome season={season} case={case} helped={@remedy.applied_to(@singer)} others={others}/>
     </div>
     <div class="card stack">
       <h2>"Your answer"</h2>
-      <RemedyPicker season={season} outlook={case.outlook} offers={case.absence.offers} ticked={edit @ticked}/>
-      <div><label>"A word to the singer"<textarea name="reply" data-never-store=""></textarea></label></div>
+      <RemedyPicker
+        season={season}
+        outlook={case.outlook}
+        offers={case.absence.offers}
+        ticked={edit @ticked}
+      />
+      <div>
+        <label>"A word to the singer"<textarea name="reply" data-never-store=""></textarea></label>
+      </div>
       <div class="row">
         <button class="primary" name="is_excused" value="true">"Excuse"</button>
         <button name="is_excused" value="false">"Decline"</button>

@@ -10,13 +10,17 @@ view DeskScreen() at "/desk" in Shell {
 
   <title>"Absence desk"</title>
   <header>
-    <hgroup><h1>"Absence desk"</h1><p>"Who wants to miss what, and what it would cost them."</p></hgroup>
+    <hgroup>
+      <h1>"Absence desk"</h1><p>"Who wants to miss what, and what it would cost them."</p>
+    </hgroup>
   </header>
   <section>
     <h2>"Requests"</h2>
     if @cases.is_empty() { <p class="empty">"No requests are waiting."</p> }
     <div class="choices">
-      for case in @cases key "{case.absence.singer_id} {case.rehearsal.id}" { <CaseLink case={case}/> }
+      for case in @cases key "{case.absence.singer_id} {case.rehearsal.id}" {
+        <CaseLink case={case}/>
+      }
     </div>
   </section>
 }
@@ -33,7 +37,9 @@ view CaseLink(case: Case) {
     </span>
     <span class="row">
       if case.rehearsal.has_begun { <span class="badge warning">"Date has passed"</span> }
-      if case.outlook.shortfalls.is_empty() { <span class="badge success">"Nothing falls short"</span> }
+      if case.outlook.shortfalls.is_empty() {
+        <span class="badge success">"Nothing falls short"</span>
+      }
       for it in case.outlook.shortfalls key it.piece.id {
         <span class="badge danger">"{it.piece.title}: {it.count} of {it.piece.needed}"</span>
       }

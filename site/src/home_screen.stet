@@ -10,7 +10,13 @@ view HomeScreen() at "/" in Shell {
   task go_on {
     restart on @me
 
-    if @me.allowed.has(:manage) { router.replace("/desk") } else if @me.sings { router.replace("/singers/{@me.id}") }
+    if @me.allowed.has(:manage) {
+      router.replace("/desk")
+    } else if @me.sings {
+      router.replace("/singers/{@me.id}")
+    } else if @me.allowed.has(:see_everyone) {
+      router.replace("/readiness")
+    }
   }
 
   if @me.allowed.is_empty() {

@@ -1,8 +1,10 @@
 // The schedule.
 import widgets/tabs
 import ../../share/season { Rehearsal, Season }
+import ../../src/absences
 import ../../src/account { Me }
 import ../../src/rehearsals
+import ./attendance_screen { Turnout }
 import ./rehearsal_forms { NewRehearsalDialog, RehearsalMenu }
 import ./rehearsal_parts { DateTile, Program, RehearsalBadges }
 import ./shell { Shell }
@@ -64,6 +66,24 @@ view RehearsalRow(season: Season, rehearsal: Rehearsal, me: Me) {
       <Program season={season} rehearsal={rehearsal}/>
       <small>{rehearsal.place}</small>
     </div>
+    if me.sings { <OwnStanding singer_id={me.id} rehearsal={rehearsal}/> }
+    if me.allowed.has(:see_everyone) and not rehearsal.is_canceled {
+      <Turnout rehearsal={rehearsal}/>
+    }
     if me.allowed.has(:manage) { <RehearsalMenu season={season} rehearsal={rehearsal}/> }
   </li>
+}
+
+// The rows all make the same call, so they share one request.
+view OwnStanding(singer_id: Str, rehearsal: Rehearsal) {
+  live loaded = Server.absences.record(singer_id)
+
+  record = @loaded else return
+
+  if not record.singer.is_called(rehearsal) { return }
+  match record.absences.first_where(it => it.rehearsal_id == rehearsal.id)?.status {
+    some(:excused) => <span class="own badge primary">"You're excused"</span>
+    some(:waiting) => <span class="own badge warning">"You've asked to miss this"</span>
+    else => if rehearsal.is_optional { <span class="own badge primary">"Your makeup"</span> }
+  }
 }

@@ -29,7 +29,9 @@ pub view RemedyPicker(season: Season, outlook: Outlook, offers: [Text], edit tic
   <fieldset class="choices">
     if not @short.is_empty() {
       <legend>"Attach a makeup"</legend>
-      if outlook.suggestions.is_empty() { <p class="muted">"No optional rehearsal would make it up."</p> }
+      if outlook.suggestions.is_empty() {
+        <p class="muted">"No optional rehearsal would make it up."</p>
+      }
     }
     for rehearsal in outlook.suggestions {
       <RehearsalChoice rehearsal={rehearsal} verb="Makeup on" chosen={edit @ticked.makeups}>
@@ -42,19 +44,25 @@ pub view RemedyPicker(season: Season, outlook: Outlook, offers: [Text], edit tic
     }
     if not @others.is_empty() {
       <details>
-        <summary>if @short.is_empty() { "Attach a makeup anyway" } else { "Other optional rehearsals" }</summary>
+        <summary>
+          if @short.is_empty() { "Attach a makeup anyway" } else { "Other optional rehearsals" }
+        </summary>
         <div class="choices">
           for rehearsal in @others {
             <RehearsalChoice rehearsal={rehearsal} verb="Makeup on" chosen={edit @ticked.makeups}>
               <Program season={season} rehearsal={rehearsal}/>
-              if makeups.is_away_that_day(season, outlook.singer, rehearsal) { <span class="badge warning">"Away that day"</span> }
+              if makeups.is_away_that_day(season, outlook.singer, rehearsal) {
+                <span class="badge warning">"Away that day"</span>
+              }
             </RehearsalChoice>
           }
         </div>
       </details>
     }
   </fieldset>
-  if not @short.is_empty() { <SitOutBoxes short={@short} chosen={edit @ticked.sit_outs}/> }
+  if not @short.is_empty() {
+    <SitOutBoxes short={@short} chosen={edit @ticked.sit_outs}/>
+  }
 }
 
 view SitOutBoxes(short: [Piece], edit chosen: List<Text>) {
@@ -63,7 +71,12 @@ view SitOutBoxes(short: [Piece], edit chosen: List<Text>) {
     <div class="row">
       for piece in short {
         <label class="choice">
-          <input type="checkbox" aria-label="Sit out {piece.title}" checked={@chosen.has(piece.id)} on.change={set_chosen(edit @chosen, piece.id, checked)}/>
+          <input
+            type="checkbox"
+            aria-label="Sit out {piece.title}"
+            checked={@chosen.has(piece.id)}
+            on.change={set_chosen(edit @chosen, piece.id, checked)}
+          />
           {piece.title}
         </label>
       }

@@ -30,9 +30,14 @@ pub view Shell(children: view()) in Layout {
 
 view Navigation(me: Me) {
   <nav>
-    if me.allowed.has(:manage) { <NavLink to="/desk"><Icon name={icons.inbox}/>"Desk"</NavLink> }
+    if me.allowed.has(:manage) {
+      <NavLink to="/desk"><Icon name={icons.inbox}/>"Desk"</NavLink>
+    }
     if me.sings {
       <NavLink to="/singers/{me.id}"><Icon name={icons.mic_vocal}/>"My season"</NavLink>
+    }
+    if me.allowed.has(:see_everyone) {
+      <NavLink to="/readiness"><Icon name={icons.users}/>"Readiness"</NavLink>
     }
     if me.allowed.has(:see_season) {
       <NavLink to="/rehearsals"><Icon name={icons.calendar_days}/>"Rehearsals"</NavLink>

@@ -34,10 +34,16 @@ view SingerScreen(id: Text) at "/singers/{id}" in Shell {
   </header>
   <Summary season={@season} singer={@singer}/>
   <Pieces season={@season} singer={@singer}/>
-  if @is_secretary and not @outlook.shortfalls.is_empty() { <RepairForm season={@season} outlook={@outlook}/> }
+  if @is_secretary and not @outlook.shortfalls.is_empty() {
+    <RepairForm season={@season} outlook={@outlook}/>
+  }
   <div class="columns">
     <AbsenceList season={@season} record={@record} is_secretary={@is_secretary}/>
-    <ArrangementList season={@season} arrangements={@record.arrangements} may_release={@is_secretary}/>
+    <ArrangementList
+      season={@season}
+      arrangements={@record.arrangements}
+      may_release={@is_secretary}
+    />
   </div>
 }
 

@@ -1,0 +1,79 @@
+// Who is expected at one rehearsal, for the conductor and the secretary.
+import locale
+import ../../share/readiness { Singer }
+import ../../share/season { Piece, Rehearsal }
+import ../../share/values { Voice }
+import ../../src/rehearsals
+import ../../src/roster
+import ./rehearsal_parts { Program, RehearsalBadges }
+import ./shell { Shell }
+import ./wording
+
+view AttendanceScreen(id: Text) at "/rehearsals/{id}" in Shell {
+  live season = await Server.rehearsals.current()
+  live singers = await Server.roster.singers()
+
+  <title>"Who's expected"</title>
+  if @season.rehearsal(id) is some(rehearsal) {
+    <header>
+      <hgroup>
+        <h1>{locale.date(rehearsal.date, :full)}</h1>
+        <p>
+          {wording.hours(rehearsal)} if not rehearsal.place.is_blank() { " · {rehearsal.place}" }
+        </p>
+      </hgroup>
+      <RehearsalBadges rehearsal={rehearsal}/>
+    </header>
+    <Program season={@season} rehearsal={rehearsal}/>
+    <div class="columns sections">
+      for voice in Voice.all if rehearsal.voices.has(voice) {
+        <Section
+          voice={voice}
+          called={@singers.filter(it => it.voice == voice and it.is_called(rehearsal))}
+          rehearsal={rehearsal}
+          program={@season.program_of(rehearsal)}
+        />
+      }
+    </div>
+  } else {
+    <p class="empty">"That rehearsal isn't on the schedule."</p>
+  }
+}
+
+view Section(voice: Voice, called: [Singer], rehearsal: Rehearsal, program: [Piece]) {
+  <article class="card">
+    <hgroup>
+      <h2>{voice.section}</h2><p>"{called.count(it => it.is_expected(rehearsal))} expected"</p>
+    </hgroup>
+    <ul class="list">
+      for singer in called {
+        dropped = program.filter(piece => singer.sit_outs.has(piece.id))
+        <li>
+          <div>
+            {singer.name}
+            if not dropped.is_empty() { <small>"Sits out {wording.titles(dropped)}"</small> }
+          </div>
+          if not singer.is_expected(rehearsal) { <span class="badge warning">"Excused"</span> }
+        </li>
+      }
+    </ul>
+  </article>
+}
+
+// How many of each voice are expected, as a link to their names.
+pub view Turnout(rehearsal: Rehearsal) {
+  live loaded = Server.roster.singers()
+
+  singers = @loaded else return
+  excused = singers.count(it => it.is_called(rehearsal) and not it.is_expected(rehearsal))
+
+  <a class="turnout" href="/rehearsals/{rehearsal.id}" data-tip="See who's expected">
+    if excused > 0 { <span class="badge warning">"{excused} excused"</span> }
+    for voice in Voice.all {
+      count = singers.count(it => it.voice == voice and it.is_expected(rehearsal))
+      <span class="part" class.muted={count == 0}>
+        <abbr title={voice.section}>{voice.letter}</abbr><b>"{count}"</b>
+      </span>
+    }
+  </a>
+}

@@ -54,7 +54,9 @@ fieldset[name=code] { display: contents }
 .choice:has(:checked) { border-color: var(--ring); background: var(--selected) }
 
 /* Requests */
-.request { flex-wrap: wrap; color: inherit; text-decoration: none }
+a.choice { color: inherit; text-decoration: none }
+.done > svg { color: var(--success) }
+.request { flex-wrap: wrap }
 .request, .request .row { min-width: 0 }
 .excerpt { display: block; overflow: hidden; text-overflow: ellipsis; white-space: nowrap }
 .written { white-space: pre-wrap; overflow-wrap: anywhere }

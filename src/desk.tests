@@ -1,6 +1,7 @@
 import tasks
 import test_tabs { css }
 import server/scenarios { becomes_true, wait }
+import ./account { joined, signed_in }
 import ./main { play }
 import ./people { invited }
 import ./sample_choir { SampleChoir }
@@ -181,5 +182,42 @@ test "an open request follows a change, and the next press is stopped once"
     expect sample.anns_record().singer.excused.is_empty()
     tab.click("Excuse")
     expect sample.anns_gaps() == ["Cantique 3", "Shenandoah 1"]
+  })
+}
+
+test "a new secretary is told where to start, and who is waiting" with scenarios, test_tabs {
+  play(() => {
+    _ = (joined("zoe"), invited("Ann"))
+    tab = signed_in("secretary").open_tab("/")
+    expect tab.count(css(".step")) == 4
+    expect tab.texts(css(".done .grow")) == ["Invite the singers and the conductor"]
+    expect tab.is_visible("1 person is waiting to be let in.")
+  })
+}
+
+test "the desk lists who is short, and what can be released" with scenarios, test_tabs {
+  play(() => {
+    sample = SampleChoir()
+    sample.ann_asks([9])
+    sample.answer(9, :excuse(Remedy { makeups: sample.ids([13]) }))
+    tab = sample.secretary.open_tab("/")
+    expect tab.texts(css("#short strong, #short small")) == ["Ann", "Shenandoah"]
+    expect tab.count(css("#spare, .step")) == 0
+
+    sample.set_program(25, ["Lift", "Cantique", "Shenandoah"])
+    expect becomes_true(15s, () => tab.is_visible("Everyone is on track."))
+    tab.click("Release Makeup on Sat, Mar 13")
+    expect tab.count(css("#spare")) == 0 and tab.is_visible("Everyone is on track.")
+  })
+}
+
+test "a singer who has left is off the desk until they come back" with scenarios {
+  play(() => {
+    sample = SampleChoir()
+    sample.ann_asks([9])
+    for (has_left, waiting) in [(true, 0), (false, 1)] {
+      sample.secretary.send(Server.people.set_disabled(sample.ann_id, has_left))
+      expect sample.secretary.send(Server.desk.cases()).size == waiting
+    }
   })
 }

@@ -1,12 +1,25 @@
 // The secretary's first screen, with everything that needs them.
 import icons { Icon }
+import ../../src/choir
 import ../../src/desk { Case }
+import ../../src/people
+import ../../src/rehearsals
+import ../../src/roster
+import ./desk_sections { FirstSteps, Spare, StillShort }
+import ./people_screen { is_newcomer }
 import ./rehearsal_parts { DateTile }
 import ./shell { Shell }
 import ./wording
 
 view DeskScreen() at "/desk" in Shell {
   live cases = await Server.desk.cases()
+  live spare = await Server.desk.spare()
+  live season = await Server.rehearsals.current()
+  live singers = await Server.roster.singers()
+  live settings = await Server.choir.settings()
+  live everyone = await Server.people.list()
+  live newcomers = @everyone.count(is_newcomer)
+  live is_set_up = not (@season.pieces.is_empty() or @season.rehearsals.is_empty() or @singers.is_empty())
 
   <title>"Absence desk"</title>
   <header>
@@ -14,13 +27,25 @@ view DeskScreen() at "/desk" in Shell {
       <h1>"Absence desk"</h1><p>"Who wants to miss what, and what it would cost them."</p>
     </hgroup>
   </header>
+  if @newcomers > 0 {
+    <p class="alert primary"><a href="/people">"{@newcomers.with_noun("person is", "people are")} waiting to be let in."</a></p>
+  }
+  if not @is_set_up { <FirstSteps settings={@settings} season={@season} singers={@singers}/> }
+  <Requests cases={@cases}/>
+  if @is_set_up {
+    <div class="columns">
+      <StillShort season={@season} singers={@singers}/>
+      if not @spare.is_empty() { <Spare season={@season} singers={@singers} arrangements={@spare}/> }
+    </div>
+  }
+}
+
+view Requests(cases: [Case]) {
   <section>
     <h2>"Requests"</h2>
-    if @cases.is_empty() { <p class="empty">"No requests are waiting."</p> }
+    if cases.is_empty() { <p class="empty">"No requests are waiting."</p> }
     <div class="choices">
-      for case in @cases key "{case.absence.singer_id} {case.rehearsal.id}" {
-        <CaseLink case={case}/>
-      }
+      for case in cases key (case.absence.singer_id, case.rehearsal.id) { <CaseLink case={case}/> }
     </div>
   </section>
 }

@@ -60,7 +60,7 @@ view PeopleScreen() at "/people" in Shell {
   }
 }
 
-fn is_newcomer(person: Person) -> Bool {
+pub fn is_newcomer(person: Person) -> Bool {
   person.profile.role is :waiting and not person.is_disabled
 }
 

@@ -52,6 +52,17 @@ export mutation update(
   details
 }
 
+pub data Slot { rehearsal_id: Text, piece_id: Text }
+
+// This changes just one piece, so two people can work on the same program at once.
+export mutation set_covered(user: User, edit db: State, slot: Slot, is_covered: Bool) {
+  var rehearsal = access.rehearsal_to_change(db, user, slot.rehearsal_id)
+  _ = access.piece_to_change(db, user, slot.piece_id)
+  rehearsal.program.retain(id => id != slot.piece_id)
+  if is_covered { rehearsal.program.push(slot.piece_id) }
+  db.rehearsals.put(slot.rehearsal_id, rehearsal)
+}
+
 export mutation set_canceled(
   user: User,
   edit db: State,

@@ -106,3 +106,21 @@ test "the secretary adds, edits, cancels and deletes rehearsals" with scenarios,
     expect tab.texts(css(".date-tile b"))[7..] == ["27", "8"]
   })
 }
+
+test "a tick in the grid of programs updates every shortfall" with scenarios, test_tabs {
+  play(() => {
+    sample = SampleChoir()
+    tab = sample.secretary.open_tab("/rehearsals")
+    tab.click("Plan the programs")
+    expect tab.count(css("td :checked")) == 15 and tab.count(css(".badge.danger")) == 0
+
+    tab.click("Cantique on Tue, Mar 9")
+    expect tab.texts(css(".badge.danger")) == ["Cantique: 2 singers short"]
+    expect sample.anns_gaps() == ["Cantique 3"]
+
+    // That one is only for the upper voices.
+    tab.click("Cantique on Thu, Mar 25")
+    expect tab.texts(css(".badge.danger")) == ["Cantique: 1 singer short"]
+    expect sample.anns_gaps().is_empty()
+  })
+}

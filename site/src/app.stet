@@ -11,6 +11,7 @@ import ./choir_screen
 import ./desk_screen
 import ./home_screen
 import ./people_screen
+import ./programs_screen
 import ./readiness_screen
 import ./rehearsals_screen
 import ./repertoire_screen

@@ -29,6 +29,7 @@ view RehearsalsScreen(edit period: Period = :coming) at "/rehearsals" in Shell {
   <header>
     <hgroup><h1>"Rehearsals"</h1><p>"When we meet, and what we'll cover."</p></hgroup>
     if @me.allowed.has(:manage) {
+      <a class="button" href="/rehearsals/programs">"Plan the programs"</a>
       <button class="primary" on.click={@is_adding = true}>"Add a rehearsal"</button>
     }
   </header>

@@ -10,14 +10,14 @@
 }
 
 h1 { font-size: 2rem }
-h2 { font-size: 1.3rem }
+h2 { font-family: var(--font-heading); font-size: 1.35rem }
 h1, h2, h3 { overflow-wrap: anywhere }
 .piece-title { font-family: var(--font-heading); font-size: 1.08rem; font-weight: 600 }
 .brand { font-family: var(--font-heading); font-size: 1.1rem; line-height: 1.15; white-space: normal }
 
 /* Signing in */
 .sign-in { width: 100%; max-width: 26rem; margin-inline: auto }
-main > .sign-in { margin-block-start: 8vh }
+:not(dialog) > .sign-in { margin-block-start: 8vh }
 .sign-in h1 { font-size: 1.6rem }
 .sign-in > svg { width: 2rem; height: 2rem; color: var(--primary-text) }
 .signed-out { visibility: hidden }
@@ -34,11 +34,18 @@ fieldset[name=code] { display: contents }
 .short-fields { --column-width: 8rem; --gap: 0.75rem }
 
 /* Lists */
+.list > li { column-gap: 0.9rem; align-items: center }
+.list small { white-space: normal }
+.after-name { margin-inline-start: 0.4rem }
 .grow { flex: 1 1 12rem; min-width: 0 }
 .canceled strong, .canceled .program { color: var(--muted-foreground); text-decoration: line-through }
 
+/* A table with a column for each piece wraps their titles, so that more of them fit. */
+.by-piece th, .by-piece th * { height: auto; white-space: normal; vertical-align: bottom }
+.by-piece th { padding-block: 0.4rem; line-height: 1.25 }
+
 /* Choosing dates, beside a preview that stays in view */
-.halves { display: grid; gap: 2rem; align-items: start }
+.halves { display: grid; grid-template-columns: minmax(0, 1fr); max-width: none; gap: 2rem; align-items: start }
 .choices { display: grid; gap: 0.5rem }
 .choice {
   display: flex;
@@ -48,6 +55,7 @@ fieldset[name=code] { display: contents }
   padding: 0.6rem 0.8rem;
   border: 1px solid var(--border);
   border-radius: var(--radius);
+  background: var(--card);
   cursor: pointer;
 }
 .choice:hover { background: var(--muted) }
@@ -60,8 +68,8 @@ a.choice { color: inherit; text-decoration: none }
 .request, .request .row { min-width: 0 }
 .excerpt { display: block; overflow: hidden; text-overflow: ellipsis; white-space: nowrap }
 .written { white-space: pre-wrap; overflow-wrap: anywhere }
-.repair { max-width: 38rem }
-.case { display: grid; gap: 2rem; align-items: start }
+.repair { max-width: 38rem; margin-block-start: 1.5rem }
+.case { display: grid; grid-template-columns: minmax(0, 1fr); max-width: none; gap: 2rem; align-items: start }
 .reason { margin: 0 0 0.5rem; padding: 1rem 1.25rem; border-radius: var(--radius); background: var(--secondary) }
 .reason p { font: italic 1.15rem/1.45 var(--font-heading); white-space: pre-wrap; overflow-wrap: anywhere }
 .reason figcaption { display: flex; gap: 0.4rem; align-items: center; margin-top: 0.5rem; color: var(--muted-foreground); font-size: 0.8rem }

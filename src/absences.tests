@@ -93,7 +93,7 @@ test "a singer's season has a count and a stave for each piece of theirs"
     expect tab.texts(css(".tally")) == ["2 of 3", "4 of 4", "0 of 2", "1 of 2"]
     expect tab.texts(css(".verdict .badge")) == ["1 short", "On track", "2 short", "Sitting out"]
     expect tab.texts(css("dt + dd")) == ["Sat, Mar 13", "1 of 3", "Sat, Apr 10"]
-    expect tab.is_visible("Short of Ave verum and Shenandoah")
+    expect tab.is_visible("Short of “Ave verum” and “Shenandoah”")
     expect tab.texts(css(".standings li:nth-child(2) .beat"))
       == ["Feb 23", "Mar 9", "13", "16", "23"]
     notes = [
@@ -117,11 +117,11 @@ test "a singer sees what the dates would cost before asking" with scenarios, tes
     expect tab.is_visible("Choose at least one date.")
 
     tab.click("Miss Tue, Mar 9")
-    expect tab.texts(css(".alert")) == ["Cantique and Shenandoah would fall short."]
+    expect tab.texts(css(".alert")) == ["“Cantique” and “Shenandoah” would fall short."]
     tab.click("Miss Tue, Mar 16")
     expect tab.texts(css(".tally")) == ["2 of 3", "2 of 4", "1 of 2"]
     expect tab.texts(css(".card .program"))
-      == ["Makes up Cantique", "Makes up Cantique and Shenandoah"]
+      == ["Makes up “Cantique”", "Makes up “Cantique” and “Shenandoah”"]
 
     tab.click("Can come on Sat, Mar 20")
     tab.set_network(each(:ok, :lost_reply(1)))
@@ -142,8 +142,8 @@ test "a singer is warned of what two waiting requests would cost together"
     expect not tab.is_visible("Miss Tue, Mar 2")
     tab.click("Miss Tue, Mar 16")
     expect tab.texts(css(".alert")) == [
-      "Cantique would fall short.",
-      "If the other waiting requests are granted too, Ave verum would fall short.",
+      "“Cantique” would fall short.",
+      "If the other waiting requests are granted too, “Ave verum” would fall short.",
     ]
   })
 }
@@ -174,8 +174,9 @@ test "a singer sees each answer, and takes an absence back" with scenarios, test
 test "the secretary records a no-show, and excuses it" with scenarios, test_tabs {
   play(() => {
     sample = SampleChoir()
-    tab = sample.secretary.open_tab("/singers/{sample.ann_id}")
-    for target in ["Record an absence", "Past rehearsals", "Miss Tue, Feb 23"] { tab.click(target) }
+    tab = sample.secretary.open_tab("/")
+    tab.type("Record an absence for", "an")
+    for target in ["Ann", "Past rehearsals", "Miss Tue, Feb 23"] { tab.click(target) }
     tab.type("Reason", "Didn't come")
     tab.click("Send the request")
     expect tab.texts(css(".request .badge")) == ["Date has passed", "Cantique: 3 of 4"]

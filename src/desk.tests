@@ -139,7 +139,7 @@ test "the secretary attaches a makeup and a sit-out, and the counts follow"
     expect tab.texts(css(".choice .badge")) == ["Says they can come", "Best fit"]
     tab.click("Makeup on Sat, Mar 13")
     expect tab.texts(css(".tally")) == ["3 of 3", "4 of 4", "1 of 2"]
-    expect tab.texts(css(".alert")) == ["Shenandoah would fall short."]
+    expect tab.texts(css(".alert")) == ["“Shenandoah” would fall short."]
     tab.click("Sit out Shenandoah")
     expect tab.texts(css(".alert")) == ["No piece would fall short because of this."]
 
@@ -158,7 +158,7 @@ test "declining saves the reply, and none of the ticks" with scenarios, test_tab
     sample = SampleChoir()
     sample.ann_asks([9, 16])
     tab = sample.secretary.open_tab("/desk/{sample.ann_id}/{sample.rehearsal(9).id}")
-    expect tab.has_text(css(".alert.warning"), "granted too, Ave verum would fall short.")
+    expect tab.has_text(css(".alert.warning"), "granted too, “Ave verum” would fall short.")
     tab.click("Makeup on Sat, Mar 20")
     tab.type("A word to the singer", "We need you")
     tab.click("Decline")
@@ -176,7 +176,7 @@ test "an open request follows a change, and the next press is stopped once"
     tab = sample.secretary.open_tab("/desk/{sample.ann_id}/{sample.rehearsal(9).id}")
     tab.click("Makeup on Sat, Mar 20")
     sample.cancel(20)
-    expect becomes_true(15s, () => tab.is_visible("Cantique and Shenandoah would fall short."))
+    expect becomes_true(15s, () => tab.is_visible("“Cantique” and “Shenandoah” would fall short."))
     tab.click("Excuse")
     expect tab.has_text(css("body"), "has changed since")
     expect sample.anns_record().singer.excused.is_empty()
@@ -201,7 +201,7 @@ test "the desk lists who is short, and what can be released" with scenarios, tes
     sample.ann_asks([9])
     sample.answer(9, :excuse(Remedy { makeups: sample.ids([13]) }))
     tab = sample.secretary.open_tab("/")
-    expect tab.texts(css("#short strong, #short small")) == ["Ann", "Shenandoah"]
+    expect tab.texts(css("#short strong, #short small")) == ["Ann", "“Shenandoah”"]
     expect tab.count(css("#spare, .step")) == 0
 
     sample.set_program(25, ["Lift", "Cantique", "Shenandoah"])

@@ -86,7 +86,7 @@ test "the secretary repairs a gap from the singer's page, and undoes it" with sc
     tab = sample.secretary.open_tab("/singers/{sample.ann_id}")
     tab.click("Arrange it")
     expect tab.is_visible("Choose a makeup, or a piece to sit out.")
-    expect tab.is_visible("Still short of Cantique and Shenandoah.")
+    expect tab.is_visible("Still short of “Cantique” and “Shenandoah”.")
     tab.click("Makeup on Sat, Mar 20")
     expect tab.is_visible("That repairs everything.")
     tab.click("Arrange it")
@@ -95,5 +95,21 @@ test "the secretary repairs a gap from the singer's page, and undoes it" with sc
     tab.click("Release Makeup on Sat, Mar 20")
     tab.click("Release it")
     expect tab.texts(css(".tally")) == ["3 of 3", "3 of 4", "1 of 2", "2 of 2"]
+  })
+}
+
+test "both are told what would help, and the secretary what's beyond repair"
+    with scenarios, test_tabs {
+  play(() => {
+    sample = SampleChoir()
+    for day in [9, 16] { sample.cancel(day) }
+    expect sample.ann.open_tab("/").texts(css(".alert"))
+      == ["To catch up, ask the secretary for a makeup on Sat, Mar 13 and Sat, Mar 20."]
+
+    // The only optional rehearsal of Ave verum is for the lower voices.
+    tab = sample.secretary.open_tab("/singers/{sample.ann_id}")
+    expect tab.is_visible("There aren't enough optional rehearsals to make up “Ave verum”.")
+    tab.visit("/singers/{sample.bo_id}")
+    expect not tab.screen().contains("aren't enough") and tab.count(css(".choice .badge")) == 3
   })
 }

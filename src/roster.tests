@@ -45,7 +45,7 @@ test "the conductor sees who is expected and who is excused, but not why"
 
     tab.click(css("li:nth-child(2) .turnout"))
     expect tab.texts(css("article p")) == ["0 expected", "0 expected", "0 expected", "1 expected"]
-    expect tab.texts(css("article small, article .badge")) == ["Sits out Shenandoah", "Excused"]
+    expect tab.texts(css("article small, article .badge")) == ["Sits out “Shenandoah”", "Excused"]
     expect not tab.screen().contains("Hospital")
 
     tab.visit("/singers/{sample.ann_id}")

@@ -12,7 +12,7 @@ pub view AbsenceList(season: Season, record: Record, is_secretary: Bool) {
   live in_order =
     record.absences.sorted_by(it => season.rehearsal(it.rehearsal_id)?.has_begun == true)
 
-  <section id="absences" class="wide">
+  <section id="absences">
     <h2>"Absences"</h2>
     if @in_order.is_empty() { <p class="muted">"None so far."</p> }
     <ul class="list">
@@ -81,7 +81,7 @@ view AbsenceRow(absence: Absence, rehearsal: Rehearsal, is_called: Bool, is_secr
       }
     }
     if is_secretary or not rehearsal.has_begun {
-      <button class="ghost small" aria-label="Take back {@day}" on.click={take_back()}>
+      <button class="ghost small end" aria-label="Take back {@day}" on.click={take_back()}>
         "Take back"
       </button>
     }

@@ -1,8 +1,10 @@
 // A singer's makeups and sit-outs, and the form that adds more.
 import calls
 import icons { Icon }
+import locale
 import widgets/dialog
 import widgets/toasts
+import ../../share/makeups
 import ../../share/makeups { Remedy }
 import ../../share/season { Season }
 import ../../src/remedies { Arrangement, Outlook }
@@ -99,4 +101,16 @@ pub view RepairForm(season: Season, outlook: Outlook) {
       </p>
     </div>
   </form>
+}
+
+// What a singer sees in place of that form.
+pub view WaysToCatchUp(season: Season, outlook: Outlook) {
+  live best = makeups.best_fit(season, outlook.singer, short_in(outlook))
+  live days = outlook.suggestions.filter(it => @best.has(it.id)).map(it => wording.day(it.date))
+
+  if not @days.is_empty() {
+    <p class="alert primary">
+      "To catch up, ask the secretary for a makeup on {locale.list(@days)}."
+    </p>
+  }
 }

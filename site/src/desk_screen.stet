@@ -5,7 +5,7 @@ import ../../src/desk { Case }
 import ../../src/people
 import ../../src/rehearsals
 import ../../src/roster
-import ./desk_sections { FirstSteps, Spare, StillShort }
+import ./desk_sections { FirstSteps, SingerFinder, Spare, StillShort }
 import ./people_screen { is_newcomer }
 import ./rehearsal_parts { DateTile }
 import ./shell { Shell }
@@ -19,23 +19,33 @@ view DeskScreen() at "/desk" in Shell {
   live settings = await Server.choir.settings()
   live everyone = await Server.people.list()
   live newcomers = @everyone.count(is_newcomer)
-  live is_set_up = not (@season.pieces.is_empty() or @season.rehearsals.is_empty() or @singers.is_empty())
+  live is_set_up =
+    not (@season.pieces.is_empty() or @season.rehearsals.is_empty() or @singers.is_empty())
 
   <title>"Absence desk"</title>
   <header>
     <hgroup>
       <h1>"Absence desk"</h1><p>"Who wants to miss what, and what it would cost them."</p>
     </hgroup>
+    if @is_set_up { <SingerFinder singers={@singers}/> }
   </header>
   if @newcomers > 0 {
-    <p class="alert primary"><a href="/people">"{@newcomers.with_noun("person is", "people are")} waiting to be let in."</a></p>
+    <p class="alert primary">
+      <a href="/people">
+        "{@newcomers.with_noun("person is", "people are")} waiting to be let in."
+      </a>
+    </p>
   }
-  if not @is_set_up { <FirstSteps settings={@settings} season={@season} singers={@singers}/> }
+  if not @is_set_up {
+    <FirstSteps settings={@settings} season={@season} singers={@singers}/>
+  }
   <Requests cases={@cases}/>
   if @is_set_up {
     <div class="columns">
       <StillShort season={@season} singers={@singers}/>
-      if not @spare.is_empty() { <Spare season={@season} singers={@singers} arrangements={@spare}/> }
+      if not @spare.is_empty() {
+        <Spare season={@season} singers={@singers} arrangements={@spare}/>
+      }
     </div>
   }
 }

@@ -1,5 +1,8 @@
 // What's on the desk besides the requests.
 import icons { Icon }
+import router
+import text_search
+import widgets/combobox
 import ../../share/readiness { Singer }
 import ../../share/season { Season }
 import ../../src/choir { Settings }
@@ -11,10 +14,18 @@ pub view FirstSteps(settings: Settings, season: Season, singers: [Singer]) {
   <section>
     <h2>"Getting started"</h2>
     <div class="choices">
-      <Step to="/choir" is_done={settings.zone != "UTC"}>"Name the choir, and choose its time zone"</Step>
-      <Step to="/repertoire" is_done={not season.pieces.is_empty()}>"List the next concert and its pieces"</Step>
-      <Step to="/rehearsals" is_done={season.rehearsals.any(it => not it.has_begun)}>"Add the rehearsals, and what each covers"</Step>
-      <Step to="/people" is_done={not singers.is_empty()}>"Invite the singers and the conductor"</Step>
+      <Step to="/choir" is_done={settings.zone != "UTC"}>
+        "Name the choir, and choose its time zone"
+      </Step>
+      <Step to="/repertoire" is_done={not season.pieces.is_empty()}>
+        "List the next concert and its pieces"
+      </Step>
+      <Step to="/rehearsals" is_done={season.rehearsals.any(it => not it.has_begun)}>
+        "Add the rehearsals, and what each covers"
+      </Step>
+      <Step to="/people" is_done={not singers.is_empty()}>
+        "Invite the singers and the conductor"
+      </Step>
     </div>
   </section>
 }
@@ -39,8 +50,17 @@ pub view StillShort(season: Season, singers: [Singer]) {
     <ul class="list">
       for singer in @short[..min(@short.size, most_listed)] {
         <li>
-          <div class="grow"><strong>{singer.name}</strong><small>{wording.titles(singer.short_pieces(season))}</small></div>
-          <a class="button small" aria-label="Repair {singer.name}'s gap" href="/singers/{singer.id}">"Repair"</a>
+          <div class="grow">
+            <strong>{singer.name}</strong>
+            <small>{wording.titles(singer.short_pieces(season))}</small>
+          </div>
+          <a
+            class="button small"
+            aria-label="Repair {singer.name}'s gap"
+            href="/singers/{singer.id}"
+          >
+            "Repair"
+          </a>
         </li>
       }
     </ul>
@@ -54,8 +74,29 @@ pub view Spare(season: Season, singers: [Singer], arrangements: [Arrangement]) {
     <ul class="list">
       for it in arrangements key (it.singer_id, it.subject) {
         singer = singers.first_where(one => one.id == it.singer_id) else continue
-        <ArrangementRow season={season} arrangement={it} may_release={true}>{singer.name}</ArrangementRow>
+        <ArrangementRow season={season} arrangement={it} may_release={true}>
+          {singer.name}
+        </ArrangementRow>
       }
     </ul>
   </section>
+}
+
+// For when someone phones, or doesn't turn up.
+pub view SingerFinder(singers: [Singer]) {
+  var typed = ""
+
+  <combobox.Combobox
+    aria-label="Record an absence for"
+    placeholder="Record an absence for…"
+    style.width="15rem"
+    data-never-store=""
+    mode={:auto_highlight}
+    text={@typed}
+    options={singers.filter(it => text_search.contains(it.name, @typed))}
+    on.input={@typed = value}
+    on.pick={router.push("/singers/{value.id}/ask")}
+  >
+    view row(singer) { {singer.name} }
+  </combobox.Combobox>
 }

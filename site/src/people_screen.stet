@@ -67,9 +67,9 @@ pub fn is_newcomer(person: Person) -> Bool {
 view NameCell(person: Person) {
   "{person.profile.name} "
   if person.is_disabled {
-    <span class="badge">"Has left"</span>
+    <span class="badge after-name">"Has left"</span>
   } else if person.is_invited {
-    <span class="badge">"Invited"</span>
+    <span class="badge after-name">"Invited"</span>
   }
 }
 

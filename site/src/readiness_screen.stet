@@ -47,7 +47,8 @@ view ReadinessScreen() at "/readiness" in Shell {
   <data_table.DataTable
     table={@table}
     label="Readiness"
-    class="pin-first"
+    class="pin-first by-piece"
+    cards={false}
     empty="Nobody has been given a part yet."
   >
     view cell(row, field) {

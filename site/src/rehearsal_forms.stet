@@ -98,7 +98,7 @@ pub view RehearsalMenu(season: Season, rehearsal: Rehearsal) {
     }
   }
 
-  <menus.Menu class="ghost icon" aria-label="Options for {@day}">
+  <menus.Menu class="ghost icon end" aria-label="Options for {@day}">
     view label() { <Icon name={icons.ellipsis}/> }
     <menus.MenuItem on.click={@is_editing = true}>"Edit"</menus.MenuItem>
     <menus.MenuItem

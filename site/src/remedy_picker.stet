@@ -5,6 +5,7 @@ import ../../share/season { Piece, Rehearsal, Season }
 import ../../src/remedies { Outlook }
 import ./form_parts { set_chosen }
 import ./rehearsal_parts { Program, RehearsalChoice, Repairs }
+import ./wording
 
 pub fn short_in(outlook: Outlook) -> List<Piece> { outlook.shortfalls.map(it => copy it.piece) }
 
@@ -24,13 +25,17 @@ fn open_in(season: Season, outlook: Outlook) -> List<Rehearsal> {
 pub view RemedyPicker(season: Season, outlook: Outlook, offers: [Text], edit ticked: Remedy) {
   live short = short_in(outlook)
   live best = makeups.best_fit(season, outlook.singer, @short)
+  live helped = Remedy { makeups: @best }.applied_to(outlook.singer)
+  live beyond_repair = @short.filter(piece => @helped.gap(season, piece) > 0)
   live others = open_in(season, outlook).filter(it => not outlook.suggestions.has(it))
 
   <fieldset class="choices">
     if not @short.is_empty() {
       <legend>"Attach a makeup"</legend>
-      if outlook.suggestions.is_empty() {
-        <p class="muted">"No optional rehearsal would make it up."</p>
+      if not @beyond_repair.is_empty() {
+        <p class="muted">
+          "There aren't enough optional rehearsals to make up {wording.titles(@beyond_repair)}."
+        </p>
       }
     }
     for rehearsal in outlook.suggestions {

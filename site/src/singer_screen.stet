@@ -7,7 +7,7 @@ import ../../src/account
 import ../../src/rehearsals
 import ../../src/remedies
 import ./absence_list { AbsenceList }
-import ./arrangements { ArrangementList, RepairForm }
+import ./arrangements { ArrangementList, RepairForm, WaysToCatchUp }
 import ./shell { Shell }
 import ./stave { Legend, Standings }
 import ./wording
@@ -34,7 +34,9 @@ view SingerScreen(id: Text) at "/singers/{id}" in Shell {
   </header>
   <Summary season={@season} singer={@singer}/>
   <Pieces season={@season} singer={@singer}/>
-  if @is_secretary and not @outlook.shortfalls.is_empty() {
+  if not @is_secretary {
+    <WaysToCatchUp season={@season} outlook={@outlook}/>
+  } else if not @outlook.shortfalls.is_empty() {
     <RepairForm season={@season} outlook={@outlook}/>
   }
   <div class="columns">

@@ -27,4 +27,5 @@ pub fn sections(voices: [Voice]) -> Text {
   }
 }
 
-pub fn titles(pieces: [Piece]) -> Text { locale.list(pieces.map(piece => copy piece.title)) }
+// Each is in quotes, since a title may have an "and" of its own.
+pub fn titles(pieces: [Piece]) -> Text { locale.list(pieces.map(piece => "“{piece.title}”")) }

@@ -6,6 +6,8 @@ import ../share/readiness { Singer }
 import ../share/season { Season }
 import ../share/values { Reason, Status }
 import ./access
+import ./dates
+import ./news
 import ./reading
 import ./remedies
 import ./remedies { Arrangement }
@@ -78,16 +80,21 @@ export mutation ask(
 
     db.notes.put((singer_id, id), Private(singer_id, Note { reason }))
   }
+
+  count = rehearsal_ids.size.with_noun("rehearsal", "rehearsals")
+  news.tell_secretaries(edit tx, "A request is waiting", ["A singer asks to miss {count}."])
 }
 
 fn check_can_ask(db: State, user: User, now: Moment, singer: Singer, id: Str) {
   saved = access.rehearsal_to_miss(db, user, now, id)
   if not singer.is_called(reading.rehearsal(id, saved, db.choir.local_time(now))) {
-    fail calls.invalid("{singer.name} isn't expected at the rehearsal on {saved.date}.")
+    fail calls.invalid(
+      "{singer.name} isn't expected at the rehearsal on {dates.in_words(saved.date)}."
+    )
   }
 
   if db.absences.get((singer.id, id))?.status is some(:waiting | :excused) {
-    fail calls.invalid("{singer.name} has already asked to miss {saved.date}.")
+    fail calls.invalid("{singer.name} has already asked to miss {dates.in_words(saved.date)}.")
   }
 }
 

@@ -26,7 +26,7 @@ test "if one date can't be asked for, none is saved" with scenarios {
     sample.ann_asks([9])
     sample.cancel(23)
     expect sample.ann_asks([16, 9]) fails e
-      and e.message == "Ann has already asked to miss 2027-03-09."
+      and e.message == "Ann has already asked to miss March 9."
     for day in [13, 23, 27] {
       expect sample.ann_asks([16, day]) fails e and e.message.starts_with("Ann isn't expected")
     }

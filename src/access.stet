@@ -3,6 +3,7 @@ import calls
 import server/backend { User }
 import server/private_rows { Private }
 import ../share/readiness { Singer }
+import ./dates
 import ./reading
 import ./roles
 import ./roles { Role }
@@ -67,7 +68,7 @@ pub fn rehearsal_to_miss(db: State, user: User, now: Moment, id: Str) -> Rehears
   saved = db.rehearsals.get(id) else fail calls.not_found("That rehearsal has been deleted.")
   if saved.has_begun(db.choir.local_time(now)) and not may(user, :manage) {
     fail calls.invalid(
-      "The rehearsal on {saved.date} has already begun, so speak to the secretary."
+      "The rehearsal on {dates.in_words(saved.date)} has already begun, so speak to the secretary."
     )
   }
 

@@ -9,6 +9,8 @@ import ../share/values { Reply, Status }
 import ./absences
 import ./absences { Absence }
 import ./access
+import ./dates
+import ./news
 import ./reading
 import ./remedies
 import ./remedies { Arrangement, Outlook }
@@ -67,14 +69,32 @@ export mutation answer(
     }
     :decline => set_status(edit db, case.absence, :declined, reply)
   }
+
+  news.tell(
+    edit tx,
+    case.absence.singer_id,
+    "Your request has an answer",
+    in_words(db, case, given),
+  )
+}
+
+fn in_words(db: State, case: Case, given: Answer) -> List<Text> {
+  day = dates.in_words(case.rehearsal.date)
+  :excuse(remedy) = given else return ["You're still expected on {day}."]
+  var lines = remedies.in_words(db, remedy)
+  lines.insert(0, "You're excused on {day}.")
+  lines
 }
 
 // Puts an answered request back on the desk.
-export mutation reopen(user: User, edit db: State, seen: Seen<Absence>) {
-  access.permit(user, :manage)
+export mutation reopen(user: User, edit db: State, edit tx: Tx, seen: Seen<Absence>) {
+  day = dates.in_words(access.rehearsal_to_change(db, user, seen.value.rehearsal_id).date)
   absence = absences.get(db, user, seen.value.singer_id, seen.value.rehearsal_id)
   seen.check_unchanged(absence)
   set_status(edit db, absence, :waiting, "")
+  news.tell(edit tx, absence.singer_id, "Your request was reopened", [
+    "The secretary is looking again at your request for {day}.",
+  ])
 }
 
 fn current_case(db: State, user: User, now: Moment, seen: Absence) -> Case {

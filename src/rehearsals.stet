@@ -5,6 +5,7 @@ import server/backend { Now, Tx, User }
 import ../share/season { Rehearsal, RehearsalDetails, Season }
 import ../share/values { Times }
 import ./access
+import ./dates
 import ./reading
 import ./state { State }
 
@@ -130,7 +131,7 @@ fn checked(
 fn check_no_clash(db: State, id: Str, rehearsal: state.Rehearsal) {
   if db.has_clash(id, rehearsal) {
     fail calls.invalid(
-      "Some of those voices have another rehearsal at that time on {rehearsal.date}."
+      "Some of those voices have another rehearsal at that time on {dates.in_words(rehearsal.date)}."
     )
   }
 }

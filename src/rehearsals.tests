@@ -12,7 +12,7 @@ test "a weekly rehearsal is added for every week, or for none if one clashes" wi
     secretary = signed_in("secretary")
     secretary.send(Server.rehearsals.add(evening(march(23), []), 3))
     expect secretary.send(Server.rehearsals.add(evening(march(9), [], voices: [:alto]), 3)) fails e
-      and e.message == "Some of those voices have another rehearsal at that time on 2027-03-23."
+      and e.message == "Some of those voices have another rehearsal at that time on March 23."
 
     dates = secretary.send(Server.rehearsals.current()).rehearsals.map(it => it.date)
     expect dates == [march(23), march(30), date_of(4, 6)]

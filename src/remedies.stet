@@ -7,6 +7,8 @@ import ../share/makeups { Remedy }
 import ../share/readiness { Singer }
 import ../share/season { Piece, Rehearsal, Season }
 import ./access
+import ./dates
+import ./news
 import ./reading
 import ./state { State }
 
@@ -43,13 +45,29 @@ export mutation arrange(
   }
 
   save(edit db, tx.now, current.singer, remedy, for_absence: none)
+  news.tell(edit tx, current.singer.id, "Your season has changed", in_words(db, remedy))
+}
+
+pub fn in_words(db: State, remedy: Remedy) -> List<Text> {
+  remedy.makeups.map(id => "You have a makeup on {day_of(db, id)}.")
+    + remedy.sit_outs.map(id => "You'll sit out “{title_of(db, id)}”.")
+}
+
+fn day_of(db: State, id: Str) -> Text {
+  dates.in_words(db.rehearsals.get(id)?.date else panic("a makeup's rehearsal exists"))
+}
+
+fn title_of(db: State, id: Str) -> Text {
+  db.pieces.get(id)?.title else panic("a sit-out's piece exists")
 }
 
 pub fn save(edit db: State, now: Moment, singer: Singer, remedy: Remedy, for_absence: Text?) {
   for id in remedy.makeups {
     saved = db.rehearsals.get(id) else fail calls.not_found("That rehearsal has been deleted.")
     if not makeups.is_open_to(reading.rehearsal(id, saved, db.choir.local_time(now)), singer) {
-      fail calls.invalid("The rehearsal on {saved.date} isn't open to {singer.name} as a makeup.")
+      fail calls.invalid(
+        "The rehearsal on {dates.in_words(saved.date)} isn't open to {singer.name} as a makeup."
+      )
     }
 
     db.makeups.put((singer.id, id), state.Arrangement { for_absence })
@@ -107,4 +125,11 @@ export mutation release(user: User, edit db: State, edit tx: Tx, seen: Seen<Arra
     }
     :sit_out(id) => db.sit_outs.remove((singer.id, id))
   }
+
+  line = match current.subject {
+    :makeup(id) => "You no longer have a makeup on {day_of(db, id)}."
+    :sit_out(id) => "You're singing “{title_of(db, id)}” again."
+  }
+
+  news.tell(edit tx, singer.id, "Your season has changed", [line])
 }

@@ -7,6 +7,7 @@ import ./account_mail
 import ./choir
 import ./concerts
 import ./desk
+import ./news
 import ./people
 import ./pieces
 import ./rehearsals
@@ -38,6 +39,7 @@ pub fn add(edit router: backend.Router) {
   backend.add_sign_out(edit router, database)
   router.background(() => account_mail.send_codes(database))
   router.background(() => account_mail.send_links(database))
+  router.background(() => news.send_letters())
 }
 
 // Says who sent each request.

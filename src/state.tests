@@ -1,25 +1,145 @@
-// These tests break each rule in `State.rules` on purpose. The mutations never do, so nothing else
-// would notice if a rule were weakened or removed. The same works for a rule that you add.
+// These tests break each rule in rules.stet on purpose. The mutations never do, so nothing else
+// would notice if a rule were weakened or removed.
+import ./sample_choir { hour, march }
 
-// Returns whether the rules let `user_id` make this edit.
-fn is_allowed(user_id: Str, role: Int = 0, make_edit: fn(edit State)) -> Bool {
-  before = State {}
-  var after = copy before, tx = saved_state.fake_tx(user_id, Moment.epoch(), role)
-  make_edit(edit after)
-  saved_state.run_rules(before, after, edit tx)
-  tx.broken_rule is none  // It's an Error, whose text() is the rule's message, or else its name.
+fn rehearsal_on(day: Int, is_optional: Bool = false) -> Rehearsal {
+  Rehearsal {
+    date: march(day),
+    starts: hour(19),
+    ends: hour(21),
+    place: "",
+    is_optional,
+    voices: [:alto],
+    program: [],
+    is_canceled: false,
+  }
 }
 
-test "only the secretary says who sings which part" {
-  alto = Person { name: "Ann", seat: Seat { voice: :alto, since: time.date(Moment.epoch()) } }
-  expect is_allowed("ann", current => current.people.put("ann", Person { name: "Ann" }))
-  expect not is_allowed("bo", current => current.people.put("ann", Person { name: "Ann" }))
-  expect not is_allowed("ann", current => current.people.put("ann", alto))
-  expect is_allowed("bo", Role.secretary.rank(), current => current.people.put("ann", alto))
+fn ask(edit db: State, singer_id: Str, rehearsal_id: Str, status: Status = :waiting) {
+  db.absences.put((singer_id, rehearsal_id), Absence {
+    status,
+    asked_at: Moment.epoch(),
+    offers: [],
+  })
+
+  db.notes.put((singer_id, rehearsal_id), Private(singer_id, Note { reason: "Flu" }))
+}
+
+fn book(edit db: State, singer_id: Str, rehearsal_id: Str) {
+  db.makeups.put((singer_id, rehearsal_id), Arrangement { for_absence: none })
+}
+
+fn seat(edit db: State, id: Str, voice: Voice) {
+  db.people.put(id, Person { name: "Someone", seat: Seat { voice, since: march(1) } })
+}
+
+// Ann has asked to miss the 9th, and is sitting out the only piece.
+fn sample_state() -> State {
+  var db = State {}
+  seat(edit db, "ann", :alto)
+  seat(edit db, "bo", :bass)
+  db.concerts.put("spring", Concert { title: "Spring", date: march(31) })
+  db.pieces.put("ave", Piece {
+    concert_id: "spring",
+    title: "Ave",
+    composer: "",
+    needed: 1,
+    voices: [:alto],
+  })
+
+  for day in [2, 9, 16] { db.rehearsals.put("{day}", rehearsal_on(day)) }
+  for day in [1, 13] {
+    db.rehearsals.put("{day}", rehearsal_on(day, is_optional: true))
+  }
+
+  db.rehearsals.put("20", Rehearsal { ..rehearsal_on(20, is_optional: true), is_canceled: true })
+  ask(edit db, "ann", "9")
+  db.sit_outs.put(("ann", "ave"), Arrangement { for_absence: none })
+  db
+}
+
+// Sue is the secretary, and Cy the conductor. The rehearsal on the 2nd is just beginning.
+fn is_allowed(user_id: Str, make_edit: fn(edit State)) -> Bool {
+  role: Role = match user_id {
+    "sue" => :secretary
+    "cy" => :conductor
+    else => :singer
+  }
+
+  before = sample_state()
+  var after = copy before, tx = saved_state.fake_tx(user_id, march(2).at(hour(19)), role.rank())
+  make_edit(edit after)
+  saved_state.run_rules(before, after, edit tx)
+  tx.broken_rule is none
+}
+
+fn is_only_for_sue(make_edit: fn(edit State)) -> Bool {
+  is_allowed("sue", make_edit)
+    and not is_allowed("ann", make_edit)
+    and not is_allowed("cy", make_edit)
+}
+
+test "only the secretary gives out parts" {
+  expect is_allowed("di", db => db.people.put("di", Person { name: "Di" }))
+  expect is_only_for_sue(db => db.people.put("di", Person { name: "Di" }))
+  expect is_only_for_sue(db => seat(edit db, "ann", :tenor))
 }
 
 test "only the secretary changes the lists" {
-  concert = Concert { title: "Spring", date: time.date(Moment.epoch()) }
-  expect not is_allowed("bo", current => current.concerts.put("1", concert))
-  expect is_allowed("bo", Role.secretary.rank(), current => current.concerts.put("1", concert))
+  expect is_only_for_sue(db => { db.choir.zone = "Asia/Tokyo" })
+  expect is_only_for_sue(db => {
+    _ = db.concerts.update("spring", it => { it.date = march(30) })
+  })
+
+  expect is_only_for_sue(db => {
+    _ = db.pieces.update("ave", it => { it.needed = 2 })
+  })
+
+  expect is_only_for_sue(db => db.rehearsals.remove("16"))
+}
+
+test "only the secretary answers a request, or arranges a remedy" {
+  expect is_only_for_sue(db => ask(edit db, "ann", "9", :excused))
+  expect is_only_for_sue(db => ask(edit db, "ann", "9", :declined))
+  expect is_only_for_sue(db => book(edit db, "ann", "13"))
+  expect is_only_for_sue(db => db.sit_outs.remove(("ann", "ave")))
+}
+
+test "a singer changes only their own requests, and only in time" {
+  expect is_allowed("ann", db => ask(edit db, "ann", "16"))
+  expect is_allowed("ann", db => db.remove_absence(("ann", "9")))
+  expect not is_allowed("bo", db => db.remove_absence(("ann", "9")))
+  expect is_only_for_sue(db => ask(edit db, "bo", "16"))
+  expect is_only_for_sue(db => ask(edit db, "ann", "2"))
+}
+
+test "a makeup is booked only where the singer can still go" {
+  for id in ["1", "16", "20"] { expect not is_allowed("sue", db => book(edit db, "ann", id)) }
+  expect not is_allowed("sue", db => book(edit db, "bo", "13"))
+}
+
+test "a rehearsal that's in someone's plans keeps its date" {
+  expect is_allowed("sue", db => db.rehearsals.put("16", rehearsal_on(10)))
+  expect not is_allowed("sue", db => db.rehearsals.put("9", rehearsal_on(10)))
+}
+
+test "nothing refers to what's gone" {
+  expect not is_allowed("sue", db => db.concerts.remove("spring"))
+  expect not is_allowed("sue", db => db.pieces.remove("ave"))
+  expect not is_allowed("sue", db => db.rehearsals.remove("9"))
+  expect not is_allowed("sue", db => ask(edit db, "ann", "gone"))
+  expect not is_allowed("sue", db => db.sit_outs.put(("ann", "gone"), Arrangement {
+    for_absence: none,
+  }))
+}
+
+test "a reason is its singer's, and goes with its request" {
+  expect not is_allowed("sue", db => db.absences.remove(("ann", "9")))
+  expect not is_allowed("sue", db => db.notes.put(("ann", "9"), Private("bo", Note {
+    reason: "Flu",
+  })))
+}
+
+test "no voice is called to two rehearsals at once" {
+  expect not is_allowed("sue", db => db.rehearsals.put("twin", rehearsal_on(16)))
 }

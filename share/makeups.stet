@@ -25,25 +25,30 @@ pub fn is_away_that_day(season: Season, singer: Singer, rehearsal: Rehearsal) ->
   season.rehearsals.any(other => other.date == rehearsal.date and singer.excused.has(other.id))
 }
 
+// This calls none of the code that it checks.
+spec fn could_make_up(extra: Rehearsal, piece: Piece, singer: Singer, season: Season) -> Bool {
+  extra.is_optional
+    and not (extra.has_begun or extra.is_canceled)
+    and extra.voices.has(singer.voice)
+    and extra.program.has(piece.id)
+    and extra.date <= piece.concert_date
+    and not (singer.makeups.has(extra.id) or singer.excused.has(extra.id))
+    and every other in season.rehearsals {
+      if singer.excused.has(other.id) { other.date != extra.date }
+    }
+}
+
 // The optional rehearsals that cover any of the `short` pieces, in order of time.
 pub fn suggestions(season: Season, singer: Singer, short: [Piece]) -> List<Rehearsal> {
   // Nobody is sent to a rehearsal that they can't go to, or that's no use to them.
   claim every it in result {
-    it.is_optional
-      and not it.has_begun
-      and not it.is_canceled
-      and it.voices.has(singer.voice)
-      and not singer.makeups.has(it.id)
-      and not singer.excused.has(it.id)
-      and any piece in short { it.program.has(piece.id) and it.date <= piece.concert_date }
+    any piece in short { could_make_up(it, piece, singer, season) }
   }
 
   // Nobody has to sit a piece out because a rehearsal of it was overlooked.
   claim every it in season.rehearsals {
     every piece in short {
-      if covers(it, piece) and is_open_to(it, singer) and not is_away_that_day(season, singer, it) {
-        result.has(it)
-      }
+      if could_make_up(it, piece, singer, season) { result.has(it) }
     }
   }
 

@@ -46,6 +46,8 @@ pub fn note(user: User, stored: Private<Note>) -> Note? {
   }
 
   claim if user.role == Role.conductor.rank() { result is none }
+  claim if user.role == Role.secretary.rank() { result is not none }
+  claim if user.role == Role.singer.rank() and user.id == stored.owner { result is not none }
 
   if not acts_for(user, stored.owner) { return none }
   copy (try stored.read(private_rows.read_as(stored.owner)))

@@ -6,11 +6,12 @@ import ../share/makeups { Remedy }
 import ../share/season { RehearsalDetails }
 import ./absences
 import ./account { joined, signed_in }
+import ./desk
 import ./main { play }
 import ./people { invited, profile_for }
 import ./rehearsals
 import ./remedies
-import ./sample_choir { add_season, evening, march }
+import ./sample_choir { SampleChoir, add_season, evening, march }
 
 // This fails if a singer can see or change what's another's, or anyone can use a route that isn't
 // for their role. It finds each export by itself.
@@ -36,6 +37,64 @@ test "only the secretary can tell what a member's email address is" with scenari
       () => secretary.post_call(Server.people.invite("ann@example.com", profile_for("Ann"))),
       () => secretary.post_call(Server.people.invite("amy@example.com", profile_for("Ann"))),
     )
+  })
+}
+
+test "nobody else can tell what a reason or a reply says" with scenarios {
+  set_time_limit(5m)
+  two_worlds.run(play, worlds => {
+    (sample, (conductor, _)) = (SampleChoir(), invited("Cy", :conductor))
+    _ = worlds.secretly_either(
+      owner: sample.ann,
+      outsiders: [conductor, sample.bo, anonymous()],
+      () => ask_and_answer(sample, "A hospital visit", "Get well soon"),
+      () => ask_and_answer(sample, "Another choir's audition", "Traitor"),
+    )
+  })
+}
+
+// One request is excused, and the other is left waiting.
+fn ask_and_answer(sample: SampleChoir, reason: Str, reply: Str) -> scenarios.Reply {
+  sample.ann.send(Server.absences.ask(sample.ann_id, sample.ids([9, 16]), [], reason))
+  remedy = Remedy { makeups: sample.ids([20]) }
+  sample.secretary.post_call(Server.desk.answer(Seen.of(sample.case(9)), :excuse(remedy), reply))
+}
+
+// These calls compare what's sent with a saved reason, so a different refusal would confirm a
+// guess.
+test "a right guess at a reason is refused just as a wrong one is" with scenarios {
+  play(() => {
+    sample = SampleChoir()
+    sample.ann_asks([9])
+    for outsider in [copy sample.bo, invited("Cy", :conductor).0] {
+      for guess in ["Hospital visit", "A holiday"] {
+        var case = sample.case(9)
+        case.absence.reason = guess
+        for call in [
+          Server.absences.take_back(Seen.of(case.absence)),
+          Server.desk.reopen(Seen.of(case.absence)),
+          Server.desk.answer(Seen.of(case), :decline, ""),
+        ] {
+          expect outsider.send(call) fails e and e.kind is :forbidden
+        }
+      }
+    }
+  })
+}
+
+test "a secretary who becomes the conductor loses the reasons at once" with scenarios {
+  play(() => {
+    (sample, (di, di_id)) = (SampleChoir(), invited("Di", :secretary))
+    sample.ann_asks([9])
+    expect di.send(Server.desk.cases())[0].absence.reason == "Hospital visit"
+
+    listed =
+      sample.secretary.send(Server.people.list()).first_where(it => it.id == di_id) else never
+    _ = sample.secretary.send(
+      Server.people.update(di_id, Edit.of(listed.profile, profile_for("Di", :conductor)))
+    )
+    expect di.send(Server.desk.cases()) fails e and e.kind is :forbidden
+    expect di.send(Server.absences.record(sample.ann_id)) fails e and e.kind is :forbidden
   })
 }
 

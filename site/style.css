@@ -17,7 +17,7 @@ h1, h2, h3 { overflow-wrap: anywhere }
 
 /* Signing in */
 .sign-in { width: 100%; max-width: 26rem; margin-inline: auto }
-:not(dialog) > .sign-in { margin-block-start: 8vh }
+:not(dialog) > .sign-in { width: calc(100% - 2rem); margin-block: 12vh 2rem }
 .sign-in h1 { font-size: 1.6rem }
 .sign-in > svg { width: 2rem; height: 2rem; color: var(--primary-text) }
 .signed-out { visibility: hidden }

@@ -121,7 +121,7 @@ test "a singer sees what the dates would cost before asking" with scenarios, tes
     tab.click("Miss Tue, Mar 16")
     expect tab.texts(css(".tally")) == ["2 of 3", "2 of 4", "1 of 2"]
     expect tab.texts(css(".card .program"))
-      == ["Makes up “Cantique”", "Makes up “Cantique” and “Shenandoah”"]
+      == ["Covers “Cantique”", "Covers “Cantique” and “Shenandoah”"]
 
     tab.click("Can come on Sat, Mar 20")
     tab.set_network(each(:ok, :lost_reply(1)))

@@ -2,6 +2,7 @@ import test_tabs { BrowserTab, css }
 import server/scenarios
 import ./account { signed_in }
 import ./main { play }
+import ./sample_choir { SampleChoir, date_of, march }
 
 fn add_concert(tab: BrowserTab, title: Str, date: Str) {
   tab.click("Add a concert")
@@ -50,4 +51,22 @@ test "a piece is added, edited and deleted, and only then can its concert go"
     for target in ["Options for Spring", "Delete"] { tab.click(target) }
     expect tab.is_visible("No concert is planned yet.")
   })
+}
+
+test "moving a concert changes which rehearsals count, and a past one has no gaps" with scenarios {
+  play(() => {
+    sample = SampleChoir()
+    move_concert(sample, march(23))
+    expect sample.anns_gaps() == ["Lift 1"]
+    move_concert(sample, march(1))
+    expect sample.anns_gaps() == ["Ave verum 1", "Cantique 1", "Shenandoah 0", "Lift 0"]
+    move_concert(sample, date_of(2, 28))
+    expect sample.anns_gaps().is_empty()
+  })
+}
+
+fn move_concert(sample: SampleChoir, date: time.Date) {
+  concert = copy sample.secretary.send(Server.concerts.list())[0].concert
+  change = Edit.of(concert.details, ConcertDetails { ..concert.details, date })
+  _ = sample.secretary.send(Server.concerts.update(concert.id, change))
 }

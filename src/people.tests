@@ -1,10 +1,14 @@
+import calls { Seen }
 import test_tabs { css, open_tab }
 import server/scenarios { TestClient, anonymous, becomes_true, checkpoint }
+import ./absences
 import ./account { join_by_form, mailed_code, signed_in }
 import ./main { play }
 import ./people
+import ./rehearsals
 import ./reset
 import ./roles { Role }
+import ./sample_choir { SampleChoir }
 
 pub fn profile_for(name: Str, role: Role = :singer, voice: Voice = :alto) -> Profile {
   Profile {
@@ -106,5 +110,23 @@ test "a secretary can take a part, but can't change their own role" with scenari
 
     singing = Edit.of(me.profile, Profile { ..profile_for("Sue"), role: :secretary })
     expect secretary.send(Server.people.update(me.id, singing)).voice == :alto
+  })
+}
+
+test "withdrawing an invitation deletes the absences recorded for it" with scenarios, test_tabs {
+  play(() => {
+    sample = SampleChoir()
+    secretary = sample.secretary
+    secretary.send(Server.people.invite("di@example.com", profile_for("Di")))
+    secretary.send(Server.absences.ask(id_of(secretary, "di"), sample.ids([9]), [], "She phoned"))
+    deleting = Server.rehearsals.delete(Seen.of(sample.rehearsal(9)))
+    expect secretary.send(deleting) fails e and e.message.contains("planned around")
+
+    office = secretary.open_tab("/people")
+    for target in ["Options for di@example.com", "Withdraw the invitation", "Withdraw it"] {
+      office.click(target)
+    }
+
+    secretary.send(deleting)
   })
 }

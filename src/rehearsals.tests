@@ -95,7 +95,7 @@ test "the secretary adds, edits, cancels and deletes rehearsals" with scenarios,
     tab.click("Add a rehearsal")
     expect tab.value("Date") == "2027-04-01" and tab.value("Place") == "Parish hall"
     tab.click("Lift")
-    tab.type("Weeks running", "2")
+    tab.type("For how many weeks running?", "2")
     tab.click("Save")
     for target in ["Options for Thu, Apr 8", "Edit", "Ave verum", "Save"] { tab.click(target) }
     expect tab.texts(css(".program"))[8..] == ["Lift", "Ave verum · Lift"]

@@ -108,7 +108,7 @@ test "both are told what would help, and the secretary what's beyond repair"
 
     // The only optional rehearsal of Ave verum is for the lower voices.
     tab = sample.secretary.open_tab("/singers/{sample.ann_id}")
-    expect tab.is_visible("There aren't enough optional rehearsals to make up “Ave verum”.")
+    expect tab.is_visible("There aren't enough optional rehearsals to fully make up “Ave verum”.")
     tab.visit("/singers/{sample.bo_id}")
     expect not tab.screen().contains("aren't enough") and tab.count(css(".choice .badge")) == 3
   })

@@ -34,6 +34,7 @@ view AskScreen(id: Text) at "/singers/{id}/ask" in Shell {
   <form
     class="halves"
     on.submit={
+      // allow(unchecked-edit): The form only adds requests, and its boxes start empty.
       await Server.absences.ask(id, form)
       toasts.show("The request is on the secretary's desk.", kind: :success)
       if @is_secretary { router.push("/") } else { router.push("/singers/{id}") }

@@ -2,6 +2,7 @@
 import fields
 import icons { Icon }
 import extra/data_table
+import widgets/dialog
 import widgets/menus
 import ../../src/people { Person }
 import ./person_forms { InviteDialog, ProfileDialog }
@@ -74,6 +75,16 @@ view NameCell(person: Person) {
 }
 
 view PersonActions(person: Person, on.open) {
+  action withdraw() {
+    skip if running
+
+    question = "Withdraw {person.profile.name}'s invitation?"
+    detail = "Any absences that you've recorded for them are deleted too."
+    if await dialog.confirm(question, detail: detail, accept: "Withdraw it", is_destructive: true) {
+      await Server.people.withdraw(person.id)
+    }
+  }
+
   <div class="row" style.justify-content="end">
     if is_newcomer(person) {
       <button class="small" aria-label="Let {person.email} in" on.click={on.open()}>
@@ -91,9 +102,7 @@ view PersonActions(person: Person, on.open) {
         </menus.MenuItem>
       }
       if person.is_invited {
-        <menus.MenuItem on.click={await Server.people.withdraw(person.id)}>
-          "Withdraw the invitation"
-        </menus.MenuItem>
+        <menus.MenuItem on.click={withdraw()}>"Withdraw the invitation"</menus.MenuItem>
       }
     </menus.Menu>
   </div>

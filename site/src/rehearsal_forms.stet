@@ -23,7 +23,7 @@ pub view NewRehearsalDialog(season: Season, on.close) {
       }
     >
       <RehearsalFields season={season} details={edit @draft}/>
-      <Field label="Weeks running" name="weeks" type="number" value="1" required/>
+      <Field label="For how many weeks running?" name="weeks" type="number" value="1" required/>
       <FormButtons on.cancel={on.close()}/>
     </form>
   </FormDialog>

@@ -54,6 +54,6 @@ pub view RehearsalChoice(
 
 pub view Repairs(rehearsal: Rehearsal, short: [Piece]) {
   <span class="program">
-    "Makes up {wording.titles(short.filter(piece => covers(rehearsal, piece)))}"
+    "Covers {wording.titles(short.filter(piece => covers(rehearsal, piece)))}"
   </span>
 }

@@ -34,7 +34,7 @@ pub view RemedyPicker(season: Season, outlook: Outlook, offers: [Text], edit tic
       <legend>"Attach a makeup"</legend>
       if not @beyond_repair.is_empty() {
         <p class="muted">
-          "There aren't enough optional rehearsals to make up {wording.titles(@beyond_repair)}."
+          "There aren't enough optional rehearsals to fully make up {wording.titles(@beyond_repair)}."
         </p>
       }
     }

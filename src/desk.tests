@@ -221,3 +221,18 @@ test "a singer who has left is off the desk until they come back" with scenarios
     }
   })
 }
+
+test "a bass sees only his pieces, and may be given a makeup that isn't suggested"
+    with scenarios, test_tabs {
+  play(() => {
+    sample = SampleChoir()
+    sample.bo.send(Server.absences.ask(sample.bo_id, sample.ids([2]), [], "Night shift"))
+    tab = sample.secretary.open_tab("/desk/{sample.bo_id}/{sample.rehearsal(2).id}")
+    expect tab.texts(css(".piece-title")) == ["Ave verum", "Shenandoah"]
+    for target in ["Other optional rehearsals", "Makeup on Sat, Mar 13", "Excuse"] {
+      tab.click(target)
+    }
+
+    expect sample.bo.send(Server.absences.record(sample.bo_id)).singer.makeups == sample.ids([13])
+  })
+}

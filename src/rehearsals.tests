@@ -124,3 +124,14 @@ test "a tick in the grid of programs updates every shortfall" with scenarios, te
     expect sample.anns_gaps().is_empty()
   })
 }
+
+test "the grid marks a piece that's rehearsed after its concert" with scenarios, test_tabs {
+  play(() => {
+    sample = SampleChoir()
+    sample.secretary.send(
+      Server.rehearsals.add(evening(date_of(4, 10), [sample.piece_id("Lift")]), 2)
+    )
+    tab = sample.secretary.open_tab("/rehearsals/programs")
+    expect tab.texts(css("tr:has(.warning) td:first-child")) == ["Sat, Apr 17"]
+  })
+}

@@ -1,10 +1,10 @@
 import test_tabs { css }
-import server/scenarios
+import server/scenarios { wait }
 import ./main { play }
 import ./pieces
 import ./concerts
 import ./rehearsals
-import ./sample_choir { SampleChoir, date_of, evening }
+import ./sample_choir { SampleChoir, date_of, evening, march }
 
 test "taking a piece off a program leaves a singer short, until a makeup is booked" with scenarios {
   play(() => {
@@ -51,6 +51,18 @@ test "a sit-out that looked spare isn't released once it's needed again" with sc
     expect sample.ann.send(releasing) fails e and e.kind is :forbidden
     sample.secretary.send(releasing)
     expect sample.anns_gaps() == ["Cantique 3"]
+  })
+}
+
+test "a makeup that has taken place is never called spare" with scenarios {
+  set_time_limit(2m)
+  play(() => {
+    sample = SampleChoir()
+    sample.secretary.send(Server.rehearsals.add(evening(march(1), [], is_optional: true), 1))
+    sample.arrange_for_ann(Remedy { makeups: sample.ids([1]) })
+    expect sample.anns_record().arrangements[0].is_spare
+    wait(10h)
+    expect not sample.anns_record().arrangements[0].is_spare
   })
 }
 

@@ -93,6 +93,6 @@ view Tick(rehearsal: Rehearsal, piece: Piece, ...input) {
     ...
   />
   if @is_covered and rehearsal.date > piece.concert_date {
-    <span class="warning">" After its concert"</span>
+    <span class="warning" data-tip="This is after its concert.">" Too late"</span>
   }
 }

@@ -6,9 +6,11 @@ import ../share/makeups { Remedy }
 import ../share/season { RehearsalDetails }
 import ./absences
 import ./account { joined, signed_in }
+import ./concerts
 import ./desk
 import ./main { play }
 import ./people { invited, profile_for }
+import ./pieces
 import ./rehearsals
 import ./remedies
 import ./sample_choir { SampleChoir, add_season, evening, march }
@@ -95,6 +97,29 @@ test "a secretary who becomes the conductor loses the reasons at once" with scen
     )
     expect di.send(Server.desk.cases()) fails e and e.kind is :forbidden
     expect di.send(Server.absences.record(sample.ann_id)) fails e and e.kind is :forbidden
+  })
+}
+
+// The tests that find each export by themselves can't always make up these calls.
+test "a singer and the conductor are refused the secretary's buttons" with scenarios {
+  play(() => {
+    sample = SampleChoir()
+    ninth = sample.rehearsal(9)
+    piece = copy sample.ann.send(Server.concerts.list())[0].pieces[0]
+    makeup = Remedy { makeups: sample.ids([13]) }
+    for caller in [copy sample.ann, invited("Cy", :conductor).0] {
+      replies = [
+        caller.post_call(Server.pieces.update(piece.id, Edit.of(piece.details, piece.details))),
+        caller.post_call(Server.rehearsals.add(evening(march(30), []), 1)),
+        caller.post_call(
+          Server.rehearsals.update(ninth.id, Edit.of(ninth.details(), ninth.details()))
+        ),
+        caller.post_call(Server.rehearsals.set_canceled(Seen.of(ninth), true)),
+        caller.post_call(Server.rehearsals.delete(Seen.of(ninth))),
+        caller.post_call(Server.remedies.arrange(Seen.of(sample.anns_outlook()), makeup)),
+      ]
+      expect replies.all(reply => reply.contains("Only the secretary can do that."))
+    }
   })
 }
 

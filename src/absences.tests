@@ -167,7 +167,9 @@ test "a singer sees each answer, and takes an absence back" with scenarios, test
     tab.click("Take back Tue, Mar 9")
     tab.click("Take it back")
     expect tab.texts(css(".tally")) == ["4 of 3", "5 of 4", "3 of 2", "1 of 2"]
-    expect tab.has_text(css("#arrangements"), "not needed to stay on track")
+    office = sample.secretary.open_tab("/singers/{sample.ann_id}")
+    expect office.has_text(css("#arrangements"), "not needed to stay on track")
+    expect not tab.has_text(css("#arrangements"), "not needed")
   })
 }
 

@@ -66,7 +66,8 @@ pub view ArrangementList(season: Season, arrangements: [Arrangement], may_releas
           } else {
             "To repair a shortfall"
           }
-          if it.is_spare { " · not needed to stay on track" }
+          // A singer is expected until it's released, so only the secretary is told.
+          if it.is_spare and may_release { " · not needed to stay on track" }
         </ArrangementRow>
       }
     </ul>

@@ -25,7 +25,7 @@ view PeopleScreen() at "/people" in Shell {
   live everyone = await Server.people.list()
   live columns = [
     data_table.column("name", "Name"),
-    data_table.column("email", "Email"),
+    data_table.column("email", "Email", cell_class: "wide-only"),
     data_table.column("role", "Role", filter: true),
     data_table.column("voice", "Voice", filter: true),
     data_table.actions_column("Actions", width: 130),

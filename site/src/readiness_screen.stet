@@ -68,7 +68,7 @@ fn columns_for(season: Season) -> List<data_table.Column> {
   about_singer: List<data_table.Column> = [
     data_table.column("name", "Singer"),
     data_table.column("voice", "Voice", filter: true),
-    data_table.column("short", "Pieces short"),
+    data_table.column("short", "Short"),
   ]
   about_singer
     + season.pieces.map(piece => data_table.column(piece.id, piece.title, has_data: false))

@@ -114,6 +114,14 @@ pub fn State.has_clash(self, id: Str, rehearsal: Rehearsal) -> Bool {
 
 // Whether any singer has made plans around this rehearsal.
 pub fn State.has_plans(self, rehearsal_id: Str) -> Bool {
+  // The rules and the mutations both call this, so only this claim would notice a mistake in it.
+  claim every singer_id: Text {
+    if @absences.row((singer_id, rehearsal_id)) is not none
+        or @makeups.row((singer_id, rehearsal_id)) is not none {
+      result
+    }
+  }
+
   @absences.count_by(it => it.rehearsal, rehearsal_id) > 0
     or @makeups.count_by(it => it.subject, rehearsal_id) > 0
 }

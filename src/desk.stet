@@ -3,7 +3,7 @@ import calls { Seen }
 import server/backend { Now, Tx, User }
 import server/private_rows { Private }
 import ../share/makeups { Remedy }
-import ../share/readiness { Singer }
+import ../share/readiness { covers, Singer }
 import ../share/season { Piece, Rehearsal, Season }
 import ../share/values { Reply, Status }
 import ./absences
@@ -13,18 +13,35 @@ import ./dates
 import ./news
 import ./reading
 import ./remedies
-import ./remedies { Arrangement, Outlook }
+import ./remedies { Arrangement, Outlook, Tally }
 import ./state { Note, State }
 
-// A request, and how the singer would stand if it were granted.
-pub data Case { absence: Absence, rehearsal: Rehearsal, outlook: Outlook }
+// A request, and how the singer would stand if it were granted. An answer is refused if this has
+// changed, so it has to hold all that the figures on the request's screen depend on.
+pub data Case {
+  absence: Absence,
+  rehearsal: Rehearsal,
+  outlook: Outlook,
+  missed: List<Tally>,          // each piece on its program that's for the singer's voice
+  also_asked: List<Rehearsal>,  // the other rehearsals of those that they're waiting to miss
+}
 
-// Returns none if there's nothing to answer, as when the rehearsal has been canceled.
-fn open_case(season: Season, singer: Singer, absence: Absence) -> Case? {
+// Returns none if there's nothing to answer, as when the rehearsal has been canceled. `requests`
+// has all of the singer's.
+fn open_case(season: Season, singer: Singer, absence: Absence, requests: [Absence]) -> Case? {
   rehearsal = try season.rehearsal(absence.rehearsal_id)
   if absence.status is not :waiting or not singer.is_called(rehearsal) { return none }
-  short = singer.cost_of_missing(season, [rehearsal.id])
-  Case { absence, rehearsal, outlook: Outlook(season, singer.missing([rehearsal.id]), short) }
+  absent = singer.missing([rehearsal.id])
+  outlook = Outlook(season, absent, singer.cost_of_missing(season, [rehearsal.id]))
+  pieces = season.program_of(rehearsal).filter(piece => piece.voices.has(singer.voice))
+  also_asked = season.rehearsals.filter(other => {
+    other.id != rehearsal.id
+      and requests.any(it => it.status is :waiting and it.rehearsal_id == other.id)
+      and singer.is_called(other)
+      and pieces.any(piece => covers(other, piece))
+  })
+
+  Case { absence, rehearsal, outlook, missed: remedies.tallies(season, absent, pieces), also_asked }
 }
 
 // The soonest rehearsals come first.
@@ -33,8 +50,9 @@ export query cases(user: User, db: State, now: Now) -> List<Case> {
   season = reading.season(db, now)
   var found = List<Case>()
   for singer in reading.singers(db) {
-    for absence in absences.in_season(db, user, season, singer.id) {
-      found.push(open_case(season, singer, absence) else continue)
+    requests = absences.in_season(db, user, season, singer.id)
+    for absence in requests {
+      found.push(open_case(season, singer, absence, requests) else continue)
     }
   }
 
@@ -104,7 +122,8 @@ fn current_case(db: State, user: User, now: Moment, seen: Absence) -> Case {
     fail calls.invalid("That request has already been answered.")
   }
 
-  open_case(reading.season(db, now), singer, absence)
+  season = reading.season(db, now)
+  open_case(season, singer, absence, absences.in_season(db, user, season, singer.id))
     else fail calls.invalid("{singer.name} is no longer expected at that rehearsal.")
 }
 

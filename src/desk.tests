@@ -43,6 +43,20 @@ test "an answer is refused if what it rested on has changed" with scenarios {
   })
 }
 
+test "an answer is accepted after changes that have no bearing on it" with scenarios {
+  play(() => {
+    sample = SampleChoir()
+    sample.ann_asks([9])
+    answering = Server.desk.answer(Seen.of(sample.case(9)), :excuse(Remedy {}), "")
+    sample.bo.send(Server.absences.ask(sample.bo_id, sample.ids([9, 16]), [], "Night shift"))
+    sample.ann_asks([25])    // It has none of the 9th's pieces.
+    sample.move(27, to: 28)  // It isn't for her voice.
+    sample.change(16, it => { it.place = "Crypt" })
+    sample.secretary.send(answering)
+    expect sample.anns_record().singer.excused == sample.ids([9])
+  })
+}
+
 test "a request that was taken back, or whose rehearsal is off, can't be answered" with scenarios {
   play(() => {
     sample = SampleChoir()
@@ -182,6 +196,52 @@ test "an open request follows a change, and the next press is stopped once"
     expect sample.anns_record().singer.excused.is_empty()
     tab.click("Excuse")
     expect sample.anns_gaps() == ["Cantique 3", "Shenandoah 1"]
+  })
+}
+
+type Meanwhile =
+  | second_request
+  | request_that_undoes_the_makeup
+  | other_request_declined
+  | other_requests_program
+  | unsuggested_makeup_moved
+  | tally_that_is_not_short
+
+// The screen is the judge of what has changed. Ann asks to miss the 16th, which costs her Cantique,
+// and the secretary has ticked the 20th to make that up.
+test "an answer is refused if a warning, a tally or a choice on its screen has changed"
+    with scenarios, test_tabs {
+  set_time_limit(2m)
+  meanwhile = each(Meanwhile.all)
+  play(() => {
+    sample = SampleChoir()
+    sample.set_program(13, ["Lift"])
+    sample.ann_asks([16])
+    if meanwhile is :other_request_declined | :other_requests_program { sample.ann_asks([2]) }
+    tab = sample.secretary.open_tab("/desk/{sample.ann_id}/{sample.rehearsal(16).id}")
+    for target in ["Other optional rehearsals", "Makeup on Sat, Mar 20"] { tab.click(target) }
+    figures = css(".alert, .tally, .choice strong")
+    (shown, seen) = (tab.texts(figures), Seen.of(sample.case(16)))
+
+    match meanwhile {
+      :second_request => sample.ann_asks([2])
+      :request_that_undoes_the_makeup => sample.ann_asks([23])
+      :other_request_declined => sample.answer(2, :decline)
+      :other_requests_program => {
+        sample.set_program(2, ["Shenandoah", "Lift"])
+        sample.set_program(25, ["Ave verum", "Lift"])  // so that its tally stays the same
+      }
+      :unsuggested_makeup_moved => sample.move(13, to: 14)
+      :tally_that_is_not_short => sample.set_program(25, ["Ave verum", "Lift"])
+    }
+
+    expect becomes_true(15s, () => tab.texts(figures) != shown)
+    expect sample.secretary.send(Server.desk.answer(seen, :decline, "")) fails e
+      and e.code == "changed_elsewhere"
+    tab.click("Excuse")
+    expect tab.has_text(css("body"), "has changed since")
+    tab.click("Excuse")
+    expect sample.anns_record().singer.excused == sample.ids([16])
   })
 }
 

@@ -12,17 +12,27 @@ import ./news
 import ./reading
 import ./state { State }
 
-pub data Shortfall { piece: Piece, count: Int }
+// How many rehearsals a singer has of a piece.
+pub data Tally { piece: Piece, count: Int }
 
-// All that a choice of remedy depends on.
-pub data Outlook { singer: Singer, shortfalls: List<Shortfall>, suggestions: List<Rehearsal> }
+pub fn tallies(season: Season, singer: Singer, pieces: [Piece]) -> List<Tally> {
+  pieces.map(piece => Tally { piece, count: singer.count(season, piece) })
+}
+
+// All that a choice of remedy depends on. `unsuggested` has the other rehearsals that could be
+// booked as a makeup.
+pub data Outlook {
+  singer: Singer,
+  shortfalls: List<Tally>,
+  suggestions: List<Rehearsal>,
+  unsuggested: List<Rehearsal>,
+}
 
 pub fn Outlook.new(season: Season, singer: Singer, short: [Piece]) -> Outlook {
-  Outlook {
-    singer,
-    shortfalls: short.map(piece => Shortfall { piece, count: singer.count(season, piece) }),
-    suggestions: makeups.suggestions(season, singer, short),
-  }
+  suggestions = makeups.suggestions(season, singer, short)
+  unsuggested =
+    season.rehearsals.filter(it => makeups.is_open_to(it, singer) and not suggestions.has(it))
+  Outlook { singer, shortfalls: tallies(season, singer, short), suggestions, unsuggested }
 }
 
 export query outlook(user: User, db: State, now: Now, singer_id: Text) -> Outlook {

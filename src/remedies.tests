@@ -35,6 +35,19 @@ test "a makeup has to be optional, still to come, not canceled, and for that voi
   })
 }
 
+test "a makeup that wasn't suggested isn't booked if it has moved since it was seen"
+    with scenarios {
+  play(() => {
+    sample = SampleChoir()
+    sample.cancel(25)
+    (seen, makeup) = (sample.anns_outlook(), Remedy { makeups: sample.ids([13]) })
+    expect seen.suggestions.is_empty()
+    sample.move(13, to: 14)
+    expect sample.secretary.send(Server.remedies.arrange(Seen.of(seen), makeup)) fails e
+      and e.code == "changed_elsewhere"
+  })
+}
+
 test "a sit-out that looked spare isn't released once it's needed again" with scenarios {
   play(() => {
     sample = SampleChoir()

@@ -111,11 +111,19 @@ pub fn SampleChoir.piece_id(self, title: Str) -> Text {
   @season().pieces.first_where(it => it.title == title)?.id else panic("there's no such piece")
 }
 
-pub fn SampleChoir.set_program(self, day: Int, titles: [Str]) {
+pub fn SampleChoir.change(self, day: Int, make_edit: fn(edit RehearsalDetails)) {
   rehearsal = @rehearsal(day)
-  changed = RehearsalDetails { ..rehearsal.details(), program: titles.map(it => @piece_id(it)) }
+  var changed = rehearsal.details()
+  make_edit(edit changed)
   _ = @secretary.send(Server.rehearsals.update(rehearsal.id, Edit.of(rehearsal.details(), changed)))
 }
+
+pub fn SampleChoir.set_program(self, day: Int, titles: [Str]) {
+  program = titles.map(it => @piece_id(it))
+  @change(day, it => { it.program = copy program })
+}
+
+pub fn SampleChoir.move(self, day: Int, to: Int) { @change(day, it => { it.date = march(to) }) }
 
 pub fn SampleChoir.anns_outlook(self) -> Outlook {
   @secretary.send(Server.remedies.outlook(@ann_id))

@@ -77,7 +77,7 @@ pub view ArrangementList(season: Season, arrangements: [Arrangement], may_releas
 pub view RepairForm(season: Season, outlook: Outlook) {
   live decision = calls.deciding_on(outlook)
   var ticked = Remedy {}
-  live remedy = still_offered(@ticked, season, outlook)
+  live remedy = still_offered(@ticked, outlook)
   live helped = @remedy.applied_to(outlook.singer)
   live still_short = short_in(outlook).filter(piece => @helped.gap(season, piece) > 0)
 

@@ -23,7 +23,6 @@ view CaseScreen(
   live season = await Server.rehearsals.current()
   live cases = await Server.desk.cases()
   live theirs = @cases.filter(it => it.absence.singer_id == singer_id)
-  live others = @theirs.map(it => copy it.rehearsal.id).filter(id => id != rehearsal_id)
 
   <title>"A request"</title>
   if @theirs.first_where(it => it.rehearsal.id == rehearsal_id) is some(case) {
@@ -36,7 +35,7 @@ view CaseScreen(
         </p>
       </hgroup>
     </header>
-    <AnswerForm season={@season} case={case} others={@others}/>
+    <AnswerForm season={@season} case={case}/>
   } else {
     <p class="empty">
       "This request is no longer waiting for an answer."<a href="/desk">"Back to the desk"</a>
@@ -44,10 +43,10 @@ view CaseScreen(
   }
 }
 
-view AnswerForm(season: Season, case: Case, others: [Text]) {
+view AnswerForm(season: Season, case: Case) {
   live decision = calls.deciding_on(case)
   var ticked = Remedy {}
-  live remedy = still_offered(@ticked, season, case.outlook)
+  live remedy = still_offered(@ticked, case.outlook)
   live singer = case.outlook.singer
 
   action send(is_excused: Bool, reply: Reply) {
@@ -69,7 +68,7 @@ view AnswerForm(season: Season, case: Case, others: [Text]) {
           "Asked on {locale.moment_date(case.absence.asked_at, :month_and_day)}. The conductor can't see this."
         </figcaption>
       </figure>
-      <Outcome season={season} case={case} helped={@remedy.applied_to(@singer)} others={others}/>
+      <Outcome season={season} case={case} helped={@remedy.applied_to(@singer)}/>
     </div>
     <div class="card stack">
       <h2>"Your answer"</h2>
@@ -91,8 +90,9 @@ view AnswerForm(season: Season, case: Case, others: [Text]) {
 }
 
 // `helped` is the singer as they'd be once excused, with what has been ticked so far.
-view Outcome(season: Season, case: Case, helped: Singer, others: [Text]) {
-  live missed = season.program_of(case.rehearsal).filter(piece => piece.voices.has(helped.voice))
+view Outcome(season: Season, case: Case, helped: Singer) {
+  live missed = case.missed.map(it => copy it.piece)
+  live others = case.also_asked.map(it => copy it.id)
   live still_short = short_in(case.outlook).filter(piece => helped.gap(season, piece) > 0)
   live present = Singer { ..helped, excused: helped.excused.filter(id => id != case.rehearsal.id) }
 
@@ -102,7 +102,7 @@ view Outcome(season: Season, case: Case, helped: Singer, others: [Text]) {
   } else {
     <p class="alert danger" role="status">"{wording.titles(@still_short)} would fall short."</p>
   }
-  <IfAllGranted season={season} singer={@present} missed={[case.rehearsal.id]} others={others}/>
+  <IfAllGranted season={season} singer={@present} missed={[case.rehearsal.id]} others={@others}/>
   if not @missed.is_empty() {
     <Standings season={season} singer={helped} pieces={@missed}/>
     <Legend/>

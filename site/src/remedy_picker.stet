@@ -1,7 +1,7 @@
 // Where the secretary ticks makeups, and pieces to sit out.
 import ../../share/makeups
 import ../../share/makeups { Remedy }
-import ../../share/season { Piece, Rehearsal, Season }
+import ../../share/season { Piece, Season }
 import ../../src/remedies { Outlook }
 import ./form_parts { set_chosen }
 import ./rehearsal_parts { Program, RehearsalChoice, Repairs }
@@ -10,15 +10,12 @@ import ./wording
 pub fn short_in(outlook: Outlook) -> List<Piece> { outlook.shortfalls.map(it => copy it.piece) }
 
 // Leaves out a tick whose box has gone, as when someone else has canceled that rehearsal.
-pub fn still_offered(ticked: Remedy, season: Season, outlook: Outlook) -> Remedy {
+pub fn still_offered(ticked: Remedy, outlook: Outlook) -> Remedy {
+  offered = outlook.suggestions + outlook.unsuggested
   Remedy {
-    makeups: ticked.makeups.filter(id => open_in(season, outlook).any(it => it.id == id)),
+    makeups: ticked.makeups.filter(id => offered.any(it => it.id == id)),
     sit_outs: ticked.sit_outs.filter(id => outlook.shortfalls.any(it => it.piece.id == id)),
   }
-}
-
-fn open_in(season: Season, outlook: Outlook) -> List<Rehearsal> {
-  season.rehearsals.filter(it => makeups.is_open_to(it, outlook.singer))
 }
 
 // `offers` has the ids of the rehearsals that the singer said they could come to.
@@ -27,7 +24,6 @@ pub view RemedyPicker(season: Season, outlook: Outlook, offers: [Text], edit tic
   live best = makeups.best_fit(season, outlook.singer, @short)
   live helped = Remedy { makeups: @best }.applied_to(outlook.singer)
   live beyond_repair = @short.filter(piece => @helped.gap(season, piece) > 0)
-  live others = open_in(season, outlook).filter(it => not outlook.suggestions.has(it))
 
   <fieldset class="choices">
     if not @short.is_empty() {
@@ -47,13 +43,13 @@ pub view RemedyPicker(season: Season, outlook: Outlook, offers: [Text], edit tic
         </span>
       </RehearsalChoice>
     }
-    if not @others.is_empty() {
+    if not outlook.unsuggested.is_empty() {
       <details>
         <summary>
           if @short.is_empty() { "Attach a makeup anyway" } else { "Other optional rehearsals" }
         </summary>
         <div class="choices">
-          for rehearsal in @others {
+          for rehearsal in outlook.unsuggested {
             <RehearsalChoice rehearsal={rehearsal} verb="Makeup on" chosen={edit @ticked.makeups}>
               <Program season={season} rehearsal={rehearsal}/>
               if makeups.is_away_that_day(season, outlook.singer, rehearsal) {

@@ -13,8 +13,8 @@ pub State is saved_state.Stored {
       after
     is_secretary = tx.role >= Role.secretary.rank()
 
-    only_joins = people.all_changes(before.people, (id, _, person) => {
-      id == tx.user_id and person is some(newcomer) and newcomer.seat is none
+    only_joins = people.all_changes(before.people, (id, old_row, person) => {
+      id == tx.user_id and old_row is none and person is some(newcomer) and newcomer.seat is none
     })
 
     kept_parts = tx.keeps_rule("only the secretary gives out parts", is_secretary or only_joins)
@@ -36,9 +36,20 @@ pub State is saved_state.Stored {
     kept_own = tx.keeps_rule("a singer changes only their own requests", is_secretary or only_own)
     proved require kept_own
 
+    none_asked = absences.all_changes(before.absences, (_, _, _) => false)
+      and notes.all_changes(before.notes, (_, _, _) => false)
+    kept_askers = tx.keeps_rule(
+      "only a singer or the secretary changes a request",
+      is_secretary or tx.role == Role.singer.rank() or none_asked,
+    )
+    proved require kept_askers
+
     in_time = absences.all_changes(before.absences, (key, _, _) => {
       rehearsals.get(key.1) is some(missed) and not missed.has_begun(choir.local_time(tx.now))
     })
+      and notes.all_changes(before.notes, (key, _, _) => {
+        rehearsals.get(key.1) is some(missed) and not missed.has_begun(choir.local_time(tx.now))
+      })
 
     kept_in_time = tx.keeps_rule("a singer can't change the past", is_secretary or in_time)
     proved require kept_in_time

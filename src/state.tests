@@ -33,7 +33,7 @@ fn seat(edit db: State, id: Str, voice: Voice) {
   db.people.put(id, Person { name: "Someone", seat: Seat { voice, since: march(1) } })
 }
 
-// Ann has asked to miss the 9th, and is sitting out the only piece.
+// Ann has asked to miss the 9th, and is sitting out the only piece. Bo has asked to miss the 2nd.
 fn sample_state() -> State {
   var db = State {}
   seat(edit db, "ann", :alto)
@@ -54,6 +54,7 @@ fn sample_state() -> State {
 
   db.rehearsals.put("20", Rehearsal { ..rehearsal_on(20, is_optional: true), is_canceled: true })
   ask(edit db, "ann", "9")
+  ask(edit db, "bo", "2")
   db.sit_outs.put(("ann", "ave"), Arrangement { for_absence: none })
   db
 }
@@ -83,6 +84,12 @@ test "only the secretary gives out parts" {
   expect is_allowed("di", db => db.people.put("di", Person { name: "Di" }))
   expect is_only_for_sue(db => db.people.put("di", Person { name: "Di" }))
   expect is_only_for_sue(db => seat(edit db, "ann", :tenor))
+  expect not is_allowed("di", db => seat(edit db, "di", :tenor))
+}
+
+test "only the secretary takes a part away" {
+  expect is_only_for_sue(db => db.people.put("ann", Person { name: "Someone" }))
+  expect is_only_for_sue(db => db.people.remove("ann"))
 }
 
 test "only the secretary changes the lists" {
@@ -111,6 +118,21 @@ test "a singer changes only their own requests, and only in time" {
   expect not is_allowed("bo", db => db.remove_absence(("ann", "9")))
   expect is_only_for_sue(db => ask(edit db, "bo", "16"))
   expect is_only_for_sue(db => ask(edit db, "ann", "2"))
+}
+
+fn reword(edit db: State, singer_id: Str, rehearsal_id: Str) {
+  db.notes.put((singer_id, rehearsal_id), Private(singer_id, Note { reason: "A cold" }))
+}
+
+test "a singer rewords only their own reason, and only in time" {
+  expect is_allowed("ann", db => reword(edit db, "ann", "9"))
+  expect not is_allowed("bo", db => reword(edit db, "ann", "9"))
+  expect is_allowed("sue", db => reword(edit db, "bo", "2"))
+  expect not is_allowed("bo", db => reword(edit db, "bo", "2"))
+}
+
+test "the conductor can't ask to miss a rehearsal" {
+  expect not is_allowed("cy", db => ask(edit db, "cy", "16"))
 }
 
 test "a makeup is booked only where the singer can still go" {

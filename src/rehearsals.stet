@@ -24,6 +24,18 @@ export mutation add(
 ) {
   access.permit(user, :manage)
   for week in 0..weeks {
+    // A later week doesn't clash with one that has just been added.
+    invariant every added_id: Text {
+      every other_id: Text {
+        if added_id != other_id
+            and db.rehearsals.row(added_id) is some(added)
+            and not identical(db.rehearsals.row(added_id), (old db).rehearsals.row(added_id))
+            and db.rehearsals.row(other_id) is some(other) {
+          other.is_apart_from(added)
+        }
+      }
+    }
+
     date = details.date.plus_days(7 * week)
       else fail calls.invalid("That's too far ahead.", field: "date")
     id = tx.new_id()

@@ -134,10 +134,20 @@ pub State is saved_state.Stored {
       checks.keeps_rule("a reason is its singer's, and goes with its request", notes_match)
     proved require kept_notes
 
-    no_clash = rehearsals.all_changes(before.rehearsals, (id, _, row) => {
-      not (row is some(rehearsal) and after.has_clash(id, rehearsal))
+    no_clash = rehearsals.all_changes(before.rehearsals, (id, old_row, row) => {
+      rehearsal = row else return true
+
+      // A new program or place can't make a clash.
+      (old_row is some(was)
+          and was.date == rehearsal.date
+          and was.starts == rehearsal.starts
+          and was.ends == rehearsal.ends
+          and was.voices == rehearsal.voices
+          and was.is_canceled == rehearsal.is_canceled)
+        or not after.has_clash(id, rehearsal)
     })
 
-    checks.guard_rule("no voice is called to two rehearsals at once", no_clash)
+    kept_apart = checks.keeps_rule("no voice is called to two rehearsals at once", no_clash)
+    proved require kept_apart
   }
 }

@@ -123,7 +123,9 @@ pub fn SampleChoir.set_program(self, day: Int, titles: [Str]) {
   @change(day, it => { it.program = copy program })
 }
 
-pub fn SampleChoir.move(self, day: Int, to: Int) { @change(day, it => { it.date = march(to) }) }
+pub fn SampleChoir.move(self, day: Int, to: Int) {
+  @change(day, it => { it.date = march(to) })
+}
 
 pub fn SampleChoir.anns_outlook(self) -> Outlook {
   @secretary.send(Server.remedies.outlook(@ann_id))

@@ -55,6 +55,31 @@ pub fn Rehearsal.has_begun(self, clock: LocalTime) -> Bool {
   (@date, @starts) <= (clock.date, clock.time)
 }
 
+// Whether a singer of this voice is wanted there at this time of its day.
+spec fn Rehearsal.calls_at(self, voice: Voice, moment: time.TimeOfDay) -> Bool {
+  not @is_canceled and @voices.has(voice) and @starts <= moment and moment < @ends
+}
+
+pub spec fn Rehearsal.is_apart_from(self, other: Rehearsal) -> Bool {
+  @is_canceled
+    or other.is_canceled
+    or @date != other.date
+    or @ends <= other.starts
+    or other.ends <= @starts
+    or every voice in @voices { not other.voices.has(voice) }
+}
+
+pub proof fn nobody_is_wanted_in_two_places(
+  one: Rehearsal,
+  other: Rehearsal,
+  voice: Voice,
+  moment: time.TimeOfDay,
+) {
+  claim if one.is_apart_from(other) and one.date == other.date {
+    not (one.calls_at(voice, moment) and other.calls_at(voice, moment))
+  }
+}
+
 pub data RehearsalIndexes { date: store.Index<time.Date> }
 
 pub RehearsalIndexes is store.Indexes<Text, Rehearsal> {
@@ -102,6 +127,13 @@ pub State is store.Tables
 
 // Whether another rehearsal calls one of the same voices at the same time.
 pub fn State.has_clash(self, id: Str, rehearsal: Rehearsal) -> Bool {
+  // The rule and the mutations both call this, so only this claim would notice a mistake in it.
+  claim result == any other_id: Text {
+    other_id != id
+      and @rehearsals.row(other_id) is some(other)
+      and not other.is_apart_from(rehearsal)
+  }
+
   same_day = @rehearsals.all_with_key(it => it.date, rehearsal.date).to_list()
   not rehearsal.is_canceled and same_day.any(((other_id, other)) => {
     other_id != id

@@ -59,15 +59,18 @@ fn sample_state() -> State {
   db
 }
 
-// Sue is the secretary, and Cy the conductor. The rehearsal on the 2nd is just beginning.
 fn is_allowed(user_id: Str, make_edit: fn(edit State)) -> Bool {
+  is_allowed_from(sample_state(), user_id, make_edit)
+}
+
+// Sue is the secretary, and Cy the conductor. The rehearsal on the 2nd is just beginning.
+fn is_allowed_from(before: State, user_id: Str, make_edit: fn(edit State)) -> Bool {
   role: Role = match user_id {
     "sue" => :secretary
     "cy" => :conductor
     else => :singer
   }
 
-  before = sample_state()
   var after = copy before, tx = saved_state.fake_tx(user_id, march(2).at(hour(19)), role.rank())
   make_edit(edit after)
   saved_state.run_rules(before, after, edit tx)
@@ -164,4 +167,27 @@ test "a reason is its singer's, and goes with its request" {
 
 test "no voice is called to two rehearsals at once" {
   expect not is_allowed("sue", db => db.rehearsals.put("twin", rehearsal_on(16)))
+}
+
+// The rule skips an edit that can't make a clash, so this tries each one that can.
+test "a rehearsal can't be edited into a clash" {
+  twin = rehearsal_on(16)
+  for harmless in [
+    rehearsal_on(17),
+    Rehearsal { ..twin, starts: hour(21), ends: hour(22) },
+    Rehearsal { ..twin, starts: hour(18), ends: hour(19) },
+    Rehearsal { ..twin, voices: [:bass] },
+    Rehearsal { ..twin, is_canceled: true },
+  ] {
+    expect is_allowed("sue", db => db.rehearsals.put("twin", harmless))
+    var before = sample_state()
+    before.rehearsals.put("twin", harmless)
+    clashing = Rehearsal {
+      ..twin,
+      starts: min(harmless.starts, twin.starts),
+      ends: max(harmless.ends, twin.ends),
+    }
+
+    expect not is_allowed_from(before, "sue", db => db.rehearsals.put("twin", clashing))
+  }
 }

@@ -6,10 +6,29 @@ import ./season { Piece, Rehearsal, Season }
 pub data Remedy { makeups: List<Text> = [], sit_outs: List<Text> = [] }
 
 pub fn Remedy.applied_to(self, singer: Singer) -> Singer {
+  claim every id: Text {
+    result.makeups.has(id) == (singer.makeups.has(id) or @makeups.has(id))
+  }
+
+  claim every id: Text {
+    result.sit_outs.has(id) == (singer.sit_outs.has(id) or @sit_outs.has(id))
+  }
+
+  claim identical(result, Singer { ..singer, makeups: result.makeups, sit_outs: result.sit_outs })
+
   var helped = copy singer
   helped.makeups.extend(@makeups)
   helped.sit_outs.extend(@sit_outs)
   helped
+}
+
+pub proof fn remedy_leaves_nobody_shorter(
+  remedy: Remedy,
+  season: Season,
+  singer: Singer,
+  piece: Piece,
+) {
+  claim remedy.applied_to(singer).gap(season, piece) <= singer.gap(season, piece)
 }
 
 pub fn is_open_to(rehearsal: Rehearsal, singer: Singer) -> Bool {

@@ -70,7 +70,7 @@ pub fn Singer.short_pieces(self, season: Season) -> List<Piece> {
     if @gap(season, piece) > 0 { result.has(piece) }
   }
 
-  claim every piece in result { @gap(season, piece) > 0 }
+  claim every piece in result { season.pieces.has(piece) and @gap(season, piece) > 0 }
 
   season.pieces.filter(piece => @gap(season, piece) > 0)
 }
@@ -99,6 +99,11 @@ pub fn Singer.cost_of_missing(self, season: Season, rehearsal_ids: [Text]) -> Li
 
   claim every piece in result {
     after.count(season, piece) < min(piece.needed, @count(season, piece))
+  }
+
+  // Nobody is warned about a piece that they won't be singing.
+  claim every piece in result {
+    season.pieces.has(piece) and piece.voices.has(@voice) and not @sit_outs.has(piece.id)
   }
 
   absent = @missing(rehearsal_ids)

@@ -67,3 +67,9 @@ test "an absence that's harmless alone costs a piece once another has been grant
   expect alto().missing(["1"]).cost_of_missing(season, ["2"]) == [piece]
   expect Singer { ..alto(), sit_outs: ["a"] }.cost_of_missing(season, ["1", "2"]).is_empty()
 }
+
+test "a piece for other voices costs nothing, even at a rehearsal that's for everyone" {
+  piece = Piece { ..piece_needing("a", 1), voices: [:bass] }
+  season = Season { today: day(0), pieces: [piece], rehearsals: [rehearsal_on(1, ["a"])] }
+  expect alto().cost_of_missing(season, ["1"]).is_empty()
+}

@@ -4,16 +4,31 @@ import unicode
 import zone { LocalTime }
 import ../share/readiness { Singer }
 import ../share/season { Piece, Rehearsal, Season }
-import ./state { State }
+import ./facts
+import ./state { Arrangements, State }
 
 // An older rehearsal leaves the season, unless it covers a piece that's still to be performed.
 pub const days_remembered = 365
 
 pub fn season(db: State, now: Moment) -> Season {
+  claim result.today == db.choir.local_time(now).date
+  claim facts.are_pieces_to_come(db, result.pieces, result.today)
+  claim every it in result.rehearsals { facts.is_rehearsal(db, it, db.choir.local_time(now)) }
+
+  // However old a rehearsal is, it's there while one of its pieces is counted, and just once.
+  claim is_permutation(
+    result.rehearsals,
+    facts.rehearsals(db, db.choir.local_time(now)).filter(
+      it => time.days_between(it.date, result.today) <= 365
+        or result.pieces.any(piece => it.program.has(piece.id))
+    ),
+  )
+
   clock = db.choir.local_time(now)
   pieces = pieces_to_come(db, clock.date)
-  var rehearsals = db.rehearsals.all().map(row => rehearsal(row.key(), row.value(), clock))
-  rehearsals.retain(
+  all = db.rehearsals.all().to_list().map(((id, saved)) => rehearsal(id, saved, clock))
+  prove identical(all, facts.rehearsals(db, clock))
+  var rehearsals = all.filter(
     it => time.days_between(it.date, clock.date) <= days_remembered
       or pieces.any(piece => it.program.has(piece.id))
   )
@@ -22,13 +37,26 @@ pub fn season(db: State, now: Moment) -> Season {
 }
 
 fn pieces_to_come(db: State, today: time.Date) -> List<Piece> {
+  claim facts.are_pieces_to_come(db, result, today)
+
   var pieces = List<Piece>()
-  for row in db.pieces.all() {
-    state.Piece { concert_id, title, composer, needed, voices } = row.value()
+  rows = db.pieces.all().to_list()
+  for done, (id, saved) in rows {
+    invariant every it in pieces {
+      facts.is_piece(db, it) and facts.is_to_come(db, it.id, today)
+    }
+
+    invariant every i in 0..done {
+      if facts.is_to_come(db, rows[i].0, today) {
+        any it in pieces { it.id == rows[i].0 }
+      }
+    }
+
+    state.Piece { concert_id, title, composer, needed, voices } = saved
     concert = db.concerts.get(concert_id) else panic("every piece is in a concert")
     if concert.date < today { continue }
     pieces.push(Piece {
-      id: row.key(),
+      id,
       title,
       composer,
       needed,
@@ -38,10 +66,13 @@ fn pieces_to_come(db: State, today: time.Date) -> List<Piece> {
     })
   }
 
+  prove facts.are_pieces_to_come(db, pieces, today)
   pieces.sorted_by(piece => piece.concert_date)
 }
 
 pub fn rehearsal(id: Str, saved: state.Rehearsal, clock: LocalTime) -> Rehearsal {
+  claim identical(result, facts.rehearsal(id, saved, clock))
+
   state.Rehearsal { date, starts, ends, place, is_optional, voices, program, is_canceled } = saved
   has_begun = saved.has_begun(clock)
   Rehearsal { id, date, starts, ends, place, is_optional, voices, program, is_canceled, has_begun }
@@ -49,23 +80,51 @@ pub fn rehearsal(id: Str, saved: state.Rehearsal, clock: LocalTime) -> Rehearsal
 
 // Returns none for someone who has no part, or has left.
 pub fn singer(db: State, id: Str) -> Singer? {
+  claim (result is not none) == facts.is_in_choir(db, id)
+  claim if result is some(found) { found.id == id and facts.is_singer(db, found) }
+
   person = try db.people.get(id)
   state.Seat { voice, since } = try person.seat
   if person.has_left { return none }
-  absences = db.absences.all().under(id).to_list()
   Singer {
     id,
     name: person.name,
     voice,
     since,
-    excused: absences.filter(((_, it)) => it.status is :excused).map(((key, _)) => copy key.1),
-    makeups: db.makeups.all().under(id).keys().map(key => copy key.1),
-    sit_outs: db.sit_outs.all().under(id).keys().map(key => copy key.1),
+    excused: excused_from(db, id),
+    makeups: subjects(db.makeups, id),
+    sit_outs: subjects(db.sit_outs, id),
   }
+}
+
+fn excused_from(db: State, singer_id: Str) -> List<Text> {
+  claim every id: Text { result.has(id) == facts.is_excused(db, singer_id, id) }
+
+  asked = db.absences.all().under(singer_id).keys().map(key => copy key.1)
+  prove every id: Text {
+    asked.has(id) == (db.absences.row((singer_id, id)) is not none)
+  }
+
+  asked.filter(id => db.absences.get((singer_id, id))?.status is some(:excused))
+}
+
+fn subjects(arranged: Arrangements, singer_id: Str) -> List<Text> {
+  claim every id: Text {
+    result.has(id) == (arranged.row((singer_id, id)) is not none)
+  }
+
+  arranged.all().under(singer_id).keys().map(key => copy key.1)
 }
 
 // In order of voice, and then of name.
 pub fn singers(db: State) -> List<Singer> {
+  claim every it in result { facts.is_singer(db, it) }
+  claim every id: Text {
+    if facts.is_in_choir(db, id) {
+      any it in result { it.id == id }
+    }
+  }
+
   all = db.people.all().keys().filter_map(id => singer(db, id))
   all.sorted_by(it => (Int(it.voice), unicode.name_key(it.name)))
 }

@@ -1,0 +1,68 @@
+// What the saved rows say about a singer and the season, for claims to hold the code to. None of
+// this is ever run, and it calls none of the code that reads the rows.
+import time { Date }
+import zone { LocalTime }
+import ../share/readiness { Singer }
+import ../share/season { Piece, Rehearsal }
+import ./state { Seat, State }
+
+pub spec fn is_in_choir(db: State, singer_id: Str) -> Bool {
+  db.people.row(singer_id) is some(person) and person.seat is not none and not person.has_left
+}
+
+// A request that's waiting or declined excuses nobody.
+pub spec fn is_excused(db: State, singer_id: Str, rehearsal_id: Str) -> Bool {
+  db.absences.row((singer_id, rehearsal_id)) is some(absence) and absence.status is :excused
+}
+
+// Whether `singer` has their own part and all of their own plans, and nobody else's.
+pub spec fn is_singer(db: State, singer: Singer) -> Bool {
+  is_in_choir(db, singer.id)
+    and db.people.row(singer.id)?.seat == some(Seat { voice: singer.voice, since: singer.since })
+    and (every id: Text { singer.excused.has(id) == is_excused(db, singer.id, id) })
+    and (every id: Text {
+      singer.makeups.has(id) == (db.makeups.row((singer.id, id)) is not none)
+    })
+    and (every id: Text {
+      singer.sit_outs.has(id) == (db.sit_outs.row((singer.id, id)) is not none)
+    })
+}
+
+pub spec fn concert_date(db: State, piece_id: Str) -> Date? {
+  db.concerts.row((try db.pieces.row(piece_id)).concert_id)?.date
+}
+
+pub spec fn is_to_come(db: State, piece_id: Str, today: Date) -> Bool {
+  concert_date(db, piece_id) is some(date) and today <= date
+}
+
+pub spec fn is_piece(db: State, piece: Piece) -> Bool {
+  db.pieces.row(piece.id) is some(saved)
+    and saved.title == piece.title
+    and saved.needed == piece.needed
+    and saved.voices == piece.voices
+    and concert_date(db, piece.id) == some(piece.concert_date)
+}
+
+pub spec fn are_pieces_to_come(db: State, pieces: [Piece], today: Date) -> Bool {
+  (every piece in pieces { is_piece(db, piece) and is_to_come(db, piece.id, today) })
+    and every id: Text {
+      if is_to_come(db, id, today) {
+        any piece in pieces { piece.id == id }
+      }
+    }
+}
+
+pub spec fn rehearsal(id: Str, saved: state.Rehearsal, clock: LocalTime) -> Rehearsal {
+  state.Rehearsal { date, starts, ends, place, is_optional, voices, program, is_canceled } = saved
+  has_begun = date < clock.date or (date == clock.date and starts <= clock.time)
+  Rehearsal { id, date, starts, ends, place, is_optional, voices, program, is_canceled, has_begun }
+}
+
+pub spec fn is_rehearsal(db: State, it: Rehearsal, clock: LocalTime) -> Bool {
+  db.rehearsals.row(it.id) is some(saved) and identical(it, rehearsal(it.id, saved, clock))
+}
+
+pub spec fn rehearsals(db: State, clock: LocalTime) -> [Rehearsal] {
+  db.rehearsals.entries().map(((id, saved)) => rehearsal(id, saved, clock))
+}

@@ -36,7 +36,7 @@ pub fn covers(rehearsal: Rehearsal, piece: Piece) -> Bool {
 }
 
 // The rule in full. It calls none of the code that it checks.
-spec fn counts_toward(rehearsal: Rehearsal, piece: Piece, singer: Singer) -> Bool {
+pub spec fn counts_toward(rehearsal: Rehearsal, piece: Piece, singer: Singer) -> Bool {
   rehearsal.program.has(piece.id)
     and rehearsal.date <= piece.concert_date
     and not rehearsal.is_canceled

@@ -27,6 +27,12 @@ pub data Absence {
 pub data Record { singer: Singer, absences: List<Absence>, arrangements: List<Arrangement> }
 
 fn find(db: State, user: User, singer_id: Str, rehearsal_id: Str) -> Absence? {
+  claim if result is some(it) {
+    it.singer_id == singer_id
+      and it.rehearsal_id == rehearsal_id
+      and db.absences.row((singer_id, rehearsal_id))?.status == some(it.status)
+  }
+
   note = try access.note(user, try db.notes.get((singer_id, rehearsal_id)))
   state.Absence { status, asked_at, offers } = try db.absences.get((singer_id, rehearsal_id))
   Absence {
@@ -46,6 +52,8 @@ pub fn get(db: State, user: User, singer_id: Str, rehearsal_id: Str) -> Absence 
 }
 
 pub fn in_season(db: State, user: User, season: Season, singer_id: Str) -> List<Absence> {
+  claim every it in result { it.singer_id == singer_id }
+
   season.rehearsals.filter_map(it => find(db, user, singer_id, it.id))
 }
 

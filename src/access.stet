@@ -4,6 +4,7 @@ import server/backend { User }
 import server/private_rows { Private }
 import ../share/readiness { Singer }
 import ./dates
+import ./facts
 import ./reading
 import ./roles
 import ./roles { Role }
@@ -58,6 +59,12 @@ fn acts_for(user: User, singer_id: Str) -> Bool {
 }
 
 pub fn singer(db: State, user: User, id: Str) -> Singer {
+  claim succeeds
+    == (facts.is_in_choir(db, id)
+      and (user.role == Role.secretary.rank()
+        or (user.role == Role.singer.rank() and user.id == id)))
+  claim if succeeds { result.id == id and facts.is_singer(db, result) }
+
   if not acts_for(user, id) {
     fail calls.forbidden("That's between the singer and the secretary.")
   }

@@ -1,5 +1,6 @@
 // The requests that are waiting, and the secretary's answers to them.
 import calls { Seen }
+import time
 import server/backend { Now, Tx, User }
 import server/private_rows { Private }
 import ../share/makeups { Remedy }
@@ -10,6 +11,8 @@ import ./absences
 import ./absences { Absence }
 import ./access
 import ./dates
+import ./facts
+import ./lemmas
 import ./news
 import ./reading
 import ./remedies
@@ -26,9 +29,58 @@ pub data Case {
   also_asked: List<Rehearsal>,  // the other rehearsals of those that they're waiting to miss
 }
 
+// Whether it warns of just the pieces that the absence would leave shorter, and each of its tallies
+// is what the saved rows give.
+pub spec fn Case.is_accurate(self, db: State, today: time.Date) -> Bool {
+  (singer_id, dates_missed) = (@absence.singer_id, [@absence.rehearsal_id])
+  (every it in @outlook.shortfalls {
+    facts.is_piece(db, it.piece)
+      and it.count == facts.count(db, singer_id, it.piece.id, dates_missed)
+      and facts.would_cost(db, singer_id, it.piece.id, dates_missed)
+  })
+    and (every id: Text {
+      if facts.is_to_come(db, id, today) and facts.would_cost(db, singer_id, id, dates_missed) {
+        any it in @outlook.shortfalls { it.piece.id == id }
+      }
+    })
+    and every it in @missed {
+      it.count == facts.count(db, singer_id, it.piece.id, dates_missed)
+    }
+}
+
+// The same, for a season and a singer that have been read.
+pub spec fn Case.fits(self, season: Season, singer: Singer) -> Bool {
+  absent = @outlook.singer
+  identical(absent, Singer { ..singer, excused: absent.excused })
+    and (every id: Text {
+      absent.excused.has(id) == (singer.excused.has(id) or id == @absence.rehearsal_id)
+    })
+    and (every it in @outlook.shortfalls {
+      season.pieces.has(it.piece)
+        and it.count == absent.count(season, it.piece)
+        and absent.gap(season, it.piece) > singer.gap(season, it.piece)
+    })
+    and (every piece in season.pieces {
+      if absent.gap(season, piece) > singer.gap(season, piece) {
+        any it in @outlook.shortfalls { it.piece == piece }
+      }
+    })
+    and every it in @missed {
+      season.pieces.has(it.piece) and it.count == absent.count(season, it.piece)
+    }
+}
+
 // Returns none if there's nothing to answer, as when the rehearsal has been canceled. `requests`
 // has all of the singer's.
 fn open_case(season: Season, singer: Singer, absence: Absence, requests: [Absence]) -> Case? {
+  claim (result is not none)
+    == (absence.status is :waiting
+      and season.rehearsal(absence.rehearsal_id) is some(it)
+      and singer.is_called(it))
+  claim if result is some(it) {
+    it.absence == absence and it.rehearsal.id == absence.rehearsal_id and it.fits(season, singer)
+  }
+
   rehearsal = try season.rehearsal(absence.rehearsal_id)
   if absence.status is not :waiting or not singer.is_called(rehearsal) { return none }
   absent = singer.missing([rehearsal.id])
@@ -46,13 +98,24 @@ fn open_case(season: Season, singer: Singer, absence: Absence, requests: [Absenc
 
 // The soonest rehearsals come first.
 export query cases(user: User, db: State, now: Now) -> List<Case> {
+  spec clock = db.choir.local_time(now)
+  claim if succeeds {
+    every it in result { it.is_accurate(db, clock.date) }
+  }
+
   access.permit(user, :manage)
   season = reading.season(db, now)
   var found = List<Case>()
   for singer in reading.singers(db) {
+    invariant every it in found { it.is_accurate(db, clock.date) }
+
     requests = absences.in_season(db, user, season, singer.id)
     for absence in requests {
-      found.push(open_case(season, singer, absence, requests) else continue)
+      invariant every it in found { it.is_accurate(db, clock.date) }
+
+      case = open_case(season, singer, absence, requests) else continue
+      proof lemmas.case_is_accurate(db, season, clock, singer, case)
+      found.push(case)
     }
   }
 
@@ -77,6 +140,11 @@ export mutation answer(
   given: Answer,
   reply: Reply,
 ) {
+  // No answer rests on a warning or a tally that has stopped being true.
+  claim if succeeds {
+    seen.value.is_accurate(old db, (old db).choir.local_time(old tx.now).date)
+  }
+
   access.permit(user, :manage)
   case = current_case(db, user, tx.now, seen.value.absence)
   seen.check_unchanged(case)
@@ -116,6 +184,9 @@ export mutation reopen(user: User, edit db: State, edit tx: Tx, seen: Seen<Absen
 }
 
 fn current_case(db: State, user: User, now: Moment, seen: Absence) -> Case {
+  spec clock = db.choir.local_time(now)
+  claim if succeeds { result.is_accurate(db, clock.date) }
+
   singer = access.singer(db, user, seen.singer_id)
   absence = absences.get(db, user, seen.singer_id, seen.rehearsal_id)
   if absence.status is not :waiting {
@@ -123,8 +194,10 @@ fn current_case(db: State, user: User, now: Moment, seen: Absence) -> Case {
   }
 
   season = reading.season(db, now)
-  open_case(season, singer, absence, absences.in_season(db, user, season, singer.id))
+  case = open_case(season, singer, absence, absences.in_season(db, user, season, singer.id))
     else fail calls.invalid("{singer.name} is no longer expected at that rehearsal.")
+  proof lemmas.case_is_accurate(db, season, clock, singer, case)
+  case
 }
 
 fn set_status(edit db: State, absence: Absence, status: Status, reply: Reply) {

@@ -3,7 +3,7 @@
 import time { Date }
 import zone { LocalTime }
 import ../share/readiness { Singer }
-import ../share/season { Piece, Rehearsal }
+import ../share/season { Piece, Rehearsal, Season }
 import ./state { Seat, State }
 
 pub spec fn is_in_choir(db: State, singer_id: Str) -> Bool {
@@ -65,4 +65,58 @@ pub spec fn is_rehearsal(db: State, it: Rehearsal, clock: LocalTime) -> Bool {
 
 pub spec fn rehearsals(db: State, clock: LocalTime) -> [Rehearsal] {
   db.rehearsals.entries().map(((id, saved)) => rehearsal(id, saved, clock))
+}
+
+// However old a rehearsal is, it's there while one of its pieces is counted, and just once.
+pub spec fn is_season(db: State, season: Season, clock: LocalTime) -> Bool {
+  season.today == clock.date
+    and are_pieces_to_come(db, season.pieces, clock.date)
+    and (every it in season.rehearsals { is_rehearsal(db, it, clock) })
+    and is_permutation(season.rehearsals, rehearsals(db, clock).filter(it => is_listed(it, season)))
+}
+
+pub spec fn is_listed(it: Rehearsal, season: Season) -> Bool {
+  time.days_between(it.date, season.today) <= 365
+    or season.pieces.any(piece => it.program.has(piece.id))
+}
+
+// ## Counting
+
+spec fn is_expected(db: State, singer_id: Str, id: Str, saved: state.Rehearsal) -> Bool {
+  db.people.row(singer_id)?.seat is some(seat)
+    and saved.voices.has(seat.voice)
+    and not saved.is_canceled
+    and not is_excused(db, singer_id, id)
+    and if saved.is_optional {
+      db.makeups.row((singer_id, id)) is not none
+    } else {
+      seat.since <= saved.date
+    }
+}
+
+// How many rehearsals of the piece they'd have, out of all that were ever saved, if they were also
+// excused from those in `missed`.
+pub spec fn count(db: State, singer_id: Str, piece_id: Str, missed: [Text]) -> Int {
+  opaque
+  db.rehearsals.entries().count(((id, saved)) => {
+    saved.program.has(piece_id)
+      and (concert_date(db, piece_id) is some(date) and saved.date <= date)
+      and is_expected(db, singer_id, id, saved)
+      and not missed.has(id)
+  })
+}
+
+// Whether missing those rehearsals would leave them short of the piece, or shorter than they are.
+pub spec fn would_cost(db: State, singer_id: Str, piece_id: Str, missed: [Text]) -> Bool {
+  gap(db, singer_id, piece_id, missed) > gap(db, singer_id, piece_id, [])
+}
+
+pub spec fn gap(db: State, singer_id: Str, piece_id: Str, missed: [Text]) -> Int {
+  piece = db.pieces.row(piece_id) else return 0
+  seat = db.people.row(singer_id)?.seat else return 0
+  if not piece.voices.has(seat.voice) or db.sit_outs.row((singer_id, piece_id)) is not none {
+    return 0
+  }
+
+  max(0, piece.needed - count(db, singer_id, piece_id, missed))
 }

@@ -11,18 +11,7 @@ import ./state { Arrangements, State }
 pub const days_remembered = 365
 
 pub fn season(db: State, now: Moment) -> Season {
-  claim result.today == db.choir.local_time(now).date
-  claim facts.are_pieces_to_come(db, result.pieces, result.today)
-  claim every it in result.rehearsals { facts.is_rehearsal(db, it, db.choir.local_time(now)) }
-
-  // However old a rehearsal is, it's there while one of its pieces is counted, and just once.
-  claim is_permutation(
-    result.rehearsals,
-    facts.rehearsals(db, db.choir.local_time(now)).filter(
-      it => time.days_between(it.date, result.today) <= 365
-        or result.pieces.any(piece => it.program.has(piece.id))
-    ),
-  )
+  claim facts.is_season(db, result, db.choir.local_time(now))
 
   clock = db.choir.local_time(now)
   pieces = pieces_to_come(db, clock.date)

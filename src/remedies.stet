@@ -8,6 +8,8 @@ import ../share/readiness { Singer }
 import ../share/season { Piece, Rehearsal, Season }
 import ./access
 import ./dates
+import ./facts
+import ./lemmas
 import ./news
 import ./reading
 import ./state { State }
@@ -16,6 +18,14 @@ import ./state { State }
 pub data Tally { piece: Piece, count: Int }
 
 pub fn tallies(season: Season, singer: Singer, pieces: [Piece]) -> List<Tally> {
+  claim every it in result {
+    pieces.has(it.piece) and it.count == singer.count(season, it.piece)
+  }
+
+  claim every piece in pieces {
+    any it in result { it.piece == piece }
+  }
+
   pieces.map(piece => Tally { piece, count: singer.count(season, piece) })
 }
 
@@ -29,6 +39,17 @@ pub data Outlook {
 }
 
 pub fn Outlook.new(season: Season, singer: Singer, short: [Piece]) -> Outlook {
+  claim identical(result.singer, singer)
+  claim every it in result.shortfalls {
+    short.has(it.piece) and it.count == singer.count(season, it.piece)
+  }
+
+  claim every piece in short {
+    any it in result.shortfalls { it.piece == piece }
+  }
+
+  claim result.suggestions == makeups.suggestions(season, singer, short)
+
   suggestions = makeups.suggestions(season, singer, short)
   unsuggested =
     season.rehearsals.filter(it => makeups.is_open_to(it, singer) and not suggestions.has(it))
@@ -36,7 +57,26 @@ pub fn Outlook.new(season: Season, singer: Singer, short: [Piece]) -> Outlook {
 }
 
 export query outlook(user: User, db: State, now: Now, singer_id: Text) -> Outlook {
+  spec clock = db.choir.local_time(now)
+  claim if succeeds {
+    every it in result.shortfalls {
+      facts.is_piece(db, it.piece)
+        and facts.is_to_come(db, it.piece.id, clock.date)
+        and facts.gap(db, singer_id, it.piece.id, []) > 0
+        and it.count == facts.count(db, singer_id, it.piece.id, [])
+    }
+  }
+
+  claim if succeeds {
+    every id: Text {
+      if facts.is_to_come(db, id, clock.date) and facts.gap(db, singer_id, id, []) > 0 {
+        any it in result.shortfalls { it.piece.id == id }
+      }
+    }
+  }
+
   (singer, season) = (access.singer(db, user, singer_id), reading.season(db, now))
+  proof lemmas.counts_agree(db, season, clock, singer, singer, [])
   Outlook(season, singer, singer.short_pieces(season))
 }
 

@@ -1,0 +1,81 @@
+// The step from the counting in share/ to the saved rows, which the queries' proofs take.
+import zone { LocalTime }
+import ../share/readiness { covers, Singer }
+import ../share/season { Piece, Season }
+import ./desk { Case }
+import ./facts
+import ./state { State }
+
+// `absent` is the singer as they'd be if they were also excused from `missed`.
+pub proof fn counts_agree(
+  db: State,
+  season: Season,
+  clock: LocalTime,
+  singer: Singer,
+  absent: Singer,
+  missed: [Text],
+) {
+  require facts.is_season(db, season, clock), facts.is_singer(db, singer)
+  require identical(absent, Singer { ..singer, excused: absent.excused })
+  require every id: Text {
+    absent.excused.has(id) == (singer.excused.has(id) or missed.has(id))
+  }
+
+  claim every piece in season.pieces {
+    absent.count(season, piece) == facts.count(db, singer.id, piece.id, missed)
+      and absent.gap(season, piece) == facts.gap(db, singer.id, piece.id, missed)
+  } by {
+    count_agrees(db, season, clock, singer, absent, missed, piece)
+  }
+}
+
+proof fn count_agrees(
+  db: State,
+  season: Season,
+  clock: LocalTime,
+  singer: Singer,
+  absent: Singer,
+  missed: [Text],
+  piece: Piece,
+) {
+  require facts.is_season(db, season, clock), facts.is_singer(db, singer), season.pieces.has(piece)
+  require identical(absent, Singer { ..singer, excused: absent.excused })
+  require every id: Text {
+    absent.excused.has(id) == (singer.excused.has(id) or missed.has(id))
+  }
+
+  claim absent.count(season, piece) == facts.count(db, singer.id, piece.id, missed)
+  claim absent.gap(season, piece) == facts.gap(db, singer.id, piece.id, missed)
+
+  all = facts.rehearsals(db, clock)
+  listed = all.filter(it => facts.is_listed(it, season))
+  prove facts.is_piece(db, piece)
+  prove absent.count(season, piece)
+    == season.rehearsals.count(it => readiness.counts_toward(it, piece, absent))
+  prove season.rehearsals.count(it => readiness.counts_toward(it, piece, absent))
+    == listed.count(it => readiness.counts_toward(it, piece, absent))
+  prove every it in all {
+    if readiness.counts_toward(it, piece, absent) { facts.is_listed(it, season) }
+  }
+
+  prove listed.count(it => readiness.counts_toward(it, piece, absent))
+    == all.count(it => readiness.counts_toward(it, piece, absent))
+  prove all.count(it => readiness.counts_toward(it, piece, absent))
+    == facts.count(db, singer.id, piece.id, missed)
+}
+
+pub proof fn case_is_accurate(
+  db: State,
+  season: Season,
+  clock: LocalTime,
+  singer: Singer,
+  case: Case,
+) {
+  require facts.is_season(db, season, clock), facts.is_singer(db, singer)
+  require case.fits(season, singer), case.absence.singer_id == singer.id
+
+  claim case.is_accurate(db, clock.date)
+
+  counts_agree(db, season, clock, singer, singer, [])
+  counts_agree(db, season, clock, singer, case.outlook.singer, [case.absence.rehearsal_id])
+}

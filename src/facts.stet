@@ -120,3 +120,11 @@ pub spec fn gap(db: State, singer_id: Str, piece_id: Str, missed: [Text]) -> Int
 
   max(0, piece.needed - count(db, singer_id, piece_id, missed))
 }
+
+pub spec fn is_no_shorter(after: State, before: State, singer_id: Str, today: Date) -> Bool {
+  every id: Text {
+    if is_to_come(before, id, today) {
+      gap(after, singer_id, id, []) <= gap(before, singer_id, id, [])
+    }
+  }
+}

@@ -4,6 +4,7 @@ import ../share/readiness { covers, Singer }
 import ../share/season { Piece, Season }
 import ./desk { Case }
 import ./facts
+import ./remedies { Subject }
 import ./state { State }
 
 // `absent` is the singer as they'd be if they were also excused from `missed`.
@@ -78,4 +79,45 @@ pub proof fn case_is_accurate(
 
   counts_agree(db, season, clock, singer, singer, [])
   counts_agree(db, season, clock, singer, case.outlook.singer, [case.absence.rehearsal_id])
+}
+
+pub proof fn release_is_harmless(
+  after: State,
+  before: State,
+  season: Season,
+  clock: LocalTime,
+  singer: Singer,
+  subject: Subject,
+) {
+  require facts.is_season(before, season, clock), facts.is_singer(before, singer)
+  require subject.is_unneeded(season, singer), subject.is_all_they_lose(after, before, singer.id)
+
+  claim facts.is_no_shorter(after, before, singer.id, clock.date)
+
+  counts_agree(before, season, clock, singer, singer, [])
+  if subject is :makeup(id) {
+    counts_agree(before, season, clock, singer, singer.missing([id]), [id])
+  }
+
+  prove every piece in season.pieces {
+    facts.gap(after, singer.id, piece.id, []) <= facts.gap(before, singer.id, piece.id, [])
+  } by {
+    count_after_release(after, before, singer.id, subject, piece.id)
+  }
+}
+
+// Losing a makeup is no worse than missing it, and a sit-out has no bearing on a count.
+proof fn count_after_release(
+  after: State,
+  before: State,
+  singer_id: Str,
+  subject: Subject,
+  piece_id: Str,
+) {
+  require subject.is_all_they_lose(after, before, singer_id)
+
+  claim facts.count(after, singer_id, piece_id, []) >= match subject {
+    :makeup(id) => facts.count(before, singer_id, piece_id, [id])
+    :sit_out(_) => facts.count(before, singer_id, piece_id, [])
+  }
 }

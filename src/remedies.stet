@@ -138,10 +138,26 @@ pub fn save(edit db: State, now: Moment, singer: Singer, remedy: Remedy, for_abs
 // Each case has the id of a rehearsal or a piece.
 pub type Subject = makeup(Text) | sit_out(Text)
 
-// One that `is_spare` could be released without leaving the singer short of anything.
+// One that `is_spare` could be released, by itself, and leave the singer no shorter of anything.
 pub data Arrangement { singer_id: Text, subject: Subject, for_absence: Text?, is_spare: Bool }
 
+// Whether they could miss the makeup at no cost, or have rehearsed enough to sing the piece.
+pub spec fn Subject.is_unneeded(self, season: Season, singer: Singer) -> Bool {
+  match self {
+    :makeup(id) => singer.missing([id]) returns _ and every piece in season.pieces {
+      singer.missing([id]).gap(season, piece) <= singer.gap(season, piece)
+    }
+    :sit_out(id) => any piece in season.pieces {
+      piece.id == id and singer.count(season, piece) >= piece.needed
+    }
+  }
+}
+
 pub fn arrangements(db: State, season: Season, singer: Singer) -> List<Arrangement> {
+  claim every it in result {
+    it.singer_id == singer.id and (not it.is_spare or it.subject.is_unneeded(season, singer))
+  }
+
   booked = season.rehearsals.filter_map(it => Arrangement {
     singer_id: singer.id,
     subject: :makeup(it.id),
@@ -160,20 +176,22 @@ pub fn arrangements(db: State, season: Season, singer: Singer) -> List<Arrangeme
 }
 
 export mutation release(user: User, edit db: State, edit tx: Tx, seen: Seen<Arrangement>) {
+  spec clock = (old db).choir.local_time(old tx.now)
+
+  // Releasing what was shown as spare leaves the singer no shorter of any piece.
+  claim if succeeds and seen.value.is_spare {
+    facts.is_no_shorter(db, old db, seen.value.singer_id, clock.date)
+  }
+
   access.permit(user, :manage)
   singer = access.singer(db, user, seen.value.singer_id)
-  all = arrangements(db, reading.season(db, tx.now), singer)
-  current = all.first_where(it => it.subject == seen.value.subject)
+  season = reading.season(db, tx.now)
+  current = arrangements(db, season, singer).first_where(it => it.subject == seen.value.subject)
     else fail calls.not_found("That has already been released.")
   seen.check_unchanged(current)
-  match current.subject {
-    :makeup(id) => {
-      db.makeups.remove((singer.id, id))
-
-      // A request to miss a makeup means nothing once they aren't booked there.
-      if db.rehearsals.get(id)?.is_optional == true { db.remove_absence((singer.id, id)) }
-    }
-    :sit_out(id) => db.sit_outs.remove((singer.id, id))
+  remove(edit db, singer.id, current.subject)
+  proof if current.is_spare {
+    lemmas.release_is_harmless(db, old db, season, clock, singer, current.subject)
   }
 
   line = match current.subject {
@@ -182,4 +200,35 @@ export mutation release(user: User, edit db: State, edit tx: Tx, seen: Seen<Arra
   }
 
   news.tell(edit tx, singer.id, "Your season has changed", [line])
+}
+
+fn remove(edit db: State, singer_id: Str, subject: Subject) {
+  claim subject.is_all_they_lose(db, old db, singer_id)
+
+  match subject {
+    :makeup(id) => {
+      db.makeups.remove((singer_id, id))
+
+      // A request to miss a makeup means nothing once they aren't booked there.
+      if db.rehearsals.get(id)?.is_optional == true { db.remove_absence((singer_id, id)) }
+    }
+    :sit_out(id) => db.sit_outs.remove((singer_id, id))
+  }
+}
+
+// Whether nothing else has changed that the singer's gaps depend on.
+pub spec fn Subject.is_all_they_lose(self, after: State, before: State, singer_id: Str) -> Bool {
+  identical(after.people, before.people)
+    and identical(after.concerts, before.concerts)
+    and identical(after.pieces, before.pieces)
+    and identical(after.rehearsals, before.rehearsals)
+    and (every id: Text {
+      self == :makeup(id)
+        or (identical(after.makeups.row((singer_id, id)), before.makeups.row((singer_id, id)))
+          and identical(after.absences.row((singer_id, id)), before.absences.row((singer_id, id))))
+    })
+    and every id: Text {
+      self == :sit_out(id)
+        or identical(after.sit_outs.row((singer_id, id)), before.sit_outs.row((singer_id, id)))
+    }
 }

@@ -1,6 +1,9 @@
+import tasks
 import test_tabs { css }
 import server/scenarios { wait }
+import ./desk
 import ./main { play }
+import ./people { invited }
 import ./pieces
 import ./concerts
 import ./rehearsals
@@ -64,6 +67,45 @@ test "a sit-out that looked spare isn't released once it's needed again" with sc
     expect sample.ann.send(releasing) fails e and e.kind is :forbidden
     sample.secretary.send(releasing)
     expect sample.anns_gaps() == ["Cantique 3"]
+  })
+}
+
+test "of two that are each spare because of the other, only one is released" with scenarios {
+  play(() => {
+    sample = SampleChoir()
+    sample.cancel(23)
+    sample.arrange_for_ann(
+      each(
+        Remedy { makeups: sample.ids([13, 20]) },
+        Remedy { makeups: sample.ids([13]), sit_outs: [sample.piece_id("Cantique")] },
+      )
+    )
+
+    spare = sample.secretary.send(Server.desk.spare())
+    expect spare.size == 2
+    secretaries = [copy sample.secretary, invited("Di", :secretary).0]
+    released = simulate(only: [], () => {
+      tasks.map_index(
+        2,
+        i => secretaries[i].post_call(Server.remedies.release(Seen.of(spare[i]))).status() == 200,
+      )
+    })
+
+    expect released[0] != released[1]
+    expect sample.anns_gaps().is_empty() and sample.secretary.send(Server.desk.spare()).is_empty()
+  })
+}
+
+test "releasing a makeup keeps the absence, if its rehearsal has become a regular one"
+    with scenarios {
+  play(() => {
+    sample = SampleChoir()
+    sample.arrange_for_ann(Remedy { makeups: sample.ids([13]) })
+    sample.change(13, it => { it.is_optional = false })
+    sample.ann_asks([13])
+    sample.answer(13, :excuse(Remedy {}))
+    sample.secretary.send(Server.remedies.release(Seen.of(sample.anns_record().arrangements[0])))
+    expect sample.anns_record().singer.excused == sample.ids([13])
   })
 }
 

@@ -70,7 +70,9 @@ pub view StillShort(season: Season, singers: [Singer]) {
 
 pub view Spare(season: Season, singers: [Singer], arrangements: [Arrangement]) {
   <section id="spare">
-    <hgroup><h2>"Not needed"</h2><p>"The singer would be on track without these."</p></hgroup>
+    <hgroup>
+      <h2>"Not needed"</h2><p>"Any one of these can go, and leave the singer no shorter."</p>
+    </hgroup>
     <ul class="list">
       for it in arrangements key (it.singer_id, it.subject) {
         singer = singers.first_where(one => one.id == it.singer_id) else continue

@@ -26,7 +26,7 @@ pub data Absence {
 
 pub data Record { singer: Singer, absences: List<Absence>, arrangements: List<Arrangement> }
 
-fn find(db: State, user: User, singer_id: Str, rehearsal_id: Str) -> Absence? {
+pub fn find(db: State, user: User, singer_id: Str, rehearsal_id: Str) -> Absence? {
   claim if result is some(it) {
     it.singer_id == singer_id
       and it.rehearsal_id == rehearsal_id
@@ -54,7 +54,8 @@ pub fn get(db: State, user: User, singer_id: Str, rehearsal_id: Str) -> Absence 
 pub fn in_season(db: State, user: User, season: Season, singer_id: Str) -> List<Absence> {
   claim every it in result { it.singer_id == singer_id }
 
-  season.rehearsals.filter_map(it => find(db, user, singer_id, it.id))
+  // The proof in privacy.stet can follow a note that's read in `map`, but not in `filter_map`.
+  season.rehearsals.map(it => find(db, user, singer_id, it.id)).filter_map(found => copy found)
 }
 
 export query record(user: User, db: State, now: Now, singer_id: Text) -> Record {

@@ -14,11 +14,23 @@ import server/private_rows
 import server/saved_state
 import ./access
 import ./people
+import ./privacy
 import ./routes
 import ./state { database }
+import ./absences
+import ./desk
 
 // Nothing but access.note can look inside a saved reason.
 claim never uses private_rows.read_as except [access.note]
+
+// Only these calls ever open one. Before you list another, give it a proof in privacy.stet.
+claim never uses access.note except [
+  absences.record,
+  absences.take_back,
+  desk.cases,
+  desk.answer,
+  desk.reopen,
+]
 
 fn main() {
   system.private_file_modes()  // so that this machine's other users can't read what it saves

@@ -1,16 +1,16 @@
 import calls { Edit, Seen }
 import server/access_test { Customer }
-import server/scenarios { TestClient, anonymous }
+import server/scenarios { TestClient, anonymous, checkpoint, wait }
 import server/two_worlds
 import ../share/makeups { Remedy }
 import ../share/season { RehearsalDetails }
 import ./absences
 import ./account { joined, signed_in }
-import ./concerts
-import ./desk
+import ./concerts { ConcertDetails }
+import ./desk { Answer }
 import ./main { play }
 import ./people { invited, profile_for }
-import ./pieces
+import ./pieces { PieceDetails }
 import ./rehearsals
 import ./remedies
 import ./sample_choir { SampleChoir, add_season, evening, march }
@@ -45,7 +45,7 @@ test "only the secretary can tell what a member's email address is" with scenari
 test "nobody else can tell what a reason or a reply says" with scenarios {
   set_time_limit(5m)
   two_worlds.run(play, worlds => {
-    (sample, (conductor, _)) = (SampleChoir(), invited("Cy", :conductor))
+    (sample, (conductor, _)) = (choir_with_one_piece(), invited("Cy", :conductor))
     _ = worlds.secretly_either(
       owner: sample.ann,
       outsiders: [conductor, sample.bo, anonymous()],
@@ -55,11 +55,59 @@ test "nobody else can tell what a reason or a reply says" with scenarios {
   })
 }
 
-// One request is excused, and the other is left waiting.
+test "no reason or reply reaches an email or the log" with scenarios {
+  play(() => {
+    (sample, since) = (choir_with_one_piece(), checkpoint())
+    (reason, reply) = ("A hospital visit", "Get well soon")
+    _ = ask_and_answer(sample, reason, reply)
+    wait(1m)
+    expect since.outgoing_calls("MAIL ann@example.com").size == 4
+    since.check_places_reached([("a reason", reason), ("a reply", reply)], """
+      a reason: nowhere
+      a reply: nowhere
+      """)
+  })
+}
+
+// The outsiders replay each answer with every part of its Case changed in turn. With the usual
+// season, that outgrows the test runner's limit on a message.
+fn choir_with_one_piece() -> SampleChoir {
+  secretary = signed_in("secretary")
+  concert = secretary.send(Server.concerts.add(ConcertDetails { title: "Easter", date: march(28) }))
+  piece = secretary.send(Server.pieces.add(concert, PieceDetails {
+    title: "Lift",
+    composer: "",
+    needed: 5,
+    voices: [:alto],
+  }))
+
+  secretary.send(Server.rehearsals.add(evening(march(2), [piece], voices: [:alto]), 4))
+  secretary.send(
+    Server.rehearsals.add(evening(march(27), [piece], is_optional: true, voices: [:alto]), 1)
+  )
+  SampleChoir.with_singers(secretary)
+}
+
+// One request is left waiting. The others are excused, declined, reopened and taken back.
 fn ask_and_answer(sample: SampleChoir, reason: Str, reply: Str) -> scenarios.Reply {
-  sample.ann.send(Server.absences.ask(sample.ann_id, sample.ids([9, 16]), [], reason))
-  remedy = Remedy { makeups: sample.ids([20]) }
-  sample.secretary.post_call(Server.desk.answer(Seen.of(sample.case(9)), :excuse(remedy), reply))
+  SampleChoir { secretary, ann, ann_id, .. } = sample
+  ann.send(Server.absences.ask(ann_id, sample.ids([2]), [], reason))
+  answers: List<(Int, Answer)> = [
+    (9, :excuse(Remedy { makeups: sample.ids([27]) })),
+    (16, :decline),
+    (23, :decline),
+  ]
+  for (day, given) in answers {
+    ann.send(Server.absences.ask(ann_id, sample.ids([day]), [], reason))
+    secretary.send(Server.desk.answer(Seen.of(sample.case(day)), given, reply))
+  }
+
+  secretary.send(Server.desk.reopen(Seen.of(sample.anns_record().absences[3])))
+  secretary.send(Server.absences.ask(ann_id, sample.ids([27]), [], reason))
+  taken_back = ann.post_call(Server.absences.take_back(Seen.of(sample.anns_record().absences[4])))
+  expect sample.anns_record().absences.map(it => it.status)
+    == [:waiting, :excused, :declined, :waiting]
+  taken_back
 }
 
 // These calls compare what's sent with a saved reason, so a different refusal would confirm a

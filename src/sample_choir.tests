@@ -35,6 +35,10 @@ pub data SampleChoir {
 pub fn SampleChoir.new() -> SampleChoir {
   secretary = signed_in("secretary")
   add_season(secretary)
+  SampleChoir.with_singers(secretary)
+}
+
+pub fn SampleChoir.with_singers(secretary: TestClient) -> SampleChoir {
   ((ann, ann_id), (bo, bo_id)) = (invited("Ann"), invited("Bo", voice: :bass))
   SampleChoir { secretary, ann, ann_id, bo, bo_id }
 }

@@ -66,6 +66,7 @@ data Model {
     Evening { day: 27, program: [:ave, :shenandoah], is_optional: true, is_for: [:bo] },
   ],
   requests: Map<(Who, Int), Status> = Map(),
+  asked: List<(Who, Day)> = [],  // in the order in which they last asked
   makeups: Set<(Who, Int)> = Set(),
   sit_outs: Set<(Who, Work)> = Set(),
 }
@@ -106,7 +107,12 @@ fn Model.allows(self, step: Step) -> Bool {
 
 fn Model.apply(edit self, step: Step) {
   match step {
-    :ask(who, day) | :reopen(who, day) => @requests[(who, day.number)] = :waiting
+    :ask(who, day) => {
+      @requests[(who, day.number)] = :waiting
+      @asked.retain(it => it != (who, day))
+      @asked.push((who, day))
+    }
+    :reopen(who, day) => @requests[(who, day.number)] = :waiting
     :answer(who, day, is_excused) => @requests[(who, day.number)] = if is_excused {
       :excused
     } else {
@@ -143,14 +149,12 @@ fn Model.outlook(self, who: Who, short: [Work]) -> Figures {
 
 fn Model.desk(self) -> List<(Int, Who, Figures)> {
   var desk = List<(Int, Who, Figures)>()
-  for day in Day.all {
-    for who in Who.all {
-      if not @allows(:answer(who, day, true)) { continue }
-      var granted = copy self
-      granted.apply(:answer(who, day, true))
-      cost = Work.all.filter(work => granted.gap(who, work) > @gap(who, work))
-      desk.push((day.number, who, granted.outlook(who, cost)))
-    }
+  for (who, day) in @asked.sorted_by(it => it.1.number) {
+    if not @allows(:answer(who, day, true)) { continue }
+    var granted = copy self
+    granted.apply(:answer(who, day, true))
+    cost = Work.all.filter(work => granted.gap(who, work) > @gap(who, work))
+    desk.push((day.number, who, granted.outlook(who, cost)))
   }
 
   desk
@@ -287,4 +291,9 @@ test "it agrees when each kind of step is taken, and then repeated" with scenari
     :take_back(:ann, :sixteenth),
   ]
   play(() => compare(opening + steps.flat_map(step => [step, step])))
+}
+
+test "it agrees that someone who asks again goes behind those who are waiting" with scenarios {
+  steps: List<Step> = [:ask(:bo, :sixteenth), :take_back(:ann, :sixteenth), :ask(:ann, :sixteenth)]
+  play(() => compare(opening + steps))
 }

@@ -107,8 +107,6 @@ export query cases(user: User, db: State, now: Now) -> List<Case> {
   season = reading.season(db, now)
   var found = List<Case>()
   for singer in reading.singers(db) {
-    invariant every it in found { it.is_accurate(db, clock.date) }
-
     requests = absences.in_season(db, user, season, singer.id)
     for absence in requests {
       invariant every it in found { it.is_accurate(db, clock.date) }

@@ -1,6 +1,6 @@
 // The step from the counting in share/ to the saved rows, which the queries' proofs take.
 import zone { LocalTime }
-import ../share/readiness { covers, Singer }
+import ../share/readiness { Singer }
 import ../share/season { Piece, Season }
 import ./desk { Case }
 import ./facts
@@ -49,18 +49,12 @@ proof fn count_agrees(
   claim absent.gap(season, piece) == facts.gap(db, singer.id, piece.id, missed)
 
   all = facts.rehearsals(db, clock)
-  listed = all.filter(it => facts.is_listed(it, season))
-  prove facts.is_piece(db, piece)
-  prove absent.count(season, piece)
-    == season.rehearsals.count(it => readiness.counts_toward(it, piece, absent))
-  prove season.rehearsals.count(it => readiness.counts_toward(it, piece, absent))
-    == listed.count(it => readiness.counts_toward(it, piece, absent))
+
+  // The season leaves out old rehearsals, but none that would count.
   prove every it in all {
     if readiness.counts_toward(it, piece, absent) { facts.is_listed(it, season) }
   }
 
-  prove listed.count(it => readiness.counts_toward(it, piece, absent))
-    == all.count(it => readiness.counts_toward(it, piece, absent))
   prove all.count(it => readiness.counts_toward(it, piece, absent))
     == facts.count(db, singer.id, piece.id, missed)
 }

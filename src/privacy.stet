@@ -3,8 +3,8 @@
 import calls { Seen }
 import server/backend { Tx, User }
 import server/private_rows { Private }
-import ../share/values { Reason, Reply }
-import ./absences { Absence, Dates }
+import ../share/values { Reply }
+import ./absences { Absence }
 import ./account
 import ./choir
 import ./concerts

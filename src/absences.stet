@@ -7,6 +7,7 @@ import ../share/season { Season }
 import ../share/values { Reason, Status }
 import ./access
 import ./dates
+import ./facts
 import ./news
 import ./reading
 import ./remedies
@@ -59,6 +60,10 @@ pub fn in_season(db: State, user: User, season: Season, singer_id: Str) -> List<
 }
 
 export query record(user: User, db: State, now: Now, singer_id: Text) -> Record {
+  claim if succeeds {
+    result.singer.id == singer_id and facts.is_singer(db, result.singer)
+  }
+
   singer = access.singer(db, user, singer_id)
   season = reading.season(db, now)
   absences = in_season(db, user, season, singer_id)

@@ -6,6 +6,8 @@ import ../share/readiness { Singer }
 import ../share/season { Piece, Rehearsal, Season }
 import ./state { Seat, State }
 
+// ## Singers
+
 pub spec fn is_in_choir(db: State, singer_id: Str) -> Bool {
   db.people.row(singer_id) is some(person) and person.seat is not none and not person.has_left
 }
@@ -27,6 +29,16 @@ pub spec fn is_singer(db: State, singer: Singer) -> Bool {
       singer.sit_outs.has(id) == (db.sit_outs.row((singer.id, id)) is not none)
     })
 }
+
+pub spec fn is_whole_choir(db: State, singers: [Singer]) -> Bool {
+  (every it in singers { is_singer(db, it) }) and every id: Text {
+    if is_in_choir(db, id) {
+      any it in singers { it.id == id }
+    }
+  }
+}
+
+// ## The season
 
 pub spec fn concert_date(db: State, piece_id: Str) -> Date? {
   db.concerts.row((try db.pieces.row(piece_id)).concert_id)?.date

@@ -107,12 +107,7 @@ fn subjects(arranged: Arrangements, singer_id: Str) -> List<Text> {
 
 // In order of voice, and then of name.
 pub fn singers(db: State) -> List<Singer> {
-  claim every it in result { facts.is_singer(db, it) }
-  claim every id: Text {
-    if facts.is_in_choir(db, id) {
-      any it in result { it.id == id }
-    }
-  }
+  claim facts.is_whole_choir(db, result)
 
   all = db.people.all().keys().filter_map(id => singer(db, id))
   all.sorted_by(it => (Int(it.voice), unicode.name_key(it.name)))

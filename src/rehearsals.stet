@@ -6,10 +6,13 @@ import ../share/season { Rehearsal, RehearsalDetails, Season }
 import ../share/values { Times }
 import ./access
 import ./dates
+import ./facts
 import ./reading
 import ./state { State }
 
 export query current(user: User, db: State, now: Now) -> Season {
+  claim if succeeds { facts.is_season(db, result, db.choir.local_time(now)) }
+
   access.permit(user, :see_season)
   reading.season(db, now)
 }

@@ -2,10 +2,13 @@
 import server/backend { User }
 import ../share/readiness { Singer }
 import ./access
+import ./facts
 import ./reading
 import ./state { State }
 
 export query singers(user: User, db: State) -> List<Singer> {
+  claim if succeeds { facts.is_whole_choir(db, result) }
+
   access.permit(user, :see_everyone)
   reading.singers(db)
 }

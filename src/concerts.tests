@@ -2,6 +2,7 @@ import test_tabs { BrowserTab, css }
 import server/scenarios
 import ./account { signed_in }
 import ./main { play }
+import ./pieces { PieceDetails }
 import ./sample_choir { SampleChoir, date_of, march }
 
 fn add_concert(tab: BrowserTab, title: Str, date: Str) {
@@ -69,4 +70,19 @@ fn move_concert(sample: SampleChoir, date: time.Date) {
   concert = copy sample.secretary.send(Server.concerts.list())[0].concert
   change = Edit.of(concert.details, ConcertDetails { ..concert.details, date })
   _ = sample.secretary.send(Server.concerts.update(concert.id, change))
+}
+
+test "a concert or a piece isn't deleted if it has changed since it was seen" with scenarios {
+  play(() => {
+    secretary = SampleChoir().secretary
+    listed = copy secretary.send(Server.concerts.list())[0]
+    (concert, piece) = (listed.concert, listed.pieces[0])
+    moved = ConcertDetails { ..concert.details, date: date_of(4, 11) }
+    renamed = PieceDetails { ..piece.details, title: "Ave Maria" }
+    _ = secretary.send(Server.concerts.update(concert.id, Edit.of(concert.details, moved)))
+    _ = secretary.send(Server.pieces.update(piece.id, Edit.of(piece.details, renamed)))
+    for call in [Server.concerts.delete(Seen.of(concert)), Server.pieces.delete(Seen.of(piece))] {
+      expect secretary.send(call) fails e and e.code == "changed_elsewhere"
+    }
+  })
 }

@@ -2,9 +2,12 @@ import tasks
 import test_tabs { css }
 import server/scenarios { becomes_true, wait }
 import ./account { joined, signed_in }
+import ./concerts
 import ./main { play }
 import ./people { invited }
-import ./sample_choir { SampleChoir }
+import ./pieces { PieceDetails }
+import ./rehearsals
+import ./sample_choir { SampleChoir, evening, march }
 
 fn warnings(case: Case) -> List<Text> {
   case.outlook.shortfalls.map(it => "{it.piece.title} {it.count}")
@@ -69,6 +72,45 @@ test "a request that was taken back, or whose rehearsal is off, can't be answere
     expect sample.secretary.send(Server.desk.answer(sixteenth, :decline, "")) fails e
       and e.message == "Ann is no longer expected at that rehearsal."
     expect sample.secretary.send(Server.desk.cases()).is_empty()
+  })
+}
+
+test "a request isn't reopened or taken back if its answer has changed unseen" with scenarios {
+  play(() => {
+    sample = SampleChoir()
+    sample.ann_asks([9])
+    sample.answer(9, :decline)
+    declined = Seen.of(sample.anns_record().absences[0])
+    sample.secretary.send(Server.desk.reopen(declined))
+    sample.answer(9, :excuse(Remedy {}))
+    for call in [Server.desk.reopen(declined), Server.absences.take_back(declined)] {
+      expect sample.secretary.send(call) fails e and e.code == "changed_elsewhere"
+    }
+  })
+}
+
+// An answer sends back every makeup that was on offer, so it has to fit in a request.
+test "a request can be answered with a year of optional rehearsals on offer" with scenarios {
+  set_time_limit(2m)
+  play(() => {
+    sample = SampleChoir()
+    concert_id = copy sample.secretary.send(Server.concerts.list())[0].concert.id
+    var program = List<Text>()
+    for number in 1..=30 {
+      carol = PieceDetails { title: "Carol {number}", composer: "" }
+      program.push(sample.secretary.send(Server.pieces.add(concert_id, carol)))
+    }
+
+    for day in [3, 5, 7] {
+      sample.secretary.send(
+        Server.rehearsals.add(evening(march(day), program, is_optional: true), 40)
+      )
+    }
+
+    sample.ann_asks([9])
+    expect sample.case(9).outlook.unsuggested.size == 120
+    sample.answer(9, :excuse(Remedy { makeups: sample.ids([3]) }))
+    expect sample.anns_record().singer.makeups == sample.ids([3])
   })
 }
 

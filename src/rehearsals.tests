@@ -75,6 +75,17 @@ test "a deleted piece comes off every program" with scenarios {
   })
 }
 
+test "a rehearsal isn't canceled or deleted if it has moved since it was seen" with scenarios {
+  play(() => {
+    sample = SampleChoir()
+    seen = Seen.of(sample.rehearsal(9))
+    sample.move(9, to: 10)
+    for call in [Server.rehearsals.set_canceled(seen, true), Server.rehearsals.delete(seen)] {
+      expect sample.secretary.send(call) fails e and e.code == "changed_elsewhere"
+    }
+  })
+}
+
 // ## Through the page
 
 test "a singer sees each program in order, and no buttons" with scenarios, test_tabs {

@@ -46,7 +46,7 @@ The brief leaves these open. Each has the answer that the app gives today.
 - Once someone has asked to miss a rehearsal, or has a makeup there, it can be canceled but not moved to another day or deleted.
 - A request's figures are the singer's plans, their count of each piece that they'd miss, their other waiting requests for rehearsals of those pieces, and every rehearsal that could be booked as a makeup. Other changes don't stop an answer.
 - A makeup isn't suggested on a day when the singer is excused from another rehearsal.
-- A makeup or a sit-out stays when its absence is taken back, since another absence may rest on it. The secretary is told when it's no longer needed, and releases it.
+- A makeup or a sit-out stays when its absence is taken back, since another absence may rest on it. The secretary is told when it's no longer needed, and releases it. Each is judged by itself, so releasing one can make another needed again.
 - A singer who can't come to a makeup asks to miss it, like any other date. Releasing the makeup deletes that request.
 - A piece stops being counted the day after its concert. A rehearsal is listed for a year, or for as long as one of its pieces is counted.
 - Changing a singer's voice counts their whole season again, as if they'd always sung that part.

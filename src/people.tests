@@ -1,6 +1,6 @@
 import calls { Seen }
 import test_tabs { css, open_tab }
-import server/scenarios { TestClient, anonymous, becomes_true, checkpoint }
+import server/scenarios { TestClient, anonymous, becomes_true, checkpoint, move_clock }
 import ./absences
 import ./account { join_by_form, mailed_code, signed_in }
 import ./main { play }
@@ -128,5 +128,15 @@ test "withdrawing an invitation deletes the absences recorded for it" with scena
     }
 
     secretary.send(deleting)
+  })
+}
+
+test "a singer who is brought back has missed the rehearsals in between" with scenarios {
+  play(() => {
+    sample = SampleChoir()
+    sample.secretary.send(Server.people.set_disabled(sample.ann_id, true))
+    move_clock(9 * 24h)  // to the 10th
+    sample.secretary.send(Server.people.set_disabled(sample.ann_id, false))
+    expect sample.anns_gaps() == ["Ave verum 2", "Cantique 3", "Shenandoah 0", "Lift 1"]
   })
 }

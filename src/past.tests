@@ -1,0 +1,76 @@
+// A past rehearsal counts from today's rows, so a later change could rewrite who was there. This
+// notes who the conductor was told to expect as each one began, and holds the rows to that.
+import calls { Seen }
+import server/scenarios { move_clock }
+import ../share/makeups { Remedy }
+import ../share/readiness { Singer }
+import ./absences
+import ./desk
+import ./main { play }
+import ./people { profile_for }
+import ./remedies
+import ./roster
+import ./sample_choir { SampleChoir, hour, march }
+
+// None of these is a correction of the past. A request or a makeup is for the next rehearsal.
+type Step = rehearse | leave | come_back | ask | decline | book
+type Steps = List<Step> where 4 <= it.size <= 8
+
+fn di_in(sample: SampleChoir) -> Singer? {
+  sample.secretary.send(Server.roster.singers()).first_where(it => it.name == "Di")
+}
+
+fn follow_di(steps: [Step]) {
+  sample = SampleChoir()
+  secretary = sample.secretary
+  secretary.send(Server.people.invite("di@example.com", profile_for("Di")))
+  id = di_in(sample)?.id else never
+  var attended: List<Text> = [copy sample.season().rehearsals[0].id]
+  var now = march(1).at(hour(9))
+  for step in steps {
+    next = sample.season().rehearsals.first_where(it => not it.has_begun) else return
+    match step {
+      :rehearse => {
+        if di_in(sample)?.is_expected(next) == true { attended.push(next.id) }
+
+        under_way = next.date.at(next.starts) + 30m
+        move_clock(under_way - now)
+        now = under_way
+      }
+      :leave | :come_back => secretary.send(Server.people.set_disabled(id, step is :leave))
+      :ask => _ = secretary.post_call(Server.absences.ask(id, [next.id], [], "Flu"))
+      :decline => if secretary.send(Server.desk.cases()).last() is some(case) {
+        secretary.send(Server.desk.answer(Seen.of(case), :decline, ""))
+      }
+      :book => if di_in(sample) is not none {
+        seen = Seen.of(secretary.send(Server.remedies.outlook(id)))
+        _ = secretary.post_call(Server.remedies.arrange(seen, Remedy { makeups: [next.id] }))
+      }
+    }
+
+    di = di_in(sample) else continue
+    counted = sample.season().rehearsals.filter(it => it.has_begun and di.is_expected(it))
+    expect counted.map(it => copy it.id) == attended
+  }
+}
+
+test "a past rehearsal counts just if the singer was expected when it began" (steps: Steps)
+    with scenarios {
+  set_time_limit(5m)
+
+  // Left to chance, too few rehearsals would go by.
+  spaced = steps.flat_map(step => [step, Step.rehearse])
+  play(() => follow_di(spaced + [:come_back]))
+}
+
+test "that holds for a request, a refusal and a makeup that fall while she's gone" with scenarios {
+  set_time_limit(2m)
+  play(() => {
+    follow_di([
+      :ask, :leave, :rehearse, :leave, :come_back,
+      :ask, :decline, :leave, :rehearse, :come_back,
+      :book, :leave, :rehearse, :come_back,
+      :rehearse, :leave, :come_back, :come_back,
+    ])
+  })
+}

@@ -119,3 +119,22 @@ export mutation take_back(user: User, edit db: State, edit tx: Tx, seen: Seen<Ab
   seen.check_unchanged(get(db, user, singer_id, rehearsal_id))
   db.remove_absence((singer_id, rehearsal_id))
 }
+
+// Keeps the rehearsals that began while a singer had left from counting once they're back. They're
+// ordinary absences, so the secretary can take them back if the singer was there after all.
+pub fn excuse_time_away(edit db: State, singer_id: Str, left_at: Moment, now: Moment) {
+  singer = reading.singer(db, singer_id) else return
+  (left, back) = (db.choir.local_time(left_at), db.choir.local_time(now))
+  for (id, saved) in db.rehearsals.all().to_list() {
+    is_missed = saved.has_begun(back)
+      and not saved.has_begun(left)
+      and singer.is_expected(reading.rehearsal(id, saved, back))
+    if not is_missed { continue }
+
+    // If they had asked to miss it, their own reason stays.
+    if not db.absences.update((singer_id, id), it => { it.status = :excused }) {
+      db.absences.put((singer_id, id), state.Absence { status: :excused, asked_at: now, offers: [] })
+      db.notes.put((singer_id, id), Private(singer_id, Note { reason: "Had left the choir" }))
+    }
+  }
+}

@@ -9,6 +9,7 @@ import server/backend { After, Staff, Tx }
 import server/members
 import server/password_reset
 import ../share/values { Voice }
+import ./absences
 import ./account { UserName }
 import ./account_mail
 import ./roles
@@ -133,10 +134,13 @@ export mutation set_disabled(
   id: Text,
   is_disabled: Bool,
 ) {
-  db.people.put(id, state.Person { ..saved_person(db, id), has_left: is_disabled })
+  saved = saved_person(db, id)
+  left_at: Moment? = if is_disabled { saved.left_at else tx.now } else { none }
+  db.people.put(id, state.Person { ..copy saved, has_left: is_disabled, left_at })
   if is_disabled {
     members.disable(edit tx, id, members.as_staff(staff), database)
   } else {
     members.enable(edit tx, id, members.as_staff(staff), database)
+    if saved.left_at is some(left) { absences.excuse_time_away(edit db, id, left, tx.now) }
   }
 }

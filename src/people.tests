@@ -140,3 +140,20 @@ test "a singer who is brought back has missed the rehearsals in between" with sc
     expect sample.anns_gaps() == ["Ave verum 2", "Cantique 3", "Shenandoah 0", "Lift 1"]
   })
 }
+
+test "an absence from that time keeps the singer's reason, and can be taken back" with scenarios {
+  play(() => {
+    sample = SampleChoir()
+    sample.ann_asks([9])
+    sample.secretary.send(Server.people.set_disabled(sample.ann_id, true))
+    move_clock(9 * 24h)
+    sample.secretary.send(Server.people.set_disabled(sample.ann_id, false))
+    missed = sample.secretary.send(Server.absences.record(sample.ann_id)).absences
+    expect missed.map(it => copy it.reason) == ["Had left the choir", "Hospital visit"]
+    for it in missed {
+      sample.secretary.send(Server.absences.take_back(Seen.of(it)))
+    }
+
+    expect sample.anns_gaps().is_empty()
+  })
+}

@@ -25,7 +25,14 @@ pub fn Choir.local_time(self, now: Moment) -> LocalTime {
 
 // A place in the choir. A secretary may have one too, but the conductor doesn't.
 pub data Seat { voice: Voice, since: time.Date }
-pub data Person { name: UserName, seat: Seat? = none, has_left: Bool = false }
+
+// `left_at` is when they were marked as having left. Older rows don't have it.
+pub data Person {
+  name: UserName,
+  seat: Seat? = none,
+  has_left: Bool = false,
+  left_at: Moment? = none,
+}
 
 pub data Concert { title: Title, date: time.Date }
 

@@ -1,5 +1,5 @@
 import calls { Seen }
-import server/scenarios { checkpoint, last_as_reply, wait }
+import server/scenarios { checkpoint, last_as_reply, set_peer, wait }
 import ../share/makeups { Remedy }
 import ./desk
 import ./main { play }
@@ -33,5 +33,24 @@ test "each side hears from the other, but never a reason or a reply" with scenar
     releasing = Server.remedies.release(Seen.of(sample.anns_record().arrangements[0]))
     expect mail_to("ann", () => sample.secretary.send(releasing))
       == "You no longer have a makeup on March 13."
+  })
+}
+
+test "an email that was held up doesn't excuse a singer who has since been declined"
+    with scenarios {
+  play(() => {
+    sample = SampleChoir()
+    sample.ann_asks([9])
+    set_peer("smtp", :down)
+    sample.answer(9, :excuse(Remedy {}))
+    wait(25m)
+
+    since = checkpoint()
+    set_peer("smtp", :ok)
+    sample.secretary.send(Server.desk.reopen(Seen.of(sample.anns_record().absences[0])))
+    sample.answer(9, :decline)
+    wait(20m)
+    last = last_as_reply(since.outgoing_calls("MAIL ann@example.com"))
+    expect last.body.lines()[0] == "You're still expected on March 9."
   })
 }

@@ -54,3 +54,51 @@ test "an email that was held up doesn't excuse a singer who has since been decli
     expect last.body.lines()[0] == "You're still expected on March 9."
   })
 }
+
+// Each change undoes the last one of its kind, so each contradicts an earlier email.
+type Change = request | makeup | sit_out
+data Round { change: Change, is_relay_down: Bool, is_followed_by_a_pause: Bool }
+type Rounds = List<Round> where 3 <= it.size <= 8
+
+fn make(sample: SampleChoir, change: Change) {
+  record = sample.anns_record()
+  absence = record.absences[0]
+  arranged =
+    record.arrangements.first_where(it => (it.subject is :makeup(_)) == (change is :makeup))
+  match (change, arranged) {
+    (:request, _) if absence.status is :waiting => sample.answer(9, :excuse(Remedy {}))
+    (:request, _) => sample.secretary.send(Server.desk.reopen(Seen.of(absence)))
+    (_, some(it)) => sample.secretary.send(Server.remedies.release(Seen.of(it)))
+    (:makeup, none) => sample.arrange_for_ann(Remedy { makeups: sample.ids([13]) })
+    (:sit_out, none) => sample.arrange_for_ann(Remedy { sit_outs: [sample.piece_id("Lift")] })
+  }
+}
+
+// Whether the last line that mentions `topic` begins with `yes`.
+fn was_last_told(lines: [Text], topic: Str, yes: Str) -> Bool {
+  lines.last_where(it => it.contains(topic))?.starts_with(yes) == true
+}
+
+test "a singer who reads her emails as they come ends up knowing where she stands" (rounds: Rounds)
+    with scenarios {
+  set_time_limit(5m)
+  play(() => {
+    sample = SampleChoir()
+    sample.ann_asks([9])
+    since = checkpoint()
+    for round in rounds {
+      set_peer("smtp", if round.is_relay_down { :down } else { :ok }, optional: true)
+      make(sample, round.change)
+      wait(if round.is_followed_by_a_pause { 5m } else { 1s })
+    }
+
+    set_peer("smtp", :ok, optional: true)
+    wait(20m)
+    lines = since.outgoing_calls("MAIL ann@example.com")
+      .flat_map(it => it.body.lines().map(line => Text(line)))
+    ann = sample.anns_record().singer
+    expect was_last_told(lines, "March 9", "You're excused") == (ann.excused.size == 1)
+    expect was_last_told(lines, "March 13", "You have a makeup") == (ann.makeups.size == 1)
+    expect was_last_told(lines, "Lift", "You'll sit out") == (ann.sit_outs.size == 1)
+  })
+}

@@ -96,7 +96,7 @@ export mutation ask(
   }
 
   count = rehearsal_ids.size.with_noun("rehearsal", "rehearsals")
-  news.tell_secretaries(edit tx, "A request is waiting", ["A singer asks to miss {count}."])
+  news.tell_secretaries(edit tx, "A request is waiting", "A singer asks to miss {count}.")
 }
 
 fn check_can_ask(db: State, user: User, now: Moment, singer: Singer, id: Str) {

@@ -13,7 +13,7 @@ import ./access
 import ./dates
 import ./facts
 import ./lemmas
-import ./news
+import ./news { Line }
 import ./reading
 import ./remedies
 import ./remedies { Arrangement, Outlook, Tally }
@@ -162,11 +162,14 @@ export mutation answer(
   )
 }
 
-fn in_words(db: State, case: Case, given: Answer) -> List<Text> {
-  day = dates.in_words(case.rehearsal.date)
-  :excuse(remedy) = given else return ["You're still expected on {day}."]
+fn in_words(db: State, case: Case, given: Answer) -> List<Line> {
+  (id, day) = (case.rehearsal.id, dates.in_words(case.rehearsal.date))
+  :excuse(remedy) = given else {
+    return [Line { words: "You're still expected on {day}.", fact: :request(id, :declined) }]
+  }
+
   var lines = remedies.in_words(db, remedy)
-  lines.insert(0, "You're excused on {day}.")
+  lines.insert(0, Line { words: "You're excused on {day}.", fact: :request(id, :excused) })
   lines
 }
 
@@ -177,7 +180,10 @@ export mutation reopen(user: User, edit db: State, edit tx: Tx, seen: Seen<Absen
   seen.check_unchanged(absence)
   set_status(edit db, absence, :waiting, "")
   news.tell(edit tx, absence.singer_id, "Your request was reopened", [
-    "The secretary is looking again at your request for {day}.",
+    Line {
+      words: "The secretary is looking again at your request for {day}.",
+      fact: :request(absence.rehearsal_id, :waiting),
+    },
   ])
 }
 

@@ -6,11 +6,30 @@ import smtp
 import server/backend { Tx }
 import server/jobs
 import server/mail
+import ../share/values { Status }
 import ./mail_settings
 import ./roles { Role }
-import ./state { database }
+import ./state { database, State }
 
-data Letter { member_id: Text, subject: Text, text: Text }
+// What a singer is told about their own plans. Each case has the id of a rehearsal or a piece.
+pub type Fact = request(Text, Status) | makeup(Text, is_booked: Bool) | sit_out(Text, is_out: Bool)
+pub Fact is Json
+
+fn Fact.is_true(self, db: State, singer_id: Str) -> Bool {
+  match self {
+    :request(id, status) => db.absences.get((singer_id, id))?.status == status
+    :makeup(id, is_booked) => db.makeups.has((singer_id, id)) == is_booked
+    :sit_out(id, is_out) => db.sit_outs.has((singer_id, id)) == is_out
+  }
+}
+
+// A letter that has to be tried again can arrive after later ones. So each line has the fact that
+// it reports, and is left out once that has stopped being true.
+pub data Line { words: Text, fact: Fact }
+pub Line is Json
+
+// `text` is sent however late it is.
+data Letter { member_id: Text, subject: Text, text: Text = "", lines: List<Line> = [] }
 Letter is Json { is_saved = true }
 
 data Outbox {}
@@ -21,33 +40,45 @@ Outbox is jobs.Queue {
 }
 
 // The letter is saved with the change that it reports. Nobody is told what they did themselves.
-pub fn tell(edit tx: Tx, member_id: Str, subject: Str, lines: [Text]) {
-  if member_id == tx.user_id { return }
-  Outbox {}.add(edit tx, member_id, Letter { member_id, subject, text: lines.join("\n") })
+fn post(edit tx: Tx, take letter: Letter) {
+  if letter.member_id != tx.user_id { Outbox {}.add(edit tx, letter.member_id, letter) }
 }
 
-pub fn tell_secretaries(edit tx: Tx, subject: Str, lines: [Text]) {
+pub fn tell(edit tx: Tx, singer_id: Str, subject: Str, lines: [Line]) {
+  post(edit tx, Letter { member_id: singer_id, subject, lines })
+}
+
+pub fn tell_secretaries(edit tx: Tx, subject: Str, text: Str) {
   secretaries = tx.members.list().items.filter(it => it.role == Role.secretary.rank())
-  for secretary in secretaries { tell(edit tx, secretary.id, subject, lines) }
+  for it in secretaries { post(edit tx, Letter { member_id: it.id, subject, text }) }
 }
 
-// Runs until the server stops.
-pub fn send_letters() { Outbox {}.run_calls(database, :one_peer, send) }
+// Runs until the server stops. Each person's letters go one at a time, so that none is overtaken
+// while the relay has it.
+pub fn send_letters() {
+  Outbox {}.run_calls(database, :one_peer, send, options: jobs.Options {
+    max_concurrent_per_owner: 1,
+  })
+}
 
 fn send(job: jobs.Job<Letter>) {
-  member = database.members().get(job.value.member_id) else return
-  if member.disabled { return }
+  letter = job.value
+  member = database.members().get(letter.member_id) else return
+  db = database.state()
+  still_true = letter.lines.filter(it => it.fact.is_true(db, member.id))
+  text = letter.text + still_true.map(it => copy it.words).join("\n")
+  if member.disabled or text.is_empty() { return }
+
   mailer = mail_settings.mailer()
   address =
     smtp.Address.parse_international(member.name) else fail jobs.give_up(error.other("bad address"))
   email = smtp.Mail {
     sender: smtp.Mailbox { name: "", address: mailer.sender },
     to: [smtp.Mailbox { name: "", address }],
-    subject: job.value.subject,
-    text: "{job.value.text}\n\n{mail_settings.site_url()}\n",
+    subject: letter.subject,
+    text: "{text}\n\n{mail_settings.site_url()}\n",
   }
 
-  with mail.Transport = mailer.relay {
-    jobs.require_sent(mail.try_send(job.idempotency_key, email))
-  }
+  // There's no key, since a mailbox may hide a second try that has other lines.
+  with mail.Transport = mailer.relay { jobs.require_sent(mail.try_send("", email)) }
 }

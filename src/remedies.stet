@@ -10,7 +10,7 @@ import ./access
 import ./dates
 import ./facts
 import ./lemmas
-import ./news
+import ./news { Line }
 import ./reading
 import ./state { State }
 
@@ -98,9 +98,10 @@ export mutation arrange(
   news.tell(edit tx, current.singer.id, "Your season has changed", in_words(db, remedy))
 }
 
-pub fn in_words(db: State, remedy: Remedy) -> List<Text> {
-  remedy.makeups.map(id => "You have a makeup on {day_of(db, id)}.")
-    + remedy.sit_outs.map(id => "You'll sit out “{title_of(db, id)}”.")
+pub fn in_words(db: State, remedy: Remedy) -> List<Line> {
+  booked = remedy.makeups.map(id => Line { words: "You have a makeup on {day_of(db, id)}.", fact: :makeup(id, true) })
+  dropped = remedy.sit_outs.map(id => Line { words: "You'll sit out “{title_of(db, id)}”.", fact: :sit_out(id, true) })
+  booked + dropped
 }
 
 fn day_of(db: State, id: Str) -> Text {
@@ -195,8 +196,8 @@ export mutation release(user: User, edit db: State, edit tx: Tx, seen: Seen<Arra
   }
 
   line = match current.subject {
-    :makeup(id) => "You no longer have a makeup on {day_of(db, id)}."
-    :sit_out(id) => "You're singing “{title_of(db, id)}” again."
+    :makeup(id) => Line { words: "You no longer have a makeup on {day_of(db, id)}.", fact: :makeup(id, false) }
+    :sit_out(id) => Line { words: "You're singing “{title_of(db, id)}” again.", fact: :sit_out(id, false) }
   }
 
   news.tell(edit tx, singer.id, "Your season has changed", [line])

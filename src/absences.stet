@@ -133,7 +133,12 @@ pub fn excuse_time_away(edit db: State, singer_id: Str, left_at: Moment, now: Mo
 
     // If they had asked to miss it, their own reason stays.
     if not db.absences.update((singer_id, id), it => { it.status = :excused }) {
-      db.absences.put((singer_id, id), state.Absence { status: :excused, asked_at: now, offers: [] })
+      db.absences.put((singer_id, id), state.Absence {
+        status: :excused,
+        asked_at: now,
+        offers: [],
+      })
+
       db.notes.put((singer_id, id), Private(singer_id, Note { reason: "Had left the choir" }))
     }
   }

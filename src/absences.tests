@@ -188,3 +188,33 @@ test "the secretary records a no-show, and excuses it" with scenarios, test_tabs
     expect not sample.ann.open_tab("/").is_visible("Take back")
   })
 }
+
+// ## When a rehearsal is moved
+
+test "a singer isn't said to be free on the day that a makeup was moved to"
+    with scenarios, test_tabs {
+  play(() => {
+    sample = SampleChoir()
+    tab = sample.ann.open_tab("/singers/{sample.ann_id}/ask")
+    for target in ["Miss Tue, Mar 9", "Can come on Sat, Mar 13"] { tab.click(target) }
+    tab.type("Reason", "A wedding")
+    tab.click("Send the request")
+    sample.move(13, to: 14)
+    office = sample.secretary.open_tab("/desk/{sample.ann_id}/{sample.rehearsal(9).id}")
+    expect office.texts(css(".choice .badge")) == ["Best fit"]
+  })
+}
+
+test "ticking a date doesn't ask for the day that it's then moved to" with scenarios, test_tabs {
+  play(() => {
+    sample = SampleChoir()
+    tab = sample.ann.open_tab("/singers/{sample.ann_id}/ask")
+    tab.click("Miss Tue, Mar 9")
+    tab.type("Reason", "A wedding")
+    sample.move(9, to: 10)
+    wait(20s)
+    tab.click("Send the request")
+    expect sample.anns_record().absences.is_empty()
+    expect tab.is_visible("Choose at least one date.") and tab.value("Reason") == "A wedding"
+  })
+}

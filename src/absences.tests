@@ -218,3 +218,49 @@ test "ticking a date doesn't ask for the day that it's then moved to" with scena
     expect tab.is_visible("Choose at least one date.") and tab.value("Reason") == "A wedding"
   })
 }
+
+type Timing = while_typing | on_its_way | once_saved
+
+// Ann ticks the 9th and the 16th to miss, and the 13th and the 20th as days that she can come.
+test "whenever a rehearsal is moved, a request names only days that the singer ticked"
+    with scenarios, test_tabs {
+  set_time_limit(2m)
+  (day, timing) = (each(9, 13), each(Timing.all))
+  play(() => {
+    sample = SampleChoir()
+    tab = sample.ann.open_tab("/singers/{sample.ann_id}/ask")
+    for target in [
+      "Miss Tue, Mar 9",
+      "Miss Tue, Mar 16",
+      "Can come on Sat, Mar 13",
+      "Can come on Sat, Mar 20",
+    ] {
+      tab.click(target)
+    }
+
+    tab.type("Reason", "Abroad")
+    if timing is :while_typing {
+      sample.move(day, to: day + 1)
+      wait(20s)
+    }
+
+    if timing is :on_its_way { tab.set_network(:late_request(5s)) }
+    tab.click("Send the request")
+    if timing is :on_its_way or (timing is :once_saved and day == 13) {
+      sample.move(day, to: day + 1)
+    }
+
+    wait(20s)
+
+    season = sample.season()
+    saved = sample.anns_record().absences
+    missed = saved.map(it => season.rehearsal(it.rehearsal_id)?.date.day else never)
+    offered = saved.flat_map(it => it.offers.map(id => season.rehearsal(id)?.date.day else never))
+    match (day, timing) {
+      (13, _) => expect missed == [9, 16] and offered == [20, 20]
+      (_, :while_typing) => expect missed == [16] and offered == [13, 20]
+      (_, :on_its_way) => expect saved.is_empty() and tab.has_text(css("form"), "has been moved")
+      (_, :once_saved) => expect missed == [9, 16] and offered == [13, 20, 13, 20]
+    }
+  })
+}

@@ -81,6 +81,13 @@ pub State is saved_state.Stored {
 
     kept_dates = tx.keeps_rule("a rehearsal that's in someone's plans keeps its date", dates_stay)
     proved require kept_dates
+
+    offers_stay = rehearsals.all_changes(before.rehearsals, (id, old_row, new_row) => {
+      is_moved = old_row is some(was) and new_row is some(row) and was.date != row.date
+      not is_moved or not absences.all().values().any(it => it.offers.has(id))
+    })
+
+    tx.guard_rule("an offer to come isn't carried to another day", offers_stay)
   }
 
   // A reference has two halves, since it's broken by saving a row or by removing what that names.

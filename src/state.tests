@@ -148,6 +148,14 @@ test "a rehearsal that's in someone's plans keeps its date" {
   expect not is_allowed("sue", db => db.rehearsals.put("9", rehearsal_on(10)))
 }
 
+test "an offer to come isn't carried to another day" {
+  var offered = sample_state()
+  _ = offered.absences.update(("ann", "9"), it => { it.offers = ["13"] })
+  moved = rehearsal_on(14, is_optional: true)
+  expect is_allowed("sue", db => db.rehearsals.put("13", moved))
+  expect not is_allowed_from(offered, "sue", db => db.rehearsals.put("13", moved))
+}
+
 test "nothing refers to what's gone" {
   expect not is_allowed("sue", db => db.concerts.remove("spring"))
   expect not is_allowed("sue", db => db.pieces.remove("ave"))

@@ -164,9 +164,8 @@ export mutation answer(
 
 fn in_words(db: State, case: Case, given: Answer) -> List<Line> {
   (id, day) = (case.rehearsal.id, dates.in_words(case.rehearsal.date))
-  :excuse(remedy) = given else {
-    return [Line { words: "You're still expected on {day}.", fact: :request(id, :declined) }]
-  }
+  :excuse(remedy) = given
+    else return [Line { words: "You're still expected on {day}.", fact: :request(id, :declined) }]
 
   var lines = remedies.in_words(db, remedy)
   lines.insert(0, Line { words: "You're excused on {day}.", fact: :request(id, :excused) })

@@ -99,8 +99,16 @@ export mutation arrange(
 }
 
 pub fn in_words(db: State, remedy: Remedy) -> List<Line> {
-  booked = remedy.makeups.map(id => Line { words: "You have a makeup on {day_of(db, id)}.", fact: :makeup(id, true) })
-  dropped = remedy.sit_outs.map(id => Line { words: "You'll sit out “{title_of(db, id)}”.", fact: :sit_out(id, true) })
+  booked = remedy.makeups.map(id => Line {
+    words: "You have a makeup on {day_of(db, id)}.",
+    fact: :makeup(id, true),
+  })
+
+  dropped = remedy.sit_outs.map(id => Line {
+    words: "You'll sit out “{title_of(db, id)}”.",
+    fact: :sit_out(id, true),
+  })
+
   booked + dropped
 }
 
@@ -196,8 +204,14 @@ export mutation release(user: User, edit db: State, edit tx: Tx, seen: Seen<Arra
   }
 
   line = match current.subject {
-    :makeup(id) => Line { words: "You no longer have a makeup on {day_of(db, id)}.", fact: :makeup(id, false) }
-    :sit_out(id) => Line { words: "You're singing “{title_of(db, id)}” again.", fact: :sit_out(id, false) }
+    :makeup(id) => Line {
+      words: "You no longer have a makeup on {day_of(db, id)}.",
+      fact: :makeup(id, false),
+    }
+    :sit_out(id) => Line {
+      words: "You're singing “{title_of(db, id)}” again.",
+      fact: :sit_out(id, false),
+    }
   }
 
   news.tell(edit tx, singer.id, "Your season has changed", [line])

@@ -44,6 +44,7 @@ The brief leaves these open. Each has the answer that the app gives today.
 - A rehearsal that's after the day of a piece's concert doesn't count toward that piece.
 - Dates and times are the choir's own, in the time zone that the secretary chooses. That's UTC until they do.
 - Once someone has asked to miss a rehearsal, or has a makeup there, it can be canceled but not moved to another day or deleted.
+- A singer's tick is for the day that it showed. If that rehearsal is moved to another day, their offer to come to it is dropped, and so is a tick that they haven't yet sent.
 - A request's figures are the singer's plans, their count of each piece that they'd miss, their other waiting requests for rehearsals of those pieces, and every rehearsal that could be booked as a makeup. Other changes don't stop an answer.
 - A makeup isn't suggested on a day when the singer is excused from another rehearsal.
 - A makeup or a sit-out stays when its absence is taken back, since another absence may rest on it. The secretary is told when it's no longer needed, and releases it. Each is judged by itself, so releasing one can make another needed again.

@@ -26,6 +26,12 @@ pub data Rehearsal {
   has_begun: Bool,
 }
 
+// A rehearsal as a singer ticked it. What they say is about that day, so it mustn't follow the
+// rehearsal to another.
+pub data Pick { id: Text, date: Date }
+
+pub fn Rehearsal.pick(self) -> Pick { Pick { id: @id, date: @date } }
+
 pub data Season { today: Date, pieces: List<Piece>, rehearsals: List<Rehearsal> }
 
 pub fn Season.rehearsal(self, id: Str) -> Rehearsal? { @rehearsals.first_where(it => it.id == id) }

@@ -3,7 +3,7 @@ import calls { Seen }
 import server/backend { Now, Tx, User }
 import server/private_rows { Private }
 import ../share/readiness { Singer }
-import ../share/season { Season }
+import ../share/season { Pick, Season }
 import ../share/values { Reason, Status }
 import ./access
 import ./dates
@@ -70,37 +70,49 @@ export query record(user: User, db: State, now: Now, singer_id: Text) -> Record 
   Record { singer, absences, arrangements: remedies.arrangements(db, season, singer) }
 }
 
-pub type Dates = List<Text> where not it.is_empty(), "Choose at least one date."
-
 // Each date becomes a request of its own, so that the secretary can answer them differently.
 export mutation ask(
   user: User,
   edit db: State,
   edit tx: Tx,
   singer_id: Text,
-  rehearsal_ids: Dates,
-  offers: List<Text>,
+  missed: List<Pick>,
+  offers: List<Pick>,
   reason: Reason,
 ) {
   singer = access.singer(db, user, singer_id)
-  offered = db.rehearsals.all().keys().filter(id => offers.has(id))
-  for id in rehearsal_ids {
-    check_can_ask(db, user, tx.now, singer, id)
-    db.absences.put((singer_id, id), state.Absence {
+  if missed.is_empty() {
+    fail calls.invalid("Choose at least one date.", field: "missed")
+  }
+
+  offered = db.rehearsals.all()
+    .to_list()
+    .filter(((id, saved)) => offers.has(Pick { id, date: saved.date }))
+    .map(((id, _)) => copy id)
+  for pick in missed {
+    check_can_ask(db, user, tx.now, singer, pick)
+    db.absences.put((singer_id, pick.id), state.Absence {
       status: :waiting,
       asked_at: tx.now,
       offers: copy offered,
     })
 
-    db.notes.put((singer_id, id), Private(singer_id, Note { reason }))
+    db.notes.put((singer_id, pick.id), Private(singer_id, Note { reason }))
   }
 
-  count = rehearsal_ids.size.with_noun("rehearsal", "rehearsals")
+  count = missed.size.with_noun("rehearsal", "rehearsals")
   news.tell_secretaries(edit tx, "A request is waiting", "A singer asks to miss {count}.")
 }
 
-fn check_can_ask(db: State, user: User, now: Moment, singer: Singer, id: Str) {
+fn check_can_ask(db: State, user: User, now: Moment, singer: Singer, pick: Pick) {
+  Pick { id, date } = pick
   saved = access.rehearsal_to_miss(db, user, now, id)
+  if saved.date != date {
+    fail calls.invalid(
+      "The rehearsal on {dates.in_words(date)} has been moved to {dates.in_words(saved.date)}."
+    )
+  }
+
   if not singer.is_called(reading.rehearsal(id, saved, db.choir.local_time(now))) {
     fail calls.invalid(
       "{singer.name} isn't expected at the rehearsal on {dates.in_words(saved.date)}."

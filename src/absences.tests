@@ -39,7 +39,7 @@ test "a singer can't read, make or take back another's request" with scenarios {
   play(() => {
     sample = SampleChoir()
     sample.ann_asks([9])
-    asking = Server.absences.ask(sample.ann_id, sample.ids([16]), [], "A joke")
+    asking = Server.absences.ask(sample.ann_id, sample.picks([16]), [], "A joke")
     taking_back = Server.absences.take_back(Seen.of(sample.anns_record().absences[0]))
     expect sample.bo.send(Server.absences.record(sample.ann_id)) fails e and e.kind is :forbidden
     expect sample.bo.send(asking) fails e and e.kind is :forbidden
@@ -58,7 +58,7 @@ test "once a rehearsal has begun, only the secretary adds or removes an absence"
     wait(2m)
 
     taking_back = Server.absences.take_back(Seen.of(sample.anns_record().absences[0]))
-    asking = Server.absences.ask(sample.bo_id, sample.ids([2]), [], "Flat tire")
+    asking = Server.absences.ask(sample.bo_id, sample.picks([2]), [], "Flat tire")
     expect sample.ann.send(taking_back) fails e and e.message.contains("has already begun")
     expect sample.bo.send(asking) fails e and e.message.contains("has already begun")
     sample.secretary.send(taking_back)

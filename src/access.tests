@@ -3,7 +3,7 @@ import server/access_test { Customer }
 import server/scenarios { TestClient, anonymous, checkpoint, wait }
 import server/two_worlds
 import ../share/makeups { Remedy }
-import ../share/season { RehearsalDetails }
+import ../share/season { Pick, RehearsalDetails }
 import ./absences
 import ./account { joined, signed_in }
 import ./concerts { ConcertDetails }
@@ -91,19 +91,19 @@ fn choir_with_one_piece() -> SampleChoir {
 // One request is left waiting. The others are excused, declined, reopened and taken back.
 fn ask_and_answer(sample: SampleChoir, reason: Str, reply: Str) -> scenarios.Reply {
   SampleChoir { secretary, ann, ann_id, .. } = sample
-  ann.send(Server.absences.ask(ann_id, sample.ids([2]), [], reason))
+  ann.send(Server.absences.ask(ann_id, sample.picks([2]), [], reason))
   answers: List<(Int, Answer)> = [
     (9, :excuse(Remedy { makeups: sample.ids([27]) })),
     (16, :decline),
     (23, :decline),
   ]
   for (day, given) in answers {
-    ann.send(Server.absences.ask(ann_id, sample.ids([day]), [], reason))
+    ann.send(Server.absences.ask(ann_id, sample.picks([day]), [], reason))
     secretary.send(Server.desk.answer(Seen.of(sample.case(day)), given, reply))
   }
 
   secretary.send(Server.desk.reopen(Seen.of(sample.anns_record().absences[3])))
-  secretary.send(Server.absences.ask(ann_id, sample.ids([27]), [], reason))
+  secretary.send(Server.absences.ask(ann_id, sample.picks([27]), [], reason))
   taken_back = ann.post_call(Server.absences.take_back(Seen.of(sample.anns_record().absences[4])))
   expect sample.anns_record().absences.map(it => it.status)
     == [:waiting, :excused, :declined, :waiting]
@@ -227,7 +227,9 @@ fn add_absence(name: Str, secretary: TestClient, singer: TestClient, singer_id: 
     place: "Crypt",
   })))
 
-  singer.send(Server.absences.ask(singer_id, [id], [], "{name} is unwell"))
+  singer.send(
+    Server.absences.ask(singer_id, [Pick { id, date: details.date }], [], "{name} is unwell")
+  )
   outlook = secretary.send(Server.remedies.outlook(singer_id))
   secretary.send(Server.remedies.arrange(Seen.of(outlook), Remedy {
     sit_outs: [season.pieces[0].id],

@@ -51,7 +51,7 @@ test "an answer is accepted after changes that have no bearing on it" with scena
     sample = SampleChoir()
     sample.ann_asks([9])
     answering = Server.desk.answer(Seen.of(sample.case(9)), :excuse(Remedy {}), "")
-    sample.bo.send(Server.absences.ask(sample.bo_id, sample.ids([9, 16]), [], "Night shift"))
+    sample.bo.send(Server.absences.ask(sample.bo_id, sample.picks([9, 16]), [], "Night shift"))
     sample.ann_asks([25])    // It has none of the 9th's pieces.
     sample.move(27, to: 28)  // It isn't for her voice.
     sample.change(16, it => { it.place = "Crypt" })
@@ -181,9 +181,9 @@ test "the secretary attaches a makeup and a sit-out, and the counts follow"
     with scenarios, test_tabs {
   play(() => {
     sample = SampleChoir()
-    sample.bo.send(Server.absences.ask(sample.bo_id, sample.ids([23]), [], "Night shift"))
+    sample.bo.send(Server.absences.ask(sample.bo_id, sample.picks([23]), [], "Night shift"))
     sample.ann.send(
-      Server.absences.ask(sample.ann_id, sample.ids([9]), sample.ids([13]), "A wedding")
+      Server.absences.ask(sample.ann_id, sample.picks([9]), sample.picks([13]), "A wedding")
     )
     tab = sample.secretary.open_tab("/")
     expect tab.texts(css(".excerpt")) == ["A wedding", "Night shift"]
@@ -328,7 +328,7 @@ test "a bass sees only his pieces, and may be given a makeup that isn't suggeste
     with scenarios, test_tabs {
   play(() => {
     sample = SampleChoir()
-    sample.bo.send(Server.absences.ask(sample.bo_id, sample.ids([2]), [], "Night shift"))
+    sample.bo.send(Server.absences.ask(sample.bo_id, sample.picks([2]), [], "Night shift"))
     tab = sample.secretary.open_tab("/desk/{sample.bo_id}/{sample.rehearsal(2).id}")
     expect tab.texts(css(".piece-title")) == ["Ave verum", "Shenandoah"]
     for target in ["Other optional rehearsals", "Makeup on Sat, Mar 13", "Excuse"] {

@@ -206,7 +206,7 @@ fn send(sample: SampleChoir, step: Step) -> scenarios.Reply? {
   secretary = sample.secretary
   match step {
     :ask(who, day) => client_of(sample, who)
-      .post_call(Server.absences.ask(id_of(sample, who), sample.ids([day.number]), [], "Flu"))
+      .post_call(Server.absences.ask(id_of(sample, who), sample.picks([day.number]), [], "Flu"))
     :take_back(who, day) =>
       client_of(sample, who).post_call(Server.absences.take_back(try request(sample, who, day)))
     :answer(who, day, is_excused) => {

@@ -38,7 +38,7 @@ fn follow_di(steps: [Step]) {
         now = under_way
       }
       :leave | :come_back => secretary.send(Server.people.set_disabled(id, step is :leave))
-      :ask => _ = secretary.post_call(Server.absences.ask(id, [next.id], [], "Flu"))
+      :ask => _ = secretary.post_call(Server.absences.ask(id, [next.pick()], [], "Flu"))
       :decline => if secretary.send(Server.desk.cases()).last() is some(case) {
         secretary.send(Server.desk.answer(Seen.of(case), :decline, ""))
       }

@@ -118,7 +118,7 @@ test "withdrawing an invitation deletes the absences recorded for it" with scena
     sample = SampleChoir()
     secretary = sample.secretary
     secretary.send(Server.people.invite("di@example.com", profile_for("Di")))
-    secretary.send(Server.absences.ask(id_of(secretary, "di"), sample.ids([9]), [], "She phoned"))
+    secretary.send(Server.absences.ask(id_of(secretary, "di"), sample.picks([9]), [], "She phoned"))
     deleting = Server.rehearsals.delete(Seen.of(sample.rehearsal(9)))
     expect secretary.send(deleting) fails e and e.message.contains("planned around")
 

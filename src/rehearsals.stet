@@ -65,7 +65,17 @@ export mutation update(
   }
 
   db.rehearsals.put(id, checked(db, now, id, details, saved.is_canceled))
+  if details.date != saved.date { drop_offers(edit db, id) }
   details
+}
+
+// Whoever said that they could come to this rehearsal meant its old day.
+fn drop_offers(edit db: State, id: Str) {
+  for (key, absence) in db.absences.all().to_list() {
+    if absence.offers.has(id) {
+      _ = db.absences.update(key, it => it.offers.retain(other => other != id))
+    }
+  }
 }
 
 pub data Slot { rehearsal_id: Text, piece_id: Text }

@@ -12,7 +12,7 @@ import calls { Edit, Seen }
 import time { Date, TimeOfDay }
 import server/scenarios { TestClient }
 import ../share/makeups { Remedy }
-import ../share/season { Rehearsal, RehearsalDetails, Season }
+import ../share/season { Pick, Rehearsal, RehearsalDetails, Season }
 import ../share/values { Voice }
 import ./absences { Record }
 import ./account { signed_in }
@@ -105,8 +105,12 @@ pub fn SampleChoir.cancel(self, day: Int) {
 
 pub fn SampleChoir.ids(self, days: [Int]) -> List<Text> { days.map(day => @rehearsal(day).id) }
 
+pub fn SampleChoir.picks(self, days: [Int]) -> List<Pick> {
+  days.map(day => @rehearsal(day).pick())
+}
+
 pub fn SampleChoir.ann_asks(self, days: [Int]) {
-  @ann.send(Server.absences.ask(@ann_id, @ids(days), [], "Hospital visit"))
+  @ann.send(Server.absences.ask(@ann_id, @picks(days), [], "Hospital visit"))
 }
 
 pub fn SampleChoir.anns_record(self) -> Record { @ann.send(Server.absences.record(@ann_id)) }

@@ -3,7 +3,7 @@ import router
 import widgets/toasts
 import ../../share/makeups
 import ../../share/readiness { Singer }
-import ../../share/season { Piece, Rehearsal, Season }
+import ../../share/season { Pick, Piece, Rehearsal, Season }
 import ../../src/absences
 import ../../src/account
 import ../../src/rehearsals
@@ -27,7 +27,17 @@ view AskScreen(id: Text) at "/singers/{id}/ask" in Shell {
     "Record an absence for {@record.singer.name}"
   }
 
-  var picked: List<Text> = []
+  var picked: List<Pick> = []
+  var offered: List<Pick> = []
+
+  // A tick lapses when its box goes, or its rehearsal is moved to another day.
+  live missed =
+    @expected.filter(it => @picked.has(it.pick()) and (@is_secretary or not it.has_begun))
+  live missed_ids = @missed.map(it => copy it.id)
+  live short = @record.singer.cost_of_missing(@season, @missed_ids)
+  live absent = @record.singer.missing(@missed_ids)
+  live suggested = makeups.suggestions(@season, @absent, @short)
+  live offers = @suggested.map(it => it.pick()).filter(it => @offered.has(it))
 
   <title>{@heading}</title>
   <h1>{@heading}</h1>
@@ -35,12 +45,12 @@ view AskScreen(id: Text) at "/singers/{id}/ask" in Shell {
     class="halves"
     on.submit={
       // allow(unchecked-edit): The form only adds requests, and its boxes start empty.
-      await Server.absences.ask(id, form)
+      await Server.absences.ask(id, @missed.map(it => it.pick()), @offers, form)
       toasts.show("The request is on the secretary's desk.", kind: :success)
       if @is_secretary { router.push("/") } else { router.push("/singers/{id}") }
     }
   >
-    <fieldset name="rehearsal_ids" class="choices">
+    <fieldset name="missed" class="choices">
       <legend>"Which dates?"</legend>
       if @expected.all(it => it.has_begun) {
         <p class="empty">"There are no rehearsals left to miss."</p>
@@ -64,7 +74,23 @@ view AskScreen(id: Text) at "/singers/{id}/ask" in Shell {
       }
     </fieldset>
     <div class="card stack in-view">
-      <Preview season={@season} singer={@record.singer} picked={@picked} waiting={@waiting}/>
+      <h2>"What it would cost"</h2>
+      if @missed.is_empty() {
+        <p class="muted">"Tick a date to see which pieces would fall short."</p>
+      } else if @short.is_empty() {
+        <p class="alert success">"No piece would fall short because of this."</p>
+      } else {
+        <p class="alert danger">"{wording.titles(@short)} would fall short."</p>
+        <Standings season={@season} singer={@absent} pieces={@short}/>
+        <Legend/>
+        <Offers suggested={@suggested} short={@short} offered={edit @offered}/>
+      }
+      <IfAllGranted
+        season={@season}
+        singer={@record.singer}
+        missed={@missed_ids}
+        others={@waiting}
+      />
       <div>
         <label>
           "Reason"
@@ -77,30 +103,17 @@ view AskScreen(id: Text) at "/singers/{id}/ask" in Shell {
   </form>
 }
 
-view DateChoices(season: Season, dates: [Rehearsal], edit picked: List<Text>) {
+view DateChoices(season: Season, dates: [Rehearsal], edit picked: List<Pick>) {
   for rehearsal in dates {
-    <RehearsalChoice rehearsal={rehearsal} verb="Miss" name="rehearsal_ids" chosen={edit @picked}>
+    <RehearsalChoice
+      rehearsal={rehearsal}
+      verb="Miss"
+      choice={rehearsal.pick()}
+      chosen={edit @picked}
+    >
       <Program season={season} rehearsal={rehearsal}/>
     </RehearsalChoice>
   }
-}
-
-view Preview(season: Season, singer: Singer, picked: [Text], waiting: [Text]) {
-  live short = singer.cost_of_missing(season, picked)
-  live absent = singer.missing(picked)
-
-  <h2>"What it would cost"</h2>
-  if picked.is_empty() {
-    <p class="muted">"Tick a date to see which pieces would fall short."</p>
-  } else if @short.is_empty() {
-    <p class="alert success">"No piece would fall short because of this."</p>
-  } else {
-    <p class="alert danger">"{wording.titles(@short)} would fall short."</p>
-    <Standings season={season} singer={@absent} pieces={@short}/>
-    <Legend/>
-    <Offers season={season} singer={@absent} short={@short}/>
-  }
-  <IfAllGranted season={season} singer={singer} missed={picked} others={waiting}/>
 }
 
 // Warns of what only falls short once the singer's other requests are granted too.
@@ -115,23 +128,20 @@ pub view IfAllGranted(season: Season, singer: Singer, missed: [Text], others: [T
   }
 }
 
-view Offers(season: Season, singer: Singer, short: [Piece]) {
-  live suggested = makeups.suggestions(season, singer, short)
-  var offered: List<Text> = []
-
-  <fieldset name="offers" class="choices">
+view Offers(suggested: [Rehearsal], short: [Piece], edit offered: List<Pick>) {
+  <fieldset class="choices">
     <legend>
-      if @suggested.is_empty() {
+      if suggested.is_empty() {
         "No optional rehearsal would make it up."
       } else {
         "These would help. Tick any that are possible."
       }
     </legend>
-    for rehearsal in @suggested {
+    for rehearsal in suggested {
       <RehearsalChoice
         rehearsal={rehearsal}
         verb="Can come on"
-        name="offers"
+        choice={rehearsal.pick()}
         chosen={edit @offered}
       >
         <Repairs rehearsal={rehearsal} short={short}/>

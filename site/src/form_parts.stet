@@ -30,7 +30,7 @@ pub view VoiceBoxes(legend: Str, edit voices: Draft<Voices>) {
   </fieldset>
 }
 
-pub fn set_chosen(edit ids: List<Text>, id: Str, is_chosen: Bool) {
-  ids.retain(other => other != id)
-  if is_chosen { ids.push(id) }
+pub fn set_chosen<T: Equal + Copy + Owned>(edit chosen: List<T>, choice: T, is_chosen: Bool) {
+  chosen.retain(other => other != choice)
+  if is_chosen { chosen.push(choice) }
 }

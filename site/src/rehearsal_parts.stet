@@ -30,22 +30,20 @@ pub view Program(season: Season, rehearsal: Rehearsal) {
   </span>
 }
 
-// A checkbox that puts the rehearsal's id in `chosen`.
-pub view RehearsalChoice(
+// A checkbox that puts `choice` in `chosen`.
+pub view RehearsalChoice<T: Equal + Copy + Owned>(
   rehearsal: Rehearsal,
   verb: Str,
-  edit chosen: List<Text>,
+  choice: T,
+  edit chosen: List<T>,
   children: view(),
-  ...input,
 ) {
   <label class="choice">
     <input
       type="checkbox"
       aria-label="{verb} {wording.day(rehearsal.date)}"
-      value={rehearsal.id}
-      checked={@chosen.has(rehearsal.id)}
-      on.change={set_chosen(edit @chosen, rehearsal.id, checked)}
-      ...
+      checked={@chosen.has(choice)}
+      on.change={set_chosen(edit @chosen, choice, checked)}
     />
     <DateTile date={rehearsal.date}/>
     <span class="grow"><strong>{wording.slot(rehearsal)}</strong>children()</span>

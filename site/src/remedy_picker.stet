@@ -35,7 +35,12 @@ pub view RemedyPicker(season: Season, outlook: Outlook, offers: [Text], edit tic
       }
     }
     for rehearsal in outlook.suggestions {
-      <RehearsalChoice rehearsal={rehearsal} verb="Makeup on" chosen={edit @ticked.makeups}>
+      <RehearsalChoice
+        rehearsal={rehearsal}
+        verb="Makeup on"
+        choice={rehearsal.id}
+        chosen={edit @ticked.makeups}
+      >
         <Repairs rehearsal={rehearsal} short={@short}/>
         <span class="row">
           if @best.has(rehearsal.id) { <span class="badge success">"Best fit"</span> }
@@ -50,7 +55,12 @@ pub view RemedyPicker(season: Season, outlook: Outlook, offers: [Text], edit tic
         </summary>
         <div class="choices">
           for rehearsal in outlook.unsuggested {
-            <RehearsalChoice rehearsal={rehearsal} verb="Makeup on" chosen={edit @ticked.makeups}>
+            <RehearsalChoice
+              rehearsal={rehearsal}
+              verb="Makeup on"
+              choice={rehearsal.id}
+              chosen={edit @ticked.makeups}
+            >
               <Program season={season} rehearsal={rehearsal}/>
               if makeups.is_away_that_day(season, outlook.singer, rehearsal) {
                 <span class="badge warning">"Away that day"</span>

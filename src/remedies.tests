@@ -180,3 +180,17 @@ test "both are told what would help, and the secretary what's beyond repair"
     expect not tab.screen().contains("aren't enough") and tab.count(css(".choice .badge")) == 3
   })
 }
+
+test "a makeup that a singer can't come to isn't suggested again once it's released"
+    with scenarios, test_tabs {
+  play(() => {
+    sample = SampleChoir()
+    sample.ann_asks([23])
+    sample.answer(23, :excuse(Remedy { makeups: sample.ids([13]) }))
+    sample.ann_asks([13])
+    sample.answer(13, :excuse(Remedy {}))
+    sample.secretary.open_tab("/").click("Release Makeup on Sat, Mar 13")
+    expect sample.ann.open_tab("/").texts(css(".alert"))
+      == ["To catch up, ask the secretary for a makeup on Sat, Mar 20."]
+  })
+}

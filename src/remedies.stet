@@ -192,6 +192,14 @@ export mutation release(user: User, edit db: State, edit tx: Tx, seen: Seen<Arra
     facts.is_no_shorter(db, old db, seen.value.singer_id, clock.date)
   }
 
+  // Nor does any release forget a date that they can't come to, which could then be suggested.
+  claim if succeeds {
+    every id: Text {
+      facts.is_excused(db, seen.value.singer_id, id)
+        == facts.is_excused(old db, seen.value.singer_id, id)
+    }
+  }
+
   access.permit(user, :manage)
   singer = access.singer(db, user, seen.value.singer_id)
   season = reading.season(db, tx.now)

@@ -48,7 +48,7 @@ The brief leaves these open. Each has the answer that the app gives today.
 - A request's figures are the singer's plans, their count of each piece that they'd miss, their other waiting requests for rehearsals of those pieces, and every rehearsal that could be booked as a makeup. Other changes don't stop an answer.
 - A makeup isn't suggested on a day when the singer is excused from another rehearsal.
 - A makeup or a sit-out stays when its absence is taken back, since another absence may rest on it. The secretary is told when it's no longer needed, and releases it. Each is judged by itself, so releasing one can make another needed again.
-- A singer who can't come to a makeup asks to miss it, like any other date. Releasing the makeup deletes that request.
+- A singer who can't come to a makeup asks to miss it, like any other date. Releasing the makeup deletes that request, unless it was granted. Then that rehearsal isn't suggested or booked for them again until they take it back.
 - A piece stops being counted the day after its concert. A rehearsal is listed for a year, or for as long as one of its pieces is counted.
 - Changing a singer's voice counts their whole season again, as if they'd always sung that part.
 - Secretaries are emailed about a new request. A singer is emailed when theirs is answered or reopened, and when a makeup or a sit-out is arranged or released. No email has a reason or a reply in it, and none is sent when the schedule changes.

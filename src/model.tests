@@ -88,6 +88,7 @@ fn Model.can_book(self, who: Who, evening: Evening) -> Bool {
     and evening.is_for.has(who)
     and not evening.is_canceled
     and not @makeups.has((who, evening.day))
+    and @requests.get((who, evening.day)) is not some(:excused)
 }
 
 fn Model.allows(self, step: Step) -> Bool {
@@ -120,7 +121,10 @@ fn Model.apply(edit self, step: Step) {
     }
     :take_back(who, day) => _ = @requests.swap_remove((who, day.number))
     :book(who) => _ = @makeups.add((who, 13))
-    :unbook(who) => _ = (@makeups.swap_remove((who, 13)), @requests.swap_remove((who, 13)))
+    :unbook(who) => {
+      _ = @makeups.swap_remove((who, 13))
+      if @requests.get((who, 13)) is not some(:excused) { _ = @requests.swap_remove((who, 13)) }
+    }
     :sit_out(who, work) => _ = @sit_outs.add((who, work))
     :sing_again(who, work) => _ = @sit_outs.swap_remove((who, work))
     :set_covered(day, work, is_covered) => {
@@ -280,6 +284,8 @@ test "it agrees when each kind of step is taken, and then repeated" with scenari
     :ask(:bo, :ninth),
     :answer(:ann, :thirteenth, true),
     :unbook(:ann),
+    :book(:ann),
+    :take_back(:ann, :thirteenth),
     :book(:ann),
     :sit_out(:ann, :ave),
     :sit_out(:bo, :lift),

@@ -227,13 +227,20 @@ export mutation release(user: User, edit db: State, edit tx: Tx, seen: Seen<Arra
 
 fn remove(edit db: State, singer_id: Str, subject: Subject) {
   claim subject.is_all_they_lose(db, old db, singer_id)
+  claim every id: Text {
+    facts.is_excused(db, singer_id, id) == facts.is_excused(old db, singer_id, id)
+  }
 
   match subject {
     :makeup(id) => {
       db.makeups.remove((singer_id, id))
 
-      // A request to miss a makeup means nothing once they aren't booked there.
-      if db.rehearsals.get(id)?.is_optional == true { db.remove_absence((singer_id, id)) }
+      // A request to miss a makeup needs no answer once they aren't booked there. One that was
+      // granted stays, since they still can't come.
+      is_granted = db.absences.get((singer_id, id))?.status is some(:excused)
+      if db.rehearsals.get(id)?.is_optional == true and not is_granted {
+        db.remove_absence((singer_id, id))
+      }
     }
     :sit_out(id) => db.sit_outs.remove((singer_id, id))
   }

@@ -131,7 +131,7 @@ test "a piece that someone is sitting out can be deleted" with scenarios {
   })
 }
 
-test "missing a makeup opens the gap again, and releasing it clears the request" with scenarios {
+test "missing a makeup opens the gap again, and releasing it keeps the absence" with scenarios {
   play(() => {
     sample = SampleChoir()
     sample.ann_asks([23])
@@ -142,7 +142,18 @@ test "missing a makeup opens the gap again, and releasing it clears the request"
     expect sample.anns_gaps() == ["Cantique 3"]
 
     sample.secretary.send(Server.remedies.release(Seen.of(sample.anns_record().arrangements[0])))
-    expect sample.anns_record().singer.excused == sample.ids([23])
+    expect sample.anns_record().absences.map(it => copy it.rehearsal_id) == sample.ids([13, 23])
+  })
+}
+
+test "releasing a makeup deletes a request to miss it that wasn't granted" with scenarios {
+  play(() => {
+    sample = SampleChoir()
+    sample.arrange_for_ann(Remedy { makeups: sample.ids([13]) })
+    sample.ann_asks([13])
+    if each(true, false) { sample.answer(13, :decline) }
+    sample.secretary.send(Server.remedies.release(Seen.of(sample.anns_record().arrangements[0])))
+    expect sample.anns_record().absences.is_empty()
   })
 }
 

@@ -9,6 +9,7 @@ import ./rehearsals
 import ./reset
 import ./roles { Role }
 import ./sample_choir { SampleChoir }
+import ./remedies
 
 pub fn profile_for(name: Str, role: Role = :singer, voice: Voice = :alto) -> Profile {
   Profile {
@@ -155,5 +156,20 @@ test "an absence from that time keeps the singer's reason, and can be taken back
     }
 
     expect sample.anns_gaps().is_empty()
+  })
+}
+
+test "inviting someone again doesn't change when they started singing" with scenarios, test_tabs {
+  play(() => {
+    secretary = SampleChoir().secretary
+    secretary.send(Server.people.invite("di@example.com", profile_for("Di")))
+    office = secretary.open_tab("/people")
+    office.click(css("header button", text: "Invite someone"))
+    office.type("Email", "di@example.com")
+    office.type("Name", "Di")
+    office.type("Voice", "Alto")
+    office.click("Invite")
+    expect office.has_text(css("body"), "The invitation is on its way.")
+    expect secretary.send(Server.remedies.outlook(id_of(secretary, "di"))).shortfalls.is_empty()
   })
 }

@@ -7,13 +7,13 @@ import ../share/readiness { Singer }
 import ./absences
 import ./desk
 import ./main { play }
-import ./people { profile_for }
+import ./people { Profile, profile_for }
 import ./remedies
 import ./roster
 import ./sample_choir { SampleChoir, hour, march }
 
 // None of these is a correction of the past. A request or a makeup is for the next rehearsal.
-type Step = rehearse | leave | come_back | ask | decline | book
+type Step = rehearse | leave | come_back | invite_again | ask | decline | book
 type Steps = List<Step> where 4 <= it.size <= 8
 
 fn di_in(sample: SampleChoir) -> Singer? {
@@ -38,6 +38,10 @@ fn follow_di(steps: [Step]) {
         now = under_way
       }
       :leave | :come_back => secretary.send(Server.people.set_disabled(id, step is :leave))
+      :invite_again => {
+        undated = Profile { ..profile_for("Di"), since: none }
+        _ = secretary.post_call(Server.people.invite("di@example.com", undated))
+      }
       :ask => _ = secretary.post_call(Server.absences.ask(id, [next.pick()], [], "Flu"))
       :decline => if secretary.send(Server.desk.cases()).last() is some(case) {
         secretary.send(Server.desk.answer(Seen.of(case), :decline, ""))
@@ -63,14 +67,14 @@ test "a past rehearsal counts just if the singer was expected when it began" (st
   play(() => follow_di(spaced + [:come_back]))
 }
 
-test "that holds for a request, a refusal and a makeup that fall while she's gone" with scenarios {
+test "that holds when each kind of step is taken around her leaving" with scenarios {
   set_time_limit(2m)
   play(() => {
     follow_di([
       :ask, :leave, :rehearse, :leave, :come_back,
       :ask, :decline, :leave, :rehearse, :come_back,
       :book, :leave, :rehearse, :come_back,
-      :rehearse, :leave, :come_back, :come_back,
+      :rehearse, :leave, :invite_again, :come_back, :come_back, :invite_again,
     ])
   })
 }

@@ -53,7 +53,7 @@ The brief leaves these open. Each has the answer that the app gives today.
 - Changing a singer's voice counts their whole season again, as if they'd always sung that part.
 - Secretaries are emailed about a new request. A singer is emailed when theirs is answered or reopened, and when a makeup or a sit-out is arranged or released. No email has a reason or a reply in it, and none is sent when the schedule changes.
 - A singer's email leaves out whatever has been undone by the time that it's sent, and isn't sent if that's all of it.
-- Someone who is let in has been singing since that day, unless the secretary gives another date.
+- Someone who is let in has been singing since that day, unless the secretary gives another date. A second invitation keeps the first one's date in the same way.
 - Bringing back someone who had left excuses them from each rehearsal that began in between, with no email. The secretary can take those absences back.
 - Each date that a singer ticks is a request of its own. One leaves the desk while its rehearsal is canceled, or its singer is marked as having left.
 - The desk lists the soonest rehearsal's requests first, and each rehearsal's in the order in which they were made.

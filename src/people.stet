@@ -30,7 +30,7 @@ pub fn add_first_secretary() {
   )
 }
 
-// A blank `since` means today.
+// A blank `since` means today, or in a second invitation, the date that they already have.
 pub data Profile { name: UserName, role: Role, voice: Voice?, since: time.Date? }
 
 pub data Person {
@@ -51,9 +51,9 @@ fn profile_of(saved: state.Person, rank: Int) -> Profile {
   }
 }
 
-fn Profile.seat(self, today: time.Date) -> Seat? {
+fn Profile.seat(self, if_blank: time.Date) -> Seat? {
   match (@role, @voice) {
-    (:singer | :secretary, some(voice)) => Seat { voice, since: @since else today }
+    (:singer | :secretary, some(voice)) => Seat { voice, since: @since else if_blank }
     (:singer, none) => fail calls.invalid("Choose the part that they sing.", field: "voice")
     else => none
   }
@@ -86,9 +86,10 @@ data Invitation { email: Text, profile: Profile }
 
 Invitation is backend.Change {
   fn save(self, staff: Staff, edit db: State, edit tx: Tx) {
-    seat = @profile.seat(db.choir.local_time(tx.now).date)
     member = password_reset.invite(edit tx, @email, members.as_staff(staff), database)
     members.set_role(edit tx, member.id, @profile.role.rank(), members.as_staff(staff), database)
+    since = db.people.get(member.id)?.seat?.since else db.choir.local_time(tx.now).date
+    seat = @profile.seat(since)
     db.people.put(member.id, state.Person { name: @profile.name, seat })
   }
 }

@@ -21,7 +21,11 @@ pub view InviteDialog(on.close) {
       }
     >
       <Field label="Email" name="email" type="email" required autocomplete="off"/>
-      <ProfileFields profile={edit @draft} is_me={false}/>
+      <ProfileFields
+        profile={edit @draft}
+        is_me={false}
+        if_blank="today, or to keep the date from an earlier invitation"
+      />
       <FormButtons verb="Invite" on.cancel={on.close()}/>
     </form>
   </FormDialog>
@@ -40,13 +44,13 @@ pub view ProfileDialog(person: Person, on.close) {
         on.close()
       }
     >
-      <ProfileFields profile={edit @draft} is_me={person.is_me}/>
+      <ProfileFields profile={edit @draft} is_me={person.is_me} if_blank="today"/>
       <FormButtons on.cancel={on.close()}/>
     </form>
   </FormDialog>
 }
 
-view ProfileFields(edit profile: Draft<Profile>, is_me: Bool) {
+view ProfileFields(edit profile: Draft<Profile>, is_me: Bool, if_blank: Str) {
   <Field label="Name" value={edit @profile.name} required autocomplete="off"/>
   <label>
     "Role"
@@ -71,7 +75,7 @@ view ProfileFields(edit profile: Draft<Profile>, is_me: Bool) {
       <label>
         "Singing since"
         <input type="date" aria-label="Singing since" value={edit @profile.since}/>
-        <small>"Earlier rehearsals don't count for them. Leave it blank for today."</small>
+        <small>"Earlier rehearsals don't count for them. Leave it blank for {if_blank}."</small>
       </label>
     }
   }

@@ -205,3 +205,13 @@ test "a makeup that a singer can't come to isn't suggested again once it's relea
       == ["To catch up, ask the secretary for a makeup on Sat, Mar 20."]
   })
 }
+
+test "a singer isn't told of a makeup that's now for other voices" with scenarios, test_tabs {
+  play(() => {
+    sample = SampleChoir()
+    sample.arrange_for_ann(Remedy { makeups: sample.ids([13]) })
+    sample.change(13, it => { it.voices = [:bass] })
+    expect sample.ann.open_tab("/").texts(css("#arrangements strong"))
+      == ["Makeup for other voices on Sat, Mar 13"]
+  })
+}

@@ -1,9 +1,10 @@
+import calls { Edit }
 import tasks
 import test_tabs { css }
 import server/scenarios { wait }
 import ./desk
 import ./main { play }
-import ./people { invited }
+import ./people { invited, profile_for }
 import ./pieces
 import ./concerts
 import ./rehearsals
@@ -213,5 +214,36 @@ test "a singer isn't told of a makeup that's now for other voices" with scenario
     sample.change(13, it => { it.voices = [:bass] })
     expect sample.ann.open_tab("/").texts(css("#arrangements strong"))
       == ["Makeup for other voices on Sat, Mar 13"]
+  })
+}
+
+type Upset = canceled | for_other_voices | her_voice_changed | excused | made_regular | new_place
+
+test "a makeup is listed with no remark just while the singer is expected there"
+    with scenarios, test_tabs {
+  set_time_limit(2m)
+  upset = each(Upset.all)
+  play(() => {
+    sample = SampleChoir()
+    sample.change(13, it => { it.voices = [:alto] })
+    sample.arrange_for_ann(Remedy { makeups: sample.ids([13]) })
+    match upset {
+      :canceled => sample.cancel(13)
+      :for_other_voices => sample.change(13, it => { it.voices = [:bass] })
+      :her_voice_changed => {
+        change = Edit.of(profile_for("Ann"), profile_for("Ann", voice: :soprano))
+        _ = sample.secretary.send(Server.people.update(sample.ann_id, change))
+      }
+      :excused => {
+        sample.ann_asks([13])
+        sample.answer(13, :excuse(Remedy {}))
+      }
+      :made_regular => sample.change(13, it => { it.is_optional = false })
+      :new_place => sample.change(13, it => { it.place = "Crypt" })
+    }
+
+    listed = sample.ann.open_tab("/").texts(css("#arrangements strong"))
+    is_expected = sample.anns_record().singer.is_expected(sample.rehearsal(13))
+    expect listed.size == 1 and (listed[0] == "Makeup on Sat, Mar 13") == is_expected
   })
 }

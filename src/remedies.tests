@@ -201,7 +201,7 @@ test "a makeup that a singer can't come to isn't suggested again once it's relea
     sample.answer(23, :excuse(Remedy { makeups: sample.ids([13]) }))
     sample.ann_asks([13])
     sample.answer(13, :excuse(Remedy {}))
-    sample.secretary.open_tab("/").click("Release Makeup on Sat, Mar 13")
+    sample.secretary.open_tab("/").click("Release Excused from makeup on Sat, Mar 13")
     expect sample.ann.open_tab("/").texts(css(".alert"))
       == ["To catch up, ask the secretary for a makeup on Sat, Mar 20."]
   })

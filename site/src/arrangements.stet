@@ -6,7 +6,8 @@ import widgets/dialog
 import widgets/toasts
 import ../../share/makeups
 import ../../share/makeups { Remedy }
-import ../../share/season { Season }
+import ../../share/readiness { Singer }
+import ../../share/season { Rehearsal, Season }
 import ../../src/remedies { Arrangement, Outlook }
 import ./remedy_picker { RemedyPicker, short_in, still_offered }
 import ./wording
@@ -14,12 +15,13 @@ import ./wording
 // `children` is a line of detail.
 pub view ArrangementRow(
   season: Season,
+  singer: Singer,
   arrangement: Arrangement,
   may_release: Bool,
   children: view(),
 ) {
   live decision = calls.deciding_on(arrangement)
-  live title = title_of(season, arrangement) else ""
+  live title = title_of(season, singer, arrangement) else ""
 
   action release() {
     skip if running
@@ -44,23 +46,35 @@ pub view ArrangementRow(
   </li>
 }
 
-fn title_of(season: Season, arrangement: Arrangement) -> Text? {
+fn title_of(season: Season, singer: Singer, arrangement: Arrangement) -> Text? {
   match arrangement.subject {
     :makeup(id) => {
       rehearsal = try season.rehearsal(id)
-      "{if rehearsal.is_canceled { "Canceled makeup" } else { "Makeup" }} on {wording.day(rehearsal.date)}"
+      "{makeup_label(singer, rehearsal)} on {wording.day(rehearsal.date)}"
     }
     :sit_out(id) => "Sitting out {(try season.pieces.first_where(it => it.id == id)).title}"
   }
 }
 
-pub view ArrangementList(season: Season, arrangements: [Arrangement], may_release: Bool) {
+// A makeup stays listed until it's released, even if the singer is no longer expected there.
+fn makeup_label(singer: Singer, rehearsal: Rehearsal) -> Str {
+  if singer.is_expected(rehearsal) { return "Makeup" }
+  if rehearsal.is_canceled { return "Canceled makeup" }
+  if rehearsal.voices.has(singer.voice) { "Excused from makeup" } else { "Makeup for other voices" }
+}
+
+pub view ArrangementList(
+  season: Season,
+  singer: Singer,
+  arrangements: [Arrangement],
+  may_release: Bool,
+) {
   <section id="arrangements">
     <h2>"Makeups and sit-outs"</h2>
     if arrangements.is_empty() { <p class="muted">"None so far."</p> }
     <ul class="list">
       for it in arrangements key it.subject {
-        <ArrangementRow season={season} arrangement={it} may_release={may_release}>
+        <ArrangementRow season={season} singer={singer} arrangement={it} may_release={may_release}>
           if it.for_absence is some(id) and season.rehearsal(id) is some(missed) {
             "For missing {wording.day(missed.date)}"
           } else {

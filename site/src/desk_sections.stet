@@ -76,7 +76,7 @@ pub view Spare(season: Season, singers: [Singer], arrangements: [Arrangement]) {
     <ul class="list">
       for it in arrangements key (it.singer_id, it.subject) {
         singer = singers.first_where(one => one.id == it.singer_id) else continue
-        <ArrangementRow season={season} arrangement={it} may_release={true}>
+        <ArrangementRow season={season} singer={singer} arrangement={it} may_release={true}>
           {singer.name}
         </ArrangementRow>
       }

@@ -43,6 +43,7 @@ view SingerScreen(id: Text) at "/singers/{id}" in Shell {
     <AbsenceList season={@season} record={@record} is_secretary={@is_secretary}/>
     <ArrangementList
       season={@season}
+      singer={@singer}
       arrangements={@record.arrangements}
       may_release={@is_secretary}
     />

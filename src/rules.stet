@@ -130,8 +130,9 @@ pub State is saved_state.Stored {
     kept_pieces = checks.keeps_rule("nobody sits out a piece that's gone", have_pieces)
     proved require kept_pieces
 
-    notes_match = absences.all_changes(before.absences, (key, _, _) => {
-      absences.has(key) == notes.has(key)
+    // Editing a request can't part it from its reason.
+    notes_match = absences.all_changes(before.absences, (key, old_row, row) => {
+      (old_row is not none and row is not none) or absences.has(key) == notes.has(key)
     })
       and notes.all_changes(before.notes, (key, _, note) => {
         absences.has(key) == notes.has(key) and (note is none or note?.owner == key.0)

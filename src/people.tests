@@ -8,7 +8,7 @@ import ./people
 import ./rehearsals
 import ./reset
 import ./roles { Role }
-import ./sample_choir { SampleChoir }
+import ./sample_choir { SampleChoir, skip_to }
 import ./remedies
 
 pub fn profile_for(name: Str, role: Role = :singer, voice: Voice = :alto) -> Profile {
@@ -171,5 +171,66 @@ test "inviting someone again doesn't change when they started singing" with scen
     office.click("Invite")
     expect office.has_text(css("body"), "The invitation is on its way.")
     expect secretary.send(Server.remedies.outlook(id_of(secretary, "di"))).shortfalls.is_empty()
+  })
+}
+
+// ## A change of voice
+
+// What the conductor's list for that day shows, as in "Altos Ann Basses Bo".
+fn sections_on(sample: SampleChoir, conductor: TestClient, day: Int) -> Text {
+  tab = conductor.open_tab("/rehearsals/{sample.rehearsal(day).id}")
+  listed = tab.texts(css("article:has(li) h2, article li")).join(" ")
+  tab.close()
+  listed
+}
+
+// "Lift" is the last of the pieces.
+fn lift_tally(sample: SampleChoir, id: Str) -> Text {
+  tab = sample.secretary.open_tab("/singers/{id}")
+  tally = copy tab.texts(css(".tally"))[3]
+  tab.close()
+  tally
+}
+
+test "a bass who is made an alto during their rehearsal wasn't at it" with scenarios, test_tabs {
+  play(() => {
+    (sample, (conductor, _)) = (SampleChoir(), invited("Cy", :conductor))
+    skip_to(25, 19h + 30m)
+    sample.set_voice(sample.bo_id, :alto)
+    expect lift_tally(sample, sample.bo_id) == "1 of 2"
+    expect sections_on(sample, conductor, 2) == "Altos Ann Basses Bo"
+    expect sections_on(sample, conductor, 25) == "Altos Ann"
+
+    recording = Server.absences.ask(sample.bo_id, sample.picks([25]), [], "Didn't come")
+    expect sample.secretary.send(recording) fails e
+      and e.message == "Bo isn't expected at the rehearsal on March 25."
+  })
+}
+
+test "a bass who is made an alto before their rehearsal is expected at it"
+    with scenarios, test_tabs {
+  play(() => {
+    sample = SampleChoir()
+    skip_to(25, 18h)
+    sample.set_voice(sample.bo_id, :alto)
+    expect lift_tally(sample, sample.bo_id) == "2 of 2"
+    move_clock(24h)
+    expect lift_tally(sample, sample.bo_id) == "2 of 2"
+  })
+}
+
+test "an alto who is made a soprano keeps the altos' rehearsal" with scenarios, test_tabs {
+  play(() => {
+    (sample, (conductor, _)) = (SampleChoir(), invited("Cy", :conductor))
+    sample.change(25, it => { it.voices = [:alto] })
+    skip_to(26, 9h)
+    sample.set_voice(sample.ann_id, :soprano)
+    expect lift_tally(sample, sample.ann_id) == "2 of 2"
+    expect sections_on(sample, conductor, 25) == "Altos Ann"
+
+    // The latest rehearsal comes first, and has the sopranos, altos, tenors and basses in turn.
+    schedule = conductor.open_tab("/rehearsals?period=past")
+    expect schedule.texts(css(".turnout b"))[..8].join("") == "01000101"
+    sample.secretary.send(Server.absences.ask(sample.ann_id, sample.picks([25]), [], "Didn't come"))
   })
 }

@@ -10,7 +10,7 @@
 //                                                     SA  TB
 import calls { Edit, Seen }
 import time { Date, TimeOfDay }
-import server/scenarios { TestClient }
+import server/scenarios { TestClient, move_clock }
 import ../share/makeups { Remedy }
 import ../share/season { Pick, Rehearsal, RehearsalDetails, Season }
 import ../share/values { Voice }
@@ -18,7 +18,7 @@ import ./absences { Record }
 import ./account { signed_in }
 import ./concerts { ConcertDetails }
 import ./desk { Answer, Case }
-import ./people { invited }
+import ./people { Profile, invited }
 import ./pieces { PieceDetails }
 import ./rehearsals
 import ./remedies { Outlook }
@@ -157,3 +157,17 @@ pub fn SampleChoir.case(self, day: Int) -> Case {
 pub fn SampleChoir.answer(self, day: Int, given: Answer) {
   @secretary.send(Server.desk.answer(Seen.of(@case(day)), given, ""))
 }
+
+pub fn SampleChoir.edit_person(self, id: Str, make_edit: fn(edit Profile)) {
+  listed = @secretary.send(Server.people.list()).first_where(it => it.id == id) else never
+  var changed = copy listed.profile
+  make_edit(edit changed)
+  _ = @secretary.send(Server.people.update(id, Edit.of(listed.profile, changed)))
+}
+
+pub fn SampleChoir.set_voice(self, id: Str, voice: Voice) {
+  @edit_person(id, it => { it.voice = voice })
+}
+
+// This goes by the time that a scene starts, so it's only for the first move of the clock.
+pub fn skip_to(day: Int, time: Duration) { move_clock((day - 1) * 24h + time - 9h) }

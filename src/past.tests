@@ -4,6 +4,7 @@ import calls { Seen }
 import server/scenarios { move_clock }
 import ../share/makeups { Remedy }
 import ../share/readiness { Singer }
+import ../share/values { Voice }
 import ./absences
 import ./desk
 import ./main { play }
@@ -13,7 +14,7 @@ import ./roster
 import ./sample_choir { SampleChoir, hour, march }
 
 // None of these is a correction of the past. A request or a makeup is for the next rehearsal.
-type Step = rehearse | leave | come_back | invite_again | ask | decline | book
+type Step = rehearse | leave | come_back | invite_again(Voice) | sing(Voice) | ask | decline | book
 type Steps = List<Step> where 4 <= it.size <= 8
 
 fn di_in(sample: SampleChoir) -> Singer? {
@@ -23,6 +24,14 @@ fn di_in(sample: SampleChoir) -> Singer? {
 fn follow_di(steps: [Step]) {
   sample = SampleChoir()
   secretary = sample.secretary
+  for day in [2, 13] {
+    sample.change(day, it => { it.voices = [:soprano, :alto] })
+  }
+
+  for day in [20, 23] {
+    sample.change(day, it => { it.voices = [:tenor, :bass] })
+  }
+
   secretary.send(Server.people.invite("di@example.com", profile_for("Di")))
   id = di_in(sample)?.id else never
   var attended: List<Text> = [copy sample.season().rehearsals[0].id]
@@ -38,8 +47,9 @@ fn follow_di(steps: [Step]) {
         now = under_way
       }
       :leave | :come_back => secretary.send(Server.people.set_disabled(id, step is :leave))
-      :invite_again => {
-        undated = Profile { ..profile_for("Di"), since: none }
+      :sing(voice) => sample.set_voice(id, voice)
+      :invite_again(voice) => {
+        undated = Profile { ..profile_for("Di", voice: voice), since: none }
         _ = secretary.post_call(Server.people.invite("di@example.com", undated))
       }
       :ask => _ = secretary.post_call(Server.absences.ask(id, [next.pick()], [], "Flu"))
@@ -74,7 +84,19 @@ test "that holds when each kind of step is taken around her leaving" with scenar
       :ask, :leave, :rehearse, :leave, :come_back,
       :ask, :decline, :leave, :rehearse, :come_back,
       :book, :leave, :rehearse, :come_back,
-      :rehearse, :leave, :invite_again, :come_back, :come_back, :invite_again,
+      :rehearse, :leave, :invite_again(:alto), :come_back, :come_back, :invite_again(:alto),
+    ])
+  })
+}
+
+test "that holds when her voice changes in each way, and changes back" with scenarios {
+  set_time_limit(2m)
+  play(() => {
+    follow_di([
+      :sing(:bass), :rehearse, :sing(:alto), :rehearse,
+      :book, :rehearse, :invite_again(:tenor), :rehearse,
+      :book, :rehearse, :leave, :sing(:bass), :rehearse, :sing(:alto), :come_back,
+      :rehearse, :sing(:bass), :sing(:soprano),
     ])
   })
 }

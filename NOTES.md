@@ -8,7 +8,6 @@ The brief leaves these open. Each has the answer that the app gives today.
 - **Is a register taken?** No. A past rehearsal counts if the singer was expected there, so the secretary records a no-show as an absence afterward.
 - **May a secretary who sings answer their own request?** Yes, since most choirs have only one secretary.
 - **What if the conductor is made a secretary?** They're then no longer the conductor, and can read every reason, old ones too. The form warns whoever gives that role.
-- **Should a new voice count only from the day of the change?** Today the whole season is counted again, so a bass who becomes an alto is on track for a piece that only the altos rehearsed. Saving each voice's dates would stop that, but a mistyped voice would then need a way to correct it.
 - **Should singers hear of a change to the schedule?** No email goes out, even when their makeup is canceled or changes its hours. Their makeups, absences and offers stay when only the hours change.
 - **Should a request that's still waiting rule a day out for makeups?** It doesn't, so the best fit can be on a day that the singer has also asked to miss, and nothing warns of that when the second request is answered.
 - **May the secretary record a makeup after it has happened?** No. So someone who turned up unbooked gets no credit, and releasing a past makeup can't be undone.
@@ -44,9 +43,11 @@ The brief leaves these open. Each has the answer that the app gives today.
 12. No voice is called to two rehearsals at once.
 13. No absence, makeup or sit-out is left pointing at a rehearsal or a piece that's gone.
 14. Nothing is decided on figures that have changed since the secretary saw them.
+15. No change of voice alters who was expected at a rehearsal that has begun.
 
 ## Other rules
 - A singer is expected at each regular rehearsal for their voice from the day that they joined, and at each optional one where they have a makeup, unless they're excused or it's canceled.
+- Whether someone was expected at a rehearsal goes by the voice that they had when it began, and the pieces that they sing by their present voice. A change of voice, by an edit or a second invitation, applies to the rehearsals that haven't begun.
 - A rehearsal that's after the day of a piece's concert doesn't count toward that piece.
 - Dates and times are the choir's own, in the time zone that the secretary chooses. That's UTC until they do.
 - Once someone has asked to miss a rehearsal, or has a makeup there, it can be canceled but not moved to another day or deleted.

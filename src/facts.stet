@@ -21,6 +21,7 @@ pub spec fn is_excused(db: State, singer_id: Str, rehearsal_id: Str) -> Bool {
 pub spec fn is_singer(db: State, singer: Singer) -> Bool {
   is_in_choir(db, singer.id)
     and db.people.row(singer.id)?.seat == some(Seat { voice: singer.voice, since: singer.since })
+    and (db.people.row(singer.id) is some(person) and identical(person.former_voices, singer.former_voices))
     and (every id: Text { singer.excused.has(id) == is_excused(db, singer.id, id) })
     and (every id: Text {
       singer.makeups.has(id) == (db.makeups.row((singer.id, id)) is not none)
@@ -95,8 +96,9 @@ pub spec fn is_listed(it: Rehearsal, season: Season) -> Bool {
 // ## Counting
 
 spec fn is_expected(db: State, singer_id: Str, id: Str, saved: state.Rehearsal) -> Bool {
-  db.people.row(singer_id)?.seat is some(seat)
-    and saved.voices.has(seat.voice)
+  db.people.row(singer_id) is some(person)
+    and person.seat is some(seat)
+    and (person.voice_at(saved.date, saved.starts) is some(voice) and saved.voices.has(voice))
     and not saved.is_canceled
     and not is_excused(db, singer_id, id)
     and if saved.is_optional {

@@ -5,10 +5,12 @@
 // read what's private to them. People choose their own passwords, by a link that's mailed to them.
 import calls { Edit }
 import time
+import zone { LocalTime }
 import server/backend { After, Staff, Tx }
 import server/members
 import server/password_reset
 import ../share/values { Voice }
+import ../share/voices { Cutoff }
 import ./absences
 import ./account { UserName }
 import ./account_mail
@@ -59,6 +61,28 @@ fn Profile.seat(self, if_blank: time.Date) -> Seat? {
   }
 }
 
+// A new voice is only for the rehearsals that haven't begun.
+fn Profile.applied_to(
+  self,
+  saved: state.Person,
+  clock: LocalTime,
+  if_blank: time.Date,
+) -> state.Person {
+  claim if succeeds {
+    every it: state.Rehearsal {
+      if not it.has_begun(clock) {
+        result.voice_at(it.date, it.starts) == result.seat?.voice
+      } else if saved.voice_at(it.date, it.starts) is some(voice) {
+        result.voice_at(it.date, it.starts) == some(voice)
+      }
+    }
+  }
+
+  var person = state.Person { ..copy saved, name: @name }
+  person.take_seat(@seat(if_blank), Cutoff { date: clock.date, time: clock.time })
+  person
+}
+
 fn saved_person(db: State, id: Str) -> state.Person {
   db.people.get(id) else fail calls.not_found("That person is no longer listed.")
 }
@@ -88,9 +112,9 @@ Invitation is backend.Change {
   fn save(self, staff: Staff, edit db: State, edit tx: Tx) {
     member = password_reset.invite(edit tx, @email, members.as_staff(staff), database)
     members.set_role(edit tx, member.id, @profile.role.rank(), members.as_staff(staff), database)
-    since = db.people.get(member.id)?.seat?.since else db.choir.local_time(tx.now).date
-    seat = @profile.seat(since)
-    db.people.put(member.id, state.Person { name: @profile.name, seat })
+    saved = db.people.get(member.id) else state.Person { name: @profile.name }
+    clock = db.choir.local_time(tx.now)
+    db.people.put(member.id, @profile.applied_to(saved, clock, saved.seat?.since else clock.date))
   }
 }
 
@@ -121,8 +145,8 @@ export mutation update(
     members.set_role(edit tx, id, profile.role.rank(), members.as_staff(staff), database)
   }
 
-  seat = profile.seat(db.choir.local_time(tx.now).date)
-  person = state.Person { ..saved, name: profile.name, seat }
+  clock = db.choir.local_time(tx.now)
+  person = profile.applied_to(saved, clock, clock.date)
   db.people.put(id, person)
   profile_of(person, profile.role.rank())
 }

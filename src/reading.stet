@@ -80,6 +80,7 @@ pub fn singer(db: State, id: Str) -> Singer? {
     name: person.name,
     voice,
     since,
+    former_voices: person.former_voices,
     excused: excused_from(db, id),
     makeups: subjects(db.makeups, id),
     sit_outs: subjects(db.sit_outs, id),

@@ -10,6 +10,7 @@ import server/private_rows { Private }
 import server/saved_state
 import server/store
 import ../share/values { Caption, Reason, Reply, Status, Times, Title, Voice, Voices }
+import ../share/voices { Cutoff, FormerVoice, former_at }
 import ./roles { Role }
 
 // A form shows the message that follows each `where`.
@@ -26,12 +27,41 @@ pub fn Choir.local_time(self, now: Moment) -> LocalTime {
 // A place in the choir. A secretary may have one too, but the conductor doesn't.
 pub data Seat { voice: Voice, since: time.Date }
 
-// `left_at` is when they were marked as having left. Older rows don't have it.
+// `left_at` is when they were marked as having left. Older rows don't have it. `former_voices`
+// outlasts the seat, in case they're given another.
 pub data Person {
   name: UserName,
   seat: Seat? = none,
   has_left: Bool = false,
   left_at: Moment? = none,
+  former_voices: List<FormerVoice> = [],
+}
+
+pub spec fn Person.voice_at(self, date: time.Date, starts: time.TimeOfDay) -> Voice? {
+  former_at(@former_voices, date, starts) else @seat?.voice
+}
+
+// The seat's voice applies from `cutoff`, in place of any changes since.
+pub fn Person.take_seat(edit self, seat: Seat?, cutoff: Cutoff) {
+  claim identical(self, Person { ..old self, seat, former_voices: @former_voices })
+  claim every date: time.Date {
+    every starts: time.TimeOfDay {
+      if not cutoff.follows(date, starts) {
+        @voice_at(date, starts) == seat?.voice
+      } else if (old self).voice_at(date, starts) is some(voice) {
+        @voice_at(date, starts) == some(voice)
+      }
+    }
+  }
+
+  ended = @former_voices.find_where(it => not it.until.is_before(cutoff)) else @former_voices.size
+  had = @former_voices.get(ended)?.voice else @seat?.voice
+  @former_voices.truncate(ended)
+  if had is some(voice) and voice != seat?.voice {
+    @former_voices.push(FormerVoice { voice, until: cutoff })
+  }
+
+  @seat = seat
 }
 
 pub data Concert { title: Title, date: time.Date }

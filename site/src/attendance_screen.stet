@@ -1,5 +1,6 @@
 // Who is expected at one rehearsal, for the conductor and the secretary.
 import locale
+import unicode
 import ../../share/readiness { Singer }
 import ../../share/season { Piece, Rehearsal }
 import ../../share/values { Voice }
@@ -29,7 +30,7 @@ view AttendanceScreen(id: Text) at "/rehearsals/{id}" in Shell {
       for voice in Voice.all if rehearsal.voices.has(voice) {
         <Section
           voice={voice}
-          called={@singers.filter(it => it.voice == voice and it.is_called(rehearsal))}
+          called={@singers.filter(it => it.voice_at(rehearsal) == voice and it.is_called(rehearsal))}
           rehearsal={rehearsal}
           program={@season.program_of(rehearsal)}
         />
@@ -46,7 +47,7 @@ view Section(voice: Voice, called: [Singer], rehearsal: Rehearsal, program: [Pie
       <h2>{voice.section}</h2><p>"{called.count(it => it.is_expected(rehearsal))} expected"</p>
     </hgroup>
     <ul class="list">
-      for singer in called {
+      for singer in called.sorted_by(it => unicode.name_key(it.name)) {
         dropped = program.filter(piece => singer.sit_outs.has(piece.id))
         <li>
           <div>
@@ -70,7 +71,7 @@ pub view Turnout(rehearsal: Rehearsal) {
   <a class="turnout" href="/rehearsals/{rehearsal.id}" data-tip="See who's expected">
     if excused > 0 { <span class="badge warning">"{excused} excused"</span> }
     for voice in Voice.all {
-      count = singers.count(it => it.voice == voice and it.is_expected(rehearsal))
+      count = singers.count(it => it.voice_at(rehearsal) == voice and it.is_expected(rehearsal))
       <span class="part" class.muted={count == 0}>
         <abbr title={voice.section}>{voice.letter}</abbr><b>"{count}"</b>
       </span>

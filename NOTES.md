@@ -43,11 +43,12 @@ The brief leaves these open. Each has the answer that the app gives today.
 12. No voice is called to two rehearsals at once.
 13. No absence, makeup or sit-out is left pointing at a rehearsal or a piece that's gone.
 14. Nothing is decided on figures that have changed since the secretary saw them.
-15. No change of voice alters who was expected at a rehearsal that has begun.
+15. Unless the secretary gives it a date, no change of voice alters who was expected at a rehearsal that has begun.
 
 ## Other rules
 - A singer is expected at each regular rehearsal for their voice from the day that they joined, and at each optional one where they have a makeup, unless they're excused or it's canceled.
 - Whether someone was expected at a rehearsal goes by the voice that they had when it began, and the pieces that they sing by their present voice. A change of voice, by an edit or a second invitation, applies to the rehearsals that haven't begun.
+- When editing someone, the secretary can give a date, even with the voice unchanged. The voice then applies from the start of that day, and replaces any changes since. A date after today is refused.
 - A rehearsal that's after the day of a piece's concert doesn't count toward that piece.
 - Dates and times are the choir's own, in the time zone that the secretary chooses. That's UTC until they do.
 - Once someone has asked to miss a rehearsal, or has a makeup there, it can be canceled but not moved to another day or deleted.

@@ -33,7 +33,14 @@ pub fn add_first_secretary() {
 }
 
 // A blank `since` means today, or in a second invitation, the date that they already have.
-pub data Profile { name: UserName, role: Role, voice: Voice?, since: time.Date? }
+// `voice_from` backdates the voice, and is only for the save that it comes with.
+pub data Profile {
+  name: UserName,
+  role: Role,
+  voice: Voice?,
+  since: time.Date?,
+  voice_from: time.Date? = none,
+}
 
 pub data Person {
   key id: Text,
@@ -61,16 +68,18 @@ fn Profile.seat(self, if_blank: time.Date) -> Seat? {
   }
 }
 
-// A new voice is only for the rehearsals that haven't begun.
+// `if_blank` is the day that they've been singing since, if the profile doesn't say.
 fn Profile.applied_to(
   self,
   saved: state.Person,
   clock: LocalTime,
   if_blank: time.Date,
 ) -> state.Person {
+  // The new voice is for the rehearsals from the date that's given, or else for those that haven't
+  // begun. The others keep the voice that they had.
   claim if succeeds {
     every it: state.Rehearsal {
-      if not it.has_begun(clock) {
+      if (if @voice_from is some(date) { date <= it.date } else { not it.has_begun(clock) }) {
         result.voice_at(it.date, it.starts) == result.seat?.voice
       } else if saved.voice_at(it.date, it.starts) is some(voice) {
         result.voice_at(it.date, it.starts) == some(voice)
@@ -78,8 +87,14 @@ fn Profile.applied_to(
     }
   }
 
+  cutoff = match @voice_from {
+    none => Cutoff { date: clock.date, time: clock.time }
+    some(date) if date <= clock.date => Cutoff { date }
+    some(_) => fail calls.invalid("That date can't be after today.", field: "voice_from")
+  }
+
   var person = state.Person { ..copy saved, name: @name }
-  person.take_seat(@seat(if_blank), Cutoff { date: clock.date, time: clock.time })
+  person.take_seat(@seat(if_blank), cutoff)
   person
 }
 

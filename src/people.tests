@@ -1,6 +1,7 @@
 import calls { Seen }
-import test_tabs { css, open_tab }
-import server/scenarios { TestClient, anonymous, becomes_true, checkpoint, move_clock }
+import test_tabs { BrowserTab, css, open_tab }
+import server/scenarios { TestClient, anonymous, becomes_true, checkpoint, kill, move_clock, start }
+import ../share/season { RehearsalDetails }
 import ./absences
 import ./account { join_by_form, mailed_code, signed_in }
 import ./main { play }
@@ -8,7 +9,7 @@ import ./people
 import ./rehearsals
 import ./reset
 import ./roles { Role }
-import ./sample_choir { SampleChoir, skip_to }
+import ./sample_choir { SampleChoir, evening, hour, march, skip_to }
 import ./remedies
 
 pub fn profile_for(name: Str, role: Role = :singer, voice: Voice = :alto) -> Profile {
@@ -184,10 +185,10 @@ fn sections_on(sample: SampleChoir, conductor: TestClient, day: Int) -> Text {
   listed
 }
 
-// "Lift" is the last of the pieces.
+// "Lift" is the fourth piece, and this is blank for someone who doesn't sing it.
 fn lift_tally(sample: SampleChoir, id: Str) -> Text {
   tab = sample.secretary.open_tab("/singers/{id}")
-  tally = copy tab.texts(css(".tally"))[3]
+  tally = tab.texts(css(".standings li:nth-child(4) .tally")).join("")
   tab.close()
   tally
 }
@@ -232,5 +233,79 @@ test "an alto who is made a soprano keeps the altos' rehearsal" with scenarios, 
     schedule = conductor.open_tab("/rehearsals?period=past")
     expect schedule.texts(css(".turnout b"))[..8].join("") == "01000101"
     sample.secretary.send(Server.absences.ask(sample.ann_id, sample.picks([25]), [], "Didn't come"))
+  })
+}
+
+fn save_bo_as(office: BrowserTab, voice: Str, from: Str) {
+  for target in ["Options for bo@example.com", "Edit"] { office.click(target) }
+  expect office.value("Voice applies from") == ""
+  office.type("Voice", voice)
+  office.type("Voice applies from", from)
+  office.click("Save")
+}
+
+test "a date corrects a voice from that day on, and each result outlasts a restart"
+    with scenarios, test_tabs {
+  set_time_limit(2m)
+  play(() => {
+    (sample, (conductor, _)) = (SampleChoir(), invited("Cy", :conductor))
+    skip_to(26, 9h)
+    for (voice, from, is_refused, lift, second, twenty_fifth) in [
+      ("Alto", "", false, "1 of 2", "Altos Ann Basses Bo", "Altos Ann"),
+      ("Alto", "2027-03-27", true, "1 of 2", "Altos Ann Basses Bo", "Altos Ann"),
+      ("Alto", "2027-03-26", false, "1 of 2", "Altos Ann Basses Bo", "Altos Ann"),
+      ("Alto", "2027-03-25", false, "2 of 2", "Altos Ann Basses Bo", "Altos Ann Bo"),
+      ("Tenor", "2026-09-01", false, "", "Altos Ann Tenors Bo", "Altos Ann"),
+    ] {
+      office = sample.secretary.open_tab("/people")
+      save_bo_as(office, voice, from)
+      expect office.is_visible("That date can't be after today.") == is_refused
+      if is_refused { office.click("Cancel") }
+      office.close()
+      for is_restarted in [false, true] {
+        if is_restarted {
+          kill()
+          start([])
+        }
+
+        expect lift_tally(sample, sample.bo_id) == lift
+        expect sections_on(sample, conductor, 2) == second
+        expect sections_on(sample, conductor, 25) == twenty_fifth
+      }
+    }
+  })
+}
+
+fn voices_of(sample: SampleChoir, id: Str, days: [Int]) -> List<Voice> {
+  singer = sample.secretary.send(Server.absences.record(id)).singer
+  days.map(day => singer.voice_at(sample.rehearsal(day)))
+}
+
+test "a date replaces the changes since its first minute, and keeps the earlier ones"
+    with scenarios {
+  play(() => {
+    sample = SampleChoir()
+    vigil = RehearsalDetails { ..evening(march(10), []), starts: hour(0), ends: hour(1) }
+    sample.secretary.send(Server.rehearsals.add(vigil, 1))
+    for voice in [Voice.tenor, Voice.alto, Voice.soprano] {
+      move_clock(7 * 24h)  // to the 8th, the 15th and the 22nd
+      sample.set_voice(sample.bo_id, voice)
+    }
+
+    days = [2, 9, 10, 16, 23]
+    expect voices_of(sample, sample.bo_id, days) == [:bass, :tenor, :tenor, :alto, :soprano]
+    sample.edit_person(sample.bo_id, it => { it.voice_from = march(10) })
+    expect voices_of(sample, sample.bo_id, days) == [:bass, :tenor, :soprano, :soprano, :soprano]
+  })
+}
+
+test "someone who gives up their part, and takes another, keeps their old voice's rehearsals"
+    with scenarios {
+  play(() => {
+    sample = SampleChoir()
+    skip_to(3, 9h)
+    sample.edit_person(sample.bo_id, it => { it.role = :conductor })
+    sample.edit_person(sample.bo_id, it => { it = profile_for("Bo", voice: :alto) })
+    expect voices_of(sample, sample.bo_id, [2, 9]) == [:bass, :alto]
   })
 }

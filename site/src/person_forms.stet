@@ -45,6 +45,15 @@ pub view ProfileDialog(person: Person, on.close) {
       }
     >
       <ProfileFields profile={edit @draft} is_me={person.is_me} if_blank="today"/>
+      if person.profile.voice is not none {
+        <label>
+          "Voice applies from"
+          <input type="date" aria-label="Voice applies from" value={edit @draft.voice_from}/>
+          <small>
+            "To correct a mistake or a late entry. It replaces any changes of voice since that day. Leave it blank for the rehearsals that haven't begun."
+          </small>
+        </label>
+      }
       <FormButtons on.cancel={on.close()}/>
     </form>
   </FormDialog>

@@ -1,8 +1,9 @@
 // The choir's name and time zone.
 import calls { Edit }
 import tzdata
-import server/backend { User }
+import server/backend { Now, User }
 import ../share/values { Title }
+import ../share/voices { Cutoff }
 import ./access
 import ./state { State }
 
@@ -20,7 +21,7 @@ export query zones(user: User) -> List<Text> {
   tzdata.names()
 }
 
-export mutation update(user: User, edit db: State, change: Edit<Settings>) -> Settings {
+export mutation update(user: User, edit db: State, now: Now, change: Edit<Settings>) -> Settings {
   access.permit(user, :manage)
   Settings { name, zone } = change.over(shown(db.choir))
   if tzdata.load(zone) is none {
@@ -28,5 +29,12 @@ export mutation update(user: User, edit db: State, change: Edit<Settings>) -> Se
   }
 
   db.choir = state.Choir { name, zone }
+
+  // A zone that sets the clock back mustn't leave an earlier change of voice still to come.
+  clock = db.choir.local_time(now)
+  for id in db.people.all().keys() {
+    _ = db.people.update(id, it => it.take_seat(copy it.seat, Cutoff { date: clock.date, time: clock.time }))
+  }
+
   shown(db.choir)
 }

@@ -4,6 +4,7 @@ import server/scenarios { TestClient, anonymous, becomes_true, checkpoint, kill,
 import ../share/season { RehearsalDetails }
 import ./absences
 import ./account { join_by_form, mailed_code, signed_in }
+import ./choir { Settings }
 import ./main { play }
 import ./people
 import ./rehearsals
@@ -306,6 +307,22 @@ test "someone who gives up their part, and takes another, keeps their old voice'
     skip_to(3, 9h)
     sample.edit_person(sample.bo_id, it => { it.role = :conductor })
     sample.edit_person(sample.bo_id, it => { it = profile_for("Bo", voice: :alto) })
+    expect voices_of(sample, sample.bo_id, [2, 9]) == [:bass, :alto]
+  })
+}
+
+test "a new voice is for a rehearsal that turns out not to have begun, once the zone is chosen"
+    with scenarios {
+  play(() => {
+    sample = SampleChoir()
+    skip_to(9, 22h)
+    sample.set_voice(sample.bo_id, :alto)
+    expect voices_of(sample, sample.bo_id, [2, 9]) == [:bass, :bass]
+
+    // It's 17:00 there.
+    settings = sample.secretary.send(Server.choir.settings())
+    moved = Settings { ..settings, zone: "America/New_York" }
+    _ = sample.secretary.send(Server.choir.update(Edit.of(settings, moved)))
     expect voices_of(sample, sample.bo_id, [2, 9]) == [:bass, :alto]
   })
 }

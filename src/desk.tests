@@ -1,6 +1,6 @@
 import tasks
 import test_tabs { css }
-import server/scenarios { becomes_true, wait }
+import server/scenarios { becomes_true, checkpoint, wait }
 import ./account { joined, signed_in }
 import ./concerts
 import ./main { play }
@@ -336,5 +336,27 @@ test "a bass sees only his pieces, and may be given a makeup that isn't suggeste
     }
 
     expect sample.bo.send(Server.absences.record(sample.bo_id)).singer.makeups == sample.ids([13])
+  })
+}
+
+test "Enter on a tick box doesn't answer a request, and Enter on Excuse does"
+    with scenarios, test_tabs {
+  play(() => {
+    sample = SampleChoir()
+    sample.ann_asks([9])
+    since = checkpoint()
+    tab = sample.secretary.open_tab("/desk/{sample.ann_id}/{sample.rehearsal(9).id}")
+    for box in ["Makeup on Sat, Mar 20", "Sit out Cantique"] {
+      tab.press_in(box, "enter")
+      wait(20s)
+      expect sample.anns_record().absences[0].status is :waiting
+    }
+
+    expect since.outgoing_calls("MAIL ann@example.com").is_empty()
+    tab.click("Makeup on Sat, Mar 20")
+    tab.press_in("Excuse", "enter")
+    ann = sample.anns_record().singer
+    expect ann.excused == sample.ids([9]) and ann.makeups == sample.ids([20])
+    expect ann.sit_outs.is_empty() and sample.anns_gaps().is_empty()
   })
 }

@@ -247,3 +247,40 @@ test "a makeup is listed with no remark just while the singer is expected there"
     expect listed.size == 1 and (listed[0] == "Makeup on Sat, Mar 13") == is_expected
   })
 }
+
+// It finds the boxes by itself, so it covers any that are added. One is ticked, so that either form
+// would be accepted if it were sent.
+test "Enter sends nothing from any tick box of a remedy" with scenarios, test_tabs {
+  set_time_limit(2m)
+  (is_request, key) = (each(true, false), each("enter", "shift+enter"))
+  play(() => {
+    sample = SampleChoir()
+    sample.set_program(13, ["Lift"])
+    sample.cancel(23)
+    sample.ann_asks([9])
+    tab = sample.secretary.open_tab(
+      if is_request {
+        "/desk/{sample.ann_id}/{sample.rehearsal(9).id}"
+      } else {
+        "/singers/{sample.ann_id}"
+      }
+    )
+
+    tab.press_in("Other optional rehearsals", "enter")
+    tab.click("Sit out Cantique")
+    before = sample.anns_record()
+    var pressed = Set<Text>()
+    tab.focus("Makeup on Sat, Mar 20")
+    for _ in 0..6 {
+      if tab.count(css("[type=checkbox]:focus")) == 1 {
+        pressed.add(tab.name_of(css(":focus")))
+        tab.press(key)
+        expect sample.anns_record() == before
+      }
+
+      tab.press("tab")
+    }
+
+    expect pressed.size == tab.count(css("[type=checkbox]"))
+  })
+}

@@ -55,6 +55,7 @@ The brief leaves these open. Each has the answer that the app gives today.
 - A singer's tick is for the day that it showed. If that rehearsal is moved to another day, their offer to come to it is dropped, and so is a tick that they haven't yet sent.
 - A request's figures are the singer's plans, their count of each piece that they'd miss, their other waiting requests for rehearsals of those pieces, and every rehearsal that could be booked as a makeup. Other changes don't stop an answer.
 - A makeup isn't suggested on a day when the singer is excused from another rehearsal.
+- Enter on a makeup's or a sit-out's tick box sends nothing, on a request or in "Repair the gap".
 - A makeup or a sit-out stays when its absence is taken back, since another absence may rest on it. The secretary is told when it's no longer needed, and releases it. Each is judged by itself, so releasing one can make another needed again.
 - A singer who can't come to a makeup asks to miss it, like any other date. Releasing the makeup deletes that request, unless it was granted. Then that rehearsal isn't suggested or booked for them again until they take it back.
 - A piece stops being counted the day after its concert. A rehearsal is listed for a year, or for as long as one of its pieces is counted.

@@ -37,6 +37,7 @@ pub view RehearsalChoice<T: Equal + Copy + Owned>(
   choice: T,
   edit chosen: List<T>,
   children: view(),
+  ...input,
 ) {
   <label class="choice">
     <input
@@ -44,6 +45,7 @@ pub view RehearsalChoice<T: Equal + Copy + Owned>(
       aria-label="{verb} {wording.day(rehearsal.date)}"
       checked={@chosen.has(choice)}
       on.change={set_chosen(edit @chosen, choice, checked)}
+      ...
     />
     <DateTile date={rehearsal.date}/>
     <span class="grow"><strong>{wording.slot(rehearsal)}</strong>children()</span>

@@ -18,6 +18,12 @@ pub fn still_offered(ticked: Remedy, outlook: Outlook) -> Remedy {
   }
 }
 
+// On a tick box, a browser takes Enter to mean the form's first button. `on.keydown.enter` would
+// let that through while Shift is held.
+fn ignore_enter(event: KeyEvent) {
+  if event.key == "Enter" { event.prevent_default() }
+}
+
 // `offers` has the ids of the rehearsals that the singer said they could come to.
 pub view RemedyPicker(season: Season, outlook: Outlook, offers: [Text], edit ticked: Remedy) {
   live short = short_in(outlook)
@@ -40,6 +46,7 @@ pub view RemedyPicker(season: Season, outlook: Outlook, offers: [Text], edit tic
         verb="Makeup on"
         choice={rehearsal.id}
         chosen={edit @ticked.makeups}
+        on.keydown={ignore_enter(event)}
       >
         <Repairs rehearsal={rehearsal} short={@short}/>
         <span class="row">
@@ -60,6 +67,7 @@ pub view RemedyPicker(season: Season, outlook: Outlook, offers: [Text], edit tic
               verb="Makeup on"
               choice={rehearsal.id}
               chosen={edit @ticked.makeups}
+              on.keydown={ignore_enter(event)}
             >
               <Program season={season} rehearsal={rehearsal}/>
               if makeups.is_away_that_day(season, outlook.singer, rehearsal) {
@@ -87,6 +95,7 @@ view SitOutBoxes(short: [Piece], edit chosen: List<Text>) {
             aria-label="Sit out {piece.title}"
             checked={@chosen.has(piece.id)}
             on.change={set_chosen(edit @chosen, piece.id, checked)}
+            on.keydown={ignore_enter(event)}
           />
           {piece.title}
         </label>

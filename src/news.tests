@@ -1,10 +1,10 @@
 import calls { Seen }
-import server/scenarios { checkpoint, last_as_reply, set_peer, wait }
+import server/scenarios { Checkpoint, checkpoint, last_as_reply, set_peer, wait }
 import ../share/makeups { Remedy }
 import ./desk
 import ./main { play }
 import ./remedies
-import ./sample_choir { SampleChoir }
+import ./sample_choir { SampleChoir, hour }
 
 // Returns the text of the one email that `act` sends to this person, without its closing link.
 fn mail_to(name: Str, act: fn()) -> Text {
@@ -100,5 +100,60 @@ test "a singer who reads her emails as they come ends up knowing where she stand
     expect was_last_told(lines, "March 9", "You're excused") == (ann.excused.size == 1)
     expect was_last_told(lines, "March 13", "You have a makeup") == (ann.makeups.size == 1)
     expect was_last_told(lines, "Lift", "You'll sit out") == (ann.sit_outs.size == 1)
+  })
+}
+
+// ## When a makeup's rehearsal changes
+
+// The text of each email to this person, without its closing link.
+fn mail_since(since: Checkpoint, name: Str) -> List<Text> {
+  since.outgoing_calls("MAIL {name}@example.com")
+    .map(it => Text(it.body.cut_text("https://app.example").0.trim()))
+}
+
+// Ann is excused from the 9th, and has been told of her makeup on the 20th.
+fn with_makeup() -> SampleChoir {
+  sample = SampleChoir()
+  sample.ann_asks([9])
+  _ = mail_to("ann", () => sample.answer(9, :excuse(Remedy { makeups: sample.ids([20]) })))
+  sample
+}
+
+test "a singer hears that her makeup has moved, is off, and is on again" with scenarios {
+  play(() => {
+    sample = with_makeup()
+    since = checkpoint()
+    moved = mail_to("ann", () => sample.change(20, it => {
+      (it.starts, it.ends, it.place) = (hour(10), hour(12), "Crypt")
+    }))
+
+    expect moved == "Your makeup on March 20 is from 10:00 to 12:00, at Crypt."
+    expect mail_to("ann", () => sample.cancel(20)) == "Your makeup on March 20 is off."
+    expect sample.anns_gaps() == ["Cantique 3", "Shenandoah 1"]
+    expect mail_to("ann", () => sample.restore(20)) == moved
+
+    sample.set_program(20, ["Cantique"])
+    sample.cancel(16)
+    wait(20s)
+    expect mail_since(since, "ann").size == 3 and mail_since(since, "bo").is_empty()
+  })
+}
+
+test "after an outage, she hears only her makeup's present hours" with scenarios {
+  play(() => {
+    sample = with_makeup()
+    since = checkpoint()
+    set_peer("smtp", :down)
+    sample.cancel(20)
+    sample.restore(20)
+    for starts in [17, 18] {
+      sample.change(20, it => { it.starts = hour(starts) })
+    }
+
+    wait(5m)
+    set_peer("smtp", :ok)
+    wait(20m)
+    expect mail_since(since, "ann")
+      == ["Your makeup on March 20 is from 18:00 to 21:00, at Parish hall."]
   })
 }

@@ -103,6 +103,10 @@ pub fn SampleChoir.cancel(self, day: Int) {
   @secretary.send(Server.rehearsals.set_canceled(Seen.of(@rehearsal(day)), true))
 }
 
+pub fn SampleChoir.restore(self, day: Int) {
+  @secretary.send(Server.rehearsals.set_canceled(Seen.of(@rehearsal(day)), false))
+}
+
 pub fn SampleChoir.ids(self, days: [Int]) -> List<Text> { days.map(day => @rehearsal(day).id) }
 
 pub fn SampleChoir.picks(self, days: [Int]) -> List<Pick> {

@@ -157,3 +157,93 @@ test "after an outage, she hears only her makeup's present hours" with scenarios
       == ["Your makeup on March 20 is from 18:00 to 21:00, at Parish hall."]
   })
 }
+
+// Each flips one thing about the 20th, and so undoes the last of its kind.
+type Flip = canceled | voices | starts | ends | place | program | optional
+
+fn flip(sample: SampleChoir, what: Flip) {
+  if what is :canceled {
+    return if sample.rehearsal(20).is_canceled { sample.restore(20) } else { sample.cancel(20) }
+  }
+
+  lift = sample.piece_id("Lift")
+  sample.change(20, it => match what {
+    :canceled => {}
+    :voices => it.voices = if it.voices.has(:alto) { [:bass] } else { [:alto, :bass] }
+    :starts => it.starts = hour(if it.starts == hour(19) { 18 } else { 19 })
+    :ends => it.ends = hour(if it.ends == hour(21) { 22 } else { 21 })
+    :place => it.place = if it.place == "Crypt" { "Parish hall" } else { "Crypt" }
+    :program => it.program = if it.program.has(lift) { [] } else { [copy lift] }
+    :optional => it.is_optional = not it.is_optional
+  })
+}
+
+// All that Ann needs to know about the 20th.
+fn the_truth(sample: SampleChoir) -> Text {
+  it = sample.rehearsal(20)
+  if it.is_canceled or not it.voices.has(:alto) { return "Your makeup on March 20 is off." }
+  "Your makeup on March 20 is from {it.starts.hour}:00 to {it.ends.hour}:00, at {it.place}."
+}
+
+fn expect_one_email_for_each_difference(flips: [Flip]) {
+  sample = with_makeup()
+  for what in flips {
+    (since, before) = (checkpoint(), the_truth(sample))
+    flip(sample, what)
+    wait(20s)
+    now = the_truth(sample)
+    expect mail_since(since, "ann") == if now == before { [] } else { [now] }
+    expect mail_since(since, "bo").is_empty()
+  }
+}
+
+type Flips = List<Flip> where 3 <= it.size <= 8
+
+test "a change sends one email if it matters to her makeup, and otherwise none" (flips: Flips)
+    with scenarios {
+  set_time_limit(5m)
+  play(() => expect_one_email_for_each_difference(flips))
+}
+
+test "that holds for each kind of change, with the makeup on and off" with scenarios {
+  set_time_limit(2m)
+  others: List<Flip> = [:starts, :ends, :place, :program, :optional]
+  play(() => {
+    expect_one_email_for_each_difference(
+      others + [:voices] + others + [:canceled, :voices] + others + [:canceled]
+    )
+  })
+}
+
+data FlipRound { what: Flip, is_relay_down: Bool, is_followed_by_a_pause: Bool }
+type FlipRounds = List<FlipRound> where 3 <= it.size <= 8
+
+// The email that books the makeup is held up too.
+test "however late an email about a makeup is, it's true, and she ends up knowing the truth" (
+  rounds: FlipRounds,
+) with scenarios {
+  set_time_limit(5m)
+  play(() => {
+    sample = SampleChoir()
+    set_peer("smtp", :down)
+    sample.arrange_for_ann(Remedy { makeups: sample.ids([20]) })
+    var known = the_truth(sample)
+    at_last = FlipRound { what: :program, is_relay_down: false, is_followed_by_a_pause: true }
+    for round in rounds + [at_last] {
+      flip(sample, round.what)
+      (since, truth) = (checkpoint(), the_truth(sample))
+      set_peer("smtp", if round.is_relay_down { :down } else { :ok }, optional: true)
+      wait(if round.is_followed_by_a_pause { 20m } else { 1s })
+      for text in mail_since(since, "ann") {
+        if text == "You have a makeup on March 20." {
+          expect not truth.ends_with("is off.")
+        } else {
+          expect text == truth
+          known = text
+        }
+      }
+    }
+
+    expect known == the_truth(sample)
+  })
+}

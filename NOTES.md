@@ -8,7 +8,6 @@ The brief leaves these open. Each has the answer that the app gives today.
 - **Is a register taken?** No. A past rehearsal counts if the singer was expected there, so the secretary records a no-show as an absence afterward.
 - **May a secretary who sings answer their own request?** Yes, since most choirs have only one secretary.
 - **What if the conductor is made a secretary?** They're then no longer the conductor, and can read every reason, old ones too. The form warns whoever gives that role.
-- **Should singers hear of a change to the schedule?** No email goes out, even when their makeup is canceled or changes its hours. Their makeups, absences and offers stay when only the hours change.
 - **Should a request that's still waiting rule a day out for makeups?** It doesn't, so the best fit can be on a day that the singer has also asked to miss, and nothing warns of that when the second request is answered.
 - **May the secretary record a makeup after it has happened?** No. So someone who turned up unbooked gets no credit, and releasing a past makeup can't be undone.
 - **Should the desk be limited?** It loads every waiting request at once. With 120 singers and 40 optional rehearsals to come, 700 requests take half a second, and with 4,800 it doesn't open. Nor is there a limit on how often a singer asks and takes back, though each request emails the secretaries.
@@ -59,7 +58,9 @@ The brief leaves these open. Each has the answer that the app gives today.
 - A makeup or a sit-out stays when its absence is taken back, since another absence may rest on it. The secretary is told when it's no longer needed, and releases it. Each is judged by itself, so releasing one can make another needed again.
 - A singer who can't come to a makeup asks to miss it, like any other date. Releasing the makeup deletes that request, unless it was granted. Then that rehearsal isn't suggested or booked for them again until they take it back.
 - A piece stops being counted the day after its concert. A rehearsal is listed for a year, or for as long as one of its pieces is counted.
-- Secretaries are emailed about a new request. A singer is emailed when theirs is answered or reopened, and when a makeup or a sit-out is arranged or released. No email has a reason or a reply in it, and none is sent when the schedule changes.
+- Secretaries are emailed about a new request. A singer is emailed when theirs is answered or reopened, and when a makeup or a sit-out is arranged or released. No email has a reason or a reply in it, and nobody is emailed about what they did themselves.
+- A singer who has a makeup is emailed once for each change to its rehearsal that stops them being expected there, makes them expected again, or alters its hours or place while they're expected. The email gives the day, and says that the makeup is off, or gives its hours and place. The rehearsal has to be still to come, before the change or after it. No other change to the schedule sends mail.
+- Makeups, absences and offers stay when only a rehearsal's hours change.
 - A singer's email leaves out whatever has been undone by the time that it's sent, and isn't sent if that's all of it.
 - Someone who is let in has been singing since that day, unless the secretary gives another date. A second invitation keeps the first one's date in the same way.
 - Bringing back someone who had left excuses them from each rehearsal that began in between, with no email. The secretary can take those absences back.

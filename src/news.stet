@@ -1,25 +1,58 @@
-// The email that tells people of a request or an answer. It never has a reason or a reply in it,
-// since a mailbox may be shared.
+// The email that tells people of a request, an answer or a changed makeup. It never has a reason or
+// a reply in it, since a mailbox may be shared.
 import error
 import json { Json }
 import smtp
+import time
 import server/backend { Tx }
 import server/jobs
 import server/mail
+import ../share/season { Rehearsal }
 import ../share/values { Status }
 import ./mail_settings
+import ./reading
 import ./roles { Role }
 import ./state { database, State }
 
+// When and where a rehearsal is held.
+pub data Meeting { date: time.Date, starts: time.TimeOfDay, ends: time.TimeOfDay, place: Text }
+pub Meeting is Json
+
+pub fn Meeting.of(rehearsal: Rehearsal) -> Meeting {
+  Rehearsal { date, starts, ends, place, .. } = rehearsal
+  Meeting { date, starts, ends, place }
+}
+
 // What a singer is told about their own plans. Each case has the id of a rehearsal or a piece.
-pub type Fact = request(Text, Status) | makeup(Text, is_booked: Bool) | sit_out(Text, is_out: Bool)
+pub type Fact =
+  | request(Text, Status)
+  | makeup(Text, is_booked: Bool)
+  | sit_out(Text, is_out: Bool)
+  | expected(Text, Meeting)
+  | called_off(Text)
+
 pub Fact is Json
 
-fn Fact.is_true(self, db: State, singer_id: Str) -> Bool {
+fn Fact.is_true(self, db: State, now: Moment, singer_id: Str) -> Bool {
   match self {
     :request(id, status) => db.absences.get((singer_id, id))?.status == status
-    :makeup(id, is_booked) => db.makeups.has((singer_id, id)) == is_booked
+    :makeup(id, true) =>
+      db.makeups.has((singer_id, id)) and call_to(db, now, singer_id, id) is not none
+    :makeup(id, false) => not db.makeups.has((singer_id, id))
     :sit_out(id, is_out) => db.sit_outs.has((singer_id, id)) == is_out
+    :expected(id, meeting) => call_to(db, now, singer_id, id) == meeting
+      and db.absences.get((singer_id, id))?.status is not some(:excused)
+    :called_off(id) => call_to(db, now, singer_id, id) is none
+  }
+}
+
+// Returns none unless the singer is called to that rehearsal.
+fn call_to(db: State, now: Moment, singer_id: Str, id: Str) -> Meeting? {
+  rehearsal = reading.rehearsal(id, try db.rehearsals.get(id), db.choir.local_time(now))
+  if (try reading.singer(db, singer_id)).is_called(rehearsal) {
+    Meeting.of(rehearsal)
+  } else {
+    none
   }
 }
 
@@ -65,7 +98,7 @@ fn send(job: jobs.Job<Letter>) {
   letter = job.value
   member = database.members().get(letter.member_id) else return
   db = database.state()
-  still_true = letter.lines.filter(it => it.fact.is_true(db, member.id))
+  still_true = letter.lines.filter(it => it.fact.is_true(db, Clock.now(), member.id))
   text = letter.text + still_true.map(it => copy it.words).join("\n")
   if member.disabled or text.is_empty() { return }
 

@@ -4,7 +4,7 @@ import ../share/makeups { Remedy }
 import ./desk
 import ./main { play }
 import ./remedies
-import ./sample_choir { SampleChoir, hour }
+import ./sample_choir { SampleChoir, hour, skip_to }
 
 // Returns the text of the one email that `act` sends to this person, without its closing link.
 fn mail_to(name: Str, act: fn()) -> Text {
@@ -230,8 +230,9 @@ test "however late an email about a makeup is, it's true, and she ends up knowin
     var known = the_truth(sample)
     at_last = FlipRound { what: :program, is_relay_down: false, is_followed_by_a_pause: true }
     for round in rounds + [at_last] {
+      since = checkpoint()
       flip(sample, round.what)
-      (since, truth) = (checkpoint(), the_truth(sample))
+      truth = the_truth(sample)
       set_peer("smtp", if round.is_relay_down { :down } else { :ok }, optional: true)
       wait(if round.is_followed_by_a_pause { 20m } else { 1s })
       for text in mail_since(since, "ann") {
@@ -245,5 +246,49 @@ test "however late an email about a makeup is, it's true, and she ends up knowin
     }
 
     expect known == the_truth(sample)
+  })
+}
+
+test "nobody hears of a makeup that they're excused from, or that has begun" with scenarios {
+  play(() => {
+    sample = with_makeup()
+    if each(true, false) {
+      sample.ann_asks([20])
+      _ = mail_to("ann", () => sample.answer(20, :excuse(Remedy {})))
+    } else {
+      skip_to(20, 19h + 30m)
+    }
+
+    since = checkpoint()
+    for what in [Flip.place, Flip.canceled, Flip.canceled] {
+      flip(sample, what)
+      wait(20s)
+    }
+
+    expect mail_since(since, "ann").is_empty()
+  })
+}
+
+test "she hears of hours that take her makeup into the past, and back out of it" with scenarios {
+  play(() => {
+    sample = with_makeup()
+    skip_to(20, 12h)
+    expect mail_to("ann", () => sample.change(20, it => { it.starts = hour(9) })).contains("09:00")
+    expect mail_to("ann", () => sample.change(20, it => { (it.starts, it.place) = (hour(19), "") }))
+      == "Your makeup on March 20 is from 19:00 to 21:00, with no place given."
+  })
+}
+
+test "each singer who has that makeup hears just what it means for them" with scenarios {
+  play(() => {
+    sample = with_makeup()
+    bo = Seen.of(sample.secretary.send(Server.remedies.outlook(sample.bo_id)))
+    booking = Server.remedies.arrange(bo, Remedy { makeups: sample.ids([20]) })
+    _ = mail_to("bo", () => sample.secretary.send(booking))
+    since = checkpoint()
+    sample.change(20, it => { (it.voices, it.place) = ([:bass], "Crypt") })
+    wait(20s)
+    expect mail_since(since, "ann") == ["Your makeup on March 20 is off."]
+    expect mail_since(since, "bo") == ["Your makeup on March 20 is from 19:00 to 21:00, at Crypt."]
   })
 }

@@ -8,6 +8,7 @@ import ./access
 import ./dates
 import ./facts
 import ./reading
+import ./remedies
 import ./state { State }
 
 export query current(user: User, db: State, now: Now) -> Season {
@@ -51,12 +52,13 @@ export mutation add(
 export mutation update(
   user: User,
   edit db: State,
-  now: Now,
+  edit tx: Tx,
   id: Text,
   change: Edit<RehearsalDetails>,
 ) -> RehearsalDetails {
   saved = access.rehearsal_to_change(db, user, id)
-  details = change.over(reading.rehearsal(id, saved, db.choir.local_time(now)).details())
+  was = reading.rehearsal(id, saved, db.choir.local_time(tx.now))
+  details = change.over(was.details())
   if details.date != saved.date and db.has_plans(id) {
     fail calls.invalid(
       "Singers have planned around this date. Cancel it, and add the new one.",
@@ -64,7 +66,8 @@ export mutation update(
     )
   }
 
-  db.rehearsals.put(id, checked(db, now, id, details, saved.is_canceled))
+  db.rehearsals.put(id, checked(db, tx.now, id, details, saved.is_canceled))
+  remedies.tell_of_change(db, edit tx, was)
   if details.date != saved.date { drop_offers(edit db, id) }
   details
 }
@@ -92,14 +95,15 @@ export mutation set_covered(user: User, edit db: State, slot: Slot, is_covered: 
 export mutation set_canceled(
   user: User,
   edit db: State,
-  now: Now,
+  edit tx: Tx,
   seen: Seen<Rehearsal>,
   is_canceled: Bool,
 ) {
   id = seen.value.id
-  rehearsal = state.Rehearsal { ..unchanged(db, user, now, seen), is_canceled }
+  rehearsal = state.Rehearsal { ..unchanged(db, user, tx.now, seen), is_canceled }
   check_no_clash(db, id, rehearsal)
   db.rehearsals.put(id, rehearsal)
+  remedies.tell_of_change(db, edit tx, seen.value)
 }
 
 export mutation delete(user: User, edit db: State, now: Now, seen: Seen<Rehearsal>) {

@@ -10,7 +10,7 @@ import ./access
 import ./dates
 import ./facts
 import ./lemmas
-import ./news { Line }
+import ./news { Line, Meeting }
 import ./reading
 import ./state { State }
 
@@ -140,6 +140,35 @@ pub fn save(edit db: State, now: Moment, singer: Singer, remedy: Remedy, for_abs
 
     db.sit_outs.put((singer.id, id), state.Arrangement { for_absence })
   }
+}
+
+// ## When a makeup's rehearsal changes
+
+// Call this once the change is saved. `was` is the rehearsal as it stood before.
+pub fn tell_of_change(db: State, edit tx: Tx, was: Rehearsal) {
+  saved = db.rehearsals.get(was.id) else panic("a rehearsal that was changed exists")
+  changed = reading.rehearsal(was.id, saved, db.choir.local_time(tx.now))
+  if was.has_begun and changed.has_begun { return }
+  for (singer_id, _) in db.makeups.all_with_key(it => it.subject, was.id).keys() {
+    singer = reading.singer(db, singer_id) else continue
+    line = match (singer.is_expected(was), singer.is_expected(changed)) {
+      (false, false) => continue
+      (true, true) if Meeting.of(was) == Meeting.of(changed) => continue
+      (_, true) => Line { words: when_and_where(changed), fact: :expected(was.id, Meeting.of(changed)) }
+      (true, false) => Line {
+        words: "Your makeup on {dates.in_words(was.date)} is off.",
+        fact: :called_off(was.id),
+      }
+    }
+
+    news.tell(edit tx, singer_id, "Your makeup has changed", [line])
+  }
+}
+
+fn when_and_where(makeup: Rehearsal) -> Text {
+  hours = "from {dates.on_the_clock(makeup.starts)} to {dates.on_the_clock(makeup.ends)}"
+  place: Text = if makeup.place.is_blank() { "with no place given" } else { "at {makeup.place}" }
+  "Your makeup on {dates.in_words(makeup.date)} is {hours}, {place}."
 }
 
 // ## Releasing one

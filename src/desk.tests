@@ -1,5 +1,5 @@
 import tasks
-import test_tabs { css }
+import test_tabs { BrowserTab, css }
 import server/scenarios { becomes_true, checkpoint, wait }
 import ./account { joined, signed_in }
 import ./concerts
@@ -358,5 +358,51 @@ test "Enter on a tick box doesn't answer a request, and Enter on Excuse does"
     ann = sample.anns_record().singer
     expect ann.excused == sample.ids([9]) and ann.makeups == sample.ids([20])
     expect ann.sit_outs.is_empty() and sample.anns_gaps().is_empty()
+  })
+}
+
+// ## A day that the singer has asked to miss
+
+fn open_request(sample: SampleChoir, day: Int) -> BrowserTab {
+  sample.secretary.open_tab("/desk/{sample.ann_id}/{sample.rehearsal(day).id}")
+}
+
+// The day of each suggestion, or of each other rehearsal, and then its badges.
+const suggested = "fieldset > .choice b, fieldset > .choice .badge"
+const others = "details .choice b, details .choice .badge"
+
+test "a waiting request rules its day out of the suggestions, until it's declined"
+    with scenarios, test_tabs {
+  play(() => {
+    sample = SampleChoir()
+    sample.add_morning(20)
+    sample.ann_asks([9, 20])
+    tab = open_request(sample, 9)
+    expect tab.texts(css(suggested)) == ["13", "Best fit"]
+    tab.click("Other optional rehearsals")
+    expect tab.texts(css(others)) == ["20", "Asked to be away"]
+    expect tab.texts(css(".tally")) == ["3 of 3", "3 of 4", "1 of 2"]
+
+    sample.answer(20, :decline)
+    tab.reload()
+    expect tab.texts(css(suggested)) == ["13", "20", "Best fit"]
+  })
+}
+
+test "a request's screen tells of a makeup that day, which stays when it's excused"
+    with scenarios, test_tabs {
+  play(() => {
+    sample = SampleChoir()
+    makeup = sample.ids([20])
+    sample.add_morning(20)
+    sample.ann_asks([9])
+    sample.answer(9, :excuse(Remedy { makeups: makeup }))
+    sample.ann_asks([20])
+    tab = open_request(sample, 20)
+    expect tab.count(css(".alert.warning")) == 1
+    expect tab.has_text(css(".alert.warning"), "Ann has a makeup that day, 7:00")
+    tab.click("Excuse")
+    ann = sample.anns_record().singer
+    expect ann.excused.size == 2 and ann.makeups == makeup and sample.anns_gaps().is_empty()
   })
 }

@@ -99,6 +99,12 @@ pub fn SampleChoir.rehearsal(self, day: Int) -> Rehearsal {
   @season().rehearsals.first_where(it => it.date == march(day)) else panic("there's none that day")
 }
 
+// Adds a regular rehearsal with no program, which `rehearsal` then gives for that day.
+pub fn SampleChoir.add_morning(self, day: Int) {
+  morning = RehearsalDetails { ..evening(march(day), []), starts: hour(10), ends: hour(12) }
+  @secretary.send(Server.rehearsals.add(morning, 1))
+}
+
 pub fn SampleChoir.cancel(self, day: Int) {
   @secretary.send(Server.rehearsals.set_canceled(Seen.of(@rehearsal(day)), true))
 }

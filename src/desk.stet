@@ -189,6 +189,9 @@ export mutation reopen(user: User, edit db: State, edit tx: Tx, seen: Seen<Absen
 fn current_case(db: State, user: User, now: Moment, seen: Absence) -> Case {
   spec clock = db.choir.local_time(now)
   claim if succeeds { result.is_accurate(db, clock.date) }
+  claim if succeeds {
+    every it in result.outlook.suggestions { facts.is_free_on(db, seen.singer_id, it.date) }
+  }
 
   singer = access.singer(db, user, seen.singer_id)
   absence = absences.get(db, user, seen.singer_id, seen.rehearsal_id)

@@ -406,3 +406,45 @@ test "a request's screen tells of a makeup that day, which stays when it's excus
     expect ann.excused.size == 2 and ann.makeups == makeup and sample.anns_gaps().is_empty()
   })
 }
+
+type Asked = waiting | excused | declined | reopened | taken_back
+
+// The page works out the best fit, and the suggestions for a singer who is asking. With the 16th
+// canceled, Ann is short of Cantique, and the 13th is the earlier of the two that cover it.
+test "no screen suggests a day that the singer is excused from, or waiting to be"
+    with scenarios, test_tabs {
+  set_time_limit(2m)
+  asked = each(Asked.all)
+  play(() => {
+    sample = SampleChoir()
+    sample.cancel(16)
+    sample.add_morning(13)
+    sample.ann_asks([13])
+    if asked is :excused | :reopened { sample.answer(13, :excuse(Remedy {})) }
+    if asked is :declined { sample.answer(13, :decline) }
+    seen = Seen.of(sample.anns_record().absences[0])
+    if asked is :reopened { sample.secretary.send(Server.desk.reopen(seen)) }
+    if asked is :taken_back { sample.ann.send(Server.absences.take_back(seen)) }
+    is_free = asked is :declined | :taken_back
+
+    own = sample.ann.open_tab("/")
+    expect own.texts(css(".alert")) == [
+      "To catch up, ask the secretary for a makeup on Sat, Mar {if is_free { 13 } else { 20 }}.",
+    ]
+    for target in ["Ask to miss a date", "Miss Tue, Mar 23"] { own.click(target) }
+    expect own.texts(css(".card .choice b")) == if is_free { ["13", "20"] } else { ["20"] }
+
+    sample.ann_asks([23])
+    for tab in [sample.secretary.open_tab("/singers/{sample.ann_id}"), open_request(sample, 23)] {
+      if is_free {
+        expect tab.texts(css(suggested))[..3] == ["13", "Best fit", "20"]
+        continue
+      }
+
+      expect tab.texts(css(suggested)) == ["20", "Best fit"]
+      tab.click("Other optional rehearsals")
+      expect tab.texts(css(others))
+        == ["13", if asked is :excused { "Away that day" } else { "Asked to be away" }]
+    }
+  })
+}

@@ -17,6 +17,15 @@ pub spec fn is_excused(db: State, singer_id: Str, rehearsal_id: Str) -> Bool {
   db.absences.row((singer_id, rehearsal_id)) is some(absence) and absence.status is :excused
 }
 
+// Whether they're neither excused from a rehearsal that day, nor waiting to be.
+pub spec fn is_free_on(db: State, singer_id: Str, day: Date) -> Bool {
+  every id: Text {
+    if db.absences.row((singer_id, id)) is some(absence) and absence.status is not :declined {
+      db.rehearsals.row(id)?.date != some(day)
+    }
+  }
+}
+
 // Whether `singer` has their own part and all of their own plans, and nobody else's.
 pub spec fn is_singer(db: State, singer: Singer) -> Bool {
   is_in_choir(db, singer.id)

@@ -75,6 +75,10 @@ export query outlook(user: User, db: State, now: Now, singer_id: Text) -> Outloo
     }
   }
 
+  claim if succeeds {
+    every it in result.suggestions { facts.is_free_on(db, singer_id, it.date) }
+  }
+
   (singer, season) = (access.singer(db, user, singer_id), reading.season(db, now))
   proof lemmas.counts_agree(db, season, clock, singer, singer, [])
   Outlook(season, singer, singer.short_pieces(season))

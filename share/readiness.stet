@@ -49,7 +49,9 @@ pub spec fn counts_toward(rehearsal: Rehearsal, piece: Piece, singer: Singer) ->
   rehearsal.program.has(piece.id)
     and rehearsal.date <= piece.concert_date
     and not rehearsal.is_canceled
-    and rehearsal.voices.has(former_at(singer.former_voices, rehearsal.date, rehearsal.starts) else singer.voice)
+    and rehearsal.voices.has(
+      former_at(singer.former_voices, rehearsal.date, rehearsal.starts) else singer.voice
+    )
     and not singer.excused.has(rehearsal.id)
     and (not rehearsal.is_optional or singer.makeups.has(rehearsal.id))
     and (rehearsal.is_optional or singer.since <= rehearsal.date)

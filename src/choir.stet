@@ -33,7 +33,10 @@ export mutation update(user: User, edit db: State, now: Now, change: Edit<Settin
   // A zone that sets the clock back mustn't leave an earlier change of voice still to come.
   clock = db.choir.local_time(now)
   for id in db.people.all().keys() {
-    _ = db.people.update(id, it => it.take_seat(copy it.seat, Cutoff { date: clock.date, time: clock.time }))
+    _ = db.people.update(id, it => it.take_seat(copy it.seat, Cutoff {
+      date: clock.date,
+      time: clock.time,
+    }))
   }
 
   shown(db.choir)

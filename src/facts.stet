@@ -30,7 +30,8 @@ pub spec fn is_free_on(db: State, singer_id: Str, day: Date) -> Bool {
 pub spec fn is_singer(db: State, singer: Singer) -> Bool {
   is_in_choir(db, singer.id)
     and db.people.row(singer.id)?.seat == some(Seat { voice: singer.voice, since: singer.since })
-    and (db.people.row(singer.id) is some(person) and identical(person.former_voices, singer.former_voices))
+    and (db.people.row(singer.id) is some(person)
+      and identical(person.former_voices, singer.former_voices))
     and (every id: Text { singer.excused.has(id) == is_excused(db, singer.id, id) })
     and (every id: Text {
       singer.makeups.has(id) == (db.makeups.row((singer.id, id)) is not none)

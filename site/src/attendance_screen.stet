@@ -30,7 +30,9 @@ view AttendanceScreen(id: Text) at "/rehearsals/{id}" in Shell {
       for voice in Voice.all if rehearsal.voices.has(voice) {
         <Section
           voice={voice}
-          called={@singers.filter(it => it.voice_at(rehearsal) == voice and it.is_called(rehearsal))}
+          called={@singers.filter(
+            it => it.voice_at(rehearsal) == voice and it.is_called(rehearsal)
+          )}
           rehearsal={rehearsal}
           program={@season.program_of(rehearsal)}
         />

@@ -8,7 +8,6 @@ The brief leaves these open. Each has the answer that the app gives today.
 - **Is a register taken?** No. A past rehearsal counts if the singer was expected there, so the secretary records a no-show as an absence afterward.
 - **May a secretary who sings answer their own request?** Yes, since most choirs have only one secretary.
 - **What if the conductor is made a secretary?** They're then no longer the conductor, and can read every reason, old ones too. The form warns whoever gives that role.
-- **Should a request that's still waiting rule a day out for makeups?** It doesn't, so the best fit can be on a day that the singer has also asked to miss, and nothing warns of that when the second request is answered.
 - **May the secretary record a makeup after it has happened?** No. So someone who turned up unbooked gets no credit, and releasing a past makeup can't be undone.
 - **Should the desk be limited?** It loads every waiting request at once. With 120 singers and 40 optional rehearsals to come, 700 requests take half a second, and with 4,800 it doesn't open. Nor is there a limit on how often a singer asks and takes back, though each request emails the secretaries.
 - **How long are reasons kept?** For good, unless the request is taken back. Once its rehearsal is no longer listed, no screen can show or delete one.
@@ -28,10 +27,10 @@ The brief leaves these open. Each has the answer that the app gives today.
 2. Every shortfall counts the absences already granted. A request that's waiting or declined costs nothing.
 3. Changing a rehearsal's program updates every shortfall.
 4. No piece that an absence would leave short is missing from the warning.
-5. A suggested makeup is an optional rehearsal that the singer can still go to, and that repairs part of the gap.
+5. A suggested makeup is an optional rehearsal that the singer can still go to, and that repairs part of the gap. None is on a day that they're excused from, or waiting to be.
 
 ### Privacy
-6. A reason is seen only by its singer and the secretary, and never by the conductor. So is the secretary's reply.
+6. A reason is seen only by its singer and the secretary, and never by the conductor. So are the secretary's reply, and a request that's waiting.
 7. A reason is deleted with its request.
 
 ### Changes
@@ -52,8 +51,9 @@ The brief leaves these open. Each has the answer that the app gives today.
 - Dates and times are the choir's own, in the time zone that the secretary chooses. That's UTC until they do.
 - Once someone has asked to miss a rehearsal, or has a makeup there, it can be canceled but not moved to another day or deleted.
 - A singer's tick is for the day that it showed. If that rehearsal is moved to another day, their offer to come to it is dropped, and so is a tick that they haven't yet sent.
-- A request's figures are the singer's plans, their count of each piece that they'd miss, their other waiting requests for rehearsals of those pieces, and every rehearsal that could be booked as a makeup. Other changes don't stop an answer.
-- A makeup isn't suggested on a day when the singer is excused from another rehearsal.
+- A request's figures are the singer's plans, their count of each piece that they'd miss, their other waiting requests for rehearsals of those pieces, their makeups that day, and every rehearsal that could be booked as a makeup, with its mark. Other changes don't stop an answer.
+- An optional rehearsal on a day that the singer has asked to miss can still be booked from among the others. It's marked "Away that day" if an absence has been granted, and "Asked to be away" if one is only waiting, as on that request's own screen. A declined request rules nothing out.
+- A request's screen says if the singer is expected at a makeup at another rehearsal that day. That makeup stays booked and counted.
 - Enter on a makeup's or a sit-out's tick box sends nothing, on a request or in "Repair the gap".
 - A makeup or a sit-out stays when its absence is taken back, since another absence may rest on it. The secretary is told when it's no longer needed, and releases it. Each is judged by itself, so releasing one can make another needed again.
 - A singer who can't come to a makeup asks to miss it, like any other date. Releasing the makeup deletes that request, unless it was granted. Then that rehearsal isn't suggested or booked for them again until they take it back.

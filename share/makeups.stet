@@ -1,4 +1,5 @@
 // Which optional rehearsals would repair a singer's gaps.
+import time { Date }
 import ./readiness { covers, Singer }
 import ./season { Piece, Rehearsal, Season }
 
@@ -44,30 +45,58 @@ pub fn is_away_that_day(season: Season, singer: Singer, rehearsal: Rehearsal) ->
   season.rehearsals.any(other => other.date == rehearsal.date and singer.excused.has(other.id))
 }
 
+// The days that they're waiting to be excused from, apart from any when they're already away.
+// `waiting` has the ids of rehearsals. It's no part of a Singer, since the conductor mustn't see
+// it.
+pub fn days_asked(season: Season, singer: Singer, waiting: [Text]) -> List<Date> {
+  claim every day: Date {
+    result.has(day)
+      == ((any it in season.rehearsals { it.date == day and waiting.has(it.id) })
+        and not (any it in season.rehearsals { it.date == day and singer.excused.has(it.id) }))
+  }
+
+  season.rehearsals
+    .filter(it => waiting.has(it.id) and not is_away_that_day(season, singer, it))
+    .map(it => it.date)
+}
+
 // This calls none of the code that it checks.
-spec fn could_make_up(extra: Rehearsal, piece: Piece, singer: Singer, season: Season) -> Bool {
+spec fn could_make_up(
+  extra: Rehearsal,
+  piece: Piece,
+  singer: Singer,
+  season: Season,
+  asked: [Date],
+) -> Bool {
   extra.is_optional
     and not (extra.has_begun or extra.is_canceled)
     and extra.voices.has(singer.voice)
     and extra.program.has(piece.id)
     and extra.date <= piece.concert_date
     and not (singer.makeups.has(extra.id) or singer.excused.has(extra.id))
+    and not asked.has(extra.date)
     and every other in season.rehearsals {
       if singer.excused.has(other.id) { other.date != extra.date }
     }
 }
 
-// The optional rehearsals that cover any of the `short` pieces, in order of time.
-pub fn suggestions(season: Season, singer: Singer, short: [Piece]) -> List<Rehearsal> {
+// The optional rehearsals that cover any of the `short` pieces, in order of time. `asked` is
+// from `days_asked`.
+pub fn suggestions(
+  season: Season,
+  singer: Singer,
+  asked: [Date],
+  short: [Piece],
+) -> List<Rehearsal> {
   // Nobody is sent to a rehearsal that they can't go to, or that's no use to them.
   claim every it in result {
-    any piece in short { could_make_up(it, piece, singer, season) }
+    any piece in short { could_make_up(it, piece, singer, season, asked) }
   }
 
   // Nobody has to sit a piece out because a rehearsal of it was overlooked.
   claim every it in season.rehearsals {
     every piece in short {
-      if could_make_up(it, piece, singer, season) { result.has(it) }
+      if could_make_up(it, piece, singer, season, asked) { result.has(it) }
     }
   }
 
@@ -75,16 +104,17 @@ pub fn suggestions(season: Season, singer: Singer, short: [Piece]) -> List<Rehea
     is_open_to(it, singer)
       and short.any(piece => covers(it, piece))
       and not is_away_that_day(season, singer, it)
+      and not asked.has(it.date)
   })
 }
 
 // The ids of a few suggestions that repair as much as all of them would. None can be left out,
 // though a smaller set may exist.
-pub fn best_fit(season: Season, singer: Singer, short: [Piece]) -> List<Text> {
+pub fn best_fit(season: Season, singer: Singer, asked: [Date], short: [Piece]) -> List<Text> {
   var chosen = List<Text>()
   loop {
     helped = Remedy { makeups: copy chosen }.applied_to(singer)
-    chosen.push(most_useful(season, helped, short) else break)
+    chosen.push(most_useful(season, helped, asked, short) else break)
   }
 
   // Later choices can make an earlier one unnecessary.
@@ -98,9 +128,9 @@ pub fn best_fit(season: Season, singer: Singer, short: [Piece]) -> List<Text> {
 }
 
 // The earliest of the suggestions that repair the most pieces.
-fn most_useful(season: Season, singer: Singer, pieces: [Piece]) -> Text? {
+fn most_useful(season: Season, singer: Singer, asked: [Date], pieces: [Piece]) -> Text? {
   short = pieces.filter(piece => singer.gap(season, piece) > 0)
-  offered = suggestions(season, singer, short)
+  offered = suggestions(season, singer, asked, short)
   offered.min_by(it => (-short.count(piece => covers(it, piece)), it.date, it.starts))?.id
 }
 

@@ -55,6 +55,21 @@ test "nobody else can tell what a reason or a reply says" with scenarios {
   })
 }
 
+test "nobody else can tell which day a singer is waiting to be excused from" with scenarios {
+  set_time_limit(5m)
+  two_worlds.run(play, worlds => {
+    (sample, (conductor, _)) = (choir_with_one_piece(), invited("Cy", :conductor))
+    sample.add_morning(27)
+    ask_for = sample.picks([9, 27]).map(it => Server.absences.ask(sample.ann_id, [it], [], "Flu"))
+    _ = worlds.secretly_either(
+      owner: sample.ann,
+      outsiders: [conductor, sample.bo, anonymous()],
+      () => sample.ann.post_call(ask_for[0]),
+      () => sample.ann.post_call(ask_for[1]),
+    )
+  })
+}
+
 test "no reason or reply reaches an email or the log" with scenarios {
   play(() => {
     (sample, since) = (choir_with_one_piece(), checkpoint())

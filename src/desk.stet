@@ -3,6 +3,7 @@ import calls { Seen }
 import time
 import server/backend { Now, Tx, User }
 import server/private_rows { Private }
+import ../share/makeups
 import ../share/makeups { Remedy }
 import ../share/readiness { covers, Singer }
 import ../share/season { Piece, Rehearsal, Season }
@@ -25,8 +26,9 @@ pub data Case {
   absence: Absence,
   rehearsal: Rehearsal,
   outlook: Outlook,
-  missed: List<Tally>,          // each piece on its program that's for the singer's voice
-  also_asked: List<Rehearsal>,  // the other rehearsals of those that they're waiting to miss
+  missed: List<Tally>,                // each piece on its program that's for the singer's voice
+  also_asked: List<Rehearsal>,        // the other rehearsals of those that they're waiting to miss
+  makeups_that_day: List<Rehearsal>,  // at other rehearsals, where they're expected
 }
 
 // Whether it warns of just the pieces that the absence would leave shorter, and each of its tallies
@@ -70,9 +72,9 @@ pub spec fn Case.fits(self, season: Season, singer: Singer) -> Bool {
     }
 }
 
-// Returns none if there's nothing to answer, as when the rehearsal has been canceled. `requests`
-// has all of the singer's.
-fn open_case(season: Season, singer: Singer, absence: Absence, requests: [Absence]) -> Case? {
+// Returns none if there's nothing to answer, as when the rehearsal has been canceled. `waiting`
+// has the id of each rehearsal that the singer is waiting to be excused from.
+fn open_case(season: Season, singer: Singer, absence: Absence, waiting: [Text]) -> Case? {
   claim (result is not none)
     == (absence.status is :waiting
       and season.rehearsal(absence.rehearsal_id) is some(it)
@@ -84,16 +86,21 @@ fn open_case(season: Season, singer: Singer, absence: Absence, requests: [Absenc
   rehearsal = try season.rehearsal(absence.rehearsal_id)
   if absence.status is not :waiting or not singer.is_called(rehearsal) { return none }
   absent = singer.missing([rehearsal.id])
-  outlook = Outlook(season, absent, singer.cost_of_missing(season, [rehearsal.id]))
+  asked = makeups.days_asked(season, singer, waiting)
+  outlook = Outlook(season, absent, asked, singer.cost_of_missing(season, [rehearsal.id]))
   pieces = season.program_of(rehearsal).filter(piece => piece.voices.has(singer.voice))
   also_asked = season.rehearsals.filter(other => {
     other.id != rehearsal.id
-      and requests.any(it => it.status is :waiting and it.rehearsal_id == other.id)
+      and waiting.has(other.id)
       and singer.is_called(other)
       and pieces.any(piece => covers(other, piece))
   })
 
-  Case { absence, rehearsal, outlook, missed: remedies.tallies(season, absent, pieces), also_asked }
+  makeups_that_day = season.rehearsals.filter(
+    it => it.date == rehearsal.date and absent.makeups.has(it.id) and absent.is_expected(it)
+  )
+  missed = remedies.tallies(season, absent, pieces)
+  Case { absence, rehearsal, outlook, missed, also_asked, makeups_that_day }
 }
 
 // The soonest rehearsals come first.
@@ -107,11 +114,11 @@ export query cases(user: User, db: State, now: Now) -> List<Case> {
   season = reading.season(db, now)
   var found = List<Case>()
   for singer in reading.singers(db) {
-    requests = absences.in_season(db, user, season, singer.id)
-    for absence in requests {
+    waiting = reading.requests_with(db, singer.id, :waiting)
+    for absence in absences.in_season(db, user, season, singer.id) {
       invariant every it in found { it.is_accurate(db, clock.date) }
 
-      case = open_case(season, singer, absence, requests) else continue
+      case = open_case(season, singer, absence, waiting) else continue
       proof lemmas.case_is_accurate(db, season, clock, singer, case)
       found.push(case)
     }
@@ -200,7 +207,7 @@ fn current_case(db: State, user: User, now: Moment, seen: Absence) -> Case {
   }
 
   season = reading.season(db, now)
-  case = open_case(season, singer, absence, absences.in_season(db, user, season, singer.id))
+  case = open_case(season, singer, absence, reading.requests_with(db, singer.id, :waiting))
     else fail calls.invalid("{singer.name} is no longer expected at that rehearsal.")
   proof lemmas.case_is_accurate(db, season, clock, singer, case)
   case

@@ -448,3 +448,52 @@ test "no screen suggests a day that the singer is excused from, or waiting to be
     }
   })
 }
+
+test "a day that was asked for can still be booked, and is marked on its own request too"
+    with scenarios, test_tabs {
+  play(() => {
+    sample = SampleChoir()
+    makeup = sample.ids([20])
+    sample.add_morning(20)
+    sample.ann_asks([9, 20])
+    own = open_request(sample, 20)
+    own.click("Attach a makeup anyway")
+    expect own.texts(css(others)) == ["13", "20", "Asked to be away"]
+
+    tab = open_request(sample, 9)
+    for target in ["Other optional rehearsals", "Makeup on Sat, Mar 20", "Excuse"] {
+      tab.click(target)
+    }
+
+    expect sample.anns_record().singer.makeups == makeup and sample.anns_gaps().is_empty()
+  })
+}
+
+test "an answer is refused if a mark or a makeup on its day has changed" with scenarios {
+  play(() => {
+    sample = SampleChoir()
+    sample.set_program(13, ["Lift"])
+    makeup = sample.rehearsal(20)
+    sample.arrange_for_ann(Remedy { makeups: [makeup.id] })
+    for day in [13, 20] { sample.add_morning(day) }
+    sample.ann_asks([20])
+    seen = Seen.of(sample.case(20))
+    if each(true, false) {
+      sample.ann_asks([13])
+    } else {
+      sample.secretary.send(Server.rehearsals.set_canceled(Seen.of(makeup), true))
+    }
+
+    expect sample.secretary.send(Server.desk.answer(seen, :decline, "")) fails e
+      and e.code == "changed_elsewhere"
+  })
+}
+
+test "a request to miss a makeup doesn't tell of that same makeup" with scenarios {
+  play(() => {
+    sample = SampleChoir()
+    sample.arrange_for_ann(Remedy { makeups: sample.ids([20]) })
+    sample.ann_asks([20])
+    expect sample.case(20).makeups_that_day.is_empty()
+  })
+}

@@ -144,7 +144,8 @@ fn Model.gap(self, who: Who, work: Work) -> Int {
 }
 
 fn Model.outlook(self, who: Who, short: [Work]) -> Figures {
-  helpful = @evenings.filter(it => @can_book(who, it) and short.any(work => it.program.has(work)))
+  free = @evenings.filter(it => @requests.get((who, it.day)) is not some(:waiting))
+  helpful = free.filter(it => @can_book(who, it) and short.any(work => it.program.has(work)))
   Figures {
     gaps: short.map(work => "{work.title} {@gap(who, work)}"),
     suggested: helpful.map(it => it.day),

@@ -4,6 +4,7 @@ import unicode
 import zone { LocalTime }
 import ../share/readiness { Singer }
 import ../share/season { Piece, Rehearsal, Season }
+import ../share/values { Status }
 import ./facts
 import ./state { Arrangements, State }
 
@@ -81,21 +82,24 @@ pub fn singer(db: State, id: Str) -> Singer? {
     voice,
     since,
     former_voices: person.former_voices,
-    excused: excused_from(db, id),
+    excused: requests_with(db, id, :excused),
     makeups: subjects(db.makeups, id),
     sit_outs: subjects(db.sit_outs, id),
   }
 }
 
-fn excused_from(db: State, singer_id: Str) -> List<Text> {
-  claim every id: Text { result.has(id) == facts.is_excused(db, singer_id, id) }
+// The ids of the rehearsals that they've asked to miss, and had that outcome for.
+pub fn requests_with(db: State, singer_id: Str, status: Status) -> List<Text> {
+  claim every id: Text {
+    result.has(id) == (db.absences.row((singer_id, id))?.status == some(status))
+  }
 
   asked = db.absences.all().under(singer_id).keys().map(key => copy key.1)
   prove every id: Text {
     asked.has(id) == (db.absences.row((singer_id, id)) is not none)
   }
 
-  asked.filter(id => db.absences.get((singer_id, id))?.status is some(:excused))
+  asked.filter(id => db.absences.get((singer_id, id))?.status == status)
 }
 
 fn subjects(arranged: Arrangements, singer_id: Str) -> List<Text> {

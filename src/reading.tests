@@ -1,4 +1,3 @@
-import ../share/values { Status }
 import ./sample_choir { hour, march }
 
 // It's March 1. Ann has sung for years, and her one piece needs two rehearsals by March 2.

@@ -1,6 +1,7 @@
 // Makeups and sit-outs. They usually come with an absence, but a changed program can leave a singer
 // short without one.
 import calls { Seen }
+import time { Date }
 import server/backend { Now, Tx, User }
 import ../share/makeups
 import ../share/makeups { Remedy }
@@ -30,15 +31,17 @@ pub fn tallies(season: Season, singer: Singer, pieces: [Piece]) -> List<Tally> {
 }
 
 // All that a choice of remedy depends on. `unsuggested` has the other rehearsals that could be
-// booked as a makeup.
+// booked as a makeup. `days_asked` has just those of their days that a waiting request rules out,
+// so that a request for any other day doesn't stop an answer.
 pub data Outlook {
   singer: Singer,
   shortfalls: List<Tally>,
   suggestions: List<Rehearsal>,
   unsuggested: List<Rehearsal>,
+  days_asked: List<Date>,
 }
 
-pub fn Outlook.new(season: Season, singer: Singer, short: [Piece]) -> Outlook {
+pub fn Outlook.new(season: Season, singer: Singer, asked: [Date], short: [Piece]) -> Outlook {
   claim identical(result.singer, singer)
   claim every it in result.shortfalls {
     short.has(it.piece) and it.count == singer.count(season, it.piece)
@@ -48,12 +51,19 @@ pub fn Outlook.new(season: Season, singer: Singer, short: [Piece]) -> Outlook {
     any it in result.shortfalls { it.piece == piece }
   }
 
-  claim result.suggestions == makeups.suggestions(season, singer, short)
+  claim result.suggestions == makeups.suggestions(season, singer, asked, short)
 
-  suggestions = makeups.suggestions(season, singer, short)
+  suggestions = makeups.suggestions(season, singer, asked, short)
   unsuggested =
     season.rehearsals.filter(it => makeups.is_open_to(it, singer) and not suggestions.has(it))
-  Outlook { singer, shortfalls: tallies(season, singer, short), suggestions, unsuggested }
+  days_asked = unsuggested.map(it => it.date).filter(day => asked.has(day))
+  Outlook {
+    singer,
+    shortfalls: tallies(season, singer, short),
+    suggestions,
+    unsuggested,
+    days_asked,
+  }
 }
 
 export query outlook(user: User, db: State, now: Now, singer_id: Text) -> Outlook {
@@ -81,7 +91,8 @@ export query outlook(user: User, db: State, now: Now, singer_id: Text) -> Outloo
 
   (singer, season) = (access.singer(db, user, singer_id), reading.season(db, now))
   proof lemmas.counts_agree(db, season, clock, singer, singer, [])
-  Outlook(season, singer, singer.short_pieces(season))
+  asked = makeups.days_asked(season, singer, reading.requests_with(db, singer_id, :waiting))
+  Outlook(season, singer, asked, singer.short_pieces(season))
 }
 
 export mutation arrange(
@@ -158,7 +169,10 @@ pub fn tell_of_change(db: State, edit tx: Tx, was: Rehearsal) {
     line = match (singer.is_expected(was), singer.is_expected(changed)) {
       (false, false) => continue
       (true, true) if Meeting.of(was) == Meeting.of(changed) => continue
-      (_, true) => Line { words: when_and_where(changed), fact: :expected(was.id, Meeting.of(changed)) }
+      (_, true) => Line {
+        words: when_and_where(changed),
+        fact: :expected(was.id, Meeting.of(changed)),
+      }
       (true, false) => Line {
         words: "Your makeup on {dates.in_words(was.date)} is off.",
         fact: :called_off(was.id),

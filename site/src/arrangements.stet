@@ -60,7 +60,11 @@ fn title_of(season: Season, singer: Singer, arrangement: Arrangement) -> Text? {
 fn makeup_label(singer: Singer, rehearsal: Rehearsal) -> Str {
   if singer.is_expected(rehearsal) { return "Makeup" }
   if rehearsal.is_canceled { return "Canceled makeup" }
-  if rehearsal.voices.has(singer.voice_at(rehearsal)) { "Excused from makeup" } else { "Makeup for other voices" }
+  if rehearsal.voices.has(singer.voice_at(rehearsal)) {
+    "Excused from makeup"
+  } else {
+    "Makeup for other voices"
+  }
 }
 
 pub view ArrangementList(
@@ -120,7 +124,7 @@ pub view RepairForm(season: Season, outlook: Outlook) {
 
 // What a singer sees in place of that form.
 pub view WaysToCatchUp(season: Season, outlook: Outlook) {
-  live best = makeups.best_fit(season, outlook.singer, short_in(outlook))
+  live best = makeups.best_fit(season, outlook.singer, outlook.days_asked, short_in(outlook))
   live days = outlook.suggestions.filter(it => @best.has(it.id)).map(it => wording.day(it.date))
 
   if not @days.is_empty() {

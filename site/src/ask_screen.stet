@@ -36,7 +36,8 @@ view AskScreen(id: Text) at "/singers/{id}/ask" in Shell {
   live missed_ids = @missed.map(it => copy it.id)
   live short = @record.singer.cost_of_missing(@season, @missed_ids)
   live absent = @record.singer.missing(@missed_ids)
-  live suggested = makeups.suggestions(@season, @absent, @short)
+  live asked = makeups.days_asked(@season, @absent, @waiting)
+  live suggested = makeups.suggestions(@season, @absent, @asked, @short)
   live offers = @suggested.map(it => it.pick()).filter(it => @offered.has(it))
 
   <title>{@heading}</title>

@@ -68,6 +68,11 @@ view AnswerForm(season: Season, case: Case) {
           "Asked on {locale.moment_date(case.absence.asked_at, :month_and_day)}. The conductor can't see this."
         </figcaption>
       </figure>
+      for makeup in case.makeups_that_day {
+        <p class="alert warning">
+          "{@singer.name} has a makeup that day, {wording.hours(makeup)}. It stays booked and counted, whatever you answer."
+        </p>
+      }
       <Outcome season={season} case={case} helped={@remedy.applied_to(@singer)}/>
     </div>
     <div class="card stack">

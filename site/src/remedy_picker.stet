@@ -27,7 +27,7 @@ fn ignore_enter(event: KeyEvent) {
 // `offers` has the ids of the rehearsals that the singer said they could come to.
 pub view RemedyPicker(season: Season, outlook: Outlook, offers: [Text], edit ticked: Remedy) {
   live short = short_in(outlook)
-  live best = makeups.best_fit(season, outlook.singer, @short)
+  live best = makeups.best_fit(season, outlook.singer, outlook.days_asked, @short)
   live helped = Remedy { makeups: @best }.applied_to(outlook.singer)
   live beyond_repair = @short.filter(piece => @helped.gap(season, piece) > 0)
 
@@ -70,7 +70,9 @@ pub view RemedyPicker(season: Season, outlook: Outlook, offers: [Text], edit tic
               on.keydown={ignore_enter(event)}
             >
               <Program season={season} rehearsal={rehearsal}/>
-              if makeups.is_away_that_day(season, outlook.singer, rehearsal) {
+              if outlook.days_asked.has(rehearsal.date) {
+                <span class="badge warning">"Asked to be away"</span>
+              } else if makeups.is_away_that_day(season, outlook.singer, rehearsal) {
                 <span class="badge warning">"Away that day"</span>
               }
             </RehearsalChoice>

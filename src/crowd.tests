@@ -1,0 +1,74 @@
+// The desk of a large choir, in which everyone has asked to miss everything.
+import test_tabs { css }
+import server/scenarios { TestClient }
+import ../share/readiness { Singer }
+import ../share/season { Pick }
+import ../share/values { Voice }
+import ./absences
+import ./account { signed_in }
+import ./concerts { ConcertDetails }
+import ./desk
+import ./main { play }
+import ./people { profile_for }
+import ./pieces { PieceDetails }
+import ./rehearsals
+import ./roster
+import ./sample_choir { date_of, evening, march }
+
+// `regular` has the regular rehearsals, which are on Tuesdays from March 2.
+data Crowd { secretary: TestClient, singers: List<Singer>, regular: List<Pick> }
+
+// There are 30 pieces, and each week has a regular and an optional rehearsal of seven.
+fn Crowd.new(size: Int, weeks: Int) -> Crowd {
+  secretary = signed_in("secretary")
+  concert = ConcertDetails { title: "Carols", date: date_of(12, 24) }
+  concert_id = secretary.send(Server.concerts.add(concert))
+  var carols = List<Text>()
+  for number in 1..=30 {
+    carol = PieceDetails { title: "Carol {number}", composer: "", needed: 10 }
+    carols.push(secretary.send(Server.pieces.add(concert_id, carol)))
+  }
+
+  for week in 0..weeks {
+    program = List.filled_by(7, i => copy carols[(7 * week + i) % 30])
+    for (day, is_optional) in [(2, false), (6, true)] {
+      date = march(day).plus_days(7 * week) else never
+      secretary.send(Server.rehearsals.add(evening(date, program, is_optional), 1))
+    }
+  }
+
+  for number in 0..size {
+    profile = profile_for("Singer {number.zero_pad(3)}", voice: Voice.all[number % 4])
+    secretary.send(Server.people.invite("singer{number}@example.com", profile))
+  }
+
+  season = secretary.send(Server.rehearsals.current())
+  regular = season.rehearsals.filter(it => not it.is_optional).map(it => it.pick())
+  singers = secretary.send(Server.roster.singers()).sorted_by(it => copy it.name)
+  Crowd { secretary, singers, regular }
+}
+
+fn Crowd.asks_for_all(self, singer: Singer) {
+  @secretary.send(Server.absences.ask(singer.id, @regular, [], "Abroad"))
+}
+
+test "the first and the last of 4,800 requests can be reached and answered"
+    with scenarios, test_tabs {
+  set_time_limit(5m)
+  play(() => {
+    crowd = Crowd(120, weeks: 40)
+    for singer in crowd.singers { crowd.asks_for_all(singer) }
+    tab = crowd.secretary.open_tab("/desk")
+    expect tab.texts(css("h1")) == ["Absence desk"]
+    tab.click(css(".request:first-child"))
+    expect tab.texts(css("h1")) == ["Singer 000 asks to miss Tue, Mar 2"]
+    tab.click("Excuse")
+    expect tab.texts(css(".request strong"))[0] == "Singer 001"
+
+    tab.click(css("section nav button", text: "96"))
+    tab.click(css(".request:last-child"))
+    expect tab.texts(css("h1")) == ["Singer 119 asks to miss Tue, Nov 30"]
+    tab.click("Decline")
+    expect tab.texts(css(".request strong")).last() == "Singer 118"
+  })
+}

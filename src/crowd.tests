@@ -72,3 +72,35 @@ test "the first and the last of 4,800 requests can be reached and answered"
     expect tab.texts(css(".request strong")).last() == "Singer 118"
   })
 }
+
+// All that the server sends to open a screen, whichever queries it calls.
+fn Crowd.bytes_for(self, address: Str) -> Int {
+  tab = @secretary.open_tab(address, browser: "new {scenarios.now()}")
+  size = tab.received_text().size
+  tab.close()
+  size
+}
+
+test "what a screen loads doesn't grow with other singers' requests" with scenarios, test_tabs {
+  set_time_limit(5m)
+  play(() => {
+    crowd = Crowd(120, weeks: 40)
+    first = copy crowd.singers[0]
+    crowd.asks_for_all(first)
+    screens = [
+      "/desk/{first.id}/{crowd.regular[0].id}",
+      "/singers/{first.id}",
+      "/singers/{first.id}/ask",
+    ]
+    alone = screens.map(it => crowd.bytes_for(it))
+
+    // The desk has to show some of them, so it may grow until it has a screenful.
+    crowd.asks_for_all(crowd.singers[1])
+    screenful = crowd.bytes_for("/desk")
+    for (from, to) in [(2, 3), (3, 120)] {
+      for singer in crowd.singers[from..to] { crowd.asks_for_all(singer) }
+      for i, it in screens { expect crowd.bytes_for(it) <= alone[i] }
+      expect crowd.bytes_for("/desk") < screenful + screenful / 10
+    }
+  })
+}

@@ -9,7 +9,6 @@ The brief leaves these open. Each has the answer that the app gives today.
 - **May a secretary who sings answer their own request?** Yes, since most choirs have only one secretary.
 - **What if the conductor is made a secretary?** They're then no longer the conductor, and can read every reason, old ones too. The form warns whoever gives that role.
 - **May the secretary record a makeup after it has happened?** No. So someone who turned up unbooked gets no credit, and releasing a past makeup can't be undone.
-- **Should the desk be limited?** It loads every waiting request at once. With 120 singers and 40 optional rehearsals to come, 700 requests take half a second, and with 4,800 it doesn't open. Nor is there a limit on how often a singer asks and takes back, though each request emails the secretaries.
 - **How long are reasons kept?** For good, unless the request is taken back. Once its rehearsal is no longer listed, no screen can show or delete one.
 
 ## Rules that must always hold
@@ -65,4 +64,6 @@ The brief leaves these open. Each has the answer that the app gives today.
 - Someone who is let in has been singing since that day, unless the secretary gives another date. A second invitation keeps the first one's date in the same way.
 - Bringing back someone who had left excuses them from each rehearsal that began in between, with no email. The secretary can take those absences back.
 - Each date that a singer ticks is a request of its own. One leaves the desk while its rehearsal is canceled, or its singer is marked as having left.
-- The desk lists the soonest rehearsal's requests first, and each rehearsal's in the order in which they were made.
+- The desk lists the soonest rehearsal's requests first, and each rehearsal's in the order in which they were made. It shows 50 to a page, and an answer leads back to the page that its request was on.
+- What's loaded for one request doesn't grow with other singers' requests.
+- There's no limit on how often a singer asks and takes back, though each request emails the secretaries.

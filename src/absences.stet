@@ -52,7 +52,7 @@ pub fn get(db: State, user: User, singer_id: Str, rehearsal_id: Str) -> Absence 
     else fail calls.not_found("That request has been taken back.")
 }
 
-pub fn in_season(db: State, user: User, season: Season, singer_id: Str) -> List<Absence> {
+fn in_season(db: State, user: User, season: Season, singer_id: Str) -> List<Absence> {
   claim every it in result { it.singer_id == singer_id }
 
   // The proof in privacy.stet can follow a note that's read in `map`, but not in `filter_map`.

@@ -151,14 +151,17 @@ test "a secretary who becomes the conductor loses the reasons at once" with scen
   play(() => {
     (sample, (di, di_id)) = (SampleChoir(), invited("Di", :secretary))
     sample.ann_asks([9])
-    expect di.send(Server.desk.cases())[0].absence.reason == "Hospital visit"
+    opening = Server.desk.case_for(sample.ann_id, sample.rehearsal(9).id)
+    expect di.send(Server.desk.page(1)).requests[0].absence.reason == "Hospital visit"
+    expect di.send(opening)?.absence.reason == "Hospital visit"
 
     listed =
       sample.secretary.send(Server.people.list()).first_where(it => it.id == di_id) else never
     _ = sample.secretary.send(
       Server.people.update(di_id, Edit.of(listed.profile, profile_for("Di", :conductor)))
     )
-    expect di.send(Server.desk.cases()) fails e and e.kind is :forbidden
+    expect di.send(Server.desk.page(1)) fails e and e.kind is :forbidden
+    expect di.send(opening) fails e and e.kind is :forbidden
     expect di.send(Server.absences.record(sample.ann_id)) fails e and e.kind is :forbidden
   })
 }

@@ -1,6 +1,6 @@
 // The desk of a large choir, in which everyone has asked to miss everything.
 import test_tabs { css }
-import server/scenarios { TestClient }
+import server/scenarios { TestClient, wait }
 import ../share/readiness { Singer }
 import ../share/season { Pick }
 import ../share/values { Voice }
@@ -102,5 +102,39 @@ test "what a screen loads doesn't grow with other singers' requests" with scenar
       for i, it in screens { expect crowd.bytes_for(it) <= alone[i] }
       expect crowd.bytes_for("/desk") < screenful + screenful / 10
     }
+  })
+}
+
+test "the pages have each request once, by its rehearsal and then by when it was made"
+    with scenarios {
+  set_time_limit(2m)
+  play(() => {
+    crowd = Crowd(17, weeks: 6)
+    askers = crowd.singers.reversed()
+    for singer in askers {
+      crowd.asks_for_all(singer)
+      wait(1s)
+    }
+
+    pages = [1, 2, 3].map(number => crowd.secretary.send(Server.desk.page(number)))
+    expect pages.map(it => (it.number, it.page_count, it.requests.size))
+      == [(1, 3, 50), (2, 3, 50), (3, 3, 2)]
+    expect pages.flat_map(page => page.requests.map(it => (copy it.rehearsal.id, copy it.name)))
+      == crowd.regular.flat_map(missed => askers.map(it => (copy missed.id, copy it.name)))
+    for (wanted, index) in [(Int.min_value(), 0), (0, 0), (4, 2), (Int.max_value(), 2)] {
+      expect crowd.secretary.send(Server.desk.page(wanted)) == pages[index]
+    }
+  })
+}
+
+test "answering the only request on the last page leads to the page before"
+    with scenarios, test_tabs {
+  set_time_limit(2m)
+  play(() => {
+    crowd = Crowd(17, weeks: 3)
+    for singer in crowd.singers { crowd.asks_for_all(singer) }
+    tab = crowd.secretary.open_tab("/desk?page=2")
+    for target in [css(".request"), css("button", text: "Excuse")] { tab.click(target) }
+    expect tab.count(css(".request")) == 50 and tab.count(css("section nav")) == 0
   })
 }

@@ -7,7 +7,7 @@ import ../share/makeups
 import ../share/makeups { Remedy }
 import ../share/readiness { covers, Singer }
 import ../share/season { Piece, Rehearsal, Season }
-import ../share/values { Reply, Status }
+import ../share/values { Reply, Status, Voice }
 import ./absences
 import ./absences { Absence }
 import ./access
@@ -31,23 +31,32 @@ pub data Case {
   makeups_that_day: List<Rehearsal>,  // at other rehearsals, where they're expected
 }
 
-// Whether it warns of just the pieces that the absence would leave shorter, and each of its tallies
-// is what the saved rows give.
-pub spec fn Case.is_accurate(self, db: State, today: time.Date) -> Bool {
-  (singer_id, dates_missed) = (@absence.singer_id, [@absence.rehearsal_id])
-  (every it in @outlook.shortfalls {
+// Whether `shortfalls` has just the pieces that the absence would leave shorter, each with the
+// count that the saved rows give.
+spec fn is_true_warning(
+  db: State,
+  today: time.Date,
+  absence: Absence,
+  shortfalls: [Tally],
+) -> Bool {
+  (singer_id, dates_missed) = (absence.singer_id, [absence.rehearsal_id])
+  (every it in shortfalls {
     facts.is_piece(db, it.piece)
       and it.count == facts.count(db, singer_id, it.piece.id, dates_missed)
       and facts.would_cost(db, singer_id, it.piece.id, dates_missed)
   })
-    and (every id: Text {
+    and every id: Text {
       if facts.is_to_come(db, id, today) and facts.would_cost(db, singer_id, id, dates_missed) {
-        any it in @outlook.shortfalls { it.piece.id == id }
+        any it in shortfalls { it.piece.id == id }
       }
-    })
-    and every it in @missed {
-      it.count == facts.count(db, singer_id, it.piece.id, dates_missed)
     }
+}
+
+// Whether its warning and each of its tallies are what the saved rows give.
+pub spec fn Case.is_accurate(self, db: State, today: time.Date) -> Bool {
+  is_true_warning(db, today, @absence, @outlook.shortfalls) and every it in @missed {
+    it.count == facts.count(db, @absence.singer_id, it.piece.id, [@absence.rehearsal_id])
+  }
 }
 
 // The same, for a season and a singer that have been read.
@@ -103,28 +112,78 @@ fn open_case(season: Season, singer: Singer, absence: Absence, waiting: [Text]) 
   Case { absence, rehearsal, outlook, missed, also_asked, makeups_that_day }
 }
 
-// The soonest rehearsals come first.
-export query cases(user: User, db: State, now: Now) -> List<Case> {
+// Returns none if that request isn't waiting for an answer.
+export query case_for(
+  user: User,
+  db: State,
+  now: Now,
+  singer_id: Text,
+  rehearsal_id: Text,
+) -> Case? {
   spec clock = db.choir.local_time(now)
-  claim if succeeds {
-    every it in result { it.is_accurate(db, clock.date) }
+  claim if succeeds and result is some(case) { case.is_accurate(db, clock.date) }
+  claim if succeeds and result is some(case) {
+    every it in case.outlook.suggestions { facts.is_free_on(db, singer_id, it.date) }
   }
 
   access.permit(user, :manage)
+  singer = try reading.singer(db, singer_id)
+  absence = try absences.find(db, user, singer_id, rehearsal_id)
   season = reading.season(db, now)
-  var found = List<Case>()
-  for singer in reading.singers(db) {
-    waiting = reading.requests_with(db, singer.id, :waiting)
-    for absence in absences.in_season(db, user, season, singer.id) {
-      invariant every it in found { it.is_accurate(db, clock.date) }
+  case = try open_case(season, singer, absence, reading.requests_with(db, singer_id, :waiting))
+  proof lemmas.case_is_accurate(db, season, clock, singer, case)
+  case
+}
 
-      case = open_case(season, singer, absence, waiting) else continue
-      proof lemmas.case_is_accurate(db, season, clock, singer, case)
-      found.push(case)
-    }
+// As much of a Case as the desk's list shows.
+pub data Request {
+  absence: Absence,
+  name: Text,
+  voice: Voice,
+  rehearsal: Rehearsal,
+  shortfalls: List<Tally>,
+}
+
+// Pages are numbered from 1.
+pub data Page { requests: List<Request>, number: Size, page_count: Size }
+
+const page_size = 50
+
+// Answers shorten the list, so a number that's past its end gives the last page.
+export query page(user: User, db: State, now: Now, wanted: Int) -> Page {
+  spec clock = db.choir.local_time(now)
+  claim if succeeds {
+    every it in result.requests { is_true_warning(db, clock.date, it.absence, it.shortfalls) }
   }
 
-  found.sorted_by(it => (it.rehearsal.date, it.rehearsal.starts, it.absence.asked_at))
+  access.permit(user, :manage)
+  queue = in_order(db, reading.season(db, now))
+  page_count = max(1, queue.size.ceil_div(page_size))
+  number = wanted.clamp(1, page_count)
+  var requests = List<Request>()
+  for (singer_id, rehearsal_id) in queue[
+    (number - 1) * page_size..min(number * page_size, queue.size)
+  ] {
+    Case { absence, rehearsal, outlook, .. } = case_for(user, db, now, singer_id, rehearsal_id)
+      else panic("each request in the queue is waiting for an answer")
+    Singer { name, voice, .. } = outlook.singer
+    requests.push(Request { absence, name, voice, rehearsal, shortfalls: outlook.shortfalls })
+  }
+
+  Page { requests, number, page_count }
+}
+
+// The key of each request that's waiting for an answer. The soonest rehearsals come first.
+fn in_order(db: State, season: Season) -> List<(Text, Text)> {
+  reading.singers(db)
+    .flat_map(singer => season.rehearsals.filter_map(it => {
+      key = (copy singer.id, copy it.id)
+      absence = try db.absences.get(key)
+      if absence.status is not :waiting or not singer.is_called(it) { return none }
+      some(((it.date, it.starts, absence.asked_at), key))
+    }))
+    .sorted_by(it => it.0)
+    .map(it => copy it.1)
 }
 
 export query spare(user: User, db: State, now: Now) -> List<Arrangement> {
@@ -196,9 +255,6 @@ export mutation reopen(user: User, edit db: State, edit tx: Tx, seen: Seen<Absen
 fn current_case(db: State, user: User, now: Moment, seen: Absence) -> Case {
   spec clock = db.choir.local_time(now)
   claim if succeeds { result.is_accurate(db, clock.date) }
-  claim if succeeds {
-    every it in result.outlook.suggestions { facts.is_free_on(db, seen.singer_id, it.date) }
-  }
 
   singer = access.singer(db, user, seen.singer_id)
   absence = absences.get(db, user, seen.singer_id, seen.rehearsal_id)
@@ -206,11 +262,8 @@ fn current_case(db: State, user: User, now: Moment, seen: Absence) -> Case {
     fail calls.invalid("That request has already been answered.")
   }
 
-  season = reading.season(db, now)
-  case = open_case(season, singer, absence, reading.requests_with(db, singer.id, :waiting))
+  case_for(user, db, now, seen.singer_id, seen.rehearsal_id)
     else fail calls.invalid("{singer.name} is no longer expected at that rehearsal.")
-  proof lemmas.case_is_accurate(db, season, clock, singer, case)
-  case
 }
 
 fn set_status(edit db: State, absence: Absence, status: Status, reply: Reply) {

@@ -71,7 +71,7 @@ test "a request that was taken back, or whose rehearsal is off, can't be answere
       and e.message == "That request has been taken back."
     expect sample.secretary.send(Server.desk.answer(sixteenth, :decline, "")) fails e
       and e.message == "Ann is no longer expected at that rehearsal."
-    expect sample.secretary.send(Server.desk.cases()).is_empty()
+    expect sample.requests().is_empty()
   })
 }
 
@@ -319,7 +319,7 @@ test "a singer who has left is off the desk until they come back" with scenarios
     sample.ann_asks([9])
     for (has_left, waiting) in [(true, 0), (false, 1)] {
       sample.secretary.send(Server.people.set_disabled(sample.ann_id, has_left))
-      expect sample.secretary.send(Server.desk.cases()).size == waiting
+      expect sample.requests().size == waiting
     }
   })
 }

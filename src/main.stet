@@ -27,7 +27,8 @@ claim never uses private_rows.read_as except [access.note]
 claim never uses access.note except [
   absences.record,
   absences.take_back,
-  desk.cases,
+  desk.case_for,
+  desk.page,
   desk.answer,
   desk.reopen,
 ]

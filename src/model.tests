@@ -215,11 +215,11 @@ fn send(sample: SampleChoir, step: Step) -> scenarios.Reply? {
     :take_back(who, day) =>
       client_of(sample, who).post_call(Server.absences.take_back(try request(sample, who, day)))
     :answer(who, day, is_excused) => {
-      case = try secretary.send(Server.desk.cases()).first_where(
+      listed = try sample.requests().first_where(
         it => it.absence.singer_id == id_of(sample, who) and it.rehearsal.date == march(day.number)
       )
       given: Answer = if is_excused { :excuse(Remedy {}) } else { :decline }
-      secretary.post_call(Server.desk.answer(Seen.of(case), given, ""))
+      secretary.post_call(Server.desk.answer(Seen.of(sample.open(listed)), given, ""))
     }
     :reopen(who, day) => secretary.post_call(Server.desk.reopen(try request(sample, who, day)))
     :book(who) => arrange(sample, who, Remedy { makeups: sample.ids([13]) })
@@ -257,9 +257,11 @@ fn compare(steps: [Step]) {
       expect figures(outlook_of(sample, who)) == model.outlook(who, short)
     }
 
-    desk = sample.secretary.send(Server.desk.cases()).map(it => {
+    desk = sample.requests().map(it => {
+      outlook = sample.open(it).outlook
+      expect it.shortfalls == outlook.shortfalls
       who: Who = if it.absence.singer_id == sample.ann_id { :ann } else { :bo }
-      (Int(it.rehearsal.date.day), who, figures(it.outlook))
+      (Int(it.rehearsal.date.day), who, figures(outlook))
     })
 
     expect desk == model.desk()

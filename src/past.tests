@@ -53,8 +53,8 @@ fn follow_di(steps: [Step]) {
         _ = secretary.post_call(Server.people.invite("di@example.com", undated))
       }
       :ask => _ = secretary.post_call(Server.absences.ask(id, [next.pick()], [], "Flu"))
-      :decline => if secretary.send(Server.desk.cases()).last() is some(case) {
-        secretary.send(Server.desk.answer(Seen.of(case), :decline, ""))
+      :decline => if sample.requests().last() is some(request) {
+        secretary.send(Server.desk.answer(Seen.of(sample.open(request)), :decline, ""))
       }
       :book => if di_in(sample) is not none {
         seen = Seen.of(secretary.send(Server.remedies.outlook(id)))

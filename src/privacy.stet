@@ -120,10 +120,29 @@ pub fn not_in_record(
   is_same
 }
 
-pub fn not_in_cases(edit db: State, user: User, secret: Rewording, now: Moment) -> ProofOnly<Bool> {
+pub fn not_in_case(
+  edit db: State,
+  user: User,
+  secret: Rewording,
+  now: Moment,
+  singer_id: Text,
+  rehearsal_id: Text,
+) -> ProofOnly<Bool> {
   claim result
 
-  is_blind(edit db, user, secret, it => desk.cases(user, it, now))
+  is_blind(edit db, user, secret, it => desk.case_for(user, it, now, singer_id, rehearsal_id))
+}
+
+pub fn not_in_page(
+  edit db: State,
+  user: User,
+  secret: Rewording,
+  now: Moment,
+  wanted: Int,
+) -> ProofOnly<Bool> {
+  claim result
+
+  is_blind(edit db, user, secret, it => desk.page(user, it, now, wanted))
 }
 
 pub fn not_in_spare(edit db: State, user: User, secret: Rewording, now: Moment) -> ProofOnly<Bool> {

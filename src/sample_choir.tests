@@ -17,7 +17,7 @@ import ../share/values { Voice }
 import ./absences { Record }
 import ./account { signed_in }
 import ./concerts { ConcertDetails }
-import ./desk { Answer, Case }
+import ./desk { Answer, Case, Request }
 import ./people { Profile, invited }
 import ./pieces { PieceDetails }
 import ./rehearsals
@@ -158,10 +158,18 @@ pub fn SampleChoir.arrange_for_ann(self, remedy: Remedy) {
   @secretary.send(Server.remedies.arrange(Seen.of(@anns_outlook()), remedy))
 }
 
+pub fn SampleChoir.requests(self) -> List<Request> { @secretary.send(Server.desk.page(1)).requests }
+
+pub fn SampleChoir.open(self, request: Request) -> Case {
+  @secretary.send(Server.desk.case_for(request.absence.singer_id, request.rehearsal.id))
+    else panic("a request on the desk can be opened")
+}
+
 // The first request that's waiting for that day.
 pub fn SampleChoir.case(self, day: Int) -> Case {
-  cases = @secretary.send(Server.desk.cases())
-  cases.first_where(it => it.rehearsal.date == march(day)) else panic("nobody has asked")
+  @open(
+    @requests().first_where(it => it.rehearsal.date == march(day)) else panic("nobody has asked")
+  )
 }
 
 pub fn SampleChoir.answer(self, day: Int, given: Answer) {

@@ -16,16 +16,18 @@ import ./shell { Shell }
 import ./stave { Legend, Standings }
 import ./wording
 
+// `page` is the page of the desk to go back to.
 view CaseScreen(
   singer_id: Text,
   rehearsal_id: Text,
+  page: Int = 1,
 ) at "/desk/{singer_id}/{rehearsal_id}" in Shell {
   live season = await Server.rehearsals.current()
-  live cases = await Server.desk.cases()
-  live theirs = @cases.filter(it => it.absence.singer_id == singer_id)
+  live found = await Server.desk.case_for(singer_id, rehearsal_id)
+  live back: Href = if page == 1 { "/desk" } else { "/desk?page={page}" }
 
   <title>"A request"</title>
-  if @theirs.first_where(it => it.rehearsal.id == rehearsal_id) is some(case) {
+  if @found is some(case) {
     <header>
       <hgroup>
         <h1>"{case.outlook.singer.name} asks to miss {wording.day(case.rehearsal.date)}"</h1>
@@ -35,15 +37,15 @@ view CaseScreen(
         </p>
       </hgroup>
     </header>
-    <AnswerForm season={@season} case={case}/>
+    <AnswerForm season={@season} case={case} back={@back}/>
   } else {
     <p class="empty">
-      "This request is no longer waiting for an answer."<a href="/desk">"Back to the desk"</a>
+      "This request is no longer waiting for an answer."<a href={@back}>"Back to the desk"</a>
     </p>
   }
 }
 
-view AnswerForm(season: Season, case: Case) {
+view AnswerForm(season: Season, case: Case, back: Href) {
   live decision = calls.deciding_on(case)
   var ticked = Remedy {}
   live remedy = still_offered(@ticked, case.outlook)
@@ -56,7 +58,7 @@ view AnswerForm(season: Season, case: Case) {
     news = "{@singer.name} is {if is_excused { "excused" } else { "still expected" }}."
     await Server.desk.answer(@decision.seen, given, reply)
     toasts.show(news, kind: :success)
-    router.push("/desk")
+    router.push(back)
   }
 
   <form class="case" on.submit={send(form)}>

@@ -1,7 +1,8 @@
 // The secretary's first screen, with everything that needs them.
 import icons { Icon }
+import extra/data_table/pagination
 import ../../src/choir
-import ../../src/desk { Case }
+import ../../src/desk { Page, Request }
 import ../../src/people
 import ../../src/rehearsals
 import ../../src/roster
@@ -11,8 +12,8 @@ import ./rehearsal_parts { DateTile }
 import ./shell { Shell }
 import ./wording
 
-view DeskScreen() at "/desk" in Shell {
-  live cases = await Server.desk.cases()
+view DeskScreen(edit page: Int = 1) at "/desk" in Shell {
+  live listed = await Server.desk.page(@page)
   live spare = await Server.desk.spare()
   live season = await Server.rehearsals.current()
   live singers = await Server.roster.singers()
@@ -39,7 +40,7 @@ view DeskScreen() at "/desk" in Shell {
   if not @is_set_up {
     <FirstSteps settings={@settings} season={@season} singers={@singers}/>
   }
-  <Requests cases={@cases}/>
+  <Requests page={@listed} on.turn={@page = value}/>
   if @is_set_up {
     <div class="columns">
       <StillShort season={@season} singers={@singers}/>
@@ -50,32 +51,43 @@ view DeskScreen() at "/desk" in Shell {
   }
 }
 
-view Requests(cases: [Case]) {
+view Requests(page: Page, on.turn: Int) {
   <section>
     <h2>"Requests"</h2>
-    if cases.is_empty() { <p class="empty">"No requests are waiting."</p> }
+    if page.requests.is_empty() { <p class="empty">"No requests are waiting."</p> }
     <div class="choices">
-      for case in cases key (case.absence.singer_id, case.rehearsal.id) { <CaseLink case={case}/> }
+      for it in page.requests key (it.absence.singer_id, it.rehearsal.id) {
+        <RequestLink request={it} page={page.number}/>
+      }
     </div>
+    if page.page_count > 1 {
+      <pagination.Pagination
+        page={page.number}
+        page_count={page.page_count}
+        label="Pages of requests"
+        on.change={on.turn(value)}
+      />
+    }
   </section>
 }
 
-view CaseLink(case: Case) {
-  live singer = case.outlook.singer
-
-  <a class="choice request" href="/desk/{@singer.id}/{case.rehearsal.id}">
-    <DateTile date={case.rehearsal.date}/>
+view RequestLink(request: Request, page: Int) {
+  <a
+    class="choice request"
+    href="/desk/{request.absence.singer_id}/{request.rehearsal.id}?page={page}"
+  >
+    <DateTile date={request.rehearsal.date}/>
     <span class="grow">
-      <strong>{@singer.name}</strong>
-      <span class="muted">" · {@singer.voice.label} · {wording.day(case.rehearsal.date)}"</span>
-      <span class="excerpt">{case.absence.reason}</span>
+      <strong>{request.name}</strong>
+      <span class="muted">" · {request.voice.label} · {wording.day(request.rehearsal.date)}"</span>
+      <span class="excerpt">{request.absence.reason}</span>
     </span>
     <span class="row">
-      if case.rehearsal.has_begun { <span class="badge warning">"Date has passed"</span> }
-      if case.outlook.shortfalls.is_empty() {
+      if request.rehearsal.has_begun { <span class="badge warning">"Date has passed"</span> }
+      if request.shortfalls.is_empty() {
         <span class="badge success">"Nothing falls short"</span>
       }
-      for it in case.outlook.shortfalls key it.piece.id {
+      for it in request.shortfalls key it.piece.id {
         <span class="badge danger">"{it.piece.title}: {it.count} of {it.piece.needed}"</span>
       }
     </span>

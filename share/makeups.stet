@@ -60,6 +60,18 @@ pub fn days_asked(season: Season, singer: Singer, waiting: [Text]) -> List<Date>
     .map(it => it.date)
 }
 
+// Whether it's still to come, on a day that they're neither excused from nor waiting to be.
+pub spec fn is_on_free_day(
+  extra: Rehearsal,
+  season: Season,
+  singer: Singer,
+  waiting: [Text],
+) -> Bool {
+  season.rehearsals.has(extra) and not extra.has_begun and every other in season.rehearsals {
+    if singer.excused.has(other.id) or waiting.has(other.id) { other.date != extra.date }
+  }
+}
+
 // This calls none of the code that it checks.
 spec fn could_make_up(
   extra: Rehearsal,

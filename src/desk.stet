@@ -92,6 +92,10 @@ fn open_case(season: Season, singer: Singer, absence: Absence, waiting: [Text]) 
     it.absence == absence and it.rehearsal.id == absence.rehearsal_id and it.fits(season, singer)
   }
 
+  claim if result is some(case) {
+    every it in case.outlook.suggestions { makeups.is_on_free_day(it, season, singer, waiting) }
+  }
+
   rehearsal = try season.rehearsal(absence.rehearsal_id)
   if absence.status is not :waiting or not singer.is_called(rehearsal) { return none }
   absent = singer.missing([rehearsal.id])
@@ -130,7 +134,9 @@ export query case_for(
   singer = try reading.singer(db, singer_id)
   absence = try absences.find(db, user, singer_id, rehearsal_id)
   season = reading.season(db, now)
-  case = try open_case(season, singer, absence, reading.requests_with(db, singer_id, :waiting))
+  waiting = reading.requests_with(db, singer_id, :waiting)
+  case = try open_case(season, singer, absence, waiting)
+  proof lemmas.days_are_free(db, season, clock, singer, waiting, case.outlook.suggestions)
   proof lemmas.case_is_accurate(db, season, clock, singer, case)
   case
 }

@@ -1,7 +1,9 @@
 // The step from the counting in share/ to the saved rows, which the queries' proofs take.
+import time { Date }
 import zone { LocalTime }
+import ../share/makeups
 import ../share/readiness { Singer }
-import ../share/season { Piece, Season }
+import ../share/season { Piece, Rehearsal, Season }
 import ./desk { Case }
 import ./facts
 import ./remedies { Subject }
@@ -73,6 +75,37 @@ pub proof fn case_is_accurate(
 
   counts_agree(db, season, clock, singer, singer, [])
   counts_agree(db, season, clock, singer, case.outlook.singer, [case.absence.rehearsal_id])
+}
+
+// The season has every rehearsal of a day that's still to come, so it hides no request.
+pub proof fn days_are_free(
+  db: State,
+  season: Season,
+  clock: LocalTime,
+  singer: Singer,
+  waiting: [Text],
+  offered: [Rehearsal],
+) {
+  require facts.is_season(db, season, clock), facts.is_singer(db, singer)
+  require every id: Text {
+    waiting.has(id) == (db.absences.row((singer.id, id))?.status == some(:waiting))
+  }
+
+  require every it in offered { makeups.is_on_free_day(it, season, singer, waiting) }
+
+  claim every it in offered { facts.is_free_on(db, singer.id, it.date) } by {
+    is_listed_on(db, season, clock, it.date)
+  }
+}
+
+proof fn is_listed_on(db: State, season: Season, clock: LocalTime, day: Date) {
+  require facts.is_season(db, season, clock), clock.date <= day
+
+  claim every id: Text {
+    if db.rehearsals.row(id) is some(saved) and saved.date == day {
+      season.rehearsals.has(facts.rehearsal(id, saved, clock))
+    }
+  }
 }
 
 pub proof fn release_is_harmless(

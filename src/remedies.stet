@@ -91,8 +91,15 @@ export query outlook(user: User, db: State, now: Now, singer_id: Text) -> Outloo
 
   (singer, season) = (access.singer(db, user, singer_id), reading.season(db, now))
   proof lemmas.counts_agree(db, season, clock, singer, singer, [])
-  asked = makeups.days_asked(season, singer, reading.requests_with(db, singer_id, :waiting))
-  Outlook(season, singer, asked, singer.short_pieces(season))
+  waiting = reading.requests_with(db, singer_id, :waiting)
+  found = Outlook(
+    season,
+    singer,
+    makeups.days_asked(season, singer, waiting),
+    singer.short_pieces(season),
+  )
+  proof lemmas.days_are_free(db, season, clock, singer, waiting, found.suggestions)
+  found
 }
 
 export mutation arrange(

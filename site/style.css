@@ -65,7 +65,8 @@ fieldset[name=code] { display: contents }
 a.choice { color: inherit; text-decoration: none }
 .done > svg { color: var(--success) }
 .request { flex-wrap: wrap }
-.request, .request .row { min-width: 0 }
+.request, .request .row { min-width: 0; max-width: 100% }
+.request .row { flex-wrap: wrap }
 .excerpt { display: block; overflow: hidden; text-overflow: ellipsis; white-space: nowrap }
 .written { white-space: pre-wrap; overflow-wrap: anywhere }
 .repair { max-width: 38rem; margin-block-start: 1.5rem }

@@ -166,10 +166,9 @@ export query page(user: User, db: State, now: Now, wanted: Int) -> Page {
   queue = in_order(db, reading.season(db, now))
   page_count = max(1, queue.size.ceil_div(page_size))
   number = wanted.clamp(1, page_count)
+  first = (number - 1) * page_size
   var requests = List<Request>()
-  for (singer_id, rehearsal_id) in queue[
-    (number - 1) * page_size..min(number * page_size, queue.size)
-  ] {
+  for (singer_id, rehearsal_id) in queue[first..min(first + page_size, queue.size)] {
     Case { absence, rehearsal, outlook, .. } = case_for(user, db, now, singer_id, rehearsal_id)
       else panic("each request in the queue is waiting for an answer")
     Singer { name, voice, .. } = outlook.singer

@@ -55,11 +55,6 @@ view Requests(page: Page, on.turn: Int) {
   <section>
     <h2>"Requests"</h2>
     if page.requests.is_empty() { <p class="empty">"No requests are waiting."</p> }
-    <div class="choices">
-      for it in page.requests key (it.absence.singer_id, it.rehearsal.id) {
-        <RequestLink request={it} page={page.number}/>
-      }
-    </div>
     if page.page_count > 1 {
       <pagination.Pagination
         page={page.number}
@@ -68,6 +63,11 @@ view Requests(page: Page, on.turn: Int) {
         on.change={on.turn(value)}
       />
     }
+    <div class="choices">
+      for it in page.requests key (it.absence.singer_id, it.rehearsal.id) {
+        <RequestLink request={it} page={page.number}/>
+      }
+    </div>
   </section>
 }
 

@@ -1,6 +1,7 @@
 import calls { Seen }
 import test_tabs { BrowserTab, css, open_tab }
 import server/scenarios { TestClient, anonymous, becomes_true, checkpoint, kill, move_clock, start }
+import ../share/makeups { Remedy }
 import ../share/season { RehearsalDetails }
 import ./absences
 import ./account { join_by_form, mailed_code, signed_in }
@@ -324,5 +325,23 @@ test "a new voice is for a rehearsal that turns out not to have begun, once the 
     moved = Settings { ..settings, zone: "America/New_York" }
     _ = sample.secretary.send(Server.choir.update(Edit.of(settings, moved)))
     expect voices_of(sample, sample.bo_id, [2, 9]) == [:bass, :alto]
+  })
+}
+
+test "a past makeup is listed by the voice that the singer had then" with scenarios, test_tabs {
+  play(() => {
+    sample = SampleChoir()
+    for day in [13, 20] {
+      sample.change(day, it => { it.voices = [:alto] })
+    }
+
+    sample.arrange_for_ann(Remedy { makeups: sample.ids([13, 20]) })
+    sample.ann_asks([20])
+    sample.answer(20, :excuse(Remedy {}))
+    skip_to(21, 9h)
+    sample.set_voice(sample.ann_id, :soprano)
+    tab = sample.secretary.open_tab("/singers/{sample.ann_id}")
+    expect tab.texts(css("#arrangements strong"))
+      == ["Makeup on Sat, Mar 13", "Excused from makeup on Sat, Mar 20"]
   })
 }

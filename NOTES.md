@@ -1,15 +1,10 @@
 # Notes
 
 ## Open questions
-The brief leaves these open. Each has the answer that the app gives today.
+Each has the answer that the app gives today.
 
-- **May the secretary excuse an absence and leave a piece short?** Yes. The shortfall stays on the desk until it's repaired.
-- **May the secretary say no?** Yes. A declined request leaves the singer expected, and they may ask again.
-- **Is a register taken?** No. A past rehearsal counts if the singer was expected there, so the secretary records a no-show as an absence afterward.
-- **May a secretary who sings answer their own request?** Yes, since most choirs have only one secretary.
-- **What if the conductor is made a secretary?** They're then no longer the conductor, and can read every reason, old ones too. The form warns whoever gives that role.
-- **May the secretary record a makeup after it has happened?** No. So someone who turned up unbooked gets no credit, and releasing a past makeup can't be undone.
-- **How long are reasons kept?** For good, unless the request is taken back. Once its rehearsal is no longer listed, no screen can show or delete one.
+- **Should Enter on a tick box send nothing when asking to miss dates too?** There it still presses "Send the request", with the dates that are ticked so far, once a reason has been typed.
+- **Should a backdated voice skip the time when someone had left?** It doesn't. Their absences were recorded when they came back, for the voice that they had then. So the new voice's sectionals in that time count until the secretary records those absences.
 
 ## Rules that must always hold
 
@@ -43,15 +38,21 @@ The brief leaves these open. Each has the answer that the app gives today.
 15. Unless the secretary gives it a date, no change of voice alters who was expected at a rehearsal that has begun.
 
 ## Other rules
+- The secretary may excuse an absence and leave a piece short. The shortfall stays on the desk until it's repaired.
+- The secretary may decline a request. The singer is then still expected, and may ask again.
+- No register is taken. A past rehearsal counts if the singer was expected there, so the secretary records a no-show as an absence afterward.
+- A makeup can't be recorded after it has happened. So someone who turned up unbooked gets no credit, and releasing a past makeup can't be undone.
+- A secretary who sings may answer their own request.
+- A conductor who is made a secretary is no longer the conductor, and can read every reason, old ones too. The form warns whoever gives that role.
 - A singer is expected at each regular rehearsal for their voice from the day that they joined, and at each optional one where they have a makeup, unless they're excused or it's canceled.
-- Whether someone was expected at a rehearsal goes by the voice that they had when it began, and the pieces that they sing by their present voice. A change of voice, by an edit or a second invitation, applies to the rehearsals that haven't begun.
+- Whether someone was expected at a rehearsal goes by the voice that they had when it began, and the pieces that they sing by their present voice. A change of voice, by an edit or a second invitation, applies to the rehearsals that haven't begun. It sends no email, even if it takes them out of a makeup.
 - When editing someone, the secretary can give a date, even with the voice unchanged. The voice then applies from the start of that day, and replaces any changes since. A date after today is refused.
 - A rehearsal that's after the day of a piece's concert doesn't count toward that piece.
 - Dates and times are the choir's own, in the time zone that the secretary chooses. That's UTC until they do.
 - Once someone has asked to miss a rehearsal, or has a makeup there, it can be canceled but not moved to another day or deleted.
 - A singer's tick is for the day that it showed. If that rehearsal is moved to another day, their offer to come to it is dropped, and so is a tick that they haven't yet sent.
 - A request's figures are the singer's plans, their count of each piece that they'd miss, their other waiting requests for rehearsals of those pieces, their makeups that day, and every rehearsal that could be booked as a makeup, with its mark. Other changes don't stop an answer.
-- An optional rehearsal on a day that the singer has asked to miss can still be booked from among the others. It's marked "Away that day" if an absence has been granted, and "Asked to be away" if one is only waiting, as on that request's own screen. A declined request rules nothing out.
+- An optional rehearsal on a day that the singer has asked to miss can still be booked from among the others. It's marked "Away that day" if an absence has been granted, and "Asked to be away" if one is only waiting, as on that request's own screen. A declined request rules nothing out, and one that's waiting does even while its rehearsal is canceled.
 - A request's screen says if the singer is expected at a makeup at another rehearsal that day. That makeup stays booked and counted.
 - Enter on a makeup's or a sit-out's tick box sends nothing, on a request or in "Repair the gap".
 - A makeup or a sit-out stays when its absence is taken back, since another absence may rest on it. The secretary is told when it's no longer needed, and releases it. Each is judged by itself, so releasing one can make another needed again.

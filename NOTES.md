@@ -25,7 +25,7 @@ Each has the answer that the app gives today.
 
 ### Privacy
 6. A reason is seen only by its singer and the secretary, and never by the conductor. So are the secretary's reply, and a request that's waiting.
-7. A reason is deleted with its request.
+7. A reason is deleted with its request, and is otherwise kept for good.
 
 ### Changes
 8. Only the secretary changes the concerts, the pieces, the rehearsals and who sings which part.

@@ -3,8 +3,8 @@
 ## Open questions
 Each has the answer that the app gives today.
 
-- **Should Enter on a tick box send nothing when asking to miss dates too?** There it still presses "Send the request", with the dates that are ticked so far, once a reason has been typed.
-- **Should a backdated voice skip the time when someone had left?** It doesn't. Their absences were recorded when they came back, for the voice that they had then. So the new voice's sectionals in that time count until the secretary records those absences.
+- **Should asking again for time away replace a declined stretch?** It does if the days are exactly the same, as it does for a single date. A declined stretch with other days stays listed, with its reason and reply.
+- **Should a stretch's screen list a rehearsal that the singer is already excused from?** It doesn't. It lists those where they're still expected, since only those cost anything.
 
 ## Rules that must always hold
 
@@ -12,7 +12,7 @@ Each has the answer that the app gives today.
 | Person | Sees | Does |
 |-|-|-|
 | A visitor, or someone waiting to be let in | Nothing about the choir | Joins, and signs in |
-| A singer | The pieces, the rehearsals, and their own absences, reasons and shortfalls | Asks to miss dates, and takes a request back |
+| A singer | The pieces, the rehearsals, and their own absences, reasons and shortfalls | Asks to miss dates or for time away, takes a request back, and comes back early |
 | The conductor | The pieces, the rehearsals, who is expected or excused, and who is short or sitting out | Changes nothing |
 | The secretary | Everything | Keeps the lists, answers requests, records absences for others, and gives out roles |
 
@@ -22,20 +22,22 @@ Each has the answer that the app gives today.
 3. Changing a rehearsal's program updates every shortfall.
 4. No piece that an absence would leave short is missing from the warning.
 5. A suggested makeup is an optional rehearsal that the singer can still go to, and that repairs part of the gap. None is on a day that they're excused from, or waiting to be.
+6. No rehearsal on a day of granted time away counts for that singer or is suggested to them, however the schedule or their voice changes.
 
 ### Privacy
-6. A reason is seen only by its singer and the secretary, and never by the conductor. So are the secretary's reply, and a request that's waiting.
-7. A reason is deleted with its request, and is otherwise kept for good.
+7. A reason is seen only by its singer and the secretary, and never by the conductor. So are the secretary's reply, a request that's waiting, and a stretch's first and last days.
+8. A reason is deleted with its request, and is otherwise kept for good.
 
 ### Changes
-8. Only the secretary changes the concerts, the pieces, the rehearsals and who sings which part.
-9. Only the secretary excuses an absence, books a makeup or has someone sit a piece out.
-10. A singer asks, or takes a request back, only for themselves, and only before the rehearsal begins.
-11. A makeup is booked only at an optional rehearsal for the singer's voice that's still to come and isn't canceled.
-12. No voice is called to two rehearsals at once.
-13. No absence, makeup or sit-out is left pointing at a rehearsal or a piece that's gone.
-14. Nothing is decided on figures that have changed since the secretary saw them.
-15. Unless the secretary gives it a date, no change of voice alters who was expected at a rehearsal that has begun.
+9. Only the secretary changes the concerts, the pieces, the rehearsals and who sings which part.
+10. Only the secretary excuses an absence, books a makeup or has someone sit a piece out.
+11. A singer asks, or takes a request back, only for themselves, and only before the rehearsal begins. Nothing that a singer does changes whether they were expected at a rehearsal that has begun.
+12. A makeup is booked only at an optional rehearsal for the singer's voice that's still to come, isn't canceled, and isn't in their granted time away.
+13. No voice is called to two rehearsals at once.
+14. No absence, makeup or sit-out is left pointing at a rehearsal or a piece that's gone.
+15. Nothing is decided on figures that have changed since the secretary saw them.
+16. Unless the secretary gives it a date, no change of voice alters who was expected at a rehearsal that has begun.
+17. A singer's waiting and granted stretches of time away never share a day.
 
 ## Other rules
 - The secretary may excuse an absence and leave a piece short. The shortfall stays on the desk until it's repaired.
@@ -46,15 +48,15 @@ Each has the answer that the app gives today.
 - A conductor who is made a secretary is no longer the conductor, and can read every reason, old ones too. The form warns whoever gives that role.
 - A singer is expected at each regular rehearsal for their voice from the day that they joined, and at each optional one where they have a makeup, unless they're excused or it's canceled.
 - Whether someone was expected at a rehearsal goes by the voice that they had when it began, and the pieces that they sing by their present voice. A change of voice, by an edit or a second invitation, applies to the rehearsals that haven't begun. It sends no email, even if it takes them out of a makeup.
-- When editing someone, the secretary can give a date, even with the voice unchanged. The voice then applies from the start of that day, and replaces any changes since. A date after today is refused.
+- When editing someone, the secretary can give a date, even with the voice unchanged. The voice then applies from the start of that day, and replaces any changes since. A date after today is refused. If it reaches back over a time when they had left, the new voice's sectionals in that time count until the secretary records those absences.
 - A rehearsal that's after the day of a piece's concert doesn't count toward that piece.
 - Dates and times are the choir's own, in the time zone that the secretary chooses. That's UTC until they do.
-- Once someone has asked to miss a rehearsal, or has a makeup there, it can be canceled but not moved to another day or deleted.
+- Once someone has asked to miss a rehearsal as a single date, or has a makeup there, it can be canceled but not moved to another day or deleted. Time away alone stops neither.
 - A singer's tick is for the day that it showed. If that rehearsal is moved to another day, their offer to come to it is dropped, and so is a tick that they haven't yet sent.
-- A request's figures are the singer's plans, their count of each piece that they'd miss, their other waiting requests for rehearsals of those pieces, their makeups that day, and every rehearsal that could be booked as a makeup, with its mark. Other changes don't stop an answer.
-- An optional rehearsal on a day that the singer has asked to miss can still be booked from among the others. It's marked "Away that day" if an absence has been granted, and "Asked to be away" if one is only waiting, as on that request's own screen. A declined request rules nothing out, and one that's waiting does even while its rehearsal is canceled.
+- A request's figures are its days, the rehearsals that it would miss, the singer's plans, their count of each piece that they'd miss, their other waiting requests for rehearsals of those pieces, their makeups that day, and every rehearsal that could be booked as a makeup, with its mark. Other changes don't stop an answer.
+- An optional rehearsal on a day that the singer has asked to miss can still be booked from among the others, unless it's in granted time away. It's marked "Away that day" if an absence has been granted, and "Asked to be away" if one is only waiting, as on that request's own screen. A declined request rules nothing out, and one that's waiting does even while its rehearsal is canceled.
 - A request's screen says if the singer is expected at a makeup at another rehearsal that day. That makeup stays booked and counted.
-- Enter on a makeup's or a sit-out's tick box sends nothing, on a request or in "Repair the gap".
+- Enter on a tick box sends nothing when asking, on a request, or in "Repair the gap".
 - A makeup or a sit-out stays when its absence is taken back, since another absence may rest on it. The secretary is told when it's no longer needed, and releases it. Each is judged by itself, so releasing one can make another needed again.
 - A singer who can't come to a makeup asks to miss it, like any other date. Releasing the makeup deletes that request, unless it was granted. Then that rehearsal isn't suggested or booked for them again until they take it back.
 - A piece stops being counted the day after its concert. A rehearsal is listed for a year, or for as long as one of its pieces is counted.
@@ -63,8 +65,19 @@ Each has the answer that the app gives today.
 - Makeups, absences and offers stay when only a rehearsal's hours change.
 - A singer's email leaves out whatever has been undone by the time that it's sent, and isn't sent if that's all of it.
 - Someone who is let in has been singing since that day, unless the secretary gives another date. A second invitation keeps the first one's date in the same way.
-- Bringing back someone who had left excuses them from each rehearsal that began in between, with no email. The secretary can take those absences back.
+- Bringing back someone who had left excuses them from each rehearsal that began in between, with no email, even if time away covers it too. The secretary can take those absences back.
 - Each date that a singer ticks is a request of its own. One leaves the desk while its rehearsal is canceled, or its singer is marked as having left.
 - The desk lists the soonest rehearsal's requests first, and each rehearsal's in the order in which they were made. It shows 50 to a page, and an answer leads back to the page that its request was on.
 - What's loaded for one request doesn't grow with other singers' requests.
 - There's no limit on how often a singer asks and takes back, though each request emails the secretaries.
+
+### Time away
+- A singer asks for a stretch, or the secretary does for them, with a first day, a last day and one reason. Both days are included, and it's 1 to 366 days long. It needn't hold a rehearsal. The form previews the cost and takes offers, and each secretary gets one email.
+- A singer can't ask for a past day, or one on which a rehearsal that they're called to has begun. The secretary can.
+- It's one request on the desk, ordered by its first day, ahead of that day's single requests. Its screen lists the rehearsals that they'd miss, and marks the booked makeups. The warning, the suggestions and the best fit are for missing them all.
+- The secretary excuses it, with any makeups and sit-outs, or declines it, and the singer gets one email. It can be reopened, unless it would then share a day with another that's waiting or granted.
+- While it waits, it costs nothing. Its days are ruled out of every suggestion, and their optional rehearsals are marked "Asked to be away". Those can be booked from any screen but its own. The warnings about the singer's other waiting requests include it, and it gets them too. A declined one has no effect.
+- Once it's granted, the singer is excused from every rehearsal on those days that they're called to, as the schedule stands at any time. A makeup that's already booked there stays booked, but doesn't count, and changes to it send no email. Booking a new one there is refused, also in the answer that grants it.
+- A single date can't be asked for inside a waiting or granted stretch. One that was asked for earlier keeps its own reason and answer. While a granted stretch covers it, the singer is excused whatever that answer was, and if it's waiting, it's off the desk.
+- The singer or the secretary can take a stretch back, or move its last day earlier, though not before its first. That needs no new answer and sends no email. A singer can give up only days that they could still ask for, whatever the answer was. Makeups and sit-outs stay. To stay away longer, they ask for another stretch.
+- The singer's season lists each stretch once, however old, with its days, reason and answer. The conductor sees just "Excused" at each rehearsal.

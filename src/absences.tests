@@ -133,6 +133,23 @@ test "a singer sees what the dates would cost before asking" with scenarios, tes
   })
 }
 
+test "Enter on a date's or an offer's tick box sends nothing" with scenarios, test_tabs {
+  play(() => {
+    sample = SampleChoir()
+    tab = sample.ann.open_tab("/singers/{sample.ann_id}/ask")
+    tab.click("Miss Tue, Mar 9")
+    tab.type("Reason", "A wedding")
+    for box in ["Miss Tue, Mar 9", "Miss Tue, Mar 16", "Can come on Sat, Mar 20"] {
+      for keys in ["enter", "shift+enter"] { tab.press_in(box, keys) }
+    }
+
+    wait(20s)
+    expect sample.anns_record().absences.is_empty()
+    tab.press_in("Send the request", "enter")
+    expect sample.anns_record().absences.size == 1
+  })
+}
+
 test "a singer is warned of what two waiting requests would cost together"
     with scenarios, test_tabs {
   play(() => {

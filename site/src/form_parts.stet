@@ -34,3 +34,9 @@ pub fn set_chosen<T: Equal + Copy + Owned>(edit chosen: List<T>, choice: T, is_c
   chosen.retain(other => other != choice)
   if is_chosen { chosen.push(choice) }
 }
+
+// On a tick box, a browser takes Enter to mean the form's first button. `on.keydown.enter` would
+// let that through while Shift is held.
+pub fn ignore_enter(event: KeyEvent) {
+  if event.key == "Enter" { event.prevent_default() }
+}

@@ -4,7 +4,7 @@ import time
 import ../../share/readiness { covers }
 import ../../share/season { Piece, Rehearsal, Season }
 import ../../share/values { Voice }
-import ./form_parts { set_chosen }
+import ./form_parts { ignore_enter, set_chosen }
 import ./wording
 
 pub view DateTile(date: time.Date) {
@@ -45,6 +45,7 @@ pub view RehearsalChoice<T: Equal + Copy + Owned>(
       aria-label="{verb} {wording.day(rehearsal.date)}"
       checked={@chosen.has(choice)}
       on.change={set_chosen(edit @chosen, choice, checked)}
+      on.keydown={ignore_enter(event)}
       ...
     />
     <DateTile date={rehearsal.date}/>

@@ -3,7 +3,7 @@ import ../../share/makeups
 import ../../share/makeups { Remedy }
 import ../../share/season { Piece, Season }
 import ../../src/remedies { Outlook }
-import ./form_parts { set_chosen }
+import ./form_parts { ignore_enter, set_chosen }
 import ./rehearsal_parts { Program, RehearsalChoice, Repairs }
 import ./wording
 
@@ -16,12 +16,6 @@ pub fn still_offered(ticked: Remedy, outlook: Outlook) -> Remedy {
     makeups: ticked.makeups.filter(id => offered.any(it => it.id == id)),
     sit_outs: ticked.sit_outs.filter(id => outlook.shortfalls.any(it => it.piece.id == id)),
   }
-}
-
-// On a tick box, a browser takes Enter to mean the form's first button. `on.keydown.enter` would
-// let that through while Shift is held.
-fn ignore_enter(event: KeyEvent) {
-  if event.key == "Enter" { event.prevent_default() }
 }
 
 // `offers` has the ids of the rehearsals that the singer said they could come to.
@@ -46,7 +40,6 @@ pub view RemedyPicker(season: Season, outlook: Outlook, offers: [Text], edit tic
         verb="Makeup on"
         choice={rehearsal.id}
         chosen={edit @ticked.makeups}
-        on.keydown={ignore_enter(event)}
       >
         <Repairs rehearsal={rehearsal} short={@short}/>
         <span class="row">
@@ -67,7 +60,6 @@ pub view RemedyPicker(season: Season, outlook: Outlook, offers: [Text], edit tic
               verb="Makeup on"
               choice={rehearsal.id}
               chosen={edit @ticked.makeups}
-              on.keydown={ignore_enter(event)}
             >
               <Program season={season} rehearsal={rehearsal}/>
               if outlook.days_asked.has(rehearsal.date) {

@@ -120,13 +120,18 @@ pub fn suggestions(
   })
 }
 
-// The ids of a few suggestions that repair as much as all of them would. None can be left out,
-// though a smaller set may exist.
-pub fn best_fit(season: Season, singer: Singer, asked: [Date], short: [Piece]) -> List<Text> {
+// The ids of a few of the `suggested` that repair as much as all of them would. None can be left
+// out, though a smaller set may exist.
+pub fn best_fit(
+  season: Season,
+  singer: Singer,
+  suggested: [Rehearsal],
+  short: [Piece],
+) -> List<Text> {
   var chosen = List<Text>()
   loop {
     helped = Remedy { makeups: copy chosen }.applied_to(singer)
-    chosen.push(most_useful(season, helped, asked, short) else break)
+    chosen.push(most_useful(season, helped, suggested, short) else break)
   }
 
   // Later choices can make an earlier one unnecessary.
@@ -140,9 +145,9 @@ pub fn best_fit(season: Season, singer: Singer, asked: [Date], short: [Piece]) -
 }
 
 // The earliest of the suggestions that repair the most pieces.
-fn most_useful(season: Season, singer: Singer, asked: [Date], pieces: [Piece]) -> Text? {
+fn most_useful(season: Season, singer: Singer, suggested: [Rehearsal], pieces: [Piece]) -> Text? {
   short = pieces.filter(piece => singer.gap(season, piece) > 0)
-  offered = suggestions(season, singer, asked, short)
+  offered = suggested.filter(it => is_open_to(it, singer) and short.any(piece => covers(it, piece)))
   offered.min_by(it => (-short.count(piece => covers(it, piece)), it.date, it.starts))?.id
 }
 

@@ -13,7 +13,7 @@ fn season_of(programs: Str) -> Season {
 
 fn fit(programs: Str) -> List<Text> {
   season = season_of(programs)
-  best_fit(season, alto(), [], season.pieces)
+  best_fit(season, alto(), suggestions(season, alto(), [], season.pieces), season.pieces)
 }
 
 test "one rehearsal that repairs two pieces is better than two" { expect fit("a b ab") == ["3"] }
@@ -67,7 +67,7 @@ test "the best fit repairs all that can be repaired, with nothing to spare" (
     [0, 1, 2].sum(piece => max(0, needs[piece] - attended.count(it => it.covered[piece])))
 
   short = singer.short_pieces(season)
-  chosen = best_fit(season, singer, asked, short)
+  chosen = best_fit(season, singer, suggestions(season, singer, asked, short), short)
   expect gap_left(season, singer, short, chosen) == beyond_repair
   for id in chosen {
     expect gap_left(season, singer, short, chosen.filter(other => other != id)) > beyond_repair

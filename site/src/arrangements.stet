@@ -124,7 +124,7 @@ pub view RepairForm(season: Season, outlook: Outlook) {
 
 // What a singer sees in place of that form.
 pub view WaysToCatchUp(season: Season, outlook: Outlook) {
-  live best = makeups.best_fit(season, outlook.singer, outlook.days_asked, short_in(outlook))
+  live best = makeups.best_fit(season, outlook.singer, outlook.suggestions, short_in(outlook))
   live days = outlook.suggestions.filter(it => @best.has(it.id)).map(it => wording.day(it.date))
 
   if not @days.is_empty() {

@@ -21,7 +21,7 @@ pub fn still_offered(ticked: Remedy, outlook: Outlook) -> Remedy {
 // `offers` has the ids of the rehearsals that the singer said they could come to.
 pub view RemedyPicker(season: Season, outlook: Outlook, offers: [Text], edit ticked: Remedy) {
   live short = short_in(outlook)
-  live best = makeups.best_fit(season, outlook.singer, outlook.days_asked, @short)
+  live best = makeups.best_fit(season, outlook.singer, outlook.suggestions, @short)
   live helped = Remedy { makeups: @best }.applied_to(outlook.singer)
   live beyond_repair = @short.filter(piece => @helped.gap(season, piece) > 0)
 

@@ -14,10 +14,11 @@ import ./remedies
 import ./remedies { Arrangement }
 import ./state { Note, State }
 
-// `offers` has the ids of the optional rehearsals that the singer said they could come to.
+// `id` is that of its rehearsal. `offers` has the ids of the optional rehearsals that the singer
+// said they could come to.
 pub data Absence {
   singer_id: Text,
-  rehearsal_id: Text,
+  id: Text,
   status: Status,
   asked_at: Moment,
   offers: List<Text>,
@@ -27,29 +28,20 @@ pub data Absence {
 
 pub data Record { singer: Singer, absences: List<Absence>, arrangements: List<Arrangement> }
 
-pub fn find(db: State, user: User, singer_id: Str, rehearsal_id: Str) -> Absence? {
+pub fn find(db: State, user: User, singer_id: Str, id: Str) -> Absence? {
   claim if result is some(it) {
     it.singer_id == singer_id
-      and it.rehearsal_id == rehearsal_id
-      and db.absences.row((singer_id, rehearsal_id))?.status == some(it.status)
+      and it.id == id
+      and db.absences.row((singer_id, id))?.status == some(it.status)
   }
 
-  note = try access.note(user, try db.notes.get((singer_id, rehearsal_id)))
-  state.Absence { status, asked_at, offers } = try db.absences.get((singer_id, rehearsal_id))
-  Absence {
-    singer_id,
-    rehearsal_id,
-    status,
-    asked_at,
-    offers,
-    reason: note.reason,
-    reply: note.reply,
-  }
+  note = try access.note(user, try db.notes.get((singer_id, id)))
+  state.Absence { status, asked_at, offers } = try db.absences.get((singer_id, id))
+  Absence { singer_id, id, status, asked_at, offers, reason: note.reason, reply: note.reply }
 }
 
-pub fn get(db: State, user: User, singer_id: Str, rehearsal_id: Str) -> Absence {
-  find(db, user, singer_id, rehearsal_id)
-    else fail calls.not_found("That request has been taken back.")
+pub fn get(db: State, user: User, singer_id: Str, id: Str) -> Absence {
+  find(db, user, singer_id, id) else fail calls.not_found("That request has been taken back.")
 }
 
 fn in_season(db: State, user: User, season: Season, singer_id: Str) -> List<Absence> {
@@ -125,11 +117,11 @@ fn check_can_ask(db: State, user: User, now: Moment, singer: Singer, pick: Pick)
 }
 
 export mutation take_back(user: User, edit db: State, edit tx: Tx, seen: Seen<Absence>) {
-  Absence { singer_id, rehearsal_id, .. } = seen.value
+  Absence { singer_id, id, .. } = seen.value
   _ = access.singer(db, user, singer_id)
-  _ = access.rehearsal_to_miss(db, user, tx.now, rehearsal_id)
-  seen.check_unchanged(get(db, user, singer_id, rehearsal_id))
-  db.remove_absence((singer_id, rehearsal_id))
+  _ = access.rehearsal_to_miss(db, user, tx.now, id)
+  seen.check_unchanged(get(db, user, singer_id, id))
+  db.remove_absence((singer_id, id))
 }
 
 // Keeps the rehearsals that began while a singer had left from counting once they're back. They're

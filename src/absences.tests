@@ -14,7 +14,7 @@ test "each date becomes a request that costs nothing yet, and outlasts a restart
     kill()
     start([])
     record = sample.anns_record()
-    expect record.absences.map(it => copy it.rehearsal_id) == sample.ids([9, 16])
+    expect record.absences.map(it => copy it.id) == sample.ids([9, 16])
     expect record.absences.all(it => it.status is :waiting and it.reason == "Hospital visit")
     expect record.singer.excused.is_empty()
   })
@@ -128,7 +128,7 @@ test "a singer sees what the dates would cost before asking" with scenarios, tes
     tab.click("Send the request")
     wait(20s)
     expect tab.is_visible("Your season")
-    expect sample.anns_record().absences.map(it => copy it.rehearsal_id) == sample.ids([9, 16])
+    expect sample.anns_record().absences.map(it => copy it.id) == sample.ids([9, 16])
     expect sample.case(9).absence.offers == sample.ids([20])
   })
 }
@@ -271,7 +271,7 @@ test "whenever a rehearsal is moved, a request names only days that the singer t
 
     season = sample.season()
     saved = sample.anns_record().absences
-    missed = saved.map(it => season.rehearsal(it.rehearsal_id)?.date.day else never)
+    missed = saved.map(it => season.rehearsal(it.id)?.date.day else never)
     offered = saved.flat_map(it => it.offers.map(id => season.rehearsal(id)?.date.day else never))
     match (day, timing) {
       (13, _) => expect missed == [9, 16] and offered == [20, 20]

@@ -119,7 +119,7 @@ test "the pages have each request once, by its rehearsal and then by when it was
     pages = [1, 2, 3].map(number => crowd.secretary.send(Server.desk.page(number)))
     expect pages.map(it => (it.number, it.page_count, it.requests.size))
       == [(1, 3, 50), (2, 3, 50), (3, 3, 2)]
-    expect pages.flat_map(page => page.requests.map(it => (copy it.rehearsal.id, copy it.name)))
+    expect pages.flat_map(page => page.requests.map(it => (copy it.absence.id, copy it.name)))
       == crowd.regular.flat_map(missed => askers.map(it => (copy missed.id, copy it.name)))
     for (wanted, index) in [(Int.min_value(), 0), (0, 0), (4, 2), (Int.max_value(), 2)] {
       expect crowd.secretary.send(Server.desk.page(wanted)) == pages[index]

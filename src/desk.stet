@@ -24,9 +24,9 @@ import ./state { Note, State }
 // changed, so it has to hold all that the figures on the request's screen depend on.
 pub data Case {
   absence: Absence,
-  rehearsal: Rehearsal,
+  rehearsals: List<Rehearsal>,  // those that they'd miss
   outlook: Outlook,
-  missed: List<Tally>,                // each piece on its program that's for the singer's voice
+  missed: List<Tally>,                // each piece on their programs that's for the singer's voice
   also_asked: List<Rehearsal>,        // the other rehearsals of those that they're waiting to miss
   makeups_that_day: List<Rehearsal>,  // at other rehearsals, where they're expected
 }
@@ -39,7 +39,7 @@ spec fn is_true_warning(
   absence: Absence,
   shortfalls: [Tally],
 ) -> Bool {
-  (singer_id, dates_missed) = (absence.singer_id, [absence.rehearsal_id])
+  (singer_id, dates_missed) = (absence.singer_id, [absence.id])
   (every it in shortfalls {
     facts.is_piece(db, it.piece)
       and it.count == facts.count(db, singer_id, it.piece.id, dates_missed)
@@ -55,7 +55,7 @@ spec fn is_true_warning(
 // Whether its warning and each of its tallies are what the saved rows give.
 pub spec fn Case.is_accurate(self, db: State, today: time.Date) -> Bool {
   is_true_warning(db, today, @absence, @outlook.shortfalls) and every it in @missed {
-    it.count == facts.count(db, @absence.singer_id, it.piece.id, [@absence.rehearsal_id])
+    it.count == facts.count(db, @absence.singer_id, it.piece.id, [@absence.id])
   }
 }
 
@@ -64,7 +64,7 @@ pub spec fn Case.fits(self, season: Season, singer: Singer) -> Bool {
   absent = @outlook.singer
   identical(absent, Singer { ..singer, excused: absent.excused })
     and (every id: Text {
-      absent.excused.has(id) == (singer.excused.has(id) or id == @absence.rehearsal_id)
+      absent.excused.has(id) == (singer.excused.has(id) or id == @absence.id)
     })
     and (every it in @outlook.shortfalls {
       season.pieces.has(it.piece)
@@ -86,17 +86,19 @@ pub spec fn Case.fits(self, season: Season, singer: Singer) -> Bool {
 fn open_case(season: Season, singer: Singer, absence: Absence, waiting: [Text]) -> Case? {
   claim (result is not none)
     == (absence.status is :waiting
-      and season.rehearsal(absence.rehearsal_id) is some(it)
+      and season.rehearsal(absence.id) is some(it)
       and singer.is_called(it))
   claim if result is some(it) {
-    it.absence == absence and it.rehearsal.id == absence.rehearsal_id and it.fits(season, singer)
+    it.absence == absence
+      and (every one in it.rehearsals { one.id == absence.id })
+      and it.fits(season, singer)
   }
 
   claim if result is some(case) {
     every it in case.outlook.suggestions { makeups.is_on_free_day(it, season, singer, waiting) }
   }
 
-  rehearsal = try season.rehearsal(absence.rehearsal_id)
+  rehearsal = try season.rehearsal(absence.id)
   if absence.status is not :waiting or not singer.is_called(rehearsal) { return none }
   absent = singer.missing([rehearsal.id])
   asked = makeups.days_asked(season, singer, waiting)
@@ -113,17 +115,11 @@ fn open_case(season: Season, singer: Singer, absence: Absence, waiting: [Text]) 
     it => it.date == rehearsal.date and absent.makeups.has(it.id) and absent.is_expected(it)
   )
   missed = remedies.tallies(season, absent, pieces)
-  Case { absence, rehearsal, outlook, missed, also_asked, makeups_that_day }
+  Case { absence, rehearsals: [rehearsal], outlook, missed, also_asked, makeups_that_day }
 }
 
 // Returns none if that request isn't waiting for an answer.
-export query case_for(
-  user: User,
-  db: State,
-  now: Now,
-  singer_id: Text,
-  rehearsal_id: Text,
-) -> Case? {
+export query case_for(user: User, db: State, now: Now, singer_id: Text, id: Text) -> Case? {
   spec clock = db.choir.local_time(now)
   claim if succeeds and result is some(case) { case.is_accurate(db, clock.date) }
   claim if succeeds and result is some(case) {
@@ -132,7 +128,7 @@ export query case_for(
 
   access.permit(user, :manage)
   singer = try reading.singer(db, singer_id)
-  absence = try absences.find(db, user, singer_id, rehearsal_id)
+  absence = try absences.find(db, user, singer_id, id)
   season = reading.season(db, now)
   waiting = reading.requests_with(db, singer_id, :waiting)
   case = try open_case(season, singer, absence, waiting)
@@ -146,7 +142,8 @@ pub data Request {
   absence: Absence,
   name: Text,
   voice: Voice,
-  rehearsal: Rehearsal,
+  date: time.Date,
+  has_begun: Bool,
   shortfalls: List<Tally>,
 }
 
@@ -168,11 +165,12 @@ export query page(user: User, db: State, now: Now, wanted: Int) -> Page {
   number = wanted.clamp(1, page_count)
   first = (number - 1) * page_size
   var requests = List<Request>()
-  for (singer_id, rehearsal_id) in queue[first..min(first + page_size, queue.size)] {
-    Case { absence, rehearsal, outlook, .. } = case_for(user, db, now, singer_id, rehearsal_id)
+  for (singer_id, id) in queue[first..min(first + page_size, queue.size)] {
+    Case { absence, rehearsals, outlook, .. } = case_for(user, db, now, singer_id, id)
       else panic("each request in the queue is waiting for an answer")
     Singer { name, voice, .. } = outlook.singer
-    requests.push(Request { absence, name, voice, rehearsal, shortfalls: outlook.shortfalls })
+    Rehearsal { date, has_begun, .. } = rehearsals[0]
+    requests.push(Request { absence, name, voice, date, has_begun, shortfalls: outlook.shortfalls })
   }
 
   Page { requests, number, page_count }
@@ -220,7 +218,7 @@ export mutation answer(
   match given {
     :excuse(remedy) => {
       set_status(edit db, case.absence, :excused, reply)
-      remedies.save(edit db, tx.now, case.outlook.singer, remedy, for_absence: case.rehearsal.id)
+      remedies.save(edit db, tx.now, case.outlook.singer, remedy, for_absence: case.absence.id)
     }
     :decline => set_status(edit db, case.absence, :declined, reply)
   }
@@ -234,7 +232,7 @@ export mutation answer(
 }
 
 fn in_words(db: State, case: Case, given: Answer) -> List<Line> {
-  (id, day) = (case.rehearsal.id, dates.in_words(case.rehearsal.date))
+  (id, day) = (case.absence.id, dates.in_words(case.rehearsals[0].date))
   :excuse(remedy) = given
     else return [Line { words: "You're still expected on {day}.", fact: :request(id, :declined) }]
 
@@ -245,14 +243,14 @@ fn in_words(db: State, case: Case, given: Answer) -> List<Line> {
 
 // Puts an answered request back on the desk.
 export mutation reopen(user: User, edit db: State, edit tx: Tx, seen: Seen<Absence>) {
-  day = dates.in_words(access.rehearsal_to_change(db, user, seen.value.rehearsal_id).date)
-  absence = absences.get(db, user, seen.value.singer_id, seen.value.rehearsal_id)
+  day = dates.in_words(access.rehearsal_to_change(db, user, seen.value.id).date)
+  absence = absences.get(db, user, seen.value.singer_id, seen.value.id)
   seen.check_unchanged(absence)
   set_status(edit db, absence, :waiting, "")
   news.tell(edit tx, absence.singer_id, "Your request was reopened", [
     Line {
       words: "The secretary is looking again at your request for {day}.",
-      fact: :request(absence.rehearsal_id, :waiting),
+      fact: :request(absence.id, :waiting),
     },
   ])
 }
@@ -262,17 +260,17 @@ fn current_case(db: State, user: User, now: Moment, seen: Absence) -> Case {
   claim if succeeds { result.is_accurate(db, clock.date) }
 
   singer = access.singer(db, user, seen.singer_id)
-  absence = absences.get(db, user, seen.singer_id, seen.rehearsal_id)
+  absence = absences.get(db, user, seen.singer_id, seen.id)
   if absence.status is not :waiting {
     fail calls.invalid("That request has already been answered.")
   }
 
-  case_for(user, db, now, seen.singer_id, seen.rehearsal_id)
+  case_for(user, db, now, seen.singer_id, seen.id)
     else fail calls.invalid("{singer.name} is no longer expected at that rehearsal.")
 }
 
 fn set_status(edit db: State, absence: Absence, status: Status, reply: Reply) {
-  Absence { singer_id, rehearsal_id, asked_at, offers, reason, .. } = absence
-  db.absences.put((singer_id, rehearsal_id), state.Absence { status, asked_at, offers })
-  db.notes.put((singer_id, rehearsal_id), Private(singer_id, Note { reason, reply }))
+  Absence { singer_id, id, asked_at, offers, reason, .. } = absence
+  db.absences.put((singer_id, id), state.Absence { status, asked_at, offers })
+  db.notes.put((singer_id, id), Private(singer_id, Note { reason, reply }))
 }

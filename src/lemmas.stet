@@ -74,7 +74,7 @@ pub proof fn case_is_accurate(
   claim case.is_accurate(db, clock.date)
 
   counts_agree(db, season, clock, singer, singer, [])
-  counts_agree(db, season, clock, singer, case.outlook.singer, [case.absence.rehearsal_id])
+  counts_agree(db, season, clock, singer, case.outlook.singer, [case.absence.id])
 }
 
 // The season has every rehearsal of a day that's still to come, so it hides no request.

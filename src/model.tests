@@ -194,7 +194,7 @@ fn record_of(sample: SampleChoir, who: Who) -> absences.Record {
 
 fn request(sample: SampleChoir, who: Who, day: Day) -> Seen<absences.Absence>? {
   id = sample.rehearsal(day.number).id
-  Seen.of(try record_of(sample, who).absences.first_where(it => it.rehearsal_id == id))
+  Seen.of(try record_of(sample, who).absences.first_where(it => it.id == id))
 }
 
 fn arrange(sample: SampleChoir, who: Who, remedy: Remedy) -> scenarios.Reply {
@@ -216,7 +216,7 @@ fn send(sample: SampleChoir, step: Step) -> scenarios.Reply? {
       client_of(sample, who).post_call(Server.absences.take_back(try request(sample, who, day)))
     :answer(who, day, is_excused) => {
       listed = try sample.requests().first_where(
-        it => it.absence.singer_id == id_of(sample, who) and it.rehearsal.date == march(day.number)
+        it => it.absence.singer_id == id_of(sample, who) and it.date == march(day.number)
       )
       given: Answer = if is_excused { :excuse(Remedy {}) } else { :decline }
       secretary.post_call(Server.desk.answer(Seen.of(sample.open(listed)), given, ""))
@@ -261,7 +261,7 @@ fn compare(steps: [Step]) {
       outlook = sample.open(it).outlook
       expect it.shortfalls == outlook.shortfalls
       who: Who = if it.absence.singer_id == sample.ann_id { :ann } else { :bo }
-      (Int(it.rehearsal.date.day), who, figures(outlook))
+      (Int(it.date.day), who, figures(outlook))
     })
 
     expect desk == model.desk()

@@ -126,11 +126,11 @@ pub fn not_in_case(
   secret: Rewording,
   now: Moment,
   singer_id: Text,
-  rehearsal_id: Text,
+  id: Text,
 ) -> ProofOnly<Bool> {
   claim result
 
-  is_blind(edit db, user, secret, it => desk.case_for(user, it, now, singer_id, rehearsal_id))
+  is_blind(edit db, user, secret, it => desk.case_for(user, it, now, singer_id, id))
 }
 
 pub fn not_in_page(

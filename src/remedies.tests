@@ -143,7 +143,7 @@ test "missing a makeup opens the gap again, and releasing it keeps the absence" 
     expect sample.anns_gaps() == ["Cantique 3"]
 
     sample.secretary.send(Server.remedies.release(Seen.of(sample.anns_record().arrangements[0])))
-    expect sample.anns_record().absences.map(it => copy it.rehearsal_id) == sample.ids([13, 23])
+    expect sample.anns_record().absences.map(it => copy it.id) == sample.ids([13, 23])
   })
 }
 

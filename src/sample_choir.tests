@@ -161,15 +161,13 @@ pub fn SampleChoir.arrange_for_ann(self, remedy: Remedy) {
 pub fn SampleChoir.requests(self) -> List<Request> { @secretary.send(Server.desk.page(1)).requests }
 
 pub fn SampleChoir.open(self, request: Request) -> Case {
-  @secretary.send(Server.desk.case_for(request.absence.singer_id, request.rehearsal.id))
+  @secretary.send(Server.desk.case_for(request.absence.singer_id, request.absence.id))
     else panic("a request on the desk can be opened")
 }
 
 // The first request that's waiting for that day.
 pub fn SampleChoir.case(self, day: Int) -> Case {
-  @open(
-    @requests().first_where(it => it.rehearsal.date == march(day)) else panic("nobody has asked")
-  )
+  @open(@requests().first_where(it => it.date == march(day)) else panic("nobody has asked"))
 }
 
 pub fn SampleChoir.answer(self, day: Int, given: Answer) {

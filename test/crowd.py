@@ -50,7 +50,7 @@ def add_crowd():
 def read_desk():
     pages = range(1, call("desk/page", wanted=1)["page_count"] + 1)
     listed = [it["absence"] for number in pages for it in call("desk/page", wanted=number)["requests"]]
-    return [(it["singer_id"], it["rehearsal_id"]) for it in listed]
+    return [(it["singer_id"], it["id"]) for it in listed]
 
 
 def check():
@@ -58,7 +58,7 @@ def check():
     waiting = add_crowd()
     assert len(waiting) == 4800 and call("desk/spare") == []
     for singer, rehearsal in [waiting[0], waiting[-1]]:
-        case = call("desk/case_for", singer_id=singer, rehearsal_id=rehearsal)
+        case = call("desk/case_for", singer_id=singer, id=rehearsal)
         call("desk/answer", seen=case, given="decline", reply="")
     assert read_desk() == waiting[1:-1]
     for export, (seconds, size) in costs.items():

@@ -9,15 +9,14 @@ import ./wording
 
 pub view AbsenceList(season: Season, record: Record, is_secretary: Bool) {
   // Those that are still to come go first.
-  live in_order =
-    record.absences.sorted_by(it => season.rehearsal(it.rehearsal_id)?.has_begun == true)
+  live in_order = record.absences.sorted_by(it => season.rehearsal(it.id)?.has_begun == true)
 
   <section id="absences">
     <h2>"Absences"</h2>
     if @in_order.is_empty() { <p class="muted">"None so far."</p> }
     <ul class="list">
-      for absence in @in_order key absence.rehearsal_id {
-        rehearsal = season.rehearsal(absence.rehearsal_id) else continue
+      for absence in @in_order key absence.id {
+        rehearsal = season.rehearsal(absence.id) else continue
         <AbsenceRow
           absence={absence}
           rehearsal={rehearsal}

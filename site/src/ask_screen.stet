@@ -17,8 +17,7 @@ view AskScreen(id: Text) at "/singers/{id}/ask" in Shell {
   live season = await Server.rehearsals.current()
   live record = await Server.absences.record(id)
   live is_secretary = @me.allowed.has(:manage)
-  live waiting =
-    @record.absences.filter(it => it.status is :waiting).map(it => copy it.rehearsal_id)
+  live waiting = @record.absences.filter(it => it.status is :waiting).map(it => copy it.id)
   live expected =
     @season.rehearsals.filter(it => @record.singer.is_expected(it) and not @waiting.has(it.id))
   live heading = if id == @me.id {

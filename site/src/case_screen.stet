@@ -17,22 +17,18 @@ import ./stave { Legend, Standings }
 import ./wording
 
 // `page` is the page of the desk to go back to.
-view CaseScreen(
-  singer_id: Text,
-  rehearsal_id: Text,
-  page: Int = 1,
-) at "/desk/{singer_id}/{rehearsal_id}" in Shell {
+view CaseScreen(singer_id: Text, id: Text, page: Int = 1) at "/desk/{singer_id}/{id}" in Shell {
   live season = await Server.rehearsals.current()
-  live found = await Server.desk.case_for(singer_id, rehearsal_id)
+  live found = await Server.desk.case_for(singer_id, id)
   live back: Href = if page == 1 { "/desk" } else { "/desk?page={page}" }
 
   <title>"A request"</title>
   if @found is some(case) {
     <header>
       <hgroup>
-        <h1>"{case.outlook.singer.name} asks to miss {wording.day(case.rehearsal.date)}"</h1>
+        <h1>"{case.outlook.singer.name} asks to miss {wording.day(case.rehearsals[0].date)}"</h1>
         <p>
-          "{case.outlook.singer.voice.label} · {wording.hours(case.rehearsal)} · "
+          "{case.outlook.singer.voice.label} · {wording.hours(case.rehearsals[0])} · "
           <a href="/singers/{singer_id}">"See their season"</a>
         </p>
       </hgroup>
@@ -101,7 +97,8 @@ view Outcome(season: Season, case: Case, helped: Singer) {
   live missed = case.missed.map(it => copy it.piece)
   live others = case.also_asked.map(it => copy it.id)
   live still_short = short_in(case.outlook).filter(piece => helped.gap(season, piece) > 0)
-  live present = Singer { ..helped, excused: helped.excused.filter(id => id != case.rehearsal.id) }
+  live ids = case.rehearsals.map(it => copy it.id)
+  live present = Singer { ..helped, excused: helped.excused.filter(id => not @ids.has(id)) }
 
   <h2>"If you excuse it"</h2>
   if @still_short.is_empty() {
@@ -109,7 +106,7 @@ view Outcome(season: Season, case: Case, helped: Singer) {
   } else {
     <p class="alert danger" role="status">"{wording.titles(@still_short)} would fall short."</p>
   }
-  <IfAllGranted season={season} singer={@present} missed={[case.rehearsal.id]} others={@others}/>
+  <IfAllGranted season={season} singer={@present} missed={@ids} others={@others}/>
   if not @missed.is_empty() {
     <Standings season={season} singer={helped} pieces={@missed}/>
     <Legend/>

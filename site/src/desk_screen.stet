@@ -64,7 +64,7 @@ view Requests(page: Page, on.turn: Int) {
       />
     }
     <div class="choices">
-      for it in page.requests key (it.absence.singer_id, it.rehearsal.id) {
+      for it in page.requests key (it.absence.singer_id, it.absence.id) {
         <RequestLink request={it} page={page.number}/>
       }
     </div>
@@ -74,16 +74,16 @@ view Requests(page: Page, on.turn: Int) {
 view RequestLink(request: Request, page: Int) {
   <a
     class="choice request"
-    href="/desk/{request.absence.singer_id}/{request.rehearsal.id}?page={page}"
+    href="/desk/{request.absence.singer_id}/{request.absence.id}?page={page}"
   >
-    <DateTile date={request.rehearsal.date}/>
+    <DateTile date={request.date}/>
     <span class="grow">
       <strong>{request.name}</strong>
-      <span class="muted">" · {request.voice.label} · {wording.day(request.rehearsal.date)}"</span>
+      <span class="muted">" · {request.voice.label} · {wording.day(request.date)}"</span>
       <span class="excerpt">{request.absence.reason}</span>
     </span>
     <span class="row">
-      if request.rehearsal.has_begun { <span class="badge warning">"Date has passed"</span> }
+      if request.has_begun { <span class="badge warning">"Date has passed"</span> }
       if request.shortfalls.is_empty() {
         <span class="badge success">"Nothing falls short"</span>
       }

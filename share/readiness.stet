@@ -34,6 +34,11 @@ pub fn Singer.is_expected(self, rehearsal: Rehearsal) -> Bool {
   @is_called(rehearsal) and not @excused.has(rehearsal.id)
 }
 
+// Whether they may ask for that day as time away, or give it up. `schedule` has its rehearsals.
+pub fn Singer.can_ask_for(self, day: time.Date, today: time.Date, schedule: [Rehearsal]) -> Bool {
+  today <= day and not schedule.any(it => it.date == day and it.has_begun and @is_called(it))
+}
+
 pub fn Singer.sings(self, piece: Piece) -> Bool {
   piece.voices.has(@voice) and not @sit_outs.has(piece.id)
 }

@@ -2,6 +2,7 @@
 import calls { Seen }
 import server/backend { Now, Tx, User }
 import server/private_rows { Private }
+import ../share/days { Days }
 import ../share/readiness { Singer }
 import ../share/season { Pick, Season }
 import ../share/values { Reason, Status }
@@ -12,13 +13,14 @@ import ./news
 import ./reading
 import ./remedies
 import ./remedies { Arrangement }
-import ./state { Note, State }
+import ./state { Note, State, Stretch }
 
-// `id` is that of its rehearsal. `offers` has the ids of the optional rehearsals that the singer
-// said they could come to.
+// A request, for one rehearsal or for time away. `offers` has the ids of the optional rehearsals
+// that the singer said they could come to.
 pub data Absence {
   singer_id: Text,
-  id: Text,
+  id: Text,        // the rehearsal's, or the stretch's own
+  stretch: Days?,  // none for a single date
   status: Status,
   asked_at: Moment,
   offers: List<Text>,
@@ -30,25 +32,37 @@ pub data Record { singer: Singer, absences: List<Absence>, arrangements: List<Ar
 
 pub fn find(db: State, user: User, singer_id: Str, id: Str) -> Absence? {
   claim if result is some(it) {
-    it.singer_id == singer_id
-      and it.id == id
-      and db.absences.row((singer_id, id))?.status == some(it.status)
+    it.singer_id == singer_id and it.id == id and match it.stretch {
+      none => db.absences.row((singer_id, id))?.status == some(it.status)
+      some(days) => db.stretches.row((singer_id, id)) is some(saved)
+        and saved.status == it.status
+        and saved.days == days
+    }
   }
 
-  note = try access.note(user, try db.notes.get((singer_id, id)))
+  if db.stretches.get((singer_id, id)) is some(Stretch { days, status, asked_at, offers }) {
+    Note { reason, reply } = try access.note(user, try db.stretch_notes.get((singer_id, id)))
+    return Absence { singer_id, id, stretch: days, status, asked_at, offers, reason, reply }
+  }
+
+  Note { reason, reply } = try access.note(user, try db.notes.get((singer_id, id)))
   state.Absence { status, asked_at, offers } = try db.absences.get((singer_id, id))
-  Absence { singer_id, id, status, asked_at, offers, reason: note.reason, reply: note.reply }
+  Absence { singer_id, id, stretch: none, status, asked_at, offers, reason, reply }
 }
 
 pub fn get(db: State, user: User, singer_id: Str, id: Str) -> Absence {
   find(db, user, singer_id, id) else fail calls.not_found("That request has been taken back.")
 }
 
+// Their stretches, and then the single dates, each in order of time.
 fn in_season(db: State, user: User, season: Season, singer_id: Str) -> List<Absence> {
   claim every it in result { it.singer_id == singer_id }
 
+  stretches = db.stretches.all().under(singer_id).to_list().sorted_by(it => it.1.days.first)
+  ids = stretches.map(((key, _)) => copy key.1) + season.rehearsals.map(it => copy it.id)
+
   // The proof in privacy.stet can follow a note that's read in `map`, but not in `filter_map`.
-  season.rehearsals.map(it => find(db, user, singer_id, it.id)).filter_map(found => copy found)
+  ids.map(id => find(db, user, singer_id, id)).filter_map(found => copy found)
 }
 
 export query record(user: User, db: State, now: Now, singer_id: Text) -> Record {
@@ -77,10 +91,7 @@ export mutation ask(
     fail calls.invalid("Choose at least one date.", field: "missed")
   }
 
-  offered = db.rehearsals.all()
-    .to_list()
-    .filter(((id, saved)) => offers.has(Pick { id, date: saved.date }))
-    .map(((id, _)) => copy id)
+  offered = still_on_their_days(db, offers)
   for pick in missed {
     check_can_ask(db, user, tx.now, singer, pick)
     db.absences.put((singer_id, pick.id), state.Absence {
@@ -94,6 +105,14 @@ export mutation ask(
 
   count = missed.size.with_noun("rehearsal", "rehearsals")
   news.tell_secretaries(edit tx, "A request is waiting", "A singer asks to miss {count}.")
+}
+
+// The ids of the rehearsals that haven't been moved or deleted since they were ticked.
+pub fn still_on_their_days(db: State, ticked: [Pick]) -> List<Text> {
+  db.rehearsals.all()
+    .to_list()
+    .filter(((id, saved)) => ticked.has(Pick { id, date: saved.date }))
+    .map(((id, _)) => copy id)
 }
 
 fn check_can_ask(db: State, user: User, now: Moment, singer: Singer, pick: Pick) {
@@ -114,14 +133,24 @@ fn check_can_ask(db: State, user: User, now: Moment, singer: Singer, pick: Pick)
   if db.absences.get((singer.id, id))?.status is some(:waiting | :excused) {
     fail calls.invalid("{singer.name} has already asked to miss {dates.in_words(saved.date)}.")
   }
+
+  if db.has_stretch_on(singer.id, date, :waiting) or db.has_stretch_on(singer.id, date, :excused) {
+    fail calls.invalid("{singer.name} has already asked for time away on {dates.in_words(date)}.")
+  }
 }
 
 export mutation take_back(user: User, edit db: State, edit tx: Tx, seen: Seen<Absence>) {
-  Absence { singer_id, id, .. } = seen.value
+  Absence { singer_id, id, stretch, .. } = seen.value
   _ = access.singer(db, user, singer_id)
-  _ = access.rehearsal_to_miss(db, user, tx.now, id)
-  seen.check_unchanged(get(db, user, singer_id, id))
-  db.remove_absence((singer_id, id))
+  if stretch is some(days) {
+    seen.check_unchanged(get(db, user, singer_id, id))
+    access.permit_days_from(db, user, tx.now, singer_id, days.first)
+    db.remove_stretch((singer_id, id))
+  } else {
+    _ = access.rehearsal_to_miss(db, user, tx.now, id)
+    seen.check_unchanged(get(db, user, singer_id, id))
+    db.remove_absence((singer_id, id))
+  }
 }
 
 // Keeps the rehearsals that began while a singer had left from counting once they're back. They're

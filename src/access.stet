@@ -1,5 +1,6 @@
 // Who may see and do what. Queries and mutations ask here, and don't test the user themselves.
 import calls
+import time
 import server/backend { User }
 import server/private_rows { Private }
 import ../share/readiness { Singer }
@@ -82,6 +83,19 @@ pub fn rehearsal_to_miss(db: State, user: User, now: Moment, id: Str) -> Rehears
   }
 
   saved
+}
+
+// For asking for time away from `day` on, or giving it up.
+pub fn permit_days_from(db: State, user: User, now: Moment, singer_id: Str, day: time.Date) {
+  clock = db.choir.local_time(now)
+  if may(user, :manage) or reading.is_ahead(db, singer_id, day, clock) { return }
+  fail calls.invalid(
+    if day < clock.date {
+      "{dates.in_words(day)} has passed, so speak to the secretary."
+    } else {
+      "The rehearsal on {dates.in_words(day)} has already begun, so speak to the secretary."
+    }
+  )
 }
 
 // ## The secretary's lists

@@ -105,17 +105,20 @@ pub spec fn is_listed(it: Rehearsal, season: Season) -> Bool {
 
 // ## Counting
 
-spec fn is_expected(db: State, singer_id: Str, id: Str, saved: state.Rehearsal) -> Bool {
+pub spec fn is_called(db: State, singer_id: Str, id: Str, saved: state.Rehearsal) -> Bool {
   db.people.row(singer_id) is some(person)
     and person.seat is some(seat)
     and (person.voice_at(saved.date, saved.starts) is some(voice) and saved.voices.has(voice))
     and not saved.is_canceled
-    and not is_excused(db, singer_id, id)
     and if saved.is_optional {
       db.makeups.row((singer_id, id)) is not none
     } else {
       seat.since <= saved.date
     }
+}
+
+pub spec fn is_expected(db: State, singer_id: Str, id: Str, saved: state.Rehearsal) -> Bool {
+  is_called(db, singer_id, id, saved) and not is_excused(db, singer_id, id)
 }
 
 // How many rehearsals of the piece they'd have, out of all that were ever saved, if they were also

@@ -102,6 +102,13 @@ pub fn requests_with(db: State, singer_id: Str, status: Status) -> List<Text> {
   asked.filter(id => db.absences.get((singer_id, id))?.status == status)
 }
 
+// Whether the day is neither past, nor one on which a rehearsal that they're called to has begun.
+pub fn is_ahead(db: State, singer_id: Str, day: time.Date, clock: LocalTime) -> Bool {
+  found = singer(db, singer_id) else return false
+  that_day = db.rehearsals.all_with_key(it => it.date, day).to_list()
+  found.can_ask_for(day, clock.date, that_day.map(((id, saved)) => rehearsal(id, saved, clock)))
+}
+
 fn subjects(arranged: Arrangements, singer_id: Str) -> List<Text> {
   claim every id: Text {
     result.has(id) == (arranged.row((singer_id, id)) is not none)

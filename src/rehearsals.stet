@@ -79,6 +79,12 @@ fn drop_offers(edit db: State, id: Str) {
       _ = db.absences.update(key, it => it.offers.retain(other => other != id))
     }
   }
+
+  for (key, stretch) in db.stretches.all().to_list() {
+    if stretch.offers.has(id) {
+      _ = db.stretches.update(key, it => it.offers.retain(other => other != id))
+    }
+  }
 }
 
 pub data Slot { rehearsal_id: Text, piece_id: Text }

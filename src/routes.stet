@@ -15,6 +15,7 @@ import ./remedies
 import ./reset
 import ./roster
 import ./state { database }
+import ./time_away
 
 // To keep one user from filling the server, add `calls_per_tenant` (`stet doc OVERLOAD`).
 pub fn config() -> http.Config {
@@ -36,6 +37,7 @@ pub fn add(edit router: backend.Router) {
   remedies.add_routes(edit router)
   reset.add_routes(edit router)
   roster.add_routes(edit router)
+  time_away.add_routes(edit router)
   backend.add_sign_out(edit router, database)
   router.background(() => account_mail.send_codes(database))
   router.background(() => account_mail.send_links(database))

@@ -9,8 +9,20 @@ pub State is saved_state.Stored {
 
   fn rules(before: State, after: State, edit tx: saved_state.Tx) {
     // A new table won't compile until it's listed here, as a reminder to give it a rule.
-    State { choir, people, concerts, pieces, rehearsals, absences, notes, makeups, sit_outs } =
-      after
+    State {
+      choir,
+      people,
+      concerts,
+      pieces,
+      rehearsals,
+      absences,
+      notes,
+      makeups,
+      stretches,
+      stretch_notes,
+      sit_outs,
+    } = after
+
     is_secretary = tx.role >= Role.secretary.rank()
 
     only_joins = people.all_changes(before.people, (id, old_row, person) => {
@@ -28,16 +40,21 @@ pub State is saved_state.Stored {
     proved require kept_lists
 
     only_asks = absences.all_new_values(before.absences, it => it.status, it => it is :waiting)
+      and stretches.all_new_values(before.stretches, it => it.status, it => it is :waiting)
     kept_answers = tx.keeps_rule("only the secretary answers a request", is_secretary or only_asks)
     proved require kept_answers
 
     only_own = absences.all_changes(before.absences, (key, _, _) => key.0 == tx.user_id)
       and notes.all_changes(before.notes, (key, _, _) => key.0 == tx.user_id)
+      and stretches.all_changes(before.stretches, (key, _, _) => key.0 == tx.user_id)
+      and stretch_notes.all_changes(before.stretch_notes, (key, _, _) => key.0 == tx.user_id)
     kept_own = tx.keeps_rule("a singer changes only their own requests", is_secretary or only_own)
     proved require kept_own
 
     none_asked = absences.all_changes(before.absences, (_, _, _) => false)
       and notes.all_changes(before.notes, (_, _, _) => false)
+      and stretches.all_changes(before.stretches, (_, _, _) => false)
+      and stretch_notes.all_changes(before.stretch_notes, (_, _, _) => false)
     kept_askers = tx.keeps_rule(
       "only a singer or the secretary changes a request",
       is_secretary or tx.role == Role.singer.rank() or none_asked,
@@ -53,6 +70,23 @@ pub State is saved_state.Stored {
 
     kept_in_time = tx.keeps_rule("a singer can't change the past", is_secretary or in_time)
     proved require kept_in_time
+
+    days_are_ahead = stretches.all_changes(before.stretches, (key, old_row, row) => {
+      match (old_row, row) {
+        (none, some(it)) | (some(it), none) =>
+          reading.is_ahead(before, key.0, it.days.first, choir.local_time(tx.now))
+        else => false
+      }
+    })
+      and stretch_notes.all_changes(before.stretch_notes, (key, _, _) => {
+        stretches.has(key) != before.stretches.has(key)
+      })
+
+    kept_ahead = tx.keeps_rule(
+      "a singer only asks for, or gives up, days that are still ahead",
+      is_secretary or days_are_ahead,
+    )
+    proved require kept_ahead
 
     none_arranged = makeups.all_changes(before.makeups, (_, _, _) => false)
       and sit_outs.all_changes(before.sit_outs, (_, _, _) => false)
@@ -84,7 +118,9 @@ pub State is saved_state.Stored {
 
     offers_stay = rehearsals.all_changes(before.rehearsals, (id, old_row, new_row) => {
       is_moved = old_row is some(was) and new_row is some(row) and was.date != row.date
-      not is_moved or not absences.all().values().any(it => it.offers.has(id))
+      not is_moved
+        or not (absences.all().values().any(it => it.offers.has(id))
+          or stretches.all().values().any(it => it.offers.has(id)))
     })
 
     tx.guard_rule("an offer to come isn't carried to another day", offers_stay)
@@ -93,6 +129,7 @@ pub State is saved_state.Stored {
   // A reference has two halves, since it's broken by saving a row or by removing what that names.
   fn invariants(before: State, after: State, edit checks: saved_state.Checks) {
     State { concerts, pieces, rehearsals, absences, notes, makeups, sit_outs, .. } = after
+    State { stretches, stretch_notes, .. } = after
 
     have_concerts = pieces.all_new_values(
       before.pieces,
@@ -137,10 +174,31 @@ pub State is saved_state.Stored {
       and notes.all_changes(before.notes, (key, _, note) => {
         absences.has(key) == notes.has(key) and (note is none or note?.owner == key.0)
       })
+      and stretches.all_changes(before.stretches, (key, old_row, row) => {
+        (old_row is not none and row is not none) or stretches.has(key) == stretch_notes.has(key)
+      })
+      and stretch_notes.all_changes(before.stretch_notes, (key, _, note) => {
+        stretches.has(key) == stretch_notes.has(key) and (note is none or note?.owner == key.0)
+      })
 
     kept_notes =
       checks.keeps_rule("a reason is its singer's, and goes with its request", notes_match)
     proved require kept_notes
+
+    no_overlap = stretches.all_changes(before.stretches, (key, old_row, row) => {
+      stretch = row else return true
+
+      // One that already held all of these days can't make an overlap.
+      stretch.status is :declined
+        or (old_row is some(was)
+          and was.status is not :declined
+          and was.days.has(stretch.days.first)
+          and was.days.has(stretch.days.last))
+        or not after.has_overlap(key, stretch.days)
+    })
+
+    kept_separate = checks.keeps_rule("a singer's stretches never share a day", no_overlap)
+    proved require kept_separate
 
     no_clash = rehearsals.all_changes(before.rehearsals, (id, old_row, row) => {
       rehearsal = row else return true

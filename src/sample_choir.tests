@@ -14,7 +14,7 @@ import server/scenarios { TestClient, move_clock }
 import ../share/makeups { Remedy }
 import ../share/season { Pick, Rehearsal, RehearsalDetails, Season }
 import ../share/values { Voice }
-import ./absences { Record }
+import ./absences { Absence, Record }
 import ./account { signed_in }
 import ./concerts { ConcertDetails }
 import ./desk { Answer, Case, Request }
@@ -22,6 +22,7 @@ import ./people { Profile, invited }
 import ./pieces { PieceDetails }
 import ./rehearsals
 import ./remedies { Outlook }
+import ./time_away
 
 // Ann is an alto, and Bo is a bass.
 pub data SampleChoir {
@@ -121,6 +122,15 @@ pub fn SampleChoir.picks(self, days: [Int]) -> List<Pick> {
 
 pub fn SampleChoir.ann_asks(self, days: [Int]) {
   @ann.send(Server.absences.ask(@ann_id, @picks(days), [], "Hospital visit"))
+}
+
+pub fn SampleChoir.ann_asks_away(self, first: Int, last: Int) {
+  @ann.send(Server.time_away.ask(@ann_id, march(first), march(last), [], "Abroad"))
+}
+
+// The earliest that she has.
+pub fn SampleChoir.anns_stretch(self) -> Absence {
+  @anns_record().absences.first_where(it => it.stretch is not none) else panic("she has none")
 }
 
 pub fn SampleChoir.anns_record(self) -> Record { @ann.send(Server.absences.record(@ann_id)) }

@@ -9,8 +9,10 @@ import server/members
 import server/private_rows { Private }
 import server/saved_state
 import server/store
+import ../share/days { Days }
 import ../share/values { Caption, Reason, Reply, Status, Times, Title, Voice, Voices }
 import ../share/voices { Cutoff, FormerVoice, former_at }
+import ./reading
 import ./roles { Role }
 
 // A form shows the message that follows each `where`.
@@ -131,6 +133,9 @@ pub AbsenceIndexes is store.Indexes<(Text, Text), Absence> {
   fn add_keys(edit self, key: (Text, Text), _absence: Absence) { @rehearsal.add(key.1) }
 }
 
+// Time away. It names no rehearsal that's missed, so it follows the schedule.
+pub data Stretch { days: Days, status: Status, asked_at: Moment, offers: List<Text> }
+
 // What the singer and the secretary wrote about an absence. Only `access.note` can open one.
 pub data Note { reason: Reason, reply: Reply = "" }
 
@@ -155,6 +160,10 @@ pub type State {
   pub absences: store.Table<(Text, Text), Absence, store.InMemory, AbsenceIndexes> = store.Table(),
   pub notes: store.Table<(Text, Text), Private<Note>> = store.Table(),
   pub makeups: Arrangements = store.Table(),
+
+  // These are by the singer's id and the stretch's own.
+  pub stretches: store.Table<(Text, Text), Stretch> = store.Table(),
+  pub stretch_notes: store.Table<(Text, Text), Private<Note>> = store.Table(),
 
   // This is by the singer's id and the piece's.
   pub sit_outs: Arrangements = store.Table(),
@@ -198,6 +207,46 @@ pub fn State.has_plans(self, rehearsal_id: Str) -> Bool {
 pub fn State.remove_absence(edit self, key: (Text, Text)) {
   @absences.remove(key)
   @notes.remove(key)
+}
+
+// The id and the days of each of the singer's stretches that has had that outcome.
+pub fn State.stretches_of(self, singer_id: Str, status: Status) -> List<(Text, Days)> {
+  @stretches.all()
+    .under(singer_id)
+    .to_list()
+    .filter(((_, it)) => it.status == status)
+    .map(((key, it)) => (copy key.1, it.days))
+}
+
+pub fn State.has_stretch_on(self, singer_id: Str, day: time.Date, status: Status) -> Bool {
+  claim result == any id: Text {
+    @stretches.row((singer_id, id)) is some(it) and it.status == status and it.days.has(day)
+  }
+
+  @stretches.all()
+    .under(singer_id)
+    .to_list()
+    .any(((_, it)) => it.status == status and it.days.has(day))
+}
+
+// Whether another of the singer's stretches is waiting or granted for any of these days.
+pub fn State.has_overlap(self, key: (Text, Text), days: Days) -> Bool {
+  // The rule and the mutations both call this, so only this claim would notice a mistake in it.
+  claim result == any id: Text {
+    id != key.1
+      and @stretches.row((key.0, id)) is some(other)
+      and other.status is not :declined
+      and other.days.overlaps(days)
+  }
+
+  @stretches.all().under(key.0).to_list().any(((other_key, other)) => {
+    other_key.1 != key.1 and other.status is not :declined and other.days.overlaps(days)
+  })
+}
+
+pub fn State.remove_stretch(edit self, key: (Text, Text)) {
+  @stretches.remove(key)
+  @stretch_notes.remove(key)
 }
 
 pub const database = saved_state.Database<State>.new()

@@ -25,6 +25,12 @@ fn ask(edit db: State, singer_id: Str, rehearsal_id: Str, status: Status = :wait
   db.notes.put((singer_id, rehearsal_id), Private(singer_id, Note { reason: "Flu" }))
 }
 
+fn go_away(edit db: State, key: (Text, Text), first: Int, last: Int, status: Status = :waiting) {
+  days = Days { first: march(first), last: march(last) }
+  db.stretches.put(key, Stretch { days, status, asked_at: Moment.epoch(), offers: [] })
+  db.stretch_notes.put(key, Private(key.0, Note { reason: "Abroad" }))
+}
+
 fn book(edit db: State, singer_id: Str, rehearsal_id: Str) {
   db.makeups.put((singer_id, rehearsal_id), Arrangement { for_absence: none })
 }
@@ -198,4 +204,77 @@ test "a rehearsal can't be edited into a clash" {
 
     expect not is_allowed_from(before, "sue", db => db.rehearsals.put("twin", clashing))
   }
+}
+
+// ## Time away
+
+const trip: (Text, Text) = ("ann", "trip")
+
+fn with_trip(first: Int, last: Int, status: Status = :excused) -> State {
+  var db = sample_state()
+  go_away(edit db, trip, first, last, status)
+  db
+}
+
+test "a singer asks for time away only for themselves, and doesn't answer it" {
+  expect is_allowed("ann", db => go_away(edit db, trip, 8, 17))
+  expect is_only_for_sue(db => go_away(edit db, ("bo", "trip"), 8, 17))
+  expect is_only_for_sue(db => go_away(edit db, trip, 8, 17, :excused))
+  var conducting = sample_state()
+  seat(edit conducting, "cy", :bass)
+  expect not is_allowed_from(conducting, "cy", db => go_away(edit db, ("cy", "trip"), 8, 17))
+}
+
+test "a singer asks for, and takes back, only days that are still ahead" {
+  (first, is_ahead) = each((1, false), (2, false), (3, true))
+  expect is_allowed("ann", db => go_away(edit db, trip, first, 17)) == is_ahead
+  expect is_allowed_from(with_trip(first, 17), "ann", db => db.remove_stretch(trip)) == is_ahead
+  expect is_allowed_from(with_trip(first, 17), "sue", db => db.remove_stretch(trip))
+
+  // The rehearsal that's beginning isn't for the basses.
+  expect is_allowed("bo", db => go_away(edit db, ("bo", "trip"), first, 17)) == (first > 1)
+}
+
+test "a singer doesn't lengthen, move or reword a stretch" {
+  (first, last) = each((8, 18), (7, 17), (7, 16), (9, 17))
+  expect not is_allowed_from(
+    with_trip(8, 17),
+    "ann",
+    db => go_away(edit db, trip, first, last, :excused),
+  )
+  expect not is_allowed_from(with_trip(8, 17), "ann", db => {
+    db.stretch_notes.put(trip, Private("ann", Note { reason: "Flu" }))
+  })
+}
+
+test "waiting and granted stretches never share a day" {
+  status = each(Status.all)
+  for (first, last, is_apart) in [(3, 7, true), (3, 8, false), (17, 20, false), (18, 18, true)] {
+    expect is_allowed_from(with_trip(8, 17, status), "sue", db => {
+      go_away(edit db, ("ann", "other"), first, last)
+    }) == (is_apart or status is :declined)
+  }
+}
+
+test "a stretch can't be reopened or lengthened into another" {
+  var before = with_trip(8, 17)
+  (last, status) = each((8, Status.declined), (7, Status.waiting))
+  go_away(edit before, ("ann", "other"), 3, last, status)
+  expect not is_allowed_from(before, "sue", db => go_away(edit db, ("ann", "other"), 3, 8))
+}
+
+test "a stretch's reason is its singer's and goes with it, and its offers keep their days" {
+  var before = with_trip(8, 9)
+  _ = before.stretches.update(trip, it => { it.offers = ["13"] })
+  expect not is_allowed_from(before, "sue", db => db.stretches.remove(trip))
+  expect not is_allowed_from(before, "sue", db => db.stretch_notes.remove(trip))
+  expect not is_allowed_from(before, "sue", db => {
+    db.stretch_notes.put(trip, Private("bo", Note { reason: "Flu" }))
+  })
+
+  expect not is_allowed_from(
+    before,
+    "sue",
+    db => db.rehearsals.put("13", rehearsal_on(14, is_optional: true)),
+  )
 }

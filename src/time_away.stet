@@ -1,0 +1,46 @@
+// Asking for a stretch of days away. It's listed, answered and taken back as any other request is.
+import calls
+import time { Date }
+import server/backend { Tx, User }
+import server/private_rows { Private }
+import ../share/days { Days, most_days }
+import ../share/season { Pick }
+import ../share/values { Reason }
+import ./absences
+import ./access
+import ./news
+import ./state { Note, State, Stretch }
+
+export mutation ask(
+  user: User,
+  edit db: State,
+  edit tx: Tx,
+  singer_id: Text,
+  first: Date,
+  last: Date,
+  offers: List<Pick>,
+  reason: Reason,
+) {
+  singer = access.singer(db, user, singer_id)
+  if last < first {
+    fail calls.invalid("The last day can't be before the first.", field: "last")
+  }
+
+  days = Days.between(first, last)
+    else fail calls.invalid("Time away can be up to {most_days} days long.", field: "last")
+  access.permit_days_from(db, user, tx.now, singer_id, first)
+
+  // Asking again for days that were declined replaces that request.
+  declined = db.stretches_of(singer_id, :declined).first_where(((_, asked)) => asked == days)
+  if declined is some((id, _)) { db.remove_stretch((singer_id, id)) }
+
+  key = (singer_id, tx.new_id())
+  if db.has_overlap(key, days) {
+    fail calls.invalid("{singer.name} has already asked for time away on some of those days.")
+  }
+
+  offered = absences.still_on_their_days(db, offers)
+  db.stretches.insert(key, Stretch { days, status: :waiting, asked_at: tx.now, offers: offered })
+  db.stretch_notes.put(key, Private(singer_id, Note { reason }))
+  news.tell_secretaries(edit tx, "A request is waiting", "A singer asks for time away.")
+}

@@ -1,6 +1,7 @@
 // How many times a singer will have rehearsed each piece. The server and the page both count with
 // this, so a preview and a decision go by the same rule.
 import time
+import ./days { Days }
 import ./season { Piece, Rehearsal, Season }
 import ./values { Voice }
 import ./voices { FormerVoice, former_at }
@@ -89,6 +90,11 @@ pub fn Singer.short_pieces(self, season: Season) -> List<Piece> {
   claim every piece in result { season.pieces.has(piece) and @gap(season, piece) > 0 }
 
   season.pieces.filter(piece => @gap(season, piece) > 0)
+}
+
+// The rehearsals that they'd miss by being away on those days.
+pub fn Singer.expected_on(self, season: Season, days: Days) -> List<Rehearsal> {
+  season.rehearsals.filter(it => days.has(it.date) and @is_expected(it))
 }
 
 // The singer as they'd be if they were also excused from these rehearsals.

@@ -39,7 +39,7 @@ spec fn is_true_warning(
   absence: Absence,
   shortfalls: [Tally],
 ) -> Bool {
-  (singer_id, dates_missed) = (absence.singer_id, [absence.id])
+  (singer_id, dates_missed) = (absence.singer_id, facts.asked_for(db, absence.id, absence.stretch))
   (every it in shortfalls {
     facts.is_piece(db, it.piece)
       and it.count == facts.count(db, singer_id, it.piece.id, dates_missed)
@@ -55,8 +55,18 @@ spec fn is_true_warning(
 // Whether its warning and each of its tallies are what the saved rows give.
 pub spec fn Case.is_accurate(self, db: State, today: time.Date) -> Bool {
   is_true_warning(db, today, @absence, @outlook.shortfalls) and every it in @missed {
-    it.count == facts.count(db, @absence.singer_id, it.piece.id, [@absence.id])
+    it.count == facts.count(
+      db,
+      @absence.singer_id,
+      it.piece.id,
+      facts.asked_for(db, @absence.id, @absence.stretch),
+    )
   }
+}
+
+spec fn is_for(absence: Absence, rehearsal: Rehearsal) -> Bool {
+  days = absence.stretch else return rehearsal.id == absence.id
+  days.first <= rehearsal.date and rehearsal.date <= days.last
 }
 
 // The same, for a season and a singer that have been read.
@@ -64,7 +74,11 @@ pub spec fn Case.fits(self, season: Season, singer: Singer) -> Bool {
   absent = @outlook.singer
   identical(absent, Singer { ..singer, excused: absent.excused })
     and (every id: Text {
-      absent.excused.has(id) == (singer.excused.has(id) or id == @absence.id)
+      absent.excused.has(id) == (singer.excused.has(id) or @rehearsals.any(it => it.id == id))
+    })
+    and (every it in @rehearsals { season.rehearsals.has(it) and is_for(@absence, it) })
+    and (every it in season.rehearsals {
+      if is_for(@absence, it) and singer.is_expected(it) { absent.excused.has(it.id) }
     })
     and (every it in @outlook.shortfalls {
       season.pieces.has(it.piece)
@@ -86,36 +100,46 @@ pub spec fn Case.fits(self, season: Season, singer: Singer) -> Bool {
 fn open_case(season: Season, singer: Singer, absence: Absence, waiting: [Text]) -> Case? {
   claim (result is not none)
     == (absence.status is :waiting
-      and season.rehearsal(absence.id) is some(it)
-      and singer.is_called(it))
-  claim if result is some(it) {
-    it.absence == absence
-      and (every one in it.rehearsals { one.id == absence.id })
-      and it.fits(season, singer)
-  }
+      and (absence.stretch is not none
+        or (season.rehearsal(absence.id) is some(it) and singer.is_called(it))))
+  claim if result is some(it) { it.absence == absence and it.fits(season, singer) }
 
   claim if result is some(case) {
     every it in case.outlook.suggestions { makeups.is_on_free_day(it, season, singer, waiting) }
   }
 
-  rehearsal = try season.rehearsal(absence.id)
-  if absence.status is not :waiting or not singer.is_called(rehearsal) { return none }
-  absent = singer.missing([rehearsal.id])
+  if absence.status is not :waiting { return none }
+  rehearsals: List<Rehearsal> = if absence.stretch is some(days) {
+    singer.expected_on(season, days)
+  } else {
+    rehearsal = try season.rehearsal(absence.id)
+    if not singer.is_called(rehearsal) { return none }
+    [rehearsal]
+  }
+
+  ids = rehearsals.map(it => copy it.id)
+  absent = singer.missing(ids)
   asked = makeups.days_asked(season, singer, waiting)
-  outlook = Outlook(season, absent, asked, singer.cost_of_missing(season, [rehearsal.id]))
-  pieces = season.program_of(rehearsal).filter(piece => piece.voices.has(singer.voice))
+  outlook = Outlook(season, absent, asked, singer.cost_of_missing(season, ids))
+  pieces = season.pieces.filter(
+    piece => piece.voices.has(singer.voice) and rehearsals.any(it => it.program.has(piece.id))
+  )
+
+  // One that's open could be ticked as a makeup, and then be lost to the other request.
   also_asked = season.rehearsals.filter(other => {
-    other.id != rehearsal.id
-      and waiting.has(other.id)
-      and singer.is_called(other)
+    waiting.has(other.id)
+      and (absent.is_expected(other) or makeups.is_open_to(other, absent))
       and pieces.any(piece => covers(other, piece))
   })
 
-  makeups_that_day = season.rehearsals.filter(
-    it => it.date == rehearsal.date and absent.makeups.has(it.id) and absent.is_expected(it)
-  )
+  makeups_that_day = season.rehearsals.filter(it => {
+    absent.makeups.has(it.id)
+      and absent.is_expected(it)
+      and rehearsals.any(other => other.date == it.date)
+  })
+
   missed = remedies.tallies(season, absent, pieces)
-  Case { absence, rehearsals: [rehearsal], outlook, missed, also_asked, makeups_that_day }
+  Case { absence, rehearsals, outlook, missed, also_asked, makeups_that_day }
 }
 
 // Returns none if that request isn't waiting for an answer.
@@ -130,7 +154,7 @@ export query case_for(user: User, db: State, now: Now, singer_id: Text, id: Text
   singer = try reading.singer(db, singer_id)
   absence = try absences.find(db, user, singer_id, id)
   season = reading.season(db, now)
-  waiting = reading.requests_with(db, singer_id, :waiting)
+  waiting = reading.waiting(db, singer_id)
   case = try open_case(season, singer, absence, waiting)
   proof lemmas.days_are_free(db, season, clock, singer, waiting, case.outlook.suggestions)
   proof lemmas.case_is_accurate(db, season, clock, singer, case)
@@ -142,7 +166,7 @@ pub data Request {
   absence: Absence,
   name: Text,
   voice: Voice,
-  date: time.Date,
+  date: time.Date,  // its first day
   has_begun: Bool,
   shortfalls: List<Tally>,
 }
@@ -160,7 +184,8 @@ export query page(user: User, db: State, now: Now, wanted: Int) -> Page {
   }
 
   access.permit(user, :manage)
-  queue = in_order(db, reading.season(db, now))
+  season = reading.season(db, now)
+  queue = in_order(db, season)
   page_count = max(1, queue.size.ceil_div(page_size))
   number = wanted.clamp(1, page_count)
   first = (number - 1) * page_size
@@ -169,24 +194,33 @@ export query page(user: User, db: State, now: Now, wanted: Int) -> Page {
     Case { absence, rehearsals, outlook, .. } = case_for(user, db, now, singer_id, id)
       else panic("each request in the queue is waiting for an answer")
     Singer { name, voice, .. } = outlook.singer
-    Rehearsal { date, has_begun, .. } = rehearsals[0]
+    date = absence.stretch?.first else rehearsals[0].date
+    has_begun = date < season.today or rehearsals.any(it => it.has_begun)
     requests.push(Request { absence, name, voice, date, has_begun, shortfalls: outlook.shortfalls })
   }
 
   Page { requests, number, page_count }
 }
 
-// The key of each request that's waiting for an answer. The soonest rehearsals come first.
+// The key of each request that's waiting for an answer. The soonest come first, and time away goes
+// ahead of the single dates on its first day.
 fn in_order(db: State, season: Season) -> List<(Text, Text)> {
-  reading.singers(db)
+  singers = reading.singers(db)
+  stretches = singers
+    .flat_map(singer => db.stretches.all().under(singer.id).to_list())
+    .filter(((_, it)) => it.status is :waiting)
+    .sorted_by(((_, it)) => it.asked_at)
+    .map(((key, it)) => (it.days.first, copy key))
+  single_dates = singers
     .flat_map(singer => season.rehearsals.filter_map(it => {
       key = (copy singer.id, copy it.id)
       absence = try db.absences.get(key)
       if absence.status is not :waiting or not singer.is_called(it) { return none }
-      some(((it.date, it.starts, absence.asked_at), key))
+      some((it.date, key, (it.starts, absence.asked_at)))
     }))
-    .sorted_by(it => it.0)
-    .map(it => copy it.1)
+    .sorted_by(it => it.2)
+    .map(it => (it.0, copy it.1))
+  (stretches + single_dates).sorted_by(it => it.0).map(it => copy it.1)
 }
 
 export query spare(user: User, db: State, now: Now) -> List<Arrangement> {

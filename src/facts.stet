@@ -2,8 +2,10 @@
 // this is ever run, and it calls none of the code that reads the rows.
 import time { Date }
 import zone { LocalTime }
+import ../share/days { Days }
 import ../share/readiness { Singer }
 import ../share/season { Piece, Rehearsal, Season }
+import ../share/values { Status }
 import ./state { Seat, State }
 
 // ## Singers
@@ -17,9 +19,35 @@ pub spec fn is_excused(db: State, singer_id: Str, rehearsal_id: Str) -> Bool {
   db.absences.row((singer_id, rehearsal_id)) is some(absence) and absence.status is :excused
 }
 
-// Whether they're neither excused from a rehearsal that day, nor waiting to be.
+pub spec fn has_stretch_on(db: State, singer_id: Str, day: Date, status: Status) -> Bool {
+  any id: Text {
+    db.stretches.row((singer_id, id)) is some(it)
+      and it.status == status
+      and it.days.first <= day
+      and day <= it.days.last
+  }
+}
+
+pub spec fn is_in_stretch(db: State, singer_id: Str, rehearsal_id: Str, status: Status) -> Bool {
+  db.rehearsals.row(rehearsal_id) is some(saved) and has_stretch_on(db, singer_id, saved.date, status)
+}
+
+pub spec fn is_waiting(db: State, singer_id: Str, rehearsal_id: Str) -> Bool {
+  db.absences.row((singer_id, rehearsal_id))?.status == some(:waiting)
+    or is_in_stretch(db, singer_id, rehearsal_id, :waiting)
+}
+
+// The ids of all the saved rehearsals that a request is for, whoever is called to them.
+pub spec fn asked_for(db: State, id: Str, stretch: Days?) -> [Text] {
+  days = stretch else return [id]
+  db.rehearsals.entries()
+    .filter(((_, saved)) => days.first <= saved.date and saved.date <= days.last)
+    .map(((rehearsal_id, _)) => rehearsal_id)
+}
+
+// Whether they're neither excused that day, from a rehearsal or by time away, nor waiting to be.
 pub spec fn is_free_on(db: State, singer_id: Str, day: Date) -> Bool {
-  every id: Text {
+  not has_stretch_on(db, singer_id, day, :waiting) and every id: Text {
     if db.absences.row((singer_id, id)) is some(absence) and absence.status is not :declined {
       db.rehearsals.row(id)?.date != some(day)
     }

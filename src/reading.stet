@@ -89,7 +89,7 @@ pub fn singer(db: State, id: Str) -> Singer? {
 }
 
 // The ids of the rehearsals that they've asked to miss, and had that outcome for.
-pub fn requests_with(db: State, singer_id: Str, status: Status) -> List<Text> {
+fn requests_with(db: State, singer_id: Str, status: Status) -> List<Text> {
   claim every id: Text {
     result.has(id) == (db.absences.row((singer_id, id))?.status == some(status))
   }
@@ -100,6 +100,25 @@ pub fn requests_with(db: State, singer_id: Str, status: Status) -> List<Text> {
   }
 
   asked.filter(id => db.absences.get((singer_id, id))?.status == status)
+}
+
+// The ids of all the rehearsals on the days of their stretches that have had that outcome.
+pub fn in_stretches(db: State, singer_id: Str, status: Status) -> List<Text> {
+  claim every id: Text { result.has(id) == facts.is_in_stretch(db, singer_id, id, status) }
+
+  stretches = db.stretches_of(singer_id, status)
+  if stretches.is_empty() { return [] }
+  db.rehearsals.all()
+    .to_list()
+    .filter(((_, saved)) => stretches.any(((_, days)) => days.has(saved.date)))
+    .map(((id, _)) => copy id)
+}
+
+// The ids of the rehearsals that they're waiting to be excused from, singly or by time away.
+pub fn waiting(db: State, singer_id: Str) -> List<Text> {
+  claim every id: Text { result.has(id) == facts.is_waiting(db, singer_id, id) }
+
+  requests_with(db, singer_id, :waiting) + in_stretches(db, singer_id, :waiting)
 }
 
 // Whether the day is neither past, nor one on which a rehearsal that they're called to has begun.

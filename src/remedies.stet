@@ -91,7 +91,7 @@ export query outlook(user: User, db: State, now: Now, singer_id: Text) -> Outloo
 
   (singer, season) = (access.singer(db, user, singer_id), reading.season(db, now))
   proof lemmas.counts_agree(db, season, clock, singer, singer, [])
-  waiting = reading.requests_with(db, singer_id, :waiting)
+  waiting = reading.waiting(db, singer_id)
   found = Outlook(
     season,
     singer,

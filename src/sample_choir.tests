@@ -175,7 +175,7 @@ pub fn SampleChoir.open(self, request: Request) -> Case {
     else panic("a request on the desk can be opened")
 }
 
-// The first request that's waiting for that day.
+// The first request that's waiting for that day, or for time away from it.
 pub fn SampleChoir.case(self, day: Int) -> Case {
   @open(@requests().first_where(it => it.date == march(day)) else panic("nobody has asked"))
 }

@@ -1,9 +1,12 @@
 import calls { Seen }
 import tasks
 import time
-import server/scenarios
+import server/scenarios { wait }
+import ../share/season { Rehearsal }
+import ./desk { Case }
 import ./main { play }
 import ./sample_choir { SampleChoir, date_of, march, skip_to }
+import ./people
 
 // ## Asking
 
@@ -97,5 +100,50 @@ test "only she or the secretary takes a stretch back, and she only before it beg
     sample.ann.send(taking_back[1])
     sample.secretary.send(taking_back[0])
     expect sample.anns_record().absences.is_empty()
+  })
+}
+
+// ## While it waits
+
+fn warnings(case: Case) -> List<Text> {
+  case.outlook.shortfalls.map(it => "{it.piece.title} {it.count}")
+}
+
+fn days_of(rehearsals: [Rehearsal]) -> List<Int> { rehearsals.map(it => Int(it.date.day)) }
+
+test "a waiting stretch is one request, which costs nothing yet and rules its days out"
+    with scenarios {
+  play(() => {
+    sample = SampleChoir()
+    sample.ann_asks_away(8, 17)
+    case = sample.case(8)
+    expect sample.requests().map(it => copy it.shortfalls) == [case.outlook.shortfalls]
+    expect warnings(case) == ["Ave verum 2", "Cantique 2", "Shenandoah 1"]
+    expect days_of(case.rehearsals) == [9, 16] and days_of(case.outlook.suggestions) == [20]
+    expect sample.anns_gaps().is_empty()
+
+    sample.cancel(23)
+    outlook = sample.anns_outlook()
+    expect days_of(outlook.suggestions) == [20] and outlook.days_asked == [march(13)]
+  })
+}
+
+test "stretches go by their first day, ahead of its single dates, and then as they were asked"
+    with scenarios {
+  play(() => {
+    sample = SampleChoir()
+    sample.add_morning(9)
+    sample.ann_asks([2, 9, 16])
+    sample.ann_asks_away(18, 18)
+    sample.bo.send(Server.time_away.ask(sample.bo_id, march(9), march(30), [], "Flu"))
+    wait(1s)
+    sample.ann_asks_away(9, 14)
+    listed =
+      sample.requests().map(it => "{it.name} {it.date.day}-{it.absence.stretch?.last.day else 0}")
+    expect listed == ["Ann 2-0", "Bo 9-30", "Ann 9-14", "Ann 9-0", "Ann 16-0", "Ann 18-18"]
+    expect sample.case(18).rehearsals.is_empty() and warnings(sample.case(18)).is_empty()
+
+    sample.secretary.send(Server.people.set_disabled(sample.ann_id, true))
+    expect sample.requests().map(it => copy it.name) == ["Bo"]
   })
 }

@@ -45,18 +45,23 @@ pub fn is_away_that_day(season: Season, singer: Singer, rehearsal: Rehearsal) ->
   season.rehearsals.any(other => other.date == rehearsal.date and singer.excused.has(other.id))
 }
 
-// The days that they're waiting to be excused from, apart from any when they're already away.
-// `waiting` has the ids of rehearsals. It's no part of a Singer, since the conductor mustn't see
-// it.
-pub fn days_asked(season: Season, singer: Singer, waiting: [Text]) -> List<Date> {
+// The ids of the rehearsals that a singer is `waiting` to be excused from, and of all that fall in
+// their granted time `away`, even where they aren't called. It's no part of a Singer, since the
+// conductor mustn't see it.
+pub data Requested { waiting: List<Text>, away: List<Text> }
+
+pub fn Requested.has(self, id: Str) -> Bool { @waiting.has(id) or @away.has(id) }
+
+// The days that those rehearsals are on, apart from any when they're already excused from one.
+pub fn days_asked(season: Season, singer: Singer, requested: Requested) -> List<Date> {
   claim every day: Date {
     result.has(day)
-      == ((any it in season.rehearsals { it.date == day and waiting.has(it.id) })
+      == ((any it in season.rehearsals { it.date == day and requested.has(it.id) })
         and not (any it in season.rehearsals { it.date == day and singer.excused.has(it.id) }))
   }
 
   season.rehearsals
-    .filter(it => waiting.has(it.id) and not is_away_that_day(season, singer, it))
+    .filter(it => requested.has(it.id) and not is_away_that_day(season, singer, it))
     .map(it => it.date)
 }
 
@@ -65,10 +70,10 @@ pub spec fn is_on_free_day(
   extra: Rehearsal,
   season: Season,
   singer: Singer,
-  waiting: [Text],
+  requested: Requested,
 ) -> Bool {
   season.rehearsals.has(extra) and not extra.has_begun and every other in season.rehearsals {
-    if singer.excused.has(other.id) or waiting.has(other.id) { other.date != extra.date }
+    if singer.excused.has(other.id) or requested.has(other.id) { other.date != extra.date }
   }
 }
 

@@ -3,6 +3,7 @@ import calls { Seen }
 import server/backend { Now, Tx, User }
 import server/private_rows { Private }
 import ../share/days { Days }
+import ../share/makeups { Requested }
 import ../share/readiness { Singer }
 import ../share/season { Pick, Season }
 import ../share/values { Reason, Status }
@@ -28,7 +29,12 @@ pub data Absence {
   reply: Text,
 }
 
-pub data Record { singer: Singer, absences: List<Absence>, arrangements: List<Arrangement> }
+pub data Record {
+  singer: Singer,
+  absences: List<Absence>,
+  requested: Requested,
+  arrangements: List<Arrangement>,
+}
 
 pub fn find(db: State, user: User, singer_id: Str, id: Str) -> Absence? {
   claim if result is some(it) {
@@ -73,7 +79,8 @@ export query record(user: User, db: State, now: Now, singer_id: Text) -> Record 
   singer = access.singer(db, user, singer_id)
   season = reading.season(db, now)
   absences = in_season(db, user, season, singer_id)
-  Record { singer, absences, arrangements: remedies.arrangements(db, season, singer) }
+  requested = reading.requested(db, singer_id)
+  Record { singer, absences, requested, arrangements: remedies.arrangements(db, season, singer) }
 }
 
 // Each date becomes a request of its own, so that the secretary can answer them differently.
@@ -155,13 +162,14 @@ export mutation take_back(user: User, edit db: State, edit tx: Tx, seen: Seen<Ab
 
 // Keeps the rehearsals that began while a singer had left from counting once they're back. They're
 // ordinary absences, so the secretary can take them back if the singer was there after all.
-pub fn excuse_time_away(edit db: State, singer_id: Str, left_at: Moment, now: Moment) {
+// Time away doesn't stand in for one, since it may later be shortened.
+pub fn excuse_while_gone(edit db: State, singer_id: Str, left_at: Moment, now: Moment) {
   singer = reading.singer(db, singer_id) else return
   (left, back) = (db.choir.local_time(left_at), db.choir.local_time(now))
   for (id, saved) in db.rehearsals.all().to_list() {
     is_missed = saved.has_begun(back)
       and not saved.has_begun(left)
-      and singer.is_expected(reading.rehearsal(id, saved, back))
+      and singer.is_called(reading.rehearsal(id, saved, back))
     if not is_missed { continue }
 
     // If they had asked to miss it, their own reason stays.

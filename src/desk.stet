@@ -4,7 +4,7 @@ import time
 import server/backend { Now, Tx, User }
 import server/private_rows { Private }
 import ../share/makeups
-import ../share/makeups { Remedy }
+import ../share/makeups { Remedy, Requested }
 import ../share/readiness { covers, Singer }
 import ../share/season { Piece, Rehearsal, Season }
 import ../share/values { Reply, Status, Voice }
@@ -18,7 +18,7 @@ import ./news { Line }
 import ./reading
 import ./remedies
 import ./remedies { Arrangement, Outlook, Tally }
-import ./state { Note, State }
+import ./state { Note, State, Stretch }
 
 // A request, and how the singer would stand if it were granted. An answer is refused if this has
 // changed, so it has to hold all that the figures on the request's screen depend on.
@@ -95,17 +95,17 @@ pub spec fn Case.fits(self, season: Season, singer: Singer) -> Bool {
     }
 }
 
-// Returns none if there's nothing to answer, as when the rehearsal has been canceled. `waiting`
-// has the id of each rehearsal that the singer is waiting to be excused from.
-fn open_case(season: Season, singer: Singer, absence: Absence, waiting: [Text]) -> Case? {
+// Returns none if there's nothing to answer, as when the rehearsal has been canceled, or is in
+// granted time away.
+fn open_case(season: Season, singer: Singer, absence: Absence, requested: Requested) -> Case? {
   claim (result is not none)
     == (absence.status is :waiting
       and (absence.stretch is not none
-        or (season.rehearsal(absence.id) is some(it) and singer.is_called(it))))
+        or (season.rehearsal(absence.id) is some(it) and singer.is_expected(it))))
   claim if result is some(it) { it.absence == absence and it.fits(season, singer) }
 
   claim if result is some(case) {
-    every it in case.outlook.suggestions { makeups.is_on_free_day(it, season, singer, waiting) }
+    every it in case.outlook.suggestions { makeups.is_on_free_day(it, season, singer, requested) }
   }
 
   if absence.status is not :waiting { return none }
@@ -113,21 +113,22 @@ fn open_case(season: Season, singer: Singer, absence: Absence, waiting: [Text]) 
     singer.expected_on(season, days)
   } else {
     rehearsal = try season.rehearsal(absence.id)
-    if not singer.is_called(rehearsal) { return none }
+    if not singer.is_expected(rehearsal) { return none }
     [rehearsal]
   }
 
   ids = rehearsals.map(it => copy it.id)
   absent = singer.missing(ids)
-  asked = makeups.days_asked(season, singer, waiting)
-  outlook = Outlook(season, absent, asked, singer.cost_of_missing(season, ids))
+  asked = makeups.days_asked(season, singer, requested)
+  outlook = Outlook(season, absent, asked, requested.away, singer.cost_of_missing(season, ids))
   pieces = season.pieces.filter(
     piece => piece.voices.has(singer.voice) and rehearsals.any(it => it.program.has(piece.id))
   )
 
   // One that's open could be ticked as a makeup, and then be lost to the other request.
   also_asked = season.rehearsals.filter(other => {
-    waiting.has(other.id)
+    requested.waiting.has(other.id)
+      and not requested.away.has(other.id)
       and (absent.is_expected(other) or makeups.is_open_to(other, absent))
       and pieces.any(piece => covers(other, piece))
   })
@@ -154,9 +155,9 @@ export query case_for(user: User, db: State, now: Now, singer_id: Text, id: Text
   singer = try reading.singer(db, singer_id)
   absence = try absences.find(db, user, singer_id, id)
   season = reading.season(db, now)
-  waiting = reading.waiting(db, singer_id)
-  case = try open_case(season, singer, absence, waiting)
-  proof lemmas.days_are_free(db, season, clock, singer, waiting, case.outlook.suggestions)
+  requested = reading.requested(db, singer_id)
+  case = try open_case(season, singer, absence, requested)
+  proof lemmas.days_are_free(db, season, clock, singer, requested, case.outlook.suggestions)
   proof lemmas.case_is_accurate(db, season, clock, singer, case)
   case
 }
@@ -215,7 +216,7 @@ fn in_order(db: State, season: Season) -> List<(Text, Text)> {
     .flat_map(singer => season.rehearsals.filter_map(it => {
       key = (copy singer.id, copy it.id)
       absence = try db.absences.get(key)
-      if absence.status is not :waiting or not singer.is_called(it) { return none }
+      if absence.status is not :waiting or not singer.is_expected(it) { return none }
       some((it.date, key, (it.starts, absence.asked_at)))
     }))
     .sorted_by(it => it.2)
@@ -261,32 +262,59 @@ export mutation answer(
     edit tx,
     case.absence.singer_id,
     "Your request has an answer",
-    in_words(db, case, given),
+    in_words(db, case.absence, given),
   )
 }
 
-fn in_words(db: State, case: Case, given: Answer) -> List<Line> {
-  (id, day) = (case.absence.id, dates.in_words(case.rehearsals[0].date))
-  :excuse(remedy) = given
-    else return [Line { words: "You're still expected on {day}.", fact: :request(id, :declined) }]
+fn in_words(db: State, absence: Absence, given: Answer) -> List<Line> {
+  match given {
+    :excuse(remedy) => status_in_words(db, absence, :excused) + remedies.in_words(db, remedy)
+    :decline => status_in_words(db, absence, :declined)
+  }
+}
 
-  var lines = remedies.in_words(db, remedy)
-  lines.insert(0, Line { words: "You're excused on {day}.", fact: :request(id, :excused) })
-  lines
+fn status_in_words(db: State, absence: Absence, status: Status) -> List<Line> {
+  days = absence.stretch else {
+    day = dates.in_words(
+      db.rehearsals.get(absence.id)?.date else panic("a request's rehearsal exists")
+    )
+    words: Text = match status {
+      :waiting => "The secretary is looking again at your request for {day}."
+      :excused => "You're excused on {day}."
+      :declined => "You're still expected on {day}."
+    }
+
+    return [Line { words, fact: :request(absence.id, status) }]
+  }
+
+  // The last day has a line of its own, so that the answer is still sent if that day has moved.
+  from = "time away from {dates.in_words(days.first)}"
+  fact: news.Fact = :stretch(absence.id, status)
+  match status {
+    :waiting => [Line { words: "The secretary is looking again at your {from}.", fact }]
+    :declined => [Line { words: "Your {from} is declined.", fact }]
+    :excused => [
+      Line { words: "Your {from} is granted.", fact },
+      Line {
+        words: "You're excused through {dates.in_words(days.last)}.",
+        fact: :away_through(absence.id, days.last),
+      },
+    ]
+  }
 }
 
 // Puts an answered request back on the desk.
 export mutation reopen(user: User, edit db: State, edit tx: Tx, seen: Seen<Absence>) {
-  day = dates.in_words(access.rehearsal_to_change(db, user, seen.value.id).date)
+  access.permit(user, :manage)
   absence = absences.get(db, user, seen.value.singer_id, seen.value.id)
   seen.check_unchanged(absence)
+  if absence.stretch is some(days) and db.has_overlap((absence.singer_id, absence.id), days) {
+    fail calls.invalid("Other time away is waiting or granted for some of those days.")
+  }
+
   set_status(edit db, absence, :waiting, "")
-  news.tell(edit tx, absence.singer_id, "Your request was reopened", [
-    Line {
-      words: "The secretary is looking again at your request for {day}.",
-      fact: :request(absence.id, :waiting),
-    },
-  ])
+  lines = status_in_words(db, absence, :waiting)
+  news.tell(edit tx, absence.singer_id, "Your request was reopened", lines)
 }
 
 fn current_case(db: State, user: User, now: Moment, seen: Absence) -> Case {
@@ -304,7 +332,13 @@ fn current_case(db: State, user: User, now: Moment, seen: Absence) -> Case {
 }
 
 fn set_status(edit db: State, absence: Absence, status: Status, reply: Reply) {
-  Absence { singer_id, id, asked_at, offers, reason, .. } = absence
-  db.absences.put((singer_id, id), state.Absence { status, asked_at, offers })
-  db.notes.put((singer_id, id), Private(singer_id, Note { reason, reply }))
+  Absence { singer_id, id, stretch, asked_at, offers, reason, .. } = absence
+  note = Private(singer_id, Note { reason, reply })
+  if stretch is some(days) {
+    db.stretches.put((singer_id, id), Stretch { days, status, asked_at, offers })
+    db.stretch_notes.put((singer_id, id), note)
+  } else {
+    db.absences.put((singer_id, id), state.Absence { status, asked_at, offers })
+    db.notes.put((singer_id, id), note)
+  }
 }

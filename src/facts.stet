@@ -3,6 +3,7 @@
 import time { Date }
 import zone { LocalTime }
 import ../share/days { Days }
+import ../share/makeups { Requested }
 import ../share/readiness { Singer }
 import ../share/season { Piece, Rehearsal, Season }
 import ../share/values { Status }
@@ -14,11 +15,12 @@ pub spec fn is_in_choir(db: State, singer_id: Str) -> Bool {
   db.people.row(singer_id) is some(person) and person.seat is not none and not person.has_left
 }
 
-// A request that's waiting or declined excuses nobody.
+// As a single date. A request that's waiting or declined excuses nobody.
 pub spec fn is_excused(db: State, singer_id: Str, rehearsal_id: Str) -> Bool {
   db.absences.row((singer_id, rehearsal_id)) is some(absence) and absence.status is :excused
 }
 
+// Whether one of their stretches that has had that outcome includes the day.
 pub spec fn has_stretch_on(db: State, singer_id: Str, day: Date, status: Status) -> Bool {
   any id: Text {
     db.stretches.row((singer_id, id)) is some(it)
@@ -29,12 +31,17 @@ pub spec fn has_stretch_on(db: State, singer_id: Str, day: Date, status: Status)
 }
 
 pub spec fn is_in_stretch(db: State, singer_id: Str, rehearsal_id: Str, status: Status) -> Bool {
-  db.rehearsals.row(rehearsal_id) is some(saved) and has_stretch_on(db, singer_id, saved.date, status)
+  db.rehearsals.row(rehearsal_id) is some(saved)
+    and has_stretch_on(db, singer_id, saved.date, status)
 }
 
-pub spec fn is_waiting(db: State, singer_id: Str, rehearsal_id: Str) -> Bool {
-  db.absences.row((singer_id, rehearsal_id))?.status == some(:waiting)
-    or is_in_stretch(db, singer_id, rehearsal_id, :waiting)
+pub spec fn is_requested(db: State, singer_id: Str, requested: Requested) -> Bool {
+  every id: Text {
+    requested.away.has(id) == is_in_stretch(db, singer_id, id, :excused)
+      and requested.waiting.has(id)
+        == (db.absences.row((singer_id, id))?.status == some(:waiting)
+          or is_in_stretch(db, singer_id, id, :waiting))
+  }
 }
 
 // The ids of all the saved rehearsals that a request is for, whoever is called to them.
@@ -47,11 +54,20 @@ pub spec fn asked_for(db: State, id: Str, stretch: Days?) -> [Text] {
 
 // Whether they're neither excused that day, from a rehearsal or by time away, nor waiting to be.
 pub spec fn is_free_on(db: State, singer_id: Str, day: Date) -> Bool {
-  not has_stretch_on(db, singer_id, day, :waiting) and every id: Text {
-    if db.absences.row((singer_id, id)) is some(absence) and absence.status is not :declined {
-      db.rehearsals.row(id)?.date != some(day)
+  not has_stretch_on(db, singer_id, day, :waiting)
+    and not has_stretch_on(db, singer_id, day, :excused)
+    and every id: Text {
+      if db.absences.row((singer_id, id)) is some(absence) and absence.status is not :declined {
+        db.rehearsals.row(id)?.date != some(day)
+      }
     }
-  }
+}
+
+// Whether granted time away keeps them from a rehearsal that they're called to.
+pub spec fn is_away_from(db: State, singer_id: Str, id: Str) -> Bool {
+  db.rehearsals.row(id) is some(saved)
+    and is_called(db, singer_id, id, saved)
+    and has_stretch_on(db, singer_id, saved.date, :excused)
 }
 
 // Whether `singer` has their own part and all of their own plans, and nobody else's.
@@ -60,7 +76,9 @@ pub spec fn is_singer(db: State, singer: Singer) -> Bool {
     and db.people.row(singer.id)?.seat == some(Seat { voice: singer.voice, since: singer.since })
     and (db.people.row(singer.id) is some(person)
       and identical(person.former_voices, singer.former_voices))
-    and (every id: Text { singer.excused.has(id) == is_excused(db, singer.id, id) })
+    and (every id: Text {
+      singer.excused.has(id) == (is_excused(db, singer.id, id) or is_away_from(db, singer.id, id))
+    })
     and (every id: Text {
       singer.makeups.has(id) == (db.makeups.row((singer.id, id)) is not none)
     })
@@ -146,7 +164,9 @@ pub spec fn is_called(db: State, singer_id: Str, id: Str, saved: state.Rehearsal
 }
 
 pub spec fn is_expected(db: State, singer_id: Str, id: Str, saved: state.Rehearsal) -> Bool {
-  is_called(db, singer_id, id, saved) and not is_excused(db, singer_id, id)
+  is_called(db, singer_id, id, saved)
+    and not is_excused(db, singer_id, id)
+    and not has_stretch_on(db, singer_id, saved.date, :excused)
 }
 
 // How many rehearsals of the piece they'd have, out of all that were ever saved, if they were also

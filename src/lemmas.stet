@@ -2,6 +2,7 @@
 import time { Date }
 import zone { LocalTime }
 import ../share/makeups
+import ../share/makeups { Requested }
 import ../share/readiness { Singer }
 import ../share/season { Piece, Rehearsal, Season }
 import ./desk { Case }
@@ -83,15 +84,12 @@ pub proof fn days_are_free(
   season: Season,
   clock: LocalTime,
   singer: Singer,
-  waiting: [Text],
+  requested: Requested,
   offered: [Rehearsal],
 ) {
   require facts.is_season(db, season, clock), facts.is_singer(db, singer)
-  require every id: Text {
-    waiting.has(id) == (db.absences.row((singer.id, id))?.status == some(:waiting))
-  }
-
-  require every it in offered { makeups.is_on_free_day(it, season, singer, waiting) }
+  require facts.is_requested(db, singer.id, requested)
+  require every it in offered { makeups.is_on_free_day(it, season, singer, requested) }
 
   claim every it in offered { facts.is_free_on(db, singer.id, it.date) } by {
     is_listed_on(db, season, clock, it.date)

@@ -23,27 +23,41 @@ pub fn Meeting.of(rehearsal: Rehearsal) -> Meeting {
   Meeting { date, starts, ends, place }
 }
 
-// What a singer is told about their own plans. Each case has the id of a rehearsal or a piece.
+// What a singer is told about their own plans. Each case has the id of a rehearsal, a piece or a
+// stretch.
 pub type Fact =
   | request(Text, Status)
   | makeup(Text, is_booked: Bool)
   | sit_out(Text, is_out: Bool)
   | expected(Text, Meeting)
   | called_off(Text)
+  | stretch(Text, Status)
+  | away_through(Text, time.Date)
 
 pub Fact is Json
 
 fn Fact.is_true(self, db: State, now: Moment, singer_id: Str) -> Bool {
   match self {
     :request(id, status) => db.absences.get((singer_id, id))?.status == status
+      and not (status is :declined and is_away(db, singer_id, id))
     :makeup(id, true) =>
       db.makeups.has((singer_id, id)) and call_to(db, now, singer_id, id) is not none
     :makeup(id, false) => not db.makeups.has((singer_id, id))
     :sit_out(id, is_out) => db.sit_outs.has((singer_id, id)) == is_out
     :expected(id, meeting) => call_to(db, now, singer_id, id) == meeting
       and db.absences.get((singer_id, id))?.status is not some(:excused)
+      and not is_away(db, singer_id, id)
     :called_off(id) => call_to(db, now, singer_id, id) is none
+    :stretch(id, status) => db.stretches.get((singer_id, id))?.status == status
+    :away_through(id, last) => db.stretches.get((singer_id, id)) is some(it)
+      and it.status is :excused
+      and it.days.last == last
   }
+}
+
+// Whether the rehearsal is in their granted time away.
+fn is_away(db: State, singer_id: Str, id: Str) -> Bool {
+  db.rehearsals.get(id) is some(it) and db.has_stretch_on(singer_id, it.date, :excused)
 }
 
 // Returns none unless the singer is called to that rehearsal.

@@ -182,6 +182,6 @@ export mutation set_disabled(
     members.disable(edit tx, id, members.as_staff(staff), database)
   } else {
     members.enable(edit tx, id, members.as_staff(staff), database)
-    if saved.left_at is some(left) { absences.excuse_time_away(edit db, id, left, tx.now) }
+    if saved.left_at is some(left) { absences.excuse_while_gone(edit db, id, left, tx.now) }
   }
 }

@@ -2,6 +2,7 @@
 import time
 import unicode
 import zone { LocalTime }
+import ../share/makeups { Requested }
 import ../share/readiness { Singer }
 import ../share/season { Piece, Rehearsal, Season }
 import ../share/values { Status }
@@ -63,20 +64,23 @@ fn pieces_to_come(db: State, today: time.Date) -> List<Piece> {
 pub fn rehearsal(id: Str, saved: state.Rehearsal, clock: LocalTime) -> Rehearsal {
   claim identical(result, facts.rehearsal(id, saved, clock))
 
+  listed(id, saved, saved.has_begun(clock))
+}
+
+fn listed(id: Str, saved: state.Rehearsal, has_begun: Bool) -> Rehearsal {
   state.Rehearsal { date, starts, ends, place, is_optional, voices, program, is_canceled } = saved
-  has_begun = saved.has_begun(clock)
   Rehearsal { id, date, starts, ends, place, is_optional, voices, program, is_canceled, has_begun }
 }
 
 // Returns none for someone who has no part, or has left.
 pub fn singer(db: State, id: Str) -> Singer? {
   claim (result is not none) == facts.is_in_choir(db, id)
-  claim if result is some(found) { found.id == id and facts.is_singer(db, found) }
+  claim if result is some(it) { it.id == id and facts.is_singer(db, it) }
 
   person = try db.people.get(id)
   state.Seat { voice, since } = try person.seat
   if person.has_left { return none }
-  Singer {
+  var found = Singer {
     id,
     name: person.name,
     voice,
@@ -86,6 +90,16 @@ pub fn singer(db: State, id: Str) -> Singer? {
     makeups: subjects(db.makeups, id),
     sit_outs: subjects(db.sit_outs, id),
   }
+
+  // The conductor is sent this, so time away has to look like single dates. It adds only the
+  // rehearsals that they're called to, once each, and in the same order.
+  missed = in_stretches(db, id, :excused).filter(
+    it => db.rehearsals.get(it) is some(saved)
+      and found.is_expected(listed(it, saved, has_begun: false))
+  )
+  found.excused.extend(missed)
+  found.excused.sort()
+  found
 }
 
 // The ids of the rehearsals that they've asked to miss, and had that outcome for.
@@ -103,8 +117,10 @@ fn requests_with(db: State, singer_id: Str, status: Status) -> List<Text> {
 }
 
 // The ids of all the rehearsals on the days of their stretches that have had that outcome.
-pub fn in_stretches(db: State, singer_id: Str, status: Status) -> List<Text> {
-  claim every id: Text { result.has(id) == facts.is_in_stretch(db, singer_id, id, status) }
+fn in_stretches(db: State, singer_id: Str, status: Status) -> List<Text> {
+  claim every id: Text {
+    result.has(id) == facts.is_in_stretch(db, singer_id, id, status)
+  }
 
   stretches = db.stretches_of(singer_id, status)
   if stretches.is_empty() { return [] }
@@ -114,11 +130,13 @@ pub fn in_stretches(db: State, singer_id: Str, status: Status) -> List<Text> {
     .map(((id, _)) => copy id)
 }
 
-// The ids of the rehearsals that they're waiting to be excused from, singly or by time away.
-pub fn waiting(db: State, singer_id: Str) -> List<Text> {
-  claim every id: Text { result.has(id) == facts.is_waiting(db, singer_id, id) }
+pub fn requested(db: State, singer_id: Str) -> Requested {
+  claim facts.is_requested(db, singer_id, result)
 
-  requests_with(db, singer_id, :waiting) + in_stretches(db, singer_id, :waiting)
+  Requested {
+    waiting: requests_with(db, singer_id, :waiting) + in_stretches(db, singer_id, :waiting),
+    away: in_stretches(db, singer_id, :excused),
+  }
 }
 
 // Whether the day is neither past, nor one on which a rehearsal that they're called to has begun.

@@ -41,7 +41,14 @@ pub data Outlook {
   days_asked: List<Date>,
 }
 
-pub fn Outlook.new(season: Season, singer: Singer, asked: [Date], short: [Piece]) -> Outlook {
+// `asked` is from `days_asked`, and `away` has the ids of the rehearsals in granted time away.
+pub fn Outlook.new(
+  season: Season,
+  singer: Singer,
+  asked: [Date],
+  away: [Text],
+  short: [Piece],
+) -> Outlook {
   claim identical(result.singer, singer)
   claim every it in result.shortfalls {
     short.has(it.piece) and it.count == singer.count(season, it.piece)
@@ -54,8 +61,9 @@ pub fn Outlook.new(season: Season, singer: Singer, asked: [Date], short: [Piece]
   claim result.suggestions == makeups.suggestions(season, singer, asked, short)
 
   suggestions = makeups.suggestions(season, singer, asked, short)
-  unsuggested =
-    season.rehearsals.filter(it => makeups.is_open_to(it, singer) and not suggestions.has(it))
+  unsuggested = season.rehearsals.filter(
+    it => makeups.is_open_to(it, singer) and not away.has(it.id) and not suggestions.has(it)
+  )
   days_asked = unsuggested.map(it => it.date).filter(day => asked.has(day))
   Outlook {
     singer,
@@ -91,14 +99,15 @@ export query outlook(user: User, db: State, now: Now, singer_id: Text) -> Outloo
 
   (singer, season) = (access.singer(db, user, singer_id), reading.season(db, now))
   proof lemmas.counts_agree(db, season, clock, singer, singer, [])
-  waiting = reading.waiting(db, singer_id)
+  requested = reading.requested(db, singer_id)
   found = Outlook(
     season,
     singer,
-    makeups.days_asked(season, singer, waiting),
+    makeups.days_asked(season, singer, requested),
+    requested.away,
     singer.short_pieces(season),
   )
-  proof lemmas.days_are_free(db, season, clock, singer, waiting, found.suggestions)
+  proof lemmas.days_are_free(db, season, clock, singer, requested, found.suggestions)
   found
 }
 
@@ -151,6 +160,10 @@ pub fn save(edit db: State, now: Moment, singer: Singer, remedy: Remedy, for_abs
       )
     }
 
+    if db.has_stretch_on(singer.id, saved.date, :excused) {
+      fail calls.invalid("{dates.in_words(saved.date)} is in {singer.name}'s time away.")
+    }
+
     db.makeups.put((singer.id, id), state.Arrangement { for_absence })
   }
 
@@ -173,6 +186,9 @@ pub fn tell_of_change(db: State, edit tx: Tx, was: Rehearsal) {
   if was.has_begun and changed.has_begun { return }
   for (singer_id, _) in db.makeups.all_with_key(it => it.subject, was.id).keys() {
     singer = reading.singer(db, singer_id) else continue
+
+    // `singer` shows time away only where they're called now, so it can't speak for `was`.
+    if db.has_stretch_on(singer_id, was.date, :excused) { continue }
     line = match (singer.is_expected(was), singer.is_expected(changed)) {
       (false, false) => continue
       (true, true) if Meeting.of(was) == Meeting.of(changed) => continue
@@ -251,7 +267,7 @@ export mutation release(user: User, edit db: State, edit tx: Tx, seen: Seen<Arra
     every id: Text {
       facts.is_excused(db, seen.value.singer_id, id)
         == facts.is_excused(old db, seen.value.singer_id, id)
-    }
+    } and identical(db.stretches, (old db).stretches)
   }
 
   access.permit(user, :manage)
@@ -306,6 +322,7 @@ pub spec fn Subject.is_all_they_lose(self, after: State, before: State, singer_i
     and identical(after.concerts, before.concerts)
     and identical(after.pieces, before.pieces)
     and identical(after.rehearsals, before.rehearsals)
+    and identical(after.stretches, before.stretches)
     and (every id: Text {
       self == :makeup(id)
         or (identical(after.makeups.row((singer_id, id)), before.makeups.row((singer_id, id)))

@@ -103,7 +103,8 @@ pub State is saved_state.Stored {
           and not booked.is_canceled
           and not booked.has_begun(choir.local_time(tx.now))
           and people.get(key.0)?.seat is some(seat)
-          and booked.voices.has(seat.voice))
+          and booked.voices.has(seat.voice)
+          and not after.has_stretch_on(key.0, booked.date, :excused))
     })
 
     kept_open = tx.keeps_rule("a makeup is booked only where the singer can still go", are_open)

@@ -139,7 +139,8 @@ pub data Stretch { days: Days, status: Status, asked_at: Moment, offers: List<Te
 // What the singer and the secretary wrote about an absence. Only `access.note` can open one.
 pub data Note { reason: Reason, reply: Reply = "" }
 
-// A makeup or a sit-out. `for_absence` is the id of the missed rehearsal that it was attached to.
+// A makeup or a sit-out. `for_absence` is the id of the missed rehearsal, or the stretch, that it
+// was attached to.
 pub data Arrangement { for_absence: Text? }
 pub data ArrangementIndexes { subject: store.Index<Text> }
 

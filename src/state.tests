@@ -278,3 +278,9 @@ test "a stretch's reason is its singer's and goes with it, and its offers keep t
     db => db.rehearsals.put("13", rehearsal_on(14, is_optional: true)),
   )
 }
+
+test "no makeup is booked in granted time away" {
+  status = each(Status.all)
+  expect is_allowed_from(with_trip(8, 13, status), "sue", db => book(edit db, "ann", "13"))
+    == (status is not :excused)
+}

@@ -1,12 +1,16 @@
 import calls { Seen }
 import tasks
 import time
-import server/scenarios { wait }
+import server/scenarios { checkpoint, kill, move_clock, start, wait }
+import ../share/makeups { Remedy }
 import ../share/season { Rehearsal }
 import ./desk { Case }
 import ./main { play }
-import ./sample_choir { SampleChoir, date_of, march, skip_to }
-import ./people
+import ./sample_choir { SampleChoir, date_of, evening, march, skip_to }
+import ./people { profile_for }
+import ./rehearsals
+import ./remedies
+import ./roster
 
 // ## Asking
 
@@ -145,5 +149,238 @@ test "stretches go by their first day, ahead of its single dates, and then as th
 
     sample.secretary.send(Server.people.set_disabled(sample.ann_id, true))
     expect sample.requests().map(it => copy it.name) == ["Bo"]
+  })
+}
+
+// ## Once it's answered
+
+fn grant_to_ann(sample: SampleChoir, first: Int, last: Int) {
+  sample.ann_asks_away(first, last)
+  sample.answer(first, :excuse(Remedy {}))
+}
+
+fn bos_count(sample: SampleChoir, title: Str) -> Int {
+  season = sample.season()
+  piece = season.pieces.first_where(it => it.title == title) else never
+  sample.bo.send(Server.absences.record(sample.bo_id)).singer.count(season, piece)
+}
+
+test "a stretch is granted with a makeup outside it, and none is ever booked inside"
+    with scenarios {
+  play(() => {
+    sample = SampleChoir()
+    sample.ann_asks_away(8, 17)
+    inside = Remedy { makeups: sample.ids([13]) }
+    expect sample.answer(8, :excuse(inside)) fails e
+      and e.message == "March 13 is in Ann's time away."
+    expect sample.anns_stretch().status is :waiting
+
+    since = checkpoint()
+    sample.answer(8, :excuse(Remedy {
+      makeups: sample.ids([20]),
+      sit_outs: [sample.piece_id("Ave verum")],
+    }))
+
+    wait(1m)
+    expect since.outgoing_calls("MAIL ann@example.com").size == 1
+    for is_restarted in [false, true] {
+      if is_restarted {
+        kill()
+        start([])
+      }
+
+      outlook = sample.anns_outlook()
+      expect sample.anns_gaps() == ["Cantique 3"]
+      expect outlook.suggestions.is_empty() and outlook.unsuggested.is_empty()
+      expect sample.arrange_for_ann(inside) fails e
+        and e.message == "March 13 is in Ann's time away."
+      expect sample.ann_asks([16]) fails e and e.message.contains("already asked for time away")
+    }
+  })
+}
+
+test "granted time away follows the schedule, and sends no mail when that changes" with scenarios {
+  play(() => {
+    sample = SampleChoir()
+    sample.bo.send(Server.time_away.ask(sample.bo_id, march(8), march(17), [], "Flu"))
+    sample.answer(8, :excuse(Remedy {}))
+    wait(1m)
+    since = checkpoint()
+    sample.secretary.send(
+      Server.rehearsals.add(evening(march(17), [sample.piece_id("Ave verum")]), 1)
+    )
+    bo = sample.secretary.send(Server.roster.singers()).first_where(it => it.name == "Bo")
+      else never
+    expect bo.excused == sample.ids([9, 16, 17]) and bos_count(sample, "Ave verum") == 2
+    sample.cancel(17)
+    sample.restore(17)
+    expect bos_count(sample, "Ave verum") == 2
+    sample.move(17, to: 18)
+    expect bos_count(sample, "Ave verum") == 3 and bos_count(sample, "Cantique") == 2
+    sample.move(23, to: 8)
+    expect bos_count(sample, "Cantique") == 1
+    sample.secretary.send(Server.rehearsals.delete(Seen.of(sample.rehearsal(16))))
+    wait(1m)
+    expect since.outgoing_calls("MAIL bo@example.com").is_empty()
+  })
+}
+
+test "granted time away follows a change of voice" with scenarios {
+  play(() => {
+    sample = SampleChoir()
+    sample.set_program(25, ["Cantique"])
+    sample.bo.send(Server.time_away.ask(sample.bo_id, march(24), march(27), [], "Flu"))
+    sample.answer(24, :excuse(Remedy {}))
+    sample.set_voice(sample.bo_id, :alto)
+    expect bos_count(sample, "Cantique") == 4
+  })
+}
+
+test "a makeup in granted time away stays booked, and counts again once that's taken back"
+    with scenarios {
+  play(() => {
+    sample = SampleChoir()
+    sample.ann_asks([9])
+    sample.answer(9, :excuse(Remedy { makeups: sample.ids([20]) }))
+    sample.ann_asks_away(19, 21)
+    case = sample.case(19)
+    expect days_of(case.rehearsals) == [20] and days_of(case.outlook.suggestions) == [13]
+    expect warnings(case) == ["Cantique 3", "Shenandoah 1"]
+
+    sample.answer(19, :excuse(Remedy {}))
+    expect sample.anns_gaps() == ["Cantique 3", "Shenandoah 1"]
+    expect sample.anns_record().singer.makeups == sample.ids([20])
+    sample.ann.send(Server.absences.take_back(Seen.of(sample.anns_stretch())))
+    expect sample.anns_gaps().is_empty()
+    expect sample.anns_record().absences.map(it => copy it.reason) == ["Hospital visit"]
+  })
+}
+
+test "a single date is off the desk just while a granted stretch covers it" with scenarios {
+  play(() => {
+    sample = SampleChoir()
+    sample.ann_asks([9, 16])
+    ninth = Seen.of(sample.case(9))
+    sample.ann_asks_away(9, 14)
+    expect sample.requests().map(it => copy it.absence.reason)
+      == ["Abroad", "Hospital visit", "Hospital visit"]
+    expect days_of(sample.case(9).also_asked) == [13, 16]
+    expect warnings(sample.case(16)) == ["Cantique 3"]
+    expect days_of(sample.case(16).outlook.suggestions) == [20]
+
+    sample.answer(9, :excuse(Remedy {}))
+    expect sample.requests().map(it => it.date.day) == [16]
+    expect sample.secretary.send(Server.desk.answer(ninth, :decline, "")) fails e
+      and e.message == "Ann is no longer expected at that rehearsal."
+    expect warnings(sample.case(16)) == ["Ave verum 2", "Cantique 2"]
+
+    sample.secretary.send(Server.desk.reopen(Seen.of(sample.anns_stretch())))
+    expect sample.requests()[1].absence == ninth.value.absence
+    sample.answer(9, :decline)
+    expect days_of(sample.case(16).outlook.suggestions) == [13, 20]
+  })
+}
+
+test "a single date keeps its answer under a granted stretch" with scenarios {
+  play(() => {
+    sample = SampleChoir()
+    sample.ann_asks([9, 16])
+    sample.answer(9, :decline)
+    sample.answer(16, :excuse(Remedy {}))
+    grant_to_ann(sample, 8, 17)
+    record = sample.anns_record()
+    expect record.singer.excused == sample.ids([9, 16])
+    expect record.absences.map(it => it.status) == [:excused, :declined, :excused]
+    sample.ann.send(Server.absences.take_back(Seen.of(sample.anns_stretch())))
+    expect sample.anns_record().singer.excused == sample.ids([16])
+  })
+}
+
+test "the secretary records time away that's past" with scenarios {
+  play(() => {
+    sample = SampleChoir()
+    SampleChoir { secretary, bo_id, .. } = sample
+    secretary.send(Server.time_away.ask(bo_id, date_of(2, 20), date_of(2, 24), [], "Flu"))
+    secretary.send(
+      Server.desk.answer(Seen.of(sample.open(sample.requests()[0])), :excuse(Remedy {}), "")
+    )
+    short = secretary.send(Server.remedies.outlook(bo_id)).shortfalls
+    expect short.map(it => "{it.piece.title} {it.count}") == ["Cantique 3"]
+  })
+}
+
+test "a declined stretch is replaced by the same days, and isn't reopened over another"
+    with scenarios {
+  play(() => {
+    sample = SampleChoir()
+    for _ in 0..2 {
+      sample.ann_asks_away(8, 17)
+      sample.answer(8, :decline)
+    }
+
+    sample.ann_asks([9])
+    sample.ann_asks_away(17, 20)
+    expect sample.anns_record().absences.map(it => it.status) == [:declined, :waiting, :waiting]
+    expect sample.secretary.send(Server.desk.reopen(Seen.of(sample.anns_stretch()))) fails e
+      and e.message == "Other time away is waiting or granted for some of those days."
+  })
+}
+
+test "an answer is refused if the rehearsals that a stretch would miss have changed"
+    with scenarios {
+  play(() => {
+    sample = SampleChoir()
+    sample.ann_asks_away(8, 17)
+    seen = Seen.of(sample.case(8))
+    sample.secretary.send(
+      Server.rehearsals.add(evening(march(10), [sample.piece_id("Ave verum")]), 1)
+    )
+    expect sample.secretary.send(Server.desk.answer(seen, :excuse(Remedy {}), "")) fails e
+      and e.code == "changed_elsewhere"
+    expect warnings(sample.case(8)) == warnings(seen.value)
+    expect days_of(sample.case(8).rehearsals) == [9, 10, 16]
+    sample.answer(8, :excuse(Remedy {}))
+  })
+}
+
+test "an answer is accepted after a change in the singer's time away that isn't for her"
+    with scenarios {
+  play(() => {
+    sample = SampleChoir()
+    grant_to_ann(sample, 26, 31)
+    sample.ann_asks_away(8, 17)
+    seen = Seen.of(sample.case(8))
+    for day in [10, 29] {
+      sample.secretary.send(Server.rehearsals.add(evening(march(day), [], voices: [:bass]), 1))
+    }
+
+    sample.secretary.send(Server.desk.answer(seen, :excuse(Remedy {}), ""))
+  })
+}
+
+test "what a singer missed after leaving doesn't count once their time away is taken back"
+    with scenarios {
+  play(() => {
+    sample = SampleChoir()
+    grant_to_ann(sample, 8, 17)
+    seen = Seen.of(sample.anns_stretch())
+    sample.secretary.send(Server.people.set_disabled(sample.ann_id, true))
+    move_clock(9 * 24h)  // to the 10th
+    sample.secretary.send(Server.people.set_disabled(sample.ann_id, false))
+    sample.secretary.send(Server.absences.take_back(seen))
+    expect sample.anns_outlook().singer.excused == sample.ids([2, 9])
+  })
+}
+
+test "withdrawing an invitation deletes that singer's stretches" with scenarios {
+  play(() => {
+    secretary = SampleChoir().secretary
+    secretary.send(Server.people.invite("di@example.com", profile_for("Di")))
+    di = secretary.send(Server.roster.singers()).first_where(it => it.name == "Di") else never
+    secretary.send(Server.time_away.ask(di.id, march(8), march(17), [], "Abroad"))
+    seen = Seen.of(secretary.send(Server.absences.record(di.id)).absences[0])
+    secretary.send(Server.people.withdraw(di.id))
+    expect secretary.send(Server.desk.reopen(seen)) fails e
+      and e.message == "That request has been taken back."
   })
 }

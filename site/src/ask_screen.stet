@@ -17,7 +17,7 @@ view AskScreen(id: Text) at "/singers/{id}/ask" in Shell {
   live season = await Server.rehearsals.current()
   live record = await Server.absences.record(id)
   live is_secretary = @me.allowed.has(:manage)
-  live waiting = @record.absences.filter(it => it.status is :waiting).map(it => copy it.id)
+  live waiting = @record.requested.waiting
   live expected =
     @season.rehearsals.filter(it => @record.singer.is_expected(it) and not @waiting.has(it.id))
   live heading = if id == @me.id {
@@ -35,7 +35,7 @@ view AskScreen(id: Text) at "/singers/{id}/ask" in Shell {
   live missed_ids = @missed.map(it => copy it.id)
   live short = @record.singer.cost_of_missing(@season, @missed_ids)
   live absent = @record.singer.missing(@missed_ids)
-  live asked = makeups.days_asked(@season, @absent, @waiting)
+  live asked = makeups.days_asked(@season, @absent, @record.requested)
   live suggested = makeups.suggestions(@season, @absent, @asked, @short)
   live offers = @suggested.map(it => it.pick()).filter(it => @offered.has(it))
 

@@ -19,6 +19,7 @@ import ./routes
 import ./state { database }
 import ./absences
 import ./desk
+import ./time_away
 
 // Nothing but access.note can look inside a saved reason.
 claim never uses private_rows.read_as except [access.note]
@@ -31,6 +32,7 @@ claim never uses access.note except [
   desk.page,
   desk.answer,
   desk.reopen,
+  time_away.end_early,
 ]
 
 fn main() {

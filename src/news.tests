@@ -292,3 +292,59 @@ test "each singer who has that makeup hears just what it means for them" with sc
     expect mail_since(since, "bo") == ["Your makeup on March 20 is from 19:00 to 21:00, at Crypt."]
   })
 }
+
+// ## Time away
+
+test "each side gets one email about time away" with scenarios {
+  play(() => {
+    sample = SampleChoir()
+    expect mail_to("secretary", () => sample.ann_asks_away(8, 17)) == "A singer asks for time away."
+    expect mail_to("ann", () => sample.answer(8, :decline))
+      == "Your time away from March 8 is declined."
+    reopening = Server.desk.reopen(Seen.of(sample.anns_stretch()))
+    expect mail_to("ann", () => sample.secretary.send(reopening))
+      == "The secretary is looking again at your time away from March 8."
+    granted = mail_to("ann", () => sample.answer(8, :excuse(Remedy { makeups: sample.ids([20]) })))
+    expect granted.lines() == [
+      "Your time away from March 8 is granted.",
+      "You're excused through March 17.",
+      "You have a makeup on March 20.",
+    ]
+  })
+}
+
+test "nothing is mailed about a makeup that's in granted time away" with scenarios {
+  play(() => {
+    sample = with_makeup()
+    sample.ann_asks_away(19, 21)
+    _ = mail_to("ann", () => sample.answer(19, :excuse(Remedy {})))
+    since = checkpoint()
+    for what in Flip.all {
+      for _ in 0..2 {
+        flip(sample, what)
+        wait(20s)
+      }
+    }
+
+    expect mail_since(since, "ann").is_empty()
+  })
+}
+
+test "held-up emails don't expect a singer who is now away, or give a last day that has moved"
+    with scenarios {
+  play(() => {
+    sample = with_makeup()
+    since = checkpoint()
+    set_peer("smtp", :down)
+    sample.change(20, it => { it.place = "Crypt" })
+    sample.ann_asks([16])
+    sample.answer(16, :decline)
+    sample.ann_asks_away(15, 24)
+    sample.answer(15, :excuse(Remedy {}))
+    sample.end_anns_stretch(sample.secretary, 21)
+    wait(5m)
+    set_peer("smtp", :ok)
+    wait(20m)
+    expect mail_since(since, "ann") == ["Your time away from March 15 is granted."]
+  })
+}

@@ -75,6 +75,10 @@ pub State is saved_state.Stored {
       match (old_row, row) {
         (none, some(it)) | (some(it), none) =>
           reading.is_ahead(before, key.0, it.days.first, choir.local_time(tx.now))
+        (some(was), some(it)) => it.days.first == was.days.first
+          and it.days.last < was.days.last
+          and it.days.last.plus_days(1) is some(back)
+          and reading.is_ahead(before, key.0, back, choir.local_time(tx.now))
         else => false
       }
     })

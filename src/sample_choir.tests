@@ -133,6 +133,10 @@ pub fn SampleChoir.anns_stretch(self) -> Absence {
   @anns_record().absences.first_where(it => it.stretch is not none) else panic("she has none")
 }
 
+pub fn SampleChoir.end_anns_stretch(self, by: TestClient, last: Int) {
+  by.send(Server.time_away.end_early(Seen.of(@anns_stretch()), march(last)))
+}
+
 pub fn SampleChoir.anns_record(self) -> Record { @ann.send(Server.absences.record(@ann_id)) }
 
 pub fn SampleChoir.piece_id(self, title: Str) -> Text {

@@ -235,6 +235,14 @@ test "a singer asks for, and takes back, only days that are still ahead" {
   expect is_allowed("bo", db => go_away(edit db, ("bo", "trip"), first, 17)) == (first > 1)
 }
 
+test "a singer ends a stretch early only by days that are still ahead" {
+  for (last, is_ahead) in [(1, false), (2, true), (16, true)] {
+    expect is_allowed_from(with_trip(1, 17), "ann", db => {
+      _ = db.stretches.update(trip, it => { it.days.last = march(last) })
+    }) == is_ahead
+  }
+}
+
 test "a singer doesn't lengthen, move or reword a stretch" {
   (first, last) = each((8, 18), (7, 17), (7, 16), (9, 17))
   expect not is_allowed_from(

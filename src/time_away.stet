@@ -1,12 +1,14 @@
-// Asking for a stretch of days away. It's listed, answered and taken back as any other request is.
-import calls
+// Asking for a stretch of days away, and coming back early. It's listed, answered and taken back as
+// any other request is.
+import calls { Seen }
 import time { Date }
-import server/backend { Tx, User }
+import server/backend { Now, Tx, User }
 import server/private_rows { Private }
 import ../share/days { Days, most_days }
 import ../share/season { Pick }
 import ../share/values { Reason }
 import ./absences
+import ./absences { Absence }
 import ./access
 import ./news
 import ./state { Note, State, Stretch }
@@ -43,4 +45,19 @@ export mutation ask(
   db.stretches.insert(key, Stretch { days, status: :waiting, asked_at: tx.now, offers: offered })
   db.stretch_notes.put(key, Private(singer_id, Note { reason }))
   news.tell_secretaries(edit tx, "A request is waiting", "A singer asks for time away.")
+}
+
+// The stretch keeps its answer, and nobody is emailed.
+export mutation end_early(user: User, edit db: State, now: Now, seen: Seen<Absence>, last: Date) {
+  Absence { singer_id, id, stretch, .. } = seen.value
+  _ = access.singer(db, user, singer_id)
+  seen.check_unchanged(absences.get(db, user, singer_id, id))
+  days = stretch else fail calls.invalid("Only time away can be ended early.")
+  if last < days.first or days.last <= last {
+    fail calls.invalid("Choose one of its days, before the last.", field: "last")
+  }
+
+  back = last.plus_days(1) else panic("the stretch has a later day")
+  access.permit_days_from(db, user, now, singer_id, back)
+  _ = db.stretches.update((singer_id, id), it => { it.days = Days { first: days.first, last } })
 }

@@ -384,3 +384,50 @@ test "withdrawing an invitation deletes that singer's stretches" with scenarios 
       and e.message == "That request has been taken back."
   })
 }
+
+// ## Coming back early
+
+test "a singer gives up only the days that she could still ask for, and the secretary any"
+    with scenarios {
+  play(() => {
+    sample = SampleChoir()
+    grant_to_ann(sample, 8, 24)
+    expect sample.anns_gaps() == ["Ave verum 2", "Cantique 1", "Shenandoah 1"]
+    wait(1m)
+    skip_to(16, 19h + 29m)  // A minute has already gone.
+    since = checkpoint()
+    expect sample.ann.send(Server.absences.take_back(Seen.of(sample.anns_stretch()))) fails e
+      and e.message == "March 8 has passed, so speak to the secretary."
+    expect sample.end_anns_stretch(sample.ann, 15) fails e
+      and e.message == "The rehearsal on March 16 has already begun, so speak to the secretary."
+
+    sample.end_anns_stretch(sample.ann, 16)
+    expect sample.anns_stretch().status is :excused
+    expect sample.anns_gaps() == ["Ave verum 2", "Cantique 2", "Shenandoah 1"]
+    expect days_of(sample.anns_outlook().suggestions) == [20]
+
+    sample.end_anns_stretch(sample.secretary, 15)
+    expect sample.anns_gaps() == ["Cantique 3", "Shenandoah 1"]
+    expect sample.anns_outlook().singer.excused == sample.ids([9])
+    wait(1m)
+    expect since.outgoing_calls("MAIL ").is_empty()
+  })
+}
+
+test "a last day only moves earlier, not before the first, and stops an answer" with scenarios {
+  play(() => {
+    sample = SampleChoir()
+    sample.ann_asks_away(8, 19)
+    seen = Seen.of(sample.case(8))
+    for last in [7, 19, 20] {
+      expect sample.end_anns_stretch(sample.secretary, last) fails e and e.field == "last"
+    }
+
+    expect sample.end_anns_stretch(sample.bo, 17) fails e and e.kind is :forbidden
+    sample.end_anns_stretch(sample.ann, 17)
+    expect sample.secretary.send(Server.desk.answer(seen, :decline, "")) fails e
+      and e.code == "changed_elsewhere"
+    sample.end_anns_stretch(sample.ann, 8)
+    sample.ann_asks_away(9, 17)
+  })
+}

@@ -1,7 +1,9 @@
 import calls { Seen }
 import tasks
+import test_tabs { BrowserTab, css }
 import time
 import server/scenarios { checkpoint, kill, move_clock, start, wait }
+import ../share/days { Days }
 import ../share/makeups { Remedy }
 import ../share/season { Rehearsal }
 import ./desk { Case }
@@ -429,5 +431,74 @@ test "a last day only moves earlier, not before the first, and stops an answer" 
       and e.code == "changed_elsewhere"
     sample.end_anns_stretch(sample.ann, 8)
     sample.ann_asks_away(9, 17)
+  })
+}
+
+// ## Through the page
+
+fn choose_days(tab: BrowserTab, first: Int, last: Int) {
+  tab.type("First day", "{march(first)}")
+  tab.type("Last day", "{march(last)}")
+}
+
+test "a singer sees what time away would cost, and offers a day outside it"
+    with scenarios, test_tabs {
+  play(() => {
+    sample = SampleChoir()
+    tab = sample.ann.open_tab("/")
+    tab.click("Ask for time away")
+    tab.type("Reason", "Abroad")
+    choose_days(tab, 17, 8)
+    expect tab.count(css(".alert, #missed")) == 0
+    tab.click("Send the request")
+    expect tab.is_visible("The last day can't be before the first.")
+
+    choose_days(tab, 18, 18)
+    expect tab.is_visible("No piece would fall short because of this.")
+    choose_days(tab, 8, 17)
+    expect tab.texts(css("#missed b")) == ["9", "16"]
+    expect tab.is_visible("“Ave verum”, “Cantique”, and “Shenandoah” would fall short.")
+    expect tab.texts(css(".tally")) == ["2 of 3", "2 of 4", "1 of 2"]
+    expect tab.texts(css(".card .choice b")) == ["20"]
+
+    tab.click("Can come on Sat, Mar 20")
+    for keys in ["enter", "shift+enter"] { tab.press_in("Can come on Sat, Mar 20", keys) }
+    wait(20s)
+    expect sample.anns_record().absences.is_empty()
+    tab.set_network(each(:ok, :lost_reply(1)))
+    tab.click("Send the request")
+    wait(20s)
+    expect tab.is_visible("Your season") and sample.anns_record().absences.size == 1
+    expect sample.anns_stretch().offers == sample.ids([20])
+    expect sample.anns_stretch().stretch == Days.between(march(8), march(17))
+  })
+}
+
+test "each form for asking takes account of a stretch, and of the dates in one"
+    with scenarios, test_tabs {
+  is_granted = each(false, true)
+  play(() => {
+    sample = SampleChoir()
+    sample.ann_asks([16])
+    sample.ann_asks_away(9, 14)
+    if is_granted { sample.answer(9, :excuse(Remedy {})) }
+    tab = sample.ann.open_tab("/singers/{sample.ann_id}/ask")
+    expect tab.texts(css(".date-tile b")) == ["2", "23", "25"]
+    tab.click("Miss Tue, Mar 23")
+    expect tab.texts(css(".card .choice b")) == ["20"]
+
+    // The 16th is waiting too, but it isn't one of the others.
+    tab.click("Away for a stretch of days?")
+    choose_days(tab, 15, 17)
+    expect tab.texts(css(".card .choice b")) == ["20"]
+    expect tab.texts(css(".alert"))
+      == if is_granted {
+        ["“Ave verum” and “Cantique” would fall short."]
+      } else {
+        [
+          "“Cantique” would fall short.",
+          "If the other waiting requests are granted too, “Ave verum” would fall short.",
+        ]
+      }
   })
 }

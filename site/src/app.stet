@@ -17,6 +17,7 @@ import ./rehearsals_screen
 import ./repertoire_screen
 import ./reset_screens
 import ./singer_screen
+import ./time_away_screen
 import ./sign_in { SignInForm }
 
 // The page's settings, which an ordinary app leaves as they are.

@@ -1,10 +1,11 @@
 // Asking to miss dates, with a preview of what they'd cost.
 import router
 import widgets/toasts
+import ../../share/days { Days }
 import ../../share/makeups
 import ../../share/readiness { Singer }
 import ../../share/season { Pick, Piece, Rehearsal, Season }
-import ../../src/absences
+import ../../src/absences { Record }
 import ../../src/account
 import ../../src/rehearsals
 import ./rehearsal_parts { Program, RehearsalChoice, Repairs }
@@ -33,14 +34,14 @@ view AskScreen(id: Text) at "/singers/{id}/ask" in Shell {
   live missed =
     @expected.filter(it => @picked.has(it.pick()) and (@is_secretary or not it.has_begun))
   live missed_ids = @missed.map(it => copy it.id)
-  live short = @record.singer.cost_of_missing(@season, @missed_ids)
-  live absent = @record.singer.missing(@missed_ids)
-  live asked = makeups.days_asked(@season, @absent, @record.requested)
-  live suggested = makeups.suggestions(@season, @absent, @asked, @short)
+  live suggested = suggested_for(@season, @record, @missed_ids, none)
   live offers = @suggested.map(it => it.pick()).filter(it => @offered.has(it))
 
   <title>{@heading}</title>
-  <h1>{@heading}</h1>
+  <header>
+    <h1>{@heading}</h1>
+    <a class="button" href="/singers/{id}/away">"Away for a stretch of days?"</a>
+  </header>
   <form
     class="halves"
     on.submit={
@@ -73,34 +74,70 @@ view AskScreen(id: Text) at "/singers/{id}/ask" in Shell {
         </details>
       }
     </fieldset>
-    <div class="card stack in-view">
-      <h2>"What it would cost"</h2>
-      if @missed.is_empty() {
-        <p class="muted">"Tick a date to see which pieces would fall short."</p>
-      } else if @short.is_empty() {
-        <p class="alert success">"No piece would fall short because of this."</p>
-      } else {
-        <p class="alert danger">"{wording.titles(@short)} would fall short."</p>
-        <Standings season={@season} singer={@absent} pieces={@short}/>
-        <Legend/>
-        <Offers suggested={@suggested} short={@short} offered={edit @offered}/>
-      }
-      <IfAllGranted
-        season={@season}
-        singer={@record.singer}
-        missed={@missed_ids}
-        others={@waiting}
-      />
-      <div>
-        <label>
-          "Reason"
-          <textarea name="reason" aria-label="Reason" required data-never-store=""></textarea>
-          <small>"Only the singer and the secretary see this. The conductor never does."</small>
-        </label>
-      </div>
-      <button class="primary">"Send the request"</button>
-    </div>
+    <Preview
+      season={@season}
+      record={@record}
+      missed={@missed_ids}
+      is_chosen={not @missed.is_empty()}
+      prompt="Tick a date"
+      suggested={@suggested}
+      offered={edit @offered}
+    />
   </form>
+}
+
+// The makeups for missing those rehearsals. None is in the `stretch` that's being asked for.
+pub fn suggested_for(
+  season: Season,
+  record: Record,
+  missed: [Text],
+  stretch: Days?,
+) -> List<Rehearsal> {
+  absent = record.singer.missing(missed)
+  asked = makeups.days_asked(season, absent, record.requested)
+  makeups.suggestions(season, absent, asked, record.singer.cost_of_missing(season, missed))
+    .filter(it => stretch?.has(it.date) != true)
+}
+
+// The rest of a form for asking. `prompt` takes the place of the cost until days have been chosen.
+pub view Preview(
+  season: Season,
+  record: Record,
+  missed: [Text],
+  is_chosen: Bool,
+  prompt: Str,
+  suggested: [Rehearsal],
+  edit offered: List<Pick>,
+) {
+  live short = record.singer.cost_of_missing(season, missed)
+
+  <div class="card stack in-view">
+    <h2>"What it would cost"</h2>
+    if not is_chosen {
+      <p class="muted">"{prompt} to see which pieces would fall short."</p>
+    } else if @short.is_empty() {
+      <p class="alert success">"No piece would fall short because of this."</p>
+    } else {
+      <p class="alert danger">"{wording.titles(@short)} would fall short."</p>
+      <Standings season={season} singer={record.singer.missing(missed)} pieces={@short}/>
+      <Legend/>
+      <Offers suggested={suggested} short={@short} offered={edit @offered}/>
+    }
+    <IfAllGranted
+      season={season}
+      singer={record.singer}
+      missed={missed}
+      others={record.requested.waiting.filter(id => not missed.has(id))}
+    />
+    <div>
+      <label>
+        "Reason"
+        <textarea name="reason" aria-label="Reason" required data-never-store=""></textarea>
+        <small>"Only the singer and the secretary see this. The conductor never does."</small>
+      </label>
+    </div>
+    <button class="primary">"Send the request"</button>
+  </div>
 }
 
 view DateChoices(season: Season, dates: [Rehearsal], edit picked: List<Pick>) {

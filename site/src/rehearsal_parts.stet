@@ -58,3 +58,24 @@ pub view Repairs(rehearsal: Rehearsal, short: [Piece]) {
     "Covers {wording.titles(short.filter(piece => covers(rehearsal, piece)))}"
   </span>
 }
+
+// The rehearsals that time away would cost a singer. They're expected at each, so an optional one
+// is a makeup.
+pub view MissedList(season: Season, missed: [Rehearsal]) {
+  <div id="missed">
+    <h2>"Rehearsals that would be missed"</h2>
+    if missed.is_empty() { <p class="muted">"None, as the schedule stands."</p> }
+    <ul class="list">
+      for rehearsal in missed {
+        <li>
+          <DateTile date={rehearsal.date}/>
+          <div class="grow">
+            <strong>{wording.slot(rehearsal)}</strong>
+            <Program season={season} rehearsal={rehearsal}/>
+          </div>
+          if rehearsal.is_optional { <span class="badge warning">"Booked makeup"</span> }
+        </li>
+      }
+    </ul>
+  </div>
+}

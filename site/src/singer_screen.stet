@@ -28,6 +28,9 @@ view SingerScreen(id: Text) at "/singers/{id}" in Shell {
       </h1>
       <p>{@singer.voice.label}</p>
     </hgroup>
+    <a class="button" href="/singers/{id}/away">
+      if id == @me.id { "Ask for time away" } else { "Record time away" }
+    </a>
     <a class="button primary" href="/singers/{id}/ask">
       if id == @me.id { "Ask to miss a date" } else { "Record an absence" }
     </a>

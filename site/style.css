@@ -59,6 +59,7 @@ fieldset[name=code] { display: contents }
   cursor: pointer;
 }
 .choice:hover { background: var(--muted) }
+.choice:has(:disabled) { background: var(--muted); color: var(--muted-foreground); cursor: default }
 .choice:has(:checked) { border-color: var(--ring); background: var(--selected) }
 
 /* Requests */

@@ -2,7 +2,7 @@ import calls { Seen }
 import tasks
 import test_tabs { BrowserTab, css }
 import time
-import server/scenarios { checkpoint, kill, move_clock, start, wait }
+import server/scenarios { becomes_true, checkpoint, kill, move_clock, start, wait }
 import ../share/days { Days }
 import ../share/makeups { Remedy }
 import ../share/season { Rehearsal }
@@ -500,5 +500,81 @@ test "each form for asking takes account of a stretch, and of the dates in one"
           "If the other waiting requests are granted too, “Ave verum” would fall short.",
         ]
       }
+  })
+}
+
+// The day of each suggestion, or of each other rehearsal, and then its badges.
+const suggested = "fieldset > .choice b, fieldset > .choice .badge"
+const others = "details .choice b, details .choice .badge"
+
+test "the secretary answers a stretch from the desk" with scenarios, test_tabs {
+  play(() => {
+    sample = SampleChoir()
+    sample.ann_asks_away(8, 17)
+    sample.ann_asks_away(18, 18)
+    tab = sample.secretary.open_tab("/")
+    expect tab.texts(css(".request .muted"))
+      == ["· Alto · Time away, Mon, Mar 8 to Wed, Mar 17", "· Alto · Time away, Thu, Mar 18"]
+    expect tab.texts(css(".request .badge"))
+      == ["Ave verum: 2 of 3", "Cantique: 2 of 4", "Shenandoah: 1 of 2", "Nothing falls short"]
+
+    tab.click(css(".request:first-child"))
+    expect tab.texts(css("h1")) == ["Ann asks for time away, Mon, Mar 8 to Wed, Mar 17"]
+    expect tab.texts(css("#missed b, #missed .badge")) == ["9", "16"]
+    expect tab.texts(css(suggested)) == ["20", "Best fit"]
+    tab.click("Other optional rehearsals")
+    expect tab.texts(css(others)) == ["13", "Asked to be away"]
+    expect tab.is_disabled("Makeup on Sat, Mar 13")
+
+    for box in ["Makeup on Sat, Mar 20", "Sit out Ave verum"] { tab.click(box) }
+    expect tab.texts(css(".alert")) == ["“Cantique” would fall short."]
+    tab.click("Excuse")
+    expect sample.anns_gaps() == ["Cantique 3"]
+    tab.click(css(".request"))
+    expect tab.is_visible("None, as the schedule stands.")
+  })
+}
+
+test "a stretch's screen marks a booked makeup, and follows the schedule"
+    with scenarios, test_tabs {
+  play(() => {
+    sample = SampleChoir()
+    sample.ann_asks([9])
+    sample.answer(9, :excuse(Remedy { makeups: sample.ids([20]) }))
+    sample.ann_asks_away(19, 21)
+    tab = sample.secretary.open_tab("/desk/{sample.ann_id}/{sample.anns_stretch().id}")
+    expect tab.texts(css("#missed b, #missed .badge")) == ["20", "Booked makeup"]
+    expect tab.texts(css(".tally")) == ["3 of 4", "1 of 2"]
+    expect tab.texts(css(suggested)) == ["13", "Best fit"]
+
+    sample.add_morning(21)
+    expect becomes_true(15s, () => tab.texts(css("#missed b")) == ["20", "21"])
+    tab.click("Excuse")
+    expect tab.has_text(css("body"), "has changed since")
+    tab.click("Excuse")
+    expect sample.anns_stretch().status is :excused
+  })
+}
+
+test "a waiting stretch and a single date each warn of the other" with scenarios, test_tabs {
+  play(() => {
+    sample = SampleChoir()
+    sample.ann_asks([9, 16])
+    sample.ann_asks_away(9, 14)
+    warning = "If the other waiting requests are granted too, “Ave verum” would fall short."
+    tab = sample.secretary.open_tab("/desk/{sample.ann_id}/{sample.anns_stretch().id}")
+    expect tab.texts(css(".alert.warning")) == [warning]
+
+    // The stretch is then the only other request.
+    sample.ann.send(Server.absences.take_back(Seen.of(sample.anns_record().absences[1])))
+    tab.visit("/desk/{sample.ann_id}/{sample.rehearsal(16).id}")
+    expect tab.texts(css(".alert")) == ["“Cantique” would fall short.", warning]
+    expect tab.texts(css(suggested)) == ["20", "Best fit"]
+    tab.click("Other optional rehearsals")
+    expect tab.texts(css(others)) == ["13", "Asked to be away"]
+
+    // A makeup on the 13th would be lost to the stretch.
+    tab.click("Makeup on Sat, Mar 13")
+    expect tab.has_text(css(".alert.warning"), "“Ave verum” and “Cantique” would fall short.")
   })
 }

@@ -11,6 +11,7 @@ import ../../share/values { Reply }
 import ../../src/desk { Answer, Case }
 import ../../src/rehearsals
 import ./ask_screen { IfAllGranted }
+import ./rehearsal_parts { MissedList }
 import ./remedy_picker { RemedyPicker, short_in, still_offered }
 import ./shell { Shell }
 import ./stave { Legend, Standings }
@@ -26,9 +27,16 @@ view CaseScreen(singer_id: Text, id: Text, page: Int = 1) at "/desk/{singer_id}/
   if @found is some(case) {
     <header>
       <hgroup>
-        <h1>"{case.outlook.singer.name} asks to miss {wording.day(case.rehearsals[0].date)}"</h1>
+        <h1>
+          "{case.outlook.singer.name} asks "
+          match case.absence.stretch {
+            some(days) => "for time away, {wording.stretch(days, @season.today)}"
+            none => "to miss {wording.day(case.rehearsals[0].date)}"
+          }
+        </h1>
         <p>
-          "{case.outlook.singer.voice.label} · {wording.hours(case.rehearsals[0])} · "
+          "{case.outlook.singer.voice.label} · "
+          if case.absence.stretch is none { "{wording.hours(case.rehearsals[0])} · " }
           <a href="/singers/{singer_id}">"See their season"</a>
         </p>
       </hgroup>
@@ -71,6 +79,7 @@ view AnswerForm(season: Season, case: Case, back: Href) {
           "{@singer.name} has a makeup that day, {wording.hours(makeup)}. It stays booked and counted, whatever you answer."
         </p>
       }
+      if case.absence.stretch is not none { <MissedList season={season} missed={case.rehearsals}/> }
       <Outcome season={season} case={case} helped={@remedy.applied_to(@singer)}/>
     </div>
     <div class="card stack">
@@ -80,6 +89,7 @@ view AnswerForm(season: Season, case: Case, back: Href) {
         outlook={case.outlook}
         offers={case.absence.offers}
         ticked={edit @ticked}
+        closed={case.absence.stretch}
       />
       <div>
         <label>"A word to the singer"<textarea name="reply" data-never-store=""></textarea></label>

@@ -1,5 +1,6 @@
 // The secretary's first screen, with everything that needs them.
 import icons { Icon }
+import time { Date }
 import extra/data_table/pagination
 import ../../src/choir
 import ../../src/desk { Page, Request }
@@ -40,7 +41,7 @@ view DeskScreen(edit page: Int = 1) at "/desk" in Shell {
   if not @is_set_up {
     <FirstSteps settings={@settings} season={@season} singers={@singers}/>
   }
-  <Requests page={@listed} on.turn={@page = value}/>
+  <Requests page={@listed} today={@season.today} on.turn={@page = value}/>
   if @is_set_up {
     <div class="columns">
       <StillShort season={@season} singers={@singers}/>
@@ -51,7 +52,7 @@ view DeskScreen(edit page: Int = 1) at "/desk" in Shell {
   }
 }
 
-view Requests(page: Page, on.turn: Int) {
+view Requests(page: Page, today: Date, on.turn: Int) {
   <section>
     <h2>"Requests"</h2>
     if page.requests.is_empty() { <p class="empty">"No requests are waiting."</p> }
@@ -65,13 +66,19 @@ view Requests(page: Page, on.turn: Int) {
     }
     <div class="choices">
       for it in page.requests key (it.absence.singer_id, it.absence.id) {
-        <RequestLink request={it} page={page.number}/>
+        <RequestLink request={it} page={page.number} today={today}/>
       }
     </div>
   </section>
 }
 
-view RequestLink(request: Request, page: Int) {
+view RequestLink(request: Request, page: Int, today: Date) {
+  live when = if request.absence.stretch is some(days) {
+    "Time away, {wording.stretch(days, today)}"
+  } else {
+    wording.day(request.date)
+  }
+
   <a
     class="choice request"
     href="/desk/{request.absence.singer_id}/{request.absence.id}?page={page}"
@@ -79,11 +86,15 @@ view RequestLink(request: Request, page: Int) {
     <DateTile date={request.date}/>
     <span class="grow">
       <strong>{request.name}</strong>
-      <span class="muted">" · {request.voice.label} · {wording.day(request.date)}"</span>
+      <span class="muted">" · {request.voice.label} · {@when}"</span>
       <span class="excerpt">{request.absence.reason}</span>
     </span>
     <span class="row">
-      if request.has_begun { <span class="badge warning">"Date has passed"</span> }
+      if request.has_begun {
+        <span class="badge warning">
+          if request.absence.stretch is none { "Date has passed" } else { "Has begun" }
+        </span>
+      }
       if request.shortfalls.is_empty() {
         <span class="badge success">"Nothing falls short"</span>
       }

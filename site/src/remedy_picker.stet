@@ -1,4 +1,5 @@
 // Where the secretary ticks makeups, and pieces to sit out.
+import ../../share/days { Days }
 import ../../share/makeups
 import ../../share/makeups { Remedy }
 import ../../share/season { Piece, Season }
@@ -18,8 +19,15 @@ pub fn still_offered(ticked: Remedy, outlook: Outlook) -> Remedy {
   }
 }
 
-// `offers` has the ids of the rehearsals that the singer said they could come to.
-pub view RemedyPicker(season: Season, outlook: Outlook, offers: [Text], edit ticked: Remedy) {
+// `offers` has the ids of the rehearsals that the singer said they could come to. `closed` is the
+// stretch that's being answered, in which no makeup can be booked.
+pub view RemedyPicker(
+  season: Season,
+  outlook: Outlook,
+  offers: [Text],
+  edit ticked: Remedy,
+  closed: Days? = none,
+) {
   live short = short_in(outlook)
   live best = makeups.best_fit(season, outlook.singer, outlook.suggestions, @short)
   live helped = Remedy { makeups: @best }.applied_to(outlook.singer)
@@ -60,6 +68,7 @@ pub view RemedyPicker(season: Season, outlook: Outlook, offers: [Text], edit tic
               verb="Makeup on"
               choice={rehearsal.id}
               chosen={edit @ticked.makeups}
+              disabled={closed?.has(rehearsal.date) == true}
             >
               <Program season={season} rehearsal={rehearsal}/>
               if outlook.days_asked.has(rehearsal.date) {

@@ -1,12 +1,23 @@
 // How dates and voices are put into words.
 import locale
 import time
+import ../../share/days { Days }
 import ../../share/season { Piece, Rehearsal }
 import ../../share/values { Voice }
 
 // As in "Tue, Mar 9".
 pub fn day(date: time.Date) -> Text {
   "{locale.date(date, :short_weekday)}, {locale.date(date, :month_and_day)}"
+}
+
+// As in "Mon, Mar 8 to Wed, Mar 17". A day has its year unless that's this one.
+pub fn stretch(days: Days, today: time.Date) -> Text {
+  first = day_and_year(days.first, today)
+  if days.first == days.last { first } else { "{first} to {day_and_year(days.last, today)}" }
+}
+
+fn day_and_year(date: time.Date, today: time.Date) -> Text {
+  if date.year == today.year { day(date) } else { "{day(date)}, {date.year}" }
 }
 
 pub fn hours(rehearsal: Rehearsal) -> Text {

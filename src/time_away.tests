@@ -6,7 +6,7 @@ import server/scenarios { becomes_true, checkpoint, kill, move_clock, start, wai
 import ../share/days { Days }
 import ../share/makeups { Remedy }
 import ../share/season { Rehearsal }
-import ./desk { Case }
+import ./desk { Answer, Case }
 import ./main { play }
 import ./sample_choir { SampleChoir, date_of, evening, march, skip_to }
 import ./people { profile_for }
@@ -576,5 +576,62 @@ test "a waiting stretch and a single date each warn of the other" with scenarios
     // A makeup on the 13th would be lost to the stretch.
     tab.click("Makeup on Sat, Mar 13")
     expect tab.has_text(css(".alert.warning"), "“Ave verum” and “Cantique” would fall short.")
+  })
+}
+
+test "a singer's season lists a stretch once, and she ends it early" with scenarios, test_tabs {
+  play(() => {
+    sample = SampleChoir()
+    sample.ann_asks([9])
+    sample.ann_asks_away(8, 17)
+    granting = Answer.excuse(Remedy { makeups: sample.ids([20]) })
+    sample.secretary.send(Server.desk.answer(Seen.of(sample.case(8)), granting, "Safe trip"))
+    new_year = time.Date.of(2028, 1, 3) else never
+    sample.ann.send(Server.time_away.ask(sample.ann_id, march(24), new_year, [], "A new job"))
+    tab = sample.ann.open_tab("/rehearsals")
+    expect tab.texts(css(".own"))
+      == ["You're excused", "You're excused", "Your makeup", "You've asked to miss this"]
+
+    skip_to(10, 9h)
+    tab.visit("/singers/{sample.ann_id}")
+    expect tab.texts(css("#absences strong, #absences .badge, #absences .written")) == [
+      "Mon, Mar 8 to Wed, Mar 17", "Excused", "Abroad", "Secretary: Safe trip",
+      "Wed, Mar 24 to Mon, Jan 3, 2028", "Waiting", "A new job",
+      "Tue, Mar 9", "Waiting", "Excused by time away", "Hospital visit",
+    ]
+    expect tab.texts(css("#absences button")) == ["End early", "End early", "Take back"]
+    expect tab.texts(css("#arrangements small")) == ["For time away, Mon, Mar 8 to Wed, Mar 17"]
+
+    tab.click("End Mon, Mar 8 to Wed, Mar 17 early")
+    tab.type("New last day", "{march(8)}")
+    tab.click("Save")
+    expect tab.is_visible("March 9 has passed, so speak to the secretary.")
+    tab.type("New last day", "{march(9)}")
+    tab.click("Save")
+    expect tab.texts(css(".tally")) == ["3 of 3", "4 of 4", "2 of 2", "2 of 2"]
+    expect tab.count(css("dialog")) == 0 and tab.is_visible("Mon, Mar 8 to Tue, Mar 9")
+  })
+}
+
+test "the secretary records, reopens and takes back a stretch from a singer's season"
+    with scenarios, test_tabs {
+  play(() => {
+    sample = SampleChoir()
+    sample.ann_asks([9])
+    tab = sample.secretary.open_tab("/singers/{sample.ann_id}")
+    tab.click("Record time away")
+    choose_days(tab, 1, 9)
+    tab.type("Reason", "She phoned")
+    for target in [css("form .primary"), css(".request:first-child"), css("form .primary")] {
+      tab.click(target)
+    }
+
+    tab.visit("/singers/{sample.ann_id}")
+    actions = css("#absences .small")
+    expect tab.texts(actions) == ["Reopen", "End early", "Take back", "Take back"]
+    tab.click("Reopen Mon, Mar 1 to Tue, Mar 9")
+    expect tab.texts(actions) == ["Answer", "End early", "Take back", "Answer", "Take back"]
+    for target in ["Take back Mon, Mar 1 to Tue, Mar 9", "Take it back"] { tab.click(target) }
+    expect tab.texts(css("#absences strong")) == ["Tue, Mar 9"]
   })
 }

@@ -8,6 +8,7 @@ import ../../share/makeups
 import ../../share/makeups { Remedy }
 import ../../share/readiness { Singer }
 import ../../share/season { Rehearsal, Season }
+import ../../src/absences { Record }
 import ../../src/remedies { Arrangement, Outlook }
 import ./remedy_picker { RemedyPicker, short_in, still_offered }
 import ./wording
@@ -67,20 +68,23 @@ fn makeup_label(singer: Singer, rehearsal: Rehearsal) -> Str {
   }
 }
 
-pub view ArrangementList(
-  season: Season,
-  singer: Singer,
-  arrangements: [Arrangement],
-  may_release: Bool,
-) {
+pub view ArrangementList(season: Season, record: Record, may_release: Bool) {
   <section id="arrangements">
     <h2>"Makeups and sit-outs"</h2>
-    if arrangements.is_empty() { <p class="muted">"None so far."</p> }
+    if record.arrangements.is_empty() { <p class="muted">"None so far."</p> }
     <ul class="list">
-      for it in arrangements key it.subject {
-        <ArrangementRow season={season} singer={singer} arrangement={it} may_release={may_release}>
+      for it in record.arrangements key it.subject {
+        <ArrangementRow
+          season={season}
+          singer={record.singer}
+          arrangement={it}
+          may_release={may_release}
+        >
           if it.for_absence is some(id) and season.rehearsal(id) is some(missed) {
             "For missing {wording.day(missed.date)}"
+          } else if record.absences.first_where(one => one.id == it.for_absence)?.stretch
+              is some(days) {
+            "For time away, {wording.stretch(days, season.today)}"
           } else {
             "To repair a shortfall"
           }

@@ -82,9 +82,11 @@ view OwnStanding(singer_id: Str, rehearsal: Rehearsal) {
   record = @loaded else return
 
   if not record.singer.is_called(rehearsal) { return }
-  match record.absences.first_where(it => it.id == rehearsal.id)?.status {
-    some(:excused) => <span class="own badge primary">"You're excused"</span>
-    some(:waiting) => <span class="own badge warning">"You've asked to miss this"</span>
-    else => if rehearsal.is_optional { <span class="own badge primary">"Your makeup"</span> }
+  if not record.singer.is_expected(rehearsal) {
+    <span class="own badge primary">"You're excused"</span>
+  } else if record.requested.waiting.has(rehearsal.id) {
+    <span class="own badge warning">"You've asked to miss this"</span>
+  } else if rehearsal.is_optional {
+    <span class="own badge primary">"Your makeup"</span>
   }
 }

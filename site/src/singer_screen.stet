@@ -44,12 +44,7 @@ view SingerScreen(id: Text) at "/singers/{id}" in Shell {
   }
   <div class="columns">
     <AbsenceList season={@season} record={@record} is_secretary={@is_secretary}/>
-    <ArrangementList
-      season={@season}
-      singer={@singer}
-      arrangements={@record.arrangements}
-      may_release={@is_secretary}
-    />
+    <ArrangementList season={@season} record={@record} may_release={@is_secretary}/>
   </div>
 }
 

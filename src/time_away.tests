@@ -635,3 +635,19 @@ test "the secretary records, reopens and takes back a stretch from a singer's se
     expect tab.texts(css("#absences strong")) == ["Tue, Mar 9"]
   })
 }
+
+test "a ticked makeup that's moved into the stretch is refused, and can be unticked"
+    with scenarios, test_tabs {
+  play(() => {
+    sample = SampleChoir()
+    sample.ann_asks_away(8, 17)
+    tab = sample.secretary.open_tab("/desk/{sample.ann_id}/{sample.anns_stretch().id}")
+    for target in ["Other optional rehearsals", "Makeup on Sat, Mar 20"] { tab.click(target) }
+    sample.move(20, to: 14)
+    expect becomes_true(15s, () => tab.is_visible("Makeup on Sun, Mar 14"))
+    for _ in 0..2 { tab.click("Excuse") }
+    expect tab.is_visible("March 14 is in Ann's time away.")
+    for target in ["Makeup on Sun, Mar 14", "Excuse"] { tab.click(target) }
+    expect sample.anns_stretch().status is :excused
+  })
+}

@@ -96,35 +96,37 @@ view AbsenceRow(
       <p class="written">{absence.reason}</p>
       if not absence.reply.is_blank() { <p class="written muted">"Secretary: {absence.reply}"</p> }
     </div>
-    if is_secretary and is_called and not (is_in_time_away and absence.status is :waiting) {
-      if absence.status is :waiting {
-        <a
-          class="button small"
-          aria-label="Answer {when}"
-          href="/desk/{absence.singer_id}/{absence.id}"
-        >
-          "Answer"
-        </a>
-      } else {
-        <button
-          class="ghost small"
-          aria-label="Reopen {when}"
-          on.click={await Server.desk.reopen(@decision.seen)}
-        >
-          "Reopen"
+    <div class="row end actions">
+      if is_secretary and is_called and not (is_in_time_away and absence.status is :waiting) {
+        if absence.status is :waiting {
+          <a
+            class="button small"
+            aria-label="Answer {when}"
+            href="/desk/{absence.singer_id}/{absence.id}"
+          >
+            "Answer"
+          </a>
+        } else {
+          <button
+            class="ghost small"
+            aria-label="Reopen {when}"
+            on.click={await Server.desk.reopen(@decision.seen)}
+          >
+            "Reopen"
+          </button>
+        }
+      }
+      if may_end_early {
+        <button class="ghost small" aria-label="End {when} early" on.click={@is_ending = true}>
+          "End early"
         </button>
       }
-    }
-    if may_end_early {
-      <button class="ghost small" aria-label="End {when} early" on.click={@is_ending = true}>
-        "End early"
-      </button>
-    }
-    if may_take_back {
-      <button class="ghost small end" aria-label="Take back {when}" on.click={take_back()}>
-        "Take back"
-      </button>
-    }
+      if may_take_back {
+        <button class="ghost small" aria-label="Take back {when}" on.click={take_back()}>
+          "Take back"
+        </button>
+      }
+    </div>
     if @is_ending {
       <FormDialog heading="Come back early" on.close={@is_ending = false}>
         <form

@@ -68,7 +68,9 @@ pub view RemedyPicker(
               verb="Makeup on"
               choice={rehearsal.id}
               chosen={edit @ticked.makeups}
-              disabled={closed?.has(rehearsal.date) == true}
+              disabled={
+                closed?.has(rehearsal.date) == true and not @ticked.makeups.has(rehearsal.id)
+              }
             >
               <Program season={season} rehearsal={rehearsal}/>
               if outlook.days_asked.has(rehearsal.date) {

@@ -2,6 +2,7 @@ import calls { Edit, Seen }
 import server/access_test { Customer }
 import server/scenarios { TestClient, anonymous, checkpoint, wait }
 import server/two_worlds
+import ../share/days { Days }
 import ../share/makeups { Remedy }
 import ../share/season { Pick, RehearsalDetails }
 import ./absences
@@ -14,6 +15,7 @@ import ./pieces { PieceDetails }
 import ./rehearsals
 import ./remedies
 import ./sample_choir { SampleChoir, add_season, evening, march }
+import ./time_away
 
 // This fails if a singer can see or change what's another's, or anyone can use a route that isn't
 // for their role. It finds each export by itself.
@@ -67,6 +69,73 @@ test "nobody else can tell which day a singer is waiting to be excused from" wit
       () => sample.ann.post_call(ask_for[0]),
       () => sample.ann.post_call(ask_for[1]),
     )
+  })
+}
+
+test "nobody else can tell that time away is waiting" with scenarios {
+  set_time_limit(5m)
+  two_worlds.run(play, worlds => {
+    (sample, (conductor, _)) = (choir_with_one_piece(), invited("Cy", :conductor))
+    _ = worlds.secretly(
+      owner: sample.ann,
+      outsiders: [conductor, sample.bo, anonymous()],
+      () => sample.ann.post_call(
+        Server.time_away.ask(sample.ann_id, march(8), march(17), [], "Flu")
+      ),
+    )
+  })
+}
+
+// Only the longer one has the optional 8th, the basses' 17th and the canceled 18th in it.
+test "nobody else can tell a granted stretch's days, reason or reply" with scenarios {
+  set_time_limit(5m)
+  two_worlds.run(play, worlds => {
+    (sample, (conductor, _)) = (choir_with_one_piece(), invited("Cy", :conductor))
+    for details in [
+      evening(march(8), [], is_optional: true),
+      evening(march(17), [], voices: [:bass]),
+      evening(march(18), []),
+    ] {
+      sample.secretary.send(Server.rehearsals.add(details, 1))
+    }
+
+    sample.cancel(18)
+    _ = worlds.secretly_either(
+      owner: sample.ann,
+      outsiders: [conductor, sample.bo, anonymous()],
+      () => grant_time_away(sample, 8, 18, "A hospital stay", "Get well soon"),
+      () => grant_time_away(sample, 9, 16, "Another choir's tour", "Traitor"),
+    )
+  })
+}
+
+fn grant_time_away(
+  sample: SampleChoir,
+  first: Int,
+  last: Int,
+  reason: Str,
+  reply: Str,
+) -> scenarios.Reply {
+  sample.ann.send(Server.time_away.ask(sample.ann_id, march(first), march(last), [], reason))
+  sample.secretary.post_call(
+    Server.desk.answer(Seen.of(sample.case(first)), :excuse(Remedy {}), reply)
+  )
+}
+
+test "no reason or reply for time away reaches an email or the log" with scenarios {
+  play(() => {
+    (sample, since) = (choir_with_one_piece(), checkpoint())
+    (reason, reply) = ("A hospital stay", "Get well soon")
+    _ = grant_time_away(sample, 8, 17, reason, reply)
+    wait(1m)
+    sample.end_anns_stretch(sample.ann, 16)
+    sample.secretary.send(Server.desk.reopen(Seen.of(sample.anns_stretch())))
+    wait(1m)
+    expect since.outgoing_calls("MAIL ").size == 3
+    since.check_places_reached([("a reason", reason), ("a reply", reply)], """
+      a reason: nowhere
+      a reply: nowhere
+      """)
   })
 }
 
@@ -137,6 +206,28 @@ test "a right guess at a reason is refused just as a wrong one is" with scenario
         case.absence.reason = guess
         for call in [
           Server.absences.take_back(Seen.of(case.absence)),
+          Server.desk.reopen(Seen.of(case.absence)),
+          Server.desk.answer(Seen.of(case), :decline, ""),
+        ] {
+          expect outsider.send(call) fails e and e.kind is :forbidden
+        }
+      }
+    }
+  })
+}
+
+test "a right guess at a stretch's days is refused just as a wrong one is" with scenarios {
+  play(() => {
+    sample = SampleChoir()
+    sample.ann_asks_away(8, 17)
+    for outsider in [copy sample.bo, invited("Cy", :conductor).0] {
+      for last in [17, 18] {
+        var case = sample.case(8)
+        case.absence.stretch = Days.between(march(8), march(last))
+        for call in [
+          Server.absences.take_back(Seen.of(case.absence)),
+          Server.time_away.end_early(Seen.of(case.absence), march(9)),
+          Server.time_away.ask(sample.ann_id, march(last), march(20), [], "A guess"),
           Server.desk.reopen(Seen.of(case.absence)),
           Server.desk.answer(Seen.of(case), :decline, ""),
         ] {
@@ -248,6 +339,9 @@ fn add_absence(name: Str, secretary: TestClient, singer: TestClient, singer_id: 
   singer.send(
     Server.absences.ask(singer_id, [Pick { id, date: details.date }], [], "{name} is unwell")
   )
+  singer.send(Server.time_away.ask(singer_id, march(8), march(17), [], "{name} is abroad"))
+  stretch = copy singer.send(Server.absences.record(singer_id)).absences[0]
+  singer.send(Server.time_away.end_early(Seen.of(stretch), march(16)))
   outlook = secretary.send(Server.remedies.outlook(singer_id))
   secretary.send(Server.remedies.arrange(Seen.of(outlook), Remedy {
     sit_outs: [season.pieces[0].id],

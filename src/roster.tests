@@ -1,9 +1,11 @@
+import calls { Seen }
 import test_tabs { css }
 import server/scenarios { becomes_true }
 import ../share/makeups { Remedy }
 import ./main { play }
 import ./people { invited }
 import ./sample_choir { SampleChoir }
+import ./absences
 
 // Ann misses the 9th, makes up Cantique on the 13th, and sits out Shenandoah.
 fn with_ann_excused() -> SampleChoir {
@@ -63,5 +65,29 @@ test "a singer's schedule says where they stand, and nothing of others" with sce
     expect tab.texts(css(".own")) == ["You're excused", "Your makeup", "You've asked to miss this"]
     expect tab.count(css(".turnout")) == 0
     expect sample.ann.send(Server.roster.singers()) fails e and e.kind is :forbidden
+  })
+}
+
+test "the conductor sees time away just as if its dates had been excused singly"
+    with scenarios, test_tabs {
+  play(() => {
+    (sample, (conductor, _)) = (SampleChoir(), invited("Cy", :conductor))
+    sample.ann_asks([16, 23])
+    for day in [16, 23] { sample.answer(day, :excuse(Remedy {})) }
+    before = conductor.send(Server.roster.singers())
+    sample.ann_asks_away(8, 17)
+    expect conductor.send(Server.roster.singers()) == before
+
+    sample.answer(8, :excuse(Remedy {}))
+    for day in [9, 16] {
+      tab = conductor.open_tab("/rehearsals/{sample.rehearsal(day).id}")
+      expect tab.texts(css("article small, article .badge")) == ["Excused"]
+    }
+
+    away = conductor.send(Server.roster.singers())
+    sample.ann.send(Server.absences.take_back(Seen.of(sample.anns_stretch())))
+    sample.ann_asks([9])
+    sample.answer(9, :excuse(Remedy {}))
+    expect conductor.send(Server.roster.singers()) == away
   })
 }

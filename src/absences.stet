@@ -10,6 +10,7 @@ import ../share/values { Reason, Status }
 import ./access
 import ./dates
 import ./facts
+import ./lemmas
 import ./news
 import ./reading
 import ./remedies
@@ -29,6 +30,7 @@ pub data Absence {
   reply: Text,
 }
 
+// `absences` has all of their stretches, and then the season's single dates.
 pub data Record {
   singer: Singer,
   absences: List<Absence>,
@@ -60,15 +62,17 @@ pub fn get(db: State, user: User, singer_id: Str, id: Str) -> Absence {
   find(db, user, singer_id, id) else fail calls.not_found("That request has been taken back.")
 }
 
-// Their stretches, and then the single dates, each in order of time.
-fn in_season(db: State, user: User, season: Season, singer_id: Str) -> List<Absence> {
+pub fn find_all(db: State, user: User, singer_id: Str, ids: [Text]) -> List<Absence> {
   claim every it in result { it.singer_id == singer_id }
-
-  stretches = db.stretches.all().under(singer_id).to_list().sorted_by(it => it.1.days.first)
-  ids = stretches.map(((key, _)) => copy key.1) + season.rehearsals.map(it => copy it.id)
 
   // The proof in privacy.stet can follow a note that's read in `map`, but not in `filter_map`.
   ids.map(id => find(db, user, singer_id, id)).filter_map(found => copy found)
+}
+
+// The ids of all of their stretches, from the earliest, and then of the season's rehearsals.
+fn listed_ids(db: State, season: Season, singer_id: Str) -> List<Text> {
+  stretches = db.stretches.all().under(singer_id).to_list().sorted_by(it => it.1.days.first)
+  stretches.map(((key, _)) => copy key.1) + season.rehearsals.map(it => copy it.id)
 }
 
 export query record(user: User, db: State, now: Now, singer_id: Text) -> Record {
@@ -78,7 +82,7 @@ export query record(user: User, db: State, now: Now, singer_id: Text) -> Record 
 
   singer = access.singer(db, user, singer_id)
   season = reading.season(db, now)
-  absences = in_season(db, user, season, singer_id)
+  absences = find_all(db, user, singer_id, listed_ids(db, season, singer_id))
   requested = reading.requested(db, singer_id)
   Record { singer, absences, requested, arrangements: remedies.arrangements(db, season, singer) }
 }
@@ -93,6 +97,10 @@ export mutation ask(
   offers: List<Pick>,
   reason: Reason,
 ) {
+  claim if succeeds and not access.may(user, :manage) {
+    facts.keeps_the_past(db, old db, (old db).choir.local_time(old tx.now))
+  }
+
   singer = access.singer(db, user, singer_id)
   if missed.is_empty() {
     fail calls.invalid("Choose at least one date.", field: "missed")
@@ -147,12 +155,19 @@ fn check_can_ask(db: State, user: User, now: Moment, singer: Singer, pick: Pick)
 }
 
 export mutation take_back(user: User, edit db: State, edit tx: Tx, seen: Seen<Absence>) {
+  claim if succeeds and not access.may(user, :manage) {
+    facts.keeps_the_past(db, old db, (old db).choir.local_time(old tx.now))
+  }
+
   Absence { singer_id, id, stretch, .. } = seen.value
   _ = access.singer(db, user, singer_id)
   if stretch is some(days) {
     seen.check_unchanged(get(db, user, singer_id, id))
     access.permit_days_from(db, user, tx.now, singer_id, days.first)
     db.remove_stretch((singer_id, id))
+    proof if not access.may(user, :manage) {
+      lemmas.past_is_kept(db, old db, singer_id, days.first, db.choir.local_time(tx.now))
+    }
   } else {
     _ = access.rehearsal_to_miss(db, user, tx.now, id)
     seen.check_unchanged(get(db, user, singer_id, id))

@@ -169,6 +169,17 @@ pub spec fn is_expected(db: State, singer_id: Str, id: Str, saved: state.Rehears
     and not has_stretch_on(db, singer_id, saved.date, :excused)
 }
 
+// Whether everyone is expected at just the same rehearsals, of those that have begun.
+pub spec fn keeps_the_past(after: State, before: State, clock: LocalTime) -> Bool {
+  every singer_id: Text {
+    every id: Text {
+      if before.rehearsals.row(id) is some(saved) and rehearsal(id, saved, clock).has_begun {
+        is_expected(after, singer_id, id, saved) == is_expected(before, singer_id, id, saved)
+      }
+    }
+  }
+}
+
 // How many rehearsals of the piece they'd have, out of all that were ever saved, if they were also
 // excused from those in `missed`.
 pub spec fn count(db: State, singer_id: Str, piece_id: Str, missed: [Text]) -> Int {

@@ -7,6 +7,7 @@ import ../share/readiness { Singer }
 import ../share/season { Piece, Rehearsal, Season }
 import ./desk { Case }
 import ./facts
+import ./reading
 import ./remedies { Subject }
 import ./state { State }
 
@@ -21,8 +22,10 @@ pub proof fn counts_agree(
 ) {
   require facts.is_season(db, season, clock), facts.is_singer(db, singer)
   require identical(absent, Singer { ..singer, excused: absent.excused })
-  require every id: Text {
-    absent.excused.has(id) == (singer.excused.has(id) or missed.has(id))
+  require every it in season.rehearsals {
+    if singer.is_called(it) {
+      absent.excused.has(it.id) == (singer.excused.has(it.id) or missed.has(it.id))
+    }
   }
 
   claim every piece in season.pieces {
@@ -44,8 +47,10 @@ proof fn count_agrees(
 ) {
   require facts.is_season(db, season, clock), facts.is_singer(db, singer), season.pieces.has(piece)
   require identical(absent, Singer { ..singer, excused: absent.excused })
-  require every id: Text {
-    absent.excused.has(id) == (singer.excused.has(id) or missed.has(id))
+  require every it in season.rehearsals {
+    if singer.is_called(it) {
+      absent.excused.has(it.id) == (singer.excused.has(it.id) or missed.has(it.id))
+    }
   }
 
   claim absent.count(season, piece) == facts.count(db, singer.id, piece.id, missed)
@@ -58,8 +63,36 @@ proof fn count_agrees(
     if readiness.counts_toward(it, piece, absent) { facts.is_listed(it, season) }
   }
 
+  prove every (id, saved) in db.rehearsals.entries() {
+    readiness.counts_toward(facts.rehearsal(id, saved, clock), piece, absent)
+      == (saved.program.has(piece.id)
+        and saved.date <= piece.concert_date
+        and facts.is_expected(db, singer.id, id, saved)
+        and not missed.has(id))
+  } by {
+    expected_agrees(db, clock, singer, id, saved)
+    prove if saved.program.has(piece.id) {
+      season.rehearsals.has(facts.rehearsal(id, saved, clock))
+    }
+  }
+
   prove all.count(it => readiness.counts_toward(it, piece, absent))
     == facts.count(db, singer.id, piece.id, missed)
+}
+
+proof fn expected_agrees(
+  db: State,
+  clock: LocalTime,
+  singer: Singer,
+  id: Str,
+  saved: state.Rehearsal,
+) {
+  require facts.is_singer(db, singer), db.rehearsals.row(id) is some(it) and identical(it, saved)
+
+  claim singer.is_called(facts.rehearsal(id, saved, clock))
+    == facts.is_called(db, singer.id, id, saved)
+  claim singer.is_expected(facts.rehearsal(id, saved, clock))
+    == facts.is_expected(db, singer.id, id, saved)
 }
 
 pub proof fn case_is_accurate(
@@ -75,7 +108,14 @@ pub proof fn case_is_accurate(
   claim case.is_accurate(db, clock.date)
 
   counts_agree(db, season, clock, singer, singer, [])
-  counts_agree(db, season, clock, singer, case.outlook.singer, [case.absence.id])
+  counts_agree(
+    db,
+    season,
+    clock,
+    singer,
+    case.outlook.singer,
+    facts.asked_for(db, case.absence.id, case.absence.stretch),
+  )
 }
 
 // The season has every rehearsal of a day that's still to come, so it hides no request.
@@ -144,5 +184,52 @@ proof fn count_after_release(
   claim facts.count(after, singer_id, piece_id, []) >= match subject {
     :makeup(id) => facts.count(before, singer_id, piece_id, [id])
     :sit_out(_) => facts.count(before, singer_id, piece_id, [])
+  }
+}
+
+// For a change that alters nobody's granted time away, apart from that singer's from `day` on.
+pub proof fn past_is_kept(
+  after: State,
+  before: State,
+  singer_id: Str,
+  day: Date,
+  clock: LocalTime,
+) {
+  require reading.is_ahead(before, singer_id, day, clock)
+  require identical(after, State {
+    ..before,
+    stretches: after.stretches,
+    stretch_notes: after.stretch_notes,
+  })
+
+  require every key: (Text, Text) {
+    every date: Date {
+      if key.0 != singer_id or date < day { grants(after, key, date) == grants(before, key, date) }
+    }
+  }
+
+  claim facts.keeps_the_past(after, before, clock)
+
+  prove every who: Text {
+    every date: Date {
+      if who != singer_id or date < day {
+        facts.has_stretch_on(after, who, date, :excused)
+          == facts.has_stretch_on(before, who, date, :excused)
+      }
+    }
+  }
+}
+
+spec fn grants(db: State, key: (Text, Text), date: Date) -> Bool {
+  db.stretches.row(key) is some(it) and it.status is :excused and it.days.has(date)
+}
+
+pub proof fn nothing_between(day: Date, next: Date) {
+  require day.plus_days(1) == some(next)
+
+  claim every other: Date { (other < next) == (other <= day) } by {
+    time.date_round_trip_from_day(day.day_number() + 1)
+    time.epoch_day_is_monotonic(other, next)
+    time.epoch_day_is_monotonic(day, other)
   }
 }

@@ -138,7 +138,15 @@ export mutation withdraw(staff: Staff, edit db: State, edit tx: Tx, id: Text) {
   members.withdraw_invitation(edit tx, id, members.as_staff(staff), database)
   db.people.remove(id)
   for key in db.absences.all().under(id).keys() { db.remove_absence(key) }
-  for key in db.stretches.all().under(id).keys() { db.remove_stretch(key) }
+  for key in db.stretches.all().under(id).keys() {
+    invariant every other: (Text, Text) {
+      db.stretches.row(other) is none
+        or identical(db.stretches.row(other), (old db).stretches.row(other))
+    }
+
+    db.remove_stretch(key)
+  }
+
   for key in db.makeups.all().under(id).keys() { db.makeups.remove(key) }
   for key in db.sit_outs.all().under(id).keys() { db.sit_outs.remove(key) }
 }

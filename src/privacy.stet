@@ -1,6 +1,7 @@
 // Proves that a reason and its reply make no difference to what anyone is sent, apart from that
 // singer and the secretary. Nothing calls this code.
 import calls { Seen }
+import time { Date }
 import server/backend { Tx, User }
 import server/private_rows { Private }
 import ../share/values { Reply }
@@ -14,9 +15,10 @@ import ./remedies
 import ./roles { Role }
 import ./roster
 import ./state { Note, State }
+import ./time_away
 
 // Another wording for one request's reason and reply.
-pub data Rewording { singer_id: Text, rehearsal_id: Text, note: Note }
+pub data Rewording { singer_id: Text, id: Text, is_stretch: Bool, note: Note }
 
 type Outcome<T, E> = replied(T) | refused(E)
 
@@ -32,15 +34,24 @@ fn is_blind<T: Owned, E>(
   secret: Rewording,
   call: fn(State) -> T fails E,
 ) -> ProofOnly<Bool> fails nothing {
-  Rewording { singer_id, rehearsal_id, note } = secret
+  Rewording { singer_id, id, is_stretch, note } = secret
   may_know =
     user.role == Role.secretary.rank() or (user.role == Role.singer.rank() and user.id == singer_id)
-  if may_know or db.notes.get((singer_id, rehearsal_id))?.owner != singer_id {
-    return proof_only(true)
+  saved = if is_stretch {
+    db.stretch_notes.get((singer_id, id))
+  } else {
+    db.notes.get((singer_id, id))
   }
 
+  if may_know or saved?.owner != singer_id { return proof_only(true) }
+
   before = outcome(() => call(db))
-  db.notes.put((singer_id, rehearsal_id), Private(singer_id, note))
+  if is_stretch {
+    db.stretch_notes.put((singer_id, id), Private(singer_id, note))
+  } else {
+    db.notes.put((singer_id, id), Private(singer_id, note))
+  }
+
   after = outcome(() => call(db))
   proof_only(identical(before, after))
 }
@@ -115,6 +126,13 @@ pub fn not_in_record(
   // The reworded note is never one that this user can open.
   prove every id: Text {
     identical(absences.find(was, user, singer_id, id), absences.find(db, user, singer_id, id))
+  }
+
+  prove every ids: List<Text> {
+    identical(
+      absences.find_all(was, user, singer_id, ids),
+      absences.find_all(db, user, singer_id, ids),
+    )
   }
 
   is_same
@@ -211,5 +229,23 @@ pub fn not_in_reopen(
     user,
     secret,
     it => dry_run(it, draft => desk.reopen(user, edit draft, edit tx, seen)),
+  )
+}
+
+pub fn not_in_end_early(
+  edit db: State,
+  user: User,
+  secret: Rewording,
+  now: Moment,
+  seen: Seen<Absence>,
+  last: Date,
+) -> ProofOnly<Bool> {
+  claim result
+
+  is_blind(
+    edit db,
+    user,
+    secret,
+    it => dry_run(it, draft => time_away.end_early(user, edit draft, now, seen, last)),
   )
 }

@@ -141,6 +141,14 @@ pub fn requested(db: State, singer_id: Str) -> Requested {
 
 // Whether the day is neither past, nor one on which a rehearsal that they're called to has begun.
 pub fn is_ahead(db: State, singer_id: Str, day: time.Date, clock: LocalTime) -> Bool {
+  // The rule and the mutations both call this, so only this claim would notice a mistake in it.
+  claim result
+    == (facts.is_in_choir(db, singer_id) and clock.date <= day and every id: Text {
+      if db.rehearsals.row(id) is some(saved) and saved.date == day and saved.has_begun(clock) {
+        not facts.is_called(db, singer_id, id, saved)
+      }
+    })
+
   found = singer(db, singer_id) else return false
   that_day = db.rehearsals.all_with_key(it => it.date, day).to_list()
   found.can_ask_for(day, clock.date, that_day.map(((id, saved)) => rehearsal(id, saved, clock)))

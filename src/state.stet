@@ -212,11 +212,22 @@ pub fn State.remove_absence(edit self, key: (Text, Text)) {
 
 // The id and the days of each of the singer's stretches that has had that outcome.
 pub fn State.stretches_of(self, singer_id: Str, status: Status) -> List<(Text, Days)> {
-  @stretches.all()
-    .under(singer_id)
-    .to_list()
-    .filter(((_, it)) => it.status == status)
-    .map(((key, it)) => (copy key.1, it.days))
+  claim every found in result {
+    @stretches.row((singer_id, found.0)) is some(it) and it.status == status and it.days == found.1
+  }
+
+  claim every id: Text {
+    if @stretches.row((singer_id, id)) is some(it) and it.status == status {
+      any found in result { found.0 == id and found.1 == it.days }
+    }
+  }
+
+  ids = @stretches.all().under(singer_id).keys().map(key => copy key.1)
+  prove every id: Text { ids.has(id) == (@stretches.row((singer_id, id)) is not none) }
+  ids.filter_map(id => {
+    saved = try @stretches.get((singer_id, id))
+    if saved.status == status { (copy id, saved.days) } else { none }
+  })
 }
 
 pub fn State.has_stretch_on(self, singer_id: Str, day: time.Date, status: Status) -> Bool {
@@ -224,10 +235,7 @@ pub fn State.has_stretch_on(self, singer_id: Str, day: time.Date, status: Status
     @stretches.row((singer_id, id)) is some(it) and it.status == status and it.days.has(day)
   }
 
-  @stretches.all()
-    .under(singer_id)
-    .to_list()
-    .any(((_, it)) => it.status == status and it.days.has(day))
+  @stretches_of(singer_id, status).any(((_, days)) => days.has(day))
 }
 
 // Whether another of the singer's stretches is waiting or granted for any of these days.
@@ -240,9 +248,8 @@ pub fn State.has_overlap(self, key: (Text, Text), days: Days) -> Bool {
       and other.days.overlaps(days)
   }
 
-  @stretches.all().under(key.0).to_list().any(((other_key, other)) => {
-    other_key.1 != key.1 and other.status is not :declined and other.days.overlaps(days)
-  })
+  others = @stretches_of(key.0, :waiting) + @stretches_of(key.0, :excused)
+  others.any(((id, other)) => id != key.1 and other.overlaps(days))
 }
 
 pub fn State.remove_stretch(edit self, key: (Text, Text)) {

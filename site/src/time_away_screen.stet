@@ -51,6 +51,8 @@ view TimeAwayScreen(id: Text) at "/singers/{id}/away" in Shell {
 
   <title>{@heading}</title>
   <h1>{@heading}</h1>
+
+  // allow(unchecked-edit): The form only adds a request, and its fields start empty.
   <form class="halves" data-never-store="" on.submit={await send(form)}>
     <div class="stack">
       <div class="columns short-fields">

@@ -1,6 +1,7 @@
 #!/usr/bin/env python3
 # Runs the built server with 4,800 requests waiting, each with the longest reason. It reads every
-# page of the desk, and answers the first request and the last. src/crowd.tests has the screens.
+# page of the desk, and answers the first request and the last. Then every singer asks for the
+# longest time away, and is granted it. src/crowd.tests has the screens.
 import datetime, http.cookiejar, json, os, subprocess, time, urllib.request
 
 browser = urllib.request.build_opener(
@@ -53,6 +54,24 @@ def read_desk():
     return [(it["singer_id"], it["id"]) for it in listed]
 
 
+def send_everyone_away():
+    for singer in call("roster/singers"):
+        call("time_away/ask", singer_id=singer["id"], first=in_days(1), last=in_days(366),
+             offers=[], reason="é" * 500)
+    for singer, stretch in read_desk()[:120]:
+        case = call("desk/case_for", singer_id=singer, id=stretch)
+        assert len(case["rehearsals"]) == 40 and len(case["outlook"]["shortfalls"]) == 30
+        call("desk/answer", seen=case, given={"excuse": {"makeups": [], "sit_outs": []}}, reply="")
+    assert read_desk() == [] and all(len(it["excused"]) == 40 for it in call("roster/singers"))
+
+
+def print_costs(most_bytes):
+    for export, (seconds, size) in costs.items():
+        print(f"{export}: at most {seconds * 1000:.0f} ms and {size} bytes")
+    assert max(size for _, size in costs.values()) < most_bytes
+    costs.clear()
+
+
 def check():
     call("account/sign_in", email="secretary@example.com", password="a-long-password")
     waiting = add_crowd()
@@ -61,9 +80,11 @@ def check():
         case = call("desk/case_for", singer_id=singer, id=rehearsal)
         call("desk/answer", seen=case, given="decline", reply="")
     assert read_desk() == waiting[1:-1]
-    for export, (seconds, size) in costs.items():
-        print(f"{export}: at most {seconds * 1000:.0f} ms and {size} bytes")
-    assert max(size for _, size in costs.values()) < 250_000
+    print_costs(most_bytes=250_000)
+
+    # Each of these requests warns of all 30 pieces, and not just seven.
+    send_everyone_away()
+    print_costs(most_bytes=500_000)
 
 
 settings = {

@@ -74,8 +74,8 @@ Each has the answer that the app gives today.
 ### Time away
 - A singer asks for a stretch, or the secretary does for them, with a first day, a last day and one reason. Both days are included, and it's 1 to 366 days long. It needn't hold a rehearsal. The form previews the cost and takes offers, and each secretary gets one email.
 - A singer can't ask for a past day, or one on which a rehearsal that they're called to has begun. The secretary can.
-- It's one request on the desk, ordered by its first day, ahead of that day's single requests. Its screen lists the rehearsals that they'd miss, and marks the booked makeups. The warning, the suggestions and the best fit are for missing them all.
-- The secretary excuses it, with any makeups and sit-outs, or declines it, and the singer gets one email. It can be reopened, unless it would then share a day with another that's waiting or granted.
+- It's one request on the desk, ordered by its first day, ahead of that day's single requests. It leaves the desk while its singer is marked as having left. Its screen lists the rehearsals that they'd miss, and marks the booked makeups. The warning, the suggestions and the best fit are for missing them all.
+- The secretary excuses it, with any makeups and sit-outs, or declines it, and the singer gets one email. If that's held up until the last day has moved, it gives only the first. It can be reopened, unless it would then share a day with another that's waiting or granted.
 - While it waits, it costs nothing. Its days are ruled out of every suggestion, and their optional rehearsals are marked "Asked to be away". Those can be booked from any screen but its own. The warnings about the singer's other waiting requests include it, and it gets them too. A declined one has no effect.
 - Once it's granted, the singer is excused from every rehearsal on those days that they're called to, as the schedule stands at any time. A makeup that's already booked there stays booked, but doesn't count, and changes to it send no email. Booking a new one there is refused, also in the answer that grants it.
 - A single date can't be asked for inside a waiting or granted stretch. One that was asked for earlier keeps its own reason and answer. While a granted stretch covers it, the singer is excused whatever that answer was, and if it's waiting, it's off the desk.

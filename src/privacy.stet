@@ -188,12 +188,20 @@ pub fn not_in_take_back(
 ) -> ProofOnly<Bool> {
   claim result
 
-  is_blind(
+  spec was = db
+  is_same = is_blind(
     edit db,
     user,
     secret,
     it => dry_run(it, draft => absences.take_back(user, edit draft, edit tx, seen)),
   )
+
+  prove identical(
+    absences.find(was, user, seen.value.singer_id, seen.value.id),
+    absences.find(db, user, seen.value.singer_id, seen.value.id),
+  )
+
+  is_same
 }
 
 pub fn not_in_answer(

@@ -81,6 +81,11 @@ fn drop_offers(edit db: State, id: Str) {
   }
 
   for (key, stretch) in db.stretches.all().to_list() {
+    invariant every other: (Text, Text) {
+      db.stretches.row(other)?.days == (old db).stretches.row(other)?.days
+        and db.stretches.row(other)?.status == (old db).stretches.row(other)?.status
+    }
+
     if stretch.offers.has(id) {
       _ = db.stretches.update(key, it => it.offers.retain(other => other != id))
     }

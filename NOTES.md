@@ -3,8 +3,7 @@
 ## Open questions
 Each has the answer that the app gives today.
 
-- **Should asking again for time away replace a declined stretch?** It does if the days are exactly the same, as it does for a single date. A declined stretch with other days stays listed, with its reason and reply.
-- **Should a stretch's screen list a rehearsal that the singer is already excused from?** It doesn't. It lists those where they're still expected, since only those cost anything.
+- **Should the conductor see who has asked, or how many have?** They don't. The ticket says to show it wherever a rehearsal's turnout is shown, but rule 7 keeps a waiting request from the conductor, and in a small section even a count gives it away. So only secretaries see "2 asked" and "Asked".
 
 ## Rules that must always hold
 
@@ -39,6 +38,10 @@ Each has the answer that the app gives today.
 16. Unless the secretary gives it a date, no change of voice alters who was expected at a rehearsal that has begun.
 17. A singer's waiting and granted stretches of time away never share a day.
 
+### Turnout
+18. A request's line for a section agrees with that rehearsal's list of who's expected.
+19. Having asked changes nobody's count of a piece, and no number of singers expected.
+
 ## Other rules
 - The secretary may excuse an absence and leave a piece short. The shortfall stays on the desk until it's repaired.
 - The secretary may decline a request. The singer is then still expected, and may ask again.
@@ -53,7 +56,7 @@ Each has the answer that the app gives today.
 - Dates and times are the choir's own, in the time zone that the secretary chooses. That's UTC until they do.
 - Once someone has asked to miss a rehearsal as a single date, or has a makeup there, it can be canceled but not moved to another day or deleted. Time away alone stops neither.
 - A singer's tick is for the day that it showed. If that rehearsal is moved to another day, their offer to come to it is dropped, and so is a tick that they haven't yet sent.
-- A request's figures are its days, the rehearsals that it would miss, the singer's plans, their count of each piece that they'd miss, their other waiting requests for rehearsals of those pieces, their makeups that day, and every rehearsal that could be booked as a makeup, with its mark. Other changes don't stop an answer.
+- A request's figures are its days, the rehearsals that it would miss, the numbers in its lines for the section, the singer's plans, their count of each piece that they'd miss, their other waiting requests for rehearsals of those pieces, their makeups that day, and every rehearsal that could be booked as a makeup, with its mark. Other changes don't stop an answer.
 - An optional rehearsal on a day that the singer has asked to miss can still be booked from among the others, unless it's in granted time away. It's marked "Away that day" if an absence has been granted, and "Asked to be away" if one is only waiting, as on that request's own screen. A declined request rules nothing out, and one that's waiting does even while its rehearsal is canceled.
 - A request's screen says if the singer is expected at a makeup at another rehearsal that day. That makeup stays booked and counted.
 - Enter on a tick box sends nothing when asking, on a request, or in "Repair the gap".
@@ -68,14 +71,21 @@ Each has the answer that the app gives today.
 - Bringing back someone who had left excuses them from each rehearsal that began in between, with no email, even if time away covers it too. The secretary can take those absences back.
 - Each date that a singer ticks is a request of its own. One leaves the desk while its rehearsal is canceled, or its singer is marked as having left.
 - The desk lists the soonest rehearsal's requests first, and each rehearsal's in the order in which they were made. It shows 50 to a page, and an answer leads back to the page that its request was on.
-- What's loaded for one request doesn't grow with other singers' requests.
+- What's loaded for one request has only a count of other singers' requests, and doesn't otherwise grow with them.
 - There's no limit on how often a singer asks and takes back, though each request emails the secretaries.
+- On a phone 390 pixels wide, the buttons in a singer's list of absences fit with no scrolling sideways.
+
+### Thin sections
+- A singer has asked to miss a rehearsal if they're expected there and have a waiting request for it, as a single date or as time away. They count once. A secretary's schedule has "2 asked" beside "1 excused", unless nobody has, and their list of who's expected marks each "Asked".
+- On a request's screen, each regular rehearsal that would be missed has a line such as "Altos: 2 of 4 left, 1 more asked". An optional one has none. The section goes by the voice that each singer has at that rehearsal. The 4 are those of it who are called, excused or not, and the 2 are those who'd still be expected if the request were granted. The last part counts those of the 2 who have asked, and is left out if none has.
+- The line is marked "Thin" if fewer than half would be left, and not if exactly half would. The secretary can still excuse the singer.
 
 ### Time away
 - A singer asks for a stretch, or the secretary does for them, with a first day, a last day and one reason. Both days are included, and it's 1 to 366 days long. It needn't hold a rehearsal. The form previews the cost and takes offers, and each secretary gets one email.
 - A singer can't ask for a past day, or one on which a rehearsal that they're called to has begun. The secretary can.
-- It's one request on the desk, ordered by its first day, ahead of that day's single requests. It leaves the desk while its singer is marked as having left. Its screen lists the rehearsals that they'd miss, and marks the booked makeups. The warning, the suggestions and the best fit are for missing them all.
+- It's one request on the desk, ordered by its first day, ahead of that day's single requests. It leaves the desk while its singer is marked as having left. Its screen lists the rehearsals that they'd miss, but none that they're already excused from, and marks the booked makeups. The warning, the suggestions and the best fit are for missing them all.
 - The secretary excuses it, with any makeups and sit-outs, or declines it, and the singer gets one email. If that's held up until the last day has moved, it gives only the first. It can be reopened, unless it would then share a day with another that's waiting or granted.
+- Asking again for exactly the days of a declined stretch replaces it. A declined stretch with other days stays listed, with its reason and reply.
 - While it waits, it costs nothing. Its days are ruled out of every suggestion, and their optional rehearsals are marked "Asked to be away". Those can be booked from any screen but its own. The warnings about the singer's other waiting requests include it, and it gets them too. A declined one has no effect.
 - Once it's granted, the singer is excused from every rehearsal on those days that they're called to, as the schedule stands at any time. A makeup that's already booked there stays booked, but doesn't count, and changes to it send no email. Booking a new one there is refused, also in the answer that grants it.
 - A single date can't be asked for inside a waiting or granted stretch. One that was asked for earlier keeps its own reason and answer. While a granted stretch covers it, the singer is excused whatever that answer was, and if it's waiting, it's off the desk.

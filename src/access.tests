@@ -312,6 +312,7 @@ fn set_up_users(name: Str) -> Customer {
       "/_calls/pieces/*",
       "/_calls/roster/*",
       "/_calls/desk/*",
+      "/_calls/turnout/*",
       "/_calls/remedies/* except /_calls/remedies/outlook",
       "/_calls/rehearsals/* except /_calls/rehearsals/current",
       "/_calls/concerts/* except /_calls/concerts/list",

@@ -133,10 +133,12 @@ fn in_stretches(db: State, singer_id: Str, status: Status) -> List<Text> {
 pub fn requested(db: State, singer_id: Str) -> Requested {
   claim facts.is_requested(db, singer_id, result)
 
-  Requested {
-    waiting: requests_with(db, singer_id, :waiting) + in_stretches(db, singer_id, :waiting),
-    away: in_stretches(db, singer_id, :excused),
-  }
+  Requested { waiting: waiting(db, singer_id), away: in_stretches(db, singer_id, :excused) }
+}
+
+// The ids of the rehearsals that they have a waiting request for, as a single date or as time away.
+pub fn waiting(db: State, singer_id: Str) -> List<Text> {
+  requests_with(db, singer_id, :waiting) + in_stretches(db, singer_id, :waiting)
 }
 
 // Whether the day is neither past, nor one on which a rehearsal that they're called to has begun.

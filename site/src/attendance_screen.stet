@@ -4,13 +4,16 @@ import unicode
 import ../../share/readiness { Singer }
 import ../../share/season { Piece, Rehearsal }
 import ../../share/values { Voice }
+import ../../src/account
 import ../../src/rehearsals
 import ../../src/roster
+import ../../src/turnout
 import ./rehearsal_parts { Program, RehearsalBadges }
 import ./shell { Shell }
 import ./wording
 
 view AttendanceScreen(id: Text) at "/rehearsals/{id}" in Shell {
+  live me = await Server.account.me()
   live season = await Server.rehearsals.current()
   live singers = await Server.roster.singers()
 
@@ -35,6 +38,7 @@ view AttendanceScreen(id: Text) at "/rehearsals/{id}" in Shell {
           )}
           rehearsal={rehearsal}
           program={@season.program_of(rehearsal)}
+          is_secretary={@me.allowed.has(:manage)}
         />
       }
     </div>
@@ -43,7 +47,7 @@ view AttendanceScreen(id: Text) at "/rehearsals/{id}" in Shell {
   }
 }
 
-view Section(voice: Voice, called: [Singer], rehearsal: Rehearsal, program: [Piece]) {
+view Section(voice: Voice, called: [Singer], rehearsal: Rehearsal, program: [Piece], is_secretary: Bool) {
   <article class="card">
     <hgroup>
       <h2>{voice.section}</h2><p>"{called.count(it => it.is_expected(rehearsal))} expected"</p>
@@ -56,15 +60,35 @@ view Section(voice: Voice, called: [Singer], rehearsal: Rehearsal, program: [Pie
             {singer.name}
             if not dropped.is_empty() { <small>"Sits out {wording.titles(dropped)}"</small> }
           </div>
-          if not singer.is_expected(rehearsal) { <span class="badge warning">"Excused"</span> }
+          if not singer.is_expected(rehearsal) {
+            <span class="badge warning">"Excused"</span>
+          } else if is_secretary {
+            <AskedMark singer_id={singer.id} rehearsal_id={rehearsal.id}/>
+          }
         </li>
       }
     </ul>
   </article>
 }
 
+// Only a secretary may make this call, or the next view's. The rows share one request for each.
+view AskedMark(singer_id: Str, rehearsal_id: Str) {
+  live loaded = Server.turnout.who_asked(rehearsal_id)
+
+  if @loaded is some(ids) and ids.has(singer_id) { <span class="badge">"Asked"</span> }
+}
+
+view AskedBadge(rehearsal_id: Str) {
+  live loaded = Server.turnout.asked_counts()
+
+  counts = @loaded else return
+  asked = counts.first_where(it => it.rehearsal_id == rehearsal_id) else return
+
+  <span class="badge">"{asked.count} asked"</span>
+}
+
 // How many of each voice are expected, as a link to their names.
-pub view Turnout(rehearsal: Rehearsal) {
+pub view Turnout(rehearsal: Rehearsal, is_secretary: Bool) {
   live loaded = Server.roster.singers()
 
   singers = @loaded else return
@@ -72,6 +96,7 @@ pub view Turnout(rehearsal: Rehearsal) {
 
   <a class="turnout" href="/rehearsals/{rehearsal.id}" data-tip="See who's expected">
     if excused > 0 { <span class="badge warning">"{excused} excused"</span> }
+    if is_secretary { <AskedBadge rehearsal_id={rehearsal.id}/> }
     for voice in Voice.all {
       count = singers.count(it => it.voice_at(rehearsal) == voice and it.is_expected(rehearsal))
       <span class="part" class.muted={count == 0}>

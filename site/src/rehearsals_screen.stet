@@ -69,7 +69,7 @@ view RehearsalRow(season: Season, rehearsal: Rehearsal, me: Me) {
     </div>
     if me.sings { <OwnStanding singer_id={me.id} rehearsal={rehearsal}/> }
     if me.allowed.has(:see_everyone) and not rehearsal.is_canceled {
-      <Turnout rehearsal={rehearsal}/>
+      <Turnout rehearsal={rehearsal} is_secretary={me.allowed.has(:manage)}/>
     }
     if me.allowed.has(:manage) { <RehearsalMenu season={season} rehearsal={rehearsal}/> }
   </li>

@@ -5,6 +5,7 @@ import server/two_worlds
 import ../share/days { Days }
 import ../share/makeups { Remedy }
 import ../share/season { Pick, RehearsalDetails }
+import ../share/values { Times }
 import ./absences
 import ./account { joined, signed_in }
 import ./concerts { ConcertDetails }
@@ -86,11 +87,12 @@ test "nobody else can tell that time away is waiting" with scenarios {
   })
 }
 
-// Only the longer one has the optional 8th, the basses' 17th and the canceled 18th in it.
+// Only the longer one has the optional 8th, the basses' 17th and the canceled 18th in it. Nothing
+// falls short and the 27th is off, or these Cases would be too big to replay.
 test "nobody else can tell a granted stretch's days, reason or reply" with scenarios {
   set_time_limit(5m)
   two_worlds.run(play, worlds => {
-    (sample, (conductor, _)) = (choir_with_one_piece(), invited("Cy", :conductor))
+    (sample, (conductor, _)) = (choir_with_one_piece(needed: 1), invited("Cy", :conductor))
     for details in [
       evening(march(8), [], is_optional: true),
       evening(march(17), [], voices: [:bass]),
@@ -99,7 +101,7 @@ test "nobody else can tell a granted stretch's days, reason or reply" with scena
       sample.secretary.send(Server.rehearsals.add(details, 1))
     }
 
-    sample.cancel(18)
+    for day in [18, 27] { sample.cancel(day) }
     _ = worlds.secretly_either(
       owner: sample.ann,
       outsiders: [conductor, sample.bo, anonymous()],
@@ -155,13 +157,13 @@ test "no reason or reply reaches an email or the log" with scenarios {
 
 // The outsiders replay each answer with every part of its Case changed in turn. With the usual
 // season, that outgrows the test runner's limit on a message.
-fn choir_with_one_piece() -> SampleChoir {
+fn choir_with_one_piece(needed: Times = 5) -> SampleChoir {
   secretary = signed_in("secretary")
   concert = secretary.send(Server.concerts.add(ConcertDetails { title: "Easter", date: march(28) }))
   piece = secretary.send(Server.pieces.add(concert, PieceDetails {
     title: "Lift",
     composer: "",
-    needed: 5,
+    needed,
     voices: [:alto],
   }))
 

@@ -97,9 +97,14 @@ test "what a screen loads doesn't grow with other singers' requests" with scenar
     // The desk has to show some of them, so it may grow until it has a screenful.
     crowd.asks_for_all(crowd.singers[1])
     screenful = crowd.bytes_for("/desk")
-    for (from, to) in [(2, 3), (3, 120)] {
+
+    // The request's line counts the other sopranos who have asked. That's one more digit, in the end.
+    for (from, to, asked) in [(2, 3, 0), (3, 120, 29)] {
       for singer in crowd.singers[from..to] { crowd.asks_for_all(singer) }
-      for i, it in screens { expect crowd.bytes_for(it) <= alone[i] }
+      case = crowd.secretary.send(Server.desk.case_for(first.id, crowd.regular[0].id)) else never
+      expect case.headcounts.map(it => Int(it.asked)) == [asked]
+      more_digits = ["{asked}".size - 1, 0, 0]
+      for i, it in screens { expect crowd.bytes_for(it) <= alone[i] + more_digits[i] }
       expect crowd.bytes_for("/desk") < screenful + screenful / 10
     }
   })

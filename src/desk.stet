@@ -3,6 +3,7 @@ import calls { Seen }
 import time
 import server/backend { Now, Tx, User }
 import server/private_rows { Private }
+import ../share/headcount { Headcount }
 import ../share/makeups
 import ../share/makeups { Remedy, Requested }
 import ../share/readiness { covers, Singer }
@@ -19,6 +20,7 @@ import ./reading
 import ./remedies
 import ./remedies { Arrangement, Outlook, Tally }
 import ./state { Note, State, Stretch }
+import ./turnout
 
 // A request, and how the singer would stand if it were granted. An answer is refused if this has
 // changed, so it has to hold all that the figures on the request's screen depend on.
@@ -29,6 +31,7 @@ pub data Case {
   missed: List<Tally>,                // each piece on their programs that's for the singer's voice
   also_asked: List<Rehearsal>,        // the other rehearsals of those that they're waiting to miss
   makeups_that_day: List<Rehearsal>,  // at other rehearsals, where they're expected
+  headcounts: List<Headcount> = [],   // of their section, at each regular one that they'd miss
 }
 
 // Whether `shortfalls` has just the pieces that the absence would leave shorter, each with the
@@ -151,6 +154,20 @@ export query case_for(user: User, db: State, now: Now, singer_id: Text, id: Text
     every it in case.outlook.suggestions { facts.is_free_on(db, singer_id, it.date) }
   }
 
+  var case = try own_case(db, user, now, singer_id, id)
+  case.headcounts = turnout.headcounts(db, case.outlook.singer, case.rehearsals)
+  case
+}
+
+// The same, without the headcounts. They read the whole choir, and the desk's list doesn't show
+// them.
+fn own_case(db: State, user: User, now: Moment, singer_id: Str, id: Str) -> Case? {
+  spec clock = db.choir.local_time(now)
+  claim if succeeds and result is some(case) { case.is_accurate(db, clock.date) }
+  claim if succeeds and result is some(case) {
+    every it in case.outlook.suggestions { facts.is_free_on(db, singer_id, it.date) }
+  }
+
   access.permit(user, :manage)
   singer = try reading.singer(db, singer_id)
   absence = try absences.find(db, user, singer_id, id)
@@ -192,7 +209,7 @@ export query page(user: User, db: State, now: Now, wanted: Int) -> Page {
   first = (number - 1) * page_size
   var requests = List<Request>()
   for (singer_id, id) in queue[first..min(first + page_size, queue.size)] {
-    Case { absence, rehearsals, outlook, .. } = case_for(user, db, now, singer_id, id)
+    Case { absence, rehearsals, outlook, .. } = own_case(db, user, now, singer_id, id)
       else panic("each request in the queue is waiting for an answer")
     Singer { name, voice, .. } = outlook.singer
     date = absence.stretch?.first else rehearsals[0].date

@@ -1,4 +1,5 @@
 import calls { Seen }
+import tasks
 import test_tabs { BrowserTab, css }
 import server/scenarios { becomes_true }
 import ../share/makeups { Remedy }
@@ -6,8 +7,6 @@ import ./absences { Absence }
 import ./desk { Answer }
 import ./main { play }
 import ./people { invited }
-import ./rehearsals
-import ./roster
 import ./sample_choir { SampleChoir, march }
 import ./time_away
 
@@ -61,6 +60,15 @@ fn Choir.listed(self, day: Int) -> Text {
     .join(", ")
 }
 
+fn Choir.screen(self, request: Absence) -> BrowserTab {
+  @open("/desk/{request.singer_id}/{request.id}")
+}
+
+// Each line for a section, and after it any mark.
+const lines = ".headcount > *"
+
+fn Choir.lines(self, request: Absence) -> List<Text> { @screen(request).texts(css(lines)) }
+
 // ## The ticket's cases
 
 test "a singer who has asked is counted and marked, and is still expected"
@@ -69,6 +77,7 @@ test "a singer who has asked is counted and marked, and is still expected"
     choir = Choir()
     choir.sample.ann_asks([9])
     anns = choir.request("Ann", _ => true)
+    expect choir.lines(anns) == ["Altos: 3 of 4 left"]
     tab = choir.open("/rehearsals")
     expect tab.texts(css("li:nth-child(2) .turnout b")) == ["0", "4", "0", "1"]
     expect choir.badges(9) == ["1 asked"] and choir.badges(16).is_empty()
@@ -83,8 +92,16 @@ test "a section gets thin as its requests are granted" with scenarios, test_tabs
   play(() => {
     choir = Choir()
     choir.answer(choir.ask("Di", 9))
-    for name in ["Ann", "Eve", "Bo"] { _ = choir.ask(name, 9) }
+    (anns, eves, bos) = (choir.ask("Ann", 9), choir.ask("Eve", 9), choir.ask("Bo", 9))
     expect choir.badges(9) == ["1 excused", "3 asked"]
+    expect choir.lines(anns) == ["Altos: 2 of 4 left, 1 more asked"]
+    expect choir.lines(bos) == ["Basses: 0 of 1 left", "Thin"]
+
+    choir.answer(eves)
+    tab = choir.screen(anns)
+    expect tab.texts(css(lines)) == ["Altos: 1 of 4 left", "Thin"]
+    tab.click("Excuse")
+    expect choir.sample.anns_record().singer.excused == choir.sample.ids([9])
   })
 }
 
@@ -93,7 +110,9 @@ test "time away counts at each rehearsal where the singer is expected" with scen
     choir = Choir()
     choir.answer(choir.ask_away("Di", 15, 24))
     _ = choir.ask_away("Eve", 8, 10)
-    _ = choir.ask_away("Ann", 8, 17)
+    tab = choir.screen(choir.ask_away("Ann", 8, 17))
+    expect tab.texts(css("#missed b, {lines}"))
+      == ["9", "Altos: 3 of 4 left, 1 more asked", "16", "Altos: 2 of 4 left"]
     expect choir.badges(9) == ["2 asked"] and choir.badges(13).is_empty()
     expect choir.badges(16) == ["1 excused", "1 asked"]
   })
@@ -103,25 +122,125 @@ test "a singer with two requests counts once, and not once she's excused"
     with scenarios, test_tabs {
   play(() => {
     choir = Choir()
-    _ = choir.ask("Eve", 9)
+    eves = choir.ask("Eve", 9)
     (eves_stretch, anns) = (choir.ask_away("Eve", 8, 10), choir.ask("Ann", 9))
     expect choir.badges(9) == ["2 asked"]
+    for request in [copy eves, copy eves_stretch, copy anns] {
+      expect choir.lines(request) == ["Altos: 3 of 4 left, 1 more asked"]
+    }
 
     choir.answer(eves_stretch)
     expect choir.badges(9) == ["1 excused", "1 asked"]
     expect choir.listed(9) == "3 expected, Ann, Asked, Di, Eve, Excused, Flo, 1 expected, Bo"
+    expect choir.lines(anns) == ["Altos: 2 of 4 left"]
 
     choir.answer(anns, :decline)
     expect choir.badges(9) == ["1 excused"]
   })
 }
 
-test "asking to miss a makeup counts on the schedule" with scenarios, test_tabs {
+test "asking to miss a makeup counts on the schedule, but gets no line" with scenarios, test_tabs {
   play(() => {
     choir = Choir()
     choir.answer(choir.ask("Ann", 9), :excuse(Remedy { makeups: choir.sample.ids([20]) }))
-    _ = choir.ask("Ann", 20)
+    tab = choir.screen(choir.ask("Ann", 20))
+    expect tab.is_visible("If you excuse it") and tab.count(css(lines)) == 0
     expect choir.badges(20) == ["1 asked"]
+    expect choir.screen(choir.ask_away("Ann", 16, 23)).texts(css("#missed b, {lines}"))
+      == ["16", "Altos: 3 of 4 left", "20", "23", "Altos: 3 of 4 left"]
+  })
+}
+
+test "a section goes by the voices at that rehearsal" with scenarios, test_tabs {
+  play(() => {
+    choir = Choir()
+    choir.sample.set_voice(choir.ids["Flo"], :soprano)
+    february = choir.sample.season().rehearsals[0].pick()
+    choir.sample.secretary.send(Server.absences.ask(choir.ids["Ann"], [february], [], "Flu"))
+    expect choir.lines(choir.request("Ann", _ => true)) == ["Altos: 3 of 4 left"]
+    expect choir.lines(choir.ask("Ann", 9)) == ["Altos: 2 of 3 left"]
+
+    // So does the voice of the singer who asks, even within one request.
+    choir.sample.secretary.send(
+      Server.time_away.ask(choir.ids["Flo"], february.date, march(2), [], "Abroad")
+    )
+    expect choir.lines(choir.request("Flo", _ => true))
+      == ["Altos: 3 of 4 left, 1 more asked", "Sopranos: 0 of 1 left", "Thin"]
+  })
+}
+
+// ## Other cases
+
+test "a section leaves out whoever has left or hasn't yet joined" with scenarios, test_tabs {
+  play(() => {
+    choir = Choir()
+    _ = (choir.ask("Di", 9), choir.ask("Eve", 9), choir.ask("Eve", 16))
+    choir.sample.secretary.send(Server.people.set_disabled(choir.ids["Di"], true))
+    choir.sample.edit_person(choir.ids["Eve"], it => { it.since = march(10) })
+    choir.answer(choir.ask("Flo", 16))
+    expect choir.lines(choir.ask_away("Ann", 9, 16))
+      == ["Altos: 1 of 2 left", "Altos: 1 of 3 left, 1 more asked", "Thin"]
+    expect choir.badges(9) == ["1 asked"]
+    expect choir.listed(9) == "2 expected, Ann, Asked, Flo, 1 expected, Bo"
+  })
+}
+
+type Change = another_asks | one_is_excused | one_is_declined | one_changes_voice | one_joins
+
+test "an answer is refused once if its line has changed" with scenarios, test_tabs {
+  set_time_limit(2m)
+  change = each(Change.all)
+  play(() => {
+    choir = Choir()
+    (eves, anns) = (choir.ask("Eve", 9), choir.ask("Ann", 9))
+    (tab, seen) = (choir.screen(anns), choir.seen(anns))
+    match change {
+      :another_asks => _ = choir.ask_away("Di", 8, 10)
+      :one_is_excused => choir.answer(eves)
+      :one_is_declined => choir.answer(eves, :decline)
+      :one_changes_voice => choir.sample.set_voice(choir.ids["Flo"], :soprano)
+      :one_joins => _ = invited("Gia")
+    }
+
+    expect becomes_true(15s, () => tab.texts(css(lines)) != ["Altos: 3 of 4 left, 1 more asked"])
+    expect choir.sample.secretary.send(Server.desk.answer(seen, :decline, "")) fails e
+      and e.code == "changed_elsewhere"
+    tab.click("Excuse")
+    expect tab.has_text(css("body"), "has changed since")
+    tab.click("Excuse")
+    expect choir.sample.anns_record().singer.excused == choir.sample.ids([9])
+  })
+}
+
+test "an answer is accepted after changes that leave its line as it was" with scenarios {
+  play(() => {
+    choir = Choir()
+    (eves, anns) = (choir.ask("Eve", 9), choir.ask("Ann", 9))
+    seen = choir.seen(anns)
+    choir.answer(choir.ask("Bo", 9))
+    choir.answer(choir.ask("Di", 16))
+    choir.answer(eves, :decline)
+    _ = choir.ask("Flo", 9)
+    choir.sample.secretary.send(Server.desk.answer(seen, :excuse(Remedy {}), ""))
+    expect choir.sample.anns_record().singer.excused == choir.sample.ids([9])
+  })
+}
+
+// Each would leave exactly half, but together they'd leave the altos thin with no warning.
+test "of two altos who are excused at once, just one is" with scenarios {
+  set_time_limit(2m)
+  play(() => {
+    choir = Choir()
+    choir.answer(choir.ask("Di", 9))
+    requests = [choir.ask("Ann", 9), choir.ask("Eve", 9)]
+    answers = requests.map(it => Server.desk.answer(choir.seen(it), :excuse(Remedy {}), ""))
+    secretaries = [copy choir.sample.secretary, invited("Gia", :secretary).0]
+    heard = simulate(only: [], () => {
+      tasks.map_index(2, i => secretaries[i].post_call(answers[i]).status() == 200)
+    })
+
+    expect heard[0] != heard[1]
+    expect choir.sample.requests().size == 1
   })
 }
 

@@ -47,7 +47,13 @@ view AttendanceScreen(id: Text) at "/rehearsals/{id}" in Shell {
   }
 }
 
-view Section(voice: Voice, called: [Singer], rehearsal: Rehearsal, program: [Piece], is_secretary: Bool) {
+view Section(
+  voice: Voice,
+  called: [Singer],
+  rehearsal: Rehearsal,
+  program: [Piece],
+  is_secretary: Bool,
+) {
   <article class="card">
     <hgroup>
       <h2>{voice.section}</h2><p>"{called.count(it => it.is_expected(rehearsal))} expected"</p>

@@ -11,7 +11,7 @@ import ../../share/values { Reply }
 import ../../src/desk { Answer, Case }
 import ../../src/rehearsals
 import ./ask_screen { IfAllGranted }
-import ./rehearsal_parts { MissedList }
+import ./rehearsal_parts { HeadcountLine, MissedList }
 import ./remedy_picker { RemedyPicker, short_in, still_offered }
 import ./shell { Shell }
 import ./stave { Legend, Standings }
@@ -79,7 +79,9 @@ view AnswerForm(season: Season, case: Case, back: Href) {
           "{@singer.name} has a makeup that day, {wording.hours(makeup)}. It stays booked and counted, whatever you answer."
         </p>
       }
-      if case.absence.stretch is not none { <MissedList season={season} missed={case.rehearsals}/> }
+      if case.absence.stretch is not none {
+        <MissedList season={season} missed={case.rehearsals} headcounts={case.headcounts}/>
+      }
       <Outcome season={season} case={case} helped={@remedy.applied_to(@singer)}/>
     </div>
     <div class="card stack">
@@ -111,6 +113,9 @@ view Outcome(season: Season, case: Case, helped: Singer) {
   live present = Singer { ..helped, excused: helped.excused.filter(id => not @ids.has(id)) }
 
   <h2>"If you excuse it"</h2>
+  if case.absence.stretch is none {
+    for it in case.headcounts { <HeadcountLine headcount={it}/> }
+  }
   if @still_short.is_empty() {
     <p class="alert success" role="status">"No piece would fall short because of this."</p>
   } else {

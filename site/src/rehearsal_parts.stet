@@ -1,6 +1,7 @@
 // How a rehearsal is shown, wherever it's listed.
 import locale
 import time
+import ../../share/headcount { Headcount }
 import ../../share/readiness { covers }
 import ../../share/season { Piece, Rehearsal, Season }
 import ../../share/values { Voice }
@@ -59,9 +60,16 @@ pub view Repairs(rehearsal: Rehearsal, short: [Piece]) {
   </span>
 }
 
+pub view HeadcountLine(headcount: Headcount) {
+  <p class="row headcount">
+    <span>{wording.headcount(headcount)}</span>
+    if headcount.is_thin() { <strong class="status danger">"Thin"</strong> }
+  </p>
+}
+
 // The rehearsals that time away would cost a singer. They're expected at each, so an optional one
 // is a makeup.
-pub view MissedList(season: Season, missed: [Rehearsal]) {
+pub view MissedList(season: Season, missed: [Rehearsal], headcounts: [Headcount] = []) {
   <div id="missed">
     <h2>"Rehearsals that would be missed"</h2>
     if missed.is_empty() { <p class="muted">"None, as the schedule stands."</p> }
@@ -72,6 +80,9 @@ pub view MissedList(season: Season, missed: [Rehearsal]) {
           <div class="grow">
             <strong>{wording.slot(rehearsal)}</strong>
             <Program season={season} rehearsal={rehearsal}/>
+            if headcounts.first_where(it => it.rehearsal_id == rehearsal.id) is some(headcount) {
+              <HeadcountLine headcount={headcount}/>
+            }
           </div>
           if rehearsal.is_optional { <span class="badge warning">"Booked makeup"</span> }
         </li>

@@ -2,6 +2,7 @@
 import locale
 import time
 import ../../share/days { Days }
+import ../../share/headcount { Headcount }
 import ../../share/season { Piece, Rehearsal }
 import ../../share/values { Voice }
 
@@ -36,6 +37,12 @@ pub fn sections(voices: [Voice]) -> Text {
   } else {
     locale.list(called.map(voice => Text(voice.section)))
   }
+}
+
+// As in "Altos: 2 of 4 left, 1 more asked".
+pub fn headcount(section: Headcount) -> Text {
+  left = "{section.voice.section}: {section.left} of {section.called} left"
+  if section.asked == 0 { left } else { "{left}, {section.asked} more asked" }
 }
 
 // Each is in quotes, since a title may have an "and" of its own.

@@ -70,7 +70,8 @@ a.choice { color: inherit; text-decoration: none }
 .request .row { flex-wrap: wrap }
 .excerpt { display: block; overflow: hidden; text-overflow: ellipsis; white-space: nowrap }
 .written { white-space: pre-wrap; overflow-wrap: anywhere }
-.actions { --gap: 0.25rem }
+/* The buttons keep their width, so they go below the words when there is no room beside them. */
+.actions { --gap: 0.25rem; flex: none; max-width: 100% }
 .repair { max-width: 38rem; margin-block-start: 1.5rem }
 .case { display: grid; grid-template-columns: minmax(0, 1fr); max-width: none; gap: 2rem; align-items: start }
 .reason { margin: 0 0 0.5rem; padding: 1rem 1.25rem; border-radius: var(--radius); background: var(--secondary) }

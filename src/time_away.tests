@@ -651,3 +651,27 @@ test "a ticked makeup that's moved into the stretch is refused, and can be untic
     expect sample.anns_stretch().status is :excused
   })
 }
+
+test "the buttons in a singer's absences fit on a phone" with scenarios, test_tabs {
+  set_time_limit(2m)
+  is_secretary = each(false, true)
+  play(() => {
+    sample = SampleChoir()
+    sample.ann_asks([2])
+    sample.ann_asks_away(8, 17)
+    sample.answer(8, :excuse(Remedy {}))
+    viewer = if is_secretary { sample.secretary } else { sample.ann }
+    tab = viewer.open_tab("/singers/{sample.ann_id}")
+    tab.resize(390, 800)
+    buttons = css("#absences .actions > *")
+    expect tab.texts(buttons)
+      == if is_secretary {
+        ["Reopen", "End early", "Take back", "Answer", "Take back"]
+      } else {
+        ["End early", "Take back", "Take back"]
+      }
+
+    expect tab.bounding_boxes(buttons).all(it => 0.0 <= it.x and it.x + it.width <= 390.0)
+    expect not tab.overflows_horizontally(buttons) and not tab.overflows_horizontally(css("html"))
+  })
+}

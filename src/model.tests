@@ -9,12 +9,14 @@ import ../share/values { Status }
 import ./absences
 import ./desk { Answer }
 import ./main { play }
+import ./people { invited }
 import ./rehearsals { Slot }
 import ./remedies { Outlook, Subject }
 import ./sample_choir { SampleChoir, march }
 import ./time_away
+import ./turnout
 
-type Who = ann | bo
+type Who = ann | bo | di  // Di is a second alto.
 
 table Work   | title: Str   | needed: Int {
   ave        | "Ave verum"  | 3
@@ -64,7 +66,7 @@ data Evening {
   day: Int,
   program: List<Work>,
   is_optional: Bool = false,
-  is_for: List<Who> = [:ann, :bo],
+  is_for: List<Who> = [:ann, :bo, :di],
   is_canceled: Bool = false,
 }
 
@@ -79,7 +81,7 @@ data Model {
     Evening { day: 16, program: [:ave, :cantique] },
     Evening { day: 20, program: [:cantique, :shenandoah], is_optional: true },
     Evening { day: 23, program: [:cantique] },
-    Evening { day: 25, program: [:lift], is_for: [:ann] },
+    Evening { day: 25, program: [:lift], is_for: [:ann, :di] },
     Evening { day: 27, program: [:ave, :shenandoah], is_optional: true, is_for: [:bo] },
   ],
   requests: Map<(Who, Int), Status> = Map(),
@@ -89,7 +91,7 @@ data Model {
   sit_outs: Set<(Who, Work)> = Set(),
 }
 
-fn has_part(who: Who, work: Work) -> Bool { who is :ann or work is not :lift }
+fn has_part(who: Who, work: Work) -> Bool { who is not :bo or work is not :lift }
 
 fn Model.evening(self, day: Day) -> edit Evening {
   @evenings[@evenings.find_where(it => it.day == day.number) else panic("each day has one")]
@@ -103,6 +105,18 @@ fn Model.is_called(self, who: Who, evening: Evening) -> Bool {
 
 fn Model.is_away(self, who: Who, day: Int, status: Status) -> Bool {
   @stretches.any(it => it.who == who and it.status == status and it.first <= day <= it.last)
+}
+
+fn Model.is_expected(self, who: Who, evening: Evening) -> Bool {
+  @is_called(who, evening)
+    and @requests.get((who, evening.day)) is not some(:excused)
+    and not @is_away(who, evening.day, :excused)
+}
+
+fn Model.has_asked(self, who: Who, evening: Evening) -> Bool {
+  @is_expected(who, evening)
+    and (@requests.get((who, evening.day)) is some(:waiting)
+      or @is_away(who, evening.day, :waiting))
 }
 
 fn Model.is_taken(self, who: Who, first: Int, last: Int) -> Bool {
@@ -200,11 +214,7 @@ fn Model.apply(edit self, step: Step) {
 
 fn Model.gap(self, who: Who, work: Work) -> Int {
   if not has_part(who, work) or @sit_outs.has((who, work)) { return 0 }
-  attended = @evenings.filter(
-    it => @is_called(who, it)
-      and @requests.get((who, it.day)) is not some(:excused)
-      and not @is_away(who, it.day, :excused)
-  )
+  attended = @evenings.filter(it => @is_expected(who, it))
   max(0, work.needed - attended.count(it => it.program.has(work)))
 }
 
@@ -219,7 +229,20 @@ fn Model.outlook(self, who: Who, short: [Work]) -> Figures {
   }
 }
 
-fn Model.desk(self) -> List<(Int, Who, Figures)> {
+// A line for each regular rehearsal that they're expected at now, and wouldn't be once `granted`.
+fn Model.lines(self, who: Who, granted: Model) -> List<Text> {
+  section = Who.all.filter(it => (it is :bo) == (who is :bo))
+  @evenings
+    .filter(it => not it.is_optional and @is_expected(who, it) and not granted.is_expected(who, it))
+    .sorted_by(it => it.day)
+    .map(it => {
+      called = section.count(one => @is_called(one, it))
+      left = section.filter(one => granted.is_expected(one, it))
+      "{left.size} of {called}, {left.count(one => @has_asked(one, it))}"
+    })
+}
+
+fn Model.desk(self) -> List<(Int, Who, Figures, List<Text>)> {
   var grants = List<(Int, Who, Step)>()
   for it in @stretches.filter(it => it.status is :waiting) {
     span = Span.all.first_where(one => one.first == it.first) else never
@@ -228,13 +251,13 @@ fn Model.desk(self) -> List<(Int, Who, Figures)> {
 
   for (who, day) in @asked { grants.push((day.number, who, :answer(who, day, true))) }
 
-  var desk = List<(Int, Who, Figures)>()
+  var desk = List<(Int, Who, Figures, List<Text>)>()
   for (day, who, grant) in grants.sorted_by(it => it.0) {
     if not @allows(grant) { continue }
     var granted = copy self
     granted.apply(grant)
     cost = Work.all.filter(work => granted.gap(who, work) > @gap(who, work))
-    desk.push((day, who, granted.outlook(who, cost)))
+    desk.push((day, who, granted.outlook(who, cost), @lines(who, granted)))
   }
 
   desk
@@ -251,97 +274,109 @@ fn figures(outlook: Outlook) -> Figures {
   }
 }
 
-fn id_of(sample: SampleChoir, who: Who) -> Text {
-  if who is :ann { sample.ann_id } else { sample.bo_id }
+// `singers` has a client and an id for each Who.
+data Choir { sample: SampleChoir, singers: List<(scenarios.TestClient, Text)> }
+
+fn Choir.new() -> Choir {
+  sample = SampleChoir()
+  singers: List<(scenarios.TestClient, Text)> = [
+    (sample.ann, sample.ann_id),
+    (sample.bo, sample.bo_id),
+    invited("Di"),
+  ]
+  Choir { sample, singers }
 }
 
-fn client_of(sample: SampleChoir, who: Who) -> scenarios.TestClient {
-  if who is :ann { sample.ann } else { sample.bo }
+fn id_of(choir: Choir, who: Who) -> Text { choir.singers[Int(who)].1 }
+fn client_of(choir: Choir, who: Who) -> scenarios.TestClient { choir.singers[Int(who)].0 }
+
+fn outlook_of(choir: Choir, who: Who) -> Outlook {
+  client_of(choir, who).send(Server.remedies.outlook(id_of(choir, who)))
 }
 
-fn outlook_of(sample: SampleChoir, who: Who) -> Outlook {
-  client_of(sample, who).send(Server.remedies.outlook(id_of(sample, who)))
+fn record_of(choir: Choir, who: Who) -> absences.Record {
+  client_of(choir, who).send(Server.absences.record(id_of(choir, who)))
 }
 
-fn record_of(sample: SampleChoir, who: Who) -> absences.Record {
-  client_of(sample, who).send(Server.absences.record(id_of(sample, who)))
+fn request(choir: Choir, who: Who, day: Day) -> Seen<absences.Absence>? {
+  id = choir.sample.rehearsal(day.number).id
+  Seen.of(try record_of(choir, who).absences.first_where(it => it.id == id))
 }
 
-fn request(sample: SampleChoir, who: Who, day: Day) -> Seen<absences.Absence>? {
-  id = sample.rehearsal(day.number).id
-  Seen.of(try record_of(sample, who).absences.first_where(it => it.id == id))
-}
-
-fn stretch(sample: SampleChoir, who: Who, span: Span) -> Seen<absences.Absence>? {
+fn stretch(choir: Choir, who: Who, span: Span) -> Seen<absences.Absence>? {
   Seen.of(
-    try record_of(sample, who).absences.first_where(it => it.stretch?.first == march(span.first))
+    try record_of(choir, who).absences.first_where(it => it.stretch?.first == march(span.first))
   )
 }
 
 fn answer(
-  sample: SampleChoir,
+  choir: Choir,
   who: Who,
   day: Int,
   is_stretch: Bool,
   is_excused: Bool,
 ) -> scenarios.Reply? {
-  listed = try sample.requests().first_where(it => {
-    it.absence.singer_id == id_of(sample, who)
+  listed = try choir.sample.requests().first_where(it => {
+    it.absence.singer_id == id_of(choir, who)
       and it.date == march(day)
       and (it.absence.stretch is not none) == is_stretch
   })
 
   given: Answer = if is_excused { :excuse(Remedy {}) } else { :decline }
-  sample.secretary.post_call(Server.desk.answer(Seen.of(sample.open(listed)), given, ""))
+  choir.sample.secretary.post_call(
+    Server.desk.answer(Seen.of(choir.sample.open(listed)), given, "")
+  )
 }
 
-fn arrange(sample: SampleChoir, who: Who, remedy: Remedy) -> scenarios.Reply {
-  sample.secretary.post_call(Server.remedies.arrange(Seen.of(outlook_of(sample, who)), remedy))
+fn arrange(choir: Choir, who: Who, remedy: Remedy) -> scenarios.Reply {
+  choir.sample.secretary.post_call(Server.remedies.arrange(Seen.of(outlook_of(choir, who)), remedy))
 }
 
-fn release(sample: SampleChoir, who: Who, subject: Subject) -> scenarios.Reply? {
-  listed = try record_of(sample, who).arrangements.first_where(it => it.subject == subject)
-  sample.secretary.post_call(Server.remedies.release(Seen.of(listed)))
+fn release(choir: Choir, who: Who, subject: Subject) -> scenarios.Reply? {
+  listed = try record_of(choir, who).arrangements.first_where(it => it.subject == subject)
+  choir.sample.secretary.post_call(Server.remedies.release(Seen.of(listed)))
 }
 
 // Returns none if the server lists nothing to take the step on.
-fn send(sample: SampleChoir, step: Step) -> scenarios.Reply? {
-  secretary = sample.secretary
+fn send(choir: Choir, step: Step) -> scenarios.Reply? {
+  secretary = choir.sample.secretary
   match step {
-    :ask(who, day) => client_of(sample, who)
-      .post_call(Server.absences.ask(id_of(sample, who), sample.picks([day.number]), [], "Flu"))
+    :ask(who, day) => client_of(choir, who).post_call(
+      Server.absences.ask(id_of(choir, who), choir.sample.picks([day.number]), [], "Flu")
+    )
     :take_back(who, day) =>
-      client_of(sample, who).post_call(Server.absences.take_back(try request(sample, who, day)))
-    :answer(who, day, is_excused) => answer(sample, who, day.number, is_stretch: false, is_excused)
-    :reopen(who, day) => secretary.post_call(Server.desk.reopen(try request(sample, who, day)))
-    :book(who) => arrange(sample, who, Remedy { makeups: sample.ids([13]) })
-    :unbook(who) => release(sample, who, :makeup(sample.rehearsal(13).id))
-    :sit_out(who, work) => arrange(sample, who, Remedy { sit_outs: [sample.piece_id(work.title)] })
-    :sing_again(who, work) => release(sample, who, :sit_out(sample.piece_id(work.title)))
+      client_of(choir, who).post_call(Server.absences.take_back(try request(choir, who, day)))
+    :answer(who, day, is_excused) => answer(choir, who, day.number, is_stretch: false, is_excused)
+    :reopen(who, day) => secretary.post_call(Server.desk.reopen(try request(choir, who, day)))
+    :book(who) => arrange(choir, who, Remedy { makeups: choir.sample.ids([13]) })
+    :unbook(who) => release(choir, who, :makeup(choir.sample.rehearsal(13).id))
+    :sit_out(who, work) =>
+      arrange(choir, who, Remedy { sit_outs: [choir.sample.piece_id(work.title)] })
+    :sing_again(who, work) => release(choir, who, :sit_out(choir.sample.piece_id(work.title)))
     :set_covered(day, work, is_covered) => {
       slot = Slot {
-        rehearsal_id: sample.rehearsal(day.number).id,
-        piece_id: sample.piece_id(work.title),
+        rehearsal_id: choir.sample.rehearsal(day.number).id,
+        piece_id: choir.sample.piece_id(work.title),
       }
 
       secretary.post_call(Server.rehearsals.set_covered(slot, is_covered))
     }
     :set_canceled(day, is_canceled) => secretary.post_call(
-      Server.rehearsals.set_canceled(Seen.of(sample.rehearsal(day.number)), is_canceled)
+      Server.rehearsals.set_canceled(Seen.of(choir.sample.rehearsal(day.number)), is_canceled)
     )
-    :ask_away(who, span) => client_of(sample, who).post_call(
-      Server.time_away.ask(id_of(sample, who), march(span.first), march(span.last), [], "Abroad")
+    :ask_away(who, span) => client_of(choir, who).post_call(
+      Server.time_away.ask(id_of(choir, who), march(span.first), march(span.last), [], "Abroad")
     )
     :answer_away(who, span, is_excused) =>
-      answer(sample, who, span.first, is_stretch: true, is_excused)
+      answer(choir, who, span.first, is_stretch: true, is_excused)
     :reopen_away(who, span) =>
-      secretary.post_call(Server.desk.reopen(try stretch(sample, who, span)))
+      secretary.post_call(Server.desk.reopen(try stretch(choir, who, span)))
     :take_back_away(who, span) =>
-      client_of(sample, who).post_call(Server.absences.take_back(try stretch(sample, who, span)))
-    :end_early(who, span, day) => client_of(sample, who)
-      .post_call(Server.time_away.end_early(try stretch(sample, who, span), march(day.number)))
+      client_of(choir, who).post_call(Server.absences.take_back(try stretch(choir, who, span)))
+    :end_early(who, span, day) => client_of(choir, who)
+      .post_call(Server.time_away.end_early(try stretch(choir, who, span), march(day.number)))
     :move => {
-      was = sample.season().rehearsals.first_where(it => [march(10), march(23)].has(it.date))
+      was = choir.sample.season().rehearsals.first_where(it => [march(10), march(23)].has(it.date))
         else never
       moved = RehearsalDetails { ..was.details(), date: march(33 - was.date.day) }
       secretary.post_call(Server.rehearsals.update(was.id, Edit.of(was.details(), moved)))
@@ -350,10 +385,10 @@ fn send(sample: SampleChoir, step: Step) -> scenarios.Reply? {
 }
 
 fn compare(steps: [Step]) {
-  sample = SampleChoir()
+  choir = Choir()
   var model = Model {}
   for step in steps {
-    status = send(sample, step)?.status()
+    status = send(choir, step)?.status()
     if model.allows(step) {
       expect status == 200
       model.apply(step)
@@ -363,24 +398,39 @@ fn compare(steps: [Step]) {
 
     for who in Who.all {
       short = Work.all.filter(work => model.gap(who, work) > 0)
-      expect figures(outlook_of(sample, who)) == model.outlook(who, short)
+      expect figures(outlook_of(choir, who)) == model.outlook(who, short)
     }
 
-    desk = sample.requests().map(it => {
-      outlook = sample.open(it).outlook
+    desk = choir.sample.requests().map(it => {
+      case = choir.sample.open(it)
+      outlook = case.outlook
       expect it.shortfalls == outlook.shortfalls
-      who: Who = if it.absence.singer_id == sample.ann_id { :ann } else { :bo }
-      (Int(it.date.day), who, figures(outlook))
+      who = Who.all.first_where(one => id_of(choir, one) == it.absence.singer_id) else never
+      lines = case.headcounts.map(line => "{line.left} of {line.called}, {line.asked}")
+      (Int(it.date.day), who, figures(outlook), lines)
     })
 
     expect desk == model.desk()
+    compare_asked(choir, model)
+  }
+}
+
+fn compare_asked(choir: Choir, model: Model) {
+  secretary = choir.sample.secretary
+  counts = secretary.send(Server.turnout.asked_counts())
+  evenings = model.evenings.sorted_by(it => it.day)
+  for i, it in choir.sample.season().rehearsals {
+    asked = Who.all.filter(who => model.has_asked(who, evenings[i])).map(who => id_of(choir, who))
+    expect secretary.send(Server.turnout.who_asked(it.id)).sorted() == asked.sorted()
+    expect counts.filter(one => one.rehearsal_id == it.id).map(one => one.count)
+      == if asked.is_empty() { [] } else { [asked.size] }
   }
 }
 
 // These give the generated steps something to answer and release.
 const opening: List<Step> = [
   :book(:ann), :ask(:ann, :ninth), :ask(:ann, :thirteenth), :ask(:ann, :sixteenth),
-  :ask(:bo, :ninth),
+  :ask(:bo, :ninth), :ask(:di, :sixteenth),
 ]
 
 test "the server agrees with a plain model" (steps: Steps) with scenarios {
@@ -418,7 +468,7 @@ test "it agrees that someone who asks again goes behind those who are waiting" w
 
 const away_opening: List<Step> = [
   :ask_away(:ann, :early), :ask_away(:ann, :late), :answer_away(:ann, :late, true),
-  :ask_away(:bo, :middle),
+  :ask_away(:bo, :middle), :ask_away(:di, :middle),
 ]
 
 test "it agrees when the singers have time away too" (steps: Steps) with scenarios {

@@ -2,7 +2,7 @@
 # Runs the built server with 4,800 requests waiting, each with the longest reason. It reads every
 # page of the desk, and answers the first request and the last. Then every singer asks for the
 # longest time away, and is granted it. src/crowd.tests has the screens.
-import datetime, http.cookiejar, json, os, subprocess, time, urllib.request
+import collections, datetime, http.cookiejar, json, os, subprocess, time, urllib.request
 
 browser = urllib.request.build_opener(
     urllib.request.ProxyHandler({}), urllib.request.HTTPCookieProcessor(http.cookiejar.CookieJar()))
@@ -54,13 +54,27 @@ def read_desk():
     return [(it["singer_id"], it["id"]) for it in listed]
 
 
+def lines(case):
+    return [(it["called"], it["left"], it["asked"]) for it in case["headcounts"]]
+
+
+def asked_counts():
+    return [it["count"] for it in call("turnout/asked_counts")]
+
+
 def send_everyone_away():
     for singer in call("roster/singers"):
         call("time_away/ask", singer_id=singer["id"], first=in_days(1), last=in_days(366),
              offers=[], reason="é" * 500)
+    granted = collections.Counter()
     for singer, stretch in read_desk()[:120]:
         case = call("desk/case_for", singer_id=singer, id=stretch)
         assert len(case["rehearsals"]) == 40 and len(case["outlook"]["shortfalls"]) == 30
+        voice = case["outlook"]["singer"]["voice"]
+        granted[voice] += 1
+        left = 30 - granted[voice]
+        assert lines(case) == [(30, left, left)] * 40
+        assert asked_counts() == [121 - sum(granted.values())] * 40
         call("desk/answer", seen=case, given={"excuse": {"makeups": [], "sit_outs": []}}, reply="")
     assert read_desk() == [] and all(len(it["excused"]) == 40 for it in call("roster/singers"))
 
@@ -78,7 +92,9 @@ def check():
     assert len(waiting) == 4800 and call("desk/spare") == []
     for singer, rehearsal in [waiting[0], waiting[-1]]:
         case = call("desk/case_for", singer_id=singer, id=rehearsal)
+        assert lines(case) == [(30, 29, 29)] and len(call("turnout/who_asked", id=rehearsal)) == 120
         call("desk/answer", seen=case, given="decline", reply="")
+    assert asked_counts() == [119] + [120] * 38 + [119]
     assert read_desk() == waiting[1:-1]
     print_costs(most_bytes=250_000)
 

@@ -97,6 +97,7 @@ export mutation ask(
   offers: List<Pick>,
   reason: Reason,
 ) {
+  claim if succeeds { facts.keeps_attendance(db, old db) }
   claim if succeeds and not access.may(user, :manage) {
     facts.keeps_the_past(db, old db, (old db).choir.local_time(old tx.now))
   }

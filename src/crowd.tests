@@ -98,7 +98,8 @@ test "what a screen loads doesn't grow with other singers' requests" with scenar
     crowd.asks_for_all(crowd.singers[1])
     screenful = crowd.bytes_for("/desk")
 
-    // The request's line counts the other sopranos who have asked. That's one more digit, in the end.
+    // The request's line counts the other sopranos who have asked. That's one more digit, in the
+    // end.
     for (from, to, asked) in [(2, 3, 0), (3, 120, 29)] {
       for singer in crowd.singers[from..to] { crowd.asks_for_all(singer) }
       case = crowd.secretary.send(Server.desk.case_for(first.id, crowd.regular[0].id)) else never

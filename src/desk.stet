@@ -67,6 +67,26 @@ pub spec fn Case.is_accurate(self, db: State, today: time.Date) -> Bool {
   }
 }
 
+// Whether each regular rehearsal that it lists has a headcount, and it's what the saved rows give.
+spec fn Case.has_true_lines(self, db: State) -> Bool {
+  @headcounts.map(it => it.rehearsal_id)
+      == @rehearsals.filter(it => not it.is_optional).map(it => it.id)
+    and every it in @headcounts { facts.is_headcount(db, @absence.singer_id, it) }
+}
+
+// Whether it's that singer's waiting request, with their voice and its rehearsals as they're saved.
+spec fn Case.is_from(self, db: State, singer_id: Str) -> Bool {
+  @absence.singer_id == singer_id
+    and @outlook.singer.id == singer_id
+    and db.people.row(singer_id)?.seat?.voice == some(@outlook.singer.voice)
+    and (if @absence.stretch is some(days) {
+      db.stretches.row((singer_id, @absence.id)) is some(saved)
+        and saved.status is :waiting
+        and saved.days == days
+    })
+    and every it in @rehearsals { facts.calls_as_saved(db, it) }
+}
+
 spec fn is_for(absence: Absence, rehearsal: Rehearsal) -> Bool {
   days = absence.stretch else return rehearsal.id == absence.id
   days.first <= rehearsal.date and rehearsal.date <= days.last
@@ -154,8 +174,12 @@ export query case_for(user: User, db: State, now: Now, singer_id: Text, id: Text
     every it in case.outlook.suggestions { facts.is_free_on(db, singer_id, it.date) }
   }
 
+  claim if succeeds and result is some(case) {
+    case.is_from(db, singer_id) and case.has_true_lines(db)
+  }
+
   var case = try own_case(db, user, now, singer_id, id)
-  case.headcounts = turnout.headcounts(db, case.outlook.singer, case.rehearsals)
+  case.headcounts = turnout.headcounts(db, singer_id, case.rehearsals)
   case
 }
 
@@ -167,6 +191,8 @@ fn own_case(db: State, user: User, now: Moment, singer_id: Str, id: Str) -> Case
   claim if succeeds and result is some(case) {
     every it in case.outlook.suggestions { facts.is_free_on(db, singer_id, it.date) }
   }
+
+  claim if succeeds and result is some(case) { case.is_from(db, singer_id) }
 
   access.permit(user, :manage)
   singer = try reading.singer(db, singer_id)
@@ -264,6 +290,9 @@ export mutation answer(
     seen.value.is_accurate(old db, (old db).choir.local_time(old tx.now).date)
   }
 
+  // Nor on a line for the section that has.
+  claim if succeeds { seen.value.has_true_lines(old db) }
+
   access.permit(user, :manage)
   case = current_case(db, user, tx.now, seen.value.absence)
   seen.check_unchanged(case)
@@ -336,7 +365,9 @@ export mutation reopen(user: User, edit db: State, edit tx: Tx, seen: Seen<Absen
 
 fn current_case(db: State, user: User, now: Moment, seen: Absence) -> Case {
   spec clock = db.choir.local_time(now)
-  claim if succeeds { result.is_accurate(db, clock.date) }
+  claim if succeeds {
+    result.is_accurate(db, clock.date) and result.has_true_lines(db)
+  }
 
   singer = access.singer(db, user, seen.singer_id)
   absence = absences.get(db, user, seen.singer_id, seen.id)

@@ -3,10 +3,11 @@
 import time { Date }
 import zone { LocalTime }
 import ../share/days { Days }
+import ../share/headcount { Headcount }
 import ../share/makeups { Requested }
 import ../share/readiness { Singer }
 import ../share/season { Piece, Rehearsal, Season }
-import ../share/values { Status }
+import ../share/values { Status, Voice }
 import ./state { Seat, State }
 
 // ## Singers
@@ -35,12 +36,16 @@ pub spec fn is_in_stretch(db: State, singer_id: Str, rehearsal_id: Str, status: 
     and has_stretch_on(db, singer_id, saved.date, status)
 }
 
+// As a single date or as time away.
+pub spec fn is_waiting_for(db: State, singer_id: Str, rehearsal_id: Str) -> Bool {
+  db.absences.row((singer_id, rehearsal_id))?.status == some(:waiting)
+    or is_in_stretch(db, singer_id, rehearsal_id, :waiting)
+}
+
 pub spec fn is_requested(db: State, singer_id: Str, requested: Requested) -> Bool {
   every id: Text {
     requested.away.has(id) == is_in_stretch(db, singer_id, id, :excused)
-      and requested.waiting.has(id)
-        == (db.absences.row((singer_id, id))?.status == some(:waiting)
-          or is_in_stretch(db, singer_id, id, :waiting))
+      and requested.waiting.has(id) == is_waiting_for(db, singer_id, id)
   }
 }
 
@@ -93,6 +98,11 @@ pub spec fn is_whole_choir(db: State, singers: [Singer]) -> Bool {
       any it in singers { it.id == id }
     }
   }
+}
+
+// The id of each singer in the choir, once.
+pub spec fn choir(db: State) -> [Text] {
+  db.people.entries().map(((id, _)) => id).filter(id => is_in_choir(db, id))
 }
 
 // ## The season
@@ -180,6 +190,21 @@ pub spec fn keeps_the_past(after: State, before: State, clock: LocalTime) -> Boo
   }
 }
 
+// The same for every rehearsal, with nothing else changed that `count` goes by.
+pub spec fn keeps_attendance(after: State, before: State) -> Bool {
+  identical(after.people, before.people)
+    and identical(after.rehearsals, before.rehearsals)
+    and identical(after.pieces, before.pieces)
+    and identical(after.concerts, before.concerts)
+    and every singer_id: Text {
+      every id: Text {
+        if before.rehearsals.row(id) is some(saved) {
+          is_expected(after, singer_id, id, saved) == is_expected(before, singer_id, id, saved)
+        }
+      }
+    }
+}
+
 // How many rehearsals of the piece they'd have, out of all that were ever saved, if they were also
 // excused from those in `missed`.
 pub spec fn count(db: State, singer_id: Str, piece_id: Str, missed: [Text]) -> Int {
@@ -213,4 +238,50 @@ pub spec fn is_no_shorter(after: State, before: State, singer_id: Str, today: Da
       gap(after, singer_id, id, []) <= gap(before, singer_id, id, [])
     }
   }
+}
+
+// ## Turnout
+
+// Whether it has all that decides who is called to the saved rehearsal.
+pub spec fn calls_as_saved(db: State, it: Rehearsal) -> Bool {
+  db.rehearsals.row(it.id) is some(saved)
+    and (it.date, it.starts) == (saved.date, saved.starts)
+    and (it.is_optional, it.is_canceled) == (saved.is_optional, saved.is_canceled)
+    and it.voices == saved.voices
+}
+
+pub spec fn has_asked(db: State, singer_id: Str, id: Str) -> Bool {
+  is_in_choir(db, singer_id)
+    and db.rehearsals.row(id) is some(saved)
+    and is_expected(db, singer_id, id, saved)
+    and is_waiting_for(db, singer_id, id)
+}
+
+pub spec fn count_asked(db: State, id: Str) -> Int { choir(db).count(it => has_asked(db, it, id)) }
+
+pub spec fn voice_at(db: State, singer_id: Str, saved: state.Rehearsal) -> Voice? {
+  (try db.people.row(singer_id)).voice_at(saved.date, saved.starts)
+}
+
+// Whether they're called to that rehearsal, with the voice that the asker has there.
+pub spec fn is_in_section(db: State, singer_id: Str, asker_id: Str, id: Str) -> Bool {
+  db.rehearsals.row(id) is some(saved)
+    and voice_at(db, singer_id, saved) == voice_at(db, asker_id, saved)
+    and is_called(db, singer_id, id, saved)
+}
+
+// Whether they're in that section, and would still be expected if the asker were excused.
+pub spec fn is_left(db: State, singer_id: Str, asker_id: Str, id: Str) -> Bool {
+  is_in_section(db, singer_id, asker_id, id)
+    and singer_id != asker_id
+    and db.rehearsals.row(id) is some(saved)
+    and is_expected(db, singer_id, id, saved)
+}
+
+pub spec fn is_headcount(db: State, asker_id: Str, line: Headcount) -> Bool {
+  id = line.rehearsal_id
+  (db.rehearsals.row(id) is some(saved) and voice_at(db, asker_id, saved) == some(line.voice))
+    and line.called == choir(db).count(it => is_in_section(db, it, asker_id, id))
+    and line.left == choir(db).count(it => is_left(db, it, asker_id, id))
+    and line.asked == choir(db).count(it => is_left(db, it, asker_id, id) and has_asked(db, it, id))
 }

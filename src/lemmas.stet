@@ -220,6 +220,28 @@ pub proof fn past_is_kept(
   }
 }
 
+// For a change to time away that alters none that's granted.
+pub proof fn attendance_is_kept(after: State, before: State) {
+  require identical(after, State {
+    ..before,
+    stretches: after.stretches,
+    stretch_notes: after.stretch_notes,
+  })
+
+  require every key: (Text, Text) {
+    every date: Date { grants(after, key, date) == grants(before, key, date) }
+  }
+
+  claim facts.keeps_attendance(after, before)
+
+  prove every who: Text {
+    every date: Date {
+      facts.has_stretch_on(after, who, date, :excused)
+        == facts.has_stretch_on(before, who, date, :excused)
+    }
+  }
+}
+
 spec fn grants(db: State, key: (Text, Text), date: Date) -> Bool {
   db.stretches.row(key) is some(it) and it.status is :excused and it.days.has(date)
 }

@@ -16,6 +16,7 @@ import ./roles { Role }
 import ./roster
 import ./state { Note, State }
 import ./time_away
+import ./turnout
 
 // Another wording for one request's reason and reply.
 pub data Rewording { singer_id: Text, id: Text, is_stretch: Bool, note: Note }
@@ -167,6 +168,29 @@ pub fn not_in_spare(edit db: State, user: User, secret: Rewording, now: Moment) 
   claim result
 
   is_blind(edit db, user, secret, it => desk.spare(user, it, now))
+}
+
+pub fn not_in_asked_counts(
+  edit db: State,
+  user: User,
+  secret: Rewording,
+  now: Moment,
+) -> ProofOnly<Bool> {
+  claim result
+
+  is_blind(edit db, user, secret, it => turnout.asked_counts(user, it, now))
+}
+
+pub fn not_in_who_asked(
+  edit db: State,
+  user: User,
+  secret: Rewording,
+  now: Moment,
+  id: Text,
+) -> ProofOnly<Bool> {
+  claim result
+
+  is_blind(edit db, user, secret, it => turnout.who_asked(user, it, now, id))
 }
 
 // ## The mutations that open a note

@@ -138,6 +138,8 @@ pub fn requested(db: State, singer_id: Str) -> Requested {
 
 // The ids of the rehearsals that they have a waiting request for, as a single date or as time away.
 pub fn waiting(db: State, singer_id: Str) -> List<Text> {
+  claim every id: Text { result.has(id) == facts.is_waiting_for(db, singer_id, id) }
+
   requests_with(db, singer_id, :waiting) + in_stretches(db, singer_id, :waiting)
 }
 
@@ -167,7 +169,11 @@ fn subjects(arranged: Arrangements, singer_id: Str) -> List<Text> {
 // In order of voice, and then of name.
 pub fn singers(db: State) -> List<Singer> {
   claim facts.is_whole_choir(db, result)
+  claim is_permutation(result.map(it => it.id), facts.choir(db))
 
-  all = db.people.all().keys().filter_map(id => singer(db, id))
+  ids = db.people.all().keys()
+  all = ids.filter_map(id => singer(db, id))
+  prove all.map(it => it.id) == ids.filter(id => facts.is_in_choir(db, id))
+  prove all.map(it => it.id) == facts.choir(db)
   all.sorted_by(it => (Int(it.voice), unicode.name_key(it.name)))
 }

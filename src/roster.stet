@@ -8,6 +8,7 @@ import ./state { State }
 
 export query singers(user: User, db: State) -> List<Singer> {
   claim if succeeds { facts.is_whole_choir(db, result) }
+  claim if succeeds { is_permutation(result.map(it => it.id), facts.choir(db)) }
 
   access.permit(user, :see_everyone)
   reading.singers(db)

@@ -25,6 +25,7 @@ export mutation ask(
   offers: List<Pick>,
   reason: Reason,
 ) {
+  claim if succeeds { facts.keeps_attendance(db, old db) }
   claim if succeeds and not access.may(user, :manage) {
     facts.keeps_the_past(db, old db, (old db).choir.local_time(old tx.now))
   }
@@ -50,6 +51,7 @@ export mutation ask(
   // Asking again for days that were declined replaces that request.
   declined = db.stretches_of(singer_id, :declined).first_where(((_, asked)) => asked == days)
   if declined is some((id, _)) { db.remove_stretch((singer_id, id)) }
+  proof lemmas.attendance_is_kept(db, old db)
   proof if not access.may(user, :manage) {
     lemmas.past_is_kept(db, old db, singer_id, first, db.choir.local_time(tx.now))
   }

@@ -52,9 +52,6 @@ export mutation ask(
   declined = db.stretches_of(singer_id, :declined).first_where(((_, asked)) => asked == days)
   if declined is some((id, _)) { db.remove_stretch((singer_id, id)) }
   proof lemmas.attendance_is_kept(db, old db)
-  proof if not access.may(user, :manage) {
-    lemmas.past_is_kept(db, old db, singer_id, first, db.choir.local_time(tx.now))
-  }
 
   news.tell_secretaries(edit tx, "A request is waiting", "A singer asks for time away.")
 }

@@ -19,7 +19,7 @@ Each starts from the tests' sample choir, on the morning of March 1, 2027.
    - Input: add a regular rehearsal on March 9 from 10:00 to 12:00. Ann asks to miss only that one, and is excused.
    - Right: she's told that it's the morning, since she's still expected that evening.
    - Got: "You're excused on March 9." If she asks for both and the evening is declined, she also gets "You're still expected on March 9.", and her season has "Tue, Mar 9 Excused" and "Tue, Mar 9 Declined". Neither row has an hour, so she can't tell which "Take back" is which.
-   - Makeups do the same. Add an optional rehearsal on the morning of March 20, and book her for both. Canceling the morning sends "Your makeup on March 20 is off.", and releasing it sends "You no longer have a makeup on March 20." She's still booked and counted that evening. Only the schedule and a request's own screen give the hours.
+   - Makeups do the same. Add an optional rehearsal on the morning of March 20, and book her for both. Canceling the morning sends "Your makeup on March 20 is off.", and releasing it sends "You no longer have a makeup on March 20." She's still booked and counted that evening.
 
 3. **A held-up email sends a singer to a rehearsal where she's no longer expected.**
    - Input: Ann asks to miss March 9. With the relay down, decline it, and then cancel March 9. Bring the relay back.

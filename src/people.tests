@@ -345,3 +345,81 @@ test "a past makeup is listed by the voice that the singer had then" with scenar
       == ["Makeup on Sat, Mar 13", "Excused from makeup on Sat, Mar 20"]
   })
 }
+
+// ## Taking a part away, and giving it back
+
+fn edit_ann(office: BrowserTab) {
+  for target in ["Options for ann@example.com", "Edit"] { office.click(target) }
+}
+
+fn save_ann(sample: SampleChoir, fields: [(Str, Str)]) {
+  office = sample.secretary.open_tab("/people")
+  edit_ann(office)
+  for (label, text) in fields { office.type(label, text) }
+  office.click("Save")
+  expect not office.is_visible("Save")
+  office.close()
+}
+
+fn anns_since(sample: SampleChoir) -> Text { "{sample.anns_outlook().singer.since}" }
+
+test "a part that's taken away and given back leaves her past as it was" with scenarios, test_tabs {
+  set_time_limit(2m)
+  is_secretary = each(false, true)
+  play(() => {
+    sample = SampleChoir()
+    skip_to(10, 9h)
+    if is_secretary {
+      save_ann(sample, [("Role", "Secretary")])
+      save_ann(sample, [("Voice", "None")])
+      save_ann(sample, [("Voice", "Alto")])
+    } else {
+      save_ann(sample, [("Role", "Conductor")])
+      save_ann(sample, [("Role", "Singer"), ("Voice", "Alto")])
+    }
+
+    expect sample.anns_gaps().is_empty() and anns_since(sample) == "2026-09-01"
+    expect sections_on(sample, sample.secretary, 9) == "Altos Ann Basses Bo"
+  })
+}
+
+test "the time when she had no part doesn't count, until a voice is dated back over it"
+    with scenarios, test_tabs {
+  set_time_limit(2m)
+  since = each("", "2026-09-01")
+  play(() => {
+    sample = SampleChoir()
+    skip_to(3, 9h)
+    save_ann(sample, [("Role", "Conductor")])
+    move_clock(14 * 24h)
+    save_ann(sample, [("Role", "Singer"), ("Voice", "Alto"), ("Singing since", since)])
+    expect sample.secretary.open_tab("/singers/{sample.ann_id}").texts(css(".tally"))
+      == ["2 of 3", "2 of 4", "1 of 2", "2 of 2"]
+    expect [2, 9, 16].map(day => sections_on(sample, sample.secretary, day)).join(", ")
+      == "Altos Ann Basses Bo, Basses Bo, Basses Bo"
+
+    save_ann(sample, [("Voice applies from", "2027-03-03")])
+    expect sample.anns_gaps().is_empty()
+  })
+}
+
+test "while she has no part, she's still listed where she was expected" with scenarios, test_tabs {
+  play(() => {
+    sample = SampleChoir()
+    skip_to(3, 9h)
+    save_ann(sample, [("Role", "Conductor")])
+    move_clock(7 * 24h)
+    expect [2, 9, 16].map(day => sections_on(sample, sample.secretary, day)).join(", ")
+      == "Altos Ann Basses Bo, Basses Bo, Basses Bo"
+
+    // These are March 9 and 2, and February 23.
+    tab = sample.secretary.open_tab("/rehearsals?period=past")
+    expect tab.texts(css(".turnout b")).join("") == "000101010101"
+    tab.visit("/readiness")
+    expect tab.texts(css(".row-link")) == ["Bo"]
+
+    sample.secretary.send(Server.absences.ask(sample.bo_id, sample.picks([2]), [], "Didn't come"))
+    sample.edit_person(sample.bo_id, it => { (it.voice, it.voice_from) = (:alto, march(1)) })
+    expect sample.case(2).headcounts.map(it => (it.voice, it.left, it.called)) == [(:alto, 1, 2)]
+  })
+}

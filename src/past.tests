@@ -10,11 +10,24 @@ import ./desk
 import ./main { play }
 import ./people { Profile, profile_for }
 import ./remedies
+import ./roles { Role }
 import ./roster
 import ./sample_choir { SampleChoir, hour, march }
 
 // None of these is a correction of the past. A request or a makeup is for the next rehearsal.
-type Step = rehearse | leave | come_back | invite_again(Voice) | sing(Voice) | ask | decline | book
+type Step =
+  | rehearse
+  | leave
+  | come_back
+  | invite_again(Voice)
+  | invite_to_conduct
+  | sing(Voice)
+  | sing_as(Voice, is_secretary: Bool, is_since_blank: Bool)
+  | stop_singing(Role)
+  | ask
+  | decline
+  | book
+
 type Steps = List<Step> where 4 <= it.size <= 8
 
 fn di_in(sample: SampleChoir) -> Singer? {
@@ -52,6 +65,21 @@ fn follow_di(steps: [Step]) {
         undated = Profile { ..profile_for("Di", voice: voice), since: none }
         _ = secretary.post_call(Server.people.invite("di@example.com", undated))
       }
+      :invite_to_conduct => {
+        undated = Profile { ..profile_for("Di", :conductor), since: none }
+        _ = secretary.post_call(Server.people.invite("di@example.com", undated))
+      }
+      :sing_as(voice, is_secretary, is_since_blank) => sample.edit_person(id, it => {
+        role: Role = if is_secretary { :secretary } else { :singer }
+        if (it.role, it.voice) != (role, some(voice)) {
+          it.since = if is_since_blank { none } else { profile_for("Di").since }
+        }
+
+        (it.role, it.voice) = (role, voice)
+      })
+      :stop_singing(role) => sample.edit_person(id, it => {
+        (it.role, it.voice) = (if role is :singer { :conductor } else { role }, none)
+      })
       :ask => _ = secretary.post_call(Server.absences.ask(id, [next.pick()], [], "Flu"))
       :decline => if sample.requests().last() is some(request) {
         secretary.send(Server.desk.answer(Seen.of(sample.open(request)), :decline, ""))
@@ -74,7 +102,7 @@ test "a past rehearsal counts just if the singer was expected when it began" (st
 
   // Left to chance, too few rehearsals would go by.
   spaced = steps.flat_map(step => [step, Step.rehearse])
-  play(() => follow_di(spaced + [:come_back]))
+  play(() => follow_di(spaced + [:come_back, :sing_as(:alto, false, true)]))
 }
 
 test "that holds when each kind of step is taken around her leaving" with scenarios {
@@ -97,6 +125,20 @@ test "that holds when her voice changes in each way, and changes back" with scen
       :book, :rehearse, :invite_again(:tenor), :rehearse,
       :book, :rehearse, :leave, :sing(:bass), :rehearse, :sing(:alto), :come_back,
       :rehearse, :sing(:bass), :sing(:soprano),
+    ])
+  })
+}
+
+test "that holds when her part is taken away in each way, and given back" with scenarios {
+  set_time_limit(2m)
+  is_blank = each(true, false)
+  play(() => {
+    follow_di([
+      :rehearse, :stop_singing(:conductor), :rehearse, :sing_as(:alto, false, is_blank),
+      :book, :stop_singing(:secretary), :rehearse, :sing_as(:bass, true, is_blank),
+      :leave, :rehearse, :stop_singing(:waiting), :come_back, :sing_as(:tenor, false, is_blank),
+      :book, :rehearse, :invite_to_conduct, :rehearse, :invite_again(:alto),
+      :rehearse, :sing_as(:soprano, false, is_blank),
     ])
   })
 }

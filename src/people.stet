@@ -76,13 +76,13 @@ fn Profile.applied_to(
   if_blank: time.Date,
 ) -> state.Person {
   // The new voice is for the rehearsals from the date that's given, or else for those that haven't
-  // begun. The others keep the voice that they had.
+  // begun. The others keep the voice that they had, or the lack of one, unless it's a first part.
   claim if succeeds {
     every it: state.Rehearsal {
       if (if @voice_from is some(date) { date <= it.date } else { not it.has_begun(clock) }) {
         result.voice_at(it.date, it.starts) == result.seat?.voice
-      } else if saved.voice_at(it.date, it.starts) is some(voice) {
-        result.voice_at(it.date, it.starts) == some(voice)
+      } else if saved.has_had_part() {
+        result.voice_at(it.date, it.starts) == saved.voice_at(it.date, it.starts)
       }
     }
   }

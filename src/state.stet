@@ -39,6 +39,8 @@ pub data Person {
   former_voices: List<FormerVoice> = [],
 }
 
+pub fn Person.has_had_part(self) -> Bool { @seat is not none or not @former_voices.is_empty() }
+
 pub spec fn Person.voice_at(self, date: time.Date, starts: time.TimeOfDay) -> Voice? {
   former_at(@former_voices, date, starts) else @seat?.voice
 }

@@ -3,7 +3,7 @@
 ## Open questions
 Each has the answer that the app gives today.
 
-- **Should the conductor see who has asked, or how many have?** They don't. The ticket says to show it wherever a rehearsal's turnout is shown, but rule 7 keeps a waiting request from the conductor, and in a small section even a count gives it away. So only secretaries see "2 asked" and "Asked".
+- **Should a first part count a rehearsal that began earlier on the day that it's given?** It does. A blank "Singing since" means today, and a first part counts from that date, so someone who is let in during a rehearsal is expected at it. It's the only undated change of role or voice that alters a rehearsal that has begun.
 
 ## Rules that must always hold
 
@@ -35,7 +35,7 @@ Each has the answer that the app gives today.
 13. No voice is called to two rehearsals at once.
 14. No absence, makeup or sit-out is left pointing at a rehearsal or a piece that's gone.
 15. Nothing is decided on figures that have changed since the secretary saw them.
-16. Unless the secretary gives it a date, no change of voice alters who was expected at a rehearsal that has begun.
+16. Unless the secretary gives it a date, no change of role or voice alters who was expected at a rehearsal that has begun. A first part counts from its "Singing since".
 17. A singer's waiting and granted stretches of time away never share a day.
 
 ### Turnout
@@ -51,7 +51,8 @@ Each has the answer that the app gives today.
 - A conductor who is made a secretary is no longer the conductor, and can read every reason, old ones too. The form warns whoever gives that role.
 - A singer is expected at each regular rehearsal for their voice from the day that they joined, and at each optional one where they have a makeup, unless they're excused or it's canceled.
 - Whether someone was expected at a rehearsal goes by the voice that they had when it began, and the pieces that they sing by their present voice. A change of voice, by an edit or a second invitation, applies to the rehearsals that haven't begun. It sends no email, even if it takes them out of a makeup.
-- When editing someone, the secretary can give a date, even with the voice unchanged. The voice then applies from the start of that day, and replaces any changes since. A date after today is refused. If it reaches back over a time when they had left, the new voice's sectionals in that time count until the secretary records those absences.
+- When editing someone, the secretary can give a date, even with the voice unchanged. The voice then applies from the start of that day, and replaces any changes since, and any time with no part. A date after today is refused. If it reaches back over a time when they had left, the new voice's sectionals in that time count until the secretary records those absences.
+- A rehearsal that began between someone losing their part and getting one back doesn't count for them or list them, whatever their "Singing since" is. A makeup that they had there is listed as "Uncounted makeup". While they have no part, they stay in the lists and numbers of the earlier rehearsals, but aren't on the desk or in Readiness.
 - A rehearsal that's after the day of a piece's concert doesn't count toward that piece.
 - Dates and times are the choir's own, in the time zone that the secretary chooses. That's UTC until they do.
 - Once someone has asked to miss a rehearsal as a single date, or has a makeup there, it can be canceled but not moved to another day or deleted. Time away alone stops neither.
@@ -67,7 +68,7 @@ Each has the answer that the app gives today.
 - A singer who has a makeup is emailed once for each change to its rehearsal that stops them being expected there, makes them expected again, or alters its hours or place while they're expected. The email gives the day, and says that the makeup is off, or gives its hours and place. The rehearsal has to be still to come, before the change or after it. No other change to the schedule sends mail.
 - Makeups, absences and offers stay when only a rehearsal's hours change.
 - A singer's email leaves out whatever has been undone by the time that it's sent, and isn't sent if that's all of it.
-- Someone who is let in has been singing since that day, unless the secretary gives another date. A second invitation keeps the first one's date in the same way.
+- Someone who is let in has been singing since that day, unless the secretary gives another date. After that, a blank "Singing since" keeps their earlier date in a second invitation, or with any change of role or voice, such as giving a part back. Clearing it with no such change means today. The form says which it will be.
 - Bringing back someone who had left excuses them from each rehearsal that began in between, with no email, even if time away covers it too. The secretary can take those absences back.
 - Each date that a singer ticks is a request of its own. One leaves the desk while its rehearsal is canceled, or its singer is marked as having left.
 - The desk lists the soonest rehearsal's requests first, and each rehearsal's in the order in which they were made. It shows 50 to a page, and an answer leads back to the page that its request was on.
@@ -76,7 +77,7 @@ Each has the answer that the app gives today.
 - On a phone 390 pixels wide, the buttons in a singer's list of absences fit with no scrolling sideways.
 
 ### Thin sections
-- A singer has asked to miss a rehearsal if they're expected there and have a waiting request for it, as a single date or as time away. They count once. A secretary's schedule has "2 asked" beside "1 excused", unless nobody has, and their list of who's expected marks each "Asked".
+- A singer has asked to miss a rehearsal if they're expected there and have a waiting request for it, as a single date or as time away. They count once. A secretary's schedule has "2 asked" beside "1 excused", unless nobody has, and their list of who's expected marks each "Asked". The conductor sees neither who has asked, nor how many have.
 - On a request's screen, each regular rehearsal that would be missed has a line such as "Altos: 2 of 4 left, 1 more asked". An optional one has none. The section goes by the voice that each singer has at that rehearsal. The 4 are those of it who are called, excused or not, and the 2 are those who'd still be expected if the request were granted. The last part counts those of the 2 who have asked, and is left out if none has.
 - The line is marked "Thin" if fewer than half would be left, and not if exactly half would. The secretary can still excuse the singer.
 

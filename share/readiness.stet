@@ -4,30 +4,34 @@ import time
 import ./days { Days }
 import ./season { Piece, Rehearsal, Season }
 import ./values { Voice }
-import ./voices { FormerVoice, former_at }
+import ./voices
+import ./voices { FormerVoice }
 
 // `excused` and `makeups` have the ids of rehearsals, and `sit_outs` those of pieces. The conductor
 // is sent this, so it must never hold a reason. `voice` is the present one, which says which pieces
-// they sing.
+// they sing. Only on the roll can `has_part` be false, and `voice` is then the last that they had.
 pub data Singer {
   key id: Text,
   name: Text,
   voice: Voice,
   since: time.Date,
+  has_part: Bool = true,
   former_voices: List<FormerVoice> = [],
   excused: List<Text> = [],
   makeups: List<Text> = [],
   sit_outs: List<Text> = [],
 }
 
-// The voice that they had when it began, or will have.
-pub fn Singer.voice_at(self, rehearsal: Rehearsal) -> Voice {
-  former_at(@former_voices, rehearsal.date, rehearsal.starts) else @voice
+// The voice that they had when it began, or will have. It's none while they have no part.
+pub fn Singer.voice_at(self, rehearsal: Rehearsal) -> Voice? {
+  present: Voice? = if @has_part { @voice } else { none }
+  voices.voice_at(@former_voices, present, rehearsal.date, rehearsal.starts)
 }
 
 // Whether they'd be expected there if they had no absences.
 pub fn Singer.is_called(self, rehearsal: Rehearsal) -> Bool {
-  if rehearsal.is_canceled or not rehearsal.voices.has(@voice_at(rehearsal)) { return false }
+  voice = @voice_at(rehearsal) else return false
+  if rehearsal.is_canceled or not rehearsal.voices.has(voice) { return false }
   if rehearsal.is_optional { @makeups.has(rehearsal.id) } else { @since <= rehearsal.date }
 }
 
@@ -49,15 +53,16 @@ pub fn covers(rehearsal: Rehearsal, piece: Piece) -> Bool {
   rehearsal.program.has(piece.id) and rehearsal.date <= piece.concert_date
 }
 
-// The rule in full. Of the code that it checks, it calls only `former_at`, which the claims of
-// `Person.take_seat` pin down.
+// The rule in full. Of the code that it checks, it calls only `voices.voice_at`, which the claims
+// of `Person.take_seat` pin down.
 pub spec fn counts_toward(rehearsal: Rehearsal, piece: Piece, singer: Singer) -> Bool {
+  present: Voice? = if singer.has_part { singer.voice } else { none }
   rehearsal.program.has(piece.id)
     and rehearsal.date <= piece.concert_date
     and not rehearsal.is_canceled
-    and rehearsal.voices.has(
-      former_at(singer.former_voices, rehearsal.date, rehearsal.starts) else singer.voice
-    )
+    and (voices.voice_at(singer.former_voices, present, rehearsal.date, rehearsal.starts)
+        is some(voice)
+      and rehearsal.voices.has(voice))
     and not singer.excused.has(rehearsal.id)
     and (not rehearsal.is_optional or singer.makeups.has(rehearsal.id))
     and (rehearsal.is_optional or singer.since <= rehearsal.date)

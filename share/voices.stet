@@ -17,9 +17,11 @@ pub fn Cutoff.is_before(self, other: Cutoff) -> Bool {
   earlier < later
 }
 
-pub data FormerVoice { voice: Voice, until: Cutoff }
+// `voice` is none for a time between two parts.
+pub data FormerVoice { voice: Voice?, until: Cutoff }
 
-// `former` has the oldest first. This returns none if the rehearsal began after all of them ended.
-pub fn former_at(former: [FormerVoice], date: Date, starts: TimeOfDay) -> Voice? {
-  former.first_where(it => it.until.follows(date, starts))?.voice
+// `former` has the oldest first, and `present` follows them all. This returns none if they had no
+// part then.
+pub fn voice_at(former: [FormerVoice], present: Voice?, date: Date, starts: TimeOfDay) -> Voice? {
+  (former.first_where(it => it.until.follows(date, starts)) else return present).voice
 }

@@ -180,7 +180,7 @@ export mutation take_back(user: User, edit db: State, edit tx: Tx, seen: Seen<Ab
 // ordinary absences, so the secretary can take them back if the singer was there after all.
 // Time away doesn't stand in for one, since it may later be shortened.
 pub fn excuse_while_gone(edit db: State, singer_id: Str, left_at: Moment, now: Moment) {
-  singer = reading.singer(db, singer_id) else return
+  singer = reading.on_roll(db, singer_id) else return
   (left, back) = (db.choir.local_time(left_at), db.choir.local_time(now))
   for (id, saved) in db.rehearsals.all().to_list() {
     is_missed = saved.has_begun(back)

@@ -287,8 +287,7 @@ const not_for_newcomers = """
   /_calls/* except /_calls/account/* /_calls/reset/* /_calls/session /_calls/sign_out
   """
 
-const not_for_the_conductor =
-  "{not_for_newcomers} /_calls/concerts/list /_calls/rehearsals/current /_calls/roster/singers"
+const not_for_the_conductor = "{not_for_newcomers} /_calls/concerts/list /_calls/rehearsals/current /_calls/roster/singers /_calls/roster/roll"
 
 fn play_with_season(scene: fn()) {
   play(() => {

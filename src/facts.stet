@@ -16,6 +16,13 @@ pub spec fn is_in_choir(db: State, singer_id: Str) -> Bool {
   db.people.row(singer_id) is some(person) and person.seat is not none and not person.has_left
 }
 
+// Whether they have a part or have had one, and haven't left.
+pub spec fn is_on_roll(db: State, singer_id: Str) -> Bool {
+  db.people.row(singer_id) is some(person)
+    and person.latest_seat() is not none
+    and not person.has_left
+}
+
 // As a single date. A request that's waiting or declined excuses nobody.
 pub spec fn is_excused(db: State, singer_id: Str, rehearsal_id: Str) -> Bool {
   db.absences.row((singer_id, rehearsal_id)) is some(absence) and absence.status is :excused
@@ -75,11 +82,16 @@ pub spec fn is_away_from(db: State, singer_id: Str, id: Str) -> Bool {
     and has_stretch_on(db, singer_id, saved.date, :excused)
 }
 
-// Whether `singer` has their own part and all of their own plans, and nobody else's.
 pub spec fn is_singer(db: State, singer: Singer) -> Bool {
-  is_in_choir(db, singer.id)
-    and db.people.row(singer.id)?.seat == some(Seat { voice: singer.voice, since: singer.since })
+  is_in_choir(db, singer.id) and is_as_saved(db, singer)
+}
+
+// Whether `singer` has their own part and all of their own plans, and nobody else's.
+pub spec fn is_as_saved(db: State, singer: Singer) -> Bool {
+  is_on_roll(db, singer.id)
     and (db.people.row(singer.id) is some(person)
+      and person.latest_seat() == some(Seat { voice: singer.voice, since: singer.since })
+      and singer.has_part == (person.seat is not none)
       and identical(person.former_voices, singer.former_voices))
     and (every id: Text {
       singer.excused.has(id) == (is_excused(db, singer.id, id) or is_away_from(db, singer.id, id))
@@ -103,6 +115,10 @@ pub spec fn is_whole_choir(db: State, singers: [Singer]) -> Bool {
 // The id of each singer in the choir, once.
 pub spec fn choir(db: State) -> [Text] {
   db.people.entries().map(((id, _)) => id).filter(id => is_in_choir(db, id))
+}
+
+pub spec fn roll(db: State) -> [Text] {
+  db.people.entries().map(((id, _)) => id).filter(id => is_on_roll(db, id))
 }
 
 // ## The season
@@ -163,7 +179,7 @@ pub spec fn is_listed(it: Rehearsal, season: Season) -> Bool {
 
 pub spec fn is_called(db: State, singer_id: Str, id: Str, saved: state.Rehearsal) -> Bool {
   db.people.row(singer_id) is some(person)
-    and person.seat is some(seat)
+    and person.latest_seat() is some(seat)
     and (person.voice_at(saved.date, saved.starts) is some(voice) and saved.voices.has(voice))
     and not saved.is_canceled
     and if saved.is_optional {
@@ -251,13 +267,13 @@ pub spec fn calls_as_saved(db: State, it: Rehearsal) -> Bool {
 }
 
 pub spec fn has_asked(db: State, singer_id: Str, id: Str) -> Bool {
-  is_in_choir(db, singer_id)
+  is_on_roll(db, singer_id)
     and db.rehearsals.row(id) is some(saved)
     and is_expected(db, singer_id, id, saved)
     and is_waiting_for(db, singer_id, id)
 }
 
-pub spec fn count_asked(db: State, id: Str) -> Int { choir(db).count(it => has_asked(db, it, id)) }
+pub spec fn count_asked(db: State, id: Str) -> Int { roll(db).count(it => has_asked(db, it, id)) }
 
 pub spec fn voice_at(db: State, singer_id: Str, saved: state.Rehearsal) -> Voice? {
   (try db.people.row(singer_id)).voice_at(saved.date, saved.starts)
@@ -281,7 +297,7 @@ pub spec fn is_left(db: State, singer_id: Str, asker_id: Str, id: Str) -> Bool {
 pub spec fn is_headcount(db: State, asker_id: Str, line: Headcount) -> Bool {
   id = line.rehearsal_id
   (db.rehearsals.row(id) is some(saved) and voice_at(db, asker_id, saved) == some(line.voice))
-    and line.called == choir(db).count(it => is_in_section(db, it, asker_id, id))
-    and line.left == choir(db).count(it => is_left(db, it, asker_id, id))
-    and line.asked == choir(db).count(it => is_left(db, it, asker_id, id) and has_asked(db, it, id))
+    and line.called == roll(db).count(it => is_in_section(db, it, asker_id, id))
+    and line.left == roll(db).count(it => is_left(db, it, asker_id, id))
+    and line.asked == roll(db).count(it => is_left(db, it, asker_id, id) and has_asked(db, it, id))
 }

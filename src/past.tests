@@ -31,7 +31,7 @@ type Step =
 type Steps = List<Step> where 4 <= it.size <= 8
 
 fn di_in(sample: SampleChoir) -> Singer? {
-  sample.secretary.send(Server.roster.singers()).first_where(it => it.name == "Di")
+  sample.secretary.send(Server.roster.roll()).first_where(it => it.name == "Di")
 }
 
 fn follow_di(steps: [Step]) {
@@ -84,7 +84,7 @@ fn follow_di(steps: [Step]) {
       :decline => if sample.requests().last() is some(request) {
         secretary.send(Server.desk.answer(Seen.of(sample.open(request)), :decline, ""))
       }
-      :book => if di_in(sample) is not none {
+      :book => if di_in(sample)?.has_part == true {
         seen = Seen.of(secretary.send(Server.remedies.outlook(id)))
         _ = secretary.post_call(Server.remedies.arrange(seen, Remedy { makeups: [next.id] }))
       }

@@ -14,6 +14,7 @@ import ../share/voices { Cutoff }
 import ./absences
 import ./account { UserName }
 import ./account_mail
+import ./facts
 import ./roles
 import ./roles { Role }
 import ./state { database, Seat, State }
@@ -32,7 +33,7 @@ pub fn add_first_secretary() {
   )
 }
 
-// A blank `since` means today, or in a second invitation, the date that they already have.
+// A blank `since` keeps the date that they have or had, and for a first part, it means today.
 // `voice_from` backdates the voice, and is only for the save that it comes with.
 pub data Profile {
   name: UserName,
@@ -42,10 +43,12 @@ pub data Profile {
   voice_from: time.Date? = none,
 }
 
+// `last_since` is the profile's `since`, but it outlasts their part.
 pub data Person {
   key id: Text,
   email: Text,
   profile: Profile,
+  last_since: time.Date?,
   is_invited: Bool,
   is_disabled: Bool,
   is_me: Bool,
@@ -68,13 +71,7 @@ fn Profile.seat(self, if_blank: time.Date) -> Seat? {
   }
 }
 
-// `if_blank` is the day that they've been singing since, if the profile doesn't say.
-fn Profile.applied_to(
-  self,
-  saved: state.Person,
-  clock: LocalTime,
-  if_blank: time.Date,
-) -> state.Person {
+fn Profile.applied_to(self, saved: state.Person, clock: LocalTime) -> state.Person {
   // The new voice is for the rehearsals from the date that's given, or else for those that haven't
   // begun. The others keep the voice that they had, or the lack of one, unless it's a first part.
   claim if succeeds {
@@ -94,8 +91,22 @@ fn Profile.applied_to(
   }
 
   var person = state.Person { ..copy saved, name: @name }
-  person.take_seat(@seat(if_blank), cutoff)
+  person.take_seat(@seat(if_blank: saved.latest_seat()?.since else clock.date), cutoff)
   person
+}
+
+fn Profile.save(self, edit db: State, id: Str, clock: LocalTime) {
+  // With no new date, nobody becomes expected at a rehearsal that has begun, or stops being. A
+  // first part is left out, since it counts from the start of its day.
+  claim if succeeds
+      and (old db).people.row(id)?.latest_seat() is some(seat)
+      and (@since is none or @since == some(seat.since))
+      and @voice_from is none {
+    facts.keeps_the_past(db, old db, clock)
+  }
+
+  saved = db.people.get(id) else state.Person { name: @name }
+  db.people.put(id, @applied_to(saved, clock))
 }
 
 fn saved_person(db: State, id: Str) -> state.Person {
@@ -103,13 +114,17 @@ fn saved_person(db: State, id: Str) -> state.Person {
 }
 
 export query list(staff: Staff) -> List<Person> {
-  database.members().list().items.filter_map(member => Person {
-    id: member.id,
-    email: member.name,
-    profile: profile_of(try database.state().people.get(member.id), member.role),
-    is_invited: member.invited,
-    is_disabled: member.disabled,
-    is_me: member.id == staff.id,
+  database.members().list().items.filter_map(member => {
+    saved = try database.state().people.get(member.id)
+    Person {
+      id: member.id,
+      email: member.name,
+      profile: profile_of(saved, member.role),
+      last_since: saved.latest_seat()?.since,
+      is_invited: member.invited,
+      is_disabled: member.disabled,
+      is_me: member.id == staff.id,
+    }
   })
 }
 
@@ -127,9 +142,8 @@ Invitation is backend.Change {
   fn save(self, staff: Staff, edit db: State, edit tx: Tx) {
     member = password_reset.invite(edit tx, @email, members.as_staff(staff), database)
     members.set_role(edit tx, member.id, @profile.role.rank(), members.as_staff(staff), database)
-    saved = db.people.get(member.id) else state.Person { name: @profile.name }
     clock = db.choir.local_time(tx.now)
-    db.people.put(member.id, @profile.applied_to(saved, clock, saved.seat?.since else clock.date))
+    @profile.save(edit db, member.id, clock)
   }
 }
 
@@ -160,7 +174,8 @@ export mutation update(
 ) -> Profile {
   saved = saved_person(db, id)
   rank = tx.members.get(id)?.role else panic("each person has an account")
-  profile = change.over(profile_of(saved, rank))
+  was = profile_of(saved, rank)
+  var profile = change.over(was)
   if profile.role.rank() != rank {
     if id == staff.id {
       fail calls.forbidden("Only another secretary can change your role.")
@@ -169,10 +184,14 @@ export mutation update(
     members.set_role(edit tx, id, profile.role.rank(), members.as_staff(staff), database)
   }
 
+  // Clearing the date, with the same role and voice, starts them again from today.
   clock = db.choir.local_time(tx.now)
-  person = profile.applied_to(saved, clock, clock.date)
-  db.people.put(id, person)
-  profile_of(person, profile.role.rank())
+  if (profile.role, profile.voice) == (was.role, was.voice) {
+    profile.since = profile.since else clock.date
+  }
+
+  profile.save(edit db, id, clock)
+  profile_of(saved_person(db, id), profile.role.rank())
 }
 
 // For someone who has left. They're signed out and can't sign in, and their rows stay.

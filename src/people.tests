@@ -280,7 +280,7 @@ test "a date corrects a voice from that day on, and each result outlasts a resta
 
 fn voices_of(sample: SampleChoir, id: Str, days: [Int]) -> List<Voice> {
   singer = sample.secretary.send(Server.absences.record(id)).singer
-  days.map(day => singer.voice_at(sample.rehearsal(day)))
+  days.map(day => singer.voice_at(sample.rehearsal(day)) else panic("they had no part"))
 }
 
 test "a date replaces the changes since its first minute, and keeps the earlier ones"
@@ -421,5 +421,56 @@ test "while she has no part, she's still listed where she was expected" with sce
     sample.secretary.send(Server.absences.ask(sample.bo_id, sample.picks([2]), [], "Didn't come"))
     sample.edit_person(sample.bo_id, it => { (it.voice, it.voice_from) = (:alto, march(1)) })
     expect sample.case(2).headcounts.map(it => (it.voice, it.left, it.called)) == [(:alto, 1, 2)]
+  })
+}
+
+test "the form says what a blank date means, and can date a part that's given back"
+    with scenarios, test_tabs {
+  play(() => {
+    sample = SampleChoir()
+    skip_to(3, 9h)
+    save_ann(sample, [("Role", "Conductor")])
+    move_clock(14 * 24h)
+    office = sample.secretary.open_tab("/people")
+    edit_ann(office)
+    expect not office.is_visible("Voice applies from")
+    for (label, text) in [("Role", "Singer"), ("Voice", "Alto")] { office.type(label, text) }
+    expect office.value("Singing since") == ""
+    expect office.has_text(css("dialog"), "Leave it blank to keep their earlier date, Sep 1, 2026.")
+    office.type("Voice applies from", "2027-03-10")
+    office.click("Save")
+    expect sample.anns_gaps() == ["Cantique 3", "Shenandoah 1"]
+
+    // With the same role and voice, clearing the date is itself the change.
+    edit_ann(office)
+    expect office.has_text(css("dialog"), "Leave it blank for today.")
+    office.type("Singing since", "")
+    office.click("Save")
+    expect anns_since(sample) == "2027-03-17"
+  })
+}
+
+test "a first part counts from the date that's given, however long she had none" with scenarios {
+  play(() => {
+    (sample, (_, id)) = (SampleChoir(), invited("Cy", :conductor))
+    skip_to(10, 9h)
+    sample.edit_person(id, it => { (it.role, it.voice, it.since) = (:singer, :alto, march(3)) })
+    cy = sample.secretary.send(Server.absences.record(id)).singer
+    expect [2, 9].map(day => cy.is_expected(sample.rehearsal(day))) == [false, true]
+  })
+}
+
+test "a makeup from when she had no part stays listed, and doesn't count"
+    with scenarios, test_tabs {
+  play(() => {
+    sample = SampleChoir()
+    sample.arrange_for_ann(Remedy { makeups: sample.ids([13]) })
+    skip_to(12, 9h)
+    save_ann(sample, [("Role", "Conductor")])
+    move_clock(2 * 24h)
+    save_ann(sample, [("Role", "Singer"), ("Voice", "Alto")])
+    tab = sample.secretary.open_tab("/singers/{sample.ann_id}")
+    expect tab.texts(css("#arrangements strong")) == ["Uncounted makeup on Sat, Mar 13"]
+    expect tab.texts(css(".tally"))[1] == "4 of 4"
   })
 }

@@ -100,6 +100,12 @@ pub fn not_in_roster(edit db: State, user: User, secret: Rewording) -> ProofOnly
   is_blind(edit db, user, secret, it => roster.singers(user, it))
 }
 
+pub fn not_in_roll(edit db: State, user: User, secret: Rewording) -> ProofOnly<Bool> {
+  claim result
+
+  is_blind(edit db, user, secret, it => roster.roll(user, it))
+}
+
 pub fn not_in_outlook(
   edit db: State,
   user: User,

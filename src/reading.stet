@@ -77,14 +77,24 @@ pub fn singer(db: State, id: Str) -> Singer? {
   claim (result is not none) == facts.is_in_choir(db, id)
   claim if result is some(it) { it.id == id and facts.is_singer(db, it) }
 
+  found = try on_roll(db, id)
+  if found.has_part { found } else { none }
+}
+
+// The same, but also for someone who has lost their part, since they were at earlier rehearsals.
+pub fn on_roll(db: State, id: Str) -> Singer? {
+  claim (result is not none) == facts.is_on_roll(db, id)
+  claim if result is some(it) { it.id == id and facts.is_as_saved(db, it) }
+
   person = try db.people.get(id)
-  state.Seat { voice, since } = try person.seat
+  state.Seat { voice, since } = try person.latest_seat()
   if person.has_left { return none }
   var found = Singer {
     id,
     name: person.name,
     voice,
     since,
+    has_part: person.seat is not none,
     former_voices: person.former_voices,
     excused: requests_with(db, id, :excused),
     makeups: subjects(db.makeups, id),
@@ -176,4 +186,15 @@ pub fn singers(db: State) -> List<Singer> {
   prove all.map(it => it.id) == ids.filter(id => facts.is_in_choir(db, id))
   prove all.map(it => it.id) == facts.choir(db)
   all.sorted_by(it => (Int(it.voice), unicode.name_key(it.name)))
+}
+
+// Everyone who has a part or has had one, and hasn't left.
+pub fn roll(db: State) -> List<Singer> {
+  claim every it in result { facts.is_as_saved(db, it) }
+  claim result.map(it => it.id) == facts.roll(db)
+
+  ids = db.people.all().keys()
+  all = ids.filter_map(id => on_roll(db, id))
+  prove all.map(it => it.id) == ids.filter(id => facts.is_on_roll(db, id))
+  all
 }

@@ -13,3 +13,15 @@ export query singers(user: User, db: State) -> List<Singer> {
   access.permit(user, :see_everyone)
   reading.singers(db)
 }
+
+// For showing who is expected at a rehearsal, since a past one may have people who no longer sing.
+export query roll(user: User, db: State) -> List<Singer> {
+  claim if succeeds {
+    every it in result { facts.is_as_saved(db, it) }
+  }
+
+  claim if succeeds { result.map(it => it.id) == facts.roll(db) }
+
+  access.permit(user, :see_everyone)
+  reading.roll(db)
+}

@@ -11,7 +11,7 @@ import server/saved_state
 import server/store
 import ../share/days { Days }
 import ../share/values { Caption, Reason, Reply, Status, Times, Title, Voice, Voices }
-import ../share/voices { Cutoff, FormerVoice, former_at }
+import ../share/voices { Cutoff, FormerVoice, voice_at }
 import ./reading
 import ./roles { Role }
 
@@ -29,42 +29,60 @@ pub fn Choir.local_time(self, now: Moment) -> LocalTime {
 // A place in the choir. A secretary may have one too, but the conductor doesn't.
 pub data Seat { voice: Voice, since: time.Date }
 
-// `left_at` is when they were marked as having left. Older rows don't have it. `former_voices`
-// outlasts the seat, in case they're given another.
+// `left_at` is when they were marked as having left, and `lost_seat` is the one that was taken
+// away, until they're given another. Older rows may lack either.
 pub data Person {
   name: UserName,
   seat: Seat? = none,
   has_left: Bool = false,
   left_at: Moment? = none,
   former_voices: List<FormerVoice> = [],
+  lost_seat: Seat? = none,
 }
 
-pub fn Person.has_had_part(self) -> Bool { @seat is not none or not @former_voices.is_empty() }
+pub fn Person.latest_seat(self) -> Seat? {
+  if @seat is none { @lost_seat } else { @seat }
+}
+
+pub fn Person.has_had_part(self) -> Bool {
+  @latest_seat() is not none or not @former_voices.is_empty()
+}
 
 pub spec fn Person.voice_at(self, date: time.Date, starts: time.TimeOfDay) -> Voice? {
-  former_at(@former_voices, date, starts) else @seat?.voice
+  voice_at(@former_voices, @seat?.voice, date, starts)
 }
 
-// The seat's voice applies from `cutoff`, in place of any changes since.
+// The seat's voice applies from `cutoff`, in place of any changes since. A first part has no
+// cutoff, and counts from its `since`.
 pub fn Person.take_seat(edit self, seat: Seat?, cutoff: Cutoff) {
-  claim identical(self, Person { ..old self, seat, former_voices: @former_voices })
+  claim identical(self, Person {
+    ..old self,
+    seat,
+    former_voices: @former_voices,
+    lost_seat: @lost_seat,
+  })
+
+  claim @latest_seat() == if seat is none { (old self).latest_seat() } else { seat }
   claim every date: time.Date {
     every starts: time.TimeOfDay {
-      if not cutoff.follows(date, starts) {
+      if cutoff.follows(date, starts) and (old self).has_had_part() {
+        @voice_at(date, starts) == (old self).voice_at(date, starts)
+      } else {
         @voice_at(date, starts) == seat?.voice
-      } else if (old self).voice_at(date, starts) is some(voice) {
-        @voice_at(date, starts) == some(voice)
       }
     }
   }
 
-  ended = @former_voices.find_where(it => not it.until.is_before(cutoff)) else @former_voices.size
-  had = @former_voices.get(ended)?.voice else @seat?.voice
-  @former_voices.truncate(ended)
-  if had is some(voice) and voice != seat?.voice {
-    @former_voices.push(FormerVoice { voice, until: cutoff })
+  if @has_had_part() {
+    ended = @former_voices.find_where(it => not it.until.is_before(cutoff)) else @former_voices.size
+    had = if @former_voices.get(ended) is some(it) { it.voice } else { @seat?.voice }
+    @former_voices.truncate(ended)
+    if had != seat?.voice {
+      @former_voices.push(FormerVoice { voice: had, until: cutoff })
+    }
   }
 
+  @lost_seat = if seat is none { @latest_seat() } else { none }
   @seat = seat
 }
 

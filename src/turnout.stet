@@ -16,7 +16,7 @@ data Member { singer: Singer, waiting: List<Text> }
 fn members(db: State) -> List<Member> {
   claim is_choir(db, result)
 
-  reading.singers(db).map(it => Member { singer: it, waiting: reading.waiting(db, it.id) })
+  reading.roll(db).map(it => Member { singer: it, waiting: reading.waiting(db, it.id) })
 }
 
 fn Member.has_asked(self, rehearsal: Rehearsal) -> Bool {
@@ -82,7 +82,8 @@ pub fn headcounts(db: State, singer_id: Str, missed: [Rehearsal]) -> List<Headco
 fn count_section(choir: [Member], singer: Singer, rehearsal: Rehearsal) -> Headcount {
   Headcount {
     rehearsal_id: rehearsal.id,
-    voice: singer.voice_at(rehearsal),
+    voice: singer.voice_at(rehearsal)
+      else panic("a singer has a part at a rehearsal that they'd miss"),
     called: choir.count(it => it.is_in_section(singer, rehearsal)),
     left: choir.count(it => it.is_left(singer, rehearsal)),
     asked: choir.count(it => it.is_left(singer, rehearsal) and it.has_asked(rehearsal)),
@@ -100,18 +101,18 @@ fn Member.is_left(self, asker: Singer, rehearsal: Rehearsal) -> Bool {
 // ## The step from these lists to the saved rows
 
 spec fn Member.is_as_saved(self, db: State) -> Bool {
-  facts.is_singer(db, @singer)
+  facts.is_as_saved(db, @singer)
     and every id: Text { @waiting.has(id) == facts.is_waiting_for(db, @singer.id, id) }
 }
 
 spec fn is_choir(db: State, choir: [Member]) -> Bool {
-  is_permutation(choir.map(it => it.singer.id), facts.choir(db))
+  is_permutation(choir.map(it => it.singer.id), facts.roll(db))
     and every it in choir { it.is_as_saved(db) }
 }
 
 spec fn Member.agrees(self, db: State, rehearsal: Rehearsal) -> Bool {
   db.rehearsals.row(rehearsal.id) is some(saved)
-    and facts.voice_at(db, @singer.id, saved) == some(@singer.voice_at(rehearsal))
+    and facts.voice_at(db, @singer.id, saved) == @singer.voice_at(rehearsal)
     and @singer.is_called(rehearsal) == facts.is_called(db, @singer.id, rehearsal.id, saved)
     and @singer.is_expected(rehearsal) == facts.is_expected(db, @singer.id, rehearsal.id, saved)
     and @has_asked(rehearsal) == facts.has_asked(db, @singer.id, rehearsal.id)
@@ -137,10 +138,10 @@ proof fn counts_agree(
   as_read: fn(Member) -> Bool,
   as_saved: fn(Text) -> Bool,
 ) {
-  require is_permutation(choir.map(it => it.singer.id), facts.choir(db))
+  require is_permutation(choir.map(it => it.singer.id), facts.roll(db))
   require every it in choir { as_read(it) == as_saved(it.singer.id) }
 
-  claim choir.count(as_read) == facts.choir(db).count(as_saved)
+  claim choir.count(as_read) == facts.roll(db).count(as_saved)
 
   prove choir.count(as_read) == choir.map(it => it.singer.id).count(as_saved)
 }

@@ -61,11 +61,8 @@ fn title_of(season: Season, singer: Singer, arrangement: Arrangement) -> Text? {
 fn makeup_label(singer: Singer, rehearsal: Rehearsal) -> Str {
   if singer.is_expected(rehearsal) { return "Makeup" }
   if rehearsal.is_canceled { return "Canceled makeup" }
-  if rehearsal.voices.has(singer.voice_at(rehearsal)) {
-    "Excused from makeup"
-  } else {
-    "Makeup for other voices"
-  }
+  voice = singer.voice_at(rehearsal) else return "Uncounted makeup"
+  if rehearsal.voices.has(voice) { "Excused from makeup" } else { "Makeup for other voices" }
 }
 
 pub view ArrangementList(season: Season, record: Record, may_release: Bool) {

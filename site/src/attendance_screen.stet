@@ -15,7 +15,7 @@ import ./wording
 view AttendanceScreen(id: Text) at "/rehearsals/{id}" in Shell {
   live me = await Server.account.me()
   live season = await Server.rehearsals.current()
-  live singers = await Server.roster.singers()
+  live singers = await Server.roster.roll()
 
   <title>"Who's expected"</title>
   if @season.rehearsal(id) is some(rehearsal) {
@@ -95,7 +95,7 @@ view AskedBadge(rehearsal_id: Str) {
 
 // How many of each voice are expected, as a link to their names.
 pub view Turnout(rehearsal: Rehearsal, is_secretary: Bool) {
-  live loaded = Server.roster.singers()
+  live loaded = Server.roster.roll()
 
   singers = @loaded else return
   excused = singers.count(it => it.is_called(rehearsal) and not it.is_expected(rehearsal))

@@ -1,5 +1,6 @@
 // The forms that invite someone, and that change their name, role and voice.
 import editing { Draft }
+import locale
 import widgets/toasts
 import ../../share/values { Voice }
 import ../../src/people { Person, Profile }
@@ -24,7 +25,7 @@ pub view InviteDialog(on.close) {
       <ProfileFields
         profile={edit @draft}
         is_me={false}
-        if_blank="today, or to keep the date from an earlier invitation"
+        if_blank="for today, or to keep the date from an earlier invitation"
       />
       <FormButtons verb="Invite" on.cancel={on.close()}/>
     </form>
@@ -34,6 +35,15 @@ pub view InviteDialog(on.close) {
 pub view ProfileDialog(person: Person, on.close) {
   var draft = Draft.of(person.profile)
     .preset((edit new) => if person.profile.role is :waiting { new.role.set(:singer) })
+  live is_changed =
+    (@draft.role.value(), @draft.voice.value()) != (some(person.profile.role), person.profile.voice)
+  live will_sing =
+    @draft.role.value() is some(:singer | :secretary) and @draft.voice.value() is not none
+  live if_blank: Text = if @is_changed and person.last_since is some(date) {
+    "to keep their earlier date, {locale.date(date)}"
+  } else {
+    "for today"
+  }
 
   <FormDialog heading={person.email} on.close={on.close()}>
     <form
@@ -44,13 +54,13 @@ pub view ProfileDialog(person: Person, on.close) {
         on.close()
       }
     >
-      <ProfileFields profile={edit @draft} is_me={person.is_me} if_blank="today"/>
-      if person.profile.voice is not none {
+      <ProfileFields profile={edit @draft} is_me={person.is_me} if_blank={@if_blank}/>
+      if person.profile.voice is not none or (@will_sing and person.last_since is not none) {
         <label>
           "Voice applies from"
           <input type="date" aria-label="Voice applies from" value={edit @draft.voice_from}/>
           <small>
-            "To correct a mistake or a late entry. It replaces any changes of voice since that day. Leave it blank for the rehearsals that haven't begun."
+            "To correct a mistake or a late entry. It replaces any changes of voice since that day, and any time with no part. Leave it blank for the rehearsals that haven't begun."
           </small>
         </label>
       }
@@ -84,7 +94,7 @@ view ProfileFields(edit profile: Draft<Profile>, is_me: Bool, if_blank: Str) {
       <label>
         "Singing since"
         <input type="date" aria-label="Singing since" value={edit @profile.since}/>
-        <small>"Earlier rehearsals don't count for them. Leave it blank for {if_blank}."</small>
+        <small>"Earlier rehearsals don't count for them. Leave it blank {if_blank}."</small>
       </label>
     }
   }

@@ -7,7 +7,7 @@ import ./remedies
 import ./sample_choir { SampleChoir, hour, skip_to }
 
 // Returns the text of the one email that `act` sends to this person, without its closing link.
-fn mail_to(name: Str, act: fn()) -> Text {
+pub fn mail_to(name: Str, act: fn()) -> Text {
   since = checkpoint()
   act()
   wait(20s)
@@ -106,7 +106,7 @@ test "a singer who reads her emails as they come ends up knowing where she stand
 // ## When a makeup's rehearsal changes
 
 // The text of each email to this person, without its closing link.
-fn mail_since(since: Checkpoint, name: Str) -> List<Text> {
+pub fn mail_since(since: Checkpoint, name: Str) -> List<Text> {
   since.outgoing_calls("MAIL {name}@example.com")
     .map(it => Text(it.body.cut_text("https://app.example").0.trim()))
 }

@@ -21,7 +21,7 @@ import ./desk { Answer, Case, Request }
 import ./people { Profile, invited }
 import ./pieces { PieceDetails }
 import ./rehearsals
-import ./remedies { Outlook }
+import ./remedies { Outlook, Subject }
 import ./time_away
 
 // Ann is an alto, and Bo is a bass.
@@ -100,9 +100,9 @@ pub fn SampleChoir.rehearsal(self, day: Int) -> Rehearsal {
   @season().rehearsals.first_where(it => it.date == march(day)) else panic("there's none that day")
 }
 
-// Adds a regular rehearsal with no program, which `rehearsal` then gives for that day.
-pub fn SampleChoir.add_morning(self, day: Int) {
-  morning = RehearsalDetails { ..evening(march(day), []), starts: hour(10), ends: hour(12) }
+// Adds a rehearsal with no program, which `rehearsal` then gives for that day.
+pub fn SampleChoir.add_morning(self, day: Int, is_optional: Bool = false) {
+  morning = RehearsalDetails { ..evening(march(day), [], is_optional), starts: hour(10), ends: hour(12) }
   @secretary.send(Server.rehearsals.add(morning, 1))
 }
 
@@ -170,6 +170,11 @@ pub fn SampleChoir.anns_gaps(self) -> List<Text> {
 
 pub fn SampleChoir.arrange_for_ann(self, remedy: Remedy) {
   @secretary.send(Server.remedies.arrange(Seen.of(@anns_outlook()), remedy))
+}
+
+pub fn SampleChoir.release_anns(self, subject: Subject) {
+  listed = @anns_record().arrangements.first_where(it => it.subject == subject) else panic("she has none")
+  @secretary.send(Server.remedies.release(Seen.of(listed)))
 }
 
 pub fn SampleChoir.requests(self) -> List<Request> { @secretary.send(Server.desk.page(1)).requests }

@@ -1,20 +1,69 @@
 // Things that would read alike are told apart, wherever they're named.
+import calls { CallError, Seen }
 import test_tabs { css }
-import server/scenarios
+import server/scenarios { checkpoint, wait }
 import ../share/makeups { Remedy }
 import ./absences
 import ./main { play }
-import ./news { mail_to }
-import ./sample_choir { SampleChoir }
+import ./news { mail_since, mail_to }
+import ./desk
+import ./rehearsals
+import ./sample_choir { SampleChoir, evening, hour, march, skip_to }
+
+// Ann has a request with each answer, a makeup and a sit-out, and is still short of a piece.
+fn keep_ann_busy(sample: SampleChoir) {
+  sample.ann_asks([2, 9, 16, 23])
+  sample.answer(9, :excuse(Remedy {
+    makeups: sample.ids([13]),
+    sit_outs: [sample.season().pieces[2].id],
+  }))
+
+  sample.answer(16, :decline)
+  sample.answer(23, :excuse(Remedy {}))
+  sample.ann_asks_away(24, 26)
+}
+
+// All that's shown, with the names of the controls, on each screen that's about the season.
+fn every_screen(sample: SampleChoir) -> Text {
+  season = "/singers/{sample.ann_id}"
+  requests = sample.requests().map(it => "/desk/{sample.ann_id}/{it.absence.id}")
+  others = [
+    "/desk",
+    "/readiness",
+    "/rehearsals",
+    "/rehearsals/programs",
+    "/rehearsals/{sample.rehearsal(9).id}",
+    season,
+  ]
+  (office, own) = (sample.secretary.open_tab("/"), sample.ann.open_tab(season))
+  var shown = own.screen()
+  for target in ["Ask to miss a date", css("[name=missed] .choice:last-of-type input")] {
+    own.click(target)
+  }
+
+  shown.add(own.screen())
+  for address in requests + others {
+    office.visit(address)
+    shown.add(office.screen())
+  }
+
+  shown
+}
+
+// What follows each mention of `name`, apart from one that's only the start of a larger number.
+fn after_each(shown: Str, name: Str) -> List<Text> {
+  rests = shown.split_text(name).list()[1..].map(it => Text(it.first_bytes(20)))
+  rests.filter(it => it.bytes.first()?.is_digit() != true)
+}
 
 // ## Two rehearsals in a day
 
 test "the morning and the evening each have their starting time" with scenarios, test_tabs {
   play(() => {
     sample = SampleChoir()
-    evening = sample.picks([9])
+    later = sample.picks([9])
     sample.add_morning(9)
-    sample.ann.send(Server.absences.ask(sample.ann_id, evening + sample.picks([9, 16]), [], "Flu"))
+    sample.ann.send(Server.absences.ask(sample.ann_id, later + sample.picks([9, 16]), [], "Flu"))
     days = ["Tue, Mar 9 at 10:00 AM", "Tue, Mar 9 at 7:00 PM", "Tue, Mar 16"]
     tab = sample.secretary.open_tab("/desk")
     expect tab.texts(css(".request .muted")) == days.map(it => "· Alto · {it}")
@@ -39,18 +88,98 @@ test "the morning and the evening each have their starting time" with scenarios,
 test "a makeup that's off or released isn't taken for the other one that day" with scenarios {
   play(() => {
     sample = SampleChoir()
-    evening = sample.ids([20])
+    later = sample.ids([20])
     sample.add_morning(20, is_optional: true)
     morning = sample.rehearsal(20).id
     sample.ann_asks([9])
-    booking =
-      mail_to("ann", () => sample.answer(9, :excuse(Remedy { makeups: [morning] + evening })))
+    booking = mail_to("ann", () => sample.answer(9, :excuse(Remedy { makeups: [morning] + later })))
     expect booking.lines()[1..]
       == ["You have a makeup on March 20 at 10:00.", "You have a makeup on March 20 at 19:00."]
     expect mail_to("ann", () => sample.cancel(20)) == "Your makeup on March 20 at 10:00 is off."
     expect mail_to("ann", () => sample.release_anns(:makeup(morning)))
       == "You no longer have a makeup on March 20 at 10:00."
-    expect sample.anns_record().singer.is_expected(sample.season().rehearsal(evening[0]) else never)
+    expect sample.anns_record().singer.is_expected(sample.season().rehearsal(later[0]) else never)
     expect sample.anns_gaps().is_empty()
   })
+}
+
+table Day    | number: Int | on_screen: Str {
+  second     | 2           | "Tue, Mar 2"
+  ninth      | 9           | "Tue, Mar 9"
+  thirteenth | 13          | "Sat, Mar 13"
+  sixteenth  | 16          | "Tue, Mar 16"
+  twentieth  | 20          | "Sat, Mar 20"
+}
+
+type Kind = regular | optional | canceled | for_basses
+
+// A second rehearsal, at 22:00.
+data Late { day: Day, kind: Kind }
+
+fn add_late(sample: SampleChoir, late: Late) {
+  var details = evening(march(late.day.number), [], is_optional: late.kind is :optional)
+  (details.starts, details.ends) = (hour(22), hour(23))
+  if late.kind is :for_basses { details.voices = [:bass] }
+  sample.secretary.send(Server.rehearsals.add(details, 1))
+  added = sample.season().rehearsals.last_where(it => it.date == details.date) else never
+  if late.kind is :canceled {
+    sample.secretary.send(Server.rehearsals.set_canceled(Seen.of(added), true))
+  }
+}
+
+fn refusal(call: fn() fails CallError) -> Text {
+  _ = call() catch e { return e.message }
+  panic("it wasn't refused")
+}
+
+fn expect_times_just_where_needed(lates: [Late]) {
+  (sample, since) = (SampleChoir(), checkpoint())
+  shared = Day.all.filter(day => lates.any(it => it.day == day))
+  for day in shared {
+    add_late(sample, lates.first_where(it => it.day == day) else never)
+  }
+
+  keep_ann_busy(sample)
+  shown = every_screen(sample)
+
+  var told = [
+    refusal(() => sample.ann_asks([2])),
+    refusal(() => sample.ann_asks([20])),
+    refusal(() => sample.arrange_for_ann(Remedy { makeups: sample.ids([16]) })),
+  ].join("\n")
+  sample.secretary.send(Server.desk.reopen(Seen.of(sample.anns_record().absences[3])))
+  sample.cancel(13)
+  sample.release_anns(:makeup(sample.rehearsal(13).id))
+  wait(20s)
+  skip_to(2, 20h)
+  told.add(refusal(() => sample.ann_asks([2])))
+  told.add(refusal(() => sample.ann_asks_away(2, 3)))
+  told.add(mail_since(since, "ann").join("\n"))
+
+  for day in Day.all {
+    (on_screen, in_words) =
+      (after_each(shown, day.on_screen), after_each(told, "March {day.number}"))
+    expect not on_screen.is_empty() and not in_words.is_empty()
+    for rest in on_screen {
+      // "Next expected" has the hours on a line of their own.
+      if rest.starts_with("\n7:00 PM") { continue }
+      expect (rest.starts_with(" at 7:00 PM") or rest.starts_with(" at 10:00 PM"))
+        == shared.has(day)
+    }
+
+    for rest in in_words { expect rest.starts_with(" at 19:00") == shared.has(day) }
+  }
+}
+
+test "a rehearsal's date comes with its starting time just when the day has another" (
+  lates: List<Late>,
+) with scenarios, test_tabs {
+  set_time_limit(5m)
+  play(() => expect_times_just_where_needed(lates))
+}
+
+test "that holds when every day has another, of each kind" with scenarios, test_tabs {
+  set_time_limit(2m)
+  kind = each(Kind.all)
+  play(() => expect_times_just_where_needed(Day.all.map(day => Late { day, kind })))
 }

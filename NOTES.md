@@ -55,6 +55,7 @@ Each has the answer that the app gives today.
 - A rehearsal that began between someone losing their part and getting one back doesn't count for them or list them, whatever their "Singing since" is. A makeup that they had there is listed as "Uncounted makeup". While they have no part, they stay in the lists and numbers of the earlier rehearsals, but aren't on the desk or in Readiness.
 - A rehearsal that's after the day of a piece's concert doesn't count toward that piece.
 - Dates and times are the choir's own, in the time zone that the secretary chooses. That's UTC until they do.
+- Where a day has more than one rehearsal, canceled or not, whatever names one by its date gives its starting time too: "Tue, Mar 9 at 10:00 AM" on a screen or a button, and "March 9 at 10:00" in an email or a refusal. Nothing is added where its hours are already given.
 - Once someone has asked to miss a rehearsal as a single date, or has a makeup there, it can be canceled but not moved to another day or deleted. Time away alone stops neither.
 - A singer's tick is for the day that it showed. If that rehearsal is moved to another day, their offer to come to it is dropped, and so is a tick that they haven't yet sent.
 - A request's figures are its days, the rehearsals that it would miss, the numbers in its lines for the section, the singer's plans, their count of each piece that they'd miss, their other waiting requests for rehearsals of those pieces, their makeups that day, and every rehearsal that could be booked as a makeup, with its mark. Other changes don't stop an answer.

@@ -36,6 +36,11 @@ pub data Season { today: Date, pieces: List<Piece>, rehearsals: List<Rehearsal> 
 
 pub fn Season.rehearsal(self, id: Str) -> Rehearsal? { @rehearsals.first_where(it => it.id == id) }
 
+// Whether its day has another rehearsal, canceled or not.
+pub fn Season.shares_day(self, rehearsal: Rehearsal) -> Bool {
+  @rehearsals.any(it => it.date == rehearsal.date and it.id != rehearsal.id)
+}
+
 pub fn Season.program_of(self, rehearsal: Rehearsal) -> List<Piece> {
   @pieces.filter(piece => rehearsal.program.has(piece.id))
 }

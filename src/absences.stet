@@ -136,18 +136,18 @@ fn check_can_ask(db: State, user: User, now: Moment, singer: Singer, pick: Pick)
   saved = access.rehearsal_to_miss(db, user, now, id)
   if saved.date != date {
     fail calls.invalid(
-      "The rehearsal on {dates.in_words(date)} has been moved to {dates.in_words(saved.date)}."
+      "The rehearsal on {dates.in_words(date)} has been moved to {dates.of_rehearsal(db, saved)}."
     )
   }
 
   if not singer.is_called(reading.rehearsal(id, saved, db.choir.local_time(now))) {
     fail calls.invalid(
-      "{singer.name} isn't expected at the rehearsal on {dates.in_words(saved.date)}."
+      "{singer.name} isn't expected at the rehearsal on {dates.of_rehearsal(db, saved)}."
     )
   }
 
   if db.absences.get((singer.id, id))?.status is some(:waiting | :excused) {
-    fail calls.invalid("{singer.name} has already asked to miss {dates.in_words(saved.date)}.")
+    fail calls.invalid("{singer.name} has already asked to miss {dates.of_rehearsal(db, saved)}.")
   }
 
   if db.has_stretch_on(singer.id, date, :waiting) or db.has_stretch_on(singer.id, date, :excused) {

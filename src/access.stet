@@ -77,9 +77,7 @@ pub fn singer(db: State, user: User, id: Str) -> Singer {
 pub fn rehearsal_to_miss(db: State, user: User, now: Moment, id: Str) -> Rehearsal {
   saved = db.rehearsals.get(id) else fail calls.not_found("That rehearsal has been deleted.")
   if saved.has_begun(db.choir.local_time(now)) and not may(user, :manage) {
-    fail calls.invalid(
-      "The rehearsal on {dates.in_words(saved.date)} has already begun, so speak to the secretary."
-    )
+    fail calls.invalid(too_late_for(db, saved))
   }
 
   saved
@@ -89,13 +87,23 @@ pub fn rehearsal_to_miss(db: State, user: User, now: Moment, id: Str) -> Rehears
 pub fn permit_days_from(db: State, user: User, now: Moment, singer_id: Str, day: time.Date) {
   clock = db.choir.local_time(now)
   if may(user, :manage) or reading.is_ahead(db, singer_id, day, clock) { return }
-  fail calls.invalid(
-    if day < clock.date {
-      "{dates.in_words(day)} has passed, so speak to the secretary."
-    } else {
-      "The rehearsal on {dates.in_words(day)} has already begun, so speak to the secretary."
-    }
-  )
+  if day < clock.date {
+    fail calls.invalid("{dates.in_words(day)} has passed, so speak to the secretary.")
+  }
+
+  asker = singer(db, user, singer_id)
+  (_, begun) = db.rehearsals
+      .all_with_key(it => it.date, day)
+      .to_list()
+      .first_where(
+        ((id, it)) => it.has_begun(clock) and asker.is_called(reading.rehearsal(id, it, clock))
+      )
+    else panic("a day that isn't ahead has passed, or has a rehearsal that has begun")
+  fail calls.invalid(too_late_for(db, begun))
+}
+
+fn too_late_for(db: State, saved: Rehearsal) -> Text {
+  "The rehearsal on {dates.of_rehearsal(db, saved)} has already begun, so speak to the secretary."
 }
 
 // ## The secretary's lists

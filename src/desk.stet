@@ -321,8 +321,9 @@ fn in_words(db: State, absence: Absence, given: Answer) -> List<Line> {
 
 fn status_in_words(db: State, absence: Absence, status: Status) -> List<Line> {
   days = absence.stretch else {
-    day = dates.in_words(
-      db.rehearsals.get(absence.id)?.date else panic("a request's rehearsal exists")
+    day = dates.of_rehearsal(
+      db,
+      db.rehearsals.get(absence.id) else panic("a request's rehearsal exists"),
     )
     words: Text = match status {
       :waiting => "The secretary is looking again at your request for {day}."

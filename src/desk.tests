@@ -426,11 +426,11 @@ test "no screen suggests a day that the singer is excused from, or waiting to be
     if asked is :reopened { sample.secretary.send(Server.desk.reopen(seen)) }
     if asked is :taken_back { sample.ann.send(Server.absences.take_back(seen)) }
     is_free = asked is :declined | :taken_back
+    suggested_day = if is_free { "13 at 7:00 PM" } else { "20" }
 
     own = sample.ann.open_tab("/")
-    expect own.texts(css(".alert")) == [
-      "To catch up, ask the secretary for a makeup on Sat, Mar {if is_free { 13 } else { 20 }}.",
-    ]
+    expect own.texts(css(".alert"))
+      == ["To catch up, ask the secretary for a makeup on Sat, Mar {suggested_day}."]
     for target in ["Ask to miss a date", "Miss Tue, Mar 23"] { own.click(target) }
     expect own.texts(css(".card .choice b")) == if is_free { ["13", "20"] } else { ["20"] }
 
@@ -461,7 +461,7 @@ test "a day that was asked for can still be booked, and is marked on its own req
     expect own.texts(css(others)) == ["13", "20", "Asked to be away"]
 
     tab = open_request(sample, 9)
-    for target in ["Other optional rehearsals", "Makeup on Sat, Mar 20", "Excuse"] {
+    for target in ["Other optional rehearsals", "Makeup on Sat, Mar 20 at 7:00 PM", "Excuse"] {
       tab.click(target)
     }
 

@@ -78,6 +78,8 @@ test "the morning and the evening each have their starting time" with scenarios,
     own = sample.ann.open_tab("/")
     expect own.texts(css("#absences strong")) == days.map(it => Text(it))
     expect days.all(it => own.is_visible("Take back {it}"))
+    expect own.texts(css(".standings li:first-child .beat"))
+      == ["Feb 23", "Mar 2", "9 at 7:00 PM", "16"]
     tab.visit("/rehearsals/programs")
     expect tab.texts(css("tbody td:first-child"))[1..5]
       == [days[0], days[1], "Sat, Mar 13", days[2]]

@@ -144,7 +144,7 @@ pub fn in_words(db: State, remedy: Remedy) -> List<Line> {
 }
 
 fn day_of(db: State, id: Str) -> Text {
-  dates.in_words(db.rehearsals.get(id)?.date else panic("a makeup's rehearsal exists"))
+  dates.of_rehearsal(db, db.rehearsals.get(id) else panic("a makeup's rehearsal exists"))
 }
 
 fn title_of(db: State, id: Str) -> Text {
@@ -156,7 +156,7 @@ pub fn save(edit db: State, now: Moment, singer: Singer, remedy: Remedy, for_abs
     saved = db.rehearsals.get(id) else fail calls.not_found("That rehearsal has been deleted.")
     if not makeups.is_open_to(reading.rehearsal(id, saved, db.choir.local_time(now)), singer) {
       fail calls.invalid(
-        "The rehearsal on {dates.in_words(saved.date)} isn't open to {singer.name} as a makeup."
+        "The rehearsal on {dates.of_rehearsal(db, saved)} isn't open to {singer.name} as a makeup."
       )
     }
 
@@ -197,7 +197,7 @@ pub fn tell_of_change(db: State, edit tx: Tx, was: Rehearsal) {
         fact: :expected(was.id, Meeting.of(changed)),
       }
       (true, false) => Line {
-        words: "Your makeup on {dates.in_words(was.date)} is off.",
+        words: "Your makeup on {dates.of_rehearsal(db, saved)} is off.",
         fact: :called_off(was.id),
       }
     }

@@ -102,7 +102,12 @@ pub fn SampleChoir.rehearsal(self, day: Int) -> Rehearsal {
 
 // Adds a rehearsal with no program, which `rehearsal` then gives for that day.
 pub fn SampleChoir.add_morning(self, day: Int, is_optional: Bool = false) {
-  morning = RehearsalDetails { ..evening(march(day), [], is_optional), starts: hour(10), ends: hour(12) }
+  morning = RehearsalDetails {
+    ..evening(march(day), [], is_optional),
+    starts: hour(10),
+    ends: hour(12),
+  }
+
   @secretary.send(Server.rehearsals.add(morning, 1))
 }
 
@@ -173,7 +178,8 @@ pub fn SampleChoir.arrange_for_ann(self, remedy: Remedy) {
 }
 
 pub fn SampleChoir.release_anns(self, subject: Subject) {
-  listed = @anns_record().arrangements.first_where(it => it.subject == subject) else panic("she has none")
+  listed =
+    @anns_record().arrangements.first_where(it => it.subject == subject) else panic("she has none")
   @secretary.send(Server.remedies.release(Seen.of(listed)))
 }
 

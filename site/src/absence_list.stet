@@ -40,7 +40,7 @@ pub view AbsenceList(season: Season, record: Record, is_secretary: Bool) {
           <AbsenceRow
             absence={absence}
             date={rehearsal.date}
-            when={wording.day(rehearsal.date)}
+            when={wording.when(season, rehearsal)}
             is_secretary={is_secretary}
             may_take_back={is_secretary or not rehearsal.has_begun}
             is_called={record.singer.is_called(rehearsal)}

@@ -51,7 +51,7 @@ fn title_of(season: Season, singer: Singer, arrangement: Arrangement) -> Text? {
   match arrangement.subject {
     :makeup(id) => {
       rehearsal = try season.rehearsal(id)
-      "{makeup_label(singer, rehearsal)} on {wording.day(rehearsal.date)}"
+      "{makeup_label(singer, rehearsal)} on {wording.when(season, rehearsal)}"
     }
     :sit_out(id) => "Sitting out {(try season.pieces.first_where(it => it.id == id)).title}"
   }
@@ -78,7 +78,7 @@ pub view ArrangementList(season: Season, record: Record, may_release: Bool) {
           may_release={may_release}
         >
           if it.for_absence is some(id) and season.rehearsal(id) is some(missed) {
-            "For missing {wording.day(missed.date)}"
+            "For missing {wording.when(season, missed)}"
           } else if record.absences.first_where(one => one.id == it.for_absence)?.stretch
               is some(days) {
             "For time away, {wording.stretch(days, season.today)}"
@@ -126,7 +126,7 @@ pub view RepairForm(season: Season, outlook: Outlook) {
 // What a singer sees in place of that form.
 pub view WaysToCatchUp(season: Season, outlook: Outlook) {
   live best = makeups.best_fit(season, outlook.singer, outlook.suggestions, short_in(outlook))
-  live days = outlook.suggestions.filter(it => @best.has(it.id)).map(it => wording.day(it.date))
+  live days = outlook.suggestions.filter(it => @best.has(it.id)).map(it => wording.when(season, it))
 
   if not @days.is_empty() {
     <p class="alert primary">

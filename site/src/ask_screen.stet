@@ -121,7 +121,7 @@ pub view Preview(
       <p class="alert danger">"{wording.titles(@short)} would fall short."</p>
       <Standings season={season} singer={record.singer.missing(missed)} pieces={@short}/>
       <Legend/>
-      <Offers suggested={suggested} short={@short} offered={edit @offered}/>
+      <Offers season={season} suggested={suggested} short={@short} offered={edit @offered}/>
     }
     <IfAllGranted
       season={season}
@@ -143,6 +143,7 @@ pub view Preview(
 view DateChoices(season: Season, dates: [Rehearsal], edit picked: List<Pick>) {
   for rehearsal in dates {
     <RehearsalChoice
+      season={season}
       rehearsal={rehearsal}
       verb="Miss"
       choice={rehearsal.pick()}
@@ -165,7 +166,7 @@ pub view IfAllGranted(season: Season, singer: Singer, missed: [Text], others: [T
   }
 }
 
-view Offers(suggested: [Rehearsal], short: [Piece], edit offered: List<Pick>) {
+view Offers(season: Season, suggested: [Rehearsal], short: [Piece], edit offered: List<Pick>) {
   <fieldset class="choices">
     <legend>
       if suggested.is_empty() {
@@ -176,6 +177,7 @@ view Offers(suggested: [Rehearsal], short: [Piece], edit offered: List<Pick>) {
     </legend>
     for rehearsal in suggested {
       <RehearsalChoice
+        season={season}
         rehearsal={rehearsal}
         verb="Can come on"
         choice={rehearsal.pick()}

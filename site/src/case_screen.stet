@@ -31,7 +31,7 @@ view CaseScreen(singer_id: Text, id: Text, page: Int = 1) at "/desk/{singer_id}/
           "{case.outlook.singer.name} asks "
           match case.absence.stretch {
             some(days) => "for time away, {wording.stretch(days, @season.today)}"
-            none => "to miss {wording.day(case.rehearsals[0].date)}"
+            none => "to miss {wording.when(@season, case.rehearsals[0])}"
           }
         </h1>
         <p>

@@ -1,7 +1,7 @@
 // The secretary's first screen, with everything that needs them.
 import icons { Icon }
-import time { Date }
 import extra/data_table/pagination
+import ../../share/season { Season }
 import ../../src/choir
 import ../../src/desk { Page, Request }
 import ../../src/people
@@ -41,7 +41,7 @@ view DeskScreen(edit page: Int = 1) at "/desk" in Shell {
   if not @is_set_up {
     <FirstSteps settings={@settings} season={@season} singers={@singers}/>
   }
-  <Requests page={@listed} today={@season.today} on.turn={@page = value}/>
+  <Requests page={@listed} season={@season} on.turn={@page = value}/>
   if @is_set_up {
     <div class="columns">
       <StillShort season={@season} singers={@singers}/>
@@ -52,7 +52,7 @@ view DeskScreen(edit page: Int = 1) at "/desk" in Shell {
   }
 }
 
-view Requests(page: Page, today: Date, on.turn: Int) {
+view Requests(page: Page, season: Season, on.turn: Int) {
   <section>
     <h2>"Requests"</h2>
     if page.requests.is_empty() { <p class="empty">"No requests are waiting."</p> }
@@ -66,15 +66,17 @@ view Requests(page: Page, today: Date, on.turn: Int) {
     }
     <div class="choices">
       for it in page.requests key (it.absence.singer_id, it.absence.id) {
-        <RequestLink request={it} page={page.number} today={today}/>
+        <RequestLink request={it} page={page.number} season={season}/>
       }
     </div>
   </section>
 }
 
-view RequestLink(request: Request, page: Int, today: Date) {
+view RequestLink(request: Request, page: Int, season: Season) {
   live when = if request.absence.stretch is some(days) {
-    "Time away, {wording.stretch(days, today)}"
+    "Time away, {wording.stretch(days, season.today)}"
+  } else if season.rehearsal(request.absence.id) is some(rehearsal) {
+    wording.when(season, rehearsal)
   } else {
     wording.day(request.date)
   }

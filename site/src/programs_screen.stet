@@ -20,7 +20,7 @@ view ProgramsScreen(edit shows_past: Bool = false) at "/rehearsals/programs" in 
   live listed = @season.rehearsals.filter(
     it => not it.is_canceled and (@shows_past or it.date >= @season.today)
   )
-  live rows = @listed.map(it => Row { id: it.id, day: wording.day(it.date) })
+  live rows = @listed.map(it => Row { id: it.id, day: wording.when(@season, it) })
   live columns = columns_for(@season)
   live table = data_table.table(@rows, row => row.id, @columns, is_paged: false)
 
@@ -49,7 +49,12 @@ view ProgramsScreen(edit shows_past: Bool = false) at "/rehearsals/programs" in 
     view cell(row, field) {
       rehearsal = @season.rehearsal(row.id) else return
       if @season.pieces.first_where(it => it.id == field) is some(piece) {
-        <Tick rehearsal={rehearsal} piece={piece} disabled={not @me.allowed.has(:manage)}/>
+        <Tick
+          season={@season}
+          rehearsal={rehearsal}
+          piece={piece}
+          disabled={not @me.allowed.has(:manage)}
+        />
       } else if field == "kind" {
         if rehearsal.is_optional { <span class="success">"Optional: "</span> }
         <span class="muted">{wording.sections(rehearsal.voices)}</span>
@@ -64,7 +69,8 @@ fn columns_for(season: Season) -> List<data_table.Column> {
   var columns = season.pieces.map(
     piece => data_table.column(piece.id, piece.title, width: 115, has_data: false)
   )
-  columns.insert(0, data_table.column("day", "Rehearsal", sortable: false, width: 115))
+  width = if season.rehearsals.any(it => season.shares_day(it)) { 195 } else { 115 }
+  columns.insert(0, data_table.column("day", "Rehearsal", sortable: false, width: width))
   columns.insert(1, data_table.column("kind", "For", width: 220, has_data: false))
   columns
 }
@@ -80,14 +86,14 @@ view Verdict(season: Season, singers: [Singer], piece: Piece) {
 }
 
 // The box shows the value that's being saved, and goes back if that's refused.
-view Tick(rehearsal: Rehearsal, piece: Piece, ...input) {
+view Tick(season: Season, rehearsal: Rehearsal, piece: Piece, ...input) {
   live slot = Slot { rehearsal_id: rehearsal.id, piece_id: piece.id }
   live is_covered = Server.rehearsals.set_covered.pending_for(@slot)?.is_covered
     else rehearsal.program.has(piece.id)
 
   <input
     type="checkbox"
-    aria-label="{piece.title} on {wording.day(rehearsal.date)}"
+    aria-label="{piece.title} on {wording.when(season, rehearsal)}"
     checked={@is_covered}
     on.change={Server.rehearsals.set_covered(@slot, checked)}
     ...

@@ -83,7 +83,7 @@ view RehearsalFields(season: Season, edit details: Draft<RehearsalDetails>) {
 
 pub view RehearsalMenu(season: Season, rehearsal: Rehearsal) {
   live decision = calls.deciding_on(rehearsal)
-  live day = wording.day(rehearsal.date)
+  live day = wording.when(season, rehearsal)
   var is_editing = false
 
   action delete() {

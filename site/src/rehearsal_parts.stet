@@ -33,6 +33,7 @@ pub view Program(season: Season, rehearsal: Rehearsal) {
 
 // A checkbox that puts `choice` in `chosen`.
 pub view RehearsalChoice<T: Equal + Copy + Owned>(
+  season: Season,
   rehearsal: Rehearsal,
   verb: Str,
   choice: T,
@@ -43,7 +44,7 @@ pub view RehearsalChoice<T: Equal + Copy + Owned>(
   <label class="choice">
     <input
       type="checkbox"
-      aria-label="{verb} {wording.day(rehearsal.date)}"
+      aria-label="{verb} {wording.when(season, rehearsal)}"
       checked={@chosen.has(choice)}
       on.change={set_chosen(edit @chosen, choice, checked)}
       on.keydown={ignore_enter(event)}

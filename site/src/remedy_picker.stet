@@ -44,6 +44,7 @@ pub view RemedyPicker(
     }
     for rehearsal in outlook.suggestions {
       <RehearsalChoice
+        season={season}
         rehearsal={rehearsal}
         verb="Makeup on"
         choice={rehearsal.id}
@@ -64,6 +65,7 @@ pub view RemedyPicker(
         <div class="choices">
           for rehearsal in outlook.unsuggested {
             <RehearsalChoice
+              season={season}
               rehearsal={rehearsal}
               verb="Makeup on"
               choice={rehearsal.id}

@@ -37,6 +37,7 @@ small { display: block; color: var(--muted-foreground) }
   text-align: center;
   white-space: nowrap;
 }
+.timed { width: auto; padding-inline: 6px }
 
 svg { display: block; width: 20px; height: 40px; margin-inline: auto; fill: var(--card); stroke: currentColor; stroke-width: 1.6; stroke-linecap: round }
 .sung { color: var(--foreground); fill: currentColor }

@@ -45,14 +45,21 @@ view Stave(season: Season, singer: Singer, piece: Piece) {
   <div class="stave" class.resting={not singer.sings(piece)}>
     for i, rehearsal in @called {
       mark = mark_for(singer, rehearsal)
-      label = "{wording.day(rehearsal.date)}: {mark.label}"
-      <span class="beat" role="img" aria-label={label} data-tip={label}>
+      label = "{wording.when(season, rehearsal)}: {mark.label}"
+      <span
+        class="beat"
+        class.timed={season.shares_day(rehearsal)}
+        role="img"
+        aria-label={label}
+        data-tip={label}
+      >
         <Note mark={mark} beat={i}/>
         if i == 0 or @called[i - 1].date.month != rehearsal.date.month {
           {locale.date(rehearsal.date, :month_and_day)}
         } else {
           "{rehearsal.date.day}"
         }
+        {wording.time_if_shared(season, rehearsal)}
       </span>
     }
     for i in 0..singer.gap(season, piece) {

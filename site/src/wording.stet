@@ -3,12 +3,21 @@ import locale
 import time
 import ../../share/days { Days }
 import ../../share/headcount { Headcount }
-import ../../share/season { Piece, Rehearsal }
+import ../../share/season { Piece, Rehearsal, Season }
 import ../../share/values { Voice }
 
-// As in "Tue, Mar 9".
+// As in "Tue, Mar 9". To name a rehearsal, use `when`.
 pub fn day(date: time.Date) -> Text {
   "{locale.date(date, :short_weekday)}, {locale.date(date, :month_and_day)}"
+}
+
+// As in "Tue, Mar 9", or "Tue, Mar 9 at 10:00 AM" if that day has another rehearsal.
+pub fn when(season: Season, rehearsal: Rehearsal) -> Text {
+  "{day(rehearsal.date)}{time_if_shared(season, rehearsal)}"
+}
+
+pub fn time_if_shared(season: Season, rehearsal: Rehearsal) -> Text {
+  if season.shares_day(rehearsal) { " at {locale.time(rehearsal.starts)}" } else { "" }
 }
 
 // As in "Mon, Mar 8 to Wed, Mar 17". A day has its year unless that's this one.

@@ -1,14 +1,18 @@
 // Things that would read alike are told apart, wherever they're named.
 import calls { CallError, Seen }
 import test_tabs { css }
-import server/scenarios { checkpoint, wait }
+import time { Date }
+import server/scenarios { checkpoint, move_clock, wait }
 import ../share/makeups { Remedy }
 import ./absences
 import ./main { play }
 import ./news { mail_since, mail_to }
+import ./concerts { ConcertDetails }
 import ./desk
-import ./rehearsals
-import ./sample_choir { SampleChoir, evening, hour, march, skip_to }
+import ./people { invited }
+import ./pieces { PieceDetails }
+import ./rehearsals { Slot }
+import ./sample_choir { SampleChoir, date_of, evening, hour, march, skip_to }
 
 // Ann has a request with each answer, a makeup and a sit-out, and is still short of a piece.
 fn keep_ann_busy(sample: SampleChoir) {
@@ -184,4 +188,61 @@ test "that holds when every day has another, of each kind" with scenarios, test_
   set_time_limit(2m)
   kind = each(Kind.all)
   play(() => expect_times_just_where_needed(Day.all.map(day => Late { day, kind })))
+}
+
+// ## A piece in two concerts
+
+// Adds a concert with one piece, which needs two rehearsals and has March 2 and 9. Returns its id.
+fn add_encore(sample: SampleChoir, title: Str, date: Date) -> Text {
+  concert = sample.secretary.send(Server.concerts.add(ConcertDetails { title: "Encore", date }))
+  piece_id = sample.secretary.send(Server.pieces.add(concert, PieceDetails {
+    title,
+    composer: "",
+    needed: 2,
+  }))
+
+  for rehearsal_id in sample.ids([2, 9]) {
+    sample.secretary.send(Server.rehearsals.set_covered(Slot { rehearsal_id, piece_id }, true))
+  }
+
+  piece_id
+}
+
+test "each is named with its concert, until the first concert is over" with scenarios, test_tabs {
+  set_time_limit(2m)
+  play(() => {
+    (sample, (conductor, _)) = (SampleChoir(), invited("Cy", :conductor))
+    _ = add_encore(sample, "Shenandoah", date_of(4, 17))
+    (spring, encore) = ("Shenandoah (Spring Concert)", "Shenandoah (Encore)")
+    all = ["Ave verum", "Cantique", spring, "Lift", encore].map(it => Text(it))
+    sample.ann_asks([9])
+    tab = sample.secretary.open_tab("/desk/{sample.ann_id}/{sample.rehearsal(9).id}")
+    expect tab.is_visible("“Cantique”, “{spring}”, and “{encore}” would fall short.")
+    expect tab.texts(css("fieldset .row > .choice")) == ["Cantique", spring, encore]
+    told = mail_to("ann", () => for target in ["Sit out {encore}", "Excuse"] { tab.click(target) })
+    expect told == "You're excused on March 9.\nYou'll sit out “{encore}”."
+    expect sample.anns_gaps() == ["Cantique 3", "{spring} 1"]
+
+    own = sample.ann.open_tab("/")
+    expect own.texts(css(".piece-title")) == all
+    expect own.texts(css("#arrangements strong")) == ["Sitting out {encore}"]
+    expect conductor.open_tab("/rehearsals/{sample.rehearsal(2).id}")
+      .is_visible("Sits out “{encore}”")
+    for (address, skipped) in [("/readiness", 3), ("/rehearsals/programs", 2)] {
+      tab.visit(address)
+      expect tab.texts(css("thead th"))[skipped..] == all
+    }
+
+    tab.visit("/rehearsals")
+    tab.click("Add a rehearsal")
+    expect tab.texts(css("[name=program] label")) == all
+    own.visit("/repertoire")
+    expect own.texts(css(".piece-title"))
+      == ["Ave verum", "Cantique", "Shenandoah", "Lift", "Shenandoah"]
+
+    move_clock(40 * 24h)
+    expect sample.season().pieces.map(it => copy it.title) == all
+    move_clock(24h)  // to April 11
+    expect sample.season().pieces.map(it => copy it.title) == ["Shenandoah"]
+  })
 }

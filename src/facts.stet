@@ -1,6 +1,7 @@
 // What the saved rows say about a singer and the season, for claims to hold the code to. None of
 // this is ever run, and it calls none of the code that reads the rows.
 import time { Date }
+import unicode
 import zone { LocalTime }
 import ../share/days { Days }
 import ../share/headcount { Headcount }
@@ -137,6 +138,20 @@ pub spec fn is_piece(db: State, piece: Piece) -> Bool {
     and saved.needed == piece.needed
     and saved.voices == piece.voices
     and concert_date(db, piece.id) == some(piece.concert_date)
+}
+
+// Whether its title has its concert's too, just when another piece that's counted has that title.
+pub spec fn is_told_apart(db: State, piece: Piece, today: Date) -> Bool {
+  saved = db.pieces.row(piece.id) else return false
+  concert = db.concerts.row(saved.concert_id) else return false
+  has_namesake = any id: Text {
+    id != piece.id
+      and is_to_come(db, id, today)
+      and db.pieces.row(id) is some(other)
+      and unicode.name_key(other.title) == unicode.name_key(saved.title)
+  }
+
+  if has_namesake { piece.title == "{saved.title} ({concert.title})" } else { piece.title == saved.title }
 }
 
 pub spec fn are_pieces_to_come(db: State, pieces: [Piece], today: Date) -> Bool {

@@ -246,3 +246,28 @@ test "each is named with its concert, until the first concert is over" with scen
     expect sample.season().pieces.map(it => copy it.title) == ["Shenandoah"]
   })
 }
+
+test "no screen or email has a bare title that two counted pieces share" with scenarios, test_tabs {
+  set_time_limit(2m)
+  (title, date) =
+    each(("Shenandoah", date_of(4, 17)), ("Cantique ", march(28)), ("LIFT", date_of(4, 10)))
+  play(() => {
+    (sample, since) = (SampleChoir(), checkpoint())
+    id = add_encore(sample, title, date)
+    keep_ann_busy(sample)
+    sample.arrange_for_ann(Remedy { sit_outs: [id] })
+    wait(20s)
+    sample.release_anns(:sit_out(id))
+    wait(20s)
+    shown = (every_screen(sample) + mail_since(since, "ann").join("\n")).lower_ascii()
+    for it in ["ave verum", "cantique", "shenandoah", "lift"] {
+      concerts_named = Set.of(after_each(shown, it).map(rest => {
+        ["(spring concert)", "(encore)"].find_where(concert => rest.trim().starts_with(concert))
+      }))
+
+      is_shared = title.trim().equals_no_case_ascii(it)
+      expect concerts_named.has(none) != is_shared
+        and concerts_named.size == if is_shared { 2 } else { 1 }
+    }
+  })
+}

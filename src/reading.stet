@@ -14,6 +14,7 @@ pub const days_remembered = 365
 
 pub fn season(db: State, now: Moment) -> Season {
   claim facts.is_season(db, result, db.choir.local_time(now))
+  claim every it in result.pieces { facts.is_told_apart(db, it, result.today) }
 
   clock = db.choir.local_time(now)
   pieces = pieces_to_come(db, clock.date)

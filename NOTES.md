@@ -64,6 +64,7 @@ Each has the answer that the app gives today.
 - Enter on a tick box sends nothing when asking, on a request, or in "Repair the gap".
 - A makeup or a sit-out stays when its absence is taken back, since another absence may rest on it. The secretary is told when it's no longer needed, and releases it. Each is judged by itself, so releasing one can make another needed again.
 - A singer who can't come to a makeup asks to miss it, like any other date. Releasing the makeup deletes that request, unless it was granted. Then that rehearsal isn't suggested or booked for them again until they take it back.
+- Where pieces that are still counted share a title, each is named with its concert, as in "Shenandoah (Encore)", on screens and in emails. Case, and spaces at either end, don't make titles differ. The list of pieces under each concert has the saved title.
 - A piece stops being counted the day after its concert. A rehearsal is listed for a year, or for as long as one of its pieces is counted.
 - Secretaries are emailed about a new request. A singer is emailed when theirs is answered or reopened, and when a makeup or a sit-out is arranged or released. No email has a reason or a reply in it, and nobody is emailed about what they did themselves.
 - A singer who has a makeup is emailed once for each change to its rehearsal that stops them being expected there, makes them expected again, or alters its hours or place while they're expected. The email gives the day, and says that the makeup is off, or gives its hours and place. The rehearsal has to be still to come, before the change or after it. No other change to the schedule sends mail.

@@ -2,6 +2,7 @@
 import time { Date, TimeOfDay }
 import ./values { Caption, Times, Voices }
 
+// `title` is what to call it, as in "Shenandoah (Encore)" if another of the season's has its title.
 pub data Piece {
   key id: Text,
   title: Text,

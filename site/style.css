@@ -36,6 +36,8 @@ fieldset[name=code] { display: contents }
 /* Lists */
 .list > li { column-gap: 0.9rem; align-items: center }
 .list small { white-space: normal }
+/* A badge with a piece's title in it wraps, since that may have its concert's too. */
+.titled { height: auto; max-width: 100%; white-space: normal; overflow-wrap: anywhere }
 .after-name { margin-inline-start: 0.4rem }
 .grow { flex: 1 1 12rem; min-width: 0 }
 .canceled strong, .canceled .program { color: var(--muted-foreground); text-decoration: line-through }

@@ -308,13 +308,13 @@ export mutation answer(
     edit tx,
     case.absence.singer_id,
     "Your request has an answer",
-    in_words(db, case.absence, given),
+    in_words(db, tx.now, case.absence, given),
   )
 }
 
-fn in_words(db: State, absence: Absence, given: Answer) -> List<Line> {
+fn in_words(db: State, now: Moment, absence: Absence, given: Answer) -> List<Line> {
   match given {
-    :excuse(remedy) => status_in_words(db, absence, :excused) + remedies.in_words(db, remedy)
+    :excuse(remedy) => status_in_words(db, absence, :excused) + remedies.in_words(db, now, remedy)
     :decline => status_in_words(db, absence, :declined)
   }
 }

@@ -134,7 +134,8 @@ pub spec fn is_to_come(db: State, piece_id: Str, today: Date) -> Bool {
 
 pub spec fn is_piece(db: State, piece: Piece) -> Bool {
   db.pieces.row(piece.id) is some(saved)
-    and saved.title == piece.title
+    and db.concerts.row(saved.concert_id)?.title == some(piece.concert)
+    and (piece.title == saved.title or piece.title == "{saved.title} ({piece.concert})")
     and saved.needed == piece.needed
     and saved.voices == piece.voices
     and concert_date(db, piece.id) == some(piece.concert_date)
@@ -151,7 +152,11 @@ pub spec fn is_told_apart(db: State, piece: Piece, today: Date) -> Bool {
       and unicode.name_key(other.title) == unicode.name_key(saved.title)
   }
 
-  if has_namesake { piece.title == "{saved.title} ({concert.title})" } else { piece.title == saved.title }
+  if has_namesake {
+    piece.title == "{saved.title} ({concert.title})"
+  } else {
+    piece.title == saved.title
+  }
 }
 
 pub spec fn are_pieces_to_come(db: State, pieces: [Piece], today: Date) -> Bool {

@@ -7,6 +7,7 @@ import ../share/makeups { Remedy }
 import ./absences
 import ./main { play }
 import ./news { mail_since, mail_to }
+import ./account { signed_in }
 import ./concerts { ConcertDetails }
 import ./desk
 import ./people { invited }
@@ -193,8 +194,8 @@ test "that holds when every day has another, of each kind" with scenarios, test_
 // ## A piece in two concerts
 
 // Adds a concert with one piece, which needs two rehearsals and has March 2 and 9. Returns its id.
-fn add_encore(sample: SampleChoir, title: Str, date: Date) -> Text {
-  concert = sample.secretary.send(Server.concerts.add(ConcertDetails { title: "Encore", date }))
+fn add_encore(sample: SampleChoir, title: Str, date: Date, name: Str = "Encore") -> Text {
+  concert = sample.secretary.send(Server.concerts.add(ConcertDetails { title: name, date }))
   piece_id = sample.secretary.send(Server.pieces.add(concert, PieceDetails {
     title,
     composer: "",
@@ -241,9 +242,10 @@ test "each is named with its concert, until the first concert is over" with scen
       == ["Ave verum", "Cantique", "Shenandoah", "Lift", "Shenandoah"]
 
     move_clock(40 * 24h)
-    expect sample.season().pieces.map(it => copy it.title) == all
+    later = SampleChoir { ..copy sample, secretary: signed_in("secretary") }
+    expect later.season().pieces.map(it => copy it.title) == all
     move_clock(24h)  // to April 11
-    expect sample.season().pieces.map(it => copy it.title) == ["Shenandoah"]
+    expect later.season().pieces.map(it => copy it.title) == ["Shenandoah"]
   })
 }
 
@@ -268,6 +270,31 @@ test "no screen or email has a bare title that two counted pieces share" with sc
       is_shared = title.trim().equals_no_case_ascii(it)
       expect concerts_named.has(none) != is_shared
         and concerts_named.size == if is_shared { 2 } else { 1 }
+    }
+  })
+}
+
+test "a title with its concert fits on a phone" with scenarios, test_tabs {
+  set_time_limit(2m)
+  play(() => {
+    sample = SampleChoir()
+    title = "How Lovely Is Thy Dwelling Place, Op. 45"
+    _ = add_encore(sample, title, date_of(4, 17))
+    id = add_encore(sample, title, date_of(4, 24), name: "Summer Festival")
+    sample.add_morning(9)
+    later = sample.season().rehearsals.last_where(it => it.program.has(id)) else never
+    sample.ann.send(Server.absences.ask(sample.ann_id, [later.pick()], [], "Flu"))
+    tab = sample.secretary.open_tab("/desk")
+    tab.resize(390, 800)
+    for address in [
+      "/desk",
+      "/desk/{sample.ann_id}/{later.id}",
+      "/rehearsals/programs",
+      "/singers/{sample.ann_id}",
+    ] {
+      tab.visit(address)
+      expect tab.screen().contains("{title} (Encore)")
+        and not tab.overflows_horizontally(css("html"))
     }
   })
 }

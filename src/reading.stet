@@ -17,7 +17,7 @@ pub fn season(db: State, now: Moment) -> Season {
   claim every it in result.pieces { facts.is_told_apart(db, it, result.today) }
 
   clock = db.choir.local_time(now)
-  pieces = pieces_to_come(db, clock.date)
+  pieces = named_pieces(db, clock.date)
   all = db.rehearsals.all().to_list().map(((id, saved)) => rehearsal(id, saved, clock))
   prove identical(all, facts.rehearsals(db, clock))
   var rehearsals = all.filter(
@@ -28,14 +28,33 @@ pub fn season(db: State, now: Moment) -> Season {
   Season { today: clock.date, pieces, rehearsals }
 }
 
+// The pieces that are still counted. Those that share a title are named with their concerts.
+pub fn named_pieces(db: State, today: time.Date) -> List<Piece> {
+  claim facts.are_pieces_to_come(db, result, today)
+  claim every it in result { facts.is_told_apart(db, it, today) }
+
+  keyed = pieces_to_come(db, today).map(it => (unicode.name_key(it.title), copy it))
+  keyed.map(((key, piece)) => {
+    has_namesake = keyed.any(((other_key, other)) => other_key == key and other.id != piece.id)
+    if has_namesake {
+      Piece { ..copy piece, title: "{piece.title} ({piece.concert})" }
+    } else {
+      copy piece
+    }
+  })
+}
+
 fn pieces_to_come(db: State, today: time.Date) -> List<Piece> {
   claim facts.are_pieces_to_come(db, result, today)
+  claim every it in result { db.pieces.row(it.id)?.title == some(it.title) }
 
   var pieces = List<Piece>()
   rows = db.pieces.all().to_list()
   for done, (id, saved) in rows {
     invariant every it in pieces {
-      facts.is_piece(db, it) and facts.is_to_come(db, it.id, today)
+      facts.is_piece(db, it)
+        and facts.is_to_come(db, it.id, today)
+        and db.pieces.row(it.id)?.title == some(it.title)
     }
 
     invariant every i in 0..done {

@@ -126,17 +126,17 @@ export mutation arrange(
   }
 
   save(edit db, tx.now, current.singer, remedy, for_absence: none)
-  news.tell(edit tx, current.singer.id, "Your season has changed", in_words(db, remedy))
+  news.tell(edit tx, current.singer.id, "Your season has changed", in_words(db, tx.now, remedy))
 }
 
-pub fn in_words(db: State, remedy: Remedy) -> List<Line> {
+pub fn in_words(db: State, now: Moment, remedy: Remedy) -> List<Line> {
   booked = remedy.makeups.map(id => Line {
     words: "You have a makeup on {day_of(db, id)}.",
     fact: :makeup(id, true),
   })
 
   dropped = remedy.sit_outs.map(id => Line {
-    words: "You'll sit out “{title_of(db, id)}”.",
+    words: "You'll sit out “{title_of(db, now, id)}”.",
     fact: :sit_out(id, true),
   })
 
@@ -147,8 +147,9 @@ fn day_of(db: State, id: Str) -> Text {
   dates.of_rehearsal(db, db.rehearsals.get(id) else panic("a makeup's rehearsal exists"))
 }
 
-fn title_of(db: State, id: Str) -> Text {
-  db.pieces.get(id)?.title else panic("a sit-out's piece exists")
+fn title_of(db: State, now: Moment, id: Str) -> Text {
+  counted = reading.named_pieces(db, db.choir.local_time(now).date).first_where(it => it.id == id)
+  counted?.title else db.pieces.get(id)?.title else panic("a sit-out's piece exists")
 }
 
 pub fn save(edit db: State, now: Moment, singer: Singer, remedy: Remedy, for_absence: Text?) {
@@ -170,7 +171,7 @@ pub fn save(edit db: State, now: Moment, singer: Singer, remedy: Remedy, for_abs
   for id in remedy.sit_outs {
     piece = db.pieces.get(id) else fail calls.not_found("That piece has been deleted.")
     if not piece.voices.has(singer.voice) {
-      fail calls.invalid("{singer.name} doesn't sing in {piece.title}.")
+      fail calls.invalid("{singer.name} doesn't sing in {title_of(db, now, id)}.")
     }
 
     db.sit_outs.put((singer.id, id), state.Arrangement { for_absence })
@@ -287,7 +288,7 @@ export mutation release(user: User, edit db: State, edit tx: Tx, seen: Seen<Arra
       fact: :makeup(id, false),
     }
     :sit_out(id) => Line {
-      words: "You're singing “{title_of(db, id)}” again.",
+      words: "You're singing “{title_of(db, tx.now, id)}” again.",
       fact: :sit_out(id, false),
     }
   }

@@ -101,7 +101,7 @@ view RequestLink(request: Request, page: Int, season: Season) {
         <span class="badge success">"Nothing falls short"</span>
       }
       for it in request.shortfalls key it.piece.id {
-        <span class="badge danger">"{it.piece.title}: {it.count} of {it.piece.needed}"</span>
+        <span class="badge danger titled">"{it.piece.title}: {it.count} of {it.piece.needed}"</span>
       }
     </span>
     <Icon name={icons.chevron_right} class="wide-only"/>

@@ -69,7 +69,7 @@ fn columns_for(season: Season) -> List<data_table.Column> {
   var columns = season.pieces.map(
     piece => data_table.column(piece.id, piece.title, width: 115, has_data: false)
   )
-  width = if season.rehearsals.any(it => season.shares_day(it)) { 195 } else { 115 }
+  width = if season.rehearsals.any(it => season.shares_day(it)) { 200 } else { 115 }
   columns.insert(0, data_table.column("day", "Rehearsal", sortable: false, width: width))
   columns.insert(1, data_table.column("kind", "For", width: 220, has_data: false))
   columns
@@ -79,9 +79,11 @@ view Verdict(season: Season, singers: [Singer], piece: Piece) {
   live short = singers.count(singer => singer.gap(season, piece) > 0)
 
   if @short == 0 {
-    <span class="badge success">"{piece.title}: nobody short"</span>
+    <span class="badge success titled">"{piece.title}: nobody short"</span>
   } else {
-    <span class="badge danger">"{piece.title}: {@short.with_noun("singer", "singers")} short"</span>
+    <span class="badge danger titled">
+      "{piece.title}: {@short.with_noun("singer", "singers")} short"
+    </span>
   }
 }
 

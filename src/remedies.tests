@@ -4,6 +4,7 @@ import test_tabs { css }
 import server/scenarios { wait }
 import ./desk
 import ./main { play }
+import ./news { mail_to }
 import ./people { invited, profile_for }
 import ./pieces
 import ./concerts
@@ -107,6 +108,22 @@ test "releasing a makeup keeps the absence, if its rehearsal has become a regula
     sample.answer(13, :excuse(Remedy {}))
     sample.secretary.send(Server.remedies.release(Seen.of(sample.anns_record().arrangements[0])))
     expect sample.anns_record().singer.excused == sample.ids([13])
+  })
+}
+
+test "a makeup at a rehearsal that's now regular isn't needed, and she's still expected there"
+    with scenarios, test_tabs {
+  play(() => {
+    sample = SampleChoir()
+    sample.ann_asks([9])
+    _ = mail_to("ann", () => sample.answer(9, :excuse(Remedy { makeups: sample.ids([20]) })))
+    sample.change(20, it => { it.is_optional = false })
+    expect sample.anns_gaps().is_empty()
+    tab = sample.secretary.open_tab("/desk")
+    expect tab.texts(css("#spare strong")) == ["Makeup on Sat, Mar 20"]
+    expect mail_to("ann", () => tab.click("Release Makeup on Sat, Mar 20"))
+      == "You no longer have a makeup on March 20, but you're still expected there."
+    expect sample.anns_record().arrangements.is_empty() and sample.anns_gaps().is_empty()
   })
 }
 

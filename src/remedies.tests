@@ -1,10 +1,10 @@
 import calls { Edit }
 import tasks
 import test_tabs { css }
-import server/scenarios { wait }
+import server/scenarios { checkpoint, wait }
 import ./desk
 import ./main { play }
-import ./news { mail_to }
+import ./news { mail_since, mail_to }
 import ./people { invited, profile_for }
 import ./pieces
 import ./concerts
@@ -300,4 +300,67 @@ test "Enter sends nothing from any tick box of a remedy" with scenarios, test_ta
 
     expect pressed.size == tab.count(css("[type=checkbox]"))
   })
+}
+
+// Each may change whether Ann needs her makeup on the 20th, or to sit out "Lift".
+type Turn =
+  | regular
+  | canceled
+  | for_basses
+  | no_program
+  | excused
+  | away
+  | other_makeup
+  | tenor
+  | more_lift
+
+fn take_turn(sample: SampleChoir, turn: Turn) {
+  match turn {
+    :regular => sample.change(20, it => { it.is_optional = false })
+    :canceled => sample.cancel(20)
+    :for_basses => sample.change(20, it => { it.voices = [:bass] })
+    :no_program => sample.set_program(20, [])
+    :excused | :away => if sample.anns_record().singer.is_expected(sample.rehearsal(20)) {
+      if turn is :away { sample.ann_asks_away(20, 21) } else { sample.ann_asks([20]) }
+      sample.answer(20, :excuse(Remedy {}))
+    }
+    :other_makeup => sample.arrange_for_ann(Remedy { makeups: sample.ids([13]) })
+    :tenor => sample.set_voice(sample.ann_id, :tenor)
+    :more_lift => sample.set_program(16, ["Ave verum", "Cantique", "Lift"])
+  }
+}
+
+fn expect_releases_as_shown(turns: [Turn]) {
+  sample = SampleChoir()
+  for day in [23, 25] { sample.cancel(day) }
+  (makeup, lift) = (sample.rehearsal(20).id, sample.piece_id("Lift"))
+  sample.arrange_for_ann(Remedy { makeups: [makeup], sit_outs: [lift] })
+  for turn in Set.of(turns) { take_turn(sample, turn) }
+  wait(20s)
+  since = checkpoint()
+  subjects: List<Subject> = [:makeup(makeup), :sit_out(lift)]
+  for subject in subjects {
+    is_listed = sample.secretary.send(Server.desk.spare()).any(it => it.subject == subject)
+    gaps = sample.anns_gaps()
+    sample.release_anns(subject)
+    expect is_listed == (sample.anns_gaps() == gaps)
+    wait(20s)
+  }
+
+  is_expected = sample.anns_record().singer.is_expected(sample.rehearsal(20))
+  expect mail_since(since, "ann")[0].ends_with(", but you're still expected there.") == is_expected
+}
+
+type Turns = List<Turn> where it.size <= 4
+
+test "an arrangement is listed as not needed just if releasing it costs nothing" (turns: Turns)
+    with scenarios {
+  set_time_limit(5m)
+  play(() => expect_releases_as_shown(turns))
+}
+
+test "that holds after each turn, whether or not the rehearsal is regular" with scenarios {
+  set_time_limit(2m)
+  (turn, is_regular) = (each(Turn.all), each(false, true))
+  play(() => expect_releases_as_shown(if is_regular { [turn, :regular] } else { [turn] }))
 }

@@ -62,7 +62,7 @@ Each has the answer that the app gives today.
 - An optional rehearsal on a day that the singer has asked to miss can still be booked from among the others, unless it's in granted time away. It's marked "Away that day" if an absence has been granted, and "Asked to be away" if one is only waiting, as on that request's own screen. A declined request rules nothing out, and one that's waiting does even while its rehearsal is canceled.
 - A request's screen says if the singer is expected at a makeup at another rehearsal that day. That makeup stays booked and counted.
 - Enter on a tick box sends nothing when asking, on a request, or in "Repair the gap".
-- A makeup or a sit-out stays when its absence is taken back, since another absence may rest on it. The secretary is told when it's no longer needed, and releases it. Each is judged by itself, so releasing one can make another needed again.
+- A makeup or a sit-out stays when its absence is taken back, since another absence may rest on it. The secretary is told when it's no longer needed, and releases it. That includes a makeup whose rehearsal has been made regular, and a sit-out of a piece that isn't for their voice, but never a makeup that has begun. Each is judged by itself, so releasing one can make another needed again. If the singer is still expected at a released makeup's rehearsal, the email says so.
 - A singer who can't come to a makeup asks to miss it, like any other date. Releasing the makeup deletes that request, unless it was granted. Then that rehearsal isn't suggested or booked for them again until they take it back.
 - Where pieces that are still counted share a title, each is named with its concert, as in "Shenandoah (Encore)", on screens and in emails. Case, and spaces at either end, don't make titles differ. The list of pieces under each concert has the saved title.
 - A piece stops being counted the day after its concert. A rehearsal is listed for a year, or for as long as one of its pieces is counted.

@@ -148,8 +148,10 @@ fn day_of(db: State, id: Str) -> Text {
 }
 
 fn title_of(db: State, now: Moment, id: Str) -> Text {
-  counted = reading.named_pieces(db, db.choir.local_time(now).date).first_where(it => it.id == id)
-  counted?.title else db.pieces.get(id)?.title else panic("a sit-out's piece exists")
+  counted = reading.named_pieces(db, db.choir.local_time(now).date)
+  counted.first_where(it => it.id == id)?.title
+    else db.pieces.get(id)?.title
+    else panic("a sit-out's piece exists")
 }
 
 pub fn save(edit db: State, now: Moment, singer: Singer, remedy: Remedy, for_absence: Text?) {
@@ -221,14 +223,17 @@ pub type Subject = makeup(Text) | sit_out(Text)
 // One that `is_spare` could be released, by itself, and leave the singer no shorter of anything.
 pub data Arrangement { singer_id: Text, subject: Subject, for_absence: Text?, is_spare: Bool }
 
-// Whether they could miss the makeup at no cost, or have rehearsed enough to sing the piece.
+// Whether the makeup's rehearsal is now regular, or they could miss it at no cost. Or whether
+// they've rehearsed enough to sing the piece, or it isn't for their voice.
 pub spec fn Subject.is_unneeded(self, season: Season, singer: Singer) -> Bool {
   match self {
-    :makeup(id) => singer.missing([id]) returns _ and every piece in season.pieces {
-      singer.missing([id]).gap(season, piece) <= singer.gap(season, piece)
-    }
+    :makeup(id) => (any it in season.rehearsals { it.id == id and not it.is_optional })
+      or (singer.missing([id]) returns _ and every piece in season.pieces {
+        singer.missing([id]).gap(season, piece) <= singer.gap(season, piece)
+      })
     :sit_out(id) => any piece in season.pieces {
-      piece.id == id and singer.count(season, piece) >= piece.needed
+      piece.id == id
+        and (singer.count(season, piece) >= piece.needed or not piece.voices.has(singer.voice))
     }
   }
 }
@@ -242,14 +247,15 @@ pub fn arrangements(db: State, season: Season, singer: Singer) -> List<Arrangeme
     singer_id: singer.id,
     subject: :makeup(it.id),
     for_absence: (try db.makeups.get((singer.id, it.id))).for_absence,
-    is_spare: not it.has_begun and singer.cost_of_missing(season, [it.id]).is_empty(),
+    is_spare: not it.has_begun
+      and (not it.is_optional or singer.cost_of_missing(season, [it.id]).is_empty()),
   })
 
   dropped = season.pieces.filter_map(it => Arrangement {
     singer_id: singer.id,
     subject: :sit_out(it.id),
     for_absence: (try db.sit_outs.get((singer.id, it.id))).for_absence,
-    is_spare: singer.count(season, it) >= it.needed,
+    is_spare: singer.count(season, it) >= it.needed or not it.voices.has(singer.voice),
   })
 
   booked + dropped
@@ -283,9 +289,14 @@ export mutation release(user: User, edit db: State, edit tx: Tx, seen: Seen<Arra
   }
 
   line = match current.subject {
-    :makeup(id) => Line {
-      words: "You no longer have a makeup on {day_of(db, id)}.",
-      fact: :makeup(id, false),
+    :makeup(id) => {
+      is_expected =
+        season.rehearsals.any(it => it.id == id and not it.is_optional and singer.is_expected(it))
+      but = if is_expected { ", but you're still expected there" } else { "" }
+      Line {
+        words: "You no longer have a makeup on {day_of(db, id)}{but}.",
+        fact: :makeup(id, false),
+      }
     }
     :sit_out(id) => Line {
       words: "You're singing “{title_of(db, tx.now, id)}” again.",

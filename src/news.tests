@@ -348,3 +348,53 @@ test "held-up emails don't expect a singer who is now away, or give a last day t
     expect mail_since(since, "ann") == ["Your time away from March 15 is granted."]
   })
 }
+
+// ## Every line is true when it's sent
+
+// Returns what that person is sent of the emails that `act` causes with the relay down.
+fn held_up(name: Str, act: fn()) -> List<Text> {
+  wait(20s)
+  since = checkpoint()
+  set_peer("smtp", :down)
+  act()
+  wait(1m)
+  set_peer("smtp", :ok, optional: true)
+  wait(20m)
+  mail_since(since, name)
+}
+
+test "a held-up answer doesn't expect her at a canceled rehearsal, but outlasts a new hour"
+    with scenarios {
+  play(() => {
+    (sample, is_canceled) = (SampleChoir(), each(true, false))
+    sample.ann_asks([9])
+    told = held_up("ann", () => {
+      sample.answer(9, :decline)
+      if is_canceled {
+        sample.cancel(9)
+      } else {
+        sample.change(9, it => { it.starts = hour(18) })
+      }
+    })
+
+    expect told == if is_canceled { [] } else { ["You're still expected on March 9."] }
+  })
+}
+
+test "a held-up answer leaves out a makeup that's now in her time away" with scenarios {
+  play(() => {
+    (sample, since) = (SampleChoir(), checkpoint())
+    sample.ann_asks([9])
+    set_peer("smtp", :down)
+    sample.answer(9, :excuse(Remedy { makeups: sample.ids([20]) }))
+    wait(25m)
+    set_peer("smtp", :ok)
+    sample.ann_asks_away(19, 21)
+    sample.answer(19, :excuse(Remedy {}))
+    wait(20m)
+    expect mail_since(since, "ann").sorted() == [
+      "You're excused on March 9.",
+      "Your time away from March 19 is granted.\nYou're excused through March 21.",
+    ]
+  })
+}

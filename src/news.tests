@@ -352,7 +352,7 @@ test "held-up emails don't expect a singer who is now away, or give a last day t
 // ## Every line is true when it's sent
 
 // Returns what that person is sent of the emails that `act` causes with the relay down.
-fn held_up(name: Str, act: fn()) -> List<Text> {
+pub fn held_up(name: Str, act: fn()) -> List<Text> {
   wait(20s)
   since = checkpoint()
   set_peer("smtp", :down)

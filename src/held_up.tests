@@ -1,0 +1,209 @@
+// An email can be held up for days. This changes the choir under a batch of them, and compares what
+// arrives with sentences that are worked out here, from what the screens are then sent.
+import calls { Edit, Seen }
+import server/scenarios { checkpoint, set_peer, wait }
+import ../share/makeups { Remedy }
+import ../share/season { Rehearsal, RehearsalDetails }
+import ./absences
+import ./concerts { ConcertDetails }
+import ./main { play }
+import ./news { held_up }
+import ./people { invited }
+import ./pieces { PieceDetails }
+import ./rehearsals
+import ./roster
+import ./sample_choir { SampleChoir, date_of, evening, hour, march }
+import ./time_away
+
+// What the batch says of each.
+table Day  | number: Int {
+  excused  | 9
+  released | 13
+  declined | 16
+  booked   | 20
+}
+
+type Twist =
+  | cancel(Day)
+  | for_basses(Day)
+  | earlier(Day)
+  | second_rehearsal(Day)
+  | flip_optional(Day)
+  | away(Day)
+  | delete_released
+  | move_released
+  | rename_pieces
+  | encore
+  | tenor
+  | conductor
+
+fn send_batch(sample: SampleChoir) {
+  (shenandoah, lift) = (sample.piece_id("Shenandoah"), sample.piece_id("Lift"))
+  sample.ann_asks([9, 16])
+  sample.answer(9, :excuse(Remedy { makeups: sample.ids([13, 20]), sit_outs: [shenandoah, lift] }))
+  sample.answer(16, :decline)
+  sample.release_anns(:makeup(sample.rehearsal(13).id))
+  sample.release_anns(:sit_out(lift))
+}
+
+// `ids` has each Day's rehearsal. A twist that an earlier one has ruled out is refused or skipped.
+fn twist(sample: SampleChoir, ids: [Text], what: Twist) {
+  secretary = sample.secretary
+  match what {
+    :cancel(day) => if sample.season().rehearsal(ids[Int(day)]) is some(it) {
+      secretary.send(Server.rehearsals.set_canceled(Seen.of(it), true))
+    }
+    :for_basses(day) => change(sample, ids[Int(day)], it => { it.voices = [:bass] })
+    :earlier(day) => change(sample, ids[Int(day)], it => { it.starts = hour(18) })
+    :flip_optional(day) =>
+      change(sample, ids[Int(day)], it => { it.is_optional = not it.is_optional })
+    :move_released => change(sample, ids[Int(Day.released)], it => { it.date = march(14) })
+    :delete_released => if sample.season().rehearsal(ids[Int(Day.released)]) is some(it) {
+      secretary.send(Server.rehearsals.delete(Seen.of(it)))
+    }
+    :second_rehearsal(day) => {
+      morning = RehearsalDetails {
+        ..evening(march(day.number), []),
+        starts: hour(10),
+        ends: hour(12),
+      }
+
+      _ = secretary.post_call(Server.rehearsals.add(morning, 1))
+    }
+    :away(day) => {
+      asking =
+        Server.time_away.ask(sample.ann_id, march(day.number), march(day.number), [], "Abroad")
+      if secretary.post_call(asking).status() == 200 {
+        sample.answer(day.number, :excuse(Remedy {}))
+      }
+    }
+    :rename_pieces => for it in secretary.send(Server.concerts.list())[0].pieces {
+      renamed = PieceDetails { ..copy it.details, title: "{it.details.title}!" }
+      _ = secretary.send(Server.pieces.update(it.id, Edit.of(it.details, renamed)))
+    }
+    :encore => {
+      encore = secretary.send(Server.concerts.add(ConcertDetails {
+        title: "Encore",
+        date: date_of(4, 17),
+      }))
+
+      for it in secretary.send(Server.concerts.list())[0].pieces {
+        _ = secretary.send(Server.pieces.add(encore, it.details))
+      }
+    }
+    :tenor => sample.set_voice(sample.ann_id, :tenor)
+    :conductor => sample.edit_person(sample.ann_id, it => { it.role = :conductor })
+  }
+}
+
+fn change(sample: SampleChoir, id: Str, make_edit: fn(edit RehearsalDetails)) {
+  was = sample.season().rehearsal(id)?.details() else return
+  var changed = copy was
+  make_edit(edit changed)
+  _ = sample.secretary.send(Server.rehearsals.update(id, Edit.of(was, changed)))
+}
+
+// The batch's lines as they'd be written now, without those that no longer hold. Then what the
+// twists themselves may truly have said.
+fn true_lines(sample: SampleChoir, ids: [Text], twists: [Twist]) -> (List<Text>, List<Text>) {
+  season = sample.season()
+  ann = sample.secretary.send(Server.roster.roll()).first_where(it => it.name == "Ann") else never
+  var standing = List<Text>(), others = List<Text>()
+  for day in Day.all {
+    (id, date) = (ids[Int(day)], march(day.number))
+    there = season.rehearsals.first_where(it => it.id == id and it.date == date)
+    is_shared = season.rehearsals.any(it => it.id != id and it.date == date)
+    starts = there?.starts.hour else 19
+    name: Text = if is_shared { "March {day.number} at {starts}:00" } else { "March {day.number}" }
+    match (day, there is some(it) and ann.is_expected(it)) {
+      (:excused, _) => standing.push("You're excused on {name}.")
+      (:released, false) => standing.push("You no longer have a makeup on {name}.")
+      (:released, true) =>
+        standing.push("You no longer have a makeup on {name}, but you're still expected there.")
+      (:declined, false) => {}
+      (:declined, true) => standing.push("You're still expected on {name}.")
+      (:booked, false) => others.push("Your makeup on {name} is off.")
+      (:booked, true) => {
+        standing.push("You have a makeup on {name}.")
+        others.push("Your makeup on March 20 is from {starts}:00 to 21:00, at Parish hall.")
+      }
+    }
+
+    if twists.has(:away(day)) {
+      others.push("Your time away from March {day.number} is granted.")
+      others.push("You're excused through March {day.number}.")
+    }
+  }
+
+  standing.push("You'll sit out “{season.pieces[2].title}”.")
+  if ann.has_part and ann.voice is :alto {
+    standing.push("You're singing “{season.pieces[3].title}” again.")
+  }
+
+  (standing, others)
+}
+
+fn expect_the_truth(twists: [Twist]) {
+  sample = SampleChoir()
+  ids = sample.ids(Day.all.map(it => it.number))
+  told = held_up("ann", () => {
+    send_batch(sample)
+    for it in twists { twist(sample, ids, it) }
+  })
+
+  (standing, others) = true_lines(sample, ids, twists)
+  lines = told.flat_map(it => it.lines().map(line => Text(line)))
+  expect lines.filter(it => not others.has(it)).sorted() == standing.sorted()
+}
+
+type Twists = List<Twist> where it.size <= 6
+
+test "a held-up email has each line that's still true, as it would be written now" (twists: Twists)
+    with scenarios {
+  set_time_limit(5m)
+  play(() => expect_the_truth(twists))
+}
+
+test "that holds for each twist, on every day at once" with scenarios {
+  set_time_limit(2m)
+  twists: List<Twist> = each(
+    Day.all.map(it => Twist.cancel(it)),
+    Day.all.map(it => Twist.for_basses(it)),
+    Day.all.map(it => Twist.flip_optional(it)),
+    Day.all.map(it => Twist.away(it)),
+    Day.all.flat_map(it => [Twist.earlier(it), Twist.second_rehearsal(it)]),
+    [:second_rehearsal(:released), :delete_released, :rename_pieces],
+    [:flip_optional(:released), :move_released, :encore],
+    [:tenor],
+    [:conductor],
+  )
+
+  play(() => expect_the_truth(twists))
+}
+
+test "a secretary hears only of the requests that are still waiting" with scenarios {
+  play(() => {
+    sample = SampleChoir()
+    told = held_up("secretary", () => {
+      sample.ann_asks([2, 9, 16])
+      sample.ann_asks([23])
+      for (first, last) in [(24, 25), (26, 27)] { sample.ann_asks_away(first, last) }
+      sample.ann.send(Server.absences.take_back(Seen.of(sample.anns_stretch())))
+      for day in [9, 23] { sample.answer(day, :decline) }
+    })
+
+    expect told.sorted() == ["A singer asks for time away.", "A singer asks to miss 2 rehearsals."]
+  })
+}
+
+test "someone who is no longer a secretary isn't told that a request is waiting" with scenarios {
+  play(() => {
+    (sample, (_, id)) = (SampleChoir(), invited("Di", :secretary))
+    told = held_up("di", () => {
+      sample.ann_asks([9])
+      sample.edit_person(id, it => { it.role = :conductor })
+    })
+
+    expect told.is_empty()
+  })
+}

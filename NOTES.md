@@ -42,6 +42,9 @@ Each has the answer that the app gives today.
 18. A request's line for a section agrees with that rehearsal's list of who's expected.
 19. Having asked changes nobody's count of a piece, and no number of singers expected.
 
+### Emails
+20. Every line of an email is true when it's sent.
+
 ## Other rules
 - The secretary may excuse an absence and leave a piece short. The shortfall stays on the desk until it's repaired.
 - The secretary may decline a request. The singer is then still expected, and may ask again.
@@ -69,7 +72,12 @@ Each has the answer that the app gives today.
 - Secretaries are emailed about a new request. A singer is emailed when theirs is answered or reopened, and when a makeup or a sit-out is arranged or released. No email has a reason or a reply in it, and nobody is emailed about what they did themselves.
 - A singer who has a makeup is emailed once for each change to its rehearsal that stops them being expected there, makes them expected again, or alters its hours or place while they're expected. The email gives the day, and says that the makeup is off, or gives its hours and place. The rehearsal has to be still to come, before the change or after it. No other change to the schedule sends mail.
 - Makeups, absences and offers stay when only a rehearsal's hours change.
-- A singer's email leaves out whatever has been undone by the time that it's sent, and isn't sent if that's all of it.
+- An email is worded when it's sent, with the hours and titles as they are then. It leaves out whatever has been undone, and isn't sent if that's all of it. Its subject goes by the first line that's left.
+  - "You're still expected" and "You have a makeup" go only if the singer is expected there, which includes a rehearsal that has since begun. A line that's left out isn't sent later, even if it becomes true again.
+  - No line frees a singer from a day and a starting time at which they're expected at another rehearsal, such as one that replaces it.
+  - A makeup that's off or released keeps its old day in the email, if its rehearsal has since been moved or deleted.
+  - A line about a piece goes only while that's counted, and "You're singing … again" only if it's for the singer's voice.
+  - A secretary is told only of the dates that are still waiting, and only if they're still a secretary.
 - Someone who is let in has been singing since that day, unless the secretary gives another date. After that, a blank "Singing since" keeps their earlier date in a second invitation, or with any change of role or voice, such as giving a part back. Clearing it with no such change means today. The form says which it will be.
 - Bringing back someone who had left excuses them from each rehearsal that began in between, with no email, even if time away covers it too. The secretary can take those absences back.
 - Each date that a singer ticks is a request of its own. One leaves the desk while its rehearsal is canceled, or its singer is marked as having left.

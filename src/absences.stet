@@ -119,8 +119,7 @@ export mutation ask(
     db.notes.put((singer_id, pick.id), Private(singer_id, Note { reason }))
   }
 
-  count = missed.size.with_noun("rehearsal", "rehearsals")
-  news.tell_secretaries(edit tx, "A request is waiting", "A singer asks to miss {count}.")
+  news.tell_secretaries(edit tx, :asks(singer_id, missed.map(it => copy it.id)))
 }
 
 // The ids of the rehearsals that haven't been moved or deleted since they were ticked.

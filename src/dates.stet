@@ -7,12 +7,16 @@ pub fn in_words(date: time.Date) -> Text { "{time.month_names[date.month - 1]} {
 
 // As in "March 9", or "March 9 at 10:00" if that day has another, canceled or not.
 pub fn of_rehearsal(db: State, saved: Rehearsal) -> Text {
-  is_shared = db.rehearsals.count_by(it => it.date, saved.date) > 1
-  if is_shared { with_time(saved.date, saved.starts) } else { in_words(saved.date) }
+  of_slot(
+    saved.date,
+    saved.starts,
+    is_shared: db.rehearsals.count_by(it => it.date, saved.date) > 1,
+  )
 }
 
-fn with_time(date: time.Date, starts: time.TimeOfDay) -> Text {
-  "{in_words(date)} at {on_the_clock(starts)}"
+// The same, for one that may no longer be there.
+pub fn of_slot(date: time.Date, starts: time.TimeOfDay, is_shared: Bool) -> Text {
+  if is_shared { "{in_words(date)} at {on_the_clock(starts)}" } else { in_words(date) }
 }
 
 // As in "09:30".

@@ -12,10 +12,9 @@ import ../share/values { Reply, Status, Voice }
 import ./absences
 import ./absences { Absence }
 import ./access
-import ./dates
 import ./facts
 import ./lemmas
-import ./news { Line }
+import ./news { Fact }
 import ./reading
 import ./remedies
 import ./remedies { Arrangement, Outlook, Tally }
@@ -304,50 +303,20 @@ export mutation answer(
     :decline => set_status(edit db, case.absence, :declined, reply)
   }
 
-  news.tell(
-    edit tx,
-    case.absence.singer_id,
-    "Your request has an answer",
-    in_words(db, tx.now, case.absence, given),
-  )
+  told = match given {
+    :excuse(remedy) => news_of(case.absence, :excused) + remedies.news_of(remedy)
+    :decline => news_of(case.absence, :declined)
+  }
+
+  news.tell(edit tx, case.absence.singer_id, told)
 }
 
-fn in_words(db: State, now: Moment, absence: Absence, given: Answer) -> List<Line> {
-  match given {
-    :excuse(remedy) => status_in_words(db, absence, :excused) + remedies.in_words(db, now, remedy)
-    :decline => status_in_words(db, absence, :declined)
-  }
-}
-
-fn status_in_words(db: State, absence: Absence, status: Status) -> List<Line> {
-  days = absence.stretch else {
-    day = dates.of_rehearsal(
-      db,
-      db.rehearsals.get(absence.id) else panic("a request's rehearsal exists"),
-    )
-    words: Text = match status {
-      :waiting => "The secretary is looking again at your request for {day}."
-      :excused => "You're excused on {day}."
-      :declined => "You're still expected on {day}."
-    }
-
-    return [Line { words, fact: :request(absence.id, status) }]
-  }
+fn news_of(absence: Absence, status: Status) -> List<Fact> {
+  days = absence.stretch else return [:request(absence.id, status)]
+  if status is not :excused { return [:stretch(absence.id, status)] }
 
   // The last day has a line of its own, so that the answer is still sent if that day has moved.
-  from = "time away from {dates.in_words(days.first)}"
-  fact: news.Fact = :stretch(absence.id, status)
-  match status {
-    :waiting => [Line { words: "The secretary is looking again at your {from}.", fact }]
-    :declined => [Line { words: "Your {from} is declined.", fact }]
-    :excused => [
-      Line { words: "Your {from} is granted.", fact },
-      Line {
-        words: "You're excused through {dates.in_words(days.last)}.",
-        fact: :away_through(absence.id, days.last),
-      },
-    ]
-  }
+  [:stretch(absence.id, status), :away_through(absence.id, days.last)]
 }
 
 // Puts an answered request back on the desk.
@@ -360,8 +329,7 @@ export mutation reopen(user: User, edit db: State, edit tx: Tx, seen: Seen<Absen
   }
 
   set_status(edit db, absence, :waiting, "")
-  lines = status_in_words(db, absence, :waiting)
-  news.tell(edit tx, absence.singer_id, "Your request was reopened", lines)
+  news.tell(edit tx, absence.singer_id, news_of(absence, :waiting))
 }
 
 fn current_case(db: State, user: User, now: Moment, seen: Absence) -> Case {

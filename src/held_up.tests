@@ -207,3 +207,70 @@ test "someone who is no longer a secretary isn't told that a request is waiting"
     expect told.is_empty()
   })
 }
+
+test "a held-up email doesn't keep her from a rehearsal that has replaced the one it's about"
+    with scenarios {
+  play(() => {
+    sample = SampleChoir()
+    sample.ann_asks([9])
+    told = held_up("ann", () => {
+      sample.answer(9, :excuse(Remedy { makeups: sample.ids([20]) }))
+      first = sample.rehearsal(20).id
+      for day in [9, 20] {
+        sample.cancel(day)
+        sample.secretary.send(Server.rehearsals.add(sample.rehearsal(day).details(), 1))
+      }
+
+      sample.release_anns(:makeup(first))
+      second = sample.season().rehearsals.first_where(it => it.date == march(20) and it.id != first)
+        else never
+      sample.arrange_for_ann(Remedy { makeups: [second.id] })
+    })
+
+    expect told == ["You have a makeup on March 20 at 19:00."]
+  })
+}
+
+test "new hours for a makeup aren't sent once it's released, even if she's still expected"
+    with scenarios {
+  play(() => {
+    sample = SampleChoir()
+    sample.arrange_for_ann(Remedy { makeups: sample.ids([20]) })
+    told = held_up("ann", () => {
+      sample.change(20, it => { (it.starts, it.is_optional) = (hour(18), false) })
+      sample.release_anns(:makeup(sample.rehearsal(20).id))
+    })
+
+    expect told == ["You no longer have a makeup on March 20, but you're still expected there."]
+  })
+}
+
+test "the subject goes by the lines that are left" with scenarios {
+  play(() => {
+    (sample, since, is_taken_back) = (SampleChoir(), checkpoint(), each(false, true))
+    sample.ann_asks([9])
+    _ = held_up("ann", () => {
+      sample.answer(9, :excuse(Remedy { makeups: sample.ids([20]) }))
+      if is_taken_back {
+        sample.ann.send(Server.absences.take_back(Seen.of(sample.anns_record().absences[0])))
+      }
+    })
+
+    expect since.outgoing_calls("MAIL ann@example.com").map(it => it.header("Subject"))
+      == [if is_taken_back { "Your season has changed" } else { "Your request has an answer" }]
+  })
+}
+
+test "nothing is said about singing a piece once its concert is over" with scenarios {
+  play(() => {
+    sample = SampleChoir()
+    told = held_up("ann", () => {
+      send_batch(sample)
+      spring = copy sample.secretary.send(Server.concerts.list())[0].concert
+      over = ConcertDetails { ..copy spring.details, date: date_of(2, 28) }
+      _ = sample.secretary.send(Server.concerts.update(spring.id, Edit.of(spring.details, over)))
+    })
+
+    expect told.size == 3 and not told.join("").contains("“")
+  })
+}

@@ -10,7 +10,8 @@ import server/mail
 import ../share/season { Rehearsal }
 import ../share/values { Status }
 import ./mail_settings
-import ./reading
+import ./news_wording { Reader }
+import ./roles
 import ./roles { Role }
 import ./state { database, State }
 
@@ -23,8 +24,8 @@ pub fn Meeting.of(rehearsal: Rehearsal) -> Meeting {
   Meeting { date, starts, ends, place }
 }
 
-// What a singer is told about their own plans. Each case has the id of a rehearsal, a piece or a
-// stretch.
+// What a singer is told about their own plans, or a secretary about a singer's request. Each case
+// has the id of a rehearsal, a piece or a stretch.
 pub type Fact =
   | request(Text, Status)
   | makeup(Text, is_booked: Bool)
@@ -33,50 +34,29 @@ pub type Fact =
   | called_off(Text)
   | stretch(Text, Status)
   | away_through(Text, time.Date)
+  | asks(singer_id: Text, ids: List<Text>)
+  | asks_away(singer_id: Text, id: Text)
 
 pub Fact is Json
 
-fn Fact.is_true(self, db: State, now: Moment, singer_id: Str) -> Bool {
+// For an email that begins with it.
+fn Fact.subject(self) -> Str {
   match self {
-    :request(id, status) => db.absences.get((singer_id, id))?.status == status
-      and not (status is :declined and is_away(db, singer_id, id))
-    :makeup(id, true) =>
-      db.makeups.has((singer_id, id)) and call_to(db, now, singer_id, id) is not none
-    :makeup(id, false) => not db.makeups.has((singer_id, id))
-    :sit_out(id, is_out) => db.sit_outs.has((singer_id, id)) == is_out
-    :expected(id, meeting) => call_to(db, now, singer_id, id) == meeting
-      and db.absences.get((singer_id, id))?.status is not some(:excused)
-      and not is_away(db, singer_id, id)
-    :called_off(id) => call_to(db, now, singer_id, id) is none
-    :stretch(id, status) => db.stretches.get((singer_id, id))?.status == status
-    :away_through(id, last) => db.stretches.get((singer_id, id)) is some(it)
-      and it.status is :excused
-      and it.days.last == last
+    :request(_, :waiting) | :stretch(_, :waiting) => "Your request was reopened"
+    :request(_, _) | :stretch(_, _) | :away_through(_, _) => "Your request has an answer"
+    :makeup(_, _) | :sit_out(_, _) => "Your season has changed"
+    :expected(_, _) | :called_off(_) => "Your makeup has changed"
+    :asks(_, _) | :asks_away(_, _) => "A request is waiting"
   }
 }
 
-// Whether the rehearsal is in their granted time away.
-fn is_away(db: State, singer_id: Str, id: Str) -> Bool {
-  db.rehearsals.get(id) is some(it) and db.has_stretch_on(singer_id, it.date, :excused)
-}
+// A letter that has to be tried again can arrive after later changes. So a line has no words until
+// it's sent. `was` is for a rehearsal that may have been moved or deleted by then.
+pub data Line { fact: Fact, was: Meeting? = none }
+pub Line is Json { removed = ["words"] }
 
-// Returns none unless the singer is called to that rehearsal.
-fn call_to(db: State, now: Moment, singer_id: Str, id: Str) -> Meeting? {
-  rehearsal = reading.rehearsal(id, try db.rehearsals.get(id), db.choir.local_time(now))
-  if (try reading.singer(db, singer_id)).is_called(rehearsal) {
-    Meeting.of(rehearsal)
-  } else {
-    none
-  }
-}
-
-// A letter that has to be tried again can arrive after later ones. So each line has the fact that
-// it reports, and is left out once that has stopped being true.
-pub data Line { words: Text, fact: Fact }
-pub Line is Json
-
-// `text` is sent however late it is.
-data Letter { member_id: Text, subject: Text, text: Text = "", lines: List<Line> = [] }
+// Only a letter from an earlier release has `subject` and `text`.
+data Letter { member_id: Text, subject: Text = "", text: Text = "", lines: List<Line> = [] }
 Letter is Json { is_saved = true }
 
 data Outbox {}
@@ -91,13 +71,13 @@ fn post(edit tx: Tx, take letter: Letter) {
   if letter.member_id != tx.user_id { Outbox {}.add(edit tx, letter.member_id, letter) }
 }
 
-pub fn tell(edit tx: Tx, singer_id: Str, subject: Str, lines: [Line]) {
-  post(edit tx, Letter { member_id: singer_id, subject, lines })
+pub fn tell(edit tx: Tx, singer_id: Str, facts: [Fact], was: Meeting? = none) {
+  post(edit tx, Letter { member_id: singer_id, lines: facts.map(fact => Line { fact, was }) })
 }
 
-pub fn tell_secretaries(edit tx: Tx, subject: Str, text: Str) {
+pub fn tell_secretaries(edit tx: Tx, fact: Fact) {
   secretaries = tx.members.list().items.filter(it => it.role == Role.secretary.rank())
-  for it in secretaries { post(edit tx, Letter { member_id: it.id, subject, text }) }
+  for it in secretaries { tell(edit tx, it.id, [copy fact]) }
 }
 
 // Runs until the server stops. Each person's letters go one at a time, so that none is overtaken
@@ -111,9 +91,11 @@ pub fn send_letters() {
 fn send(job: jobs.Job<Letter>) {
   letter = job.value
   member = database.members().get(letter.member_id) else return
+  reader = Reader { id: member.id, role: roles.with_rank(member.role), now: Clock.now() }
   db = database.state()
-  still_true = letter.lines.filter(it => it.fact.is_true(db, Clock.now(), member.id))
-  text = letter.text + still_true.map(it => copy it.words).join("\n")
+  still_true =
+    letter.lines.filter_map(it => (Text(it.fact.subject()), try reader.words_for(db, it)))
+  text = letter.text + still_true.map(it => copy it.1).join("\n")
   if member.disabled or text.is_empty() { return }
 
   mailer = mail_settings.mailer()
@@ -122,7 +104,7 @@ fn send(job: jobs.Job<Letter>) {
   email = smtp.Mail {
     sender: smtp.Mailbox { name: "", address: mailer.sender },
     to: [smtp.Mailbox { name: "", address }],
-    subject: letter.subject,
+    subject: still_true.first()?.0 else letter.subject,
     text: "{text}\n\n{mail_settings.site_url()}\n",
   }
 

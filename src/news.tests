@@ -398,3 +398,8 @@ test "a held-up answer leaves out a makeup that's now in her time away" with sce
     ]
   })
 }
+
+test "a letter that an earlier release saved can still be read" {
+  saved = `{"member_id":"ann","subject":"Hi","text":"","lines":[{"words":"Old","fact":{"called_off":"id"}}]}`
+  expect json.decode<Letter>(saved).lines == [Line { fact: :called_off("id") }]
+}

@@ -11,7 +11,7 @@ import ./access
 import ./dates
 import ./facts
 import ./lemmas
-import ./news { Line, Meeting }
+import ./news { Fact, Meeting }
 import ./reading
 import ./state { State }
 
@@ -126,32 +126,12 @@ export mutation arrange(
   }
 
   save(edit db, tx.now, current.singer, remedy, for_absence: none)
-  news.tell(edit tx, current.singer.id, "Your season has changed", in_words(db, tx.now, remedy))
+  news.tell(edit tx, current.singer.id, news_of(remedy))
 }
 
-pub fn in_words(db: State, now: Moment, remedy: Remedy) -> List<Line> {
-  booked = remedy.makeups.map(id => Line {
-    words: "You have a makeup on {day_of(db, id)}.",
-    fact: :makeup(id, true),
-  })
-
-  dropped = remedy.sit_outs.map(id => Line {
-    words: "You'll sit out “{title_of(db, now, id)}”.",
-    fact: :sit_out(id, true),
-  })
-
-  booked + dropped
-}
-
-fn day_of(db: State, id: Str) -> Text {
-  dates.of_rehearsal(db, db.rehearsals.get(id) else panic("a makeup's rehearsal exists"))
-}
-
-fn title_of(db: State, now: Moment, id: Str) -> Text {
-  counted = reading.named_pieces(db, db.choir.local_time(now).date)
-  counted.first_where(it => it.id == id)?.title
-    else db.pieces.get(id)?.title
-    else panic("a sit-out's piece exists")
+pub fn news_of(remedy: Remedy) -> List<Fact> {
+  remedy.makeups.map(id => Fact.makeup(id, true))
+    + remedy.sit_outs.map(id => Fact.sit_out(id, true))
 }
 
 pub fn save(edit db: State, now: Moment, singer: Singer, remedy: Remedy, for_absence: Text?) {
@@ -173,7 +153,9 @@ pub fn save(edit db: State, now: Moment, singer: Singer, remedy: Remedy, for_abs
   for id in remedy.sit_outs {
     piece = db.pieces.get(id) else fail calls.not_found("That piece has been deleted.")
     if not piece.voices.has(singer.voice) {
-      fail calls.invalid("{singer.name} doesn't sing in {title_of(db, now, id)}.")
+      counted = reading.named_pieces(db, db.choir.local_time(now).date)
+      title = counted.first_where(it => it.id == id)?.title else piece.title
+      fail calls.invalid("{singer.name} doesn't sing in {title}.")
     }
 
     db.sit_outs.put((singer.id, id), state.Arrangement { for_absence })
@@ -192,27 +174,15 @@ pub fn tell_of_change(db: State, edit tx: Tx, was: Rehearsal) {
 
     // `singer` shows time away only where they're called now, so it can't speak for `was`.
     if db.has_stretch_on(singer_id, was.date, :excused) { continue }
-    line = match (singer.is_expected(was), singer.is_expected(changed)) {
+    fact: Fact = match (singer.is_expected(was), singer.is_expected(changed)) {
       (false, false) => continue
       (true, true) if Meeting.of(was) == Meeting.of(changed) => continue
-      (_, true) => Line {
-        words: when_and_where(changed),
-        fact: :expected(was.id, Meeting.of(changed)),
-      }
-      (true, false) => Line {
-        words: "Your makeup on {dates.of_rehearsal(db, saved)} is off.",
-        fact: :called_off(was.id),
-      }
+      (_, true) => :expected(was.id, Meeting.of(changed))
+      (true, false) => :called_off(was.id)
     }
 
-    news.tell(edit tx, singer_id, "Your makeup has changed", [line])
+    news.tell(edit tx, singer_id, [fact], was: Meeting.of(changed))
   }
-}
-
-fn when_and_where(makeup: Rehearsal) -> Text {
-  hours = "from {dates.on_the_clock(makeup.starts)} to {dates.on_the_clock(makeup.ends)}"
-  place: Text = if makeup.place.is_blank() { "with no place given" } else { "at {makeup.place}" }
-  "Your makeup on {dates.in_words(makeup.date)} is {hours}, {place}."
 }
 
 // ## Releasing one
@@ -288,23 +258,15 @@ export mutation release(user: User, edit db: State, edit tx: Tx, seen: Seen<Arra
     lemmas.release_is_harmless(db, old db, season, clock, singer, current.subject)
   }
 
-  line = match current.subject {
-    :makeup(id) => {
-      is_expected =
-        season.rehearsals.any(it => it.id == id and not it.is_optional and singer.is_expected(it))
-      but = if is_expected { ", but you're still expected there" } else { "" }
-      Line {
-        words: "You no longer have a makeup on {day_of(db, id)}{but}.",
-        fact: :makeup(id, false),
-      }
-    }
-    :sit_out(id) => Line {
-      words: "You're singing “{title_of(db, tx.now, id)}” again.",
-      fact: :sit_out(id, false),
-    }
+  match current.subject {
+    :makeup(id) => news.tell(
+      edit tx,
+      singer.id,
+      [:makeup(id, false)],
+      was: season.rehearsal(id).map(it => Meeting.of(it)),
+    )
+    :sit_out(id) => news.tell(edit tx, singer.id, [:sit_out(id, false)])
   }
-
-  news.tell(edit tx, singer.id, "Your season has changed", [line])
 }
 
 fn remove(edit db: State, singer_id: Str, subject: Subject) {

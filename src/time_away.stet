@@ -53,7 +53,7 @@ export mutation ask(
   if declined is some((id, _)) { db.remove_stretch((singer_id, id)) }
   proof lemmas.attendance_is_kept(db, old db)
 
-  news.tell_secretaries(edit tx, "A request is waiting", "A singer asks for time away.")
+  news.tell_secretaries(edit tx, :asks_away(singer_id, key.1))
 }
 
 // The stretch keeps its answer, and nobody is emailed.

@@ -87,27 +87,44 @@ test "nobody else can tell that time away is waiting" with scenarios {
   })
 }
 
-// Only the longer one has the optional 8th, the basses' 17th and the canceled 18th in it. Nothing
-// falls short and the 27th is off, or these Cases would be too big to replay.
+// Only the longer one has the optional 8th, the basses' 17th and the canceled 18th in it.
+fn grant_either(edit worlds: two_worlds.Worlds, sample: SampleChoir) {
+  (conductor, _) = invited("Cy", :conductor)
+  for details in [
+    evening(march(8), [], is_optional: true),
+    evening(march(17), [], voices: [:bass]),
+    evening(march(18), []),
+  ] {
+    sample.secretary.send(Server.rehearsals.add(details, 1))
+  }
+
+  sample.cancel(18)
+  _ = worlds.secretly_either(
+    owner: sample.ann,
+    outsiders: [conductor, sample.bo, anonymous()],
+    () => grant_time_away(sample, 8, 18, "A hospital stay", "Get well soon"),
+    () => grant_time_away(sample, 9, 16, "Another choir's tour", "Traitor"),
+  )
+}
+
+// Nothing falls short and the 27th is off, or these Cases would be too big to replay.
 test "nobody else can tell a granted stretch's days, reason or reply" with scenarios {
   set_time_limit(5m)
   two_worlds.run(play, worlds => {
-    (sample, (conductor, _)) = (choir_with_one_piece(needed: 1), invited("Cy", :conductor))
-    for details in [
-      evening(march(8), [], is_optional: true),
-      evening(march(17), [], voices: [:bass]),
-      evening(march(18), []),
-    ] {
-      sample.secretary.send(Server.rehearsals.add(details, 1))
-    }
+    sample = choir_with_one_piece(needed: 1)
+    sample.cancel(27)
+    grant_either(edit worlds, sample)
+  })
+}
 
-    for day in [18, 27] { sample.cancel(day) }
-    _ = worlds.secretly_either(
-      owner: sample.ann,
-      outsiders: [conductor, sample.bo, anonymous()],
-      () => grant_time_away(sample, 8, 18, "A hospital stay", "Get well soon"),
-      () => grant_time_away(sample, 9, 16, "Another choir's tour", "Traitor"),
-    )
+// So here the outsiders try every route but the answer, which only the test above replays.
+test "nor can they when the stretch has a shortfall and a suggestion" with scenarios {
+  set_time_limit(5m)
+  two_worlds.run(play, except: ["POST /_calls/desk/answer"], scene: worlds => {
+    sample = choir_with_one_piece()
+    grant_either(edit worlds, sample)
+    expect sample.anns_gaps() == ["Lift 2"]
+    expect sample.anns_outlook().suggestions.map(it => it.date) == [march(27)]
   })
 }
 

@@ -82,6 +82,8 @@ spec fn Case.is_from(self, db: State, singer_id: Str) -> Bool {
       db.stretches.row((singer_id, @absence.id)) is some(saved)
         and saved.status is :waiting
         and saved.days == days
+    } else {
+      db.absences.row((singer_id, @absence.id))?.status == some(:waiting)
     })
     and every it in @rehearsals { facts.calls_as_saved(db, it) }
 }
@@ -337,6 +339,8 @@ fn current_case(db: State, user: User, now: Moment, seen: Absence) -> Case {
   claim if succeeds {
     result.is_accurate(db, clock.date) and result.has_true_lines(db)
   }
+
+  claim if succeeds { result.is_from(db, seen.singer_id) }
 
   singer = access.singer(db, user, seen.singer_id)
   absence = absences.get(db, user, seen.singer_id, seen.id)

@@ -171,7 +171,8 @@ pub proof fn release_is_harmless(
   }
 }
 
-// Losing a makeup is no worse than missing it, and a sit-out has no bearing on a count.
+// Losing a makeup is no worse than missing it. At a regular rehearsal it has no bearing on a count,
+// and nor has a sit-out.
 proof fn count_after_release(
   after: State,
   before: State,
@@ -182,8 +183,9 @@ proof fn count_after_release(
   require subject.is_all_they_lose(after, before, singer_id)
 
   claim facts.count(after, singer_id, piece_id, []) >= match subject {
-    :makeup(id) => facts.count(before, singer_id, piece_id, [id])
-    :sit_out(_) => facts.count(before, singer_id, piece_id, [])
+    :makeup(id) if before.rehearsals.row(id)?.is_optional != false =>
+      facts.count(before, singer_id, piece_id, [id])
+    else => facts.count(before, singer_id, piece_id, [])
   }
 }
 

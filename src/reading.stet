@@ -212,6 +212,11 @@ pub fn singers(db: State) -> List<Singer> {
 pub fn roll(db: State) -> List<Singer> {
   claim every it in result { facts.is_as_saved(db, it) }
   claim result.map(it => it.id) == facts.roll(db)
+  claim every id: Text {
+    if facts.is_on_roll(db, id) {
+      any it in result { it.id == id }
+    }
+  }
 
   ids = db.people.all().keys()
   all = ids.filter_map(id => on_roll(db, id))

@@ -271,9 +271,6 @@ export mutation release(user: User, edit db: State, edit tx: Tx, seen: Seen<Arra
 
 fn remove(edit db: State, singer_id: Str, subject: Subject) {
   claim subject.is_all_they_lose(db, old db, singer_id)
-  claim every id: Text {
-    facts.is_excused(db, singer_id, id) == facts.is_excused(old db, singer_id, id)
-  }
 
   match subject {
     :makeup(id) => {
@@ -297,6 +294,9 @@ pub spec fn Subject.is_all_they_lose(self, after: State, before: State, singer_i
     and identical(after.pieces, before.pieces)
     and identical(after.rehearsals, before.rehearsals)
     and identical(after.stretches, before.stretches)
+    and (every id: Text {
+      facts.is_excused(after, singer_id, id) == facts.is_excused(before, singer_id, id)
+    })
     and (every id: Text {
       self == :makeup(id)
         or (identical(after.makeups.row((singer_id, id)), before.makeups.row((singer_id, id)))

@@ -15,6 +15,11 @@ data Member { singer: Singer, waiting: List<Text> }
 
 fn members(db: State) -> List<Member> {
   claim is_choir(db, result)
+  claim every id: Text {
+    if facts.is_on_roll(db, id) {
+      any it in result { it.singer.id == id }
+    }
+  }
 
   reading.roll(db).map(it => Member { singer: it, waiting: reading.waiting(db, it.id) })
 }
@@ -71,9 +76,11 @@ pub fn headcounts(db: State, singer_id: Str, missed: [Rehearsal]) -> List<Headco
   singer = reading.singer(db, singer_id) else panic("only a singer's request can be opened")
   choir = members(db)
   prove every it in missed {
-    facts.is_headcount(db, singer_id, count_section(choir, singer, it))
+    if singer.voice_at(it) is not none {
+      facts.is_headcount(db, singer_id, count_section(choir, singer, it))
+    }
   } by {
-    section_agrees(db, choir, singer, it)
+    if singer.voice_at(it) is not none { section_agrees(db, choir, singer, it) }
   }
 
   missed.filter(it => not it.is_optional).map(it => count_section(choir, singer, it))
@@ -148,6 +155,7 @@ proof fn counts_agree(
 
 proof fn section_agrees(db: State, choir: [Member], singer: Singer, rehearsal: Rehearsal) {
   require is_choir(db, choir), facts.is_singer(db, singer), facts.calls_as_saved(db, rehearsal)
+  require singer.voice_at(rehearsal) is not none
 
   claim facts.is_headcount(db, singer.id, count_section(choir, singer, rehearsal))
 

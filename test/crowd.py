@@ -77,6 +77,7 @@ def send_everyone_away():
         assert asked_counts() == [121 - sum(granted.values())] * 40
         call("desk/answer", seen=case, given={"excuse": {"makeups": [], "sit_outs": []}}, reply="")
     assert read_desk() == [] and all(len(it["excused"]) == 40 for it in call("roster/singers"))
+    assert [len(it["excused"]) for it in call("roster/roll")] == [40] * 120
 
 
 def print_costs(most_bytes):

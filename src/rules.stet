@@ -26,7 +26,11 @@ pub State is saved_state.Stored {
     is_secretary = tx.role >= Role.secretary.rank()
 
     only_joins = people.all_changes(before.people, (id, old_row, person) => {
-      id == tx.user_id and old_row is none and person is some(newcomer) and newcomer.seat is none
+      id == tx.user_id
+        and old_row is none
+        and person is some(newcomer)
+        and newcomer.seat is none
+        and newcomer.lost_seat is none
     })
 
     kept_parts = tx.keeps_rule("only the secretary gives out parts", is_secretary or only_joins)

@@ -94,6 +94,8 @@ test "only the secretary gives out parts" {
   expect is_only_for_sue(db => db.people.put("di", Person { name: "Di" }))
   expect is_only_for_sue(db => seat(edit db, "ann", :tenor))
   expect not is_allowed("di", db => seat(edit db, "di", :tenor))
+  former = Person { name: "Di", lost_seat: Seat { voice: :tenor, since: march(1) } }
+  expect not is_allowed("di", db => db.people.put("di", former))
 }
 
 test "only the secretary takes a part away" {

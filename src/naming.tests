@@ -28,18 +28,13 @@ fn keep_ann_busy(sample: SampleChoir) {
   sample.ann_asks_away(24, 26)
 }
 
-// All that's shown, with the names of the controls, on each screen that's about the season.
-fn every_screen(sample: SampleChoir) -> Text {
+// All that's shown, with the names of the controls, on each screen that's about the season. The two
+// with tables need Chromium, which is too slow for hundreds of runs.
+fn every_screen(sample: SampleChoir, with_tables: Bool = true) -> Text {
   season = "/singers/{sample.ann_id}"
   requests = sample.requests().map(it => "/desk/{sample.ann_id}/{it.absence.id}")
-  others = [
-    "/desk",
-    "/readiness",
-    "/rehearsals",
-    "/rehearsals/programs",
-    "/rehearsals/{sample.rehearsal(9).id}",
-    season,
-  ]
+  var others: List<Text> = ["/desk", "/rehearsals", "/rehearsals/{sample.rehearsal(9).id}", season]
+  if with_tables { others += ["/readiness", "/rehearsals/programs"] }
   (office, own) = (sample.secretary.open_tab("/"), sample.ann.open_tab(season))
   var shown = own.screen()
   for target in ["Ask to miss a date", css("[name=missed] .choice:last-of-type input")] {
@@ -139,7 +134,7 @@ fn refusal(call: fn() fails CallError) -> Text {
   panic("it wasn't refused")
 }
 
-fn expect_times_just_where_needed(lates: [Late]) {
+fn expect_times_just_where_needed(lates: [Late], with_tables: Bool = true) {
   (sample, since) = (SampleChoir(), checkpoint())
   shared = Day.all.filter(day => lates.any(it => it.day == day))
   for day in shared {
@@ -147,7 +142,7 @@ fn expect_times_just_where_needed(lates: [Late]) {
   }
 
   keep_ann_busy(sample)
-  shown = every_screen(sample)
+  shown = every_screen(sample, with_tables)
 
   var told = [
     refusal(() => sample.ann_asks([2])),
@@ -182,13 +177,15 @@ test "a rehearsal's date comes with its starting time just when the day has anot
   lates: List<Late>,
 ) with scenarios, test_tabs {
   set_time_limit(5m)
-  play(() => expect_times_just_where_needed(lates))
+  play(() => expect_times_just_where_needed(lates, with_tables: false))
 }
 
-test "that holds when every day has another, of each kind" with scenarios, test_tabs {
+test "that holds in the tables too, when all or some of the days have another of each kind"
+    with scenarios, test_tabs {
   set_time_limit(2m)
   kind = each(Kind.all)
-  play(() => expect_times_just_where_needed(Day.all.map(day => Late { day, kind })))
+  shared: List<Day> = if kind is :regular | :canceled { Day.all } else { [:ninth, :twentieth] }
+  play(() => expect_times_just_where_needed(shared.map(day => Late { day, kind })))
 }
 
 // ## A piece in two concerts

@@ -99,14 +99,16 @@ export query outlook(user: User, db: State, now: Now, singer_id: Text) -> Outloo
 
   (singer, season) = (access.singer(db, user, singer_id), reading.season(db, now))
   proof lemmas.counts_agree(db, season, clock, singer, singer, [])
+  short = singer.short_pieces(season)
+  prove every id: Text {
+    if facts.is_to_come(db, id, clock.date) and facts.gap(db, singer_id, id, []) > 0 {
+      any piece in short { piece.id == id }
+    }
+  }
+
   requested = reading.requested(db, singer_id)
-  found = Outlook(
-    season,
-    singer,
-    makeups.days_asked(season, singer, requested),
-    requested.away,
-    singer.short_pieces(season),
-  )
+  found =
+    Outlook(season, singer, makeups.days_asked(season, singer, requested), requested.away, short)
   proof lemmas.days_are_free(db, season, clock, singer, requested, found.suggestions)
   found
 }

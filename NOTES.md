@@ -74,6 +74,7 @@ Each has the answer that the app gives today.
 - Makeups, absences and offers stay when only a rehearsal's hours change.
 - An email is worded when it's sent, with the hours and titles as they are then. It leaves out whatever has been undone, and isn't sent if that's all of it. Its subject goes by the first line that's left.
   - "You're still expected" and "You have a makeup" go only if the singer is expected there, which includes a rehearsal that has since begun. A line that's left out isn't sent later, even if it becomes true again.
+  - A line about a request that's excused, reopened or new goes by its answer, so it's sent even if the rehearsal has been canceled.
   - No line frees a singer from a day and a starting time at which they're expected at another rehearsal, such as one that replaces it.
   - A makeup that's off or released keeps its old day in the email, if its rehearsal has since been moved or deleted.
   - A line about a piece goes only while that's counted, and "You're singing … again" only if it's for the singer's voice.

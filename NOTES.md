@@ -54,7 +54,7 @@ Each has the answer that the app gives today.
 - A conductor who is made a secretary is no longer the conductor, and can read every reason, old ones too. The form warns whoever gives that role.
 - A singer is expected at each regular rehearsal for their voice from the day that they joined, and at each optional one where they have a makeup, unless they're excused or it's canceled.
 - Whether someone was expected at a rehearsal goes by the voice that they had when it began, and the pieces that they sing by their present voice. A change of voice, by an edit or a second invitation, applies to the rehearsals that haven't begun. It sends no email, even if it takes them out of a makeup.
-- When editing someone, the secretary can give a date, even with the voice unchanged. The voice then applies from the start of that day, and replaces any changes since, and any time with no part. A date after today is refused. If it reaches back over a time when they had left, the new voice's sectionals in that time count until the secretary records those absences.
+- When editing someone, the secretary can give a date, even with the voice unchanged. The voice then applies from the start of that day, and replaces any changes, and any time with no part, since then. A date after today is refused. If it reaches back over a time when they had left, the new voice's sectionals in that time count until the secretary records those absences.
 - A rehearsal that began between someone losing their part and getting one back doesn't count for them or list them, whatever their "Singing since" is. A makeup that they had there is listed as "Uncounted makeup". While they have no part, they stay in the lists and numbers of the earlier rehearsals, but aren't on the desk or in Readiness.
 - A rehearsal that's after the day of a piece's concert doesn't count toward that piece.
 - Dates and times are the choir's own, in the time zone that the secretary chooses. That's UTC until they do.

@@ -60,7 +60,7 @@ pub view ProfileDialog(person: Person, on.close) {
           "Voice applies from"
           <input type="date" aria-label="Voice applies from" value={edit @draft.voice_from}/>
           <small>
-            "To correct a mistake or a late entry. It replaces any changes of voice since that day, and any time with no part. Leave it blank for the rehearsals that haven't begun."
+            "To correct a mistake or a late entry. It replaces any changes of voice, and any time with no part, since that day. Leave it blank for the rehearsals that haven't begun."
           </small>
         </label>
       }

@@ -133,6 +133,32 @@ test "a singer sees what the dates would cost before asking" with scenarios, tes
   })
 }
 
+test "a singer is told if no optional rehearsal would make up a date" with scenarios, test_tabs {
+  play(() => {
+    sample = SampleChoir()
+    tab = sample.ann.open_tab("/singers/{sample.ann_id}/ask")
+    tab.click("Miss Thu, Mar 25")
+    expect tab.texts(css(".alert, .card legend"))
+      == ["“Lift” would fall short.", "No optional rehearsal would make it up."]
+  })
+}
+
+test "a reason can have 500 characters, however many bytes, and no more" with scenarios, test_tabs {
+  play(() => {
+    sample = SampleChoir()
+    tab = sample.ann.open_tab("/singers/{sample.ann_id}/ask")
+    tab.click("Miss Tue, Mar 9")
+    tab.type("Reason", "é".repeat(501))
+    tab.click("Send the request")
+    expect tab.is_visible("Give a reason, in up to 500 characters.")
+    expect sample.anns_record().absences.is_empty()
+
+    tab.type("Reason", "é".repeat(500))
+    tab.click("Send the request")
+    expect sample.secretary.open_tab("/desk").texts(css(".excerpt")) == ["é".repeat(500)]
+  })
+}
+
 test "Enter on a date's or an offer's tick box sends nothing" with scenarios, test_tabs {
   play(() => {
     sample = SampleChoir()

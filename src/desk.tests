@@ -313,6 +313,32 @@ test "the desk lists who is short, and what can be released" with scenarios, tes
   })
 }
 
+test "the desk names six of the singers who are short, and links to them all"
+    with scenarios, test_tabs {
+  play(() => {
+    sample = SampleChoir()
+    for name in ["Di", "Eve", "Flo", "Gil", "Hal"] { _ = invited(name) }
+    sample.set_program(23, [])
+    tab = sample.secretary.open_tab("/desk")
+    expect tab.texts(css("#short strong")) == ["Ann", "Di", "Eve", "Flo", "Gil", "Hal"]
+    expect tab.texts(css("#short small")) == List.filled(6, Text("“Cantique”"))
+    expect tab.texts(css("#short ul + a")) == ["See all 7"]
+  })
+}
+
+test "the address of a request that was taken back leads back to the desk"
+    with scenarios, test_tabs {
+  play(() => {
+    sample = SampleChoir()
+    sample.ann_asks([9])
+    sample.ann.send(Server.absences.take_back(Seen.of(sample.anns_record().absences[0])))
+    tab = open_request(sample, 9)
+    expect tab.has_text(css(".empty"), "This request is no longer waiting for an answer.")
+    tab.click("Back to the desk")
+    expect tab.texts(css("h1")) == ["Absence desk"]
+  })
+}
+
 test "a singer who has left is off the desk until they come back" with scenarios {
   play(() => {
     sample = SampleChoir()

@@ -16,6 +16,10 @@ pub fn mail_to(name: Str, act: fn()) -> Text {
   Text(last_as_reply(sent).body.cut_text("https://app.example").0.trim())
 }
 
+pub fn subjects_since(since: Checkpoint, name: Str) -> List<Text> {
+  since.outgoing_calls("MAIL {name}@example.com").map(it => Text(it.header("Subject")))
+}
+
 test "each side hears from the other, but never a reason or a reply" with scenarios {
   play(() => {
     sample = SampleChoir()
@@ -33,6 +37,23 @@ test "each side hears from the other, but never a reason or a reply" with scenar
     releasing = Server.remedies.release(Seen.of(sample.anns_record().arrangements[0]))
     expect mail_to("ann", () => sample.secretary.send(releasing))
       == "You no longer have a makeup on March 13."
+  })
+}
+
+test "each email's subject says what kind of news it has" with scenarios {
+  play(() => {
+    (sample, since) = (SampleChoir(), checkpoint())
+    sample.ann_asks([9, 16])
+    wait(1m)
+    sample.answer(9, :excuse(Remedy { makeups: sample.ids([20]) }))
+    wait(1m)
+    sample.change(20, it => { it.place = "Crypt" })
+    wait(1m)
+    sample.secretary.send(Server.desk.reopen(Seen.of(sample.anns_record().absences[0])))
+    wait(1m)
+    expect subjects_since(since, "secretary") == ["A request is waiting"]
+    expect subjects_since(since, "ann")
+      == ["Your request has an answer", "Your makeup has changed", "Your request was reopened"]
   })
 }
 

@@ -194,6 +194,41 @@ test "the secretary repairs a gap from the singer's page, and undoes it" with sc
   })
 }
 
+test "a makeup that's booked by itself says so, and isn't needed once it's canceled"
+    with scenarios, test_tabs {
+  play(() => {
+    sample = SampleChoir()
+    sample.ann_asks([9])
+    sample.answer(9, :excuse(Remedy {}))
+    sample.arrange_for_ann(Remedy { makeups: sample.ids([20]) })
+    tab = sample.secretary.open_tab("/singers/{sample.ann_id}")
+    listed = css("#arrangements strong, #arrangements small")
+    expect tab.texts(listed) == ["Makeup on Sat, Mar 20", "To repair a shortfall"]
+
+    sample.cancel(20)
+    tab.reload()
+    expect tab.texts(listed)
+      == ["Canceled makeup on Sat, Mar 20", "To repair a shortfall · not needed to stay on track"]
+    expect tab.texts(css(".piece-title, .tally"))[2..6]
+      == ["Cantique", "3 of 4", "Shenandoah", "1 of 2"]
+  })
+}
+
+test "releasing a makeup that's needed asks first, and Cancel keeps it" with scenarios, test_tabs {
+  play(() => {
+    sample = SampleChoir()
+    sample.ann_asks([9])
+    sample.answer(9, :excuse(Remedy { makeups: sample.ids([20]) }))
+    tab = sample.secretary.open_tab("/singers/{sample.ann_id}")
+    tab.click("Release Makeup on Sat, Mar 20")
+    expect tab.is_visible("Release “Makeup on Sat, Mar 20”?")
+    expect tab.is_visible("The singer may be short without it.")
+    tab.click("Cancel")
+    expect not tab.is_visible("Release it")
+    expect sample.anns_record().singer.makeups == sample.ids([20])
+  })
+}
+
 test "both are told what would help, and the secretary what's beyond repair"
     with scenarios, test_tabs {
   play(() => {

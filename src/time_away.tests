@@ -535,6 +535,19 @@ test "the secretary answers a stretch from the desk" with scenarios, test_tabs {
   })
 }
 
+test "the desk marks a waiting stretch as begun once its first day has passed"
+    with scenarios, test_tabs {
+  play(() => {
+    sample = SampleChoir()
+    sample.ann_asks_away(8, 17)
+    short: List<Text> = ["Ave verum: 2 of 3", "Cantique: 2 of 4", "Shenandoah: 1 of 2"]
+    skip_to(8, 9h)
+    expect sample.secretary.open_tab("/desk").texts(css(".request .badge")) == short
+    move_clock(24h)
+    expect sample.secretary.open_tab("/desk").texts(css(".request .badge")) == ["Has begun"] + short
+  })
+}
+
 test "a stretch's screen marks a booked makeup, and follows the schedule"
     with scenarios, test_tabs {
   play(() => {

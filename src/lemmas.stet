@@ -5,7 +5,7 @@ import ../share/makeups
 import ../share/makeups { Requested }
 import ../share/readiness { Singer }
 import ../share/season { Piece, Rehearsal, Season }
-import ./desk { Case }
+import ./cases { Case }
 import ./facts
 import ./reading
 import ./remedies { Subject }

@@ -7,9 +7,10 @@ import server/private_rows { Private }
 import ../share/values { Reply }
 import ./absences { Absence }
 import ./account
+import ./cases { Case }
 import ./choir
 import ./concerts
-import ./desk { Answer, Case }
+import ./desk { Answer }
 import ./rehearsals
 import ./remedies
 import ./roles { Role }

@@ -16,8 +16,9 @@ import ../share/season { Pick, Rehearsal, RehearsalDetails, Season }
 import ../share/values { Voice }
 import ./absences { Absence, Record }
 import ./account { signed_in }
+import ./cases { Case }
 import ./concerts { ConcertDetails }
-import ./desk { Answer, Case, Request }
+import ./desk { Answer, Request }
 import ./people { Profile, invited }
 import ./pieces { PieceDetails }
 import ./rehearsals

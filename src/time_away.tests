@@ -6,7 +6,8 @@ import server/scenarios { becomes_true, checkpoint, kill, move_clock, start, wai
 import ../share/days { Days }
 import ../share/makeups { Remedy }
 import ../share/season { Rehearsal }
-import ./desk { Answer, Case }
+import ./cases { Case }
+import ./desk { Answer }
 import ./main { play }
 import ./sample_choir { SampleChoir, date_of, evening, march, skip_to }
 import ./people { profile_for }

@@ -4,6 +4,7 @@ import test_tabs { BrowserTab, css }
 import server/scenarios { becomes_true }
 import ../share/makeups { Remedy }
 import ./absences { Absence }
+import ./cases { Case }
 import ./desk { Answer }
 import ./main { play }
 import ./people { invited }
@@ -38,7 +39,7 @@ fn Choir.ask_away(self, name: Str, first: Int, last: Int) -> Absence {
   @request(name, it => it.stretch?.first == march(first))
 }
 
-fn Choir.seen(self, request: Absence) -> Seen<desk.Case> {
+fn Choir.seen(self, request: Absence) -> Seen<Case> {
   Seen.of(@sample.secretary.send(Server.desk.case_for(request.singer_id, request.id)) else never)
 }
 

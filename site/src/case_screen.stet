@@ -8,7 +8,8 @@ import ../../share/makeups { Remedy }
 import ../../share/readiness { Singer }
 import ../../share/season { Season }
 import ../../share/values { Reply }
-import ../../src/desk { Answer, Case }
+import ../../src/cases { Case }
+import ../../src/desk { Answer }
 import ../../src/rehearsals
 import ./ask_screen { IfAllGranted }
 import ./rehearsal_parts { HeadcountLine, MissedList }

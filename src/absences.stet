@@ -1,12 +1,13 @@
 // Asking to miss rehearsals, and taking a request back. The secretary can do both for any singer.
 import calls { Seen }
+import time { Date, TimeOfDay }
 import server/backend { Now, Tx, User }
 import server/private_rows { Private }
 import ../share/days { Days }
 import ../share/makeups { Requested }
 import ../share/readiness { Singer }
 import ../share/season { Pick, Season }
-import ../share/values { Reason, Status }
+import ../share/values { Reason, Reply, Status }
 import ./access
 import ./dates
 import ./facts
@@ -38,6 +39,10 @@ pub data Record {
   arrangements: List<Arrangement>,
 }
 
+// ## Reading and answering a saved request
+// A single date is in `absences` and `notes`, and time away is in `stretches` and `stretch_notes`.
+// These hide that from the desk.
+
 pub fn find(db: State, user: User, singer_id: Str, id: Str) -> Absence? {
   claim if result is some(it) {
     it.singer_id == singer_id and it.id == id and match it.stretch {
@@ -68,6 +73,46 @@ pub fn find_all(db: State, user: User, singer_id: Str, ids: [Text]) -> List<Abse
   // The proof in privacy.stet can follow a note that's read in `map`, but not in `filter_map`.
   ids.map(id => find(db, user, singer_id, id)).filter_map(found => copy found)
 }
+
+// Saves an answer, or undoes one, in the rows that `find` read the request from.
+pub fn set_status(edit db: State, absence: Absence, status: Status, reply: Reply) {
+  Absence { singer_id, id, stretch, asked_at, offers, reason, .. } = absence
+  note = Private(singer_id, Note { reason, reply })
+  if stretch is some(days) {
+    db.stretches.put((singer_id, id), Stretch { days, status, asked_at, offers })
+    db.stretch_notes.put((singer_id, id), note)
+  } else {
+    db.absences.put((singer_id, id), state.Absence { status, asked_at, offers })
+    db.notes.put((singer_id, id), note)
+  }
+}
+
+// A request that the secretary has yet to answer. `starts` is none for time away.
+pub data Unanswered {
+  singer_id: Text,
+  id: Text,
+  first_day: Date,
+  starts: TimeOfDay?,
+  asked_at: Moment,
+}
+
+// This leaves out a single date at which they're no longer expected, and opens no reason.
+pub fn unanswered(db: State, season: Season, singer: Singer) -> List<Unanswered> {
+  stretches = db.stretches.all().under(singer.id).to_list().filter_map((((singer_id, id), it)) => {
+    if it.status is not :waiting { return none }
+    Unanswered { singer_id, id, first_day: it.days.first, starts: none, asked_at: it.asked_at }
+  })
+
+  single_dates = season.rehearsals.filter_map(it => {
+    state.Absence { status, asked_at, .. } = try db.absences.get((singer.id, it.id))
+    if status is not :waiting or not singer.is_expected(it) { return none }
+    Unanswered { singer_id: singer.id, id: it.id, first_day: it.date, starts: it.starts, asked_at }
+  })
+
+  stretches + single_dates
+}
+
+// ## A singer's own requests
 
 // The ids of all of their stretches, from the earliest, and then of the season's rehearsals.
 fn listed_ids(db: State, season: Season, singer_id: Str) -> List<Text> {

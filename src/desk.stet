@@ -2,13 +2,12 @@
 import calls { Seen }
 import time
 import server/backend { Now, Tx, User }
-import server/private_rows { Private }
 import ../share/makeups { Remedy }
 import ../share/readiness { Singer }
 import ../share/season { Season }
 import ../share/values { Reply, Status, Voice }
 import ./absences
-import ./absences { Absence }
+import ./absences { Absence, Unanswered }
 import ./access
 import ./cases
 import ./cases { Case }
@@ -17,7 +16,7 @@ import ./news { Fact }
 import ./reading
 import ./remedies
 import ./remedies { Arrangement, Tally }
-import ./state { Note, State, Stretch }
+import ./state { State }
 import ./turnout
 
 // The whole case, for the request's screen. Returns none if it isn't waiting for an answer.
@@ -68,12 +67,12 @@ export query page(user: User, db: State, now: Now, wanted: Int) -> Page {
   number = wanted.clamp(1, page_count)
   first = (number - 1) * page_size
   var requests = List<Request>()
-  for (singer_id, id) in queue[first..min(first + page_size, queue.size)] {
-    Case { absence, rehearsals, outlook, .. } = cases.without_headcounts(
-      db, user, now, singer_id, id,
-    ) else panic("each request in the queue is waiting for an answer")
+  for waiting in queue[first..min(first + page_size, queue.size)] {
+    Unanswered { singer_id, id, first_day: date, .. } = waiting
+    case = cases.without_headcounts(db, user, now, singer_id, id)
+      else panic("each request in the queue is waiting for an answer")
+    Case { absence, rehearsals, outlook, .. } = take case
     Singer { name, voice, .. } = outlook.singer
-    date = absence.stretch?.first else rehearsals[0].date
     has_begun = date < season.today or rehearsals.any(it => it.has_begun)
     requests.push(Request { absence, name, voice, date, has_begun, shortfalls: outlook.shortfalls })
   }
@@ -81,25 +80,13 @@ export query page(user: User, db: State, now: Now, wanted: Int) -> Page {
   Page { requests, number, page_count }
 }
 
-// The key of each request that's waiting for an answer. The soonest come first, and time away goes
-// ahead of the single dates on its first day.
-fn in_order(db: State, season: Season) -> List<(Text, Text)> {
-  singers = reading.singers(db)
-  stretches = singers
-    .flat_map(singer => db.stretches.all().under(singer.id).to_list())
-    .filter(((_, it)) => it.status is :waiting)
-    .sorted_by(((_, it)) => it.asked_at)
-    .map(((key, it)) => (it.days.first, copy key))
-  single_dates = singers
-    .flat_map(singer => season.rehearsals.filter_map(it => {
-      key = (copy singer.id, copy it.id)
-      absence = try db.absences.get(key)
-      if absence.status is not :waiting or not singer.is_expected(it) { return none }
-      some((it.date, key, (it.starts, absence.asked_at)))
-    }))
-    .sorted_by(it => it.2)
-    .map(it => (it.0, copy it.1))
-  (stretches + single_dates).sorted_by(it => it.0).map(it => copy it.1)
+// The soonest come first, and time away goes ahead of the single dates on its first day. The sort
+// is stable, so requests that tie stay in the singers' order, which is by voice and then by name.
+fn in_order(db: State, season: Season) -> List<Unanswered> {
+  ahead_of_any_rehearsal = -1
+  reading.singers(db).flat_map(singer => absences.unanswered(db, season, singer)).sorted_by(it => {
+    (it.first_day, it.starts?.ms_since_midnight() else ahead_of_any_rehearsal, it.asked_at)
+  })
 }
 
 export query spare(user: User, db: State, now: Now) -> List<Arrangement> {
@@ -133,10 +120,10 @@ export mutation answer(
   seen.check_unchanged(case)
   match given {
     :excuse(remedy) => {
-      set_status(edit db, case.absence, :excused, reply)
+      absences.set_status(edit db, case.absence, :excused, reply)
       remedies.save(edit db, tx.now, case.outlook.singer, remedy, for_absence: case.absence.id)
     }
-    :decline => set_status(edit db, case.absence, :declined, reply)
+    :decline => absences.set_status(edit db, case.absence, :declined, reply)
   }
 
   told = match given {
@@ -183,18 +170,6 @@ export mutation reopen(user: User, edit db: State, edit tx: Tx, seen: Seen<Absen
     fail calls.invalid("Other time away is waiting or granted for some of those days.")
   }
 
-  set_status(edit db, absence, :waiting, "")
+  absences.set_status(edit db, absence, :waiting, "")
   news.tell(edit tx, absence.singer_id, news_of(absence, :waiting))
-}
-
-fn set_status(edit db: State, absence: Absence, status: Status, reply: Reply) {
-  Absence { singer_id, id, stretch, asked_at, offers, reason, .. } = absence
-  note = Private(singer_id, Note { reason, reply })
-  if stretch is some(days) {
-    db.stretches.put((singer_id, id), Stretch { days, status, asked_at, offers })
-    db.stretch_notes.put((singer_id, id), note)
-  } else {
-    db.absences.put((singer_id, id), state.Absence { status, asked_at, offers })
-    db.notes.put((singer_id, id), note)
-  }
 }

@@ -13,11 +13,12 @@ import ./state { Seat, State }
 
 // ## Singers
 
+// The choir is those who have a part now, and haven't left.
 pub spec fn is_in_choir(db: State, singer_id: Str) -> Bool {
   db.people.row(singer_id) is some(person) and person.seat is not none and not person.has_left
 }
 
-// Whether they have a part or have had one, and haven't left.
+// The roll also has those who have lost their part, but not those who have left.
 pub spec fn is_on_roll(db: State, singer_id: Str) -> Bool {
   db.people.row(singer_id) is some(person)
     and person.latest_seat() is not none
@@ -118,6 +119,7 @@ pub spec fn choir(db: State) -> [Text] {
   db.people.entries().map(((id, _)) => id).filter(id => is_in_choir(db, id))
 }
 
+// The same, for the roll.
 pub spec fn roll(db: State) -> [Text] {
   db.people.entries().map(((id, _)) => id).filter(id => is_on_roll(db, id))
 }

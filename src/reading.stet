@@ -123,10 +123,12 @@ pub fn on_roll(db: State, id: Str) -> Singer? {
 
   // The conductor is sent this, so time away has to look like single dates. It adds only the
   // rehearsals that they're called to, once each, and in the same order.
-  missed = in_stretches(db, id, :excused).filter(
-    it => db.rehearsals.get(it) is some(saved)
-      and found.is_expected(listed(it, saved, has_begun: false))
-  )
+  missed = in_stretches(db, id, :excused).filter(it => {
+    // There's no clock here. Whether it has begun has no bearing on who is expected, so either
+    // value would do.
+    db.rehearsals.get(it) is some(saved) and found.is_expected(listed(it, saved, has_begun: false))
+  })
+
   found.excused.extend(missed)
   found.excused.sort()
   found
@@ -196,7 +198,7 @@ fn subjects(arranged: Arrangements, singer_id: Str) -> List<Text> {
   arranged.all().under(singer_id).keys().map(key => copy key.1)
 }
 
-// In order of voice, and then of name.
+// The choir, which is everyone who has a part now. It's in order of voice, and then of name.
 pub fn singers(db: State) -> List<Singer> {
   claim facts.is_whole_choir(db, result)
   claim is_permutation(result.map(it => it.id), facts.choir(db))

@@ -10,11 +10,13 @@ import ./reading
 import ./roles { Role }
 import ./state { State }
 
-// `waiting` has the ids of the rehearsals that they're waiting to be excused from.
+// Someone on the roll. That isn't just today's choir, since whoever has lost their part still
+// counts at earlier rehearsals. `waiting` has the ids of the rehearsals that they're waiting to be
+// excused from.
 data Member { singer: Singer, waiting: List<Text> }
 
 fn members(db: State) -> List<Member> {
-  claim is_choir(db, result)
+  claim is_roll(db, result)
   claim every id: Text {
     if facts.is_on_roll(db, id) {
       any it in result { it.singer.id == id }
@@ -40,15 +42,15 @@ export query asked_counts(user: User, db: State, now: Now) -> List<AskedCount> {
   }
 
   access.permit(user, :manage)
-  (choir, rehearsals) = (members(db), reading.season(db, now).rehearsals)
+  (roll, rehearsals) = (members(db), reading.season(db, now).rehearsals)
   prove every it in rehearsals {
-    choir.count(one => one.has_asked(it)) == facts.count_asked(db, it.id)
+    roll.count(one => one.has_asked(it)) == facts.count_asked(db, it.id)
   } by {
-    choir_agrees(db, choir, it)
+    roll_agrees(db, roll, it)
   }
 
   rehearsals
-    .map(it => AskedCount { rehearsal_id: it.id, count: choir.count(one => one.has_asked(it)) })
+    .map(it => AskedCount { rehearsal_id: it.id, count: roll.count(one => one.has_asked(it)) })
     .filter(it => it.count > 0)
 }
 
@@ -61,9 +63,9 @@ export query who_asked(user: User, db: State, now: Now, id: Text) -> List<Text> 
 
   access.permit(user, :manage)
   saved = db.rehearsals.get(id) else return []
-  (choir, rehearsal) = (members(db), reading.rehearsal(id, saved, db.choir.local_time(now)))
-  proof choir_agrees(db, choir, rehearsal)
-  choir.filter(it => it.has_asked(rehearsal)).map(it => copy it.singer.id)
+  (roll, rehearsal) = (members(db), reading.rehearsal(id, saved, db.choir.local_time(now)))
+  proof roll_agrees(db, roll, rehearsal)
+  roll.filter(it => it.has_asked(rehearsal)).map(it => copy it.singer.id)
 }
 
 // One for each regular rehearsal of those that the singer would miss.
@@ -74,26 +76,26 @@ pub fn headcounts(db: State, singer_id: Str, missed: [Rehearsal]) -> List<Headco
   claim every it in result { facts.is_headcount(db, singer_id, it) }
 
   singer = reading.singer(db, singer_id) else panic("only a singer's request can be opened")
-  choir = members(db)
+  roll = members(db)
   prove every it in missed {
     if singer.voice_at(it) is not none {
-      facts.is_headcount(db, singer_id, count_section(choir, singer, it))
+      facts.is_headcount(db, singer_id, count_section(roll, singer, it))
     }
   } by {
-    if singer.voice_at(it) is not none { section_agrees(db, choir, singer, it) }
+    if singer.voice_at(it) is not none { section_agrees(db, roll, singer, it) }
   }
 
-  missed.filter(it => not it.is_optional).map(it => count_section(choir, singer, it))
+  missed.filter(it => not it.is_optional).map(it => count_section(roll, singer, it))
 }
 
-fn count_section(choir: [Member], singer: Singer, rehearsal: Rehearsal) -> Headcount {
+fn count_section(roll: [Member], singer: Singer, rehearsal: Rehearsal) -> Headcount {
   Headcount {
     rehearsal_id: rehearsal.id,
     voice: singer.voice_at(rehearsal)
       else panic("a singer has a part at a rehearsal that they'd miss"),
-    called: choir.count(it => it.is_in_section(singer, rehearsal)),
-    left: choir.count(it => it.is_left(singer, rehearsal)),
-    asked: choir.count(it => it.is_left(singer, rehearsal) and it.has_asked(rehearsal)),
+    called: roll.count(it => it.is_in_section(singer, rehearsal)),
+    left: roll.count(it => it.is_left(singer, rehearsal)),
+    asked: roll.count(it => it.is_left(singer, rehearsal) and it.has_asked(rehearsal)),
   }
 }
 
@@ -112,9 +114,9 @@ spec fn Member.is_as_saved(self, db: State) -> Bool {
     and every id: Text { @waiting.has(id) == facts.is_waiting_for(db, @singer.id, id) }
 }
 
-spec fn is_choir(db: State, choir: [Member]) -> Bool {
-  is_permutation(choir.map(it => it.singer.id), facts.roll(db))
-    and every it in choir { it.is_as_saved(db) }
+spec fn is_roll(db: State, roll: [Member]) -> Bool {
+  is_permutation(roll.map(it => it.singer.id), facts.roll(db))
+    and every it in roll { it.is_as_saved(db) }
 }
 
 spec fn Member.agrees(self, db: State, rehearsal: Rehearsal) -> Bool {
@@ -125,14 +127,14 @@ spec fn Member.agrees(self, db: State, rehearsal: Rehearsal) -> Bool {
     and @has_asked(rehearsal) == facts.has_asked(db, @singer.id, rehearsal.id)
 }
 
-proof fn choir_agrees(db: State, choir: [Member], rehearsal: Rehearsal) {
-  require is_choir(db, choir), facts.calls_as_saved(db, rehearsal)
+proof fn roll_agrees(db: State, roll: [Member], rehearsal: Rehearsal) {
+  require is_roll(db, roll), facts.calls_as_saved(db, rehearsal)
 
-  claim every it in choir { it.agrees(db, rehearsal) }
-  claim choir.count(it => it.has_asked(rehearsal)) == facts.count_asked(db, rehearsal.id) by {
+  claim every it in roll { it.agrees(db, rehearsal) }
+  claim roll.count(it => it.has_asked(rehearsal)) == facts.count_asked(db, rehearsal.id) by {
     counts_agree(
       db,
-      choir,
+      roll,
       it => it.has_asked(rehearsal),
       it => facts.has_asked(db, it, rehearsal.id),
     )
@@ -141,40 +143,40 @@ proof fn choir_agrees(db: State, choir: [Member], rehearsal: Rehearsal) {
 
 proof fn counts_agree(
   db: State,
-  choir: [Member],
+  roll: [Member],
   as_read: fn(Member) -> Bool,
   as_saved: fn(Text) -> Bool,
 ) {
-  require is_permutation(choir.map(it => it.singer.id), facts.roll(db))
-  require every it in choir { as_read(it) == as_saved(it.singer.id) }
+  require is_permutation(roll.map(it => it.singer.id), facts.roll(db))
+  require every it in roll { as_read(it) == as_saved(it.singer.id) }
 
-  claim choir.count(as_read) == facts.roll(db).count(as_saved)
+  claim roll.count(as_read) == facts.roll(db).count(as_saved)
 
-  prove choir.count(as_read) == choir.map(it => it.singer.id).count(as_saved)
+  prove roll.count(as_read) == roll.map(it => it.singer.id).count(as_saved)
 }
 
-proof fn section_agrees(db: State, choir: [Member], singer: Singer, rehearsal: Rehearsal) {
-  require is_choir(db, choir), facts.is_singer(db, singer), facts.calls_as_saved(db, rehearsal)
+proof fn section_agrees(db: State, roll: [Member], singer: Singer, rehearsal: Rehearsal) {
+  require is_roll(db, roll), facts.is_singer(db, singer), facts.calls_as_saved(db, rehearsal)
   require singer.voice_at(rehearsal) is not none
 
-  claim facts.is_headcount(db, singer.id, count_section(choir, singer, rehearsal))
+  claim facts.is_headcount(db, singer.id, count_section(roll, singer, rehearsal))
 
-  choir_agrees(db, choir, rehearsal)
+  roll_agrees(db, roll, rehearsal)
   counts_agree(
     db,
-    choir,
+    roll,
     it => it.is_in_section(singer, rehearsal),
     it => facts.is_in_section(db, it, singer.id, rehearsal.id),
   )
   counts_agree(
     db,
-    choir,
+    roll,
     it => it.is_left(singer, rehearsal),
     it => facts.is_left(db, it, singer.id, rehearsal.id),
   )
   counts_agree(
     db,
-    choir,
+    roll,
     it => it.is_left(singer, rehearsal) and it.has_asked(rehearsal),
     it => facts.is_left(db, it, singer.id, rehearsal.id) and facts.has_asked(db, it, rehearsal.id),
   )

@@ -33,8 +33,8 @@ pub fn add_first_secretary() {
   )
 }
 
-// A blank `since` keeps the date that they have or had, and for a first part, it means today.
-// `voice_from` backdates the voice, and is only for the save that it comes with.
+// `singing_since` says what a blank `since` means. `voice_from` backdates the voice, and is only
+// for the save that it comes with.
 pub data Profile {
   name: UserName,
   role: Role,
@@ -63,15 +63,34 @@ fn profile_of(saved: state.Person, rank: Int) -> Profile {
   }
 }
 
-fn Profile.seat(self, if_blank: time.Date) -> Seat? {
+// A blank date means today for a first part, and in an edit that changes neither role nor voice,
+// where clearing it is itself the change. Otherwise it keeps the date that they have or had.
+// `before_edit` is none for an invitation. The hints in person_forms.stet have to agree with this.
+fn Profile.singing_since(
+  self,
+  saved: state.Person,
+  before_edit: Profile?,
+  today: time.Date,
+) -> time.Date {
+  if @since is some(given) { return given }
+  if before_edit is some(was) and (was.role, was.voice) == (@role, @voice) { return today }
+  saved.latest_seat()?.since else today
+}
+
+fn Profile.seat(self, since: time.Date) -> Seat? {
   match (@role, @voice) {
-    (:singer | :secretary, some(voice)) => Seat { voice, since: @since else if_blank }
+    (:singer | :secretary, some(voice)) => Seat { voice, since }
     (:singer, none) => fail calls.invalid("Choose the part that they sing.", field: "voice")
     else => none
   }
 }
 
-fn Profile.applied_to(self, saved: state.Person, clock: LocalTime) -> state.Person {
+fn Profile.applied_to(
+  self,
+  saved: state.Person,
+  since: time.Date,
+  clock: LocalTime,
+) -> state.Person {
   // The new voice is for the rehearsals from the date that's given, or else for those that haven't
   // begun. The others keep the voice that they had, or the lack of one, unless it's a first part.
   claim if succeeds {
@@ -91,22 +110,25 @@ fn Profile.applied_to(self, saved: state.Person, clock: LocalTime) -> state.Pers
   }
 
   var person = state.Person { ..copy saved, name: @name }
-  person.take_seat(@seat(if_blank: saved.latest_seat()?.since else clock.date), cutoff)
+  person.take_seat(@seat(since), cutoff)
   person
 }
 
-fn Profile.save(self, edit db: State, id: Str, clock: LocalTime) {
+fn Profile.save(self, edit db: State, id: Str, before_edit: Profile?, clock: LocalTime) {
   // With no new date, nobody becomes expected at a rehearsal that has begun, or stops being. A
-  // first part is left out, since it counts from the start of its day.
+  // first part is left out, since it counts from the start of its day. So is an edit that clears
+  // the date and keeps the role and voice, since that makes today the new date.
+  spec is_same_part = before_edit is some(was) and was.role == @role and was.voice == @voice
   claim if succeeds
       and (old db).people.row(id)?.latest_seat() is some(seat)
-      and (@since is none or @since == some(seat.since))
+      and ((@since is none and not is_same_part) or @since == some(seat.since))
       and @voice_from is none {
     facts.keeps_the_past(db, old db, clock)
   }
 
   saved = db.people.get(id) else state.Person { name: @name }
-  db.people.put(id, @applied_to(saved, clock))
+  since = @singing_since(saved, before_edit, clock.date)
+  db.people.put(id, @applied_to(saved, since, clock))
 }
 
 fn saved_person(db: State, id: Str) -> state.Person {
@@ -143,7 +165,7 @@ Invitation is backend.Change {
     member = password_reset.invite(edit tx, @email, members.as_staff(staff), database)
     members.set_role(edit tx, member.id, @profile.role.rank(), members.as_staff(staff), database)
     clock = db.choir.local_time(tx.now)
-    @profile.save(edit db, member.id, clock)
+    @profile.save(edit db, member.id, before_edit: none, clock: clock)
   }
 }
 
@@ -175,7 +197,7 @@ export mutation update(
   saved = saved_person(db, id)
   rank = tx.members.get(id)?.role else panic("each person has an account")
   was = profile_of(saved, rank)
-  var profile = change.over(was)
+  profile = change.over(was)
   if profile.role.rank() != rank {
     if id == staff.id {
       fail calls.forbidden("Only another secretary can change your role.")
@@ -184,13 +206,8 @@ export mutation update(
     members.set_role(edit tx, id, profile.role.rank(), members.as_staff(staff), database)
   }
 
-  // Clearing the date, with the same role and voice, starts them again from today.
   clock = db.choir.local_time(tx.now)
-  if (profile.role, profile.voice) == (was.role, was.voice) {
-    profile.since = profile.since else clock.date
-  }
-
-  profile.save(edit db, id, clock)
+  profile.save(edit db, id, before_edit: was, clock: clock)
   profile_of(saved_person(db, id), profile.role.rank())
 }
 

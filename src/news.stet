@@ -39,17 +39,6 @@ pub type Fact =
 
 pub Fact is Json
 
-// For an email that begins with it.
-fn Fact.subject(self) -> Str {
-  match self {
-    :request(_, :waiting) | :stretch(_, :waiting) => "Your request was reopened"
-    :request(_, _) | :stretch(_, _) | :away_through(_, _) => "Your request has an answer"
-    :makeup(_, _) | :sit_out(_, _) => "Your season has changed"
-    :expected(_, _) | :called_off(_) => "Your makeup has changed"
-    :asks(_, _) | :asks_away(_, _) => "A request is waiting"
-  }
-}
-
 // A letter that has to be tried again can arrive after later changes. So a line has no words until
 // it's sent. `was` is for a rehearsal that may have been moved or deleted by then.
 pub data Line { fact: Fact, was: Meeting? = none }
@@ -92,10 +81,8 @@ fn send(job: jobs.Job<Letter>) {
   letter = job.value
   member = database.members().get(letter.member_id) else return
   reader = Reader { id: member.id, role: roles.with_rank(member.role), now: Clock.now() }
-  db = database.state()
-  still_true =
-    letter.lines.filter_map(it => (Text(it.fact.subject()), try reader.words_for(db, it)))
-  text = letter.text + still_true.map(it => copy it.1).join("\n")
+  worded = reader.email_for(database.state(), letter.lines)
+  text = letter.text + (worded?.text else "")
   if member.disabled or text.is_empty() { return }
 
   mailer = mail_settings.mailer()
@@ -104,7 +91,7 @@ fn send(job: jobs.Job<Letter>) {
   email = smtp.Mail {
     sender: smtp.Mailbox { name: "", address: mailer.sender },
     to: [smtp.Mailbox { name: "", address }],
-    subject: still_true.first()?.0 else letter.subject,
+    subject: worded?.subject else letter.subject,
     text: "{text}\n\n{mail_settings.site_url()}\n",
   }
 

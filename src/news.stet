@@ -11,6 +11,7 @@ import ../share/season { Rehearsal }
 import ../share/values { Status }
 import ./mail_settings
 import ./news_wording { Reader }
+import ./reading
 import ./roles
 import ./roles { Role }
 import ./state { database, State }
@@ -40,9 +41,14 @@ pub type Fact =
 pub Fact is Json
 
 // A letter that has to be tried again can arrive after later changes. So a line has no words until
-// it's sent. `was` is for a rehearsal that may have been moved or deleted by then.
-pub data Line { fact: Fact, was: Meeting? = none }
-pub Line is Json { removed = ["words"] }
+// it's sent. `as_queued` is its rehearsal as it stood when the line was queued, for one that may
+// have been moved or deleted by then.
+pub data Line { fact: Fact, as_queued: Meeting? = none }
+
+pub Line is Json {
+  as_queued as "was"
+  removed = ["words"]
+}
 
 // Only a letter from an earlier release has `subject` and `text`.
 data Letter { member_id: Text, subject: Text = "", text: Text = "", lines: List<Line> = [] }
@@ -55,19 +61,46 @@ Outbox is jobs.Queue {
   Value = Letter
 }
 
+// ## Who is told
+
 // The letter is saved with the change that it reports. Nobody is told what they did themselves.
 fn post(edit tx: Tx, take letter: Letter) {
   if letter.member_id != tx.user_id { Outbox {}.add(edit tx, letter.member_id, letter) }
 }
 
-pub fn tell(edit tx: Tx, singer_id: Str, facts: [Fact], was: Meeting? = none) {
-  post(edit tx, Letter { member_id: singer_id, lines: facts.map(fact => Line { fact, was }) })
+pub fn tell(edit tx: Tx, singer_id: Str, facts: [Fact], as_queued: Meeting? = none) {
+  post(edit tx, Letter { member_id: singer_id, lines: facts.map(fact => Line { fact, as_queued }) })
 }
 
 pub fn tell_secretaries(edit tx: Tx, fact: Fact) {
   secretaries = tx.members.list().items.filter(it => it.role == Role.secretary.rank())
   for it in secretaries { tell(edit tx, it.id, [copy fact]) }
 }
+
+// Tells each singer who has a makeup at that rehearsal, if the change matters to them. Call this
+// once the change is saved.
+pub fn tell_of_change(db: State, edit tx: Tx, before: Rehearsal) {
+  id = before.id
+  saved = db.rehearsals.get(id) else panic("a rehearsal that was changed exists")
+  after = reading.rehearsal(id, saved, db.choir.local_time(tx.now))
+  if before.has_begun and after.has_begun { return }
+  for (singer_id, _) in db.makeups.all_with_key(it => it.subject, id).keys() {
+    singer = reading.singer(db, singer_id) else continue
+
+    // `singer` shows time away only where they're called now, so it can't speak for `before`.
+    if db.has_stretch_on(singer_id, before.date, :excused) { continue }
+    fact: Fact = match (singer.is_expected(before), singer.is_expected(after)) {
+      (false, false) => continue
+      (true, true) if Meeting.of(before) == Meeting.of(after) => continue
+      (_, true) => :expected(id, Meeting.of(after))
+      (true, false) => :called_off(id)
+    }
+
+    tell(edit tx, singer_id, [fact], as_queued: Meeting.of(after))
+  }
+}
+
+// ## Sending
 
 // Runs until the server stops. Each person's letters go one at a time, so that none is overtaken
 // while the relay has it.

@@ -424,3 +424,9 @@ test "a letter that an earlier release saved can still be read" {
   saved = `{"member_id":"ann","subject":"Hi","text":"","lines":[{"words":"Old","fact":{"called_off":"id"}}]}`
   expect json.decode<Letter>(saved).lines == [Line { fact: :called_off("id") }]
 }
+
+test "a queued line keeps its rehearsal under the name that it has always been saved with" {
+  meeting = `{"date":"2027-03-20","starts":"19:00:00","ends":"21:00:00","place":"Crypt"}`
+  saved = `{"fact":{"called_off":"id"},"was":` + meeting + "}"
+  expect json.decode<Line>(saved).as_queued == json.decode<Meeting>(meeting)
+}

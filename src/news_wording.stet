@@ -39,11 +39,11 @@ fn subject_for(fact: Fact) -> Str {
 fn Reader.words_for(self, db: State, line: Line) -> Text? {
   match line.fact {
     :request(id, status) if db.absences.get((@id, id))?.status == status =>
-      (try @occasion(db, id, line.was)).answered(status)
-    :makeup(id, true) => (try @occasion(db, id, line.was)).booked()
-    :makeup(id, false) => (try @occasion(db, id, line.was)).released()
-    :expected(id, meeting) => (try @occasion(db, id, line.was)).held_at(meeting)
-    :called_off(id) => (try @occasion(db, id, line.was)).called_off()
+      (try @occasion(db, id, line.as_queued)).answered(status)
+    :makeup(id, true) => (try @occasion(db, id, line.as_queued)).booked()
+    :makeup(id, false) => (try @occasion(db, id, line.as_queued)).released()
+    :expected(id, meeting) => (try @occasion(db, id, line.as_queued)).held_at(meeting)
+    :called_off(id) => (try @occasion(db, id, line.as_queued)).called_off()
     :sit_out(id, is_out) if db.sit_outs.has((@id, id)) == is_out => @sit_out(db, id, is_out)
     :stretch(id, status) if db.stretches.get((@id, id)) is some(it) and it.status == status => {
       from = "time away from {dates.in_words(it.days.first)}"
@@ -93,16 +93,16 @@ data Occasion {
   has_makeup_at_that_time: Bool,
 }
 
-fn Reader.occasion(self, db: State, id: Str, was: Meeting?) -> Occasion? {
+fn Reader.occasion(self, db: State, id: Str, as_queued: Meeting?) -> Occasion? {
   clock = db.choir.local_time(@now)
-  date = try (was?.date else db.rehearsals.get(id)?.date)
+  date = try (as_queued?.date else db.rehearsals.get(id)?.date)
   that_day = db.rehearsals
     .all_with_key(it => it.date, date)
     .map(row => reading.rehearsal(row.key(), row.value(), clock))
 
   // This is none if it has since been deleted, or moved to another day.
   named = that_day.first_where(it => it.id == id)
-  meeting = if named is some(it) { Meeting.of(it) } else { try was }
+  meeting = if named is some(it) { Meeting.of(it) } else { try as_queued }
   singer = reading.on_roll(db, @id)
   expected_at =
     that_day.first_where(it => it.starts == meeting.starts and singer?.is_expected(it) == true)

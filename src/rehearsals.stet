@@ -7,8 +7,8 @@ import ../share/values { Times }
 import ./access
 import ./dates
 import ./facts
+import ./news
 import ./reading
-import ./remedies
 import ./state { State }
 
 export query current(user: User, db: State, now: Now) -> Season {
@@ -67,7 +67,7 @@ export mutation update(
   }
 
   db.rehearsals.put(id, checked(db, tx.now, id, details, saved.is_canceled))
-  remedies.tell_of_change(db, edit tx, was)
+  news.tell_of_change(db, edit tx, was)
   if details.date != saved.date { drop_offers(edit db, id) }
   details
 }
@@ -114,7 +114,7 @@ export mutation set_canceled(
   rehearsal = state.Rehearsal { ..unchanged(db, user, tx.now, seen), is_canceled }
   check_no_clash(db, id, rehearsal)
   db.rehearsals.put(id, rehearsal)
-  remedies.tell_of_change(db, edit tx, seen.value)
+  news.tell_of_change(db, edit tx, seen.value)
 }
 
 export mutation delete(user: User, edit db: State, now: Now, seen: Seen<Rehearsal>) {

@@ -164,29 +164,6 @@ pub fn save(edit db: State, now: Moment, singer: Singer, remedy: Remedy, for_abs
   }
 }
 
-// ## When a makeup's rehearsal changes
-
-// Call this once the change is saved. `was` is the rehearsal as it stood before.
-pub fn tell_of_change(db: State, edit tx: Tx, was: Rehearsal) {
-  saved = db.rehearsals.get(was.id) else panic("a rehearsal that was changed exists")
-  changed = reading.rehearsal(was.id, saved, db.choir.local_time(tx.now))
-  if was.has_begun and changed.has_begun { return }
-  for (singer_id, _) in db.makeups.all_with_key(it => it.subject, was.id).keys() {
-    singer = reading.singer(db, singer_id) else continue
-
-    // `singer` shows time away only where they're called now, so it can't speak for `was`.
-    if db.has_stretch_on(singer_id, was.date, :excused) { continue }
-    fact: Fact = match (singer.is_expected(was), singer.is_expected(changed)) {
-      (false, false) => continue
-      (true, true) if Meeting.of(was) == Meeting.of(changed) => continue
-      (_, true) => :expected(was.id, Meeting.of(changed))
-      (true, false) => :called_off(was.id)
-    }
-
-    news.tell(edit tx, singer_id, [fact], was: Meeting.of(changed))
-  }
-}
-
 // ## Releasing one
 
 // Each case has the id of a rehearsal or a piece.
@@ -265,7 +242,7 @@ export mutation release(user: User, edit db: State, edit tx: Tx, seen: Seen<Arra
       edit tx,
       singer.id,
       [:makeup(id, false)],
-      was: season.rehearsal(id).map(it => Meeting.of(it)),
+      as_queued: season.rehearsal(id).map(it => Meeting.of(it)),
     )
     :sit_out(id) => news.tell(edit tx, singer.id, [:sit_out(id, false)])
   }

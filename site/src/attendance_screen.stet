@@ -77,37 +77,9 @@ view Section(
   </article>
 }
 
-// Only a secretary may make this call, or the next view's. The rows share one request for each.
+// Only a secretary may make this call. The rows share one request.
 view AskedMark(singer_id: Str, rehearsal_id: Str) {
   live loaded = Server.turnout.who_asked(rehearsal_id)
 
   if @loaded is some(ids) and ids.has(singer_id) { <span class="badge">"Asked"</span> }
-}
-
-view AskedBadge(rehearsal_id: Str) {
-  live loaded = Server.turnout.asked_counts()
-
-  counts = @loaded else return
-  asked = counts.first_where(it => it.rehearsal_id == rehearsal_id) else return
-
-  <span class="badge">"{asked.count} asked"</span>
-}
-
-// How many of each voice are expected, as a link to their names.
-pub view Turnout(rehearsal: Rehearsal, is_secretary: Bool) {
-  live loaded = Server.roster.roll()
-
-  singers = @loaded else return
-  excused = singers.count(it => it.is_called(rehearsal) and not it.is_expected(rehearsal))
-
-  <a class="turnout" href="/rehearsals/{rehearsal.id}" data-tip="See who's expected">
-    if excused > 0 { <span class="badge warning">"{excused} excused"</span> }
-    if is_secretary { <AskedBadge rehearsal_id={rehearsal.id}/> }
-    for voice in Voice.all {
-      count = singers.count(it => it.voice_at(rehearsal) == voice and it.is_expected(rehearsal))
-      <span class="part" class.muted={count == 0}>
-        <abbr title={voice.section}>{voice.letter}</abbr><b>"{count}"</b>
-      </span>
-    }
-  </a>
 }

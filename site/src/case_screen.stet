@@ -11,7 +11,7 @@ import ../../share/values { Reply }
 import ../../src/cases { Case }
 import ../../src/desk { Answer }
 import ../../src/rehearsals
-import ./ask_screen { IfAllGranted }
+import ./cost_preview { IfAllGranted }
 import ./rehearsal_parts { HeadcountLine, MissedList }
 import ./remedy_picker { RemedyPicker, short_in, still_offered }
 import ./shell { Shell }

@@ -1,10 +1,12 @@
 // The schedule.
 import widgets/tabs
 import ../../share/season { Rehearsal, Season }
+import ../../share/values { Voice }
 import ../../src/absences
 import ../../src/account { Me }
 import ../../src/rehearsals
-import ./attendance_screen { Turnout }
+import ../../src/roster
+import ../../src/turnout
 import ./rehearsal_forms { NewRehearsalDialog, RehearsalMenu }
 import ./rehearsal_parts { DateTile, Program, RehearsalBadges }
 import ./shell { Shell }
@@ -89,4 +91,33 @@ view OwnStanding(singer_id: Str, rehearsal: Rehearsal) {
   } else if rehearsal.is_optional {
     <span class="own badge primary">"Your makeup"</span>
   }
+}
+
+// How many of each voice are expected, as a link to their names.
+view Turnout(rehearsal: Rehearsal, is_secretary: Bool) {
+  live loaded = Server.roster.roll()
+
+  singers = @loaded else return
+  excused = singers.count(it => it.is_called(rehearsal) and not it.is_expected(rehearsal))
+
+  <a class="turnout" href="/rehearsals/{rehearsal.id}" data-tip="See who's expected">
+    if excused > 0 { <span class="badge warning">"{excused} excused"</span> }
+    if is_secretary { <AskedBadge rehearsal_id={rehearsal.id}/> }
+    for voice in Voice.all {
+      count = singers.count(it => it.voice_at(rehearsal) == voice and it.is_expected(rehearsal))
+      <span class="part" class.muted={count == 0}>
+        <abbr title={voice.section}>{voice.letter}</abbr><b>"{count}"</b>
+      </span>
+    }
+  </a>
+}
+
+// Only a secretary may make this call.
+view AskedBadge(rehearsal_id: Str) {
+  live loaded = Server.turnout.asked_counts()
+
+  counts = @loaded else return
+  asked = counts.first_where(it => it.rehearsal_id == rehearsal_id) else return
+
+  <span class="badge">"{asked.count} asked"</span>
 }

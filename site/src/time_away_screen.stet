@@ -9,7 +9,7 @@ import ../../src/absences
 import ../../src/account
 import ../../src/rehearsals
 import ../../src/time_away
-import ./ask_screen { Preview, suggested_for }
+import ./cost_preview { Preview, suggested_for }
 import ./rehearsal_parts { MissedList }
 import ./shell { Shell }
 

@@ -27,11 +27,12 @@ pub view AbsenceList(season: Season, record: Record, is_secretary: Bool) {
     if @in_order.is_empty() { <p class="muted">"None so far."</p> }
     <ul class="list">
       for absence in @in_order key absence.id {
+        when = wording.days_of(season, absence) else continue
         if absence.stretch is some(days) {
           <AbsenceRow
             absence={absence}
             date={days.first}
-            when={wording.stretch(days, season.today)}
+            when={when}
             is_secretary={is_secretary}
             may_take_back={may_give_up(days.first)}
             may_end_early={days.first < days.last and may_give_up(days.last)}
@@ -40,7 +41,7 @@ pub view AbsenceList(season: Season, record: Record, is_secretary: Bool) {
           <AbsenceRow
             absence={absence}
             date={rehearsal.date}
-            when={wording.when(season, rehearsal)}
+            when={when}
             is_secretary={is_secretary}
             may_take_back={is_secretary or not rehearsal.has_begun}
             is_called={record.singer.is_called(rehearsal)}

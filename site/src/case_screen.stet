@@ -26,14 +26,12 @@ view CaseScreen(singer_id: Text, id: Text, page: Int = 1) at "/desk/{singer_id}/
 
   <title>"A request"</title>
   if @found is some(case) {
+    days = wording.days_of(@season, case.absence) else wording.day(case.rehearsals[0].date)
     <header>
       <hgroup>
         <h1>
           "{case.outlook.singer.name} asks "
-          match case.absence.stretch {
-            some(days) => "for time away, {wording.stretch(days, @season.today)}"
-            none => "to miss {wording.when(@season, case.rehearsals[0])}"
-          }
+          if case.absence.stretch is none { "to miss {days}" } else { "for time away, {days}" }
         </h1>
         <p>
           "{case.outlook.singer.voice.label} · "

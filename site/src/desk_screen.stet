@@ -73,13 +73,8 @@ view Requests(page: Page, season: Season, on.turn: Int) {
 }
 
 view RequestLink(request: Request, page: Int, season: Season) {
-  live when = if request.absence.stretch is some(days) {
-    "Time away, {wording.stretch(days, season.today)}"
-  } else if season.rehearsal(request.absence.id) is some(rehearsal) {
-    wording.when(season, rehearsal)
-  } else {
-    wording.day(request.date)
-  }
+  live days = wording.days_of(season, request.absence) else wording.day(request.date)
+  live when: Text = if request.absence.stretch is none { @days } else { "Time away, {@days}" }
 
   <a
     class="choice request"

@@ -5,6 +5,7 @@ import ../../share/days { Days }
 import ../../share/headcount { Headcount }
 import ../../share/season { Piece, Rehearsal, Season }
 import ../../share/values { Voice }
+import ../../src/absences { Absence }
 
 // As in "Tue, Mar 9". To name a rehearsal, use `when`.
 pub fn day(date: time.Date) -> Text {
@@ -24,6 +25,12 @@ pub fn time_if_shared(season: Season, rehearsal: Rehearsal) -> Text {
 pub fn stretch(days: Days, today: time.Date) -> Text {
   first = day_and_year(days.first, today)
   if days.first == days.last { first } else { "{first} to {day_and_year(days.last, today)}" }
+}
+
+// A request's stretch, or its rehearsal. It's none if the season doesn't list that rehearsal.
+pub fn days_of(season: Season, request: Absence) -> Text? {
+  if request.stretch is some(days) { return stretch(days, season.today) }
+  when(season, try season.rehearsal(request.id))
 }
 
 fn day_and_year(date: time.Date, today: time.Date) -> Text {

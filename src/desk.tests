@@ -7,11 +7,7 @@ import ./main { play }
 import ./people { invited }
 import ./pieces { PieceDetails }
 import ./rehearsals
-import ./sample_choir { SampleChoir, evening, march }
-
-fn warnings(case: Case) -> List<Text> {
-  case.outlook.shortfalls.map(it => "{it.piece.title} {it.count}")
-}
+import ./sample_choir { SampleChoir, evening, march, others, suggested, warnings }
 
 test "a case counts the absences that were granted, and no others" with scenarios {
   play(() => {
@@ -392,10 +388,6 @@ test "Enter on a tick box doesn't answer a request, and Enter on Excuse does"
 fn open_request(sample: SampleChoir, day: Int) -> BrowserTab {
   sample.secretary.open_tab("/desk/{sample.ann_id}/{sample.rehearsal(day).id}")
 }
-
-// The day of each suggestion, or of each other rehearsal, and then its badges.
-const suggested = "fieldset > .choice b, fieldset > .choice .badge"
-const others = "details .choice b, details .choice .badge"
 
 test "a waiting request rules its day out of the suggestions, until it's declined"
     with scenarios, test_tabs {

@@ -3,7 +3,7 @@
 import calls { Edit, Seen }
 import server/scenarios { checkpoint, set_peer, wait }
 import ../share/makeups { Remedy }
-import ../share/season { Rehearsal, RehearsalDetails }
+import ../share/season { Rehearsal }
 import ./absences
 import ./concerts { ConcertDetails }
 import ./main { play }
@@ -12,7 +12,7 @@ import ./people { invited }
 import ./pieces { PieceDetails }
 import ./rehearsals
 import ./roster
-import ./sample_choir { SampleChoir, date_of, evening, hour, march }
+import ./sample_choir { SampleChoir, date_of, hour, march, morning }
 import ./time_away
 
 // What the batch says of each.
@@ -46,30 +46,34 @@ fn send_batch(sample: SampleChoir) {
   sample.release_anns(:sit_out(lift))
 }
 
-// `ids` has each Day's rehearsal. A twist that an earlier one has ruled out is refused or skipped.
+// `ids` has each Day's rehearsal. This is none once it has been deleted.
+fn Day.rehearsal(self, sample: SampleChoir, ids: [Text]) -> Rehearsal? {
+  sample.season().rehearsal(ids[Int(self)])
+}
+
+// A twist that an earlier one has ruled out is refused or skipped.
 fn twist(sample: SampleChoir, ids: [Text], what: Twist) {
   secretary = sample.secretary
   match what {
-    :cancel(day) => if sample.season().rehearsal(ids[Int(day)]) is some(it) {
+    :cancel(day) => if day.rehearsal(sample, ids) is some(it) {
       secretary.send(Server.rehearsals.set_canceled(Seen.of(it), true))
     }
-    :for_basses(day) => change(sample, ids[Int(day)], it => { it.voices = [:bass] })
-    :earlier(day) => change(sample, ids[Int(day)], it => { it.starts = hour(18) })
-    :flip_optional(day) =>
-      change(sample, ids[Int(day)], it => { it.is_optional = not it.is_optional })
-    :move_released => change(sample, ids[Int(Day.released)], it => { it.date = march(14) })
-    :delete_released => if sample.season().rehearsal(ids[Int(Day.released)]) is some(it) {
+    :for_basses(day) => if day.rehearsal(sample, ids) is some(found) {
+      sample.change_rehearsal(found, it => { it.voices = [:bass] })
+    }
+    :earlier(day) => if day.rehearsal(sample, ids) is some(found) {
+      sample.change_rehearsal(found, it => { it.starts = hour(18) })
+    }
+    :flip_optional(day) => if day.rehearsal(sample, ids) is some(found) {
+      sample.change_rehearsal(found, it => { it.is_optional = not it.is_optional })
+    }
+    :move_released => if Day.released.rehearsal(sample, ids) is some(found) {
+      sample.change_rehearsal(found, it => { it.date = march(14) })
+    }
+    :delete_released => if Day.released.rehearsal(sample, ids) is some(it) {
       secretary.send(Server.rehearsals.delete(Seen.of(it)))
     }
-    :second_rehearsal(day) => {
-      morning = RehearsalDetails {
-        ..evening(march(day.number), []),
-        starts: hour(10),
-        ends: hour(12),
-      }
-
-      _ = secretary.post_call(Server.rehearsals.add(morning, 1))
-    }
+    :second_rehearsal(day) => _ = secretary.post_call(Server.rehearsals.add(morning(day.number), 1))
     :away(day) => {
       asking =
         Server.time_away.ask(sample.ann_id, march(day.number), march(day.number), [], "Abroad")
@@ -94,13 +98,6 @@ fn twist(sample: SampleChoir, ids: [Text], what: Twist) {
     :tenor => sample.set_voice(sample.ann_id, :tenor)
     :conductor => sample.edit_person(sample.ann_id, it => { it.role = :conductor })
   }
-}
-
-fn change(sample: SampleChoir, id: Str, make_edit: fn(edit RehearsalDetails)) {
-  was = sample.season().rehearsal(id)?.details() else return
-  var changed = copy was
-  make_edit(edit changed)
-  _ = sample.secretary.send(Server.rehearsals.update(id, Edit.of(was, changed)))
 }
 
 // The batch's lines as they'd be written now, without those that no longer hold. Then what the

@@ -94,6 +94,11 @@ pub fn evening(
   }
 }
 
+// A rehearsal with no program, on that day of March.
+pub fn morning(day: Int, is_optional: Bool = false) -> RehearsalDetails {
+  RehearsalDetails { ..evening(march(day), [], is_optional), starts: hour(10), ends: hour(12) }
+}
+
 pub fn SampleChoir.season(self) -> Season { @secretary.send(Server.rehearsals.current()) }
 
 // The rehearsal on that day of March.
@@ -101,15 +106,9 @@ pub fn SampleChoir.rehearsal(self, day: Int) -> Rehearsal {
   @season().rehearsals.first_where(it => it.date == march(day)) else panic("there's none that day")
 }
 
-// Adds a rehearsal with no program, which `rehearsal` then gives for that day.
+// `rehearsal` then gives this one for that day.
 pub fn SampleChoir.add_morning(self, day: Int, is_optional: Bool = false) {
-  morning = RehearsalDetails {
-    ..evening(march(day), [], is_optional),
-    starts: hour(10),
-    ends: hour(12),
-  }
-
-  @secretary.send(Server.rehearsals.add(morning, 1))
+  @secretary.send(Server.rehearsals.add(morning(day, is_optional), 1))
 }
 
 pub fn SampleChoir.cancel(self, day: Int) {
@@ -150,7 +149,14 @@ pub fn SampleChoir.piece_id(self, title: Str) -> Text {
 }
 
 pub fn SampleChoir.change(self, day: Int, make_edit: fn(edit RehearsalDetails)) {
-  rehearsal = @rehearsal(day)
+  @change_rehearsal(@rehearsal(day), make_edit)
+}
+
+pub fn SampleChoir.change_rehearsal(
+  self,
+  rehearsal: Rehearsal,
+  make_edit: fn(edit RehearsalDetails),
+) {
   var changed = rehearsal.details()
   make_edit(edit changed)
   _ = @secretary.send(Server.rehearsals.update(rehearsal.id, Edit.of(rehearsal.details(), changed)))
@@ -169,10 +175,13 @@ pub fn SampleChoir.anns_outlook(self) -> Outlook {
   @secretary.send(Server.remedies.outlook(@ann_id))
 }
 
-// Each piece that she's short of, with how many rehearsals she has.
-pub fn SampleChoir.anns_gaps(self) -> List<Text> {
-  @anns_outlook().shortfalls.map(it => "{it.piece.title} {it.count}")
+// Each piece that's short, with how many rehearsals the singer has of it.
+fn gaps_in(outlook: Outlook) -> List<Text> {
+  outlook.shortfalls.map(it => "{it.piece.title} {it.count}")
 }
+
+pub fn SampleChoir.anns_gaps(self) -> List<Text> { gaps_in(@anns_outlook()) }
+pub fn warnings(case: Case) -> List<Text> { gaps_in(case.outlook) }
 
 pub fn SampleChoir.arrange_for_ann(self, remedy: Remedy) {
   @secretary.send(Server.remedies.arrange(Seen.of(@anns_outlook()), remedy))
@@ -213,3 +222,8 @@ pub fn SampleChoir.set_voice(self, id: Str, voice: Voice) {
 
 // This goes by the time that a scene starts, so it's only for the first move of the clock.
 pub fn skip_to(day: Int, time: Duration) { move_clock((day - 1) * 24h + time - 9h) }
+
+// Selectors for choosing a makeup: the day of each suggestion, or of each other rehearsal, and then
+// its badges.
+pub const suggested = "fieldset > .choice b, fieldset > .choice .badge"
+pub const others = "details .choice b, details .choice .badge"

@@ -6,10 +6,9 @@ import server/scenarios { becomes_true, checkpoint, kill, move_clock, start, wai
 import ../share/days { Days }
 import ../share/makeups { Remedy }
 import ../share/season { Rehearsal }
-import ./cases { Case }
 import ./desk { Answer }
 import ./main { play }
-import ./sample_choir { SampleChoir, date_of, evening, march, skip_to }
+import ./sample_choir { SampleChoir, date_of, evening, march, others, skip_to, suggested, warnings }
 import ./people { profile_for }
 import ./rehearsals
 import ./remedies
@@ -111,10 +110,6 @@ test "only she or the secretary takes a stretch back, and she only before it beg
 }
 
 // ## While it waits
-
-fn warnings(case: Case) -> List<Text> {
-  case.outlook.shortfalls.map(it => "{it.piece.title} {it.count}")
-}
 
 fn days_of(rehearsals: [Rehearsal]) -> List<Int> { rehearsals.map(it => Int(it.date.day)) }
 
@@ -503,10 +498,6 @@ test "each form for asking takes account of a stretch, and of the dates in one"
       }
   })
 }
-
-// The day of each suggestion, or of each other rehearsal, and then its badges.
-const suggested = "fieldset > .choice b, fieldset > .choice .badge"
-const others = "details .choice b, details .choice .badge"
 
 test "the secretary answers a stretch from the desk" with scenarios, test_tabs {
   play(() => {

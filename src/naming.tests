@@ -5,8 +5,8 @@ import time { Date }
 import server/scenarios { checkpoint, move_clock, wait }
 import ../share/makeups { Remedy }
 import ./absences
+import ./mailbox { mail_since, mail_to }
 import ./main { play }
-import ./news { mail_since, mail_to }
 import ./account { signed_in }
 import ./concerts { ConcertDetails }
 import ./desk

@@ -1,24 +1,12 @@
+// Who is emailed, and what they're told. held_up.tests has the emails that go late.
 import calls { Seen }
-import server/scenarios { Checkpoint, checkpoint, last_as_reply, set_peer, wait }
+import server/scenarios { checkpoint, wait }
 import ../share/makeups { Remedy }
 import ./desk
+import ./mailbox { mail_since, mail_to, subjects_since }
 import ./main { play }
 import ./remedies
 import ./sample_choir { SampleChoir, hour, skip_to }
-
-// Returns the text of the one email that `act` sends to this person, without its closing link.
-pub fn mail_to(name: Str, act: fn()) -> Text {
-  since = checkpoint()
-  act()
-  wait(20s)
-  sent = since.outgoing_calls("MAIL {name}@example.com")
-  expect sent.size == 1
-  Text(last_as_reply(sent).body.cut_text("https://app.example").0.trim())
-}
-
-pub fn subjects_since(since: Checkpoint, name: Str) -> List<Text> {
-  since.outgoing_calls("MAIL {name}@example.com").map(it => Text(it.header("Subject")))
-}
 
 test "each side hears from the other, but never a reason or a reply" with scenarios {
   play(() => {
@@ -57,83 +45,10 @@ test "each email's subject says what kind of news it has" with scenarios {
   })
 }
 
-test "an email that was held up doesn't excuse a singer who has since been declined"
-    with scenarios {
-  play(() => {
-    sample = SampleChoir()
-    sample.ann_asks([9])
-    set_peer("smtp", :down)
-    sample.answer(9, :excuse(Remedy {}))
-    wait(25m)
-
-    since = checkpoint()
-    set_peer("smtp", :ok)
-    sample.secretary.send(Server.desk.reopen(Seen.of(sample.anns_record().absences[0])))
-    sample.answer(9, :decline)
-    wait(20m)
-    last = last_as_reply(since.outgoing_calls("MAIL ann@example.com"))
-    expect last.body.lines()[0] == "You're still expected on March 9."
-  })
-}
-
-// Each change undoes the last one of its kind, so each contradicts an earlier email.
-type Change = request | makeup | sit_out
-data Round { change: Change, is_relay_down: Bool, is_followed_by_a_pause: Bool }
-type Rounds = List<Round> where 3 <= it.size <= 8
-
-fn make(sample: SampleChoir, change: Change) {
-  record = sample.anns_record()
-  absence = record.absences[0]
-  arranged =
-    record.arrangements.first_where(it => (it.subject is :makeup(_)) == (change is :makeup))
-  match (change, arranged) {
-    (:request, _) if absence.status is :waiting => sample.answer(9, :excuse(Remedy {}))
-    (:request, _) => sample.secretary.send(Server.desk.reopen(Seen.of(absence)))
-    (_, some(it)) => sample.secretary.send(Server.remedies.release(Seen.of(it)))
-    (:makeup, none) => sample.arrange_for_ann(Remedy { makeups: sample.ids([13]) })
-    (:sit_out, none) => sample.arrange_for_ann(Remedy { sit_outs: [sample.piece_id("Lift")] })
-  }
-}
-
-// Whether the last line that mentions `topic` begins with `yes`.
-fn was_last_told(lines: [Text], topic: Str, yes: Str) -> Bool {
-  lines.last_where(it => it.contains(topic))?.starts_with(yes) == true
-}
-
-test "a singer who reads her emails as they come ends up knowing where she stands" (rounds: Rounds)
-    with scenarios {
-  set_time_limit(5m)
-  play(() => {
-    sample = SampleChoir()
-    sample.ann_asks([9])
-    since = checkpoint()
-    for round in rounds {
-      set_peer("smtp", if round.is_relay_down { :down } else { :ok }, optional: true)
-      make(sample, round.change)
-      wait(if round.is_followed_by_a_pause { 5m } else { 1s })
-    }
-
-    set_peer("smtp", :ok, optional: true)
-    wait(20m)
-    lines = since.outgoing_calls("MAIL ann@example.com")
-      .flat_map(it => it.body.lines().map(line => Text(line)))
-    ann = sample.anns_record().singer
-    expect was_last_told(lines, "March 9", "You're excused") == (ann.excused.size == 1)
-    expect was_last_told(lines, "March 13", "You have a makeup") == (ann.makeups.size == 1)
-    expect was_last_told(lines, "Lift", "You'll sit out") == (ann.sit_outs.size == 1)
-  })
-}
-
 // ## When a makeup's rehearsal changes
 
-// The text of each email to this person, without its closing link.
-pub fn mail_since(since: Checkpoint, name: Str) -> List<Text> {
-  since.outgoing_calls("MAIL {name}@example.com")
-    .map(it => Text(it.body.cut_text("https://app.example").0.trim()))
-}
-
 // Ann is excused from the 9th, and has been told of her makeup on the 20th.
-fn with_makeup() -> SampleChoir {
+pub fn with_makeup() -> SampleChoir {
   sample = SampleChoir()
   sample.ann_asks([9])
   _ = mail_to("ann", () => sample.answer(9, :excuse(Remedy { makeups: sample.ids([20]) })))
@@ -160,29 +75,10 @@ test "a singer hears that her makeup has moved, is off, and is on again" with sc
   })
 }
 
-test "after an outage, she hears only her makeup's present hours" with scenarios {
-  play(() => {
-    sample = with_makeup()
-    since = checkpoint()
-    set_peer("smtp", :down)
-    sample.cancel(20)
-    sample.restore(20)
-    for starts in [17, 18] {
-      sample.change(20, it => { it.starts = hour(starts) })
-    }
-
-    wait(5m)
-    set_peer("smtp", :ok)
-    wait(20m)
-    expect mail_since(since, "ann")
-      == ["Your makeup on March 20 is from 18:00 to 21:00, at Parish hall."]
-  })
-}
-
 // Each flips one thing about the 20th, and so undoes the last of its kind.
-type Flip = canceled | voices | starts | ends | place | program | optional
+pub type Flip = canceled | voices | starts | ends | place | program | optional
 
-fn flip(sample: SampleChoir, what: Flip) {
+pub fn flip(sample: SampleChoir, what: Flip) {
   if what is :canceled {
     return if sample.rehearsal(20).is_canceled { sample.restore(20) } else { sample.cancel(20) }
   }
@@ -200,7 +96,7 @@ fn flip(sample: SampleChoir, what: Flip) {
 }
 
 // All that Ann needs to know about the 20th.
-fn the_truth(sample: SampleChoir) -> Text {
+pub fn the_truth(sample: SampleChoir) -> Text {
   it = sample.rehearsal(20)
   if it.is_canceled or not it.voices.has(:alto) { return "Your makeup on March 20 is off." }
   "Your makeup on March 20 is from {it.starts.hour}:00 to {it.ends.hour}:00, at {it.place}."
@@ -233,40 +129,6 @@ test "that holds for each kind of change, with the makeup on and off" with scena
     expect_one_email_for_each_difference(
       others + [:voices] + others + [:canceled, :voices] + others + [:canceled]
     )
-  })
-}
-
-data FlipRound { what: Flip, is_relay_down: Bool, is_followed_by_a_pause: Bool }
-type FlipRounds = List<FlipRound> where 3 <= it.size <= 8
-
-// The email that books the makeup is held up too.
-test "however late an email about a makeup is, it's true, and she ends up knowing the truth" (
-  rounds: FlipRounds,
-) with scenarios {
-  set_time_limit(5m)
-  play(() => {
-    sample = SampleChoir()
-    set_peer("smtp", :down)
-    sample.arrange_for_ann(Remedy { makeups: sample.ids([20]) })
-    var known = the_truth(sample)
-    at_last = FlipRound { what: :program, is_relay_down: false, is_followed_by_a_pause: true }
-    for round in rounds + [at_last] {
-      since = checkpoint()
-      flip(sample, round.what)
-      truth = the_truth(sample)
-      set_peer("smtp", if round.is_relay_down { :down } else { :ok }, optional: true)
-      wait(if round.is_followed_by_a_pause { 20m } else { 1s })
-      for text in mail_since(since, "ann") {
-        if text == "You have a makeup on March 20." {
-          expect not truth.ends_with("is off.")
-        } else {
-          expect text == truth
-          known = text
-        }
-      }
-    }
-
-    expect known == the_truth(sample)
   })
 }
 
@@ -351,74 +213,7 @@ test "nothing is mailed about a makeup that's in granted time away" with scenari
   })
 }
 
-test "held-up emails don't expect a singer who is now away, or give a last day that has moved"
-    with scenarios {
-  play(() => {
-    sample = with_makeup()
-    since = checkpoint()
-    set_peer("smtp", :down)
-    sample.change(20, it => { it.place = "Crypt" })
-    sample.ann_asks([16])
-    sample.answer(16, :decline)
-    sample.ann_asks_away(15, 24)
-    sample.answer(15, :excuse(Remedy {}))
-    sample.end_anns_stretch(sample.secretary, 21)
-    wait(5m)
-    set_peer("smtp", :ok)
-    wait(20m)
-    expect mail_since(since, "ann") == ["Your time away from March 15 is granted."]
-  })
-}
-
-// ## Every line is true when it's sent
-
-// Returns what that person is sent of the emails that `act` causes with the relay down.
-pub fn held_up(name: Str, act: fn()) -> List<Text> {
-  wait(20s)
-  since = checkpoint()
-  set_peer("smtp", :down)
-  act()
-  wait(1m)
-  set_peer("smtp", :ok, optional: true)
-  wait(20m)
-  mail_since(since, name)
-}
-
-test "a held-up answer doesn't expect her at a canceled rehearsal, but outlasts a new hour"
-    with scenarios {
-  play(() => {
-    (sample, is_canceled) = (SampleChoir(), each(true, false))
-    sample.ann_asks([9])
-    told = held_up("ann", () => {
-      sample.answer(9, :decline)
-      if is_canceled {
-        sample.cancel(9)
-      } else {
-        sample.change(9, it => { it.starts = hour(18) })
-      }
-    })
-
-    expect told == if is_canceled { [] } else { ["You're still expected on March 9."] }
-  })
-}
-
-test "a held-up answer leaves out a makeup that's now in her time away" with scenarios {
-  play(() => {
-    (sample, since) = (SampleChoir(), checkpoint())
-    sample.ann_asks([9])
-    set_peer("smtp", :down)
-    sample.answer(9, :excuse(Remedy { makeups: sample.ids([20]) }))
-    wait(25m)
-    set_peer("smtp", :ok)
-    sample.ann_asks_away(19, 21)
-    sample.answer(19, :excuse(Remedy {}))
-    wait(20m)
-    expect mail_since(since, "ann").sorted() == [
-      "You're excused on March 9.",
-      "Your time away from March 19 is granted.\nYou're excused through March 21.",
-    ]
-  })
-}
+// ## Letters that are already queued
 
 test "a letter that an earlier release saved can still be read" {
   saved = `{"member_id":"ann","subject":"Hi","text":"","lines":[{"words":"Old","fact":{"called_off":"id"}}]}`

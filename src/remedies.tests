@@ -3,8 +3,8 @@ import tasks
 import test_tabs { css }
 import server/scenarios { checkpoint, wait }
 import ./desk
+import ./mailbox { mail_since, mail_to }
 import ./main { play }
-import ./news { mail_since, mail_to }
 import ./people { invited, profile_for }
 import ./pieces
 import ./concerts

@@ -117,8 +117,10 @@ test "nobody else can tell a granted stretch's days, reason or reply" with scena
   })
 }
 
-// So here the outsiders try every route but the answer, which only the test above replays.
-test "nor can they when the stretch has a shortfall and a suggestion" with scenarios {
+// These Cases are too big to replay, so the outsiders try every route but the answer. The test
+// above covers that one.
+test "nobody else can tell a granted stretch's days when it has a shortfall and a suggestion"
+    with scenarios {
   set_time_limit(5m)
   two_worlds.run(play, except: ["POST /_calls/desk/answer"], scene: worlds => {
     sample = choir_with_one_piece()

@@ -167,7 +167,8 @@ test "a held-up email has each line that's still true, as it would be written no
   play(() => expect_the_truth(twists))
 }
 
-test "that holds for each twist, on every day at once" with scenarios {
+test "a held-up email has just its true lines after each kind of change, on every day at once"
+    with scenarios {
   set_time_limit(2m)
   twists: List<Twist> = each(
     Day.all.map(it => Twist.cancel(it)),
@@ -184,7 +185,7 @@ test "that holds for each twist, on every day at once" with scenarios {
   play(() => expect_the_truth(twists))
 }
 
-test "nothing is said about singing a piece once its concert is over" with scenarios {
+test "a held-up email says nothing about a piece once its concert is over" with scenarios {
   play(() => {
     sample = SampleChoir()
     told = held_up("ann", () => {
@@ -219,7 +220,7 @@ test "an email that was held up doesn't excuse a singer who has since been decli
   })
 }
 
-test "a held-up answer doesn't expect her at a canceled rehearsal, but outlasts a new hour"
+test "a held-up answer doesn't expect a singer at a canceled rehearsal, but outlasts a new hour"
     with scenarios {
   play(() => {
     (sample, is_canceled) = (SampleChoir(), each(true, false))
@@ -237,7 +238,7 @@ test "a held-up answer doesn't expect her at a canceled rehearsal, but outlasts 
   })
 }
 
-test "a held-up email doesn't keep her from a rehearsal that has replaced the one it's about"
+test "a held-up email doesn't keep a singer from a rehearsal that replaced the one it's about"
     with scenarios {
   play(() => {
     sample = SampleChoir()
@@ -260,7 +261,7 @@ test "a held-up email doesn't keep her from a rehearsal that has replaced the on
   })
 }
 
-test "the subject goes by the lines that are left" with scenarios {
+test "a held-up email's subject goes by the lines that are left" with scenarios {
   play(() => {
     (sample, since, is_taken_back) = (SampleChoir(), checkpoint(), each(false, true))
     sample.ann_asks([9])
@@ -326,7 +327,7 @@ test "a singer who reads her emails as they come ends up knowing where she stand
 
 // ## A makeup whose rehearsal changes
 
-test "after an outage, she hears only her makeup's present hours" with scenarios {
+test "after an outage, a singer hears only her makeup's present hours" with scenarios {
   play(() => {
     sample = with_makeup()
     since = checkpoint()

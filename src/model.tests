@@ -438,7 +438,8 @@ test "the server agrees with a plain model" (steps: Steps) with scenarios {
   play(() => compare(opening + steps))
 }
 
-test "it agrees when each kind of step is taken, and then repeated" with scenarios {
+test "the server agrees with the model when each kind of step is taken, and then repeated"
+    with scenarios {
   set_time_limit(2m)
   steps: List<Step> = [
     :answer(:ann, :ninth, true),
@@ -461,7 +462,8 @@ test "it agrees when each kind of step is taken, and then repeated" with scenari
   play(() => compare(opening + steps.flat_map(step => [step, step])))
 }
 
-test "it agrees that someone who asks again goes behind those who are waiting" with scenarios {
+test "the server and the model put someone who asks again behind those who are waiting"
+    with scenarios {
   steps: List<Step> = [:ask(:bo, :sixteenth), :take_back(:ann, :sixteenth), :ask(:ann, :sixteenth)]
   play(() => compare(opening + steps))
 }
@@ -471,12 +473,14 @@ const away_opening: List<Step> = [
   :ask_away(:bo, :middle), :ask_away(:di, :middle),
 ]
 
-test "it agrees when the singers have time away too" (steps: Steps) with scenarios {
+test "the server agrees with the model when the singers have time away too" (steps: Steps)
+    with scenarios {
   set_time_limit(5m)
   play(() => compare(opening + away_opening + steps))
 }
 
-test "it agrees when each kind of step is taken on time away, and then repeated" with scenarios {
+test "the server agrees with the model when each step on time away is taken, and then repeated"
+    with scenarios {
   set_time_limit(2m)
   steps: List<Step> = [
     :answer_away(:bo, :middle, true),

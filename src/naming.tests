@@ -58,7 +58,8 @@ fn after_each(shown: Str, name: Str) -> List<Text> {
 
 // ## Two rehearsals in a day
 
-test "the morning and the evening each have their starting time" with scenarios, test_tabs {
+test "a day's morning and evening rehearsals are each named with their starting time"
+    with scenarios, test_tabs {
   play(() => {
     sample = SampleChoir()
     later = sample.picks([9])
@@ -180,7 +181,7 @@ test "a rehearsal's date comes with its starting time just when the day has anot
   play(() => expect_times_just_where_needed(lates, with_tables: false))
 }
 
-test "that holds in the tables too, when all or some of the days have another of each kind"
+test "the tables too give a starting time just where a day has another rehearsal, of any kind"
     with scenarios, test_tabs {
   set_time_limit(2m)
   kind = each(Kind.all)
@@ -206,7 +207,8 @@ fn add_encore(sample: SampleChoir, title: Str, date: Date, name: Str = "Encore")
   piece_id
 }
 
-test "each is named with its concert, until the first concert is over" with scenarios, test_tabs {
+test "a piece that's in two concerts is named with each, until the first is over"
+    with scenarios, test_tabs {
   set_time_limit(2m)
   play(() => {
     (sample, (conductor, _)) = (SampleChoir(), invited("Cy", :conductor))

@@ -8,7 +8,8 @@ import ./main { play }
 import ./remedies
 import ./sample_choir { SampleChoir, hour, skip_to }
 
-test "each side hears from the other, but never a reason or a reply" with scenarios {
+test "a singer and the secretary are emailed of each other, but never a reason or a reply"
+    with scenarios {
   play(() => {
     sample = SampleChoir()
     expect mail_to("secretary", () => sample.ann_asks([9, 16]))
@@ -116,13 +117,15 @@ fn expect_one_email_for_each_difference(flips: [Flip]) {
 
 type Flips = List<Flip> where 3 <= it.size <= 8
 
-test "a change sends one email if it matters to her makeup, and otherwise none" (flips: Flips)
-    with scenarios {
+test "a change sends one email if it matters to a singer's makeup, and otherwise none" (
+  flips: Flips,
+) with scenarios {
   set_time_limit(5m)
   play(() => expect_one_email_for_each_difference(flips))
 }
 
-test "that holds for each kind of change, with the makeup on and off" with scenarios {
+test "each kind of change to a makeup, on or off, sends one email just if it matters"
+    with scenarios {
   set_time_limit(2m)
   others: List<Flip> = [:starts, :ends, :place, :program, :optional]
   play(() => {
@@ -152,7 +155,8 @@ test "nobody hears of a makeup that they're excused from, or that has begun" wit
   })
 }
 
-test "she hears of hours that take her makeup into the past, and back out of it" with scenarios {
+test "a singer hears of hours that take her makeup into the past, and back out of it"
+    with scenarios {
   play(() => {
     sample = with_makeup()
     skip_to(20, 12h)
@@ -162,7 +166,7 @@ test "she hears of hours that take her makeup into the past, and back out of it"
   })
 }
 
-test "each singer who has that makeup hears just what it means for them" with scenarios {
+test "each singer who has a makeup hears just what a change to it means for them" with scenarios {
   play(() => {
     sample = with_makeup()
     bo = Seen.of(sample.secretary.send(Server.remedies.outlook(sample.bo_id)))
@@ -178,7 +182,8 @@ test "each singer who has that makeup hears just what it means for them" with sc
 
 // ## Time away
 
-test "each side gets one email about time away" with scenarios {
+test "the secretary gets one email about time away, and the singer one for each answer"
+    with scenarios {
   play(() => {
     sample = SampleChoir()
     expect mail_to("secretary", () => sample.ann_asks_away(8, 17)) == "A singer asks for time away."

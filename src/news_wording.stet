@@ -11,13 +11,11 @@ pub data Reader { id: Text, role: Role, now: Moment }
 
 pub data Email { subject: Text, text: Text }
 
-// This has just the lines that are still true, and the subject goes by the first of those. It's none
-// if there are no such lines.
+// This has just the lines that are still true, and the subject goes by the first of those. It's
+// none if there are no such lines.
 pub fn Reader.email_for(self, db: State, lines: [Line]) -> Email? {
-  still_true = lines.filter_map(it => Email {
-    subject: subject_for(it.fact),
-    text: try @words_for(db, it),
-  })
+  still_true =
+    lines.filter_map(it => Email { subject: subject_for(it.fact), text: try @words_for(db, it) })
 
   Email {
     subject: (try still_true.first()).subject,

@@ -105,7 +105,7 @@ test "a past rehearsal counts just if the singer was expected when it began" (st
   play(() => follow_di(spaced + [:come_back, :sing_as(:alto, false, true)]))
 }
 
-test "that holds when each kind of step is taken around her leaving" with scenarios {
+test "a singer's past is kept when each kind of step is taken around her leaving" with scenarios {
   set_time_limit(2m)
   play(() => {
     follow_di([
@@ -117,7 +117,7 @@ test "that holds when each kind of step is taken around her leaving" with scenar
   })
 }
 
-test "that holds when her voice changes in each way, and changes back" with scenarios {
+test "a singer's past is kept when her voice changes in each way, and changes back" with scenarios {
   set_time_limit(2m)
   play(() => {
     follow_di([
@@ -129,7 +129,8 @@ test "that holds when her voice changes in each way, and changes back" with scen
   })
 }
 
-test "that holds when her part is taken away in each way, and given back" with scenarios {
+test "a singer's past is kept when her part is taken away in each way, and given back"
+    with scenarios {
   set_time_limit(2m)
   is_blank = each(true, false)
   play(() => {

@@ -145,7 +145,8 @@ test "a singer who is brought back has missed the rehearsals in between" with sc
   })
 }
 
-test "an absence from that time keeps the singer's reason, and can be taken back" with scenarios {
+test "an absence from while a singer had left keeps their reason, and can be taken back"
+    with scenarios {
   play(() => {
     sample = SampleChoir()
     sample.ann_asks([9])
@@ -283,7 +284,7 @@ fn voices_of(sample: SampleChoir, id: Str, days: [Int]) -> List<Voice> {
   days.map(day => singer.voice_at(sample.rehearsal(day)) else panic("they had no part"))
 }
 
-test "a date replaces the changes since its first minute, and keeps the earlier ones"
+test "a dated voice replaces the changes since its day began, and keeps the earlier ones"
     with scenarios {
   play(() => {
     sample = SampleChoir()
@@ -383,7 +384,7 @@ test "a part that's taken away and given back leaves her past as it was" with sc
   })
 }
 
-test "the time when she had no part doesn't count, until a voice is dated back over it"
+test "a time with no part doesn't count, until a voice is dated back over it"
     with scenarios, test_tabs {
   set_time_limit(2m)
   since = each("", "2026-09-01")
@@ -403,7 +404,8 @@ test "the time when she had no part doesn't count, until a voice is dated back o
   })
 }
 
-test "while she has no part, she's still listed where she was expected" with scenarios, test_tabs {
+test "someone who has lost her part is still listed where she was expected"
+    with scenarios, test_tabs {
   play(() => {
     sample = SampleChoir()
     skip_to(3, 9h)
@@ -460,7 +462,7 @@ test "a first part counts from the date that's given, however long she had none"
   })
 }
 
-test "a makeup from when she had no part stays listed, and doesn't count"
+test "a makeup from when a singer had no part stays listed, and doesn't count"
     with scenarios, test_tabs {
   play(() => {
     sample = SampleChoir()

@@ -72,7 +72,8 @@ test "a sit-out that looked spare isn't released once it's needed again" with sc
   })
 }
 
-test "of two that are each spare because of the other, only one is released" with scenarios {
+test "of two remedies that are each spare because of the other, only one is released"
+    with scenarios {
   play(() => {
     sample = SampleChoir()
     sample.cancel(23)
@@ -229,7 +230,7 @@ test "releasing a makeup that's needed asks first, and Cancel keeps it" with sce
   })
 }
 
-test "both are told what would help, and the secretary what's beyond repair"
+test "a singer is told what would help her catch up, and the secretary what's beyond repair"
     with scenarios, test_tabs {
   play(() => {
     sample = SampleChoir()
@@ -394,7 +395,8 @@ test "an arrangement is listed as not needed just if releasing it costs nothing"
   play(() => expect_releases_as_shown(turns))
 }
 
-test "that holds after each turn, whether or not the rehearsal is regular" with scenarios {
+test "just what's free to release is listed after each kind of change, at any kind of rehearsal"
+    with scenarios {
   set_time_limit(2m)
   (turn, is_regular) = (each(Turn.all), each(false, true))
   play(() => expect_releases_as_shown(if is_regular { [turn, :regular] } else { [turn] }))

@@ -93,7 +93,7 @@ test "an offer that came with a stretch is dropped when its rehearsal is moved" 
   })
 }
 
-test "only she or the secretary takes a stretch back, and she only before it begins"
+test "only its singer or the secretary takes a stretch back, and she only before it begins"
     with scenarios {
   play(() => {
     sample = SampleChoir()

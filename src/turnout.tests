@@ -70,7 +70,7 @@ const lines = ".headcount > *"
 
 fn Choir.lines(self, request: Absence) -> List<Text> { @screen(request).texts(css(lines)) }
 
-// ## The ticket's cases
+// ## Who has asked
 
 test "a singer who has asked is counted and marked, and is still expected"
     with scenarios, test_tabs {
@@ -86,23 +86,6 @@ test "a singer who has asked is counted and marked, and is still expected"
 
     choir.sample.ann.send(Server.absences.take_back(Seen.of(anns)))
     expect becomes_true(15s, () => tab.count(css(".turnout .badge")) == 0)
-  })
-}
-
-test "a section gets thin as its requests are granted" with scenarios, test_tabs {
-  play(() => {
-    choir = Choir()
-    choir.answer(choir.ask("Di", 9))
-    (anns, eves, bos) = (choir.ask("Ann", 9), choir.ask("Eve", 9), choir.ask("Bo", 9))
-    expect choir.badges(9) == ["1 excused", "3 asked"]
-    expect choir.lines(anns) == ["Altos: 2 of 4 left, 1 more asked"]
-    expect choir.lines(bos) == ["Basses: 0 of 1 left", "Thin"]
-
-    choir.answer(eves)
-    tab = choir.screen(anns)
-    expect tab.texts(css(lines)) == ["Altos: 1 of 4 left", "Thin"]
-    tab.click("Excuse")
-    expect choir.sample.anns_record().singer.excused == choir.sample.ids([9])
   })
 }
 
@@ -152,6 +135,25 @@ test "asking to miss a makeup counts on the schedule, but gets no line" with sce
   })
 }
 
+// ## A request's line for its section
+
+test "a section gets thin as its requests are granted" with scenarios, test_tabs {
+  play(() => {
+    choir = Choir()
+    choir.answer(choir.ask("Di", 9))
+    (anns, eves, bos) = (choir.ask("Ann", 9), choir.ask("Eve", 9), choir.ask("Bo", 9))
+    expect choir.badges(9) == ["1 excused", "3 asked"]
+    expect choir.lines(anns) == ["Altos: 2 of 4 left, 1 more asked"]
+    expect choir.lines(bos) == ["Basses: 0 of 1 left", "Thin"]
+
+    choir.answer(eves)
+    tab = choir.screen(anns)
+    expect tab.texts(css(lines)) == ["Altos: 1 of 4 left", "Thin"]
+    tab.click("Excuse")
+    expect choir.sample.anns_record().singer.excused == choir.sample.ids([9])
+  })
+}
+
 test "a section goes by the voices at that rehearsal" with scenarios, test_tabs {
   play(() => {
     choir = Choir()
@@ -170,8 +172,6 @@ test "a section goes by the voices at that rehearsal" with scenarios, test_tabs 
   })
 }
 
-// ## Other cases
-
 test "a section leaves out whoever has left or hasn't yet joined" with scenarios, test_tabs {
   play(() => {
     choir = Choir()
@@ -186,9 +186,11 @@ test "a section leaves out whoever has left or hasn't yet joined" with scenarios
   })
 }
 
+// ## Answering on a line that may have changed
+
 type Change = another_asks | one_is_excused | one_is_declined | one_changes_voice | one_joins
 
-test "an answer is refused once if its line has changed" with scenarios, test_tabs {
+test "an answer is refused once if its line for the section has changed" with scenarios, test_tabs {
   set_time_limit(2m)
   change = each(Change.all)
   play(() => {
@@ -213,7 +215,8 @@ test "an answer is refused once if its line has changed" with scenarios, test_ta
   })
 }
 
-test "an answer is accepted after changes that leave its line as it was" with scenarios {
+test "an answer is accepted after changes that leave its line for the section as it was"
+    with scenarios {
   play(() => {
     choir = Choir()
     (eves, anns) = (choir.ask("Eve", 9), choir.ask("Ann", 9))

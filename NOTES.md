@@ -52,12 +52,12 @@
 - In an edit, the secretary can date the voice, even an unchanged one, up to today. It then applies from the start of that day, and replaces any changes and any time with no part since. If it reaches back over a time when they had left, the new voice's sectionals in that time count until the secretary records those absences.
 - A blank "Singing since" means today for a first part, and in an edit that changes neither role nor voice. Otherwise it keeps the date that they have or had. The form says which it will be.
 - Someone who has lost their part stays in the lists and numbers of earlier rehearsals, but isn't on the desk or in Readiness. Rehearsals that begin before they get one back don't count for them or list them, whatever their "Singing since" is, and a makeup there is listed as "Uncounted makeup".
-- While someone is marked as having left, their requests are off the desk. Bringing them back excuses them from each rehearsal that began in between, even if time away covers it too. The secretary can take those absences back.
+- While someone is marked as having left, their requests are off the desk. Bringing them back excuses them from each rehearsal that began in between, even if time away covers it too. The secretary can take those absences back. Withdrawing an invitation deletes that singer's requests, makeups and sit-outs.
 - A conductor who is made a secretary is no longer the conductor, and the form warns that they'll read every reason. A secretary who sings may answer their own request.
 
 ### Requests and answers
 - Each date that a singer ticks is a request of its own, which is off the desk while its rehearsal is canceled. There's no limit on how often they ask and take back.
-- The desk lists requests by their first day. On each day, time away goes first, and then each rehearsal's requests, all in the order in which they were made. It shows 50 to a page, and an answer leads back to the page that its request was on.
+- The desk lists requests by their first day. On each day, time away goes first, and then single dates by their starting time. Those that are level go in the order in which they were made. It shows 50 to a page, and an answer leads back to the page that its request was on.
 - The secretary may excuse an absence and leave a piece short, which stays on the desk until it's repaired. A singer who is declined is still expected. Asking again for the same date or exactly the same days replaces the declined request and its reason, and a declined stretch with other days stays listed.
 - The figures that an answer is checked against are the request's days, the rehearsals that it would miss, its lines for the section, the singer's plans, their count of each piece that they'd miss, their other waiting requests for rehearsals of those pieces, their makeups that day, and every rehearsal that could be booked as a makeup, with its mark. Other changes don't stop an answer.
 - A request's screen says if the singer is expected at a makeup at another rehearsal that day. What it loads has only a count of other singers' requests, and doesn't otherwise grow with them.
@@ -90,7 +90,7 @@
   - A singer gets one when their request is answered or reopened, and when a makeup or a sit-out is arranged or released. If they're still expected at a released makeup's rehearsal, it says so.
   - A singer who has a makeup gets one for each change to its rehearsal that stops them being expected there, makes them expected again, or alters its hours or place while they're expected. It gives the day, and says that the makeup is off, or gives its hours and place. The rehearsal has to be outside their granted time away, and still to come before the change or after it.
 - An email is worded when it's sent, with the hours and titles as they are then. It leaves out whatever has been undone, and isn't sent if that's all of it. Its subject goes by the first line that's left.
-  - "You're still expected" and "You have a makeup" go only if the singer is expected there, which includes a rehearsal that has since begun. A line that's left out isn't sent later, even if it becomes true again.
+  - "You're still expected" and "You have a makeup" go only if the singer is expected there, which includes a rehearsal that has since begun.
   - A line about a request that's excused, reopened or new goes by its answer, so it's sent even if the rehearsal has been canceled. Granted time away whose last day has moved is given only its first.
   - No line frees a singer from a day and a starting time at which they're expected at another rehearsal, such as one that replaces it.
   - A makeup that's off or released keeps its old day in the email, if its rehearsal has since been moved or deleted.
